@@ -1,0 +1,56 @@
+// Stretches of days, and the part of a cost that falls within one.
+import json { Json }
+import time
+import ./units { portion }
+
+// A slip in a date's year, such as 0026, is caught where it's typed.
+pub type Day = time.Date where 1970 <= it.year <= 2199, "must be in the years 1970 to 2199"
+
+// Both ends are included.
+pub data Span { first: time.Date, last: time.Date } where first.day_number() <= last.day_number()
+pub Span is Json
+
+pub fn month(month: time.YearMonth) -> Span {
+  Span { first: month.first_day(), last: month.last_day() }
+}
+
+// A life of 12 months from 15 March runs to 14 March.
+pub fn of_months(first: Day, months: Int) -> Span {
+  require 1 <= months <= 1200
+
+  next = first.plus_months(months) else panic("the year is far below 9999")
+  Span { first, last: time.Date.from_day_number(next.day_number() - 1) }
+}
+
+pub fn Span.days(self) -> Int {
+  claim result >= 1
+
+  Int(@last.day_number()) - @first.day_number() + 1
+}
+
+pub fn Span.has(self, day_number: Int) -> Bool {
+  @first.day_number() <= day_number <= @last.day_number()
+}
+
+pub fn Span.days_within(self, period: Span) -> Int {
+  claim 0 <= result <= @days() and result <= period.days()
+  claim if @last.day_number() < period.first.day_number() { result == 0 }
+  claim if @first.day_number() > period.last.day_number() { result == 0 }
+
+  first = max(@first.day_number(), period.first.day_number())
+  last = min(@last.day_number(), period.last.day_number())
+  max(Int(last) - first + 1, 0)
+}
+
+// Spreads a quantity evenly over these days, and returns the part that falls within the period.
+pub fn Span.part_within<D: Decimal>(self, period: Span, quantity: D) -> D {
+  require quantity.units >= 0
+
+  portion(quantity, @days_within(period), @days())
+}
+
+// The days that two spans have in common are one unbroken run, and `days_within` is its length.
+pub proof fn counts_the_common_days(span: Span, period: Span, day: Int) {
+  spec first = max(span.first.day_number(), period.first.day_number())
+  claim (span.has(day) and period.has(day)) == (first <= day < first + span.days_within(period))
+}
