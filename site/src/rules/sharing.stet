@@ -15,11 +15,20 @@ pub fn Split.is_sound<D: Decimal>(self) -> Bool {
   [@claimable, @twice, @other_grants, @other_work].all(part => part.units >= 0)
 }
 
+pub fn Split.plus<D: Decimal>(self, other: Split<D>) -> Split<D> {
+  Split {
+    claimable: @claimable + other.claimable,
+    twice: @twice + other.twice,
+    other_grants: @other_grants + other.other_grants,
+    other_work: @other_work + other.other_work,
+  }
+}
+
 pub fn split<D: Decimal>(available: D, taken: D, wanted: D) -> Split<D> {
   require 0 <= taken.units <= available.units and wanted.units >= 0
   claim result.is_sound() and result.total() == available
   claim result.claimable + taken <= available and result.claimable <= wanted
-  claim if wanted + taken <= available {
+  claim if wanted <= available - taken {
     result.claimable == wanted
   } else {
     result.claimable + taken == available

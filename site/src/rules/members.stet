@@ -1,0 +1,77 @@
+// What's entered for a member: their pay, absences and hours, month by month.
+import json { Json }
+import time
+import ./names { Id, Name }
+import ./units { Amount, Euros, Hours, MonthHours }
+
+// Hours that another grant has already been charged for.
+pub data Booking { grant: Id, hours: MonthHours }
+
+pub data Timesheet {
+  month: time.YearMonth,
+  pay: Amount = 0,
+  contributions: Amount = 0,
+  scheduled: MonthHours = 0,
+  absent: MonthHours = 0,
+  project: MonthHours = 0,
+  bookings: List<Booking> = [],
+}
+
+pub fn Timesheet.cost(self) -> Euros { @pay + @contributions }
+pub fn Timesheet.worked(self) -> Hours { @scheduled - @absent }
+pub fn Timesheet.elsewhere(self) -> Hours { @bookings.sum(booking => booking.hours) }
+
+pub fn Timesheet.hours_on(self, grant: Id) -> Hours {
+  @bookings.filter(booking => booking.grant == grant).sum(booking => booking.hours)
+}
+
+// Too many hours on this project can be disallowed. Too many on other grants can't be put right
+// from here, so such a month is never stored.
+pub fn Timesheet.is_possible(self) -> Bool { 0 <= @elsewhere() <= @worked() }
+
+pub fn Timesheet.is_blank(self) -> Bool { self == Timesheet { month: @month } }
+
+pub data ImpossibleMonth { sheet: Timesheet }
+
+pub data Person { name: Name, role: Text = "" }
+
+pub type Member { pub readonly id: Id, pub person: Person, pub readonly sheets: List<Timesheet> }
+  claim every sheet in @sheets {
+    0
+      <= sheet.bookings.sum(booking => booking.hours.units)
+      <= sheet.scheduled.units - sheet.absent.units
+  }
+  // No month is entered twice.
+  // allow(slow-guard): A member has twelve timesheets a year.
+  claim every later in 0..@sheets.size {
+    every earlier in 0..later { @sheets[earlier].month != @sheets[later].month }
+  }
+
+pub Member is Json
+
+pub fn Member.new(id: Id, take person: Person) -> Member { Member { id, person, sheets: [] } }
+
+pub fn Member.total_cost(self) -> Euros { @sheets.sum(sheet => sheet.cost()) }
+pub fn Member.hours_on(self, grant: Id) -> Hours { @sheets.sum(sheet => sheet.hours_on(grant)) }
+
+pub fn Member.sheet_for(self, month: time.YearMonth) -> Timesheet {
+  @sheets.first_where(sheet => sheet.month == month) else Timesheet { month }
+}
+
+// Puts the timesheet in place of its month's. A blank one isn't kept.
+pub fn Member.enter(edit self, take sheet: Timesheet) {
+  claim succeeds == (old sheet).is_possible()
+  claim if fails { identical(self, old self) }
+  claim every other in old @sheets { other.month == (old sheet).month or @sheets.has(other) }
+
+  if not sheet.is_possible() { fail ImpossibleMonth { sheet } }
+  if @sheets.find_where(other => other.month == sheet.month) is some(at) { _ = @sheets.remove(at) }
+  if not sheet.is_blank() { @sheets.push(sheet) }
+}
+
+pub fn Member.forget_grant(edit self, grant: Id) {
+  for sheet in copy @sheets {
+    bookings = sheet.bookings.filter(booking => booking.grant != grant)
+    @enter(Timesheet { ..sheet, bookings }) catch _ { panic("fewer hours are always possible") }
+  }
+}

@@ -1,0 +1,106 @@
+// What became of an entered cost: the part that's claimed, and the cause of every cent that isn't.
+import ./units { Euros }
+
+// `is_cut` marks the causes that take away something which this project did use.
+pub table Cause  | label: Str                 | is_cut: Bool {
+  claimed_twice  | "Would be claimed twice"   | true
+  over_ceiling   | "Above the hourly ceiling" | true
+  over_limit     | "Over a category limit"    | true
+  other_grants   | "Charged to other grants"  | false
+  other_work     | "Not used on this project" | false
+  outside_period | "Outside the grant period" | false
+  rounding       | "Rounded down"             | false
+}
+
+pub type Outcome {
+  pub readonly entered: Euros,
+  pub readonly claimed: Euros,
+  pub readonly claimed_twice: Euros,
+  pub readonly over_ceiling: Euros,
+  pub readonly over_limit: Euros,
+  pub readonly other_grants: Euros,
+  pub readonly other_work: Euros,
+  pub readonly outside_period: Euros,
+  pub readonly rounding: Euros,
+}
+  claim @claimed + @disallowed() == @entered
+  claim @claimed >= 0 and every cause: Cause { @amount_for(cause) >= 0 }
+
+pub fn Outcome.new(
+  entered: Euros = 0,
+  claimed: Euros = 0,
+  claimed_twice: Euros = 0,
+  over_ceiling: Euros = 0,
+  over_limit: Euros = 0,
+  other_grants: Euros = 0,
+  other_work: Euros = 0,
+  outside_period: Euros = 0,
+  rounding: Euros = 0,
+) -> Outcome {
+  spec parts = [
+    claimed,
+    claimed_twice,
+    over_ceiling,
+    over_limit,
+    other_grants,
+    other_work,
+    outside_period,
+    rounding,
+  ]
+  proved require parts.sum() == entered and parts.all(part => part >= 0)
+
+  Outcome {
+    entered,
+    claimed,
+    claimed_twice,
+    over_ceiling,
+    over_limit,
+    other_grants,
+    other_work,
+    outside_period,
+    rounding,
+  }
+}
+
+pub fn Outcome.amount_for(self, cause: Cause) -> Euros {
+  match cause {
+    :claimed_twice => @claimed_twice
+    :over_ceiling => @over_ceiling
+    :over_limit => @over_limit
+    :other_grants => @other_grants
+    :other_work => @other_work
+    :outside_period => @outside_period
+    :rounding => @rounding
+  }
+}
+
+// This adds up the causes. It isn't the entered cost less the claim, which would balance whatever
+// had gone astray.
+pub fn Outcome.disallowed(self) -> Euros {
+  @claimed_twice
+    + @over_ceiling
+    + @over_limit
+    + @other_grants
+    + @other_work
+    + @outside_period
+    + @rounding
+}
+
+pub fn Outcome.plus(self, other: Outcome) -> Outcome {
+  claim result.entered == @entered + other.entered and result.claimed == @claimed + other.claimed
+  claim every cause: Cause {
+    result.amount_for(cause) == @amount_for(cause) + other.amount_for(cause)
+  }
+
+  Outcome {
+    entered: @entered + other.entered,
+    claimed: @claimed + other.claimed,
+    claimed_twice: @claimed_twice + other.claimed_twice,
+    over_ceiling: @over_ceiling + other.over_ceiling,
+    over_limit: @over_limit + other.over_limit,
+    other_grants: @other_grants + other.other_grants,
+    other_work: @other_work + other.other_work,
+    outside_period: @outside_period + other.outside_period,
+    rounding: @rounding + other.rounding,
+  }
+}

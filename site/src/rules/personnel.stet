@@ -1,0 +1,127 @@
+// Works out a member's hourly cost, the hours that can be claimed, and what they come to.
+import ./members { Member, Timesheet }
+import ./outcome { Outcome }
+import ./sharing { Split }
+import ./spans { Span }
+import ./units { Amount, Euros, Hours, cost_of }
+
+// The part of one month that falls within the grant period.
+pub type MonthWorking {
+  pub readonly sheet: Timesheet,
+  pub readonly days: Int,
+  pub readonly cost: Euros,
+  pub readonly hours: Split<Hours>,
+}
+  // The hours on this claim and on every other grant never exceed the hours worked that month.
+  claim @hours.claimable + @sheet.elsewhere() <= @sheet.worked()
+  claim @hours.claimable <= @sheet.project
+  claim @hours.is_sound() and 0 <= @cost <= @sheet.cost()
+
+pub fn work_out_month(sheet: Timesheet, period: Span) -> MonthWorking {
+  require sheet.is_possible()
+  spec span = spans.month(sheet.month)
+  spec inside = span.days_within(period)
+  claim result.sheet == sheet
+  claim result.cost.units == sheet.cost().units * inside / span.days()
+  claim result.hours.claimable.units * span.days() <= sheet.project.units * inside
+
+  // In a whole month, hours are only struck off where they don't fit.
+  claim if inside == span.days() {
+    result.hours.claimable == min(Hours(sheet.project), sheet.worked() - sheet.elsewhere())
+  }
+
+  month = spans.month(sheet.month)
+  hours = sharing.split(
+    month.part_within(period, sheet.worked()),
+    month.part_within(period, sheet.elsewhere()),
+    month.part_within<Hours>(period, sheet.project),
+  )
+  MonthWorking {
+    sheet,
+    days: month.days_within(period),
+    cost: month.part_within(period, sheet.cost()),
+    hours,
+  }
+}
+
+// The hours on this project that were never worked. No pay stands behind them.
+pub fn MonthWorking.unworked(self) -> Hours {
+  if @days == 0 { 0 } else { max(@sheet.project - @sheet.worked(), 0) }
+}
+
+pub data MemberWorking {
+  months: List<MonthWorking>,
+  cost_in_period: Euros,
+  hours: Split<Hours>,
+  hourly_cost: Euros,
+  rate: Euros,  // The hourly cost, or the funder's ceiling if that's lower.
+  outcome: Outcome,
+}
+
+pub fn work_out(member: Member, period: Span, ceiling: Amount?) -> MemberWorking {
+  claim result.outcome.entered == member.total_cost()
+  claim result.months.size == member.sheets.size
+  claim every i, month in result.months { month.sheet == member.sheets[i] }
+  claim result.hours.claimable == result.months.sum(month => month.hours.claimable)
+  claim result.outcome.claimed == cost_of(result.hours.claimable, result.rate)
+  claim result.rate == min(result.hourly_cost, ceiling else result.hourly_cost)
+  claim result.outcome.claimed <= pay_within(member.sheets, period)
+
+  var months = List<MonthWorking>(), cost_in_period: Euros = 0
+  var hours = Split<Hours> { claimable: 0, twice: 0, other_grants: 0, other_work: 0 }
+  for done, sheet in member.sheets {
+    invariant cost_in_period == pay_within(member.sheets[..done], period)
+
+    month = work_out_month(sheet, period)
+    cost_in_period += month.cost
+    hours = hours.plus(month.hours)
+    months.push(month)
+  }
+
+  hourly_cost = cost_per_hour(cost_in_period, hours.total())
+  rate = min(hourly_cost, ceiling else hourly_cost)
+  outcome = price_hours(member.total_cost(), cost_in_period, hours, rate)
+  MemberWorking { months, cost_in_period, hours, hourly_cost, rate, outcome }
+}
+
+spec fn pay_within(sheets: [Timesheet], period: Span) -> Euros {
+  sheets.sum(sheet => spans.month(sheet.month).part_within(period, sheet.cost()))
+}
+
+// It's taken over the whole period, so that a month of holiday doesn't make its few hours dear.
+fn cost_per_hour(cost: Euros, worked: Hours) -> Euros {
+  require cost >= 0 and worked >= 0
+  claim result >= 0 and result.units * worked.units <= cost.units * 100
+  claim if worked > 0 { (result.units + 1) * worked.units > cost.units * 100 }
+
+  if worked == 0 { 0 } else { Euros.units(cost.units * 100 / worked.units) }
+}
+
+fn price_hours(entered: Euros, in_period: Euros, hours: Split<Hours>, rate: Euros) -> Outcome {
+  require 0 <= in_period <= entered and hours.is_sound()
+  require 0 <= rate <= cost_per_hour(in_period, hours.total())
+  claim result.entered == entered and result.claimed == cost_of(hours.claimable, rate)
+  claim result.claimed <= in_period
+
+  outside_period = entered - in_period
+  if hours.total() == 0 {
+    return Outcome(entered: entered, other_work: in_period, outside_period: outside_period)
+  }
+
+  hourly_cost = cost_per_hour(in_period, hours.total())
+  at_cost = cost_of(hours.claimable, hourly_cost)
+  claimed = cost_of(hours.claimable, rate)
+  claimed_twice = cost_of(hours.twice, hourly_cost)
+  other_grants = cost_of(hours.other_grants, hourly_cost)
+  other_work = cost_of(hours.other_work, hourly_cost)
+  Outcome(
+    entered: entered,
+    claimed: claimed,
+    claimed_twice: claimed_twice,
+    over_ceiling: at_cost - claimed,
+    other_grants: other_grants,
+    other_work: other_work,
+    outside_period: outside_period,
+    rounding: in_period - at_cost - claimed_twice - other_grants - other_work,
+  )
+}

@@ -1,0 +1,69 @@
+import ./members { Booking, member_with, month_of }
+import ./spans { span }
+
+fn full_month(month: Str, project: units.MonthHours, elsewhere: units.MonthHours = 0) -> Timesheet {
+  Timesheet {
+    month: month_of(month),
+    pay: 3200,
+    contributions: 1000,
+    scheduled: 140,
+    project,
+    bookings: [Booking { grant: 7, hours: elsewhere }],
+  }
+}
+
+fn in_2026(sheets: [Timesheet], ceiling: Amount? = none) -> MemberWorking {
+  work_out(member_with(sheets), span("2026-01-01", "2026-12-31"), ceiling)
+}
+
+test "hours that another grant has had aren't claimed again" {
+  working = in_2026([full_month("2026-03", 100, elsewhere: 60)])
+  expect (working.hourly_cost, working.hours.claimable) == (30, 80)
+  expect working.outcome
+    == Outcome(entered: 4200, claimed: 2400, claimed_twice: 600, other_grants: 1200)
+}
+
+test "spare hours in one month don't make room in another" {
+  working = in_2026([full_month("2026-03", 100, elsewhere: 60), full_month("2026-04", 10)])
+  expect working.hours.claimable == 90
+}
+
+test "an absence raises the hourly cost and takes away hours to claim" {
+  working =
+    in_2026([full_month("2026-07", 0), Timesheet { ..full_month("2026-08", 90), absent: 70 }])
+  expect (working.hourly_cost, working.hours.claimable) == (40, 70)
+  expect working.months.map(month => month.unworked()) == [0, 20]
+  expect working.outcome == Outcome(entered: 8400, claimed: 2800, other_work: 5600)
+}
+
+test "a bonus paid before the period doesn't raise the hourly cost" {
+  working =
+    in_2026([Timesheet { ..full_month("2025-12", 140), pay: 9000 }, full_month("2026-01", 140)])
+  expect working.outcome == Outcome(entered: 14_200, claimed: 4200, outside_period: 10_000)
+}
+
+test "a month that the period only partly covers counts by its days" {
+  member = member_with([full_month("2026-04", 90)])
+  working = work_out(member, span("2026-04-21", "2026-12-31"), none)
+  expect (working.cost_in_period, working.hours.total(), working.hours.claimable)
+    == (1400, 46.66, 30)
+  expect working.outcome == Outcome(
+    entered: 4200,
+    claimed: 900,
+    other_work: 499.80,
+    outside_period: 2800,
+    rounding: 0.20,
+  )
+}
+
+test "the ceiling cuts the rate and not the hours" {
+  working = in_2026([full_month("2026-03", 140)], ceiling: 25)
+  expect (working.hourly_cost, working.rate, working.hours.claimable) == (30, 25, 140)
+  expect working.outcome == Outcome(entered: 4200, claimed: 3500, over_ceiling: 700)
+}
+
+test "pay for a member who worked no hours can't be claimed" {
+  working = in_2026([Timesheet { ..full_month("2026-03", 50), absent: 140 }])
+  expect working.outcome == Outcome(entered: 4200, other_work: 4200)
+  expect in_2026([]).outcome == Outcome()
+}
