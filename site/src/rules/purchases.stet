@@ -1,0 +1,102 @@
+// What's entered for a machine or an expense, with what other grants have been charged for it.
+import json { Json }
+import ./names { Id, Name }
+import ./spans { Day, Span }
+import ./terms { Category }
+import ./units { Amount, Euros, Percent }
+
+pub type Life = Int where 1 <= it <= 600, "must be from 1 to 600 months"
+
+// `share` is how much of its use during the grant period is for this project.
+pub data Machine { name: Name, price: Amount, in_service: Day, life: Life, share: Percent = 100 }
+
+pub type Kind = materials | travel | subcontracting
+
+// An expense with no last day falls on its first.
+pub data Expense {
+  name: Name,
+  kind: Kind,
+  price: Amount,
+  first_day: Day,
+  last_day: Day? = none,
+  share: Percent = 100,
+} where first_day <= (last_day else first_day), "The last day can't come before the first."
+
+pub type Item = machine(Machine) | expense(Expense)
+
+pub fn Item.name(self) -> Str {
+  match self {
+    :machine(machine) => machine.name
+    :expense(expense) => expense.name
+  }
+}
+
+pub fn Item.price(self) -> Amount {
+  match self {
+    :machine(machine) => machine.price
+    :expense(expense) => expense.price
+  }
+}
+
+pub fn Item.share(self) -> Percent {
+  match self {
+    :machine(machine) => machine.share
+    :expense(expense) => expense.share
+  }
+}
+
+// The days that its price is spread over.
+pub fn Item.span(self) -> Span {
+  match self {
+    :machine(machine) => spans.of_months(machine.in_service, machine.life)
+    :expense(expense) => Span {
+      first: expense.first_day,
+      last: expense.last_day else expense.first_day,
+    }
+  }
+}
+
+pub fn Item.category(self) -> Category {
+  match self {
+    :machine(_) => :equipment
+    :expense(expense) => match expense.kind {
+      :materials => :materials
+      :travel => :travel
+      :subcontracting => :subcontracting
+    }
+  }
+}
+
+// What another grant has been charged, and the days that it was charged for.
+pub data Charge { grant: Id, amount: Amount, first_day: Day, last_day: Day }
+  where first_day <= last_day, "The last day can't come before the first."
+
+pub fn Charge.span(self) -> Span { Span { first: @first_day, last: @last_day } }
+
+pub data Overcharged { price: Euros, charged: Euros }
+
+pub type Purchase {
+  pub readonly id: Id,
+  pub readonly item: Item,
+  pub readonly charges: List<Charge>,
+}
+  // Other grants are never charged more than it cost.
+  claim @charges.sum(charge => charge.amount.units) <= @item.price().units
+
+pub Purchase is Json
+
+pub fn Purchase.new(id: Id, take item: Item, take charges: List<Charge> = []) -> Purchase {
+  charged: Euros = charges.sum(charge => charge.amount)
+  if charged > item.price() { fail Overcharged { price: item.price(), charged } }
+  Purchase { id, item, charges }
+}
+
+pub fn Purchase.charged(self) -> Euros { @charges.sum(charge => charge.amount) }
+
+pub fn Purchase.charged_to(self, grant: Id) -> Euros {
+  @charges.filter(charge => charge.grant == grant).sum(charge => charge.amount)
+}
+
+pub fn Purchase.forget_grant(edit self, grant: Id) {
+  @charges.retain(charge => charge.grant != grant)
+}

@@ -1,0 +1,68 @@
+// Works out how much of a purchase can be claimed, by spreading its price over its days.
+import ./outcome { Outcome }
+import ./purchases { Purchase }
+import ./sharing
+import ./spans { Span }
+import ./units { Euros, percent_of }
+
+pub data PurchaseWorking {
+  days: Int,
+  days_in_period: Int,
+  cost_in_period: Euros,
+  wanted: Euros,  // This project's share of the cost in the period.
+  taken: Euros,   // The part of the cost in the period that other grants have had.
+  outcome: Outcome,
+}
+
+pub fn work_out(purchase: Purchase, period: Span) -> PurchaseWorking {
+  spec span = purchase.item.span()
+  spec price = purchase.item.price()
+  claim result.outcome.entered == price
+  claim result.cost_in_period.units == price.units * span.days_within(period) / span.days()
+  claim result.outcome.outside_period == price - result.cost_in_period
+
+  // The claim is this project's share of the cost in the period, as far as other grants leave room.
+  claim result.outcome.claimed.units == min(
+    result.cost_in_period.units * purchase.item.share().units / 10_000,
+    min(
+      max(result.cost_in_period.units - charged_within(purchase, period).units, 0),
+      price.units - purchase.charged().units,
+    ),
+  )
+
+  // Whatever the rule, no day outside the period is paid for, and nothing is paid for twice.
+  claim result.outcome.claimed.units * span.days() <= price.units * span.days_within(period)
+  claim result.outcome.claimed.units + purchase.charged().units <= price.units
+
+  entered = purchase.item.price()
+  life = purchase.item.span()
+  cost_in_period = life.part_within<Euros>(period, entered)
+  wanted = percent_of(cost_in_period, purchase.item.share())
+
+  // A grant that wrote the purchase off faster than we do, or paid for it outright, has had some of
+  // this period's cost too, though its dates are all earlier.
+  unpaid = entered - purchase.charged()
+  taken = min(max(charged_within(purchase, period), cost_in_period - unpaid), cost_in_period)
+
+  parts = sharing.split(cost_in_period, taken, wanted)
+  outcome = Outcome(
+    entered: entered,
+    claimed: parts.claimable,
+    claimed_twice: parts.twice,
+    other_grants: parts.other_grants,
+    other_work: parts.other_work,
+    outside_period: entered - cost_in_period,
+  )
+  PurchaseWorking {
+    days: life.days(),
+    days_in_period: life.days_within(period),
+    cost_in_period,
+    wanted,
+    taken,
+    outcome,
+  }
+}
+
+pub fn charged_within(purchase: Purchase, period: Span) -> Euros {
+  purchase.charges.sum(charge => charge.span().part_within<Euros>(period, charge.amount))
+}
