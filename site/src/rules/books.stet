@@ -1,0 +1,140 @@
+// Everything that the finance team enters, and the changes that can be made to it.
+import json { Json }
+import ./members { Member, Person, Timesheet }
+import ./names { Id, Name, is_same_name }
+import ./purchases { Charge, Item, Purchase }
+import ./terms { Terms }
+
+pub data OtherGrant { key id: Id, name: Name }
+
+pub data Books {
+  terms: Terms,
+  members: List<Member> = [],
+  purchases: List<Purchase> = [],
+  other_grants: List<OtherGrant> = [],
+  next_id: Id = 1,
+}
+
+pub Books is Json
+
+// `gone` means that a record was removed, as another tab may do while a form is open.
+pub type Refusal = name_taken | gone
+
+// Returns none unless the text is books that the page could have written.
+pub fn read(text: Str) -> Books? {
+  books = try json.try_decode<Books>(text)
+  if books.has_sound_ids() { books } else { none }
+}
+
+fn Books.has_sound_ids(self) -> Bool {
+  grants = @other_grants.map(grant => grant.id)
+  ids = grants + @members.map(member => member.id) + @purchases.map(purchase => purchase.id)
+  sheets = @members.flat_map(member => member.sheets)
+  Set.of(ids).size == ids.size
+    and ids.all(id => id < @next_id)
+    and sheets.all(sheet => sheet.bookings.all(booking => grants.has(booking.grant)))
+    and @purchases.all(purchase => purchase.charges.all(charge => grants.has(charge.grant)))
+}
+
+fn Books.take_id(edit self) -> Id {
+  @next_id += 1
+  @next_id - 1
+}
+
+pub fn Books.member(self, id: Id) -> read Member? {
+  @members.first_where(member => member.id == id)
+}
+
+pub fn Books.purchase(self, id: Id) -> read Purchase? {
+  @purchases.first_where(purchase => purchase.id == id)
+}
+
+pub fn Books.grant_name(self, id: Id) -> Text {
+  @other_grants.first_where(grant => grant.id == id)?.name else "another grant"
+}
+
+// Each `save` adds a record if it's given no id, and returns the record's id.
+pub fn Books.save_member(edit self, id: Id?, take person: Person) -> Id {
+  if @members.any(other => other.id != id and is_same_name(other.person.name, person.name)) {
+    fail Refusal.name_taken
+  }
+
+  if id is some(known) {
+    @members[@place_of_member(known)].person = person
+    return known
+  }
+
+  added = @take_id()
+  @members.push(Member(added, person))
+  added
+}
+
+pub fn Books.save_purchase(edit self, id: Id?, take item: Item) -> Id {
+  if @purchases.any(other => other.id != id and is_same_name(other.item.name(), item.name())) {
+    fail Refusal.name_taken
+  }
+
+  if id is some(known) {
+    at = @place_of_purchase(known)
+    @purchases[at] = Purchase(known, item, @purchases[at].charges)
+    return known
+  }
+
+  added = @take_id()
+  @purchases.push(Purchase(added, item))
+  added
+}
+
+pub fn Books.save_grant(edit self, id: Id?, take name: Name) -> Id {
+  if @other_grants.any(other => other.id != id and is_same_name(other.name, name)) {
+    fail Refusal.name_taken
+  }
+
+  if id is some(known) {
+    @other_grants[@place_of_grant(known)].name = name
+    return known
+  }
+
+  added = @take_id()
+  @other_grants.push(OtherGrant { id: added, name })
+  added
+}
+
+// Enters all of the timesheets, or none of them.
+pub fn Books.enter_sheets(edit self, id: Id, sheets: [Timesheet]) {
+  at = @place_of_member(id)
+  var member = copy @members[at]
+  for sheet in sheets {
+    for booking in sheet.bookings { _ = @place_of_grant(booking.grant) }
+    member.enter(sheet)
+  }
+
+  @members[at] = member
+}
+
+pub fn Books.set_charges(edit self, id: Id, take charges: List<Charge>) {
+  at = @place_of_purchase(id)
+  for charge in charges { _ = @place_of_grant(charge.grant) }
+  @purchases[at] = Purchase(id, @purchases[at].item, charges)
+}
+
+// Removes the member, purchase or other grant that has this id. A grant's charges go with it.
+pub fn Books.remove(edit self, id: Id) {
+  @members.retain(member => member.id != id)
+  @purchases.retain(purchase => purchase.id != id)
+  @other_grants.retain(grant => grant.id != id)
+  for edit member in @members { member.forget_grant(id) }
+  for edit purchase in @purchases { purchase.forget_grant(id) }
+}
+
+fn Books.place_of_member(self, id: Id) -> Size {
+  @members.find_where(member => member.id == id) else fail Refusal.gone
+}
+
+fn Books.place_of_purchase(self, id: Id) -> Size {
+  @purchases.find_where(purchase => purchase.id == id) else fail Refusal.gone
+}
+
+fn Books.place_of_grant(self, id: Id) -> Size {
+  @other_grants.find_where(grant => grant.id == id) else fail Refusal.gone
+}
