@@ -76,7 +76,7 @@ pub fn Books.save_purchase(edit self, id: Id?, take item: Item) -> Id {
 
   if id is some(known) {
     at = @place_of_purchase(known)
-    @purchases[at] = Purchase(known, item, @purchases[at].charges)
+    @purchases[at] = Purchase(known, item, copy @purchases[at].charges)
     return known
   }
 

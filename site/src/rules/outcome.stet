@@ -104,3 +104,19 @@ pub fn Outcome.plus(self, other: Outcome) -> Outcome {
     rounding: @rounding + other.rounding,
   }
 }
+
+pub fn total(outcomes: [Outcome]) -> Outcome {
+  claim result.entered == outcomes.sum(outcome => outcome.entered)
+  claim result.claimed == outcomes.sum(outcome => outcome.claimed)
+
+  var sum = Outcome()
+  for outcome in outcomes { sum = sum.plus(outcome) }
+  sum
+}
+
+// Lowers the claim, and puts the difference down to a category's limit.
+pub fn Outcome.limited_to(self, kept: Euros) -> Outcome {
+  require 0 <= kept <= @claimed
+
+  Outcome { ..self, claimed: kept, over_limit: @over_limit + @claimed - kept }
+}

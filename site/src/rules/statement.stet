@@ -1,0 +1,159 @@
+// Draws up the cost statement from the books.
+import ./books { Books }
+import ./limits
+import ./names { Id }
+import ./outcome { Outcome }
+import ./personnel
+import ./purchases { Purchase }
+import ./spreading
+import ./terms { Category, Limit }
+import ./units { Euros, percent_of }
+
+// One member or purchase.
+pub data Line { key id: Id, name: Text, outcome: Outcome }
+
+pub type Section {
+  pub readonly category: Category,
+  pub readonly most: Euros?,
+  pub readonly lines: List<Line>,
+  pub readonly total: Outcome,
+}
+  claim @total.entered == @lines.sum(line => line.outcome.entered)
+  claim @total.claimed == @lines.sum(line => line.outcome.claimed)
+  claim @total.claimed <= (@most else @total.claimed)
+
+pub type Statement {
+  pub readonly sections: List<Section>,
+  pub readonly total: Outcome,
+  pub readonly requested: Euros,
+}
+  claim @total.entered == @sections.sum(section => section.total.entered)
+  claim @total.claimed == @sections.sum(section => section.total.claimed)
+  claim 0 <= @requested <= @total.claimed
+
+pub fn draw_up(books: Books) -> Statement {
+  // Every cent in the books is on the statement, where it's either claimed or disallowed.
+  claim result.total.claimed + result.total.disallowed()
+    == books.members.sum(member => member.total_cost())
+      + books.purchases.sum(purchase => purchase.item.price())
+  claim result.sections.map(section => section.category) == Category.all
+  claim every section in result.sections {
+    is_within(
+      section.total.claimed,
+      books.terms.limit_for(section.category),
+      result.sections[0].total.claimed,
+    )
+  }
+
+  // No line claims more than its own working allows.
+  claim result.sections[0].lines.size == books.members.size
+  claim every i, line in result.sections[0].lines {
+    line.outcome.claimed
+      <= personnel.work_out(
+        books.members[i],
+        books.terms.period(),
+        books.terms.hourly_ceiling,
+      ).outcome.claimed
+  }
+
+  claim every section in result.sections[1..] {
+    every line in section.lines { stays_within_its_purchase(line, books) }
+  }
+
+  claim result.requested.units
+    == result.total.claimed.units * books.terms.funding_rate.units / 10_000
+
+  staff = limited(:personnel, member_lines(books), books.terms.personnel_budget)
+  personnel_claimed = staff.total.claimed
+  sections: List<Section> = [
+    staff,
+    purchases_in(:equipment, books, personnel_claimed),
+    purchases_in(:materials, books, personnel_claimed),
+    purchases_in(:travel, books, personnel_claimed),
+    purchases_in(:subcontracting, books, personnel_claimed),
+  ]
+  proof each_purchase_has_one_section(books.purchases)
+  total = outcome.total(sections.map(section => section.total))
+  Statement { sections, total, requested: percent_of(total.claimed, books.terms.funding_rate) }
+}
+
+spec fn is_within(claimed: Euros, limit: Limit, personnel: Euros) -> Bool {
+  (if limit.budget is some(budget) { claimed <= budget })
+    and (if limit.share_of_personnel is some(share) {
+      claimed.units * 10_000 <= personnel.units * share.units
+    })
+}
+
+spec fn stays_within_its_purchase(line: Line, books: Books) -> Bool {
+  any purchase in books.purchases {
+    purchase.id == line.id
+      and line.outcome.claimed <= spreading.work_out(purchase, books.terms.period()).outcome.claimed
+  }
+}
+
+spec fn price_of(purchases: [Purchase], category: Category) -> Int {
+  purchases
+    .filter(purchase => purchase.item.category() == category)
+    .sum(purchase => purchase.item.price().units)
+}
+
+proof fn each_purchase_has_one_section(purchases: [Purchase]) {
+  claim purchases.sum(purchase => purchase.item.price().units)
+    == price_of(purchases, :equipment)
+      + price_of(purchases, :materials)
+      + price_of(purchases, :travel)
+      + price_of(purchases, :subcontracting)
+
+  if purchases.size > 0 { each_purchase_has_one_section(purchases[1..]) }
+}
+
+pub fn Statement.line(self, id: Id) -> Line? {
+  @sections.flat_map(section => section.lines).first_where(line => line.id == id)
+}
+
+fn member_lines(books: Books) -> List<Line> {
+  claim result.sum(line => line.outcome.entered) == books.members.sum(member => member.total_cost())
+
+  books.members.map(member => Line {
+    id: member.id,
+    name: member.person.name,
+    outcome: personnel.work_out(member, books.terms.period(), books.terms.hourly_ceiling).outcome,
+  })
+}
+
+fn purchases_in(category: Category, books: Books, personnel_claimed: Euros) -> Section {
+  claim result.total.entered.units == price_of(books.purchases, category)
+  claim every line in result.lines { stays_within_its_purchase(line, books) }
+
+  lines = books.purchases
+    .filter(purchase => purchase.item.category() == category)
+    .map(purchase => Line {
+      id: purchase.id,
+      name: purchase.item.name(),
+      outcome: spreading.work_out(purchase, books.terms.period()).outcome,
+    })
+
+  limited(category, lines, limits.most_allowed(books.terms.limit_for(category), personnel_claimed))
+}
+
+fn limited(category: Category, lines: [Line], most: Euros?) -> Section {
+  require (most else 0) >= 0
+  spec wanted = lines.sum(line => line.outcome.claimed)
+  claim result.category == category and result.most == most
+  claim result.total.claimed == min(wanted, most else wanted)
+  claim result.total.entered == lines.sum(line => line.outcome.entered)
+
+  // A limit only ever lowers a line's claim.
+  claim result.lines.size == lines.size
+  claim every i, line in result.lines {
+    line.id == lines[i].id and line.outcome.claimed <= lines[i].outcome.claimed
+  }
+
+  kept = limits.hold_to(lines.map(line => line.outcome.claimed), most)
+  var held = List<Line>()
+  for i, line in lines {
+    held.push(Line { ..line, outcome: line.outcome.limited_to(kept[i]) })
+  }
+
+  Section { category, most, total: outcome.total(held.map(line => line.outcome)), lines: held }
+}
