@@ -1,0 +1,18 @@
+// Each screen's address is a fragment, such as #members/3, so the page works from any folder of any
+// host.
+import icons
+import ./rules/names { Id }
+
+pub table Screen | label: Str | icon: icons.Drawing {
+  overview       | "Overview" | icons.layout_dashboard
+}
+
+pub data Address { screen: Screen, detail: Text = "" }
+
+pub fn read(fragment: Str) -> Address {
+  (name, detail) = fragment.cut('/')
+  Address { screen: Screen.from_name(name) else :overview, detail: detail else "" }
+}
+
+pub fn of(screen: Screen) -> Href { "#{screen.name}" }
+pub fn of_record(screen: Screen, id: Id) -> Href { "#{screen.name}/{id}" }

@@ -1,0 +1,29 @@
+.equation {
+  display: grid;
+  grid-template-columns: repeat(3, auto) auto;
+  gap: 0;
+  border: 1px solid var(--border);
+  border-radius: calc(var(--radius) * 2);
+  overflow: hidden;
+}
+
+.equation div { position: relative; display: grid; gap: 0.2rem; padding: 1.1rem 1.5rem }
+.equation dt { font-size: 0.85rem; color: var(--muted-foreground) }
+.equation dd { margin: 0; font: 600 clamp(1.15rem, 2vw, 1.7rem) var(--font-heading) }
+.equation .claimed dd { color: var(--primary-text) }
+.equation .requested { background: var(--primary); color: var(--primary-foreground) }
+.equation .requested dt { color: inherit }
+
+.equation [data-sign]::before {
+  content: attr(data-sign);
+  position: absolute;
+  inset: auto auto 1.15rem -0.9rem;
+  font-size: 1.4rem;
+  color: var(--muted-foreground);
+}
+
+@media (max-width: 60rem) {
+  .equation { grid-template-columns: 1fr }
+  .equation div { grid-template-columns: 1fr auto; align-items: baseline; padding: 0.6rem 1rem 0.6rem 1.9rem }
+  .equation [data-sign]::before { inset: 0.65rem auto auto 0.7rem; font-size: 1rem }
+}

@@ -1,0 +1,19 @@
+// How figures and dates are written on the page.
+import locale
+import time
+import ./rules/spans { Span }
+import ./rules/units { Euros, Hours, Percent }
+
+pub fn euros(amount: Euros) -> Text { locale.money(amount, "EUR") }
+pub fn hours(count: Hours) -> Text { "{locale.number(count)} h" }
+pub fn percent(share: Percent) -> Text { "{locale.number(share)}%" }
+
+pub fn date(day: time.Date) -> Text { "{day.day} {month(day.year_month())}" }
+
+pub fn month(month: time.YearMonth) -> Text {
+  "{locale.month_name(month.month, short: true)} {month.year}"
+}
+
+pub fn dates(span: Span) -> Text {
+  if span.days() == 1 { date(span.first) } else { "{date(span.first)} – {date(span.last)}" }
+}
