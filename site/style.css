@@ -34,3 +34,20 @@ h1, h2 { overflow-wrap: anywhere }
   text-transform: uppercase;
   color: var(--primary-text);
 }
+
+.headline { color: var(--muted-foreground) }
+.headline strong { font: 600 1.5rem var(--font-heading); color: var(--foreground) }
+
+.fate { white-space: nowrap }
+
+.fate::before {
+  content: "";
+  display: inline-block;
+  width: 0.65em;
+  height: 0.65em;
+  margin-inline-end: 0.5em;
+  border-radius: 2px;
+  background: var(--fate);
+}
+
+td.wrap { padding-block: 0.55rem }

@@ -3,8 +3,9 @@
 import icons
 import ./rules/names { Id }
 
-pub table Screen | label: Str | icon: icons.Drawing {
-  overview       | "Overview" | icons.layout_dashboard
+pub table Screen | label: Str   | icon: icons.Drawing {
+  overview       | "Overview"   | icons.layout_dashboard
+  disallowed     | "Disallowed" | icons.scissors
 }
 
 pub data Address { screen: Screen, detail: Text = "" }

@@ -3,6 +3,8 @@ import icons { Icon }
 import router
 import site
 import ./address { Screen }
+import ./rules/outcome { Cause }
+import ./screens/disallowed { Disallowed }
 import ./screens/overview { Overview }
 
 const config = site.Config { base: "./" }
@@ -27,6 +29,7 @@ view Page() {
     <main class="flow">
       match @here.screen {
         :overview => <Overview/>
+        :disallowed => <Disallowed key={@here.detail} cause={Cause.from_name(@here.detail)}/>
       }
     </main>
   </div>

@@ -1,0 +1,136 @@
+// Puts into words why each disallowed amount was disallowed.
+import fields
+import locale
+import ./rules/books { Books }
+import ./rules/members { Member }
+import ./rules/names { Id }
+import ./rules/outcome { Cause }
+import ./rules/personnel { MemberWorking, MonthWorking }
+import ./rules/purchases { Purchase }
+import ./rules/spans
+import ./rules/spreading
+import ./rules/statement { Line, Section, Statement }
+import ./rules/terms { Category }
+import ./rules/units { Euros }
+import ./wording { dates, euros, hours, percent }
+
+pub data Finding {
+  id: Id,
+  name: Text,
+  category: Category,
+  cause: Cause,
+  amount: Euros,
+  reason: Text,
+}
+
+pub Finding is fields.Fields
+
+// There's one finding for each cause of each line, unless its amount is zero.
+pub fn findings(books: Books, statement: Statement) -> List<Finding> {
+  var found = List<Finding>()
+  for section in statement.sections {
+    for line in section.lines {
+      for cause in Cause.all {
+        amount = line.outcome.amount_for(cause)
+        if amount == 0 { continue }
+        reason = reason_for(cause, line, section, books)
+        found.push(Finding {
+          id: line.id,
+          name: line.name,
+          category: section.category,
+          cause,
+          amount,
+          reason,
+        })
+      }
+    }
+  }
+
+  found
+}
+
+fn reason_for(cause: Cause, line: Line, section: Section, books: Books) -> Text {
+  if cause == :over_limit { return limit_reason(section) }
+  if books.member(line.id) is some(member) { return member_reason(cause, member, books) }
+  purchase_reason(cause, books.purchase(line.id) else panic("a line has no source"), books)
+}
+
+fn limit_reason(section: Section) -> Text {
+  before = euros(section.total.claimed + section.total.over_limit)
+  limit = euros(section.most else panic("only a limit can cut a category"))
+  shared = if section.lines.count(line => line.outcome.over_limit > 0) > 1 {
+    " The cut is shared in proportion."
+  } else {
+    ""
+  }
+
+  "{section.category.label} came to {before}, and its limit is {limit}.{shared}"
+}
+
+fn member_reason(cause: Cause, member: Member, books: Books) -> Text {
+  working = personnel.work_out(member, books.terms.period(), books.terms.hourly_ceiling)
+  at_cost = "at {euros(working.hourly_cost)} an hour"
+  match cause {
+    :claimed_twice => {
+      clashes = months_where(working, month => month.hours.twice > 0)
+        .map(month => "{hours(month.hours.twice)} in {wording.month(month.sheet.month)}")
+      "Other grants already have {hours(working.hours.twice)} of this project's hours, {at_cost}: {locale.list(clashes)}."
+    }
+    :over_ceiling => "An hour costs {euros(working.hourly_cost)} and the ceiling is {euros(working.rate)}, so {euros(working.hourly_cost - working.rate)} comes off each of {hours(working.hours.claimable)}."
+    :other_grants => {
+      in_period = months_where(working, month => month.days > 0)
+      names = books.other_grants.filter(
+        grant => in_period.any(month => month.sheet.hours_on(grant.id) > 0)
+      )
+      "{hours(working.hours.other_grants)} on {locale.list(names.map(grant => Text(grant.name)))}, {at_cost}."
+    }
+    :other_work if working.hours.total() == 0 => "No hours were worked in the grant period."
+    :other_work => "{hours(working.hours.other_work)} on the cooperative's other work, {at_cost}."
+    :outside_period => "Pay for {locale.list(times_outside(working))}."
+    :rounding => "The hourly cost and each amount are rounded down to the cent."
+    :over_limit => panic("a limit belongs to a category")
+  }
+}
+
+pub fn months_where(working: MemberWorking, test: fn(MonthWorking) -> Bool) -> List<MonthWorking> {
+  working.months.filter(test).sorted_by(month => month.sheet.month)
+}
+
+fn times_outside(working: MemberWorking) -> List<Text> {
+  var whole = List<Text>(), partial = List<Text>()
+  for month in months_where(working, month => month.cost < month.sheet.cost()) {
+    name = wording.month(month.sheet.month)
+    days_outside = spans.month(month.sheet.month).days() - month.days
+    if month.days == 0 {
+      whole.push(name)
+    } else {
+      partial.push("{days_outside.with_noun("day", "days")} of {name}")
+    }
+  }
+
+  if whole.size > 3 { ["{whole.size} whole months"] + partial } else { whole + partial }
+}
+
+fn purchase_reason(cause: Cause, purchase: Purchase, books: Books) -> Text {
+  period = books.terms.period()
+  working = spreading.work_out(purchase, period)
+  names = books.other_grants.filter(grant => purchase.charged_to(grant.id) > 0)
+  others = locale.list(names.map(grant => Text(grant.name)))
+  had = if working.taken > spreading.charged_within(purchase, period) {
+    "{euros(purchase.charged())} of its {euros(purchase.item.price())} price has been charged to {others}"
+  } else {
+    "{euros(working.taken)} of its {euros(working.cost_in_period)} in the period has been charged to {others}"
+  }
+
+  match cause {
+    :claimed_twice => "{had}. That leaves {euros(working.outcome.claimed)} of this project's {euros(working.wanted)}."
+    :other_grants if working.outcome.claimed_twice > 0 =>
+      "{had}. This is the part outside this project's share."
+    :other_grants => "{had}."
+    :other_work => "This project has {percent(purchase.item.share())} of its use, and no grant has been charged for this part."
+    :outside_period if working.days_in_period == 0 =>
+      "It falls on {dates(purchase.item.span())}, wholly outside the period."
+    :outside_period => "{(working.days - working.days_in_period).with_commas()} of its {working.days.with_commas()} days are outside the period."
+    :over_ceiling | :rounding | :over_limit => panic("a purchase's own working has no such cause")
+  }
+}
