@@ -51,3 +51,7 @@ h1, h2 { overflow-wrap: anywhere }
 }
 
 td.wrap { padding-block: 0.55rem }
+
+/* Each part of a bar grows in proportion to its amount. */
+.bar { display: flex; width: 100%; min-width: 6rem; height: 0.55rem; border-radius: 3px; overflow: hidden; background: var(--accent) }
+.bar i { flex-basis: 0; background: var(--fate, transparent) }

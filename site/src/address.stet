@@ -2,6 +2,7 @@
 // host.
 import icons
 import ./rules/names { Id }
+import ./rules/outcome { Fate }
 
 pub table Screen | label: Str   | icon: icons.Drawing {
   overview       | "Overview"   | icons.layout_dashboard
@@ -17,3 +18,7 @@ pub fn read(fragment: Str) -> Address {
 
 pub fn of(screen: Screen) -> Href { "#{screen.name}" }
 pub fn of_record(screen: Screen, id: Id) -> Href { "#{screen.name}/{id}" }
+
+pub fn of_fate(fate: Fate) -> Href {
+  if fate is :disallowed(cause) { "#disallowed/{cause.name}" } else { "#statement" }
+}

@@ -120,3 +120,19 @@ pub fn Outcome.limited_to(self, kept: Euros) -> Outcome {
 
   Outcome { ..self, claimed: kept, over_limit: @over_limit + @claimed - kept }
 }
+
+pub type Fate = claimed | disallowed(Cause)
+
+pub fn Outcome.part(self, fate: Fate) -> Euros {
+  match fate {
+    :claimed => @claimed
+    :disallowed(cause) => @amount_for(cause)
+  }
+}
+
+// Returns the parts that aren't zero, beginning with the claim.
+pub fn Outcome.parts(self) -> List<(Fate, Euros)> {
+  var fates: List<Fate> = [:claimed]
+  for cause in Cause.all { fates.push(:disallowed(cause)) }
+  fates.map(fate => (fate, @part(fate))).filter(((_, amount)) => amount > 0)
+}

@@ -27,3 +27,9 @@
   .equation div { grid-template-columns: 1fr auto; align-items: baseline; padding: 0.6rem 1rem 0.6rem 1.9rem }
   .equation [data-sign]::before { inset: 0.65rem auto auto 0.7rem; font-size: 1rem }
 }
+
+.limits { display: grid; gap: 1rem; margin: 0; padding: 0; list-style: none }
+.limits li { display: flex; flex-wrap: wrap; justify-content: space-between; gap: 0.35rem 1rem }
+.limits b { font-weight: 500 }
+.limits span { color: var(--muted-foreground) }
+.limits strong { color: var(--destructive); font-weight: 500 }

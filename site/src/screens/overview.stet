@@ -1,4 +1,6 @@
 // The first screen: what's claimed, and where the rest of the money went.
+import ../parts/flow { Flow }
+import ../rules/statement { Section }
 import ../store
 import ../wording { dates, euros, percent }
 
@@ -11,6 +13,18 @@ pub view Overview() {
     </hgroup>
   </header>
   <Totals/>
+  <section>
+    <h2>"Where every cent went"</h2>
+    <Flow statement={store.drawn_up}/>
+  </section>
+  <section>
+    <h2>"Category limits"</h2>
+    <ul class="limits">
+      for section in store.drawn_up.sections key section.category.name {
+        <LimitGauge section={section}/>
+      }
+    </ul>
+  </section>
 }
 
 view Totals() {
@@ -25,4 +39,23 @@ view Totals() {
       <dd>{euros(store.drawn_up.requested)}</dd>
     </div>
   </dl>
+}
+
+view LimitGauge(section: Section) {
+  (claimed, over) = (section.total.claimed, section.total.over_limit)
+  room = (section.most else claimed) - claimed
+
+  <li>
+    <b>{section.category.label}</b>
+    <span>
+      {euros(claimed)}
+      if section.most is some(most) { " of {euros(most)}" } else { ", no limit" }
+      if over > 0 { <strong>", {euros(over)} over"</strong> }
+    </span>
+    <div class="bar" aria-hidden="true">
+      <i data-fate="claimed" style.flex-grow={claimed.units}></i>
+      <i data-fate="over_limit" style.flex-grow={over.units}></i>
+      <i style.flex-grow={room.units}></i>
+    </div>
+  </li>
 }

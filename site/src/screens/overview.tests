@@ -1,0 +1,42 @@
+import test_tabs { css, open_tab }
+
+with test_tabs
+
+test "the diagram labels each category and each fate with its amount" {
+  tab = open_tab("/")
+  expect tab.texts(css(".sources li")) == [
+    "Personnel €264,882.00",
+    "Equipment €121,200.00",
+    "Materials €13,100.50",
+    "Travel €4,760.20",
+    "Subcontracting €24,000.00",
+  ]
+  expect tab.texts(css(".ends li")) == [
+    "Claimed €187,606.99",
+    "Would be claimed twice €6,401.73",
+    "Above the hourly ceiling €3,543.34",
+    "Over a category limit €894.80",
+    "Charged to other grants €51,917.53",
+    "Not used on this project €40,476.59",
+    "Outside the grant period €137,054.97",
+    "Rounded down €46.75",
+  ]
+}
+
+test "pointing at a cause picks out its ribbons, and a click lists its amounts" {
+  tab = open_tab("/")
+  tab.hover("Would be claimed twice €6,401.73")
+  expect tab.count(css(".flow-diagram path:not(.faded)")) == 3
+  tab.click("Would be claimed twice €6,401.73")
+  expect tab.texts(css(".headline")) == ["€6,401.73 of €240,335.71"]
+}
+
+test "each category is set against the lower of its limits" {
+  expect open_tab("/").texts(css(".limits span")) == [
+    "€142,655.88, no limit",
+    "€10,209.09 of €28,531.17",
+    "€11,785.50 of €15,000.00",
+    "€3,000.00 of €3,000.00, €894.80 over",
+    "€19,956.52 of €21,398.38",
+  ]
+}
