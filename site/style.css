@@ -20,7 +20,6 @@
 
 body { font-variant-numeric: tabular-nums }
 h1 { font-size: 2rem; line-height: 1.15; letter-spacing: -0.01em }
-h2 { font-size: 1.3rem }
 h1, h2 { overflow-wrap: anywhere }
 
 .brand { font: 700 1.4rem var(--font-heading) }
@@ -55,3 +54,11 @@ td.wrap { padding-block: 0.55rem }
 /* Each part of a bar grows in proportion to its amount. */
 .bar { display: flex; width: 100%; min-width: 6rem; height: 0.55rem; border-radius: 3px; overflow: hidden; background: var(--accent) }
 .bar i { flex-basis: 0; background: var(--fate, transparent) }
+
+main:focus-visible { outline: none }
+main h2, dialog h2 { font-family: var(--font-heading); font-size: 1.35rem }
+.stats dd:first-of-type { font-family: var(--font-heading) }
+.tools { --gap: 0.1rem; flex-wrap: nowrap }
+
+.lines td small { display: block; color: var(--muted-foreground) }
+.lines .bar { min-width: 12rem }

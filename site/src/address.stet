@@ -6,6 +6,7 @@ import ./rules/outcome { Fate }
 
 pub table Screen | label: Str   | icon: icons.Drawing {
   overview       | "Overview"   | icons.layout_dashboard
+  members        | "Members"    | icons.users
   disallowed     | "Disallowed" | icons.scissors
 }
 
@@ -15,6 +16,8 @@ pub fn read(fragment: Str) -> Address {
   (name, detail) = fragment.cut('/')
   Address { screen: Screen.from_name(name) else :overview, detail: detail else "" }
 }
+
+pub fn Address.id(self) -> Id? { Id.of(try @detail.to_int()) }
 
 pub fn of(screen: Screen) -> Href { "#{screen.name}" }
 pub fn of_record(screen: Screen, id: Id) -> Href { "#{screen.name}/{id}" }

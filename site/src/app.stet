@@ -2,35 +2,103 @@
 import icons { Icon }
 import router
 import site
-import ./address { Screen }
+import widgets/shortcuts { Command }
+import widgets/toasts
+import widgets/tooltips
+import ./address { Address, Screen }
 import ./rules/outcome { Cause }
 import ./screens/disallowed { Disallowed }
+import ./screens/member { MemberScreen }
+import ./screens/members { Members }
 import ./screens/overview { Overview }
+import ./store
 
 const config = site.Config { base: "./" }
+
+type Step = undo | redo
 
 live here = address.read(router.fragment())
 
 view Page() {
-  <title>"{@here.screen.label} · Behin"</title>
-  <div class="shell side">
-    <header>
-      <a class="brand" href={address.of(:overview)}>
-        <img src="icon.svg" alt=""/>"Behin"<small>"claim it once"</small>
-      </a>
-      <nav>
-        for screen in Screen.all {
-          <a href={address.of(screen)} aria-current={if screen == @here.screen { "page" }}>
-            <Icon name={screen.icon}/>{screen.label}
-          </a>
-        }
-      </nav>
-    </header>
-    <main class="flow">
-      match @here.screen {
-        :overview => <Overview/>
-        :disallowed => <Disallowed key={@here.detail} cause={Cause.from_name(@here.detail)}/>
-      }
+  var listener = shortcuts.Listener()
+  live commands = [
+    Command { id: Step.undo, label: "Undo", keys: "mod+z" },
+    Command { id: Step.redo, label: "Redo", keys: "mod+shift+z" },
+  ]
+
+  // The browser does neither of these for a fragment that names no element.
+  task begin_at_the_top {
+    restart on @here
+    if router.arrival is :loaded | :back_forward { return }
+
+    Window.focus("screen")
+    Window.scroll_to("top")
+  }
+
+  fn hear(key: KeyEvent) {
+    match @listener.press(key, @commands) else return {
+      :undo => store.undo_change()
+      :redo => store.redo_change()
+    }
+  }
+
+  <div id="top" class="shell side" on.keydown={hear(event)}>
+    <title>"{@here.screen.label} · Behin"</title>
+    <Sidebar/>
+    <main id="screen" class="flow" tabindex="-1">
+      <CurrentScreen key={router.fragment()} at={@here}/>
     </main>
+    <toasts.ToastList/>
+    <tooltips.Tooltips/>
   </div>
+}
+
+view Sidebar() {
+  <header>
+    <a class="brand" href={address.of(:overview)}>
+      <img src="icon.svg" alt=""/>"Behin"<small class="wide-only">"claim it once"</small>
+    </a>
+    <nav>
+      for screen in Screen.all {
+        <a href={address.of(screen)} aria-current={if screen == @here.screen { "page" }}>
+          <Icon name={screen.icon}/>{screen.label}
+        </a>
+      }
+    </nav>
+    <div class="row tools">
+      <button
+        class="ghost icon"
+        aria-label="Undo"
+        data-tip="Undo"
+        disabled={not store.can_undo}
+        on.click={store.undo_change()}
+      >
+        <Icon name={icons.undo_2}/>
+      </button>
+      <button
+        class="ghost icon"
+        aria-label="Redo"
+        data-tip="Redo"
+        disabled={not store.can_redo}
+        on.click={store.redo_change()}
+      >
+        <Icon name={icons.redo_2}/>
+      </button>
+    </div>
+  </header>
+}
+
+// The address of a record that isn't there shows its list.
+view CurrentScreen(at: Address) {
+  id = at.id() else 0
+
+  match at.screen {
+    :overview => <Overview/>
+    :members => if store.current.member(id) is some(member) {
+      <MemberScreen member={member}/>
+    } else {
+      <Members/>
+    }
+    :disallowed => <Disallowed cause={Cause.from_name(at.detail)}/>
+  }
 }

@@ -1,0 +1,47 @@
+// One member: their timesheet, and how it comes to a claim.
+import ../parts/records { Breakdown, RecordHeader }
+import ../rules/members { Member }
+import ../store
+import ../wording { euros, hours }
+import ./members as list { MemberForm }
+
+pub view MemberScreen(member: Member) {
+  var is_editing = false
+  live working = store.working_for(member)
+
+  <RecordHeader
+    list={:members}
+    id={member.id}
+    name={member.person.name}
+    detail={member.person.role}
+    on.edit={@is_editing = true}
+  />
+  <dl class="stats">
+    <div>
+      <dt>"Hourly cost"</dt>
+      <dd>{euros(@working.hourly_cost)}</dd>
+      <dd>
+        "{euros(@working.cost_in_period)} ÷ {hours(@working.hours.total())} worked in the period"
+      </dd>
+    </div>
+    <div>
+      <dt>"Hours claimed"</dt>
+      <dd>{hours(@working.hours.claimable)}</dd>
+      <dd>
+        "At {euros(@working.rate)}"
+        if @working.rate < @working.hourly_cost { ", the funder's ceiling" }
+      </dd>
+    </div>
+    <div>
+      <dt>"Claimed"</dt>
+      <dd>{euros(store.drawn_up.line(member.id)?.outcome.claimed else 0)}</dd>
+      <dd>"Of {euros(@working.outcome.entered)} entered"</dd>
+    </div>
+  </dl>
+  if store.drawn_up.line(member.id) is some(line) {
+    <Breakdown line={line} entered_as="Pay and contributions"/>
+  }
+  if @is_editing {
+    <MemberForm id={member.id} person={member.person} on.close={@is_editing = false}/>
+  }
+}
