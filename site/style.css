@@ -62,3 +62,24 @@ main h2, dialog h2 { font-family: var(--font-heading); font-size: 1.35rem }
 
 .lines td small { display: block; color: var(--muted-foreground) }
 .lines .bar { min-width: 12rem }
+
+.legend { display: flex; flex-wrap: wrap; gap: 0.2rem 1.2rem; font-size: 0.8rem; color: var(--muted-foreground) }
+
+.timesheet { max-height: 36rem }
+.timesheet :is(td, th) { padding-inline: 0.45rem }
+.timesheet td.derived { background: var(--muted) }
+.timesheet tr:has(.badge.danger) { --row-background: var(--destructive-soft) }
+
+/* A click gives the grid the focus, and the browser would scroll all of it into view, so that the
+   second click of a pair landed on another month. With this margin it's always in view already. */
+.timesheet:hover, .timesheet:hover table { scroll-margin-block: 200vh }
+
+/* The grid says why it turned down an entry in a line beneath it, which may be out of sight. */
+.timesheet:has(input) + .grid-news:not(:empty) {
+  position: sticky;
+  bottom: 0;
+  z-index: 3;
+  padding: 0.6rem 0.8rem;
+  background: var(--destructive-soft);
+  color: var(--destructive);
+}

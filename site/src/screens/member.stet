@@ -1,5 +1,8 @@
 // One member: their timesheet, and how it comes to a claim.
+import ../parts/month_chart { MonthChart }
 import ../parts/records { Breakdown, RecordHeader }
+import ../parts/sheet_rows
+import ../parts/timesheet { Timesheet }
 import ../rules/members { Member }
 import ../store
 import ../wording { euros, hours }
@@ -8,6 +11,7 @@ import ./members as list { MemberForm }
 pub view MemberScreen(member: Member) {
   var is_editing = false
   live working = store.working_for(member)
+  live months = sheet_rows.months_to_show(member, store.terms.period())
 
   <RecordHeader
     list={:members}
@@ -38,6 +42,8 @@ pub view MemberScreen(member: Member) {
       <dd>"Of {euros(@working.outcome.entered)} entered"</dd>
     </div>
   </dl>
+  <MonthChart months={@months}/>
+  <Timesheet member={member} months={@months}/>
   if store.drawn_up.line(member.id) is some(line) {
     <Breakdown line={line} entered_as="Pay and contributions"/>
   }

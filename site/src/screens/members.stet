@@ -1,5 +1,7 @@
 // The list of members, and the form that adds or changes one.
+import calls { Edit }
 import editing { Draft }
+import form_state
 import icons { Icon }
 import router
 import ../address
@@ -46,8 +48,8 @@ pub view MemberForm(id: Id?, person: Person?, on.close) {
   var draft = Draft.of(person)
   var problem: Text? = none
 
-  fn save(entered: Person) {
-    known = id
+  fn save(change: Edit<Person?>) {
+    (known, some(entered)) = (id, form_state.typed(change)) else return
     saved = store.change(books => books.save_member(known, entered)) catch refusal {
       @problem = refusals.of_record(refusal)
       return

@@ -1,0 +1,110 @@
+// Turns a member's timesheets into the rows of a grid, and back.
+import fields
+import time
+import ../rules/members { Booking, Member, Timesheet }
+import ../rules/names { Id }
+import ../rules/personnel { MonthWorking }
+import ../rules/spans { Span }
+import ../rules/units { Amount, Hours, MonthHours }
+import ../wording { hours }
+
+// A grid can only edit a field that has a fixed name, so a row has this many places for other
+// grants.
+pub const most_grants = 6
+
+// A zero is none here, so that its cell is blank and can be cleared.
+pub data Row {
+  month: time.YearMonth,
+  pay: Amount?,
+  contributions: Amount?,
+  scheduled: MonthHours?,
+  absent: MonthHours?,
+  project: MonthHours?,
+  grant_0: MonthHours?,
+  grant_1: MonthHours?,
+  grant_2: MonthHours?,
+  grant_3: MonthHours?,
+  grant_4: MonthHours?,
+  grant_5: MonthHours?,
+  worked: Hours,
+  claimed: Hours,
+  problem: Text,
+  coverage: Text,
+}
+
+pub Row is fields.Fields { writes_null = true }
+
+// Returns each month of the period's calendar years, as a payroll export has, and any other month
+// that has been entered.
+pub fn months_to_show(member: Member, period: Span) -> List<MonthWorking> {
+  var months = Set.of(member.sheets.map(sheet => sheet.month))
+  january = time.YearMonth { year: period.first.year, month: 1 }
+  december = time.YearMonth { year: period.last.year, month: 12 }
+  for month in january.through(december) { months.add(month) }
+  months.keys().sorted().map(month => personnel.work_out_month(member.sheet_for(month), period))
+}
+
+// `grants` are the other grants that have a column.
+pub fn row(working: MonthWorking, grants: [Id]) -> Row {
+  sheet = working.sheet
+  Row {
+    month: sheet.month,
+    pay: unless_zero(sheet.pay),
+    contributions: unless_zero(sheet.contributions),
+    scheduled: unless_zero(sheet.scheduled),
+    absent: unless_zero(sheet.absent),
+    project: unless_zero(sheet.project),
+    grant_0: booked(sheet, grants.get(0)),
+    grant_1: booked(sheet, grants.get(1)),
+    grant_2: booked(sheet, grants.get(2)),
+    grant_3: booked(sheet, grants.get(3)),
+    grant_4: booked(sheet, grants.get(4)),
+    grant_5: booked(sheet, grants.get(5)),
+    worked: sheet.worked(),
+    claimed: working.hours.claimable,
+    problem: problem_in(working),
+    coverage: coverage_of(working),
+  }
+}
+
+fn unless_zero<D: Decimal>(value: D) -> D? {
+  if value.units == 0 { none } else { value }
+}
+
+fn booked(sheet: Timesheet, grant: Id?) -> MonthHours? {
+  try unless_zero(sheet.hours_on(try grant))
+}
+
+pub fn problem_in(working: MonthWorking) -> Text {
+  var problems = List<Text>()
+  if working.hours.twice > 0 { problems.push("{hours(working.hours.twice)} booked twice") }
+  if working.unworked() > 0 { problems.push("{hours(working.unworked())} not worked") }
+  problems.join(", ")
+}
+
+fn coverage_of(working: MonthWorking) -> Text {
+  days = spans.month(working.sheet.month).days()
+  if working.days == 0 { return "Outside the period" }
+  if working.days < days { "{working.days} of {days} days count" } else { "" }
+}
+
+// Returns the timesheet with this row's entries. Hours on a grant that has no column are kept.
+pub fn Row.over(self, sheet: Timesheet, grants: [Id]) -> Timesheet {
+  cells = [@grant_0, @grant_1, @grant_2, @grant_3, @grant_4, @grant_5]
+  var bookings = sheet.bookings.filter(booking => not grants.has(booking.grant))
+  for place, grant in grants {
+    if cells[place] is some(charged) and charged > 0 {
+      bookings.push(Booking { grant, hours: charged })
+    }
+  }
+
+  Timesheet {
+    month: @month,
+    pay: @pay else 0,
+    contributions: @contributions else 0,
+    scheduled: @scheduled else 0,
+    absent: @absent else 0,
+    project: @project else 0,
+    bookings,
+  }
+}

@@ -1,0 +1,104 @@
+// A member's months, in a grid that's edited as a spreadsheet is.
+import icons { Icon }
+import extra/data_table { Column, column }
+import extra/data_table/grid
+import widgets/menus
+import widgets/toasts
+import ../refusals
+import ../rules/books { OtherGrant, Refusal }
+import ../rules/members { ImpossibleMonth, Member }
+import ../rules/names { Id }
+import ../rules/personnel { MonthWorking }
+import ../store
+import ../wording
+import ./sheet_rows { Row, most_grants }
+
+pub view Timesheet(member: Member, months: [MonthWorking]) {
+  // A column stays for as long as the screen does, even if its last hours are cleared.
+  var opened: List<Id> = grants_with_hours(member)
+  live grants = shown_grants(@opened + grants_with_hours(member))
+  live grant_ids = @grants.map(grant => grant.id)
+  live rows = months.map(month => sheet_rows.row(month, @grant_ids))
+  live table = data_table.table(@rows, row => "{row.month}", columns(@grants), is_paged: false)
+  live cursor = grid.cursor(@table, can_edit: (_, field) => is_entry(field), on.edit: enter(value))
+
+  fn enter(edits: [grid.Edit<Row>]) {
+    id = member.id
+    sheets = edits.map(it => it.after.over(member.sheet_for(it.after.month), @grant_ids))
+    store.change(books => books.enter_sheets(id, sheets)) catch e {
+      problem = match e {
+        ImpossibleMonth(month) => refusals.of_month(month.sheet)
+        Refusal(refusal) => refusals.of_record(refusal)
+      }
+
+      toasts.show(problem, kind: :error, duration: 12s)
+    }
+  }
+
+  <section>
+    <header>
+      <hgroup>
+        <h2>"Timesheet"</h2>
+        <p>"Euros, then hours. Type over a cell, or paste a block from a spreadsheet."</p>
+      </hgroup>
+      <GrantMenu shown={@grant_ids} on.pick={@opened.push(value)}/>
+    </header>
+    <grid.Grid table={@table} cursor={@cursor} label="Timesheet" class="timesheet pin-first">
+      view cell(row, field) {
+        <Cell row={row} field={field} text={@table.cell_text(row, field)}/>
+      }
+    </grid.Grid>
+  </section>
+}
+
+fn grants_with_hours(member: Member) -> List<Id> {
+  store.current.other_grants.map(grant => grant.id).filter(id => member.hours_on(id) > 0)
+}
+
+fn shown_grants(ids: [Id]) -> List<OtherGrant> {
+  var grants = store.current.other_grants.filter(grant => ids.has(grant.id))
+  grants.truncate(most_grants)
+  grants
+}
+
+fn is_entry(field: Str) -> Bool { field is not "month" | "worked" | "claimed" | "problem" }
+
+// The columns to fill in are side by side, so that one paste can cover them all.
+fn columns(grants: [OtherGrant]) -> List<Column> {
+  var all: List<Column> = [
+    column("month", "Month", width: 86),
+    column("pay", "Pay €", width: 90),
+    column("contributions", "Contributions €", width: 112),
+    column("scheduled", "Scheduled", width: 84),
+    column("absent", "Absent", width: 64),
+    column("project", "This project", width: 90),
+  ]
+  for place, grant in grants { all.push(column("grant_{place}", grant.name, width: 80)) }
+
+  all.push(column("worked", "Worked", width: 68, cell_class: "derived"))
+  all.push(column("claimed", "Claimed", width: 70, cell_class: "derived"))
+  all.push(column("problem", "Check", width: 120, cell_class: "derived"))
+  all.map(it => Column { ..it, sortable: false })
+}
+
+view Cell(row: Row, field: Str, text: Str) {
+  match field {
+    "month" => "{wording.month(row.month)}"
+    "claimed" => <b>{text}</b>
+    "problem" => if row.problem.is_empty() {
+      <small class="muted">{row.coverage}</small>
+    } else {
+      <span class="badge danger" data-tip={row.problem}>{row.problem}</span>
+    }
+    else => "{text}"
+  }
+}
+
+view GrantMenu(shown: [Id], on.pick: Id) {
+  <menus.Menu disabled={shown.size >= most_grants}>
+    view label() { <Icon name={icons.plus}/>"Hours on another grant" }
+    for grant in store.current.other_grants if not shown.has(grant.id) {
+      <menus.MenuItem on.click={on.pick(grant.id)}>{grant.name}</menus.MenuItem>
+    }
+  </menus.Menu>
+}

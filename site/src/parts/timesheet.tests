@@ -1,0 +1,105 @@
+import test_tabs { BrowserTab, css, open_tab }
+
+with test_tabs
+
+// Months and columns both count from 1.
+pub fn cell_at(month: Int, column: Int) -> Text {
+  css(".timesheet tr[aria-rowindex='{month + 1}'] > :nth-child({column})")
+}
+
+pub fn type_in_cell(tab: BrowserTab, month: Int, column: Int, text: Str) {
+  tab.double_click(cell_at(month, column))
+  tab.type(css(".timesheet input"), text)
+  tab.press("enter")
+}
+
+fn row_of(tab: BrowserTab, month: Int) -> List<Text> {
+  tab.texts(css(".timesheet tr[aria-rowindex='{month + 1}'] > *"))
+}
+
+fn claimed(tab: BrowserTab) -> Text { tab.texts(css(".breakdown dd")).last() else "" }
+
+test "a month shows its entries, its claim and what's wrong with it" {
+  tab = open_tab("/#members/4")
+  expect row_of(tab, 5) == [
+    "May 2026", "3500.00", "1085.00", "140.00", "", "100.00", "60.00", "", "140.00", "80.00",
+    "20 h booked twice",
+  ]
+  expect row_of(tab, 1)[9..] == ["0.00", "Outside the period"]
+  expect row_of(tab, 2)[9..] == ["32.50", "13 of 28 days count"]
+  expect row_of(open_tab("/#members/5"), 10)[7..] == ["77.00", "77.00", "33 h not worked"]
+}
+
+test "the chart draws each month's hours to one scale" {
+  tab = open_tab("/#members/4")
+  june = ".months li:nth-child(6)"
+  expect tab.attribute(css("{june} .column"), "aria-label")
+    == "Jun 2026. Other grants: 70 h. Claimed: 84 h. Over the hours worked: 26 h"
+
+  // June's 180 hours make the tallest column, and May's 80 claimed hours are 44.4% of that.
+  expect (tab.attribute(css(".months li:nth-child(5) [data-fate=claimed]"), "style")
+    else "").contains("44.44")
+}
+
+test "correcting another grant's hours frees them for this claim, until it's undone" {
+  tab = open_tab("/#members/4")
+  type_in_cell(tab, 5, 7, "40")
+  expect row_of(tab, 5)[6..] == ["40.00", "", "140.00", "100.00", ""]
+  expect claimed(tab) == "€28,050.18"  // This is 803.5 h at €34.91.
+  tab.click("Undo")
+  expect claimed(tab) == "€27,351.98"
+}
+
+test "an absence that leaves too few hours for other grants is turned down" {
+  tab = open_tab("/#members/4")
+  type_in_cell(tab, 5, 5, "90")
+  expect tab.has_text(
+    css(".toast"),
+    "In May 2026, other grants would have 60 h of only 50 h worked.",
+  )
+  expect row_of(tab, 5)[4] == "" and tab.is_disabled("Undo")
+}
+
+test "an entry that isn't a month's hours changes nothing" {
+  tab = open_tab("/#members/4")
+  for text in ["-1", "745", "lots", "1.2345"] {
+    type_in_cell(tab, 5, 6, text)
+    tab.press("escape")
+    expect row_of(tab, 5)[5] == "100.00" and tab.is_disabled("Undo")
+  }
+}
+
+test "a pasted block is one change, and goes in whole or not at all" {
+  tab = open_tab("/#members/6")
+  tab.click(cell_at(3, 4))
+  tab.paste(css(":focus"), "100\t10\t50\n100\t101\t50")
+  expect tab.has_text(
+    css(".toast"),
+    "In Apr 2026, 101 h of absence would be more than the 100 h scheduled.",
+  )
+  expect tab.is_disabled("Undo")
+  tab.paste(css(":focus"), "100\t10\t50\n100\t20\t85")
+  expect row_of(tab, 3)[3..] == ["100.00", "10.00", "50.00", "90.00", "50.00", ""]
+  expect row_of(tab, 4)[3..] == ["100.00", "20.00", "85.00", "80.00", "80.00", "5 h not worked"]
+  tab.click("Undo")
+  expect claimed(tab) == "€32,430.91" and tab.is_disabled("Undo")
+}
+
+test "a column can be opened for another grant, and its hours cleared again" {
+  tab = open_tab("/#members/6")
+  tab.click("Hours on another grant")
+  tab.click("Birzikla")
+  type_in_cell(tab, 3, 7, "20")
+  expect row_of(tab, 3)[6..] == ["20.00", "154.00", "134.00", "6 h booked twice"]
+  tab.click(cell_at(3, 7))
+  tab.press("delete")
+  expect row_of(tab, 3)[6..] == ["", "154.00", "140.00", ""]
+}
+
+test "clicking a cell doesn't move the grid from under the pointer" {
+  tab = open_tab("/#members/4")
+  tab.hover(cell_at(5, 6))
+  before = tab.bounding_box(cell_at(5, 6))
+  tab.click(cell_at(5, 6))
+  expect tab.bounding_box(cell_at(5, 6)) == before
+}
