@@ -83,3 +83,6 @@ main h2, dialog h2 { font-family: var(--font-heading); font-size: 1.35rem }
   background: var(--destructive-soft);
   color: var(--destructive);
 }
+
+/* Fields side by side, as far as there's room. */
+.pair { display: grid; grid-template-columns: repeat(auto-fit, minmax(11rem, 1fr)); gap: 1rem; align-items: start }

@@ -3,10 +3,13 @@
 import icons
 import ./rules/names { Id }
 import ./rules/outcome { Fate }
+import ./rules/terms { Category }
 
 pub table Screen | label: Str   | icon: icons.Drawing {
   overview       | "Overview"   | icons.layout_dashboard
   members        | "Members"    | icons.users
+  machines       | "Machines"   | icons.cog
+  expenses       | "Expenses"   | icons.receipt_euro
   disallowed     | "Disallowed" | icons.scissors
 }
 
@@ -21,6 +24,14 @@ pub fn Address.id(self) -> Id? { Id.of(try @detail.to_int()) }
 
 pub fn of(screen: Screen) -> Href { "#{screen.name}" }
 pub fn of_record(screen: Screen, id: Id) -> Href { "#{screen.name}/{id}" }
+
+pub fn of_line(category: Category, id: Id) -> Href { of_record(screen_for(category), id) }
+
+pub table screen_for(category: Category) -> Screen {
+  :personnel => :members
+  :equipment => :machines
+  else       => :expenses
+}
 
 pub fn of_fate(fate: Fate) -> Href {
   if fate is :disallowed(cause) { "#disallowed/{cause.name}" } else { "#statement" }

@@ -11,6 +11,8 @@ import ./screens/disallowed { Disallowed }
 import ./screens/member { MemberScreen }
 import ./screens/members { Members }
 import ./screens/overview { Overview }
+import ./screens/purchase { PurchaseScreen }
+import ./screens/purchases { Expenses, Machines }
 import ./store
 
 const config = site.Config { base: "./" }
@@ -98,6 +100,13 @@ view CurrentScreen(at: Address) {
       <MemberScreen member={member}/>
     } else {
       <Members/>
+    }
+    :machines | :expenses => if store.current.purchase(id) is some(purchase) {
+      <PurchaseScreen purchase={purchase}/>
+    } else if at.screen == :machines {
+      <Machines/>
+    } else {
+      <Expenses/>
     }
     :disallowed => <Disallowed cause={Cause.from_name(at.detail)}/>
   }

@@ -1,7 +1,8 @@
 // What the person is told when the books turn down a change.
 import ./rules/books { Refusal }
 import ./rules/members { Timesheet }
-import ./wording { hours }
+import ./rules/purchases { Overcharged }
+import ./wording { euros, hours }
 
 pub fn of_record(refusal: Refusal) -> Text {
   match refusal {
@@ -17,4 +18,8 @@ pub fn of_month(sheet: Timesheet) -> Text {
   } else {
     "Nothing was changed. In {month}, other grants would have {hours(sheet.elsewhere())} of only {hours(sheet.worked())} worked. If they were overcharged, correct their hours first."
   }
+}
+
+pub fn of_charges(excess: Overcharged) -> Text {
+  "Other grants would be charged {euros(excess.charged)}, which is more than the price of {euros(excess.price)}."
 }

@@ -12,6 +12,14 @@ pub data Machine { name: Name, price: Amount, in_service: Day, life: Life, share
 
 pub type Kind = materials | travel | subcontracting
 
+pub fn Kind.category(self) -> Category {
+  match self {
+    :materials => :materials
+    :travel => :travel
+    :subcontracting => :subcontracting
+  }
+}
+
 // An expense with no last day falls on its first.
 pub data Expense {
   name: Name,
@@ -59,11 +67,7 @@ pub fn Item.span(self) -> Span {
 pub fn Item.category(self) -> Category {
   match self {
     :machine(_) => :equipment
-    :expense(expense) => match expense.kind {
-      :materials => :materials
-      :travel => :travel
-      :subcontracting => :subcontracting
-    }
+    :expense(expense) => expense.kind.category()
   }
 }
 

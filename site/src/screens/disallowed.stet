@@ -1,5 +1,6 @@
 // Every disallowed amount, with its cause.
 import extra/data_table { DataTable, FilterOption, Query, column }
+import ../address
 import ../parts/fates { CauseLabel }
 import ../rules/outcome { Cause }
 import ../rules/terms { Category }
@@ -58,7 +59,7 @@ pub view Disallowed(cause: Cause?) {
   >
     view cell(finding, field) {
       match field {
-        "name" => "{finding.name}"
+        "name" => <a href={address.of_line(finding.category, finding.id)}>{finding.name}</a>
         "category" => "{finding.category.label}"
         "cause" => <CauseLabel cause={finding.cause}/>
         "reason" => "{finding.reason}"

@@ -1,0 +1,70 @@
+import test_tabs { BrowserTab, css, open_tab }
+
+with test_tabs
+
+fn breakdown(tab: BrowserTab) -> List<Text> { tab.texts(css(".breakdown dd")) }
+
+test "machines and expenses are listed apart, each with its claim" {
+  tab = open_tab("/#machines")
+  expect tab.texts(css("tbody td:nth-child(4)")) == ["€5,149.55", "€5,059.54", "€0.00"]
+  expect tab.texts(css("tbody small"))[0] == "60 months from 1 Sep 2024 · 55% for this project"
+  tab.click("Expenses")
+  expect tab.texts(css("tbody td:nth-child(4)"))
+    == ["€7,840.50", "€3,945.00", "€0.00", "€2,088.01", "€911.99", "€19,956.52"]
+}
+
+test "a disallowed amount leads to the machine that it came from" {
+  tab = open_tab("/#disallowed/claimed_twice")
+  tab.click("Five-axis mill")
+  expect tab.texts(css(".stats dd")) == [
+    "€12,578.31", "€72,000.00 × 319 of 1,826 days",
+    "€6,918.07", "55% of that",
+    "€5,149.55", "After other grants and limits",
+  ]
+  expect breakdown(tab) == ["€72,000.00", "−€1,768.52", "−€5,660.24", "−€59,421.69", "€5,149.55"]
+}
+
+test "a new machine is spread over its life" {
+  tab = open_tab("/#machines")
+  tab.click("Add a machine")
+  tab.type("Name", "Lathe")
+  tab.type("Price in €", "7300")
+  tab.type("In service from", "2026-12-01")
+  tab.type("Useful life in months", "0")
+  tab.type("This project's share in %", "50")
+  tab.click("Save")
+  expect tab.has_text(css("dialog .field-error"), "1 to 600 months")
+  tab.type("Useful life in months", "12")
+  tab.click("Save")
+
+  // It costs 20.00 a day, and 31 of its days are in the period.
+  expect breakdown(tab) == ["€7,300.00", "−€310.00", "−€6,680.00", "€310.00"]
+}
+
+test "a new expense can't end before it begins, and is claimed for its days in the period" {
+  tab = open_tab("/#expenses")
+  tab.click("Add an expense")
+  tab.type("Name", "Tank hire")
+  tab.type("Category", "Materials")
+  tab.type("Price in €", "1000")
+  tab.type("Date", "2026-02-13")
+  tab.type("Last day, if it ran on", "2026-02-12")
+  tab.click("Save")
+  expect tab.has_text(css("dialog"), "The last day can't come before the first.")
+  tab.type("Last day, if it ran on", "2026-02-16")
+  tab.click("Save")
+  expect breakdown(tab) == ["€1,000.00", "−€750.00", "€250.00"]
+}
+
+test "a price can't be lowered below what other grants have had, and Cancel keeps the old one" {
+  tab = open_tab("/#machines/8")
+  tab.click("Edit")
+  tab.type("Price in €", "16000")
+  tab.click("Save")
+  expect tab.is_visible(
+    "Other grants would be charged €17,000.00, which is more than the price of €16,000.00."
+  )
+  tab.click("Cancel")
+  tab.click("Edit")
+  expect tab.value("Price in €") == "72000.00" and tab.is_disabled("Undo")
+}
