@@ -5,12 +5,13 @@ import ./rules/names { Id }
 import ./rules/outcome { Fate }
 import ./rules/terms { Category }
 
-pub table Screen | label: Str   | icon: icons.Drawing {
-  overview       | "Overview"   | icons.layout_dashboard
-  members        | "Members"    | icons.users
-  machines       | "Machines"   | icons.cog
-  expenses       | "Expenses"   | icons.receipt_euro
-  disallowed     | "Disallowed" | icons.scissors
+pub table Screen | label: Str     | icon: icons.Drawing {
+  overview       | "Overview"     | icons.layout_dashboard
+  members        | "Members"      | icons.users
+  machines       | "Machines"     | icons.cog
+  expenses       | "Expenses"     | icons.receipt_euro
+  other_grants   | "Other grants" | icons.layers
+  disallowed     | "Disallowed"   | icons.scissors
 }
 
 pub data Address { screen: Screen, detail: Text = "" }

@@ -2,6 +2,7 @@
 import icons { Icon }
 import router
 import site
+import widgets/dialog
 import widgets/shortcuts { Command }
 import widgets/toasts
 import widgets/tooltips
@@ -10,6 +11,7 @@ import ./rules/outcome { Cause }
 import ./screens/disallowed { Disallowed }
 import ./screens/member { MemberScreen }
 import ./screens/members { Members }
+import ./screens/other_grants { OtherGrants }
 import ./screens/overview { Overview }
 import ./screens/purchase { PurchaseScreen }
 import ./screens/purchases { Expenses, Machines }
@@ -50,6 +52,7 @@ view Page() {
     <main id="screen" class="flow" tabindex="-1">
       <CurrentScreen key={router.fragment()} at={@here}/>
     </main>
+    <dialog.ConfirmDialog/>
     <toasts.ToastList/>
     <tooltips.Tooltips/>
   </div>
@@ -108,6 +111,7 @@ view CurrentScreen(at: Address) {
     } else {
       <Expenses/>
     }
+    :other_grants => <OtherGrants/>
     :disallowed => <Disallowed cause={Cause.from_name(at.detail)}/>
   }
 }

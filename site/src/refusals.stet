@@ -7,7 +7,7 @@ import ./wording { euros, hours }
 pub fn of_record(refusal: Refusal) -> Text {
   match refusal {
     :name_taken => "That name is already in the books. Nothing may be entered twice."
-    :gone => "This has been removed in the meantime, so the change wasn't saved."
+    :gone => "This has been changed or removed in the meantime, so nothing was saved."
   }
 }
 

@@ -9,9 +9,10 @@ pub view FormDialog(title: Str, children: view(), on.close) {
   </dialog.AlertDialog>
 }
 
-pub view FormButtons(problem: Text?, on.cancel) {
+pub view FormButtons(problem: Text?, children: view(), on.cancel) {
   if problem is some(message) { <p class="alert danger" role="alert">{message}</p> }
   <footer>
+    children()
     <button type="button" on.click={on.cancel()}>"Cancel"</button>
     <button class="primary">"Save"</button>
   </footer>

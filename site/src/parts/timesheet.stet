@@ -9,6 +9,7 @@ import ../rules/books { OtherGrant, Refusal }
 import ../rules/members { ImpossibleMonth, Member }
 import ../rules/names { Id }
 import ../rules/personnel { MonthWorking }
+import ../screens/other_grants { GrantForm }
 import ../store
 import ../wording
 import ./sheet_rows { Row, most_grants }
@@ -95,10 +96,16 @@ view Cell(row: Row, field: Str, text: Str) {
 }
 
 view GrantMenu(shown: [Id], on.pick: Id) {
+  var is_adding = false
+
   <menus.Menu disabled={shown.size >= most_grants}>
     view label() { <Icon name={icons.plus}/>"Hours on another grant" }
     for grant in store.current.other_grants if not shown.has(grant.id) {
       <menus.MenuItem on.click={on.pick(grant.id)}>{grant.name}</menus.MenuItem>
     }
+    <menus.MenuItem on.click={@is_adding = true}>"A new grant…"</menus.MenuItem>
   </menus.Menu>
+  if @is_adding {
+    <GrantForm grant={none} on.saved={on.pick(value)} on.close={@is_adding = false}/>
+  }
 }

@@ -118,6 +118,19 @@ pub fn Books.set_charges(edit self, id: Id, take charges: List<Charge>) {
   @purchases[at] = Purchase(id, @purchases[at].item, charges)
 }
 
+// With no `before` this adds a charge, and with no `after` it removes one.
+pub fn Books.replace_charge(edit self, id: Id, before: Charge?, take after: Charge?) {
+  var charges = copy @purchases[@place_of_purchase(id)].charges
+  var at = charges.size
+  if before is some(charge) {
+    at = charges.find(charge) else fail Refusal.gone
+    _ = charges.remove(at)
+  }
+
+  if after is some(charge) { charges.insert(at, charge) }
+  @set_charges(id, charges)
+}
+
 // Removes the member, purchase or other grant that has this id. A grant's charges go with it.
 pub fn Books.remove(edit self, id: Id) {
   @members.retain(member => member.id != id)

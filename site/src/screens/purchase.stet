@@ -5,6 +5,7 @@ import ../rules/purchases { Purchase }
 import ../rules/spreading
 import ../store
 import ../wording { euros, percent }
+import ./charges { Charges }
 import ./purchase_forms { ExpenseForm, MachineForm }
 import ./purchases as lists { describe }
 
@@ -40,6 +41,7 @@ pub view PurchaseScreen(purchase: Purchase) {
       <dd>"After other grants and limits"</dd>
     </div>
   </dl>
+  <Charges purchase={purchase}/>
   <Breakdown line={line} entered_as="Price"/>
   if @is_editing {
     match item {
