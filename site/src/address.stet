@@ -7,6 +7,7 @@ import ./rules/terms { Category }
 
 pub table Screen | label: Str     | icon: icons.Drawing {
   overview       | "Overview"     | icons.layout_dashboard
+  terms          | "Terms"        | icons.scale
   members        | "Members"      | icons.users
   machines       | "Machines"     | icons.cog
   expenses       | "Expenses"     | icons.receipt_euro

@@ -15,6 +15,7 @@ import ./screens/other_grants { OtherGrants }
 import ./screens/overview { Overview }
 import ./screens/purchase { PurchaseScreen }
 import ./screens/purchases { Expenses, Machines }
+import ./screens/terms { Terms }
 import ./store
 
 const config = site.Config { base: "./" }
@@ -99,6 +100,7 @@ view CurrentScreen(at: Address) {
 
   match at.screen {
     :overview => <Overview/>
+    :terms => <Terms/>
     :members => if store.current.member(id) is some(member) {
       <MemberScreen member={member}/>
     } else {

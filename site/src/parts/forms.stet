@@ -2,8 +2,8 @@
 import widgets/dialog
 
 // A stray click outside it does nothing, so a form that's half filled in isn't lost.
-pub view FormDialog(title: Str, children: view(), on.close) {
-  <dialog.AlertDialog role="dialog" aria-label={title} on.close={on.close()}>
+pub view FormDialog(title: Str, children: view(), on.close, ...dialog.AlertDialog) {
+  <dialog.AlertDialog role="dialog" aria-label={title} on.close={on.close()} ...>
     <h2>{title}</h2>
     children()
   </dialog.AlertDialog>
