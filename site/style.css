@@ -86,3 +86,22 @@ main h2, dialog h2 { font-family: var(--font-heading); font-size: 1.35rem }
 
 /* Fields side by side, as far as there's room. */
 .pair { display: grid; grid-template-columns: repeat(auto-fit, minmax(11rem, 1fr)); gap: 1rem; align-items: start }
+
+.notes { margin: 0; color: var(--muted-foreground) }
+
+.conclusion {
+  display: flex;
+  justify-content: space-between;
+  align-items: baseline;
+  gap: 1rem;
+  max-width: none;
+  padding: 0.7rem 1rem;
+  background: var(--selected);
+  print-color-adjust: exact;
+}
+
+.conclusion b { font: 700 1.4rem var(--font-heading); white-space: nowrap }
+
+@media print {
+  .screen-only, .shell > header, .toasts { display: none }
+}

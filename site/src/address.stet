@@ -13,6 +13,7 @@ pub table Screen | label: Str     | icon: icons.Drawing {
   expenses       | "Expenses"     | icons.receipt_euro
   other_grants   | "Other grants" | icons.layers
   disallowed     | "Disallowed"   | icons.scissors
+  statement      | "Statement"    | icons.file_text
 }
 
 pub data Address { screen: Screen, detail: Text = "" }

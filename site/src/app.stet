@@ -15,6 +15,7 @@ import ./screens/other_grants { OtherGrants }
 import ./screens/overview { Overview }
 import ./screens/purchase { PurchaseScreen }
 import ./screens/purchases { Expenses, Machines }
+import ./screens/statement { StatementScreen }
 import ./screens/terms { Terms }
 import ./store
 
@@ -115,5 +116,6 @@ view CurrentScreen(at: Address) {
     }
     :other_grants => <OtherGrants/>
     :disallowed => <Disallowed cause={Cause.from_name(at.detail)}/>
+    :statement => <StatementScreen member_id={at.id()}/>
   }
 }

@@ -9,7 +9,7 @@ import ../store
 import ../wording { euros }
 import ./fates { CauseLabel, FateBar }
 
-pub view RecordHeader(list: Screen, id: Id, name: Str, detail: Str, on.edit) {
+pub view RecordHeader(list: Screen, id: Id, name: Str, detail: Str, children: view(), on.edit) {
   <header>
     <hgroup>
       <p class="eyebrow"><a href={address.of(list)}>"← {list.label}"</a></p>
@@ -17,6 +17,7 @@ pub view RecordHeader(list: Screen, id: Id, name: Str, detail: Str, on.edit) {
       <p>{detail}</p>
     </hgroup>
     <div class="row">
+      children()
       <button on.click={on.edit()}><Icon name={icons.pencil}/>"Edit"</button>
       <button
         class="ghost"

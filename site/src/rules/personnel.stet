@@ -58,6 +58,8 @@ pub data MemberWorking {
   outcome: Outcome,
 }
 
+pub fn MemberWorking.unworked(self) -> Hours { @months.sum(month => month.unworked()) }
+
 pub fn work_out(member: Member, period: Span, ceiling: Amount?) -> MemberWorking {
   claim result.outcome.entered == member.total_cost()
   claim result.months.size == member.sheets.size

@@ -1,4 +1,6 @@
 // One member: their timesheet, and how it comes to a claim.
+import icons { Icon }
+import ../address
 import ../parts/month_chart { MonthChart }
 import ../parts/records { Breakdown, RecordHeader }
 import ../parts/sheet_rows
@@ -19,7 +21,11 @@ pub view MemberScreen(member: Member) {
     name={member.person.name}
     detail={member.person.role}
     on.edit={@is_editing = true}
-  />
+  >
+    <a class="button" href={address.of_record(:statement, member.id)}>
+      <Icon name={icons.signature}/>"Declaration"
+    </a>
+  </RecordHeader>
   <dl class="stats">
     <div>
       <dt>"Hourly cost"</dt>
