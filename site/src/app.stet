@@ -9,6 +9,7 @@ import widgets/tooltips
 import ./address { Address, Screen }
 import ./rules/outcome { Cause }
 import ./screens/disallowed { Disallowed }
+import ./screens/files { FilesDialog }
 import ./screens/member { MemberScreen }
 import ./screens/members { Members }
 import ./screens/other_grants { OtherGrants }
@@ -52,6 +53,11 @@ view Page() {
     <title>"{@here.screen.label} · Behin"</title>
     <Sidebar/>
     <main id="screen" class="flow" tabindex="-1">
+      if store.is_unreadable {
+        <p class="alert danger" role="alert">
+          "The books that this browser had saved couldn't be read, so this is the sample. Open a saved copy from Files."
+        </p>
+      }
       <CurrentScreen key={router.fragment()} at={@here}/>
     </main>
     <dialog.ConfirmDialog/>
@@ -61,6 +67,8 @@ view Page() {
 }
 
 view Sidebar() {
+  var shows_files = false
+
   <header>
     <a class="brand" href={address.of(:overview)}>
       <img src="icon.svg" alt=""/>"Behin"<small class="wide-only">"claim it once"</small>
@@ -73,8 +81,11 @@ view Sidebar() {
       }
     </nav>
     <div class="row tools">
+      <button class="ghost" on.click={@shows_files = true}>
+        <Icon name={icons.folder}/>"Files"
+      </button>
       <button
-        class="ghost icon"
+        class="ghost icon end"
         aria-label="Undo"
         data-tip="Undo"
         disabled={not store.can_undo}
@@ -93,6 +104,7 @@ view Sidebar() {
       </button>
     </div>
   </header>
+  if @shows_files { <FilesDialog on.close={@shows_files = false}/> }
 }
 
 // The address of a record that isn't there shows its list.

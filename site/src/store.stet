@@ -24,6 +24,9 @@ pub live terms = @current.terms
 pub live drawn_up = statement.draw_up(@current)
 pub live findings = tracing.findings(@current, @drawn_up)
 
+pub live is_sample = @current == sample.sample_books()
+pub live is_unreadable = @slot.is_unreadable
+
 pub live can_undo = @history.can_undo()
 pub live can_redo = @history.can_redo()
 

@@ -33,3 +33,8 @@
 .limits b { font-weight: 500 }
 .limits span { color: var(--muted-foreground) }
 .limits strong { color: var(--destructive); font-weight: 500 }
+
+.steps { display: grid; grid-template-columns: repeat(auto-fill, minmax(15rem, 1fr)); gap: 1rem; padding: 0; list-style: none; counter-reset: step }
+.steps li { margin: 0 }
+.steps a { font: 600 1.15rem/2 var(--font-heading) }
+.steps a::before { counter-increment: step; content: counter(step) ". " }

@@ -1,8 +1,10 @@
 // The first screen: what's claimed, and where the rest of the money went.
+import ../address { Screen }
 import ../parts/flow { Flow }
 import ../rules/statement { Section }
 import ../store
 import ../wording { dates, euros, percent }
+import ./files
 
 pub view Overview() {
   <header>
@@ -11,8 +13,38 @@ pub view Overview() {
       <h1>{store.terms.project}</h1>
       <p>{dates(store.terms.period())}</p>
     </hgroup>
+    if store.is_sample {
+      <p class="row muted">
+        "These are made-up books to try."
+        <button on.click={files.start_afresh()}>"Start your own"</button>
+      </p>
+    }
   </header>
   <Totals/>
+  if store.drawn_up.total.entered == 0 { <FirstSteps/> } else { <Results/> }
+}
+
+view FirstSteps() {
+  <section>
+    <h2>"No costs have been entered yet"</h2>
+    <ol class="steps">
+      <Step screen={:terms}>"Name the project, and set its period and limits."</Step>
+      <Step screen={:other_grants}>"Name the funded projects that share people or machines."</Step>
+      <Step screen={:members}>"Enter each member's pay, absences and hours."</Step>
+      <Step screen={:machines}>"Enter each machine's price, useful life and share."</Step>
+      <Step screen={:expenses}>"Enter materials, travel and subcontracting."</Step>
+      <Step screen={:statement}>"Print it, and have each member sign."</Step>
+    </ol>
+  </section>
+}
+
+view Step(screen: Screen, children: view()) {
+  <li class="card">
+    <a href={address.of(screen)}>{screen.label}</a><p class="muted">children()</p>
+  </li>
+}
+
+view Results() {
   <section>
     <h2>"Where every cent went"</h2>
     <Flow statement={store.drawn_up}/>
