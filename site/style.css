@@ -105,3 +105,5 @@ main h2, dialog h2 { font-family: var(--font-heading); font-size: 1.35rem }
 @media print {
   .screen-only, .shell > header, .toasts { display: none }
 }
+
+.checks .fate { white-space: normal }

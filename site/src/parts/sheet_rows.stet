@@ -1,6 +1,7 @@
 // Turns a member's timesheets into the rows of a grid, and back.
 import fields
 import time
+import ../checks
 import ../rules/members { Booking, Member, Timesheet }
 import ../rules/names { Id }
 import ../rules/personnel { MonthWorking }
@@ -75,10 +76,10 @@ fn booked(sheet: Timesheet, grant: Id?) -> MonthHours? {
   try unless_zero(sheet.hours_on(try grant))
 }
 
-pub fn problem_in(working: MonthWorking) -> Text {
+fn problem_in(working: MonthWorking) -> Text {
   var problems = List<Text>()
   if working.hours.twice > 0 { problems.push("{hours(working.hours.twice)} booked twice") }
-  if working.unworked() > 0 { problems.push("{hours(working.unworked())} not worked") }
+  if checks.slip_in(working) is some(slip) { problems.push(slip) }
   problems.join(", ")
 }
 

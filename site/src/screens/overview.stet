@@ -1,5 +1,6 @@
 // The first screen: what's claimed, and where the rest of the money went.
 import ../address { Screen }
+import ../parts/check_list { CheckList }
 import ../parts/flow { Flow }
 import ../rules/statement { Section }
 import ../store
@@ -49,14 +50,17 @@ view Results() {
     <h2>"Where every cent went"</h2>
     <Flow statement={store.drawn_up}/>
   </section>
-  <section>
-    <h2>"Category limits"</h2>
-    <ul class="limits">
-      for section in store.drawn_up.sections key section.category.name {
-        <LimitGauge section={section}/>
-      }
-    </ul>
-  </section>
+  <div class="columns">
+    <section><h2>"Needs a look"</h2><CheckList/></section>
+    <section>
+      <h2>"Category limits"</h2>
+      <ul class="limits">
+        for section in store.drawn_up.sections key section.category.name {
+          <LimitGauge section={section}/>
+        }
+      </ul>
+    </section>
+  </div>
 }
 
 view Totals() {

@@ -1,4 +1,5 @@
 import test_tabs { css, open_tab }
+import ../parts/timesheet { type_in_cell }
 
 with test_tabs
 
@@ -39,4 +40,22 @@ test "each category is set against the lower of its limits" {
     "€3,000.00 of €3,000.00, €894.80 over",
     "€19,956.52 of €21,398.38",
   ]
+}
+
+test "the cuts are listed largest first, and then the hours that weren't worked" {
+  tab = open_tab("/")
+  expect tab.texts(css(".checks b")) == [
+    "−€3,543.34", "−€2,059.69", "−€1,768.52", "−€1,315.00", "−€1,258.52", "−€622.79", "−€272.01",
+  ]
+  expect tab.texts(css(".checks small")).last() == "33 h not worked in Oct 2026"
+  tab.click("Nerea Urrutia")
+  expect tab.texts(css("h1")) == ["Nerea Urrutia"]
+}
+
+test "a month that's half filled in is pointed out" {
+  tab = open_tab("/#members/6")
+  for (month, column) in [(3, 4), (3, 6), (5, 2), (5, 3)] { type_in_cell(tab, month, column, "0") }
+  tab.click("Overview")
+  expect tab.texts(css(".checks small")).last()
+    == "Pay but no hours in Mar 2026; Hours but no pay in May 2026"
 }
