@@ -58,7 +58,11 @@ td.wrap { padding-block: 0.55rem }
 main:focus-visible { outline: none }
 main h2, dialog h2 { font-family: var(--font-heading); font-size: 1.35rem }
 .stats dd:first-of-type { font-family: var(--font-heading) }
-.tools { --gap: 0.1rem; flex-wrap: nowrap }
+.unbroken { white-space: nowrap }
+
+.running-total { margin: auto 0 0; padding: 0.8rem 0.6rem 0; border-block-start: 1px solid var(--border) }
+.running-total dd { margin: 0; font: 600 1.35rem var(--font-heading); color: var(--primary-text) }
+.tools { --gap: 0.1rem; flex-wrap: nowrap; margin-block-start: 0 }
 
 .lines td small { display: block; color: var(--muted-foreground) }
 .lines .bar { min-width: 12rem }
@@ -101,6 +105,11 @@ main h2, dialog h2 { font-family: var(--font-heading); font-size: 1.35rem }
 }
 
 .conclusion b { font: 700 1.4rem var(--font-heading); white-space: nowrap }
+
+/* Eight labels don't fit along the bottom of a phone, so only the current one shows. */
+@media screen and (max-width: 30rem) {
+  .shell nav a:not([aria-current]) span { position: absolute; width: 1px; overflow: hidden; opacity: 0 }
+}
 
 @media print {
   .screen-only, .shell > header, .toasts { display: none }

@@ -19,6 +19,7 @@ import ./screens/purchases { Expenses, Machines }
 import ./screens/statement { StatementScreen }
 import ./screens/terms { Terms }
 import ./store
+import ./wording
 
 const config = site.Config { base: "./" }
 
@@ -36,7 +37,6 @@ view Page() {
   // The browser does neither of these for a fragment that names no element.
   task begin_at_the_top {
     restart on @here
-    if router.arrival is :loaded | :back_forward { return }
 
     Window.focus("screen")
     Window.scroll_to("top")
@@ -76,10 +76,14 @@ view Sidebar() {
     <nav>
       for screen in Screen.all {
         <a href={address.of(screen)} aria-current={if screen == @here.screen { "page" }}>
-          <Icon name={screen.icon}/>{screen.label}
+          <Icon name={screen.icon}/><span>{screen.label}</span>
         </a>
       }
     </nav>
+    <dl class="running-total wide-only">
+      <dt>"Claimed so far"</dt>
+      <dd>{wording.euros(store.drawn_up.total.claimed)}</dd>
+    </dl>
     <div class="row tools">
       <button class="ghost" on.click={@shows_files = true}>
         <Icon name={icons.folder}/>"Files"

@@ -12,3 +12,28 @@ test "a first visit shows the sample's totals" {
 test "an unknown address shows the overview" {
   expect open_tab("/#nowhere/7").is_visible("Recyclable blades for tidal turbines")
 }
+
+const addresses: List<Text> = [
+  "overview", "terms", "members", "members/4", "machines", "machines/8", "expenses", "other_grants",
+  "disallowed", "statement",
+]
+
+test "every screen fits a phone" {
+  set_time_limit(120s)
+  tab = open_tab("/")
+  tab.resize(390, 800)
+  for fragment in addresses {
+    tab.visit("/#{fragment}")
+    expect not tab.overflows_horizontally(css("html"))
+      and not tab.overflows_horizontally(css("nav"))
+  }
+}
+
+test "a link opens its screen at the top, and Back returns" {
+  tab = open_tab("/")
+  tab.resize(1280, 600)
+  tab.click("Laser scanner")
+  expect tab.texts(css("h1")) == ["Laser scanner"] and tab.bounding_box(css("h1")).y > 0
+  tab.back()
+  expect tab.is_visible("Where every cent went")
+}

@@ -3,24 +3,26 @@ import fields
 import extra/data_table { column }
 import ../address { Screen }
 import ../rules/names { Id }
+import ../rules/outcome
 import ../rules/statement { Line }
 import ../rules/units { Euros }
 import ../store
 import ../wording { euros }
-import ./fates { FateBar }
+import ./fates { FateBar, color_of, label_of }
+
+const page_size = 25  // A data table begins with pages of this size.
 
 pub data Row { id: Id, name: Text, detail: Text, entered: Euros, claimed: Euros, disallowed: Euros }
 pub Row is fields.Fields
 
 pub fn row(line: Line, detail: Str) -> Row {
-  outcome = line.outcome
   Row {
     id: line.id,
     name: line.name,
     detail,
-    entered: outcome.entered,
-    claimed: outcome.claimed,
-    disallowed: outcome.disallowed(),
+    entered: line.outcome.entered,
+    claimed: line.outcome.claimed,
+    disallowed: line.outcome.disallowed(),
   }
 }
 
@@ -32,7 +34,8 @@ pub view LineTable(screen: Screen, rows: List<Row>, empty: Str) {
     column("claimed", "Claimed"),
     column("disallowed", "Disallowed"),
   ]
-  live table = data_table.table(rows, row => "{row.id}", @columns, is_paged: false)
+  live table = data_table.table(rows, row => "{row.id}", @columns)
+  live total = outcome.total(rows.filter_map(row => store.drawn_up.line(row.id)?.outcome))
 
   <data_table.Table table={@table} label={screen.label} empty={empty} class="lines">
     view cell(row, field) {
@@ -50,4 +53,15 @@ pub view LineTable(screen: Screen, rows: List<Row>, empty: Str) {
       }
     }
   </data_table.Table>
+  if rows.size > page_size { <data_table.Footer table={@table}/> }
+  if @total.entered > 0 {
+    <p class="headline">
+      <strong>{euros(@total.claimed)}</strong> " claimed, of {euros(@total.entered)} entered"
+    </p>
+    <div class="legend">
+      for (fate, _) in @total.parts() key color_of(fate) {
+        <span class="fate" data-fate={color_of(fate)}>{label_of(fate)}</span>
+      }
+    </div>
+  }
 }

@@ -12,6 +12,8 @@
   --row-background: white;
 }
 
+.paper > :global(*) { margin-block: 0 }
+
 .paper > header {
   display: flex;
   flex-wrap: wrap;
@@ -23,7 +25,6 @@
 }
 
 .paper h2 { font-size: 1.7rem }
-.paper :global(h3) { margin-block-end: -0.9rem; font: 700 1.1rem var(--font-heading); break-after: avoid }
 
 .particulars { display: grid; grid-template-columns: repeat(auto-fit, minmax(min(17rem, 100%), 1fr)); gap: 0.6rem 2rem }
 .particulars dt { font-size: 0.8rem; color: var(--muted-foreground) }
@@ -34,10 +35,17 @@
 .figures :global(td:first-child) .weight-part { display: block; padding-inline-start: 1rem }
 .figures :global(tr:has(.weight-total) td) { border-block: 1px solid var(--foreground) }
 
-.signatures { display: flex; gap: 2rem; margin-block-start: 3rem; break-inside: avoid }
+.paper .signatures { display: flex; gap: 2rem; margin-block-start: 3rem; break-inside: avoid }
 .signatures p { flex: 1; padding-block-start: 0.3rem; border-block-start: 1px solid var(--foreground); font-size: 0.8rem }
 
+@media screen and (max-width: 40rem) {
+  .figures :global(:is(td, th)) { padding-inline: 0.2rem; font-size: 0.72rem }
+  .figures :global(td:first-child) .weight-part { padding-inline-start: 0.4rem }
+  .paper .signatures { gap: 1rem }
+}
+
 @media print {
-  .paper { max-width: none; padding: 0; box-shadow: none; font-size: 10pt }
+  .paper { gap: 0.9rem; max-width: none; padding: 0; box-shadow: none; font-size: 10pt }
+  .figures :global(td) { padding-block: 0.1rem; font-size: 9pt }
   .paper + .paper { break-before: page }
 }

@@ -25,7 +25,7 @@ pub view Declaration(member: Member) {
     <p>
       "I, " <b>{name}</b> if not role.is_blank() { " ({role})" }
       ", a member of {store.terms.cooperative}, declare that I worked "
-      <b>{hours(@working.hours.claimable)}</b>
+      <b class="unbroken">{hours(@working.hours.claimable)}</b>
       " on this project within the grant period, as set out below. None of those hours has been charged to another grant, and in no month do my hours on all projects exceed the hours I worked."
     </p>
     <Figures

@@ -11,6 +11,7 @@ test "each member is listed with their hours, rate and claim" {
     == ["€33,899.88", "€27,351.98", "€33,230.49", "€32,430.91", "€15,742.62"]
   expect tab.texts(css("tbody td:nth-child(5)"))
     == ["€39,198.12", "€27,668.02", "€19,431.51", "€8,441.09", "€27,487.38"]
+  expect tab.texts(css(".headline")) == ["€142,655.88 claimed, of €264,882.00 entered"]
 }
 
 test "a member's pay is followed down to their claim" {
@@ -65,6 +66,9 @@ test "a removal can be undone and redone" {
   tab = open_tab("/#members/3")
   tab.click("Remove")
   expect tab.count(css("tbody small")) == 4
+
+  // Maite's €33,899.88 goes, and that lowers the limit on subcontracting to €16,313.40.
+  expect tab.texts(css(".running-total dd")) == ["€150,063.99"]
   tab.press("control+z")
   expect tab.count(css("tbody small")) == 5 and tab.is_disabled("Undo")
   tab.click("Redo")
