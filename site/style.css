@@ -79,14 +79,17 @@ main h2, dialog h2 { font-family: var(--font-heading); font-size: 1.35rem }
 .timesheet:hover, .timesheet:hover table { scroll-margin-block: 200vh }
 
 /* The grid says why it turned down an entry in a line beneath it, which may be out of sight. */
-.timesheet:has(input) + .grid-news:not(:empty) {
+.timesheet + .grid-news:not(:empty) {
   position: sticky;
   bottom: 0;
   z-index: 3;
+  max-width: none;
   padding: 0.6rem 0.8rem;
-  background: var(--destructive-soft);
-  color: var(--destructive);
+  background: var(--secondary);
+  color: var(--foreground);
 }
+
+.timesheet:has(input) + .grid-news:not(:empty) { background: var(--destructive-soft); color: var(--destructive) }
 
 /* Fields side by side, as far as there's room. */
 .pair { display: grid; grid-template-columns: repeat(auto-fit, minmax(11rem, 1fr)); gap: 1rem; align-items: start }

@@ -39,7 +39,8 @@
 .signatures p { flex: 1; padding-block-start: 0.3rem; border-block-start: 1px solid var(--foreground); font-size: 0.8rem }
 
 @media screen and (max-width: 40rem) {
-  .figures :global(:is(td, th)) { padding-inline: 0.2rem; font-size: 0.72rem }
+  .figures :global(:is(td, th)) { min-width: 0; padding-inline: 0.2rem; font-size: 0.72rem }
+  .figures :global(th), .figures :global(th *) { white-space: normal }
   .figures :global(td:first-child) .weight-part { padding-inline-start: 0.4rem }
   .paper .signatures { gap: 1rem }
 }

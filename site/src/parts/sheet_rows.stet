@@ -8,6 +8,7 @@ import ../rules/personnel { MonthWorking }
 import ../rules/spans { Span }
 import ../rules/units { Amount, Hours, MonthHours }
 import ../wording { hours }
+import ./typed_numbers { TypedEuros, TypedHours }
 
 // A grid can only edit a field that has a fixed name, so a row has this many places for other
 // grants.
@@ -16,17 +17,17 @@ pub const most_grants = 6
 // A zero is none here, so that its cell is blank and can be cleared.
 pub data Row {
   month: time.YearMonth,
-  pay: Amount?,
-  contributions: Amount?,
-  scheduled: MonthHours?,
-  absent: MonthHours?,
-  project: MonthHours?,
-  grant_0: MonthHours?,
-  grant_1: MonthHours?,
-  grant_2: MonthHours?,
-  grant_3: MonthHours?,
-  grant_4: MonthHours?,
-  grant_5: MonthHours?,
+  pay: TypedEuros?,
+  contributions: TypedEuros?,
+  scheduled: TypedHours?,
+  absent: TypedHours?,
+  project: TypedHours?,
+  grant_0: TypedHours?,
+  grant_1: TypedHours?,
+  grant_2: TypedHours?,
+  grant_3: TypedHours?,
+  grant_4: TypedHours?,
+  grant_5: TypedHours?,
   worked: Hours,
   claimed: Hours,
   problem: Text,
@@ -50,11 +51,11 @@ pub fn row(working: MonthWorking, grants: [Id]) -> Row {
   sheet = working.sheet
   Row {
     month: sheet.month,
-    pay: unless_zero(sheet.pay),
-    contributions: unless_zero(sheet.contributions),
-    scheduled: unless_zero(sheet.scheduled),
-    absent: unless_zero(sheet.absent),
-    project: unless_zero(sheet.project),
+    pay: euros_cell(sheet.pay),
+    contributions: euros_cell(sheet.contributions),
+    scheduled: hours_cell(sheet.scheduled),
+    absent: hours_cell(sheet.absent),
+    project: hours_cell(sheet.project),
     grant_0: booked(sheet, grants.get(0)),
     grant_1: booked(sheet, grants.get(1)),
     grant_2: booked(sheet, grants.get(2)),
@@ -68,13 +69,15 @@ pub fn row(working: MonthWorking, grants: [Id]) -> Row {
   }
 }
 
-fn unless_zero<D: Decimal>(value: D) -> D? {
-  if value.units == 0 { none } else { value }
+fn euros_cell(amount: Amount) -> TypedEuros? {
+  if amount == 0 { none } else { TypedEuros { amount } }
 }
 
-fn booked(sheet: Timesheet, grant: Id?) -> MonthHours? {
-  try unless_zero(sheet.hours_on(try grant))
+fn hours_cell(count: MonthHours) -> TypedHours? {
+  if count == 0 { none } else { TypedHours { hours: count } }
 }
+
+fn booked(sheet: Timesheet, grant: Id?) -> TypedHours? { hours_cell(sheet.hours_on(try grant)) }
 
 fn problem_in(working: MonthWorking) -> Text {
   var problems = List<Text>()
@@ -94,18 +97,18 @@ pub fn Row.over(self, sheet: Timesheet, grants: [Id]) -> Timesheet {
   cells = [@grant_0, @grant_1, @grant_2, @grant_3, @grant_4, @grant_5]
   var bookings = sheet.bookings.filter(booking => not grants.has(booking.grant))
   for place, grant in grants {
-    if cells[place] is some(charged) and charged > 0 {
+    if cells[place]?.hours is some(charged) and charged > 0 {
       bookings.push(Booking { grant, hours: charged })
     }
   }
 
   Timesheet {
     month: @month,
-    pay: @pay else 0,
-    contributions: @contributions else 0,
-    scheduled: @scheduled else 0,
-    absent: @absent else 0,
-    project: @project else 0,
+    pay: @pay?.amount else 0,
+    contributions: @contributions?.amount else 0,
+    scheduled: @scheduled?.hours else 0,
+    absent: @absent?.hours else 0,
+    project: @project?.hours else 0,
     bookings,
   }
 }

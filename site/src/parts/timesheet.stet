@@ -79,7 +79,7 @@ fn columns(grants: [OtherGrant]) -> List<Column> {
   all.push(column("worked", "Worked", width: 68, cell_class: "derived"))
   all.push(column("claimed", "Claimed", width: 70, cell_class: "derived"))
   all.push(column("problem", "Check", width: 120, cell_class: "derived"))
-  all.map(it => Column { ..it, sortable: false })
+  all.map(it => Column { ..it, sortable: false, numeric: it.field is not "month" | "problem" })
 }
 
 view Cell(row: Row, field: Str, text: Str) {

@@ -103,3 +103,10 @@ test "clicking a cell doesn't move the grid from under the pointer" {
   tab.click(cell_at(5, 6))
   expect tab.bounding_box(cell_at(5, 6)) == before
 }
+
+test "a row from a Basque spreadsheet can be pasted as it is" {
+  tab = open_tab("/#members/6")
+  tab.click(cell_at(3, 2))
+  tab.paste(css(":focus"), "3.200,50 €\t1000,25\t150,5")
+  expect row_of(tab, 3)[1..4] == ["3200.50", "1000.25", "150.50"]
+}
