@@ -1,5 +1,6 @@
 // The sample's figures in the page tests were worked out separately, a day at a time, in fractions.
 import test_tabs { css, open_tab }
+import ./parts/timesheet { cell_at }
 
 with test_tabs
 
@@ -36,4 +37,20 @@ test "a link opens its screen at the top, and Back returns" {
   expect tab.texts(css("h1")) == ["Laser scanner"] and tab.bounding_box(css("h1")).y > 0
   tab.back()
   expect tab.is_visible("Where every cent went")
+}
+
+test "the largest entries still add up to the cent" {
+  tab = open_tab("/#members/6")
+  tab.click(cell_at(3, 2))
+  tab.paste(css(":focus"), "1000000000\t999999999.99\t744\t743.99\t744")
+  tab.click("Overview")
+
+  // This takes the place of Unai's €3,406.00 for March. He's now at the ceiling, for 1,110.72 h.
+  expect tab.texts(css(".equation dd"))[..3]
+    == ["€2,000,424,536.69", "€201,826.32", "€2,000,222,710.37"]
+}
+
+test "clicking and typing at random breaks nothing" {
+  set_time_limit(120s)
+  open_tab("/#{each("overview", "members/4", "machines/8")}").run_random_steps(40)
 }

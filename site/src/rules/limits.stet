@@ -5,6 +5,14 @@ import ./units { Euros, percent_of, portion }
 // Returns the most that a category may claim, or none if it has no limit.
 pub fn most_allowed(limit: Limit, personnel: Euros) -> Euros? {
   require personnel >= 0
+  claim (result is none) == (limit.budget is none and limit.share_of_personnel is none)
+
+  // It's one of the two limits, and never some lower figure.
+  claim if result is some(most) {
+    limit.budget == most
+      or (limit.share_of_personnel is some(share)
+        and most.units == personnel.units * share.units / 10_000)
+  }
 
   share = limit.share_of_personnel else return limit.budget
   by_share = percent_of(personnel, share)

@@ -23,6 +23,7 @@ pub fn work_out_month(sheet: Timesheet, period: Span) -> MonthWorking {
   spec inside = span.days_within(period)
   claim result.sheet == sheet
   claim result.cost.units == sheet.cost().units * inside / span.days()
+  claim result.hours.total().units == sheet.worked().units * inside / span.days()
   claim result.hours.claimable.units * span.days() <= sheet.project.units * inside
 
   // In a whole month, hours are only struck off where they don't fit.
@@ -67,6 +68,12 @@ pub fn work_out(member: Member, period: Span, ceiling: Amount?) -> MemberWorking
   claim result.hours.claimable == result.months.sum(month => month.hours.claimable)
   claim result.outcome.claimed == cost_of(result.hours.claimable, result.rate)
   claim result.rate == min(result.hourly_cost, ceiling else result.hourly_cost)
+  claim result.cost_in_period == pay_within(member.sheets, period)
+  claim if result.hours.total() > 0 {
+    result.hourly_cost.units == result.cost_in_period.units * 100 / result.hours.total().units
+  }
+
+  // Whatever the rule, the funder never pays for more than the member was paid in the period.
   claim result.outcome.claimed <= pay_within(member.sheets, period)
 
   var months = List<MonthWorking>(), cost_in_period: Euros = 0
