@@ -2,7 +2,7 @@
 import ./rules/books { Refusal }
 import ./rules/members { Timesheet }
 import ./rules/purchases { Overcharged }
-import ./wording { euros, hours }
+import ./wording { euros, month }
 
 pub fn of_record(refusal: Refusal) -> Text {
   match refusal {
@@ -12,12 +12,7 @@ pub fn of_record(refusal: Refusal) -> Text {
 }
 
 pub fn of_month(sheet: Timesheet) -> Text {
-  month = wording.month(sheet.month)
-  if sheet.absent > sheet.scheduled {
-    "Nothing was changed. In {month}, {hours(sheet.absent)} of absence would be more than the {hours(sheet.scheduled)} scheduled."
-  } else {
-    "Nothing was changed. In {month}, other grants would have {hours(sheet.elsewhere())} of only {hours(sheet.worked())} worked. If they were overcharged, correct their hours first."
-  }
+  "In {month(sheet.month)}, absences and other grants' hours would come to more than the hours scheduled, so nothing was saved."
 }
 
 pub fn of_charges(excess: Overcharged) -> Text {

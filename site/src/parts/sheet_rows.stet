@@ -33,8 +33,13 @@ pub data Row {
   problem: Text,
   coverage: Text,
 }
+  // The books would refuse such a month too, but this way the grid keeps the entry to be corrected.
+  where total([absent, grant_0, grant_1, grant_2, grant_3, grant_4, grant_5]) <= total([scheduled]),
+    "Absences and other grants' hours can't come to more than the hours scheduled."
 
 pub Row is fields.Fields { writes_null = true }
+
+fn total(cells: [TypedHours?]) -> Hours { cells.sum(cell => cell?.hours else 0) }
 
 // Returns each month of the period's calendar years, as a payroll export has, and any other month
 // that has been entered.

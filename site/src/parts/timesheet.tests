@@ -53,10 +53,9 @@ test "correcting another grant's hours frees them for this claim, until it's und
 test "an absence that leaves too few hours for other grants is turned down" {
   tab = open_tab("/#members/4")
   type_in_cell(tab, 5, 5, "90")
-  expect tab.has_text(
-    css(".toast"),
-    "In May 2026, other grants would have 60 h of only 50 h worked.",
-  )
+  expect tab.texts(css(".grid-news"))
+    == ["Absences and other grants' hours can't come to more than the hours scheduled."]
+  tab.press("escape")
   expect row_of(tab, 5)[4] == "" and tab.is_disabled("Undo")
 }
 
@@ -73,10 +72,7 @@ test "a pasted block is one change, and goes in whole or not at all" {
   tab = open_tab("/#members/6")
   tab.click(cell_at(3, 4))
   tab.paste(css(":focus"), "100\t10\t50\n100\t101\t50")
-  expect tab.has_text(
-    css(".toast"),
-    "In Apr 2026, 101 h of absence would be more than the 100 h scheduled.",
-  )
+  expect tab.has_text(css(".grid-news"), "Nothing was changed. In 2026-04, Absences and other")
   expect tab.is_disabled("Undo")
   tab.paste(css(":focus"), "100\t10\t50\n100\t20\t85")
   expect row_of(tab, 3)[3..] == ["100.00", "10.00", "50.00", "90.00", "50.00", ""]
