@@ -112,6 +112,7 @@ main h2, dialog h2 { font-family: var(--font-heading); font-size: 1.35rem }
 /* Eight labels don't fit along the bottom of a phone, so only the current one shows. */
 @media screen and (max-width: 30rem) {
   .shell nav a:not([aria-current]) span { position: absolute; width: 1px; overflow: hidden; opacity: 0 }
+  .timesheet + .grid-news:not(:empty) { bottom: 3.5rem }
 }
 
 @media print {

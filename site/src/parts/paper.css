@@ -46,7 +46,8 @@
 }
 
 @media print {
-  .paper { gap: 0.9rem; max-width: none; padding: 0; box-shadow: none; font-size: 10pt }
-  .figures :global(td) { padding-block: 0.1rem; font-size: 9pt }
+  .paper { gap: 0.7rem; max-width: none; padding: 0; box-shadow: none; font-size: 10pt }
+  .figures :global(td) { padding-block: 0.05rem; font-size: 9pt }
+  .paper .signatures { margin-block-start: 2.2rem; break-before: avoid }
   .paper + .paper { break-before: page }
 }
