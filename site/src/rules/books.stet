@@ -23,7 +23,7 @@ pub type Refusal = name_taken | gone
 // Returns none unless the text is books that the page could have written.
 pub fn read(text: Str) -> Books? {
   books = try json.try_decode<Books>(text)
-  if books.has_sound_ids() { books } else { none }
+  if books.has_sound_ids() and books.has_distinct_names() { books } else { none }
 }
 
 fn Books.has_sound_ids(self) -> Bool {
@@ -34,6 +34,12 @@ fn Books.has_sound_ids(self) -> Bool {
     and ids.all(id => id < @next_id)
     and sheets.all(sheet => sheet.bookings.all(booking => grants.has(booking.grant)))
     and @purchases.all(purchase => purchase.charges.all(charge => grants.has(charge.grant)))
+}
+
+fn Books.has_distinct_names(self) -> Bool {
+  names.are_distinct(@members.map(member => Text(member.person.name)))
+    and names.are_distinct(@purchases.map(purchase => Text(purchase.item.name())))
+    and names.are_distinct(@other_grants.map(grant => Text(grant.name)))
 }
 
 fn Books.take_id(edit self) -> Id {

@@ -98,3 +98,9 @@ test "saved books read back, unless they've been altered to break a rule" {
     expect read(text.replace(good, bad)) is none
   }
 }
+
+test "saved books with one member in them twice aren't read" {
+  var books = small_books()
+  _ = books.save_member(none, Person { name: "Jon" })
+  expect read(json.encode(books).replace("Jon", "ANE")) is none
+}
