@@ -106,3 +106,13 @@ test "a row from a Basque spreadsheet can be pasted as it is" {
   tab.paste(css(":focus"), "3.200,50 €\t1000,25\t150,5")
   expect row_of(tab, 3)[1..4] == ["3200.50", "1000.25", "150.50"]
 }
+
+test "hours recorded during an absence stick out above the line of hours worked" {
+  tab = open_tab("/#members/5")
+  october = ".months li:nth-child(10)"
+  expect tab.attribute(css("{october} .column"), "aria-label")
+    == "Oct 2026. Claimed: 77 h. Over the hours worked: 33 h"
+
+  // She worked 77 hours, which is half of her fullest month.
+  expect (tab.attribute(css("{october} b"), "style") else "").contains("bottom: 50%")
+}

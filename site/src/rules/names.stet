@@ -10,7 +10,10 @@ pub type Name = Text where not it.is_blank(), "can't be left blank"
 fn key_of(name: Str) -> Text { text_search.fold(name).words().list().join(" ") }
 
 pub fn is_same_name(a: Str, b: Str) -> Bool { key_of(a) == key_of(b) }
-pub fn are_distinct(names: [Text]) -> Bool { Set.of(names.map(name => key_of(name))).size == names.size }
+
+pub fn are_distinct(names: [Text]) -> Bool {
+  Set.of(names.map(name => key_of(name))).size == names.size
+}
 
 expect is_same_name("Iñaki  Agirre ", "INAKI AGIRRE")
 expect not is_same_name("Ane Agirre", "Ana Agirre")

@@ -1,5 +1,7 @@
-import test_tabs { css, open_tab }
+import json
+import test_tabs { BrowserTab, css, open_tab }
 import ../parts/timesheet { type_in_cell }
+import ../rules/books { small_books }
 
 with test_tabs
 
@@ -58,4 +60,29 @@ test "a month that's half filled in is pointed out" {
   tab.click("Overview")
   expect tab.texts(css(".checks small")).last()
     == "Pay but no hours in Mar 2026; Hours but no pay in May 2026"
+}
+
+fn sizes(tab: BrowserTab, bar: Str) -> List<Text> {
+  List.filled_by(
+    tab.count(css("{bar} i")),
+    i => tab.attribute(css("{bar} i:nth-child({i + 1})"), "style") else "",
+  )
+}
+
+test "each bar's parts are in proportion to their cents" {
+  tab = open_tab("/")
+  expect sizes(tab, ".limits li:nth-child(4)")
+    == ["flex-grow: 300000;", "flex-grow: 89480;", "flex-grow: 0;"]
+  tab.click("Recyclable resin")
+  expect sizes(tab, ".bar") == ["flex-grow: 394500;", "flex-grow: 131500;"]
+}
+
+test "a ribbon runs from its category's bar to its fate's" {
+  tab = open_tab("/")
+  tab.store(:unsent, "books", json.encode(small_books()))
+  tab.reload()
+
+  // Personnel's bar begins 11.72 down and the claim's 3 down, and 2,400 of 15,150 is 47.52 of 300.
+  expect tab.attribute(css(".flow-diagram path:first-of-type"), "d")
+    == "M0 11.72C50 11.72 50 3.00 100 3.00V50.52C50 50.52 50 59.25 0 59.25Z"
 }

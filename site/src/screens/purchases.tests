@@ -68,3 +68,15 @@ test "a price can't be lowered below what other grants have had, and Cancel keep
   tab.click("Edit")
   expect tab.value("Price in €") == "72000.00" and tab.is_disabled("Undo")
 }
+
+test "each part of a price that isn't claimed has its reason" {
+  tab = open_tab("/#machines/9")
+  expect tab.texts(css(".breakdown small")) == [
+    "€1,200.00 of its €7,227.92 in the period has been charged to Birzikla.",
+    "This project has 70% of its use, and no grant has been charged for this part.",
+    "1,186 of its 1,461 days are outside the period.",
+  ]
+  tab.visit("/#expenses/13")
+  expect tab.texts(css(".breakdown small"))
+    == ["It falls on 27 Jan 2026 – 29 Jan 2026, wholly outside the period."]
+}

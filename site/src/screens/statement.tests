@@ -76,3 +76,9 @@ test "the CSV file has every line, with a column for each cause" {
   expect rows[15]
     == "Total||427942.70|187606.99|240335.71|6401.73|3543.34|894.80|51917.53|40476.59|137054.97|46.75"
 }
+
+test "a declaration leaves out the hours that were recorded during an absence" {
+  tab = open_tab("/#statement/5")
+  expect rows_of(tab, "Hours of Nerea Urrutia", 5)[8] == "Oct 2026 | 77.00 | 0.00 | 0.00 | 77.00"
+  expect tab.texts(css(".notes li"))[1].starts_with("A further 33 h on the timesheet")
+}
