@@ -1,6 +1,6 @@
 import text_search
 
-// Members, purchases and other grants are each given an id that's never used again.
+// No two members, purchases or other grants in the books have the same id.
 pub type Id = Size
 
 pub type Name = Text where not it.is_blank(), "can't be left blank"

@@ -65,6 +65,11 @@ pub fn work_out(member: Member, period: Span, ceiling: Amount?) -> MemberWorking
   claim result.outcome.entered == member.total_cost()
   claim result.months.size == member.sheets.size
   claim every i, month in result.months { month.sheet == member.sheets[i] }
+  claim every i, month in result.months {
+    month.hours == work_out_month(member.sheets[i], period).hours
+  }
+
+  claim result.hours.total().units == result.months.sum(month => month.hours.total().units)
   claim result.hours.claimable == result.months.sum(month => month.hours.claimable)
   claim result.outcome.claimed == cost_of(result.hours.claimable, result.rate)
   claim result.rate == min(result.hourly_cost, ceiling else result.hourly_cost)

@@ -122,16 +122,21 @@ fn member_lines(books: Books) -> List<Line> {
 }
 
 fn purchases_in(category: Category, books: Books, personnel_claimed: Euros) -> Section {
+  require personnel_claimed >= 0
+  claim result.category == category
+  claim is_within(result.total.claimed, books.terms.limit_for(category), personnel_claimed)
   claim result.total.entered.units == price_of(books.purchases, category)
   claim every line in result.lines { stays_within_its_purchase(line, books) }
 
-  lines = books.purchases
-    .filter(purchase => purchase.item.category() == category)
-    .map(purchase => Line {
-      id: purchase.id,
-      name: purchase.item.name(),
-      outcome: spreading.work_out(purchase, books.terms.period()).outcome,
-    })
+  bought = books.purchases.filter(purchase => purchase.item.category() == category)
+  var lines = List<Line>()
+  for done, purchase in bought {
+    invariant lines.sum(line => line.outcome.entered.units)
+      == bought[..done].sum(it => it.item.price().units)
+
+    working = spreading.work_out(purchase, books.terms.period())
+    lines.push(Line { id: purchase.id, name: purchase.item.name(), outcome: working.outcome })
+  }
 
   limited(category, lines, limits.most_allowed(books.terms.limit_for(category), personnel_claimed))
 }
