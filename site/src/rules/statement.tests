@@ -1,4 +1,7 @@
 import ./books { plain_terms, small_books }
+import ./generated { Plan }
+import ./model
+import ./sample
 
 test "the statement adds up the members and the purchases" {
   statement = draw_up(small_books())
@@ -26,4 +29,51 @@ test "a share of personnel is taken after personnel's own limit" {
 test "empty books give an empty statement" {
   statement = draw_up(Books { terms: plain_terms() })
   expect statement.total == Outcome() and statement.requested == 0
+}
+
+fn expect_as_modeled(books: Books) {
+  statement = draw_up(books)
+  modeled = model.lines(books)
+  expect statement.sections.flat_map(section => section.lines.map(line => in_cents(line, section)))
+    == modeled
+  for section in statement.sections {
+    expect_total(section.total, modeled.filter(line => line.category == section.category.name))
+  }
+
+  expect_total(statement.total, modeled)
+  expect statement.requested.units
+    == modeled.sum(line => line.claimed) * books.terms.funding_rate.units / 10_000
+}
+
+fn in_cents(line: Line, section: Section) -> model.Line {
+  model.Line {
+    id: line.id,
+    name: line.name,
+    category: section.category.name,
+    entered: line.outcome.entered.units,
+    claimed: line.outcome.claimed.units,
+    claimed_twice: line.outcome.claimed_twice.units,
+    over_ceiling: line.outcome.over_ceiling.units,
+    over_limit: line.outcome.over_limit.units,
+    other_grants: line.outcome.other_grants.units,
+    other_work: line.outcome.other_work.units,
+    outside_period: line.outcome.outside_period.units,
+    rounding: line.outcome.rounding.units,
+  }
+}
+
+fn expect_total(total: Outcome, lines: [model.Line]) {
+  expect total.entered.units == lines.sum(line => line.entered)
+  expect total.claimed.units == lines.sum(line => line.claimed)
+  causes = lines.flat_map(line => line.causes())
+  for cause in outcome.Cause.all {
+    expect total.amount_for(cause).units == causes.filter(it => it.0 == cause.name).sum(it => it.1)
+  }
+}
+
+test "the sample's statement matches the plain model" { expect_as_modeled(sample.sample_books()) }
+
+test "each line's claim and causes match the plain model" (plan: Plan) {
+  set_time_limit(120s)
+  expect_as_modeled(plan.books())
 }

@@ -1,0 +1,123 @@
+// Builds books from generated entries, by the changes that the page makes.
+import time
+import ./books { Books, plain_terms }
+import ./members { Booking, Person, Timesheet }
+import ./purchases { Charge, Expense, Item, Kind, Machine }
+import ./spans { Day }
+import ./terms { Limit, Terms }
+import ./units { Amount, Euros, MonthHours, Percent }
+
+// Every date is in 2027 or 2028, so that they often overlap, and there's a leap day among them.
+type Months = Int where 1 <= it <= 24
+type DayOfMonth = Int where 1 <= it <= 31
+data When { month: Months, day: DayOfMonth }
+
+type Who = ane | jon | miren
+type Grant = itsas | olatu | haize
+
+// Sorted, `marks` are where each other grant's hours end, the hours worked and the hours scheduled.
+data Month { pay: Amount, contributions: Amount, marks: [MonthHours; 5], project: MonthHours }
+
+// `part` is of the price that's still unpaid.
+data Charging { grant: Grant, part: Percent, days: [When; 2] }
+
+type Entry =
+  | months(Who, range: [Months; 2], Month)
+  | machine(Amount, When, life: Months, Percent, List<Charging>)
+  | expense(Kind, Amount, days: [When; 2], has_last_day: Bool, Percent, List<Charging>)
+
+pub data Plan {
+  period: [When; 2],
+  funding_rate: Percent,
+  hourly_ceiling: Amount?,
+  personnel_budget: Amount?,
+  limits: [Limit; 4],
+  entries: List<Entry>,
+}
+
+pub fn Plan.books(self) -> Books {
+  (first_day, last_day) = in_order(@period)
+  var books = Books {
+    terms: Terms {
+      ..plain_terms(),
+      first_day,
+      last_day,
+      funding_rate: @funding_rate,
+      hourly_ceiling: @hourly_ceiling,
+      personnel_budget: @personnel_budget,
+      equipment: @limits[0],
+      materials: @limits[1],
+      travel: @limits[2],
+      subcontracting: @limits[3],
+    },
+  }
+
+  for grant in Grant.all { _ = books.save_grant(none, grant.name) }
+  for who in Who.all { _ = books.save_member(none, Person { name: who.name }) }
+  for entry in @entries { enter(edit books, entry) }
+  books
+}
+
+fn enter(edit books: Books, entry: Entry) {
+  name = "Purchase {books.next_id}"
+  match entry {
+    :months(who, range, month) => {
+      for number in min(range[0], range[1])..=max(range[0], range[1]) {
+        books.enter_sheets(books.members[Int(who)].id, [sheet_of(month, number, books)])
+      }
+    }
+    :machine(price, start, life, share, chargings) => {
+      machine = Machine { name, price, in_service: day_of(start), life, share }
+      buy(edit books, :machine(machine), chargings)
+    }
+    :expense(kind, price, days, has_last_day, share, chargings) => {
+      (first_day, last) = in_order(days)
+      last_day: Day? = if has_last_day { last } else { none }
+      expense = Expense { name, kind, price, first_day, last_day, share }
+      buy(edit books, :expense(expense), chargings)
+    }
+  }
+}
+
+fn sheet_of(month: Month, number: Int, books: Books) -> Timesheet {
+  [first, second, third, worked, scheduled] = month.marks.sorted() else panic("there are five")
+  var bookings = List<Booking>()
+  for i, hours in [first - 0, second - first, third - second] {
+    if hours > 0 {
+      bookings.push(Booking { grant: books.other_grants[i].id, hours })
+    }
+  }
+
+  Timesheet {
+    month: month_of(number),
+    pay: month.pay,
+    contributions: month.contributions,
+    scheduled,
+    absent: scheduled - worked,
+    project: month.project,
+    bookings,
+  }
+}
+
+fn buy(edit books: Books, item: Item, chargings: [Charging]) {
+  id = books.save_purchase(none, item)
+  var unpaid: Euros = item.price()
+  for charging in chargings {
+    (first_day, last_day) = in_order(charging.days)
+    amount = units.percent_of(unpaid, charging.part)
+    grant = books.other_grants[Int(charging.grant)].id
+    books.replace_charge(id, none, Charge { grant, amount, first_day, last_day })
+    unpaid -= amount
+  }
+}
+
+fn month_of(number: Int) -> time.YearMonth {
+  time.YearMonth { year: 2027 + (number - 1) / 12, month: (number - 1) % 12 + 1 }
+}
+
+fn day_of(when: When) -> Day { month_of(when.month).first_day().with_day(when.day) }
+
+fn in_order(days: [When; 2]) -> (Day, Day) {
+  (a, b) = (day_of(days[0]), day_of(days[1]))
+  if a <= b { (a, b) } else { (b, a) }
+}

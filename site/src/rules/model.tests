@@ -1,0 +1,214 @@
+// A plain model of the statement, written from the rules in README.md. It reads only the fields
+// that were entered, and has a calendar of its own, so that no slip in the code can change it too.
+// Money is in cents here, and hours are in hundredths.
+import time
+import ./books { Books }
+import ./members { Member, Timesheet }
+import ./purchases { Purchase }
+import ./terms { Terms }
+
+// A day is a year, a month and a day of that month. Tuples compare in that order.
+type Day = (Int, Int, Int)
+
+fn day_of(date: time.Date) -> Day { (date.year, date.month, date.day) }
+
+fn length_of(year: Int, month: Int) -> Int {
+  is_leap = year % 400 == 0 or (year % 4 == 0 and year % 100 != 0)
+  [31, if is_leap { 29 } else { 28 }, 31, 30, 31, 30, 31, 31, 30, 31, 30, 31][month - 1]
+}
+
+fn days_from(first: Day, is_covered: fn(Day) -> Bool) -> List<Day> {
+  var days = List<Day>(), day = first
+  while is_covered(day) {
+    days.push(day)
+    (year, month, number) = day
+    day = if number < length_of(year, month) {
+      (year, month, number + 1)
+    } else if month < 12 {
+      (year, month + 1, 1)
+    } else {
+      (year + 1, 1, 1)
+    }
+  }
+
+  days
+}
+
+fn days_between(first: time.Date, last: time.Date) -> List<Day> {
+  days_from(day_of(first), day => day <= day_of(last))
+}
+
+fn days_of_life(first: time.Date, months: Int) -> List<Day> {
+  var year: Int = first.year, month = first.month + months
+  while month > 12 { (year, month) = (year + 1, month - 12) }
+  anniversary = (year, month, min(first.day, length_of(year, month)))
+  days_from(day_of(first), day => day < anniversary)
+}
+
+fn count_inside(days: [Day], terms: Terms) -> Int {
+  days.count(day => day_of(terms.first_day) <= day and day <= day_of(terms.last_day))
+}
+
+fn inside(quantity: Int, days: [Day], terms: Terms) -> Int {
+  quantity * count_inside(days, terms) / days.size
+}
+
+// The part of a timesheet that's within the period.
+pub data Month {
+  days: Int,
+  days_inside: Int,
+  pay: Int,
+  worked: Int,
+  elsewhere: Int,
+  recorded: Int,
+  claimed: Int,
+}
+
+pub fn month(sheet: Timesheet, terms: Terms) -> Month {
+  days = days_from((sheet.month.year, sheet.month.month, 1), day => day.1 == sheet.month.month)
+  worked = inside(sheet.scheduled.units - sheet.absent.units, days, terms)
+  elsewhere = inside(sheet.bookings.sum(booking => booking.hours.units), days, terms)
+  recorded = inside(sheet.project.units, days, terms)
+  Month {
+    days: days.size,
+    days_inside: count_inside(days, terms),
+    pay: inside(sheet.pay.units + sheet.contributions.units, days, terms),
+    worked,
+    elsewhere,
+    recorded,
+    claimed: min(recorded, worked - elsewhere),
+  }
+}
+
+// The causes have the names that `Cause` gives them.
+pub data Line {
+  id: Int,
+  name: Text,
+  category: Text,
+  entered: Int,
+  claimed: Int = 0,
+  claimed_twice: Int = 0,
+  over_ceiling: Int = 0,
+  over_limit: Int = 0,
+  other_grants: Int = 0,
+  other_work: Int = 0,
+  outside_period: Int = 0,
+  rounding: Int = 0,
+}
+
+pub fn Line.causes(self) -> List<(Text, Int)> {
+  [
+    ("claimed_twice", @claimed_twice),
+    ("over_ceiling", @over_ceiling),
+    ("over_limit", @over_limit),
+    ("other_grants", @other_grants),
+    ("other_work", @other_work),
+    ("outside_period", @outside_period),
+    ("rounding", @rounding),
+  ]
+}
+
+fn member_line(member: Member, terms: Terms) -> Line {
+  months = member.sheets.map(sheet => month(sheet, terms))
+  entered = member.sheets.sum(sheet => sheet.pay.units + sheet.contributions.units)
+  (pay, worked) = (months.sum(it => it.pay), months.sum(it => it.worked))
+  var line = Line { id: member.id, name: member.person.name, category: "personnel", entered }
+  line.outside_period = entered - pay
+  if worked == 0 { return Line { ..line, other_work: pay } }
+
+  // An hour that was worked is wanted by this project, by other grants, by both or by neither.
+  ours = months.sum(it => it.claimed)
+  both = months.sum(it => max(min(it.recorded, it.worked) + it.elsewhere - it.worked, 0))
+  theirs = months.sum(it => it.elsewhere) - both
+  neither = months.sum(it => max(it.worked - it.recorded - it.elsewhere, 0))
+
+  hourly = pay * 100 / worked
+  line.claimed = ours * min(hourly, terms.hourly_ceiling?.units else hourly) / 100
+  line.over_ceiling = ours * hourly / 100 - line.claimed
+  line.claimed_twice = both * hourly / 100
+  line.other_grants = theirs * hourly / 100
+  line.other_work = neither * hourly / 100
+  line.rounding = pay - [ours, both, theirs, neither].sum(hours => hours * hourly / 100)
+  line
+}
+
+fn purchase_line(purchase: Purchase, terms: Terms) -> Line {
+  (name, category, price, share, days) = match purchase.item {
+    :machine(it) => (
+      Text(it.name),
+      Text("equipment"),
+      it.price.units,
+      it.share.units,
+      days_of_life(it.in_service, it.life),
+    )
+    :expense(it) => (
+      Text(it.name),
+      Text(it.kind.name),
+      it.price.units,
+      it.share.units,
+      days_between(it.first_day, it.last_day else it.first_day),
+    )
+  }
+
+  cost = inside(price, days, terms)
+  var free = cost, unpaid = price
+  for charge in purchase.charges {
+    free -= inside(charge.amount.units, days_between(charge.first_day, charge.last_day), terms)
+    unpaid -= charge.amount.units
+  }
+
+  room = max(min(free, unpaid), 0)
+  wanted = cost * share / 10_000
+  Line {
+    id: purchase.id,
+    name,
+    category,
+    entered: price,
+    claimed: min(wanted, room),
+    claimed_twice: max(wanted - room, 0),
+    other_grants: cost - max(wanted, room),
+    other_work: max(room - wanted, 0),
+    outside_period: price - cost,
+  }
+}
+
+// Each line in turn keeps its proportion of the room that's left.
+fn cut_to(most: Int, take lines: List<Line>) -> List<Line> {
+  wanted = lines.map(line => line.claimed)
+  if wanted.sum() <= most { return lines }
+  var room = most
+  for i, edit line in lines {
+    if wanted[i] == 0 { continue }
+    line.claimed = Int(i128(room) * wanted[i] / wanted[i..].sum())
+    line.over_limit = wanted[i] - line.claimed
+    room -= line.claimed
+  }
+
+  lines
+}
+
+// Returns every line of the statement, in its order.
+pub fn lines(books: Books) -> List<Line> {
+  terms = books.terms
+  var all = cut_to(
+    terms.personnel_budget?.units else Int.max_value(),
+    books.members.map(member => member_line(member, terms)),
+  )
+  personnel = all.sum(line => line.claimed)
+  bought = books.purchases.map(purchase => purchase_line(purchase, terms))
+  for (category, limit) in [
+    ("equipment", terms.equipment),
+    ("materials", terms.materials),
+    ("travel", terms.travel),
+    ("subcontracting", terms.subcontracting),
+  ] {
+    var most = limit.budget?.units else Int.max_value()
+    if limit.share_of_personnel is some(share) {
+      most = min(most, personnel * share.units / 10_000)
+    }
+
+    all.append(cut_to(most, bought.filter(line => line.category == category)))
+  }
+
+  all
+}
