@@ -37,6 +37,12 @@ pub fn work_out_month(sheet: Timesheet, period: Span) -> MonthWorking {
     month.part_within(period, sheet.elsewhere()),
     month.part_within<Hours>(period, sheet.project),
   )
+  proof units.portions_are_no_further_apart(
+    sheet.elsewhere().units,
+    sheet.worked().units,
+    inside,
+    span.days(),
+  )
   MonthWorking {
     sheet,
     days: month.days_within(period),

@@ -1,5 +1,6 @@
 // What's entered for a machine or an expense, with what other grants have been charged for it.
 import json { Json }
+import time
 import ./names { Id, Name }
 import ./spans { Day, Span }
 import ./terms { Category }
@@ -55,6 +56,17 @@ pub fn Item.share(self) -> Percent {
 
 // The days that its price is spread over.
 pub fn Item.span(self) -> Span {
+  claim every date: time.Date {
+    result.has(date.day_number()) == match self {
+      :machine(machine) => spans.is_in_life(date, machine.in_service, machine.life)
+      :expense(expense) => if expense.last_day is some(last_day) {
+        expense.first_day <= date <= last_day
+      } else {
+        date == expense.first_day
+      }
+    }
+  }
+
   match self {
     :machine(machine) => spans.of_months(machine.in_service, machine.life)
     :expense(expense) => Span {
@@ -75,7 +87,13 @@ pub fn Item.category(self) -> Category {
 pub data Charge { grant: Id, amount: Amount, first_day: Day, last_day: Day }
   where first_day <= last_day, "The last day can't come before the first."
 
-pub fn Charge.span(self) -> Span { Span { first: @first_day, last: @last_day } }
+pub fn Charge.span(self) -> Span {
+  claim every date: time.Date {
+    result.has(date.day_number()) == (@first_day <= date <= @last_day)
+  }
+
+  Span { first: @first_day, last: @last_day }
+}
 
 pub data Overcharged { price: Euros, charged: Euros }
 

@@ -11,19 +11,40 @@ pub data Span { first: time.Date, last: time.Date } where first.day_number() <= 
 pub Span is Json
 
 pub fn month(month: time.YearMonth) -> Span {
+  claim every date: time.Date {
+    result.has(date.day_number()) == (date.year == month.year and date.month == month.month)
+  }
+
+  claim result.days() == time.month_length(month.year, month.month)
+
   Span { first: month.first_day(), last: month.last_day() }
 }
 
 // A life of 12 months from 15 March runs to 14 March.
 pub fn of_months(first: Day, months: Int) -> Span {
   require 1 <= months <= 1200
+  claim every date: time.Date {
+    result.has(date.day_number()) == is_in_life(date, first, months)
+  }
+
+  claim never panics
 
   next = first.plus_months(months) else panic("the year is far below 9999")
   Span { first, last: time.Date.from_day_number(next.day_number() - 1) }
 }
 
+// A life ends just before the same day of a later month, or before that month's last day if it has
+// no such day.
+pub spec fn is_in_life(date: time.Date, first: time.Date, months: Int) -> Bool {
+  age = (date.year - first.year) * 12 + date.month - first.month
+  has_begun = age > 0 or (age == 0 and date.day >= first.day)
+  anniversary = min(first.day, time.month_length(date.year, date.month))
+  has_begun and (age < months or (age == months and date.day < anniversary))
+}
+
 pub fn Span.days(self) -> Int {
   claim result >= 1
+  claim every day: Int { @has(day) == (0 <= day - @first.day_number() < result) }
 
   Int(@last.day_number()) - @first.day_number() + 1
 }
@@ -33,6 +54,12 @@ pub fn Span.has(self, day_number: Int) -> Bool {
 }
 
 pub fn Span.days_within(self, period: Span) -> Int {
+  // The days that two spans have in common are one unbroken run, and this is its length.
+  spec start = max(@first.day_number(), period.first.day_number())
+  claim every day: Int {
+    (@has(day) and period.has(day)) == (start <= day < start + result)
+  }
+
   claim 0 <= result <= @days() and result <= period.days()
   claim if @last.day_number() < period.first.day_number() { result == 0 }
   claim if @first.day_number() > period.last.day_number() { result == 0 }
@@ -45,12 +72,7 @@ pub fn Span.days_within(self, period: Span) -> Int {
 // Spreads a quantity evenly over these days, and returns the part that falls within the period.
 pub fn Span.part_within<D: Decimal>(self, period: Span, quantity: D) -> D {
   require quantity.units >= 0
+  claim result.units == quantity.units * @days_within(period) / @days()
 
   portion(quantity, @days_within(period), @days())
-}
-
-// The days that two spans have in common are one unbroken run, and `days_within` is its length.
-pub proof fn counts_the_common_days(span: Span, period: Span, day: Int) {
-  spec first = max(span.first.day_number(), period.first.day_number())
-  claim (span.has(day) and period.has(day)) == (first <= day < first + span.days_within(period))
 }

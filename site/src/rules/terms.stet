@@ -1,5 +1,6 @@
 // The grant, and the terms that its funder sets.
 import json { Json }
+import time
 import ./names { Name }
 import ./spans { Day, Span }
 import ./units { Amount, Percent }
@@ -33,7 +34,13 @@ pub data Terms {
 
 pub Terms is Json
 
-pub fn Terms.period(self) -> Span { Span { first: @first_day, last: @last_day } }
+pub fn Terms.period(self) -> Span {
+  claim every date: time.Date {
+    result.has(date.day_number()) == (@first_day <= date <= @last_day)
+  }
+
+  Span { first: @first_day, last: @last_day }
+}
 
 pub fn Terms.limit_for(self, category: Category) -> Limit {
   match category {

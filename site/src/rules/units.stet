@@ -18,6 +18,12 @@ pub fn portion<D: Decimal>(quantity: D, part: Int, whole: Int) -> D {
   D.units(Int(i128(quantity.units) * part / whole))
 }
 
+// Rounding two portions down keeps them in order, and can't widen the gap between the quantities.
+pub proof fn portions_are_no_further_apart(low: Int, high: Int, part: Int, whole: Int) {
+  require 0 <= low <= high and 0 <= part <= whole and whole > 0
+  claim 0 <= high * part / whole - low * part / whole <= high - low
+}
+
 pub fn percent_of(amount: Euros, percent: Percent) -> Euros {
   portion(amount, percent.units, 10_000)
 }
