@@ -17,9 +17,23 @@ pub data Timesheet {
   bookings: List<Booking> = [],
 }
 
-pub fn Timesheet.cost(self) -> Euros { @pay + @contributions }
-pub fn Timesheet.worked(self) -> Hours { @scheduled - @absent }
-pub fn Timesheet.elsewhere(self) -> Hours { @bookings.sum(booking => booking.hours) }
+pub fn Timesheet.cost(self) -> Euros {
+  claim result.units == @pay.units + @contributions.units
+
+  @pay + @contributions
+}
+
+pub fn Timesheet.worked(self) -> Hours {
+  claim result.units + @absent.units == @scheduled.units
+
+  @scheduled - @absent
+}
+
+pub fn Timesheet.elsewhere(self) -> Hours {
+  claim result.units == @bookings.sum(booking => booking.hours.units)
+
+  @bookings.sum(booking => booking.hours)
+}
 
 pub fn Timesheet.hours_on(self, grant: Id) -> Hours {
   @bookings.filter(booking => booking.grant == grant).sum(booking => booking.hours)
@@ -27,7 +41,12 @@ pub fn Timesheet.hours_on(self, grant: Id) -> Hours {
 
 // Too many hours on this project can be disallowed. Too many on other grants can't be put right
 // from here, so such a month is never stored.
-pub fn Timesheet.is_possible(self) -> Bool { 0 <= @elsewhere() <= @worked() }
+pub fn Timesheet.is_possible(self) -> Bool {
+  claim result
+    == (@bookings.sum(booking => booking.hours.units) + @absent.units <= @scheduled.units)
+
+  0 <= @elsewhere() <= @worked()
+}
 
 pub fn Timesheet.is_blank(self) -> Bool { self == Timesheet { month: @month } }
 
@@ -51,7 +70,12 @@ pub Member is Json
 
 pub fn Member.new(id: Id, take person: Person) -> Member { Member { id, person, sheets: [] } }
 
-pub fn Member.total_cost(self) -> Euros { @sheets.sum(sheet => sheet.cost()) }
+pub fn Member.total_cost(self) -> Euros {
+  claim result.units == @sheets.sum(sheet => sheet.pay.units + sheet.contributions.units)
+
+  @sheets.sum(sheet => sheet.cost())
+}
+
 pub fn Member.hours_on(self, grant: Id) -> Hours { @sheets.sum(sheet => sheet.hours_on(grant)) }
 
 pub fn Member.sheet_for(self, month: time.YearMonth) -> Timesheet {

@@ -13,7 +13,9 @@ pub type MonthWorking {
   pub readonly hours: Split<Hours>,
 }
   // The hours on this claim and on every other grant never exceed the hours worked that month.
-  claim @hours.claimable + @sheet.elsewhere() <= @sheet.worked()
+  // This names only what was entered, so it doesn't rest on how a timesheet is read.
+  claim @hours.claimable.units + @sheet.bookings.sum(booking => booking.hours.units)
+    <= @sheet.scheduled.units - @sheet.absent.units
   claim @hours.claimable <= @sheet.project
   claim @hours.is_sound() and 0 <= @cost <= @sheet.cost()
 
@@ -21,10 +23,18 @@ pub fn work_out_month(sheet: Timesheet, period: Span) -> MonthWorking {
   require sheet.is_possible()
   spec span = spans.month(sheet.month)
   spec inside = span.days_within(period)
-  claim result.sheet == sheet
+  claim result.sheet == sheet and result.days == inside
   claim result.cost.units == sheet.cost().units * inside / span.days()
   claim result.hours.total().units == sheet.worked().units * inside / span.days()
   claim result.hours.claimable.units * span.days() <= sheet.project.units * inside
+
+  // Other grants come first, and this project has as many of its hours as fit in what's left.
+  spec worked = sheet.worked().units * inside / span.days()
+  spec elsewhere = sheet.elsewhere().units * inside / span.days()
+  spec recorded = sheet.project.units * inside / span.days()
+  claim result.hours.claimable.units == min(recorded, worked - elsewhere)
+  claim result.hours.twice.units == max(min(recorded, worked) + elsewhere - worked, 0)
+  claim result.hours.twice.units + result.hours.other_grants.units == elsewhere
 
   // In a whole month, hours are only struck off where they don't fit.
   claim if inside == span.days() {
@@ -76,13 +86,20 @@ pub fn work_out(member: Member, period: Span, ceiling: Amount?) -> MemberWorking
   }
 
   claim result.hours.total().units == result.months.sum(month => month.hours.total().units)
+  claim result.hours.twice == result.months.sum(month => month.hours.twice)
+  claim result.hours.other_grants == result.months.sum(month => month.hours.other_grants)
   claim result.hours.claimable == result.months.sum(month => month.hours.claimable)
   claim result.outcome.claimed == cost_of(result.hours.claimable, result.rate)
   claim result.rate == min(result.hourly_cost, ceiling else result.hourly_cost)
   claim result.cost_in_period == pay_within(member.sheets, period)
-  claim if result.hours.total() > 0 {
-    result.hourly_cost.units == result.cost_in_period.units * 100 / result.hours.total().units
-  }
+  claim result.hourly_cost.units
+    == if result.hours.total() > 0 {
+      result.cost_in_period.units * 100 / result.hours.total().units
+    } else {
+      0
+    }
+
+  claim is_traced(result.outcome, result.cost_in_period, result.hours, result.hourly_cost)
 
   // Whatever the rule, the funder never pays for more than the member was paid in the period.
   claim result.outcome.claimed <= pay_within(member.sheets, period)
@@ -108,6 +125,24 @@ spec fn pay_within(sheets: [Timesheet], period: Span) -> Euros {
   sheets.sum(sheet => spans.month(sheet.month).part_within(period, sheet.cost()))
 }
 
+// Each kind of hour has its own cause, and is priced at the hourly cost. What's left of the pay in
+// the period is rounding, unless no hours were worked at all.
+spec fn is_traced(outcome: Outcome, in_period: Euros, hours: Split<Hours>, hourly: Euros) -> Bool {
+  other_work = if hours.total() == 0 {
+    in_period.units
+  } else {
+    hours.other_work.units * hourly.units / 100
+  }
+
+  outcome.outside_period.units == outcome.entered.units - in_period.units
+    and outcome.claimed.units + outcome.over_ceiling.units
+      == hours.claimable.units * hourly.units / 100
+    and outcome.claimed_twice.units == hours.twice.units * hourly.units / 100
+    and outcome.other_grants.units == hours.other_grants.units * hourly.units / 100
+    and outcome.other_work.units == other_work
+    and outcome.over_limit == 0
+}
+
 // It's taken over the whole period, so that a month of holiday doesn't make its few hours dear.
 fn cost_per_hour(cost: Euros, worked: Hours) -> Euros {
   require cost >= 0 and worked >= 0
@@ -122,6 +157,7 @@ fn price_hours(entered: Euros, in_period: Euros, hours: Split<Hours>, rate: Euro
   require 0 <= rate <= cost_per_hour(in_period, hours.total())
   claim result.entered == entered and result.claimed == cost_of(hours.claimable, rate)
   claim result.claimed <= in_period
+  claim is_traced(result, in_period, hours, cost_per_hour(in_period, hours.total()))
 
   outside_period = entered - in_period
   if hours.total() == 0 {
