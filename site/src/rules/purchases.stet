@@ -14,6 +14,8 @@ pub data Machine { name: Name, price: Amount, in_service: Day, life: Life, share
 pub type Kind = materials | travel | subcontracting
 
 pub fn Kind.category(self) -> Category {
+  claim result.name == @name
+
   match self {
     :materials => :materials
     :travel => :travel
@@ -41,6 +43,9 @@ pub fn Item.name(self) -> Str {
 }
 
 pub fn Item.price(self) -> Amount {
+  claim if self is :machine(machine) { result == machine.price }
+  claim if self is :expense(expense) { result == expense.price }
+
   match self {
     :machine(machine) => machine.price
     :expense(expense) => expense.price
@@ -48,6 +53,9 @@ pub fn Item.price(self) -> Amount {
 }
 
 pub fn Item.share(self) -> Percent {
+  claim if self is :machine(machine) { result == machine.share }
+  claim if self is :expense(expense) { result == expense.share }
+
   match self {
     :machine(machine) => machine.share
     :expense(expense) => expense.share
@@ -77,6 +85,12 @@ pub fn Item.span(self) -> Span {
 }
 
 pub fn Item.category(self) -> Category {
+  claim if self is :expense(expense) {
+    result.name == expense.kind.name
+  } else {
+    result == :equipment
+  }
+
   match self {
     :machine(_) => :equipment
     :expense(expense) => expense.kind.category()
@@ -113,7 +127,11 @@ pub fn Purchase.new(id: Id, take item: Item, take charges: List<Charge> = []) ->
   Purchase { id, item, charges }
 }
 
-pub fn Purchase.charged(self) -> Euros { @charges.sum(charge => charge.amount) }
+pub fn Purchase.charged(self) -> Euros {
+  claim result.units == @charges.sum(charge => charge.amount.units)
+
+  @charges.sum(charge => charge.amount)
+}
 
 pub fn Purchase.charged_to(self, grant: Id) -> Euros {
   @charges.filter(charge => charge.grant == grant).sum(charge => charge.amount)

@@ -18,17 +18,21 @@ pub fn work_out(purchase: Purchase, period: Span) -> PurchaseWorking {
   spec span = purchase.item.span()
   spec price = purchase.item.price()
   claim result.outcome.entered == price
+  claim result.days == span.days() and result.days_in_period == span.days_within(period)
   claim result.cost_in_period.units == price.units * span.days_within(period) / span.days()
   claim result.outcome.outside_period == price - result.cost_in_period
 
   // The claim is this project's share of the cost in the period, as far as other grants leave room.
-  claim result.outcome.claimed.units == min(
-    result.cost_in_period.units * purchase.item.share().units / 10_000,
-    min(
-      max(result.cost_in_period.units - charged_within(purchase, period).units, 0),
-      price.units - purchase.charged().units,
-    ),
-  )
+  claim result.wanted.units == result.cost_in_period.units * purchase.item.share().units / 10_000
+  claim result.outcome.claimed.units
+    == min(result.wanted.units, room_in(result.cost_in_period, purchase, period))
+
+  // The rest of that share would be claimed twice, and what no grant has had is other work.
+  claim result.outcome.claimed + result.outcome.claimed_twice == result.wanted
+  claim result.outcome.claimed.units + result.outcome.other_work.units
+    == room_in(result.cost_in_period, purchase, period)
+  claim result.outcome.claimed_twice + result.outcome.other_grants == result.taken
+  claim result.outcome.over_ceiling + result.outcome.over_limit + result.outcome.rounding == 0
 
   // Whatever the rule, no day outside the period is paid for, and nothing is paid for twice.
   claim result.outcome.claimed.units * span.days() <= price.units * span.days_within(period)
@@ -63,6 +67,18 @@ pub fn work_out(purchase: Purchase, period: Span) -> PurchaseWorking {
   }
 }
 
+// The cents that other grants have left, both of the cost in the period and of the whole price.
+spec fn room_in(cost_in_period: Euros, purchase: Purchase, period: Span) -> Int {
+  min(
+    max(cost_in_period.units - charged_within(purchase, period).units, 0),
+    purchase.item.price().units - purchase.charged().units,
+  )
+}
+
 pub fn charged_within(purchase: Purchase, period: Span) -> Euros {
+  claim result.units == purchase.charges.sum(
+    charge => charge.amount.units * charge.span().days_within(period) / charge.span().days()
+  )
+
   purchase.charges.sum(charge => charge.span().part_within<Euros>(period, charge.amount))
 }
