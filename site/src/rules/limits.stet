@@ -7,7 +7,12 @@ pub fn most_allowed(limit: Limit, personnel: Euros) -> Euros? {
   require personnel >= 0
   claim (result is none) == (limit.budget is none and limit.share_of_personnel is none)
 
-  // It's one of the two limits, and never some lower figure.
+  // It's the lower of the two limits, and never some other figure.
+  claim if result is some(most) and limit.budget is some(budget) { most <= budget }
+  claim if result is some(most) and limit.share_of_personnel is some(share) {
+    most.units <= personnel.units * share.units / 10_000
+  }
+
   claim if result is some(most) {
     limit.budget == most
       or (limit.share_of_personnel is some(share)
@@ -25,7 +30,16 @@ pub fn hold_to(amounts: [Euros], most: Euros?) -> List<Euros> {
   require amounts.all(amount => amount >= 0) and (most else 0) >= 0
   claim result.size == amounts.size
   claim every i, kept in result { 0 <= kept <= amounts[i] }
-  claim result.sum() == min(amounts.sum(), most else amounts.sum())
+  spec wanted = amounts.sum()
+  spec allowed = min(wanted, most else wanted)
+  claim result.sum() == allowed
+  claim if allowed == wanted {
+    every i, kept in result { kept == amounts[i] }
+  }
+
+  claim every i, kept in result {
+    is_in_proportion(kept.units, amounts[i].units, allowed.units, wanted.units, i)
+  }
 
   var left = amounts.sum()
   var room = min(left, most else left)
@@ -34,12 +48,63 @@ pub fn hold_to(amounts: [Euros], most: Euros?) -> List<Euros> {
     invariant left == amounts[done..].sum() and 0 <= room <= left
     invariant all_kept.sum() + room == min(amounts.sum(), most else amounts.sum())
     invariant all_kept.size == done and every i, kept in all_kept { 0 <= kept <= amounts[i] }
+    invariant is_in_step(room.units, left.units, allowed.units, wanted.units, done)
+    invariant every i, kept in all_kept {
+      is_in_proportion(kept.units, amounts[i].units, allowed.units, wanted.units, i)
+    }
 
     kept = if left == 0 { 0 } else { portion(room, amount.units, left.units) }
+    proof stays_in_step(
+      kept.units, amount.units, room.units, left.units, allowed.units, wanted.units, done,
+    )
     all_kept.push(kept)
     room -= kept
     left -= amount
   }
 
   all_kept
+}
+
+// `kept` is at least `allowed / wanted` of the amount, rounded down. It's over that exact figure by
+// at most a cent for each of the `earlier` lines, whose odd cents are passed on.
+pub spec fn is_in_proportion(
+  kept: Int,
+  amount: Int,
+  allowed: Int,
+  wanted: Int,
+  earlier: Int,
+) -> Bool {
+  wanted == 0 or amount * allowed - wanted < kept * wanted <= amount * allowed + earlier * wanted
+}
+
+// The room that's left is the remaining lines' proportion, with the odd cents of those that are
+// done.
+spec fn is_in_step(room: Int, left: Int, allowed: Int, wanted: Int, done: Int) -> Bool {
+  left * allowed <= room * wanted <= left * allowed + done * wanted
+}
+
+proof fn stays_in_step(
+  kept: Int,
+  amount: Int,
+  room: Int,
+  left: Int,
+  allowed: Int,
+  wanted: Int,
+  done: Int,
+) {
+  require 0 <= amount <= left and 0 <= room <= left and wanted >= 0 and done >= 0
+  require kept == if left == 0 { 0 } else { room * amount / left }
+  require is_in_step(room, left, allowed, wanted, done)
+  claim is_in_proportion(kept, amount, allowed, wanted, done)
+  claim is_in_step(room - kept, left - amount, allowed, wanted, done + 1)
+
+  if left > 0 {
+    (rest, room_after) = (left - amount, room - kept)
+    prove room * rest <= room_after * left <= room * rest + left
+    prove room * rest * wanted <= room_after * left * wanted <= (room * rest + left) * wanted
+    prove left * allowed * rest <= room * wanted * rest <= (left * allowed + done * wanted) * rest
+    prove done * wanted * rest <= done * wanted * left
+    prove left * (rest * allowed) <= left * (room_after * wanted)
+    prove left * (room_after * wanted) <= left * (rest * allowed + (done + 1) * wanted)
+  }
 }

@@ -108,6 +108,9 @@ pub fn Outcome.plus(self, other: Outcome) -> Outcome {
 pub fn total(outcomes: [Outcome]) -> Outcome {
   claim result.entered == outcomes.sum(outcome => outcome.entered)
   claim result.claimed == outcomes.sum(outcome => outcome.claimed)
+  claim every cause: Cause {
+    result.amount_for(cause) == outcomes.sum(outcome => outcome.amount_for(cause))
+  }
 
   var sum = Outcome()
   for outcome in outcomes { sum = sum.plus(outcome) }
@@ -117,8 +120,16 @@ pub fn total(outcomes: [Outcome]) -> Outcome {
 // Lowers the claim, and puts the difference down to a category's limit.
 pub fn Outcome.limited_to(self, kept: Euros) -> Outcome {
   require 0 <= kept <= @claimed
+  claim result.claimed == kept and result.is_cut_from(self)
 
   Outcome { ..self, claimed: kept, over_limit: @over_limit + @claimed - kept }
+}
+
+// A limit moves money from the claim to its own cause, and changes nothing else.
+pub spec fn Outcome.is_cut_from(self, before: Outcome) -> Bool {
+  @entered == before.entered and @claimed <= before.claimed and every cause: Cause {
+    cause == :over_limit or @amount_for(cause) == before.amount_for(cause)
+  }
 }
 
 pub type Fate = claimed | disallowed(Cause)

@@ -43,6 +43,11 @@ pub fn Terms.period(self) -> Span {
 }
 
 pub fn Terms.limit_for(self, category: Category) -> Limit {
+  claim result
+    == [Limit { budget: @personnel_budget }, @equipment, @materials, @travel, @subcontracting][Int(
+      category
+    )]
+
   match category {
     :personnel => Limit { budget: @personnel_budget }
     :equipment => @equipment
