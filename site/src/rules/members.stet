@@ -86,16 +86,39 @@ pub fn Member.sheet_for(self, month: time.YearMonth) -> Timesheet {
 pub fn Member.enter(edit self, take sheet: Timesheet) {
   claim succeeds == (old sheet).is_possible()
   claim if fails { identical(self, old self) }
+  claim @id == old @id and @person == old @person
+  claim if succeeds { (old sheet).is_blank() or @sheets.has(old sheet) }
   claim every other in old @sheets { other.month == (old sheet).month or @sheets.has(other) }
+  claim if succeeds {
+    every kept in @sheets {
+      if kept.month == (old sheet).month { kept == old sheet } else { (old @sheets).has(kept) }
+    }
+  }
 
   if not sheet.is_possible() { fail ImpossibleMonth { sheet } }
   if @sheets.find_where(other => other.month == sheet.month) is some(at) { _ = @sheets.remove(at) }
   if not sheet.is_blank() { @sheets.push(sheet) }
 }
 
+// Only that grant's hours go. Losing another's would let them be claimed twice.
 pub fn Member.forget_grant(edit self, grant: Id) {
-  for sheet in copy @sheets {
-    bookings = sheet.bookings.filter(booking => booking.grant != grant)
-    @enter(Timesheet { ..sheet, bookings }) catch _ { panic("fewer hours are always possible") }
+  claim @id == old @id and @person == old @person
+  claim every sheet in @sheets {
+    any before in old @sheets { sheet == before.without(grant) }
   }
+
+  claim every before in old @sheets {
+    before.without(grant).is_blank() or @sheets.has(before.without(grant))
+  }
+
+  @sheets = @sheets.map(sheet => sheet.without(grant)).filter(sheet => not sheet.is_blank())
+}
+
+fn Timesheet.without(self, grant: Id) -> Timesheet {
+  claim result == Timesheet { ..self, bookings: result.bookings }
+  claim result.bookings == @bookings.filter(booking => booking.grant != grant)
+  claim result.bookings.sum(booking => booking.hours.units)
+    <= @bookings.sum(booking => booking.hours.units)
+
+  Timesheet { ..self, bookings: @bookings.filter(booking => booking.grant != grant) }
 }

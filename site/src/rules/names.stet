@@ -7,11 +7,13 @@ pub type Name = Text where not it.is_blank(), "can't be left blank"
 
 // One person under two spellings would have their hours counted twice, so case, accents and spacing
 // make no difference.
-fn key_of(name: Str) -> Text { text_search.fold(name).words().list().join(" ") }
+pub fn key_of(name: Str) -> Text { text_search.fold(name).words().list().join(" ") }
 
 pub fn is_same_name(a: Str, b: Str) -> Bool { key_of(a) == key_of(b) }
 
 pub fn are_distinct(names: [Text]) -> Bool {
+  claim result == names.all_distinct(name => key_of(name))
+
   Set.of(names.map(name => key_of(name))).size == names.size
 }
 

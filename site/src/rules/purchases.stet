@@ -122,6 +122,11 @@ pub type Purchase {
 pub Purchase is Json
 
 pub fn Purchase.new(id: Id, take item: Item, take charges: List<Charge> = []) -> Purchase {
+  claim succeeds == ((old charges).sum(charge => charge.amount.units) <= (old item).price().units)
+  claim if succeeds {
+    result.id == id and result.item == old item and result.charges == old charges
+  }
+
   charged: Euros = charges.sum(charge => charge.amount)
   if charged > item.price() { fail Overcharged { price: item.price(), charged } }
   Purchase { id, item, charges }
@@ -138,5 +143,8 @@ pub fn Purchase.charged_to(self, grant: Id) -> Euros {
 }
 
 pub fn Purchase.forget_grant(edit self, grant: Id) {
+  claim @id == old @id and @item == old @item
+  claim @charges == (old @charges).filter(charge => charge.grant != grant)
+
   @charges.retain(charge => charge.grant != grant)
 }
