@@ -39,4 +39,4 @@ fn fills(top: F64, height: F64, ribbons: [(F64, F64)]) -> Bool {
   is_near(reached, top + height)
 }
 
-expect lay_out(statement.draw_up(Books { terms: plain_terms() })).ribbons.is_empty()
+expect lay_out(statement.draw_up(Books(plain_terms()))).ribbons.is_empty()

@@ -1,18 +1,77 @@
 // Everything that the finance team enters, and the changes that can be made to it.
 import json { Json }
 import ./members { Member, Person, Timesheet }
-import ./names { Id, Name, is_same_name }
+import ./names { Id, Name, is_same_name, key_of }
 import ./purchases { Charge, Item, Purchase }
 import ./terms { Terms }
 
 pub data OtherGrant { key id: Id, name: Name }
 
-pub data Books {
+// These claims are all that's asked of saved books, so no change can save books that won't open.
+pub type Books {
+  pub terms: Terms,
+  pub readonly members: List<Member> = [],
+  pub readonly purchases: List<Purchase> = [],
+  pub readonly other_grants: List<OtherGrant> = [],
+  pub readonly next_id: Id = 1,
+}
+  // No two records have the same id, and none has an id that's still to be given out.
+  claim @members.all_distinct(member => member.id)
+  claim @purchases.all_distinct(purchase => purchase.id)
+  claim @other_grants.all_distinct(grant => grant.id)
+  claim every member in @members {
+    every purchase in @purchases { member.id != purchase.id }
+  }
+  claim every member in @members { member.id < @next_id and not lists(@other_grants, member.id) }
+  claim every purchase in @purchases {
+    purchase.id < @next_id and not lists(@other_grants, purchase.id)
+  }
+  claim every grant in @other_grants { grant.id < @next_id }
+  // Nobody and nothing is entered twice.
+  claim @members.all_distinct(member => key_of(member.person.name))
+  claim @purchases.all_distinct(purchase => key_of(purchase.item.name()))
+  claim @other_grants.all_distinct(grant => key_of(grant.name))
+  // Every hour and euro that's charged elsewhere is charged to a grant in the books.
+  claim every member in @members {
+    every sheet in member.sheets {
+      every booking in sheet.bookings { lists(@other_grants, booking.grant) }
+    }
+  }
+  claim every purchase in @purchases {
+    every charge in purchase.charges { lists(@other_grants, charge.grant) }
+  }
+
+spec fn lists(grants: [OtherGrant], id: Id) -> Bool {
+  any grant in grants { grant.id == id }
+}
+
+pub fn Books.new(take terms: Terms) -> Books { Books { terms } }
+
+// Books as they're saved. Testing the claims as they're written would compare every pair of names.
+data Saved {
   terms: Terms,
   members: List<Member> = [],
   purchases: List<Purchase> = [],
   other_grants: List<OtherGrant> = [],
   next_id: Id = 1,
+}
+
+pub Books is StandIn {
+  fn stand_in(self) -> Saved {
+    Saved {
+      terms: @terms,
+      members: @members,
+      purchases: @purchases,
+      other_grants: @other_grants,
+      next_id: @next_id,
+    }
+  }
+
+  fn from_stand_in(take saved: Saved) -> Books? {
+    if not (saved.has_sound_ids() and saved.has_distinct_names()) { return none }
+    Saved { terms, members, purchases, other_grants, next_id } = take saved
+    Books { terms, members, purchases, other_grants, next_id }
+  }
 }
 
 pub Books is Json
@@ -21,22 +80,26 @@ pub Books is Json
 pub type Refusal = name_taken | gone
 
 // Returns none unless the text is books that the page could have written.
-pub fn read(text: Str) -> Books? {
-  books = try json.try_decode<Books>(text)
-  if books.has_sound_ids() and books.has_distinct_names() { books } else { none }
+pub fn read(text: Str) -> Books? { json.try_decode<Books>(text) }
+
+// Whatever changes have been made, the books that are saved open again as they were.
+pub proof fn opens_again(books: Books) {
+  claim Books.from_stand_in(books.stand_in()) == books
+  claim read(json.encode(books)) == books
 }
 
-fn Books.has_sound_ids(self) -> Bool {
+fn Saved.has_sound_ids(self) -> Bool {
   grants = @other_grants.map(grant => grant.id)
   ids = grants + @members.map(member => member.id) + @purchases.map(purchase => purchase.id)
-  sheets = @members.flat_map(member => member.sheets)
   Set.of(ids).size == ids.size
     and ids.all(id => id < @next_id)
-    and sheets.all(sheet => sheet.bookings.all(booking => grants.has(booking.grant)))
+    and @members.all(
+      member => member.sheets.all(sheet => sheet.bookings.all(booking => grants.has(booking.grant)))
+    )
     and @purchases.all(purchase => purchase.charges.all(charge => grants.has(charge.grant)))
 }
 
-fn Books.has_distinct_names(self) -> Bool {
+fn Saved.has_distinct_names(self) -> Bool {
   names.are_distinct(@members.map(member => Text(member.person.name)))
     and names.are_distinct(@purchases.map(purchase => Text(purchase.item.name())))
     and names.are_distinct(@other_grants.map(grant => Text(grant.name)))

@@ -18,7 +18,7 @@ pub fn plain_terms() -> Terms {
 // and the other grant has had 60. The lathe costs 3,650.00 in 2026. This project uses 40% of it,
 // and the other grant has had 2,555.00.
 pub fn small_books() -> Books {
-  var books = Books { terms: plain_terms() }
+  var books = Books(plain_terms())
   grant = books.save_grant(none, "Itsas")
   ane = books.save_member(none, Person { name: "Ane", role: "Engineer" })
   bookings: List<Booking> = [Booking { grant, hours: 60 }]
@@ -103,4 +103,36 @@ test "saved books with one member in them twice aren't read" {
   var books = small_books()
   _ = books.save_member(none, Person { name: "Jon" })
   expect read(json.encode(books).replace("Jon", "ANE")) is none
+}
+
+// The page wrote this before `Books` had any claims.
+const first_layout = `{"terms":{"cooperative":"Koop","project":"Trial","funder":"","reference":"","first_day":"2026-01-01","last_day":"2026-12-31","funding_rate":50.00,"equipment":{},"materials":{},"travel":{},"subcontracting":{}},"members":[{"id":2,"person":{"name":"Ane","role":"Engineer"},"sheets":[{"month":"2026-03","pay":3200.00,"contributions":1000.00,"scheduled":140.00,"absent":0.00,"project":100.00,"bookings":[{"grant":1,"hours":60.00}]}]}],"purchases":[{"id":3,"item":{"machine":{"name":"Lathe","price":10950.00,"in_service":"2025-01-01","life":36,"share":40.00}},"charges":[{"grant":1,"amount":5110.00,"first_day":"2025-01-01","last_day":"2026-12-31"}]}],"other_grants":[{"id":1,"name":"Itsas"}],"next_id":4}`
+
+test "books that were saved earlier still open, and are written as they were" {
+  expect read(first_layout) == small_books()
+  expect json.encode(small_books()) == first_layout
+}
+
+test "each way of breaking the rules on ids, names and grants is refused by itself" {
+  var books = small_books()
+  _ = books.save_grant(none, "Olatu")
+  _ = books.save_member(none, Person { name: "Jon" })
+  _ = books.save_purchase(none, :machine(Machine { ..lathe(), name: "Press" }))
+  text = json.encode(books)
+  expect read(text) == books
+  for (good, bad) in [
+    ("Olatu", "ITSAS"),
+    ("Press", " lathé"),
+    (`"grant":1,"hours"`, `"grant":2,"hours"`),
+    (`"grant":1,"amount"`, `"grant":2,"amount"`),
+  ] {
+    expect read(text.replace(good, bad)) is none
+  }
+
+  // The three new records have the ids 4 to 6, and the next is 7.
+  for id in 4..=6 {
+    for other in 1..=7 {
+      expect (read(text.replace(`"id":` + "{id}", `"id":` + "{other}")) is none) == (other != id)
+    }
+  }
 }

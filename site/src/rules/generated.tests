@@ -37,20 +37,18 @@ pub data Plan {
 
 pub fn Plan.books(self) -> Books {
   (first_day, last_day) = in_order(@period)
-  var books = Books {
-    terms: Terms {
-      ..plain_terms(),
-      first_day,
-      last_day,
-      funding_rate: @funding_rate,
-      hourly_ceiling: @hourly_ceiling,
-      personnel_budget: @personnel_budget,
-      equipment: @limits[0],
-      materials: @limits[1],
-      travel: @limits[2],
-      subcontracting: @limits[3],
-    },
-  }
+  var books = Books(Terms {
+    ..plain_terms(),
+    first_day,
+    last_day,
+    funding_rate: @funding_rate,
+    hourly_ceiling: @hourly_ceiling,
+    personnel_budget: @personnel_budget,
+    equipment: @limits[0],
+    materials: @limits[1],
+    travel: @limits[2],
+    subcontracting: @limits[3],
+  })
 
   for grant in Grant.all { _ = books.save_grant(none, grant.name) }
   for who in Who.all { _ = books.save_member(none, Person { name: who.name }) }

@@ -37,7 +37,7 @@ pub fn sample_books() -> Books {
     day("2026-02-16"),
     day("2026-12-31"),
   )
-  var books = Books { terms: Terms { ..terms, reference: "SRF-2026-0417" } }
+  var books = Books(Terms { ..terms, reference: "SRF-2026-0417" })
   {
     olatu = books.save_grant(none, "Olatu")
     birzikla = books.save_grant(none, "Birzikla")

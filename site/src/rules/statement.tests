@@ -27,7 +27,7 @@ test "a share of personnel is taken after personnel's own limit" {
 }
 
 test "empty books give an empty statement" {
-  statement = draw_up(Books { terms: plain_terms() })
+  statement = draw_up(Books(plain_terms()))
   expect statement.total == Outcome() and statement.requested == 0
 }
 

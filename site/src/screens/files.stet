@@ -77,9 +77,7 @@ pub action start_afresh() {
 
   year = (locale.local_date(Clock.now()) else time.date(Clock.now())).year
   (first, last) = (time.Date { year, month: 1, day: 1 }, time.Date { year, month: 12, day: 31 })
-  await replace_with(Books {
-    terms: sample.sample_terms("Your cooperative", "A new project", first, last),
-  })
+  await replace_with(Books(sample.sample_terms("Your cooperative", "A new project", first, last)))
 }
 
 action load_sample() {
