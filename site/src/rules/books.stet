@@ -124,6 +124,24 @@ pub fn Books.grant_name(self, id: Id) -> Text {
 
 // Each `save` adds a record if it's given no id, and returns the record's id.
 pub fn Books.save_member(edit self, id: Id?, take person: Person) -> Id {
+  spec is_taken = any other in old @members {
+    other.id != id and key_of(other.person.name) == key_of((old person).name)
+  }
+
+  spec is_there = id is none or any member in old @members { member.id == id }
+  claim succeeds == (is_there and not is_taken)
+  claim if fails { identical(self, old self) }
+  claim if succeeds {
+    result == (id else old @next_id)
+      and any member in @members { member.id == result and member.person == old person }
+  }
+
+  claim every i, member in old @members {
+    @members[i].sheets == member.sheets and (member.id == id or @members[i] == member)
+  }
+
+  claim identical(self, Books { ..old self, members: @members, next_id: @next_id })
+
   if @members.any(other => other.id != id and is_same_name(other.person.name, person.name)) {
     fail Refusal.name_taken
   }
@@ -139,6 +157,28 @@ pub fn Books.save_member(edit self, id: Id?, take person: Person) -> Id {
 }
 
 pub fn Books.save_purchase(edit self, id: Id?, take item: Item) -> Id {
+  spec is_taken = any other in old @purchases {
+    other.id != id and key_of(other.item.name()) == key_of((old item).name())
+  }
+
+  spec fits = id is none or any purchase in old @purchases {
+    purchase.id == id and purchase.charged() <= (old item).price()
+  }
+
+  claim succeeds == (fits and not is_taken)
+  claim if fails { identical(self, old self) }
+  claim if succeeds {
+    result == (id else old @next_id)
+      and any purchase in @purchases { purchase.id == result and purchase.item == old item }
+  }
+
+  // If its charges were lost, they could be claimed again.
+  claim every i, purchase in old @purchases {
+    @purchases[i].charges == purchase.charges and (purchase.id == id or @purchases[i] == purchase)
+  }
+
+  claim identical(self, Books { ..old self, purchases: @purchases, next_id: @next_id })
+
   if @purchases.any(other => other.id != id and is_same_name(other.item.name(), item.name())) {
     fail Refusal.name_taken
   }
@@ -155,6 +195,21 @@ pub fn Books.save_purchase(edit self, id: Id?, take item: Item) -> Id {
 }
 
 pub fn Books.save_grant(edit self, id: Id?, take name: Name) -> Id {
+  spec is_taken = any other in old @other_grants {
+    other.id != id and key_of(other.name) == key_of(old name)
+  }
+
+  spec is_there = if id is some(known) { lists(old @other_grants, known) }
+  claim succeeds == (is_there and not is_taken)
+  claim if fails { identical(self, old self) }
+  claim if succeeds {
+    result == (id else old @next_id)
+      and @other_grants.has(OtherGrant { id: result, name: old name })
+  }
+
+  claim every i, grant in old @other_grants { grant.id == id or @other_grants[i] == grant }
+  claim identical(self, Books { ..old self, other_grants: @other_grants, next_id: @next_id })
+
   if @other_grants.any(other => other.id != id and is_same_name(other.name, name)) {
     fail Refusal.name_taken
   }
@@ -171,6 +226,16 @@ pub fn Books.save_grant(edit self, id: Id?, take name: Name) -> Id {
 
 // Enters all of the timesheets, or none of them.
 pub fn Books.enter_sheets(edit self, id: Id, sheets: [Timesheet]) {
+  claim succeeds
+    == ((any member in old @members { member.id == id }) and every sheet in sheets {
+      sheet.is_possible()
+        and every booking in sheet.bookings { lists(@other_grants, booking.grant) }
+    })
+
+  claim if fails { identical(self, old self) }
+  claim every i, member in old @members { member.id == id or @members[i] == member }
+  claim identical(self, Books { ..old self, members: @members })
+
   at = @place_of_member(id)
   var member = copy @members[at]
   for sheet in sheets {
@@ -182,6 +247,22 @@ pub fn Books.enter_sheets(edit self, id: Id, sheets: [Timesheet]) {
 }
 
 pub fn Books.set_charges(edit self, id: Id, take charges: List<Charge>) {
+  spec cents = (old charges).sum(charge => charge.amount.units)
+  claim succeeds
+    == ((any purchase in old @purchases {
+      purchase.id == id and cents <= purchase.item.price().units
+    }) and every charge in old charges { lists(@other_grants, charge.grant) })
+
+  claim if fails { identical(self, old self) }
+  claim if succeeds {
+    every i, purchase in old @purchases {
+      @purchases[i].item == purchase.item
+        and @purchases[i].charges == if purchase.id == id { old charges } else { purchase.charges }
+    }
+  }
+
+  claim identical(self, Books { ..old self, purchases: @purchases })
+
   at = @place_of_purchase(id)
   for charge in charges { _ = @place_of_grant(charge.grant) }
   @purchases[at] = Purchase(id, @purchases[at].item, charges)
@@ -189,6 +270,8 @@ pub fn Books.set_charges(edit self, id: Id, take charges: List<Charge>) {
 
 // With no `before` this adds a charge, and with no `after` it removes one.
 pub fn Books.replace_charge(edit self, id: Id, before: Charge?, take after: Charge?) {
+  claim if fails { identical(self, old self) }
+
   var charges = copy @purchases[@place_of_purchase(id)].charges
   var at = charges.size
   if before is some(charge) {

@@ -1,6 +1,7 @@
 import ./members { Booking, ImpossibleMonth, month_of }
 import ./purchases { Machine, Overcharged }
 import ./spans { day }
+import ./units { Euros, Hours }
 
 pub fn plain_terms() -> Terms {
   Terms {
@@ -135,4 +136,162 @@ test "each way of breaking the rules on ids, names and grants is refused by itse
       expect (read(text.replace(`"id":` + "{id}", `"id":` + "{other}")) is none) == (other != id)
     }
   }
+}
+
+// With so few names and ids, steps often meet the same record, or one that has gone.
+table Spelling | text: Str | key: Int {
+  inaki        | "Iñaki"   | 1
+  shouted      | " INAKI"  | 1
+  ane          | "Ane"     | 2
+  jon          | "Jon"     | 3
+}
+
+type Known = Int where 1 <= it <= 5
+type Few = Int where 1 <= it <= 3
+type Record = member | purchase | grant
+
+type Step =
+  | save(Record, Known?, Spelling)
+  | book(member: Known, month: Few, grant: Known, hours: Few)
+  | charge(purchase: Known, grant: Known, euros: Few)
+  | uncharge(purchase: Known, grant: Known, euros: Few)
+  | remove(Known)
+
+// A booking has a month, and a charge has none.
+data Charged { to: Int, grant: Int, amount: Int, month: Int? = none }
+
+// In these books a purchase costs 4.00, and a member works 2 hours a month.
+data PlainBooks {
+  records: List<(Int, Record, Spelling)> = [],
+  charged: List<Charged> = [],
+  next_id: Int = 1,
+}
+
+fn PlainBooks.has(self, id: Int, record: Record) -> Bool {
+  @records.any(it => it.0 == id and it.1 == record)
+}
+
+// Returns whether the step is accepted.
+fn PlainBooks.apply(edit self, step: Step) -> Bool {
+  match step {
+    :save(record, id, name) => {
+      if @records.any(it => it.1 == record and it.0 != id and it.2.key == name.key) { return false }
+      if id is some(known) {
+        at = @records.find_where(it => it.0 == known and it.1 == record) else return false
+        @records[at].2 = name
+      } else {
+        @records.push((@next_id, record, name))
+        @next_id += 1
+      }
+    }
+    :book(to, month, grant, amount) => {
+      if not (@has(to, :member) and @has(grant, :grant) and amount <= 2) { return false }
+      @charged.retain(it => it.to != to or it.month != month)
+      @charged.push(Charged { to, grant, amount, month })
+    }
+    :charge(to, grant, amount) => {
+      total = @charged.filter(it => it.to == to).sum(it => it.amount) + amount
+      if not (@has(to, :purchase) and @has(grant, :grant) and total <= 4) { return false }
+      @charged.push(Charged { to, grant, amount })
+    }
+    :uncharge(to, grant, amount) => {
+      _ = @charged.remove(@charged.find(Charged { to, grant, amount }) else return false)
+    }
+    :remove(id) => {
+      @records.retain(it => it.0 != id)
+      @charged.retain(it => it.to != id and it.grant != id)
+    }
+  }
+
+  true
+}
+
+fn apply(edit books: Books, step: Step) {
+  match step {
+    :save(:member, id, name) => _ = books.save_member(id, Person { name: name.text })
+    :save(:grant, id, name) => _ = books.save_grant(id, name.text)
+    :save(:purchase, id, name) =>
+      _ = books.save_purchase(id, :machine(Machine { ..lathe(), name: name.text, price: 4 }))
+    :book(id, month, grant, hours) => {
+      bookings: List<Booking> = [Booking { grant, hours: Hours(hours) }]
+      books.enter_sheets(id, [
+        Timesheet { month: month_of("2026-0{month}"), scheduled: 2, bookings },
+      ])
+    }
+    :charge(id, grant, euros) => books.replace_charge(id, none, one_day(grant, euros))
+    :uncharge(id, grant, euros) => books.replace_charge(id, one_day(grant, euros), none)
+    :remove(id) => books.remove(id)
+  }
+}
+
+fn one_day(grant: Id, euros: Few) -> Charge {
+  Charge { grant, amount: Euros(euros), first_day: day("2026-03-01"), last_day: day("2026-03-01") }
+}
+
+fn records_in(books: Books) -> List<Text> {
+  books.members.map(it => "{it.id} member {it.person.name}")
+    + books.purchases.map(it => "{it.id} purchase {it.item.name()}")
+    + books.other_grants.map(it => "{it.id} grant {it.name}")
+}
+
+fn charged_in(books: Books) -> List<Charged> {
+  var all = List<Charged>()
+  for member in books.members {
+    for sheet in member.sheets {
+      for booking in sheet.bookings {
+        amount = booking.hours.units / 100
+        all.push(Charged { to: member.id, grant: booking.grant, amount, month: sheet.month.month })
+      }
+    }
+  }
+
+  for purchase in books.purchases {
+    for charge in purchase.charges {
+      all.push(Charged { to: purchase.id, grant: charge.grant, amount: charge.amount.units / 100 })
+    }
+  }
+
+  all
+}
+
+fn sorted(charged: [Charged]) -> List<Charged> {
+  charged.sorted_by(it => (it.to, it.grant, it.amount, it.month else 0))
+}
+
+test "any run of changes agrees with plain lists, and is saved so that it opens again" (
+  steps: List<Step>,
+) {
+  set_time_limit(120s)
+  start: List<Step> = [
+    :save(:grant, none, :ane),
+    :save(:grant, none, :inaki),
+    :save(:member, none, :inaki),
+    :save(:purchase, none, :inaki),
+    :book(3, 1, 1, 1),
+    :book(3, 2, 2, 2),
+    :charge(4, 1, 1),
+    :charge(4, 2, 2),
+  ]
+  var books = Books(plain_terms()), plain = PlainBooks {}
+  for step in start + steps {
+    if plain.apply(step) {
+      expect apply(edit books, step) succeeds
+    } else {
+      expect apply(edit books, step) fails _
+    }
+
+    expect records_in(books).sorted()
+      == plain.records.map(((id, record, name)) => "{id} {record.name} {name.text}").sorted()
+    expect sorted(charged_in(books)) == sorted(plain.charged)
+  }
+
+  expect read(json.encode(books)) == books
+}
+
+test "changing a charge replaces it, and one that's gone can't be changed" {
+  var books = small_books()
+  before = copy books.purchases[0].charges[0]
+  books.replace_charge(3, before, Charge { ..before, amount: 10_950 })
+  expect books.purchases[0].charges == [Charge { ..before, amount: 10_950 }]
+  expect books.replace_charge(3, before, before) fails Refusal.gone
 }
