@@ -19,7 +19,7 @@ fn hours_in(layer: Layer, month: MonthWorking) -> Hours {
     :claimed => month.hours.claimable
     :other_work => month.hours.other_work
     :outside => month.sheet.worked() - month.hours.total()
-    :excess => month.hours.twice + month.unworked()
+    :excess => month.left_out
   }
 }
 

@@ -11,6 +11,7 @@ pub type MonthWorking {
   pub readonly days: Int,
   pub readonly cost: Euros,
   pub readonly hours: Split<Hours>,
+  pub readonly left_out: Hours,  // This project's hours that didn't fit.
 }
   // The hours on this claim and on every other grant never exceed the hours worked that month.
   // This names only what was entered, so it doesn't rest on how a timesheet is read.
@@ -33,6 +34,7 @@ pub fn work_out_month(sheet: Timesheet, period: Span) -> MonthWorking {
   spec elsewhere = sheet.elsewhere().units * inside / span.days()
   spec recorded = sheet.project.units * inside / span.days()
   claim result.hours.claimable.units == min(recorded, worked - elsewhere)
+  claim result.hours.claimable.units + result.left_out.units == recorded
   claim result.hours.twice.units == max(min(recorded, worked) + elsewhere - worked, 0)
   claim result.hours.twice.units + result.hours.other_grants.units == elsewhere
 
@@ -42,10 +44,11 @@ pub fn work_out_month(sheet: Timesheet, period: Span) -> MonthWorking {
   }
 
   month = spans.month(sheet.month)
+  wanted = month.part_within<Hours>(period, sheet.project)
   hours = sharing.split(
     month.part_within(period, sheet.worked()),
     month.part_within(period, sheet.elsewhere()),
-    month.part_within<Hours>(period, sheet.project),
+    wanted,
   )
   proof units.portions_are_no_further_apart(
     sheet.elsewhere().units,
@@ -58,10 +61,12 @@ pub fn work_out_month(sheet: Timesheet, period: Span) -> MonthWorking {
     days: month.days_within(period),
     cost: month.part_within(period, sheet.cost()),
     hours,
+    left_out: wanted - hours.claimable,
   }
 }
 
-// The hours on this project that were never worked. No pay stands behind them.
+// The hours on this project that were never worked. No pay stands behind them. This is of the whole
+// month, since it points to an entry that needs correcting.
 pub fn MonthWorking.unworked(self) -> Hours {
   if @days == 0 { 0 } else { max(@sheet.project - @sheet.worked(), 0) }
 }
@@ -75,15 +80,13 @@ pub data MemberWorking {
   outcome: Outcome,
 }
 
-pub fn MemberWorking.unworked(self) -> Hours { @months.sum(month => month.unworked()) }
+pub fn MemberWorking.left_out(self) -> Hours { @months.sum(month => month.left_out) }
 
 pub fn work_out(member: Member, period: Span, ceiling: Amount?) -> MemberWorking {
   claim result.outcome.entered == member.total_cost()
   claim result.months.size == member.sheets.size
   claim every i, month in result.months { month.sheet == member.sheets[i] }
-  claim every i, month in result.months {
-    month.hours == work_out_month(member.sheets[i], period).hours
-  }
+  claim every i, month in result.months { month == work_out_month(member.sheets[i], period) }
 
   claim result.hours.total().units == result.months.sum(month => month.hours.total().units)
   claim result.hours.twice == result.months.sum(month => month.hours.twice)

@@ -164,6 +164,14 @@ proof fn each_purchase_has_one_section(purchases: [Purchase]) {
 }
 
 pub fn Statement.line(self, id: Id) -> Line? {
+  claim if result is some(line) {
+    line.id == id and any section in @sections { section.lines.has(line) }
+  } else {
+    every section in @sections {
+      every line in section.lines { line.id != id }
+    }
+  }
+
   @sections.flat_map(section => section.lines).first_where(line => line.id == id)
 }
 

@@ -69,7 +69,7 @@ fn notes(working: MemberWorking, months: [MonthWorking]) -> List<Text> {
     all.push("Other grants: {locale.list(grants.map(grant => Text(grant.name)))}.")
   }
 
-  left_out = working.hours.twice + working.unworked()
+  left_out = working.left_out()
   if left_out > 0 {
     all.push(
       "A further {hours(left_out)} on the timesheet didn't fit in the hours worked, and aren't claimed."

@@ -3,7 +3,7 @@ import test_tabs { BrowserTab, css, open_tab }
 
 with test_tabs
 
-fn rows_of(tab: BrowserTab, table: Str, columns: Int) -> List<Text> {
+pub fn rows_of(tab: BrowserTab, table: Str, columns: Int) -> List<Text> {
   tab.texts(css("table[aria-label='{table}'] td")).chunks(columns).map(cells => cells.join(" | "))
 }
 
