@@ -114,9 +114,13 @@ fn times_outside(working: MemberWorking) -> List<Text> {
 fn purchase_reason(cause: Cause, purchase: Purchase, books: Books) -> Text {
   period = books.terms.period()
   working = spreading.work_out(purchase, period)
-  names = books.other_grants.filter(grant => purchase.charged_to(grant.id) > 0)
+  is_price_the_cause = working.taken > spreading.charged_within(purchase, period)
+  to_blame = purchase.charges.filter(
+    charge => charge.amount > 0 and (is_price_the_cause or charge.span().days_within(period) > 0)
+  )
+  names = books.other_grants.filter(grant => to_blame.any(charge => charge.grant == grant.id))
   others = locale.list(names.map(grant => Text(grant.name)))
-  had = if working.taken > spreading.charged_within(purchase, period) {
+  had = if is_price_the_cause {
     "{euros(purchase.charged())} of its {euros(purchase.item.price())} price has been charged to {others}"
   } else {
     "{euros(working.taken)} of its {euros(working.cost_in_period)} in the period has been charged to {others}"

@@ -1,6 +1,9 @@
 import messages
+import ./rules/books { small_books }
 import ./rules/generated { Plan }
 import ./rules/model
+import ./rules/purchases { Charge }
+import ./rules/spans { day }
 
 with Intl = messages.English {}
 
@@ -21,4 +24,22 @@ test "the findings are the plain model's disallowed amounts, each with its line 
   found = findings(books, statement.draw_up(books))
   expect found.map(it => "{it.id} {it.name} {it.category.name} {it.cause.name} {it.amount.units}")
     == modeled
+}
+
+fn reason_for_lathe(books: Books) -> Text {
+  found = findings(books, statement.draw_up(books))
+  found.first_where(it => it.name == "Lathe" and it.cause == :claimed_twice)?.reason else ""
+}
+
+test "a grant that was charged for other days is named only when the whole price is the cause" {
+  var books = small_books()
+  grant = books.save_grant(none, "Olatu")
+  later = Charge { grant, amount: 100, first_day: day("2027-01-01"), last_day: day("2027-12-31") }
+  books.replace_charge(3, none, later)
+  expect reason_for_lathe(books)
+    == "€2,555.00 of its €3,650.00 in the period has been charged to Itsas. That leaves €1,095.00 of this project's €1,460.00."
+
+  books.replace_charge(3, later, Charge { ..later, amount: 5000 })
+  expect reason_for_lathe(books)
+    == "€10,110.00 of its €10,950.00 price has been charged to Itsas and Olatu. That leaves €840.00 of this project's €1,460.00."
 }
