@@ -86,11 +86,31 @@ fn modeled_notes(member: Member, line: model.Line, books: Books) -> List<Text> {
   all
 }
 
-test "each member's declaration matches the plain model" (plan: Plan) {
+fn modeled_cost_row(label: Str, lines: [model.Line]) -> Text {
+  (entered, claimed) = (lines.sum(it => it.entered), lines.sum(it => it.claimed))
+  "{label} | €{figure(entered)} | €{figure(entered - claimed)} | €{figure(claimed)}"
+}
+
+fn modeled_cost_rows(lines: [model.Line]) -> List<Text> {
+  var rows = List<Text>()
+  for label in ["Personnel", "Equipment", "Materials", "Travel", "Subcontracting"] {
+    section = lines.filter(line => line.category == label.lower_ascii())
+    if not section.is_empty() { rows.push(modeled_cost_row(label, section)) }
+    for line in section { rows.push(modeled_cost_row(line.name, [line])) }
+  }
+
+  rows + [modeled_cost_row("Total", lines)]
+}
+
+test "the cost statement and each member's declaration match the plain model" (plan: Plan) {
   set_time_limit(300s)
   books = plan.books()
   lines = model.lines(books)
   tab = open_with(books, "/#statement")
+  expect rows_of(tab, "Costs", 4) == modeled_cost_rows(lines)
+  requested = lines.sum(line => line.claimed) * books.terms.funding_rate.units / 10_000
+  expect tab.texts(css(".cost-statement .conclusion b")) == ["€{figure(requested)}"]
+
   for i, member in books.members {
     name = member.person.name
     tab.type("Pages", name)
