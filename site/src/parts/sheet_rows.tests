@@ -17,3 +17,28 @@ test "a month stays on the timesheet after the period has moved away from it" {
   expect shown.size == 25
   expect shown[..2].map(month => month.sheet.month) == [month_of("2026-03"), month_of("2027-01")]
 }
+
+type SomeHours = Int where 0 <= it <= 100
+
+test "each of seven grants keeps its own hours, however many have a column" (
+  booked_hours: [SomeHours; 7],
+) {
+  bookings = List.filled_by(7, i => Booking { grant: i + 1, hours: Hours(booked_hours[i]) })
+  sheet = Timesheet {
+    month: month_of("2026-03"),
+    pay: 3200,
+    contributions: 1000,
+    scheduled: 744,
+    absent: 40,
+    project: 90,
+    bookings: bookings.filter(booking => booking.hours > 0),
+  }
+
+  working = personnel.work_out_month(sheet, span("2026-01-01", "2026-12-31"))
+  for count in 0..=most_grants {
+    grants = List.filled_by(count, place => Id(7 - place))
+    var entered = row(working, grants).over(sheet, grants)
+    entered.bookings.sort_by(booking => booking.grant)
+    expect entered == sheet
+  }
+}

@@ -79,6 +79,9 @@ pub fn Member.total_cost(self) -> Euros {
 pub fn Member.hours_on(self, grant: Id) -> Hours { @sheets.sum(sheet => sheet.hours_on(grant)) }
 
 pub fn Member.sheet_for(self, month: time.YearMonth) -> Timesheet {
+  claim result.month == month and (@sheets.has(result) or result.is_blank())
+  claim every sheet in @sheets { sheet.month != month or result == sheet }
+
   @sheets.first_where(sheet => sheet.month == month) else Timesheet { month }
 }
 
