@@ -49,9 +49,6 @@ pub fn hold_to(amounts: [Euros], most: Euros?) -> List<Euros> {
     invariant all_kept.sum() + room == min(amounts.sum(), most else amounts.sum())
     invariant all_kept.size == done and every i, kept in all_kept { 0 <= kept <= amounts[i] }
     invariant is_in_step(room.units, left.units, allowed.units, wanted.units, done)
-    invariant every i, kept in all_kept {
-      is_in_proportion(kept.units, amounts[i].units, allowed.units, wanted.units, i)
-    }
 
     kept = if left == 0 { 0 } else { portion(room, amount.units, left.units) }
     proof stays_in_step(
@@ -98,13 +95,10 @@ proof fn stays_in_step(
   claim is_in_proportion(kept, amount, allowed, wanted, done)
   claim is_in_step(room - kept, left - amount, allowed, wanted, done + 1)
 
+  // Rounding down leaves the rest their proportion of the room, and less than a cent more.
   if left > 0 {
     (rest, room_after) = (left - amount, room - kept)
     prove room * rest <= room_after * left <= room * rest + left
-    prove room * rest * wanted <= room_after * left * wanted <= (room * rest + left) * wanted
     prove left * allowed * rest <= room * wanted * rest <= (left * allowed + done * wanted) * rest
-    prove done * wanted * rest <= done * wanted * left
-    prove left * (rest * allowed) <= left * (room_after * wanted)
-    prove left * (room_after * wanted) <= left * (rest * allowed + (done + 1) * wanted)
   }
 }

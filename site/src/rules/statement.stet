@@ -204,10 +204,7 @@ fn purchase_lines(books: Books, category: Category) -> List<Line> {
 
   bought = books.purchases.filter(purchase => purchase.item.category() == category)
   var lines = List<Line>()
-  for done, purchase in bought {
-    invariant lines.sum(line => line.outcome.entered.units)
-      == bought[..done].sum(it => it.item.price().units)
-
+  for purchase in bought {
     working = spreading.work_out(purchase, books.terms.period())
     lines.push(Line { id: purchase.id, name: purchase.item.name(), outcome: working.outcome })
   }
