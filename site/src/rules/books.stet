@@ -285,6 +285,21 @@ pub fn Books.replace_charge(edit self, id: Id, before: Charge?, take after: Char
 
 // Removes the member, purchase or other grant that has this id. A grant's charges go with it.
 pub fn Books.remove(edit self, id: Id) {
+  spec members = (old @members).filter(member => member.id != id)
+  spec purchases = (old @purchases).filter(purchase => purchase.id != id)
+  claim @other_grants == (old @other_grants).filter(grant => grant.id != id)
+  claim @members.size == members.size and @purchases.size == purchases.size
+  claim every i, member in @members {
+    member.id == members[i].id and member.person == members[i].person
+  }
+
+  claim every i, purchase in @purchases {
+    purchase.item == purchases[i].item
+      and purchase.charges == purchases[i].charges.filter(charge => charge.grant != id)
+  }
+
+  claim @terms == old @terms and @next_id == old @next_id
+
   @members.retain(member => member.id != id)
   @purchases.retain(purchase => purchase.id != id)
   @other_grants.retain(grant => grant.id != id)

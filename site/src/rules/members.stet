@@ -48,7 +48,11 @@ pub fn Timesheet.is_possible(self) -> Bool {
   0 <= @elsewhere() <= @worked()
 }
 
-pub fn Timesheet.is_blank(self) -> Bool { self == Timesheet { month: @month } }
+pub fn Timesheet.is_blank(self) -> Bool {
+  claim result == (@cost() == 0 and @scheduled + @absent + @project == 0 and @bookings.is_empty())
+
+  self == Timesheet { month: @month }
+}
 
 pub data ImpossibleMonth { sheet: Timesheet }
 

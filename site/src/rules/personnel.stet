@@ -88,7 +88,7 @@ pub fn work_out(member: Member, period: Span, ceiling: Amount?) -> MemberWorking
   claim every i, month in result.months { month.sheet == member.sheets[i] }
   claim every i, month in result.months { month == work_out_month(member.sheets[i], period) }
 
-  claim result.hours.total().units == result.months.sum(month => month.hours.total().units)
+  claim result.hours.other_work == result.months.sum(month => month.hours.other_work)
   claim result.hours.twice == result.months.sum(month => month.hours.twice)
   claim result.hours.other_grants == result.months.sum(month => month.hours.other_grants)
   claim result.hours.claimable == result.months.sum(month => month.hours.claimable)

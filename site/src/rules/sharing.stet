@@ -9,7 +9,11 @@ pub data Split<D> {
   other_work: D,    // No grant wants it.
 }
 
-pub fn Split.total<D: Decimal>(self) -> D { @claimable + @twice + @other_grants + @other_work }
+pub fn Split.total<D: Decimal>(self) -> D {
+  claim result.units == @claimable.units + @twice.units + @other_grants.units + @other_work.units
+
+  @claimable + @twice + @other_grants + @other_work
+}
 
 pub fn Split.is_sound<D: Decimal>(self) -> Bool {
   [@claimable, @twice, @other_grants, @other_work].all(part => part.units >= 0)
