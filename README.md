@@ -41,40 +41,70 @@ no real funder.
 - **An hourly cost** is pay and contributions in the period, divided by the hours worked in it. So
   paid absences raise it. It's rounded down to the cent, and what that loses has a cause of its own.
 - **A month that's partly in the period** counts by its calendar days, for pay and for hours alike.
+  Only the warning about hours "not worked" is of the whole month, since it points to a wrong entry.
+- **A useful life** ends the day before the same date in a later month, or before that month's last
+  day if it has no such date. So a month from 31 January ends on 27 February, or 28 in a leap year.
 - **A price** is spread evenly by the day. So is another grant's charge, over the days that it
   covers. The two are compared over the grant period as a whole, and over the whole price.
 - **A category** may have a budget, a share of the personnel claimed, or both. Its lines share a cut
-  in proportion. There are no overheads.
+  in proportion, and the odd cents go to the later ones. There are no overheads.
 - **A name can't be entered twice,** whatever its case or accents. Two like invoices need two names.
 
 ## What's proved
 
 These hold for any books, whenever the calculation returns. The claims are in site/src/rules/.
 
-- In each month, the hours claimed plus the hours on other grants are at most the hours worked, and
-  no month is entered twice. In a month wholly within the period, every recorded hour that fits is
-  claimed.
-- A member's claim is at most their claimed hours at the lower of their hourly cost and the ceiling,
-  and at most their pay within the period.
-- Before limits, a purchase's claim is exactly the project's share of its cost in the period, as far
-  as other grants leave room. With their charges, it's never more than the price.
+**Days.** A month, a useful life, an expense, a charge and the grant period each cover exactly the
+dates that they should, and the days that one shares with the period are counted exactly. That rests
+on the calendar in Stet's library.
+
+**Members.**
+
+- In each month, the hours claimed plus the hours on all other grants are at most the hours
+  scheduled less absences, and no month is entered twice. Every recorded hour that's within the
+  period and fits is claimed.
+- Before limits, a member's claim is exactly those hours at the lower of their hourly cost and the
+  ceiling. It's never more than their pay within the period.
+
+**Purchases.** Before limits, a purchase's claim is exactly the project's share of its cost in the
+period, as far as other grants leave room. With their charges, it's never more than the price.
+
+**The statement.**
+
+- Each member and purchase has one line, in its own category, with the exact amount for each cause.
 - On each line, in each category and in total, the claim and the amounts for each cause add up to
   what was entered, and none is negative. The total entered is all the pay and prices in the books.
-- No category is over either of its limits, and a limit never raises a line's claim.
+- A category within its limits keeps every line's whole claim. One that's over claims exactly the
+  lower limit, and that changes no other cause. Each line then keeps at least its proportion,
+  rounded down, and at most a cent more for each line above it.
 - The grant requested is the funding rate of the total claimed, rounded down.
+
+**The books.**
+
+- No change can give two records one id, give two members, purchases or grants one name, or leave
+  hours or a charge on a grant that isn't there. That covers any change that's added later.
+- Books that are written as JSON read back the same.
+- Saving a record, a set of months or a list of charges is accepted exactly when it keeps the rules,
+  and changes nothing if it's refused. Saving a record again keeps its months or charges.
+
+## What's checked as it runs
+
+- Books from a file or from the browser's storage are refused if they repeat an id, a name or a
+  month, charge a grant that isn't there, or charge other grants more than the hours or the price.
+- Each entry is checked against its range, and a figure too large to hold stops with an error.
 
 ## What's only tested
 
-- That the calendar is right: which days a month, a useful life, an expense or a charge covers. The
-  proofs take those days as given, and likewise the small functions that read a timesheet's pay,
-  hours worked and hours on other grants, a purchase's price and charges, and a category's limits.
-- That a disallowed amount is put down to the right cause and explained correctly, and that a
-  limit's cut is shared in proportion.
-- That no more is cut than has to be, from the books to the finished statement. Generated books are
-  compared with a plain model, which counts the days one at a time.
-- Everything on the page: the forms, the grid, the drawings, the declarations, the CSV file, saving,
-  Undo and two tabs at once. Page tests read figures back, and compare them with answers that were
-  worked out separately.
+- Which spellings count as one name. The proofs take that as given.
+- That pasted months all end up with their member, that changing one charge leaves the others, and
+  that removing a record takes no other grant's hours. Generated runs of changes are compared with
+  plain lists.
+- The list of disallowed amounts, the printed statement, the declarations and the CSV file. Each is
+  compared on generated books with a plain model, which has its own calendar and shares no code with
+  the calculation. So is each line's claim, and its amount for each cause.
+- On fixed books alone: the wording of each reason, **Needs a look**, the forms, the grid, the
+  drawings, the browser's storage, Undo and two tabs at once. Page tests read figures back, and
+  compare them with answers that were worked out separately.
 - The printed layout was only looked at.
 
 The page can't know about a charge that nobody enters, or about one person under two different names.
@@ -83,7 +113,8 @@ The page can't know about a charge that nobody enters, or about one person under
 
 site/src/rules/ has the calculation, with no vars or views, and statement.stet is the place to start.
 store.stet keeps the books, tracing.stet explains each disallowed amount, screens/ has the screens,
-and parts/ has what they're drawn with.
+and parts/ has what they're drawn with. The plain model is rules/model.tests, and must never call
+the code that it checks.
 
 The page uses Stet's look, data table and grid, dialogs, menus, toasts, tooltips, shortcuts, file
 button, icons and undo. The grid edits only fields with fixed names, so a timesheet has columns for
