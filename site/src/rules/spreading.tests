@@ -37,6 +37,20 @@ test "a charge for earlier days leaves the period's cost alone" {
   expect in_2026(lathe(100, [charge(3650, "2025-01-01", "2025-12-31")])).claimed == 3650
 }
 
+test "a charge that's dated from before a machine was in service is all for its days in service" {
+  // It costs 10.00 a day, and the other grant has had all 184 of its days in 2026.
+  press = Machine { name: "Press", price: 3650, in_service: day("2026-07-01"), life: 12 }
+  outcome = in_2026(Purchase(1, :machine(press), [charge(1840, "2025-01-01", "2026-12-31")]))
+  expect outcome == Outcome(entered: 3650, claimed_twice: 1840, outside_period: 1810)
+}
+
+test "a charge that's dated past the end of a machine's life is all for its days in service" {
+  // It costs 10.00 a day for 546 days, and the other grant has had half. 181 of them are in 2026.
+  press = Machine { name: "Press", price: 5460, in_service: day("2025-01-01"), life: 18, share: 50 }
+  outcome = in_2026(Purchase(1, :machine(press), [charge(2730, "2025-01-01", "2026-12-31")]))
+  expect outcome == Outcome(entered: 5460, claimed: 905, other_grants: 905, outside_period: 3650)
+}
+
 test "a machine that another grant has paid off isn't claimed again" {
   expect in_2026(lathe(100, [charge(10_950, "2025-01-01", "2025-01-01")])).claimed_twice == 3650
   expect in_2026(lathe(100, [charge(10_000, "2025-01-01", "2025-01-01")])).claimed == 950
