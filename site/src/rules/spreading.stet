@@ -1,6 +1,6 @@
 // Works out how much of a purchase can be claimed, by spreading its price over its days.
 import ./outcome { Outcome }
-import ./purchases { Purchase }
+import ./purchases { Charge, Purchase }
 import ./sharing
 import ./spans { Span }
 import ./units { Euros, percent_of }
@@ -37,6 +37,10 @@ pub fn work_out(purchase: Purchase, period: Span) -> PurchaseWorking {
   // Whatever the rule, no day outside the period is paid for, and nothing is paid for twice.
   claim result.outcome.claimed.units * span.days() <= price.units * span.days_within(period)
   claim result.outcome.claimed.units + purchase.charged().units <= price.units
+  claim result.outcome.claimed.units <= max(
+    result.cost_in_period.units - charged_for_period_alone(purchase.charges, span, period),
+    0,
+  )
 
   entered = purchase.item.price()
   life = purchase.item.span()
@@ -73,6 +77,21 @@ spec fn room_in(cost_in_period: Euros, purchase: Purchase, period: Span) -> Int 
     max(cost_in_period.units - charged_within(purchase, period).units, 0),
     purchase.item.price().units - purchase.charged().units,
   )
+}
+
+// The cents that can only have been for days in the period, however a charge is spread.
+spec fn charged_for_period_alone(charges: [Charge], life: Span, period: Span) -> Int {
+  charges.sum(charge => if meet_only_within(charge.span(), life, period) {
+    charge.amount.units
+  } else {
+    0
+  })
+}
+
+spec fn meet_only_within(a: Span, b: Span, period: Span) -> Bool {
+  first = max(a.first.day_number(), b.first.day_number())
+  last = min(a.last.day_number(), b.last.day_number())
+  first <= last and period.has(first) and period.has(last)
 }
 
 pub fn charged_within(purchase: Purchase, period: Span) -> Euros {
