@@ -45,7 +45,8 @@ no real funder.
 - **A useful life** ends the day before the same date in a later month, or before that month's last
   day if it has no such date. So a month from 31 January ends on 27 February, or 28 in a leap year.
 - **A price** is spread evenly by the day. So is another grant's charge, over the days that it
-  covers. The two are compared over the grant period as a whole, and over the whole price.
+  shares with the purchase, or over its own if it shares none. The two are compared over the grant
+  period as a whole, and over the whole price.
 - **A category** may have a budget, a share of the personnel claimed, or both. Its lines share a cut
   in proportion, and the odd cents go to the later ones. There are no overheads.
 - **A name can't be entered twice,** whatever its case or accents. Two like invoices need two names.
@@ -67,7 +68,8 @@ on the calendar in Stet's library.
   ceiling. It's never more than their pay within the period.
 
 **Purchases.** Before limits, a purchase's claim is exactly the project's share of its cost in the
-period, as far as other grants leave room. With their charges, it's never more than the price.
+period, as far as other grants leave room. With their charges, it's never more than the price. A
+charge whose days with the purchase are all in the period is kept out of the claim in full.
 
 **The statement.**
 

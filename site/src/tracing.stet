@@ -116,7 +116,8 @@ fn purchase_reason(cause: Cause, purchase: Purchase, books: Books) -> Text {
   working = spreading.work_out(purchase, period)
   is_price_the_cause = working.taken > spreading.charged_within(purchase, period)
   to_blame = purchase.charges.filter(
-    charge => charge.amount > 0 and (is_price_the_cause or charge.span().days_within(period) > 0)
+    charge => charge.amount > 0
+      and (is_price_the_cause or purchase.days_charged(charge).days_within(period) > 0)
   )
   names = books.other_grants.filter(grant => to_blame.any(charge => charge.grant == grant.id))
   others = locale.list(names.map(grant => Text(grant.name)))

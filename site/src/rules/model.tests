@@ -153,7 +153,9 @@ fn purchase_line(purchase: Purchase, terms: Terms) -> Line {
   cost = inside(price, days, terms)
   var free = cost, unpaid = price
   for charge in purchase.charges {
-    free -= inside(charge.amount.units, days_between(charge.first_day, charge.last_day), terms)
+    dated = days_between(charge.first_day, charge.last_day)
+    used = dated.filter(day => days[0] <= day and day <= days[days.size - 1])
+    free -= inside(charge.amount.units, if used.is_empty() { dated } else { used }, terms)
     unpaid -= charge.amount.units
   }
 

@@ -138,6 +138,17 @@ pub fn Purchase.charged(self) -> Euros {
   @charges.sum(charge => charge.amount)
 }
 
+// The days that a charge is spread over. It may bear its own grant's dates, but it can't be for a
+// day that the purchase doesn't have. One that has none of those days is taken as it's dated.
+pub fn Purchase.days_charged(self, charge: Charge) -> Span {
+  spec meets = any day: Int { charge.span().has(day) and @item.span().has(day) }
+  claim every day: Int {
+    result.has(day) == (charge.span().has(day) and (@item.span().has(day) or not meets))
+  }
+
+  charge.span().shared_with(@item.span()) else charge.span()
+}
+
 pub fn Purchase.charged_to(self, grant: Id) -> Euros {
   @charges.filter(charge => charge.grant == grant).sum(charge => charge.amount)
 }

@@ -53,6 +53,17 @@ pub fn Span.has(self, day_number: Int) -> Bool {
   @first.day_number() <= day_number <= @last.day_number()
 }
 
+// Returns the days that both spans have, or none if they don't meet.
+pub fn Span.shared_with(self, other: Span) -> Span? {
+  claim every day: Int {
+    (@has(day) and other.has(day)) == (result is some(shared) and shared.has(day))
+  }
+
+  first = if @first.day_number() < other.first.day_number() { other.first } else { @first }
+  last = if @last.day_number() < other.last.day_number() { @last } else { other.last }
+  if first.day_number() > last.day_number() { none } else { Span { first, last } }
+}
+
 pub fn Span.days_within(self, period: Span) -> Int {
   // The days that two spans have in common are one unbroken run, and this is its length.
   spec start = max(@first.day_number(), period.first.day_number())

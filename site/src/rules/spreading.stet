@@ -95,9 +95,20 @@ spec fn meet_only_within(a: Span, b: Span, period: Span) -> Bool {
 }
 
 pub fn charged_within(purchase: Purchase, period: Span) -> Euros {
-  claim result.units == purchase.charges.sum(
-    charge => charge.amount.units * charge.span().days_within(period) / charge.span().days()
-  )
+  claim result.units == purchase.charges.sum(charge => {
+    days = purchase.days_charged(charge)
+    charge.amount.units * days.days_within(period) / days.days()
+  })
 
-  purchase.charges.sum(charge => charge.span().part_within<Euros>(period, charge.amount))
+  claim result.units >= charged_for_period_alone(purchase.charges, purchase.item.span(), period)
+
+  var sum: Euros = 0
+  for done, charge in purchase.charges {
+    invariant sum.units
+      >= charged_for_period_alone(purchase.charges[..done], purchase.item.span(), period)
+
+    sum += purchase.days_charged(charge).part_within<Euros>(period, charge.amount)
+  }
+
+  sum
 }
