@@ -7,9 +7,13 @@ pub fn cell_at(month: Int, column: Int) -> Text {
   css(".timesheet tr[aria-rowindex='{month + 1}'] > :nth-child({column})")
 }
 
-pub fn type_in_cell(tab: BrowserTab, month: Int, column: Int, text: Str) {
+fn begin_typing(tab: BrowserTab, month: Int, column: Int, text: Str) {
   tab.double_click(cell_at(month, column))
   tab.type(css(".timesheet input"), text)
+}
+
+pub fn type_in_cell(tab: BrowserTab, month: Int, column: Int, text: Str) {
+  begin_typing(tab, month, column, text)
   tab.press("enter")
 }
 
@@ -115,4 +119,15 @@ test "hours recorded during an absence stick out above the line of hours worked"
 
   // She worked 77 hours, which is half of her fullest month.
   expect (tab.attribute(css("{october} b"), "style") else "").contains("bottom: 50%")
+}
+
+test "finishing a cell keeps the hours that another tab has charged to a grant meanwhile" {
+  (first, second) = (open_tab("/#members/4"), open_tab("/#members/4"))
+  begin_typing(first, 3, 2, "3600")
+  type_in_cell(second, 3, 7, "100")
+  first.press("enter")
+  expect row_of(second, 3)[1..] == [
+    "3600.00", "1085.00", "154.00", "", "90.00", "100.00", "", "154.00", "54.00",
+    "36 h booked twice",
+  ]
 }
