@@ -131,3 +131,32 @@ test "finishing a cell keeps the hours that another tab has charged to a grant m
     "36 h booked twice",
   ]
 }
+
+test "whichever cell is open, finishing it changes that cell alone" {
+  set_time_limit(120s)
+  (first, second) = (open_tab("/#members/4"), open_tab("/#members/4"))
+  theirs: List<Text> = ["3001.00", "902.00", "203.00", "4.00", "5.00", "6.00", "7.00"]
+  for place in 0..theirs.size {
+    month = place + 1
+    typed = if place == 2 { "300.00" } else { "11.00" }
+    begin_typing(first, month, place + 2, typed)
+    second.click(cell_at(month, 2))
+    second.paste(css(":focus"), theirs.join("\t"))
+    first.press("enter")
+
+    var both = copy theirs
+    both[place] = typed
+    expect row_of(second, month)[1..8] == both
+  }
+}
+
+test "hours go to the grant whose cell was opened, though another tab has moved its column" {
+  (first, second) = (open_tab("/#members/5"), open_tab("/#members/5"))
+  begin_typing(first, 7, 7, "12")  // So far Birzikla has the only column.
+  second.click("Hours on another grant")
+  second.click("Olatu")
+  type_in_cell(second, 7, 7, "8")
+  first.press("enter")
+  expect second.texts(css(".timesheet thead th"))[6..8] == ["Olatu", "Birzikla"]
+  expect row_of(second, 7)[6..8] == ["8.00", "12.00"]
+}
