@@ -22,6 +22,7 @@ pub data Row {
   scheduled: TypedHours?,
   absent: TypedHours?,
   project: TypedHours?,
+  grants: List<Id>,  // Whose hours are in the places below.
   grant_0: TypedHours?,
   grant_1: TypedHours?,
   grant_2: TypedHours?,
@@ -61,6 +62,7 @@ pub fn row(working: MonthWorking, grants: [Id]) -> Row {
     scheduled: hours_cell(sheet.scheduled),
     absent: hours_cell(sheet.absent),
     project: hours_cell(sheet.project),
+    grants,
     grant_0: booked(sheet, grants.get(0)),
     grant_1: booked(sheet, grants.get(1)),
     grant_2: booked(sheet, grants.get(2)),
@@ -97,23 +99,26 @@ fn coverage_of(working: MonthWorking) -> Text {
   if working.days < days { "{working.days} of {days} days count" } else { "" }
 }
 
-// Returns the timesheet with this row's entries. Hours on a grant that has no column are kept.
-pub fn Row.over(self, sheet: Timesheet, grants: [Id]) -> Timesheet {
-  cells = [@grant_0, @grant_1, @grant_2, @grant_3, @grant_4, @grant_5]
-  var bookings = sheet.bookings.filter(booking => not grants.has(booking.grant))
-  for place, grant in grants {
-    if cells[place]?.hours is some(charged) and charged > 0 {
-      bookings.push(Booking { grant, hours: charged })
+// Returns the timesheet with the entries that were changed from `before` to make this row. The rest
+// of the row isn't written back, since another tab may have changed the timesheet meanwhile.
+pub fn Row.over(self, take sheet: Timesheet, before: Row) -> Timesheet {
+  if @pay != before.pay { sheet.pay = @pay?.amount else 0 }
+  if @contributions != before.contributions { sheet.contributions = @contributions?.amount else 0 }
+  if @scheduled != before.scheduled { sheet.scheduled = @scheduled?.hours else 0 }
+  if @absent != before.absent { sheet.absent = @absent?.hours else 0 }
+  if @project != before.project { sheet.project = @project?.hours else 0 }
+  for place, grant in @grants {
+    cell = @grant_cells()[place]
+    if cell == before.grant_cells()[place] { continue }
+    sheet.bookings.retain(booking => booking.grant != grant)
+    if cell?.hours is some(charged) and charged > 0 {
+      sheet.bookings.push(Booking { grant, hours: charged })
     }
   }
 
-  Timesheet {
-    month: @month,
-    pay: @pay?.amount else 0,
-    contributions: @contributions?.amount else 0,
-    scheduled: @scheduled?.hours else 0,
-    absent: @absent?.hours else 0,
-    project: @project?.hours else 0,
-    bookings,
-  }
+  sheet
+}
+
+fn Row.grant_cells(self) -> List<TypedHours?> {
+  [@grant_0, @grant_1, @grant_2, @grant_3, @grant_4, @grant_5]
 }

@@ -5,11 +5,21 @@ import ../rules/spans { span }
 
 with Intl = messages.English {}
 
+// Types the timesheet into a blank row, in a month that has only the hours with no column.
+fn typed_in(sheet: Timesheet, grants: [Id]) -> Timesheet {
+  period = span("2026-01-01", "2026-12-31")
+  blank = Timesheet { month: sheet.month }
+  hidden = sheet.bookings.filter(booking => not grants.has(booking.grant))
+  row(personnel.work_out_month(sheet, period), grants).over(
+    Timesheet { ..blank, bookings: hidden },
+    row(personnel.work_out_month(blank, period), grants),
+  )
+}
+
 test "a row keeps the hours of a grant that has no column" {
   sheet = copy small_books().members[0].sheets[0]
-  working = personnel.work_out_month(sheet, span("2026-01-01", "2026-12-31"))
-  expect row(working, []).over(sheet, []) == sheet
-  expect row(working, [9, 1]).over(sheet, [9, 1]) == sheet
+  expect typed_in(sheet, []) == sheet
+  expect typed_in(sheet, [9, 1]) == sheet
 }
 
 test "a month stays on the timesheet after the period has moved away from it" {
@@ -34,10 +44,9 @@ test "each of seven grants keeps its own hours, however many have a column" (
     bookings: bookings.filter(booking => booking.hours > 0),
   }
 
-  working = personnel.work_out_month(sheet, span("2026-01-01", "2026-12-31"))
   for count in 0..=most_grants {
     grants = List.filled_by(count, place => Id(7 - place))
-    var entered = row(working, grants).over(sheet, grants)
+    var entered = typed_in(sheet, grants)
     entered.bookings.sort_by(booking => booking.grant)
     expect entered == sheet
   }

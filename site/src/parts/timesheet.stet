@@ -25,8 +25,11 @@ pub view Timesheet(member: Member, months: [MonthWorking]) {
 
   fn enter(edits: [grid.Edit<Row>]) {
     id = member.id
-    sheets = edits.map(it => it.after.over(member.sheet_for(it.after.month), @grant_ids))
-    store.change(books => books.enter_sheets(id, sheets)) catch e {
+    store.change(books => {
+      newest = books.member(id) else fail Refusal.gone
+      sheets = edits.map(it => it.after.over(newest.sheet_for(it.after.month), it.before))
+      books.enter_sheets(id, sheets)
+    }) catch e {
       problem = match e {
         ImpossibleMonth(month) => refusals.of_month(month.sheet)
         Refusal(refusal) => refusals.of_record(refusal)

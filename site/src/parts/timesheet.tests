@@ -160,3 +160,12 @@ test "hours go to the grant whose cell was opened, though another tab has moved 
   expect second.texts(css(".timesheet thead th"))[6..8] == ["Olatu", "Birzikla"]
   expect row_of(second, 7)[6..8] == ["8.00", "12.00"]
 }
+
+test "an absence is turned down if another tab has since charged those hours to a grant" {
+  (first, second) = (open_tab("/#members/4"), open_tab("/#members/4"))
+  begin_typing(first, 3, 5, "60")
+  type_in_cell(second, 3, 7, "100")
+  first.press("enter")
+  expect first.has_text(css(".toast"), "In Mar 2026, absences and other grants' hours")
+  expect row_of(first, 3)[3..7] == ["154.00", "", "90.00", "100.00"]
+}
