@@ -1,4 +1,7 @@
+import json
 import test_tabs { BrowserTab, css, open_tab }
+import ../rules/books { Books, plain_terms }
+import ../rules/members { Booking, Person, Timesheet, month_of }
 
 with test_tabs
 
@@ -168,4 +171,35 @@ test "an absence is turned down if another tab has since charged those hours to 
   first.press("enter")
   expect first.has_text(css(".toast"), "In Mar 2026, absences and other grants' hours")
   expect row_of(first, 3)[3..7] == ["154.00", "", "90.00", "100.00"]
+}
+
+// Opens Ane's timesheet. In January she worked 140 hours and recorded them all on this project, and
+// each of the first `booked` grants has had 10.
+fn open_with_grants(names: [Text], booked: Int) -> BrowserTab {
+  var books = Books(plain_terms())
+  ane = books.save_member(none, Person { name: "Ane" })
+  for name in names { _ = books.save_grant(none, name) }
+  bookings = books.other_grants[..booked].map(grant => Booking { grant: grant.id, hours: 10 })
+  books.enter_sheets(ane, [
+    Timesheet { month: month_of("2026-01"), pay: 4200, scheduled: 140, project: 140, bookings },
+  ])
+
+  tab = open_tab("/")
+  tab.store(:unsent, "books", json.encode(books))
+  tab.visit("/#members/{ane}")
+  tab
+}
+
+fn numbered(count: Int) -> List<Text> { List.filled_by(count, i => "Grant {i + 1}") }
+
+fn column_of(tab: BrowserTab, name: Str) -> Int? {
+  1 + try tab.texts(css(".timesheet thead th")).find(name)
+}
+
+test "hours on a seventh grant can be entered, and are kept out of the claim" {
+  tab = open_with_grants(numbered(7), 6)
+  tab.click("Hours on another grant")
+  tab.click("Grant 7")
+  type_in_cell(tab, 1, column_of(tab, "Grant 7") else panic("it has no column"), "30")
+  expect claimed(tab) == "€1,500.00"  // This is 50 h at €30.00.
 }
