@@ -1,5 +1,5 @@
 import json
-import test_tabs { BrowserTab, css, open_tab }
+import test_tabs { BrowserTab, css, open_tab, role }
 import ../rules/books { Books, plain_terms }
 import ../rules/members { Booking, Person, Timesheet, month_of }
 
@@ -202,4 +202,23 @@ test "hours on a seventh grant can be entered, and are kept out of the claim" {
   tab.click("Grant 7")
   type_in_cell(tab, 1, column_of(tab, "Grant 7") else panic("it has no column"), "30")
   expect claimed(tab) == "€1,500.00"  // This is 50 h at €30.00.
+}
+
+test "however many grants a member has hours on, each is named and can be corrected" {
+  set_time_limit(120s)
+  names = numbered(each(1, 6, 7, 13))
+  tab = open_with_grants(names, names.size)
+  for name in names {
+    unseen = names.filter(other => column_of(tab, other) is none)
+    expect tab.texts(css(".unseen-grants b")) == unseen
+    if unseen.has(name) {
+      tab.click("Hours on another grant")
+      tab.click(role(:menuitem, name))
+    }
+
+    type_in_cell(tab, 1, column_of(tab, name) else panic("it has no column"), "3")
+  }
+
+  tab.click("Other grants")
+  expect tab.texts(css(".card li span")) == names.map(_ => Text("3 h"))
 }
