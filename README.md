@@ -119,6 +119,6 @@ and parts/ has what they're drawn with. The plain model is rules/model.tests, an
 the code that it checks.
 
 The page uses Stet's look, data table and grid, dialogs, menus, toasts, tooltips, shortcuts, file
-button, icons and undo. The grid edits only fields with fixed names, so a timesheet has columns for
-at most six other grants for each member. Tabs were left because each screen needs an address, for
-links and Back. Stet has no part for charts, so the drawings are SVG and CSS.
+button, icons and undo. The grid edits only fields with fixed names, so a timesheet shows six other
+grants at a time, and names any more that have hours. Tabs were left because each screen needs an
+address, for links and Back. Stet has no part for charts, so the drawings are SVG and CSS.

@@ -15,10 +15,12 @@ import ../wording
 import ./sheet_rows { Row, most_grants }
 
 pub view Timesheet(member: Member, months: [MonthWorking]) {
-  // A column stays for as long as the screen does, even if its last hours are cleared.
+  // A column stays even if its last hours are cleared, until one that's opened later needs its
+  // place.
   var opened: List<Id> = grants_with_hours(member)
   live grants = shown_grants(@opened + grants_with_hours(member))
   live grant_ids = @grants.map(grant => grant.id)
+  live unseen = grants_with_hours(member).filter(id => not @grant_ids.has(id))
   live rows = months.map(month => sheet_rows.row(month, @grant_ids))
   live table = data_table.table(@rows, row => "{row.month}", columns(@grants), is_paged: false)
   live cursor = grid.cursor(@table, can_edit: (_, field) => is_entry(field), on.edit: enter(value))
@@ -45,8 +47,18 @@ pub view Timesheet(member: Member, months: [MonthWorking]) {
         <h2>"Timesheet"</h2>
         <p>"Euros, then hours. Type over a cell, or paste a block from a spreadsheet."</p>
       </hgroup>
-      <GrantMenu shown={@grant_ids} on.pick={@opened.push(value)}/>
+      <GrantMenu shown={@grant_ids} on.pick={@opened.insert(0, value)}/>
     </header>
+    if not @unseen.is_empty() {
+      <p class="unseen-grants muted">
+        "Hours on "
+        for i, id in @unseen key id {
+          if i > 0 { ", " }
+          <b>{store.current.grant_name(id)}</b>
+        }
+        " are counted too. There's room for {most_grants} grants at a time, so choose Hours on another grant to see them."
+      </p>
+    }
     <grid.Grid table={@table} cursor={@cursor} label="Timesheet" class="timesheet pin-first">
       view cell(row, field) {
         <Cell row={row} field={field} text={@table.cell_text(row, field)}/>
@@ -59,10 +71,12 @@ fn grants_with_hours(member: Member) -> List<Id> {
   store.current.other_grants.map(grant => grant.id).filter(id => member.hours_on(id) > 0)
 }
 
-fn shown_grants(ids: [Id]) -> List<OtherGrant> {
-  var grants = store.current.other_grants.filter(grant => ids.has(grant.id))
-  grants.truncate(most_grants)
-  grants
+// Returns as many grants as have room, from the start of `wanted`, in the order of the books.
+fn shown_grants(wanted: [Id]) -> List<OtherGrant> {
+  grants = store.current.other_grants
+  var ids = Set.of(wanted.filter(id => grants.any(grant => grant.id == id))).keys()
+  ids.truncate(most_grants)
+  grants.filter(grant => ids.has(grant.id))
 }
 
 fn is_entry(field: Str) -> Bool { field is not "month" | "worked" | "claimed" | "problem" }
@@ -101,7 +115,7 @@ view Cell(row: Row, field: Str, text: Str) {
 view GrantMenu(shown: [Id], on.pick: Id) {
   var is_adding = false
 
-  <menus.Menu disabled={shown.size >= most_grants}>
+  <menus.Menu>
     view label() { <Icon name={icons.plus}/>"Hours on another grant" }
     for grant in store.current.other_grants if not shown.has(grant.id) {
       <menus.MenuItem on.click={on.pick(grant.id)}>{grant.name}</menus.MenuItem>
