@@ -222,3 +222,26 @@ test "however many grants a member has hours on, each is named and can be correc
   tab.click("Other grants")
   expect tab.texts(css(".card li span")) == names.map(_ => Text("3 h"))
 }
+
+fn cut_off_in(tab: BrowserTab, row: Int) -> List<Text> {
+  cells = ".timesheet tr[aria-rowindex='{row}'] >"
+  texts = tab.texts(css("{cells} *"))
+  List
+    .filled_by(texts.size, at => at)
+    .filter(at => tab.overflows_horizontally(css("{cells} :nth-child({at + 1})")))
+    .map(at => texts[at])
+}
+
+test "two grants whose names begin alike can be told apart in the headings" {
+  tab = open_with_grants(["Elkartek programme 2025", "Elkartek programme 2026"], 2)
+  tab.resize(1280, 900)
+  expect cut_off_in(tab, 1) == []
+}
+
+test "a month with two things wrong shows both, with no need of a pointer" {
+  tab = open_tab("/#members/4")
+  tab.resize(1280, 900)
+  type_in_cell(tab, 3, 6, "170")
+  expect row_of(tab, 3).last() == "50 h booked twice, 16 h not worked"
+  expect cut_off_in(tab, 4) == []
+}
