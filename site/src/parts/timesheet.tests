@@ -245,3 +245,16 @@ test "a month with two things wrong shows both, with no need of a pointer" {
   expect row_of(tab, 3).last() == "50 h booked twice, 16 h not worked"
   expect cut_off_in(tab, 4) == []
 }
+
+test "no cell of a timesheet is cut off, on a wide screen or a narrow one" {
+  set_time_limit(120s)
+  names = numbered(4) + ["Horizon Europe MSCA Staff Exchanges 101086321", "W".repeat(40)]
+  tab = open_with_grants(names, 6)
+  tab.click(cell_at(2, 2))
+  tab.paste(css(":focus"), "0\t0\t743.99\t100.01\t744\t643.98\n999999.99\t999999.99\t0\t0\t744\t0")
+  expect row_of(tab, 2).last() == "643.98 h booked twice, 100.02 h not worked"
+  for width in [1600, 1280, 390] {
+    tab.resize(width, 900)
+    expect not tab.overflows_horizontally(css(".timesheet tr[aria-rowindex] > *"))
+  }
+}
