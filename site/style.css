@@ -71,6 +71,7 @@ main h2, dialog h2 { font-family: var(--font-heading); font-size: 1.35rem }
 
 .timesheet { max-height: 36rem }
 .timesheet :is(td, th) { padding-inline: 0.45rem }
+.timesheet th, .timesheet th * { white-space: normal; overflow-wrap: anywhere }
 .timesheet td.derived { background: var(--muted) }
 .timesheet tr:has(.badge.danger) { --row-background: var(--destructive-soft) }
 

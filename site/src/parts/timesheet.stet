@@ -22,7 +22,8 @@ pub view Timesheet(member: Member, months: [MonthWorking]) {
   live grant_ids = @grants.map(grant => grant.id)
   live unseen = grants_with_hours(member).filter(id => not @grant_ids.has(id))
   live rows = months.map(month => sheet_rows.row(month, @grant_ids))
-  live table = data_table.table(@rows, row => "{row.month}", columns(@grants), is_paged: false)
+  live table =
+    data_table.table(@rows, row => "{row.month}", columns(@grants, @rows), is_paged: false)
   live cursor = grid.cursor(@table, can_edit: (_, field) => is_entry(field), on.edit: enter(value))
 
   fn enter(edits: [grid.Edit<Row>]) {
@@ -82,7 +83,7 @@ fn shown_grants(wanted: [Id]) -> List<OtherGrant> {
 fn is_entry(field: Str) -> Bool { field is not "month" | "worked" | "claimed" | "problem" }
 
 // The columns to fill in are side by side, so that one paste can cover them all.
-fn columns(grants: [OtherGrant]) -> List<Column> {
+fn columns(grants: [OtherGrant], rows: [Row]) -> List<Column> {
   var all: List<Column> = [
     column("month", "Month", width: 86),
     column("pay", "Pay €", width: 90),
@@ -91,13 +92,19 @@ fn columns(grants: [OtherGrant]) -> List<Column> {
     column("absent", "Absent", width: 64),
     column("project", "This project", width: 90),
   ]
-  for place, grant in grants { all.push(column("grant_{place}", grant.name, width: 80)) }
+  for place, grant in grants {
+    all.push(column("grant_{place}", grant.name, width: width_for(grant.name).clamp(80, 140)))
+  }
 
   all.push(column("worked", "Worked", width: 68, cell_class: "derived"))
   all.push(column("claimed", "Claimed", width: 70, cell_class: "derived"))
-  all.push(column("problem", "Check", width: 120, cell_class: "derived"))
+  widest = rows.map(row => width_for(row.problem)).max() else 0
+  all.push(column("problem", "Check", width: widest.clamp(130, 400), cell_class: "derived"))
   all.map(it => Column { ..it, sortable: false, numeric: it.field is not "month" | "problem" })
 }
+
+// About how many pixels a cell needs, to have this text on one line.
+fn width_for(text: Str) -> Int { 16 + 7 * text.char_count() }
 
 view Cell(row: Row, field: Str, text: Str) {
   match field {
@@ -106,7 +113,7 @@ view Cell(row: Row, field: Str, text: Str) {
     "problem" => if row.problem.is_empty() {
       <small class="muted">{row.coverage}</small>
     } else {
-      <span class="badge danger" data-tip={row.problem}>{row.problem}</span>
+      <span class="badge danger">{row.problem}</span>
     }
     else => "{text}"
   }
