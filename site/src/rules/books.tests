@@ -51,6 +51,11 @@ test "nobody and nothing can be entered twice" {
   expect books == small_books()
 }
 
+test "a name that's pasted with a mark that can't be seen is still the same name" {
+  var books = small_books()
+  expect books.save_member(none, Person { name: "\u{feff}Ane" }) fails Refusal.name_taken
+}
+
 test "a record keeps its name, months and charges when it's saved again" {
   var books = small_books()
   expect books.save_member(2, Person { name: "Ane", role: "Engineer" }) == 2
