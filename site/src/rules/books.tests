@@ -1,3 +1,4 @@
+import unicode
 import ./members { Booking, ImpossibleMonth, month_of }
 import ./purchases { Machine, Overcharged }
 import ./spans { day }
@@ -54,6 +55,39 @@ test "nobody and nothing can be entered twice" {
 test "a name that's pasted with a mark that can't be seen is still the same name" {
   var books = small_books()
   expect books.save_member(none, Person { name: "\u{feff}Ane" }) fails Refusal.name_taken
+}
+
+fn characters_that_are(property: Str) -> List<Char> {
+  var all = List<Char>()
+  for range in (unicode.property_ranges(property) else panic("there's no such property")).chunks(
+    2
+  ) {
+    for code in range[0]..=range[1] { all.push(Char.of(code) else continue) }
+  }
+
+  all
+}
+
+// Each of the spellings is refused once the first has been entered.
+fn expect_one_name(first: Str, spellings: [Text]) {
+  var books = Books(plain_terms())
+  _ = books.save_member(none, Person { name: first })
+  _ = books.save_purchase(none, :machine(Machine { ..lathe(), name: first }))
+  _ = books.save_grant(none, first)
+  for name in spellings {
+    expect books.save_member(none, Person { name }) fails Refusal.name_taken
+    expect books.save_purchase(none, :machine(Machine { ..lathe(), name })) fails Refusal.name_taken
+    expect books.save_grant(none, name) fails Refusal.name_taken
+  }
+}
+
+test "no kind of space, and no character that can't be seen, makes a new name" {
+  set_time_limit(120s)
+  spaced = characters_that_are("White_Space").map(c => "{c}Ane{c}{c}Agirre{c}")
+  marked = characters_that_are("Default_Ignorable_Code_Point").map(c => "{c}Ane Agi{c}rre{c}")
+  expect spaced.has("\u{2009}Ane\u{2009}\u{2009}Agirre\u{2009}") and marked.size > 4000
+  expect_one_name("Ane Agirre", spaced + marked)
+  expect_one_name("\u{feff}Ane\u{2009}Agirre", ["Ane Agirre"])
 }
 
 test "a record keeps its name, months and charges when it's saved again" {
