@@ -49,7 +49,9 @@ no real funder.
   period as a whole, and over the whole price.
 - **A category** may have a budget, a share of the personnel claimed, or both. Its lines share a cut
   in proportion, and the odd cents go to the later ones. There are no overheads.
-- **A name can't be entered twice,** whatever its case or accents. Two like invoices need two names.
+- **A name can't be entered twice,** whatever its case, accents, spacing or invisible characters.
+  Two like invoices need two names. Saved books still open if two names differ only by an unusual
+  space or an invisible character, but neither record can be saved until one is renamed or removed.
 
 ## What's proved
 

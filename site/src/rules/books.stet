@@ -125,7 +125,7 @@ pub fn Books.grant_name(self, id: Id) -> Text {
 // Each `save` adds a record if it's given no id, and returns the record's id.
 pub fn Books.save_member(edit self, id: Id?, take person: Person) -> Id {
   spec is_taken = any other in old @members {
-    other.id != id and key_of(other.person.name) == key_of((old person).name)
+    other.id != id and is_same_name(other.person.name, (old person).name)
   }
 
   spec is_there = id is none or any member in old @members { member.id == id }
@@ -158,7 +158,7 @@ pub fn Books.save_member(edit self, id: Id?, take person: Person) -> Id {
 
 pub fn Books.save_purchase(edit self, id: Id?, take item: Item) -> Id {
   spec is_taken = any other in old @purchases {
-    other.id != id and key_of(other.item.name()) == key_of((old item).name())
+    other.id != id and is_same_name(other.item.name(), (old item).name())
   }
 
   spec fits = id is none or any purchase in old @purchases {
@@ -196,7 +196,7 @@ pub fn Books.save_purchase(edit self, id: Id?, take item: Item) -> Id {
 
 pub fn Books.save_grant(edit self, id: Id?, take name: Name) -> Id {
   spec is_taken = any other in old @other_grants {
-    other.id != id and key_of(other.name) == key_of(old name)
+    other.id != id and is_same_name(other.name, old name)
   }
 
   spec is_there = if id is some(known) { lists(old @other_grants, known) }

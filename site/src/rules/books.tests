@@ -145,6 +145,13 @@ test "saved books with one member in them twice aren't read" {
   expect read(json.encode(books).replace("Jon", "ANE")) is none
 }
 
+test "saved books with two names that only look alike still open, and one can be renamed" {
+  var books = small_books()
+  twin = books.save_member(none, Person { name: "Jon" })
+  var opened = read(json.encode(books).replace("Jon", "\u{feff}Ane")) else panic("they're refused")
+  expect opened.save_member(twin, Person { name: "Jon" }) == twin and opened == books
+}
+
 // The page wrote this before `Books` had any claims.
 const first_layout = `{"terms":{"cooperative":"Koop","project":"Trial","funder":"","reference":"","first_day":"2026-01-01","last_day":"2026-12-31","funding_rate":50.00,"equipment":{},"materials":{},"travel":{},"subcontracting":{}},"members":[{"id":2,"person":{"name":"Ane","role":"Engineer"},"sheets":[{"month":"2026-03","pay":3200.00,"contributions":1000.00,"scheduled":140.00,"absent":0.00,"project":100.00,"bookings":[{"grant":1,"hours":60.00}]}]}],"purchases":[{"id":3,"item":{"machine":{"name":"Lathe","price":10950.00,"in_service":"2025-01-01","life":36,"share":40.00}},"charges":[{"grant":1,"amount":5110.00,"first_day":"2025-01-01","last_day":"2026-12-31"}]}],"other_grants":[{"id":1,"name":"Itsas"}],"next_id":4}`
 
