@@ -1,6 +1,8 @@
 // The sample's figures in the page tests were worked out separately, a day at a time, in fractions.
+import json
 import test_tabs { css, open_tab }
 import ./parts/timesheet { cell_at }
+import ./rules/books { small_books }
 
 with test_tabs
 
@@ -53,4 +55,13 @@ test "the largest entries still add up to the cent" {
 test "clicking and typing at random breaks nothing" {
   set_time_limit(120s)
   open_tab("/#{each("overview", "members/4", "machines/8")}").run_random_steps(40)
+}
+
+test "a list can be reached when a file has given one of its records the id 0" {
+  (id, screen, title) = each((2, "members", "Members"), (3, "machines", "Machines"))
+  tab = open_tab("/#{screen}")
+  tab.store(:unsent, "books", json.encode(small_books()).replace(`"id":` + "{id}", `"id":0`))
+  expect tab.texts(css("h1")) == [title]
+  tab.click(css("tbody a"))
+  expect tab.address().ends_with("#{screen}/0") and tab.is_visible("From cost to claim")
 }
