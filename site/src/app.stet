@@ -113,17 +113,16 @@ view Sidebar() {
 
 // The address of a record that isn't there shows its list.
 view CurrentScreen(at: Address) {
-  id = at.id() else 0
-
   match at.screen {
     :overview => <Overview/>
     :terms => <Terms/>
-    :members => if store.current.member(id) is some(member) {
+    :members => if at.id() is some(id) and store.current.member(id) is some(member) {
       <MemberScreen member={member}/>
     } else {
       <Members/>
     }
-    :machines | :expenses => if store.current.purchase(id) is some(purchase) {
+    :machines | :expenses => if at.id() is some(id)
+        and store.current.purchase(id) is some(purchase) {
       <PurchaseScreen purchase={purchase}/>
     } else if at.screen == :machines {
       <Machines/>
