@@ -89,7 +89,10 @@ charge whose days with the purchase are all in the period is kept out of the cla
   hours or a charge on a grant that isn't there. That covers any change that's added later.
 - Books that are written as JSON read back the same.
 - Saving a record, a set of months or a list of charges is accepted exactly when it keeps the rules,
-  and changes nothing if it's refused. Saving a record again keeps its months or charges.
+  and changes nothing if it's refused. Saving a record again keeps its months or charges, and a new
+  one has none.
+- Every month in a set ends up with its member, whose other months stay as they were. Changing one
+  charge leaves the others, and removing a record takes no other grant's hours or charges.
 
 ## What's checked as it runs
 
@@ -100,9 +103,8 @@ charge whose days with the purchase are all in the period is kept out of the cla
 ## What's only tested
 
 - Which spellings count as one name. The proofs take that as given.
-- That pasted months all end up with their member, that changing one charge leaves the others, and
-  that removing a record takes no other grant's hours. Generated runs of changes are compared with
-  plain lists.
+- That adding, changing or removing one charge is accepted whenever it should be. Generated runs
+  of changes, which add and remove charges, are compared with plain lists.
 - The list of disallowed amounts, the printed statement, the declarations and the CSV file. Each is
   compared on generated books with a plain model, which has its own calendar and shares no code with
   the calculation. So is each line's claim, and its amount for each cause.

@@ -140,6 +140,8 @@ pub fn Books.save_member(edit self, id: Id?, take person: Person) -> Id {
     @members[i].sheets == member.sheets and (member.id == id or @members[i] == member)
   }
 
+  claim @members.size == (old @members).size + Int(succeeds and id is none)
+  claim if succeeds and id is none { @members[@members.size - 1].sheets.is_empty() }
   claim identical(self, Books { ..old self, members: @members, next_id: @next_id })
 
   if @members.any(other => other.id != id and is_same_name(other.person.name, person.name)) {
@@ -177,6 +179,8 @@ pub fn Books.save_purchase(edit self, id: Id?, take item: Item) -> Id {
     @purchases[i].charges == purchase.charges and (purchase.id == id or @purchases[i] == purchase)
   }
 
+  claim @purchases.size == (old @purchases).size + Int(succeeds and id is none)
+  claim if succeeds and id is none { @purchases[@purchases.size - 1].charges.is_empty() }
   claim identical(self, Books { ..old self, purchases: @purchases, next_id: @next_id })
 
   if @purchases.any(other => other.id != id and is_same_name(other.item.name(), item.name())) {
@@ -235,10 +239,18 @@ pub fn Books.enter_sheets(edit self, id: Id, sheets: [Timesheet]) {
   claim if fails { identical(self, old self) }
   claim every i, member in old @members { member.id == id or @members[i] == member }
   claim identical(self, Books { ..old self, members: @members })
+  claim @members.size == (old @members).size
+  claim if succeeds {
+    every i, member in old @members {
+      member.id != id or @members[i].is_entered_from(member, sheets)
+    }
+  }
 
   at = @place_of_member(id)
   var member = copy @members[at]
-  for sheet in sheets {
+  for done, sheet in sheets {
+    invariant member.is_entered_from(@members[at], sheets[..done])
+
     for booking in sheet.bookings { _ = @place_of_grant(booking.grant) }
     member.enter(sheet)
   }
@@ -269,18 +281,42 @@ pub fn Books.set_charges(edit self, id: Id, take charges: List<Charge>) {
 }
 
 // With no `before` this adds a charge, and with no `after` it removes one.
-pub fn Books.replace_charge(edit self, id: Id, before: Charge?, take after: Charge?) {
+pub fn Books.replace_charge(edit self, id: Id, before: Charge?, after: Charge?) {
   claim if fails { identical(self, old self) }
+  claim identical(self, Books { ..old self, purchases: @purchases })
 
-  var charges = copy @purchases[@place_of_purchase(id)].charges
-  var at = charges.size
-  if before is some(charge) {
-    at = charges.find(charge) else fail Refusal.gone
-    _ = charges.remove(at)
+  // If another charge were lost, it could be claimed again.
+  claim if succeeds {
+    every i, purchase in old @purchases {
+      @purchases[i].item == purchase.item
+        and if purchase.id == id {
+          is_permutation(@purchases[i].charges + listed(before), purchase.charges + listed(after))
+        } else {
+          @purchases[i].charges == purchase.charges
+        }
+    }
   }
 
-  if after is some(charge) { charges.insert(at, charge) }
-  @set_charges(id, charges)
+  @set_charges(id, replaced(@purchases[@place_of_purchase(id)].charges, before, after))
+}
+
+fn replaced(charges: [Charge], before: Charge?, after: Charge?) -> List<Charge> {
+  claim if succeeds {
+    is_permutation(result + listed(before), charges + listed(after))
+  }
+
+  var kept = charges.list(), at = charges.size
+  if before is some(charge) {
+    at = charges.find(charge) else fail Refusal.gone
+    _ = kept.remove(at)
+  }
+
+  if after is some(charge) { kept.insert(at, charge) }
+  kept
+}
+
+spec fn listed(charge: Charge?) -> [Charge] {
+  if charge is some(one) { [one] } else { [] }
 }
 
 // Removes the member, purchase or other grant that has this id. A grant's charges go with it.
@@ -290,7 +326,9 @@ pub fn Books.remove(edit self, id: Id) {
   claim @other_grants == (old @other_grants).filter(grant => grant.id != id)
   claim @members.size == members.size and @purchases.size == purchases.size
   claim every i, member in @members {
-    member.id == members[i].id and member.person == members[i].person
+    member.id == members[i].id
+      and member.person == members[i].person
+      and member.has_forgotten(members[i], id)
   }
 
   claim every i, purchase in @purchases {

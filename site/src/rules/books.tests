@@ -341,3 +341,10 @@ test "changing a charge replaces it, and one that's gone can't be changed" {
   expect books.purchases[0].charges == [Charge { ..before, amount: 10_950 }]
   expect books.replace_charge(3, before, before) fails Refusal.gone
 }
+
+test "a charge that's changed keeps its place among the others" {
+  var books = small_books()
+  books.set_charges(3, [one_day(1, 1), one_day(1, 2), one_day(1, 2), one_day(1, 3)])
+  books.replace_charge(3, one_day(1, 2), one_day(1, 3))
+  expect books.purchases[0].charges.map(charge => charge.amount) == [1, 3, 2, 3]
+}

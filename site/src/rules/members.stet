@@ -107,18 +107,40 @@ pub fn Member.enter(edit self, take sheet: Timesheet) {
   if not sheet.is_blank() { @sheets.push(sheet) }
 }
 
+// The member has the last timesheet that was given for each month, unless that's blank, and has
+// their other months as they were.
+pub spec fn Member.is_entered_from(self, before: Member, given: [Timesheet]) -> Bool {
+  @id == before.id
+    and @person == before.person
+    and (every i, sheet in given {
+      sheet.is_blank()
+        or @sheets.has(sheet)
+        or any later in i + 1..given.size { given[later].month == sheet.month }
+    })
+    and (every sheet in before.sheets {
+      @sheets.has(sheet) or any other in given { other.month == sheet.month }
+    })
+    and every sheet in @sheets {
+      given.has(sheet)
+        or (before.sheets.has(sheet) and every other in given { other.month != sheet.month })
+    }
+}
+
 // Only that grant's hours go. Losing another's would let them be claimed twice.
 pub fn Member.forget_grant(edit self, grant: Id) {
   claim @id == old @id and @person == old @person
-  claim every sheet in @sheets {
-    any before in old @sheets { sheet == before.without(grant) }
-  }
-
-  claim every before in old @sheets {
-    before.without(grant).is_blank() or @sheets.has(before.without(grant))
-  }
+  claim @has_forgotten(old self, grant)
 
   @sheets = @sheets.map(sheet => sheet.without(grant)).filter(sheet => not sheet.is_blank())
+}
+
+pub spec fn Member.has_forgotten(self, before: Member, grant: Id) -> Bool {
+  (every sheet in @sheets {
+    any was in before.sheets { sheet == was.without(grant) }
+  })
+    and every was in before.sheets {
+      was.without(grant).is_blank() or @sheets.has(was.without(grant))
+    }
 }
 
 fn Timesheet.without(self, grant: Id) -> Timesheet {
