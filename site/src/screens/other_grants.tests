@@ -1,4 +1,6 @@
+import json
 import test_tabs { css, open_tab }
+import ../rules/books { small_books }
 
 with test_tabs
 
@@ -42,4 +44,13 @@ test "a grant that's added from a timesheet gets a column there" {
   tab.type("Name", "Haize")
   tab.click("Save")
   expect tab.texts(css(".timesheet thead th"))[6] == "Haize"
+}
+
+test "agreeing to remove a grant removes no member, though another tab has opened other books" {
+  tab = open_tab("/#other_grants")
+  tab.click("Remove Birzikla")
+  tab.store(:unsent, "books", json.encode(small_books()))  // Here Birzikla's id is Ane's.
+  tab.click("Remove")
+  tab.click("Members")
+  expect tab.texts(css("tbody a")) == ["Ane"]
 }
