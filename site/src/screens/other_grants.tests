@@ -1,6 +1,7 @@
 import json
 import test_tabs { css, open_tab }
 import ../rules/books { small_books }
+import ../rules/sample { sample_books }
 
 with test_tabs
 
@@ -53,4 +54,21 @@ test "agreeing to remove a grant removes no member, though another tab has opene
   tab.click("Remove")
   tab.click("Members")
   expect tab.texts(css("tbody a")) == ["Ane"]
+}
+
+test "a grant is removed only if it's still the one that was asked about" {
+  sample = json.encode(sample_books())
+  (name, newer) = each(
+    ("Olatu", json.encode(small_books())),
+    ("Birzikla", json.encode(small_books())),
+    ("Olatu", sample.replace("Olatu", "Haize")),
+    ("Olatu", sample.replace("17000.00", "18000.00")),
+    ("Olatu", sample.replace(`"hours":70.00`, `"hours":71.00`)),
+  )
+  tab = open_tab("/#other_grants")
+  tab.click("Remove {name}")
+  tab.store(:unsent, "books", newer)
+  tab.click("Remove")
+  expect tab.stored(:unsent, "books") == newer
+  expect tab.has_text(css(".toast"), "in the meantime")
 }
