@@ -4,6 +4,7 @@ import editing { Draft }
 import form_state
 import icons { Icon }
 import widgets/dialog
+import widgets/toasts
 import ../address
 import ../parts/forms { FormButtons, FormDialog }
 import ../parts/records
@@ -49,13 +50,20 @@ view GrantCard(grant: OtherGrant) {
     skip if running
 
     detail = "Its {hours(@all_hours)} and {euros(@all_euros)} go with it, and will no longer be kept out of this claim."
-    if await dialog.confirm(
+    asked_about = copy store.current
+    is_agreed = await dialog.confirm(
       "Remove {grant.name}?",
       detail: detail,
       accept: "Remove",
       is_destructive: true,
-    ) {
+    )
+    if not is_agreed { return }
+
+    // Another tab may have changed the books meanwhile, and the id may even be another record's.
+    if store.current == asked_about {
       records.remove(grant.id, grant.name)
+    } else {
+      toasts.show(refusals.of_record(:gone), kind: :error, duration: 12s)
     }
   }
 
