@@ -6,6 +6,27 @@ It runs in the browser with no server, and the books stay in that browser unless
 
 It's written in Stet, whose pages are experimental. It has only been tried in Chromium.
 
+## Questions for the owner
+
+The brief doesn't settle these, and each can change an amount.
+
+1. **Should pay count in a month that has no hours entered?** It does, and raises the hourly cost.
+   With a year's pay of €36,000 and only January's 150 hours entered, all €36,000 is claimed, unless
+   a ceiling stops it. **Needs a look** points this out, but the statement prints with no warning.
+   Such a month's pay could be left out instead.
+2. **Should hours in a month that's partly in the period count by its days?** They do, since a
+   timesheet has no dates. So Maite declares 37.14 of her 80 hours in February, even if all came
+   after the grant began, and hours from after a grant's end would be claimed in part. The team
+   could enter just the hours within the period instead.
+3. **When another grant wrote a machine off faster, which years did it pay for?** The page takes
+   them to be the last. Say that a grant had two years' cost in the first year of three. The second
+   year is then claimed in full, since the price has room for it. It could be disallowed instead.
+4. **Should a machine's use be checked day by day?** It's checked over the whole period. If another
+   grant had all of January to June, a share of 50% for the year is claimed in full, as if the use
+   came after June. The form could ask for the dates of this project's use instead.
+5. **Should a life that begins on 29, 30 or 31 run to the last day of a shorter month?** It stops a
+   day before, so six months from 31 August end on 27 February. That moves about a day's cost.
+
 ## Using it
 
 It opens on the books of a made-up cooperative. Change anything, or choose **Start your own**.
@@ -17,7 +38,8 @@ It opens on the books of a made-up cooperative. Change anything, or choose **Sta
 4. **Overview** shows where every cent went, and **Disallowed** gives the reason for each amount.
 5. **Statement** prints the cost statement and a declaration for each member, or gives a CSV file.
 
-Any change can be undone until the page is closed or reloaded, or another tab changes the books.
+Any change can be undone until the page is closed or reloaded, or another tab changes the books. Two
+tabs can edit one month, and if both change the same cell, the later entry stands.
 
     stet run --watch    # serves it at http://127.0.0.1:8080
     stet test           # runs the tests, some of them in Chromium
@@ -64,8 +86,8 @@ on the calendar in Stet's library.
 **Members.**
 
 - In each month, the hours claimed plus the hours on all other grants are at most the hours
-  scheduled less absences, and no month is entered twice. Every recorded hour that's within the
-  period and fits is claimed.
+  scheduled less absences, and no month is entered twice. Every recorded hour that fits is claimed,
+  with a month that's partly in the period counted by its days.
 - Before limits, a member's claim is exactly those hours at the lower of their hourly cost and the
   ceiling. It's never more than their pay within the period.
 
@@ -91,8 +113,9 @@ charge whose days with the purchase are all in the period is kept out of the cla
 - Saving a record, a set of months or a list of charges is accepted exactly when it keeps the rules,
   and changes nothing if it's refused. Saving a record again keeps its months or charges, and a new
   one has none.
-- Every month in a set ends up with its member, whose other months stay as they were. Changing one
-  charge leaves the others, and removing a record takes no other grant's hours or charges.
+- Every month that's filled in ends up with its member, whose other months stay as they were.
+  Changing one charge leaves the others, and removing a record takes no other grant's hours or
+  charges.
 
 ## What's checked as it runs
 
@@ -102,7 +125,8 @@ charge whose days with the purchase are all in the period is kept out of the cla
 
 ## What's only tested
 
-- Which spellings count as one name. The proofs take that as given.
+- Which spellings count as one name. The proofs take that as given. Unusual spaces and invisible
+  characters are caught by the saves that are there now, and a new way of saving could miss them.
 - That adding, changing or removing one charge is accepted whenever it should be. Generated runs
   of changes, which add and remove charges, are compared with plain lists.
 - The list of disallowed amounts, the printed statement, the declarations and the CSV file. Each is
