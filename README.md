@@ -4,7 +4,8 @@
 members' hours and shared machines against other funded projects, so that nothing is claimed twice.
 It runs in the browser with no server, and the books stay in that browser unless you save a copy.
 
-It's written in Stet, whose pages are experimental. It has only been tried in Chromium.
+It's written in Stet, whose pages are experimental. It has only been tried in Chromium. The Basque
+headings haven't been checked by a Basque speaker.
 
 ## Questions for the owner
 
@@ -18,14 +19,6 @@ The brief doesn't settle these, and each can change an amount.
    timesheet has no dates. So Maite declares 37.14 of her 80 hours in February, even if all came
    after the grant began, and hours from after a grant's end would be claimed in part. The team
    could enter just the hours within the period instead.
-3. **When another grant wrote a machine off faster, which years did it pay for?** The page takes
-   them to be the last. Say that a grant had two years' cost in the first year of three. The second
-   year is then claimed in full, since the price has room for it. It could be disallowed instead.
-4. **Should a machine's use be checked day by day?** It's checked over the whole period. If another
-   grant had all of January to June, a share of 50% for the year is claimed in full, as if the use
-   came after June. The form could ask for the dates of this project's use instead.
-5. **Should a life that begins on 29, 30 or 31 run to the last day of a shorter month?** It stops a
-   day before, so six months from 31 August end on 27 February. That moves about a day's cost.
 
 ## Using it
 
@@ -66,9 +59,16 @@ no real funder.
   Only the warning about hours "not worked" is of the whole month, since it points to a wrong entry.
 - **A useful life** ends the day before the same date in a later month, or before that month's last
   day if it has no such date. So a month from 31 January ends on 27 February, or 28 in a leap year.
+  Six months from 31 August end on that day too, which moves about a day's cost.
 - **A price** is spread evenly by the day. So is another grant's charge, over the days that it
   shares with the purchase, or over its own if it shares none. The two are compared over the grant
   period as a whole, and over the whole price.
+- **A faster write-off** by another grant is taken from a machine's last years. Say that a grant had
+  two years' cost in the first year of three. The second year is then claimed in full, since the
+  price has room for it, and nothing is left for the third.
+- **A machine's shared use** is checked over the whole period, and not day by day. If another grant
+  had all of January to June, a share of 50% for the year is claimed in full. The page can't tell
+  whether this project's use really came after June.
 - **A category** may have a budget, a share of the personnel claimed, or both. Its lines share a cut
   in proportion, and the odd cents go to the later ones. There are no overheads.
 - **A name can't be entered twice,** whatever its case, accents, spacing or invisible characters.
