@@ -67,3 +67,16 @@ test "pay for a member who worked no hours can't be claimed" {
   expect working.outcome == Outcome(entered: 4200, other_work: 4200)
   expect in_2026([]).outcome == Outcome()
 }
+
+// Ane is paid 3,000.00 in each month of 2026. January has 150 hours, all on this project.
+pub fn year_with_one_timesheet() -> List<Timesheet> {
+  var sheets =
+    List.filled_by(12, i => Timesheet { month: month_of("2026-{(i + 1).zero_pad(2)}"), pay: 3000 })
+  sheets[0] = Timesheet { ..sheets[0], scheduled: 150, project: 150 }
+  sheets
+}
+
+test "pay in a month with no hours scheduled is left out of the hourly cost" {
+  working = in_2026(year_with_one_timesheet())
+  expect (working.hourly_cost, working.outcome.claimed) == (20, 3000)
+}
