@@ -23,6 +23,7 @@ data Charging { grant: Grant, part: Percent, days: [When; 2] }
 
 type Entry =
   | months(Who, range: [Months; 2], Month)
+  | no_hours(Who, range: [Months; 2], pay: Amount, contributions: Amount, project: MonthHours)
   | machine(Amount, When, life: Months, Percent, List<Charging>)
   | expense(Kind, Amount, days: [When; 2], has_last_day: Bool, Percent, List<Charging>)
 
@@ -63,6 +64,10 @@ fn enter(edit books: Books, entry: Entry) {
       for number in min(range[0], range[1])..=max(range[0], range[1]) {
         books.enter_sheets(books.members[Int(who)].id, [sheet_of(month, number, books)])
       }
+    }
+    :no_hours(who, range, pay, contributions, project) => {
+      month = Month { pay, contributions, marks: [0; 5], project }
+      enter(edit books, :months(who, range, month))
     }
     :machine(price, start, life, share, chargings) => {
       machine = Machine { name, price, in_service: day_of(start), life, share }

@@ -104,8 +104,10 @@ pub fn work_out(member: Member, period: Span, ceiling: Amount?) -> MemberWorking
 
   claim is_traced(result.outcome, result.cost_in_period, result.hours, result.hourly_cost)
 
-  // Whatever the rule, the funder never pays for more than the member was paid in the period.
+  // Whatever the rule, the funder never pays for more than the member was paid in the period, nor
+  // for a month that has no hours.
   claim result.outcome.claimed <= pay_within(member.sheets, period)
+  claim result.outcome.claimed <= pay_within(with_hours(member.sheets), period)
 
   var months = List<MonthWorking>(), cost_in_period: Euros = 0
   var hours = Split<Hours> { claimable: 0, twice: 0, other_grants: 0, other_work: 0 }
@@ -122,6 +124,16 @@ pub fn work_out(member: Member, period: Span, ceiling: Amount?) -> MemberWorking
   rate = min(hourly_cost, ceiling else hourly_cost)
   outcome = price_hours(member.total_cost(), cost_in_period, hours, rate)
   MemberWorking { months, cost_in_period, hours, hourly_cost, rate, outcome }
+}
+
+// Months with no hours scheduled make no difference to a claim, whatever was paid in them.
+pub proof fn only_months_with_hours_count(a: Member, b: Member, period: Span, ceiling: Amount?) {
+  require with_hours(a.sheets) == with_hours(b.sheets)
+  claim work_out(a, period, ceiling).outcome.claimed == work_out(b, period, ceiling).outcome.claimed
+}
+
+spec fn with_hours(sheets: [Timesheet]) -> [Timesheet] {
+  sheets.filter(sheet => sheet.scheduled > 0)
 }
 
 spec fn pay_within(sheets: [Timesheet], period: Span) -> Euros {

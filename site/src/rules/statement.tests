@@ -1,7 +1,9 @@
 import ./books { plain_terms, small_books }
 import ./generated { Plan }
+import ./members { Timesheet }
 import ./model
 import ./sample
+import ./units { Amount }
 
 test "the statement adds up the members and the purchases" {
   statement = draw_up(small_books())
@@ -76,4 +78,28 @@ test "the sample's statement matches the plain model" { expect_as_modeled(sample
 test "each line's claim and causes match the plain model" (plan: Plan) {
   set_time_limit(120s)
   expect_as_modeled(plan.books())
+}
+
+fn claims_in(books: Books) -> List<Euros> {
+  draw_up(books).sections.flat_map(section => section.lines.map(line => line.outcome.claimed))
+}
+
+test "pay in months with no hours scheduled changes nobody's claim, with or without limits" (
+  plan: Plan,
+  pay: Amount,
+  contributions: Amount,
+) {
+  set_time_limit(120s)
+  before = plan.books()
+  period = before.terms.period()
+  var after = copy before
+  for member in before.members {
+    sheets = period.first.year_month()
+      .through(period.last.year_month())
+      .map(month => member.sheet_for(month))
+      .filter(sheet => sheet.scheduled == 0)
+    after.enter_sheets(member.id, sheets.map(sheet => Timesheet { ..sheet, pay, contributions }))
+  }
+
+  expect claims_in(after) == claims_in(before)
 }
