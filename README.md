@@ -11,11 +11,7 @@ headings haven't been checked by a Basque speaker.
 
 The brief doesn't settle these, and each can change an amount.
 
-1. **Should pay count in a month that has no hours entered?** It does, and raises the hourly cost.
-   With a year's pay of €36,000 and only January's 150 hours entered, all €36,000 is claimed, unless
-   a ceiling stops it. **Needs a look** points this out, but the statement prints with no warning.
-   Such a month's pay could be left out instead.
-2. **Should hours in a month that's partly in the period count by its days?** They do, since a
+1. **Should hours in a month that's partly in the period count by its days?** They do, since a
    timesheet has no dates. So Maite declares 37.14 of her 80 hours in February, even if all came
    after the grant began, and hours from after a grant's end would be claimed in part. The team
    could enter just the hours within the period instead.
@@ -55,6 +51,9 @@ no real funder.
   years. **Needs a look** lists only the cuts to what the project did use, and slips in timesheets.
 - **An hourly cost** is pay and contributions in the period, divided by the hours worked in it. So
   paid absences raise it. It's rounded down to the cent, and what that loses has a cause of its own.
+- **A month with no hours scheduled** is left out of the hourly cost. Its pay and contributions in
+  the period are disallowed as "No hours entered", which **Needs a look** lists once for the member.
+  A month that's scheduled but wholly absent counts in full, and so does one with very few hours.
 - **A month that's partly in the period** counts by its calendar days, for pay and for hours alike.
   Only the warning about hours "not worked" is of the whole month, since it points to a wrong entry.
 - **A useful life** ends the day before the same date in a later month, or before that month's last

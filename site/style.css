@@ -13,6 +13,7 @@
 [data-fate="claimed_twice"] { --fate: light-dark(#c93a2e, #f0756a) }
 [data-fate="over_ceiling"] { --fate: light-dark(#d9822b, #eda55c) }
 [data-fate="over_limit"] { --fate: light-dark(#a4508b, #d48bbf) }
+[data-fate="no_hours"] { --fate: light-dark(#b8960c, #e0c84a) }
 [data-fate="other_grants"] { --fate: light-dark(#4f82b3, #7aa9d6) }
 [data-fate="other_work"] { --fate: light-dark(#b9ad97, #8c8370) }
 [data-fate="outside_period"] { --fate: light-dark(#8b9196, #6d747a) }

@@ -58,13 +58,11 @@ fn of_slips(member: Member, books: Books) -> Check? {
   }
 }
 
-// A month that's half filled in makes the hourly cost too high or too low, with nothing disallowed
-// to show for it.
+// A slip is a wrong entry that has no disallowed amount to show for it.
 pub fn slip_in(month: MonthWorking) -> Text? {
   sheet = month.sheet
   if month.days == 0 { return none }
   if month.unworked() > 0 { return "{hours(month.unworked())} not worked" }
-  if sheet.cost() > 0 and sheet.scheduled == 0 { return "Pay but no hours" }
   if sheet.cost() == 0 and sheet.worked() > 0 { return "Hours but no pay" }
   none
 }

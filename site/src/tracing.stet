@@ -77,6 +77,7 @@ fn member_reason(cause: Cause, member: Member, books: Books) -> Text {
       "Other grants already have {hours(working.hours.twice)} of this project's hours, {at_cost}: {locale.list(clashes)}."
     }
     :over_ceiling => "An hour costs {euros(working.hourly_cost)} and the ceiling is {euros(working.rate)}, so {euros(working.hourly_cost - working.rate)} comes off each of {hours(working.hours.claimable)}."
+    :no_hours => "Pay for {months_without_hours(working)}, with no hours scheduled."
     :other_grants => {
       in_period = months_where(working, month => month.days > 0)
       names = books.other_grants.filter(
@@ -94,6 +95,11 @@ fn member_reason(cause: Cause, member: Member, books: Books) -> Text {
 
 pub fn months_where(working: MemberWorking, test: fn(MonthWorking) -> Bool) -> List<MonthWorking> {
   working.months.filter(test).sorted_by(month => month.sheet.month)
+}
+
+pub fn months_without_hours(working: MemberWorking) -> Text {
+  months = months_where(working, month => month.cost_without_hours() > 0)
+  locale.list(months.map(month => wording.month(month.sheet.month)))
 }
 
 fn times_outside(working: MemberWorking) -> List<Text> {
@@ -136,6 +142,7 @@ fn purchase_reason(cause: Cause, purchase: Purchase, books: Books) -> Text {
     :outside_period if working.days_in_period == 0 =>
       "It falls on {dates(purchase.item.span())}, wholly outside the period."
     :outside_period => "{(working.days - working.days_in_period).with_commas()} of its {working.days.with_commas()} days are outside the period."
-    :over_ceiling | :rounding | :over_limit => panic("a purchase's own working has no such cause")
+    :over_ceiling | :no_hours | :rounding | :over_limit =>
+      panic("a purchase's own working has no such cause")
   }
 }

@@ -21,7 +21,7 @@ path {
   transition: opacity 0.15s;
 }
 
-path[data-fate="claimed_twice"], path[data-fate="over_ceiling"], path[data-fate="over_limit"], path:hover { opacity: 0.85 }
+path[data-fate="claimed_twice"], path[data-fate="over_ceiling"], path[data-fate="over_limit"], path[data-fate="no_hours"], path:hover { opacity: 0.85 }
 path.faded { opacity: 0.06 }
 
 @media (max-width: 40rem) {

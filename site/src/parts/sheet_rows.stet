@@ -89,7 +89,12 @@ fn booked(sheet: Timesheet, grant: Id?) -> TypedHours? { hours_cell(sheet.hours_
 fn problem_in(working: MonthWorking) -> Text {
   var problems = List<Text>()
   if working.hours.twice > 0 { problems.push("{hours(working.hours.twice)} booked twice") }
-  if checks.slip_in(working) is some(slip) { problems.push(slip) }
+  if checks.slip_in(working) is some(slip) {
+    problems.push(slip)
+  } else if working.cost_without_hours() > 0 {
+    problems.push("Pay but no hours")
+  }
+
   problems.join(", ")
 }
 

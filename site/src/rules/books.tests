@@ -40,6 +40,14 @@ pub fn small_books() -> Books {
   books
 }
 
+// The grant begins on 1 January 2026. The other grant has the id 1, and Ane has 2.
+pub fn ane_alone(last_day: Str, sheets: [Timesheet]) -> Books {
+  var books = Books(Terms { ..plain_terms(), last_day: day(last_day) })
+  _ = books.save_grant(none, "Itsas")
+  books.enter_sheets(books.save_member(none, Person { name: "Ane" }), sheets)
+  books
+}
+
 fn lathe() -> Machine {
   Machine { name: "Lathe", price: 10_950, in_service: day("2025-01-01"), life: 36, share: 40 }
 }

@@ -57,7 +57,8 @@ fn inside(quantity: Int, days: [Day], terms: Terms) -> Int {
 pub data Month {
   days: Int,
   days_inside: Int,
-  pay: Int,
+  pay: Int,  // This is 0 in a month with no hours scheduled, whose pay is `no_hours` instead.
+  no_hours: Int,
   worked: Int,
   elsewhere: Int,
   recorded: Int,
@@ -69,10 +70,12 @@ pub fn month(sheet: Timesheet, terms: Terms) -> Month {
   worked = inside(sheet.scheduled.units - sheet.absent.units, days, terms)
   elsewhere = inside(sheet.bookings.sum(booking => booking.hours.units), days, terms)
   recorded = inside(sheet.project.units, days, terms)
+  pay = inside(sheet.pay.units + sheet.contributions.units, days, terms)
   Month {
     days: days.size,
     days_inside: count_inside(days, terms),
-    pay: inside(sheet.pay.units + sheet.contributions.units, days, terms),
+    pay: if sheet.scheduled.units > 0 { pay } else { 0 },
+    no_hours: if sheet.scheduled.units > 0 { 0 } else { pay },
     worked,
     elsewhere,
     recorded,
@@ -90,6 +93,7 @@ pub data Line {
   claimed_twice: Int = 0,
   over_ceiling: Int = 0,
   over_limit: Int = 0,
+  no_hours: Int = 0,
   other_grants: Int = 0,
   other_work: Int = 0,
   outside_period: Int = 0,
@@ -101,6 +105,7 @@ pub fn Line.causes(self) -> List<(Text, Int)> {
     ("claimed_twice", @claimed_twice),
     ("over_ceiling", @over_ceiling),
     ("over_limit", @over_limit),
+    ("no_hours", @no_hours),
     ("other_grants", @other_grants),
     ("other_work", @other_work),
     ("outside_period", @outside_period),
@@ -113,7 +118,8 @@ fn member_line(member: Member, terms: Terms) -> Line {
   entered = member.sheets.sum(sheet => sheet.pay.units + sheet.contributions.units)
   (pay, worked) = (months.sum(it => it.pay), months.sum(it => it.worked))
   var line = Line { id: member.id, name: member.person.name, category: "personnel", entered }
-  line.outside_period = entered - pay
+  line.no_hours = months.sum(it => it.no_hours)
+  line.outside_period = entered - pay - line.no_hours
   if worked == 0 { return Line { ..line, other_work: pay } }
 
   // An hour that was worked is wanted by this project, by other grants, by both or by neither.

@@ -1,11 +1,12 @@
 // What became of an entered cost: the part that's claimed, and the cause of every cent that isn't.
 import ./units { Euros }
 
-// `is_cut` marks the causes that take away something which this project did use.
+// `is_cut` marks the causes that take away something which this project did use, or may have.
 pub table Cause  | label: Str                 | is_cut: Bool {
   claimed_twice  | "Would be claimed twice"   | true
   over_ceiling   | "Above the hourly ceiling" | true
   over_limit     | "Over a category limit"    | true
+  no_hours       | "No hours entered"         | true
   other_grants   | "Charged to other grants"  | false
   other_work     | "Not used on this project" | false
   outside_period | "Outside the grant period" | false
@@ -18,6 +19,7 @@ pub type Outcome {
   pub readonly claimed_twice: Euros,
   pub readonly over_ceiling: Euros,
   pub readonly over_limit: Euros,
+  pub readonly no_hours: Euros,
   pub readonly other_grants: Euros,
   pub readonly other_work: Euros,
   pub readonly outside_period: Euros,
@@ -32,6 +34,7 @@ pub fn Outcome.new(
   claimed_twice: Euros = 0,
   over_ceiling: Euros = 0,
   over_limit: Euros = 0,
+  no_hours: Euros = 0,
   other_grants: Euros = 0,
   other_work: Euros = 0,
   outside_period: Euros = 0,
@@ -42,6 +45,7 @@ pub fn Outcome.new(
     claimed_twice,
     over_ceiling,
     over_limit,
+    no_hours,
     other_grants,
     other_work,
     outside_period,
@@ -55,6 +59,7 @@ pub fn Outcome.new(
     claimed_twice,
     over_ceiling,
     over_limit,
+    no_hours,
     other_grants,
     other_work,
     outside_period,
@@ -67,6 +72,7 @@ pub fn Outcome.amount_for(self, cause: Cause) -> Euros {
     :claimed_twice => @claimed_twice
     :over_ceiling => @over_ceiling
     :over_limit => @over_limit
+    :no_hours => @no_hours
     :other_grants => @other_grants
     :other_work => @other_work
     :outside_period => @outside_period
@@ -80,6 +86,7 @@ pub fn Outcome.disallowed(self) -> Euros {
   @claimed_twice
     + @over_ceiling
     + @over_limit
+    + @no_hours
     + @other_grants
     + @other_work
     + @outside_period
@@ -98,6 +105,7 @@ pub fn Outcome.plus(self, other: Outcome) -> Outcome {
     claimed_twice: @claimed_twice + other.claimed_twice,
     over_ceiling: @over_ceiling + other.over_ceiling,
     over_limit: @over_limit + other.over_limit,
+    no_hours: @no_hours + other.no_hours,
     other_grants: @other_grants + other.other_grants,
     other_work: @other_work + other.other_work,
     outside_period: @outside_period + other.outside_period,

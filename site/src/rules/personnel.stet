@@ -18,6 +18,7 @@ pub type MonthWorking {
   claim @hours.claimable.units + @sheet.bookings.sum(booking => booking.hours.units)
     <= @sheet.scheduled.units - @sheet.absent.units
   claim @hours.claimable <= @sheet.project
+  claim @sheet.is_possible()
   claim @hours.is_sound() and 0 <= @cost <= @sheet.cost()
 
 pub fn work_out_month(sheet: Timesheet, period: Span) -> MonthWorking {
@@ -71,9 +72,14 @@ pub fn MonthWorking.unworked(self) -> Hours {
   if @days == 0 { 0 } else { max(@sheet.project - @sheet.worked(), 0) }
 }
 
+// The cost in the period that no timesheet supports. A month of absence has its hours scheduled.
+pub fn MonthWorking.cost_without_hours(self) -> Euros {
+  if @sheet.scheduled == 0 { @cost } else { 0 }
+}
+
 pub data MemberWorking {
   months: List<MonthWorking>,
-  cost_in_period: Euros,
+  cost_with_hours: Euros,  // The cost in the period of the months that have hours scheduled.
   hours: Split<Hours>,
   hourly_cost: Euros,
   rate: Euros,  // The hourly cost, or the funder's ceiling if that's lower.
@@ -94,42 +100,74 @@ pub fn work_out(member: Member, period: Span, ceiling: Amount?) -> MemberWorking
   claim result.hours.claimable == result.months.sum(month => month.hours.claimable)
   claim result.outcome.claimed == cost_of(result.hours.claimable, result.rate)
   claim result.rate == min(result.hourly_cost, ceiling else result.hourly_cost)
-  claim result.cost_in_period == pay_within(member.sheets, period)
+  claim result.cost_with_hours == pay_within(with_hours(member.sheets), period)
+  claim result.cost_with_hours + result.outcome.no_hours == pay_within(member.sheets, period)
   claim result.hourly_cost.units
     == if result.hours.total() > 0 {
-      result.cost_in_period.units * 100 / result.hours.total().units
+      result.cost_with_hours.units * 100 / result.hours.total().units
     } else {
       0
     }
 
-  claim is_traced(result.outcome, result.cost_in_period, result.hours, result.hourly_cost)
+  claim is_traced(result.outcome, result.cost_with_hours, result.hours, result.hourly_cost)
 
   // Whatever the rule, the funder never pays for more than the member was paid in the period, nor
   // for a month that has no hours.
   claim result.outcome.claimed <= pay_within(member.sheets, period)
   claim result.outcome.claimed <= pay_within(with_hours(member.sheets), period)
 
-  var months = List<MonthWorking>(), cost_in_period: Euros = 0
+  var months = List<MonthWorking>(), cost_in_period: Euros = 0, no_hours: Euros = 0
   var hours = Split<Hours> { claimable: 0, twice: 0, other_grants: 0, other_work: 0 }
   for done, sheet in member.sheets {
     invariant cost_in_period == pay_within(member.sheets[..done], period)
+    invariant cost_in_period - no_hours == pay_within(with_hours(member.sheets[..done]), period)
 
     month = work_out_month(sheet, period)
+    prove with_hours(member.sheets[..done + 1])
+      == with_hours(member.sheets[..done]) + with_hours([sheet])
     cost_in_period += month.cost
+    no_hours += month.cost_without_hours()
     hours = hours.plus(month.hours)
     months.push(month)
   }
 
-  hourly_cost = cost_per_hour(cost_in_period, hours.total())
+  cost_with_hours = cost_in_period - no_hours
+  hourly_cost = cost_per_hour(cost_with_hours, hours.total())
   rate = min(hourly_cost, ceiling else hourly_cost)
-  outcome = price_hours(member.total_cost(), cost_in_period, hours, rate)
-  MemberWorking { months, cost_in_period, hours, hourly_cost, rate, outcome }
+  outcome = price_hours(member.total_cost(), no_hours, cost_with_hours, hours, rate)
+  MemberWorking { months, cost_with_hours, hours, hourly_cost, rate, outcome }
 }
 
 // Months with no hours scheduled make no difference to a claim, whatever was paid in them.
 pub proof fn only_months_with_hours_count(a: Member, b: Member, period: Span, ceiling: Amount?) {
   require with_hours(a.sheets) == with_hours(b.sheets)
-  claim work_out(a, period, ceiling).outcome.claimed == work_out(b, period, ceiling).outcome.claimed
+  claim if work_out(a, period, ceiling) returns first
+      and work_out(b, period, ceiling) returns second {
+    first.outcome.claimed == second.outcome.claimed
+  }
+
+  if work_out(a, period, ceiling) returns working { add_no_hours(a.sheets, working.months, period) }
+  if work_out(b, period, ceiling) returns working { add_no_hours(b.sheets, working.months, period) }
+}
+
+// The months that have no hours scheduled add nothing to any kind of hour.
+proof fn add_no_hours(sheets: [Timesheet], months: [MonthWorking], period: Span) {
+  require months.size == sheets.size
+  require every i, month in months {
+    sheets[i].is_possible() and month == work_out_month(sheets[i], period)
+  }
+
+  spec kept = with_hours(sheets)
+  claim months.sum(month => month.hours.claimable.units)
+    == kept.sum(sheet => work_out_month(sheet, period).hours.claimable.units)
+  claim months.sum(month => month.hours.twice.units)
+    == kept.sum(sheet => work_out_month(sheet, period).hours.twice.units)
+  claim months.sum(month => month.hours.other_grants.units)
+    == kept.sum(sheet => work_out_month(sheet, period).hours.other_grants.units)
+  claim months.sum(month => month.hours.other_work.units)
+    == kept.sum(sheet => work_out_month(sheet, period).hours.other_work.units)
+
+  if sheets.size > 0 { add_no_hours(sheets[1..], months[1..], period) }
 }
 
 spec fn with_hours(sheets: [Timesheet]) -> [Timesheet] {
@@ -140,16 +178,16 @@ spec fn pay_within(sheets: [Timesheet], period: Span) -> Euros {
   sheets.sum(sheet => spans.month(sheet.month).part_within(period, sheet.cost()))
 }
 
-// Each kind of hour has its own cause, and is priced at the hourly cost. What's left of the pay in
-// the period is rounding, unless no hours were worked at all.
-spec fn is_traced(outcome: Outcome, in_period: Euros, hours: Split<Hours>, hourly: Euros) -> Bool {
+// Each kind of hour has its own cause, and is priced at the hourly cost. What's left of the pay for
+// those hours is rounding, unless no hours were worked at all.
+spec fn is_traced(outcome: Outcome, paid: Euros, hours: Split<Hours>, hourly: Euros) -> Bool {
   other_work = if hours.total() == 0 {
-    in_period.units
+    paid.units
   } else {
     hours.other_work.units * hourly.units / 100
   }
 
-  outcome.outside_period.units == outcome.entered.units - in_period.units
+  outcome.outside_period.units == outcome.entered.units - outcome.no_hours.units - paid.units
     and outcome.claimed.units + outcome.over_ceiling.units
       == hours.claimable.units * hourly.units / 100
     and outcome.claimed_twice.units == hours.twice.units * hourly.units / 100
@@ -167,19 +205,31 @@ fn cost_per_hour(cost: Euros, worked: Hours) -> Euros {
   if worked == 0 { 0 } else { Euros.units(cost.units * 100 / worked.units) }
 }
 
-fn price_hours(entered: Euros, in_period: Euros, hours: Split<Hours>, rate: Euros) -> Outcome {
-  require 0 <= in_period <= entered and hours.is_sound()
-  require 0 <= rate <= cost_per_hour(in_period, hours.total())
+// `no_hours` and `paid` are the costs in the period of the months without hours and with them.
+fn price_hours(
+  entered: Euros,
+  no_hours: Euros,
+  paid: Euros,
+  hours: Split<Hours>,
+  rate: Euros,
+) -> Outcome {
+  require no_hours >= 0 and 0 <= paid <= entered - no_hours and hours.is_sound()
+  require 0 <= rate <= cost_per_hour(paid, hours.total())
   claim result.entered == entered and result.claimed == cost_of(hours.claimable, rate)
-  claim result.claimed <= in_period
-  claim is_traced(result, in_period, hours, cost_per_hour(in_period, hours.total()))
+  claim result.claimed <= paid and result.no_hours == no_hours
+  claim is_traced(result, paid, hours, cost_per_hour(paid, hours.total()))
 
-  outside_period = entered - in_period
+  outside_period = entered - no_hours - paid
   if hours.total() == 0 {
-    return Outcome(entered: entered, other_work: in_period, outside_period: outside_period)
+    return Outcome(
+      entered: entered,
+      no_hours: no_hours,
+      other_work: paid,
+      outside_period: outside_period,
+    )
   }
 
-  hourly_cost = cost_per_hour(in_period, hours.total())
+  hourly_cost = cost_per_hour(paid, hours.total())
   at_cost = cost_of(hours.claimable, hourly_cost)
   claimed = cost_of(hours.claimable, rate)
   claimed_twice = cost_of(hours.twice, hourly_cost)
@@ -190,9 +240,10 @@ fn price_hours(entered: Euros, in_period: Euros, hours: Split<Hours>, rate: Euro
     claimed: claimed,
     claimed_twice: claimed_twice,
     over_ceiling: at_cost - claimed,
+    no_hours: no_hours,
     other_grants: other_grants,
     other_work: other_work,
     outside_period: outside_period,
-    rounding: in_period - at_cost - claimed_twice - other_grants - other_work,
+    rounding: paid - at_cost - claimed_twice - other_grants - other_work,
   )
 }

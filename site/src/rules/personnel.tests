@@ -45,7 +45,7 @@ test "a bonus paid before the period doesn't raise the hourly cost" {
 test "a month that the period only partly covers counts by its days" {
   member = member_with([full_month("2026-04", 90)])
   working = work_out(member, span("2026-04-21", "2026-12-31"), none)
-  expect (working.cost_in_period, working.hours.total(), working.hours.claimable)
+  expect (working.cost_with_hours, working.hours.total(), working.hours.claimable)
     == (1400, 46.66, 30)
   expect working.outcome == Outcome(
     entered: 4200,
@@ -79,4 +79,22 @@ pub fn year_with_one_timesheet() -> List<Timesheet> {
 test "pay in a month with no hours scheduled is left out of the hourly cost" {
   working = in_2026(year_with_one_timesheet())
   expect (working.hourly_cost, working.outcome.claimed) == (20, 3000)
+  expect working.outcome == Outcome(entered: 36_000, claimed: 3000, no_hours: 33_000)
+}
+
+test "a month that's scheduled but wholly absent still raises the hourly cost" {
+  var sheets = year_with_one_timesheet()
+  sheets[1] = Timesheet { ..sheets[1], scheduled: 150, absent: 150 }
+  working = in_2026(sheets)
+  expect working.hourly_cost == 40
+  expect working.outcome == Outcome(entered: 36_000, claimed: 6000, no_hours: 30_000)
+}
+
+fn to_mid_june(sheet: Timesheet) -> MemberWorking {
+  work_out(member_with([sheet]), span("2026-01-01", "2026-06-15"), none)
+}
+
+test "only the pay within the period is put down to having no hours" {
+  expect to_mid_june(Timesheet { month: month_of("2026-06"), pay: 3000 }).outcome
+    == Outcome(entered: 3000, no_hours: 1500, outside_period: 1500)
 }

@@ -1,5 +1,5 @@
 // The books that a first visit opens with. Every name in them is made up, and they're meant to show
-// each way in which a cost can be disallowed.
+// most ways in which a cost can be disallowed.
 import time
 import ./books { Books }
 import ./members { Booking, Person, Timesheet }

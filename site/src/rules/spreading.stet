@@ -33,6 +33,7 @@ pub fn work_out(purchase: Purchase, period: Span) -> PurchaseWorking {
     == room_in(result.cost_in_period, purchase, period)
   claim result.outcome.claimed_twice + result.outcome.other_grants == result.taken
   claim result.outcome.over_ceiling + result.outcome.over_limit + result.outcome.rounding == 0
+  claim result.outcome.no_hours == 0
 
   // Whatever the rule, no day outside the period is paid for, and nothing is paid for twice.
   claim result.outcome.claimed.units * span.days() <= price.units * span.days_within(period)

@@ -57,6 +57,7 @@ fn in_cents(line: Line, section: Section) -> model.Line {
     claimed_twice: line.outcome.claimed_twice.units,
     over_ceiling: line.outcome.over_ceiling.units,
     over_limit: line.outcome.over_limit.units,
+    no_hours: line.outcome.no_hours.units,
     other_grants: line.outcome.other_grants.units,
     other_work: line.outcome.other_work.units,
     outside_period: line.outcome.outside_period.units,

@@ -76,9 +76,15 @@ fn notes(working: MemberWorking, months: [MonthWorking]) -> List<Text> {
     )
   }
 
+  if working.outcome.no_hours > 0 {
+    all.push(
+      "No hours were entered for {tracing.months_without_hours(working)}, so {euros(working.outcome.no_hours)} of pay and contributions isn't claimed."
+    )
+  }
+
   if working.hours.total() > 0 {
     all.push(
-      "Hourly cost: {euros(working.cost_in_period)} ÷ {hours(working.hours.total())} = {euros(working.hourly_cost)}."
+      "Hourly cost: {euros(working.cost_with_hours)} ÷ {hours(working.hours.total())} = {euros(working.hourly_cost)}."
     )
     capped = if working.rate < working.hourly_cost { ", at the funder's ceiling" } else { "" }
     all.push(

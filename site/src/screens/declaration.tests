@@ -11,7 +11,7 @@ import ./statement { rows_of }
 
 with test_tabs
 
-fn open_with(books: Books, address: Str) -> BrowserTab {
+pub fn open_with(books: Books, address: Str) -> BrowserTab {
   tab = open_tab(address)
   tab.store(:unsent, "books", json.encode(books))
   tab
@@ -26,6 +26,22 @@ fn in_hours(hundredths: Int) -> Text {
   "{text.strip_suffix(".00") else (text.strip_suffix("0") else text)} h"
 }
 
+fn month_name(sheet: Timesheet) -> Text {
+  "{time.month_names[sheet.month.month - 1][..3]} {sheet.month.year}"
+}
+
+fn listed(names: [Text]) -> Text {
+  if names.size <= 2 { return names.join(" and ") }
+  "{names[..names.size - 1].join(", ")}, and {names[names.size - 1]}"
+}
+
+fn months_that(member: Member, books: Books, test: fn(model.Month) -> Bool) -> List<Text> {
+  member.sheets
+    .sorted_by(sheet => (sheet.month.year, sheet.month.month))
+    .filter(sheet => test(model.month(sheet, books.terms)))
+    .map(month_name)
+}
+
 fn modeled_row(label: Str, months: [model.Month]) -> Text {
   worked = months.sum(it => it.worked)
   (elsewhere, claimed) = (months.sum(it => it.elsewhere), months.sum(it => it.claimed))
@@ -37,7 +53,7 @@ fn modeled_rows(member: Member, books: Books) -> List<Text> {
   for sheet in member.sheets.sorted_by(sheet => (sheet.month.year, sheet.month.month)) {
     month = model.month(sheet, books.terms)
     if month.days_inside == 0 { continue }
-    var label = "{time.month_names[sheet.month.month - 1][..3]} {sheet.month.year}"
+    var label = month_name(sheet)
     if month.days_inside < month.days { label += ", {month.days_inside} of {month.days} days" }
     rows.push(modeled_row(label, [month]))
   }
@@ -53,12 +69,7 @@ fn modeled_notes(member: Member, line: model.Line, books: Books) -> List<Text> {
   names = books.other_grants
     .filter(grant => bookings.any(booking => booking.grant == grant.id))
     .map(grant => Text(grant.name))
-  match names {
-    [] => {}
-    [a] => all.push("Other grants: {a}.")
-    [a, b] => all.push("Other grants: {a} and {b}.")
-    else => all.push("Other grants: {names[0]}, {names[1]}, and {names[2]}.")
-  }
+  if not names.is_empty() { all.push("Other grants: {listed(names)}.") }
 
   months = member.sheets.map(sheet => model.month(sheet, books.terms))
   (pay, worked) = (months.sum(it => it.pay), months.sum(it => it.worked))
@@ -67,6 +78,13 @@ fn modeled_notes(member: Member, line: model.Line, books: Books) -> List<Text> {
   if left_out > 0 {
     all.push(
       "A further {in_hours(left_out)} on the timesheet didn't fit in the hours worked, and aren't claimed."
+    )
+  }
+
+  if line.no_hours > 0 {
+    empty = listed(months_that(member, books, it => it.no_hours > 0))
+    all.push(
+      "No hours were entered for {empty}, so €{figure(line.no_hours)} of pay and contributions isn't claimed."
     )
   }
 

@@ -31,7 +31,7 @@ pub view MemberScreen(member: Member) {
       <dt>"Hourly cost"</dt>
       <dd>{euros(@working.hourly_cost)}</dd>
       <dd>
-        "{euros(@working.cost_in_period)} ÷ {hours(@working.hours.total())} worked in the period"
+        "{euros(@working.cost_with_hours)} ÷ {hours(@working.hours.total())} worked in the period"
       </dd>
     </div>
     <div>

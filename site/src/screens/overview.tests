@@ -1,7 +1,10 @@
 import json
 import test_tabs { BrowserTab, css, open_tab }
 import ../parts/timesheet { type_in_cell }
-import ../rules/books { small_books }
+import ../rules/books { ane_alone, small_books }
+import ../rules/personnel { year_with_one_timesheet }
+import ./declaration { open_with }
+import ./statement as printed { rows_of }
 
 with test_tabs
 
@@ -57,9 +60,31 @@ test "the cuts are listed largest first, and then the hours that weren't worked"
 test "a month that's half filled in is pointed out" {
   tab = open_tab("/#members/6")
   for (month, column) in [(3, 4), (3, 6), (5, 2), (5, 3)] { type_in_cell(tab, month, column, "0") }
+  expect tab.texts(css(".timesheet .badge")) == ["Pay but no hours", "Hours but no pay"]
   tab.click("Overview")
-  expect tab.texts(css(".checks small")).last()
-    == "Pay but no hours in Mar 2026; Hours but no pay in May 2026"
+  expect tab.texts(css(".checks small", text: "No hours entered")).size == 1
+  expect tab.texts(css(".checks b"))[1] == "−€3,406.00"
+  expect tab.texts(css(".checks small")).last() == "Hours but no pay in May 2026"
+}
+
+test "pay with no hours is listed once for the member, and its months are named" {
+  tab = open_with(ane_alone("2026-12-31", year_with_one_timesheet()), "/")
+  expect tab.texts(css(".checks :is(a, small, b)")) == ["Ane", "No hours entered", "−€33,000.00"]
+  expect tab.texts(css(".ends li")) == ["Claimed €3,000.00", "No hours entered €33,000.00"]
+
+  months = "Feb 2026, Mar 2026, Apr 2026, May 2026, Jun 2026, Jul 2026, Aug 2026, Sep 2026, Oct 2026, Nov 2026, and Dec 2026"
+  tab.click("No hours entered €33,000.00")
+  expect tab.texts(css("tbody td:nth-child(4)")) == ["Pay for {months}, with no hours scheduled."]
+  tab.click("Ane")
+  expect tab.texts(css(".stats dd"))[..2] == ["€20.00", "€3,000.00 ÷ 150 h worked in the period"]
+  tab.click("Statement")
+  expect rows_of(tab, "Causes", 2)
+    == ["No hours entered | €33,000.00", "Total disallowed | €33,000.00"]
+  expect tab.texts(css(".notes li")) == [
+    "No hours were entered for {months}, so €33,000.00 of pay and contributions isn't claimed.",
+    "Hourly cost: €3,000.00 ÷ 150 h = €20.00.",
+    "150 h × €20.00 = €3,000.00.",
+  ]
 }
 
 fn sizes(tab: BrowserTab, bar: Str) -> List<Text> {

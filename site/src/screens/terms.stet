@@ -26,7 +26,7 @@ pub view Terms() {
       " is claimed. In a month that's partly covered, pay and hours count by its calendar days."
     </Clause>
     <Clause title="Hourly cost">
-      "A member's hourly cost is their pay and contributions in the period, divided by the hours they worked in it. Those are the hours scheduled, less absences. "
+      "A member's hourly cost is their pay and contributions in the period, divided by the hours they worked in it. Those are the hours scheduled, less absences. Pay in a month with no hours scheduled is left out, and isn't claimed. "
       if @terms.hourly_ceiling is some(ceiling) {
         "At most " <b>"{euros(ceiling)} an hour"</b> " is claimed."
       } else {
