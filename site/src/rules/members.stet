@@ -2,10 +2,15 @@
 import json { Json }
 import time
 import ./names { Id, Name }
+import ./spans { Span }
 import ./units { Amount, Euros, Hours, MonthHours }
 
 // Hours that another grant has already been charged for.
 pub data Booking { grant: Id, hours: MonthHours }
+
+// How many of this project's hours fell on these days of a month. The days are kept with the hours,
+// since the grant's dates can change.
+pub data HoursWithin { days: Span, hours: MonthHours }
 
 pub data Timesheet {
   month: time.YearMonth,
@@ -15,6 +20,7 @@ pub data Timesheet {
   absent: MonthHours = 0,
   project: MonthHours = 0,
   bookings: List<Booking> = [],
+  within: HoursWithin? = none,
 }
 
 pub fn Timesheet.cost(self) -> Euros {
@@ -49,7 +55,11 @@ pub fn Timesheet.is_possible(self) -> Bool {
 }
 
 pub fn Timesheet.is_blank(self) -> Bool {
-  claim result == (@cost() == 0 and @scheduled + @absent + @project == 0 and @bookings.is_empty())
+  claim result
+    == (@cost() == 0
+      and @scheduled + @absent + @project == 0
+      and @bookings.is_empty()
+      and @within is none)
 
   self == Timesheet { month: @month }
 }

@@ -44,6 +44,12 @@ pub fn work_out_month(sheet: Timesheet, period: Span) -> MonthWorking {
     result.hours.claimable == min(Hours(sheet.project), sheet.worked() - sheet.elsewhere())
   }
 
+  // Whatever the rule, once a part month's hours within the period are entered, no more are
+  // claimed.
+  claim if sheet.within is some(entry) and is_part_in_period(entry.days, span, period) {
+    result.hours.claimable <= entry.hours
+  }
+
   month = spans.month(sheet.month)
   wanted = month.part_within<Hours>(period, sheet.project)
   hours = sharing.split(
@@ -64,6 +70,13 @@ pub fn work_out_month(sheet: Timesheet, period: Span) -> MonthWorking {
     hours,
     left_out: wanted - hours.claimable,
   }
+}
+
+// These are just the days that the month shares with the period, and aren't the whole month.
+spec fn is_part_in_period(days: Span, month: Span, period: Span) -> Bool {
+  days.first.day_number() == max(month.first.day_number(), period.first.day_number())
+    and days.last.day_number() == min(month.last.day_number(), period.last.day_number())
+    and days.days() < month.days()
 }
 
 // The hours on this project that were never worked. No pay stands behind them. This is of the whole

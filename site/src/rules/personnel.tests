@@ -101,6 +101,11 @@ test "only the pay within the period is put down to having no hours" {
 
 // An hour costs 20.00.
 pub fn june(project: units.MonthHours, elsewhere: units.MonthHours = 0) -> Timesheet {
-  bookings: List<Booking> = if elsewhere > 0 { [Booking { grant: 1, hours: elsewhere }] } else { [] }
+  bookings: List<Booking> = if elsewhere > 0 {
+    [Booking { grant: 1, hours: elsewhere }]
+  } else {
+    []
+  }
+
   Timesheet { month: month_of("2026-06"), pay: 3000, scheduled: 150, project, bookings }
 }
