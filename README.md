@@ -7,15 +7,6 @@ It runs in the browser with no server, and the books stay in that browser unless
 It's written in Stet, whose pages are experimental. It has only been tried in Chromium. The Basque
 headings haven't been checked by a Basque speaker.
 
-## Questions for the owner
-
-The brief doesn't settle these, and each can change an amount.
-
-1. **Should hours in a month that's partly in the period count by its days?** They do, since a
-   timesheet has no dates. So Maite declares 37.14 of her 80 hours in February, even if all came
-   after the grant began, and hours from after a grant's end would be claimed in part. The team
-   could enter just the hours within the period instead.
-
 ## Using it
 
 It opens on the books of a made-up cooperative. Change anything, or choose **Start your own**.
@@ -54,8 +45,15 @@ no real funder.
 - **A month with no hours scheduled** is left out of the hourly cost. Its pay and contributions in
   the period are disallowed as "No hours entered", which **Needs a look** lists once for the member.
   A month that's scheduled but wholly absent counts in full, and so does one with very few hours.
-- **A month that's partly in the period** counts by its calendar days, for pay and for hours alike.
-  Only the warning about hours "not worked" is of the whole month, since it points to a wrong entry.
+- **A month that's partly in the period** counts by its calendar days, for pay and hours worked. Only
+  the warning about hours "not worked" is of the whole month, since it points to a wrong entry.
+- **The project's hours within the period** can be entered for such a month. They're claimed up to
+  the hours worked in those days, and up to what other grants leave of the whole month. Other
+  grants' hours count by days, but give way to them as far as the rest of the month's hours worked
+  have room. If the month's project hours are lowered below the entry, the lower figure counts.
+- **That entry is for its very days.** It doesn't count while the grant covers other days of the
+  month, or all of them. It's kept until it's replaced or cleared, so it counts in full again if the
+  dates or the project hours are put back.
 - **A useful life** ends the day before the same date in a later month, or before that month's last
   day if it has no such date. So a month from 31 January ends on 27 February, or 28 in a leap year.
   Six months from 31 August end on that day too, which moves about a day's cost.

@@ -79,7 +79,7 @@ fn member_reason(cause: Cause, member: Member, books: Books) -> Text {
     :over_ceiling => "An hour costs {euros(working.hourly_cost)} and the ceiling is {euros(working.rate)}, so {euros(working.hourly_cost - working.rate)} comes off each of {hours(working.hours.claimable)}."
     :no_hours => "Pay for {months_without_hours(working)}, with no hours scheduled."
     :other_grants => {
-      in_period = months_where(working, month => month.days > 0)
+      in_period = months_where(working, month => month.hours.other_grants + month.hours.twice > 0)
       names = books.other_grants.filter(
         grant => in_period.any(month => month.sheet.hours_on(grant.id) > 0)
       )

@@ -1,9 +1,9 @@
 // Builds books from generated entries, by the changes that the page makes.
 import time
 import ./books { Books, plain_terms }
-import ./members { Booking, Person, Timesheet }
+import ./members { Booking, HoursWithin, Person, Timesheet }
 import ./purchases { Charge, Expense, Item, Kind, Machine }
-import ./spans { Day }
+import ./spans { Day, Span }
 import ./terms { Limit, Terms }
 import ./units { Amount, Euros, MonthHours, Percent }
 
@@ -21,9 +21,14 @@ data Month { pay: Amount, contributions: Amount, marks: [MonthHours; 5], project
 // `part` is of the price that's still unpaid.
 data Charging { grant: Grant, part: Percent, days: [When; 2] }
 
+type End = first | last
+
+// `end_month` is the period's first or last month, with an entry for its days in the period unless
+// it has `other_days`. The entry may be over the project's hours, as it is once those are lowered.
 type Entry =
   | months(Who, range: [Months; 2], Month)
   | no_hours(Who, range: [Months; 2], pay: Amount, contributions: Amount, project: MonthHours)
+  | end_month(Who, End, Month, within: MonthHours, other_days: [DayOfMonth; 2]?)
   | machine(Amount, When, life: Months, Percent, List<Charging>)
   | expense(Kind, Amount, days: [When; 2], has_last_day: Bool, Percent, List<Charging>)
 
@@ -68,6 +73,24 @@ fn enter(edit books: Books, entry: Entry) {
     :no_hours(who, range, pay, contributions, project) => {
       month = Month { pay, contributions, marks: [0; 5], project }
       enter(edit books, :months(who, range, month))
+    }
+    :end_month(who, end, month, hours, other_days) => {
+      period = books.terms.period()
+      date = if end == :first { period.first } else { period.last }
+      number = (date.year - 2027) * 12 + date.month
+      (first, last) = if other_days is some(days) {
+        in_order([When { month: number, day: days[0] }, When { month: number, day: days[1] }])
+      } else {
+        (
+          max(period.first, date.year_month().first_day()),
+          min(period.last, date.year_month().last_day()),
+        )
+      }
+
+      within = HoursWithin { days: Span { first, last }, hours }
+      books.enter_sheets(books.members[Int(who)].id, [
+        Timesheet { ..sheet_of(month, number, books), within },
+      ])
     }
     :machine(price, start, life, share, chargings) => {
       machine = Machine { name, price, in_service: day_of(start), life, share }

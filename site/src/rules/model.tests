@@ -62,14 +62,33 @@ pub data Month {
   worked: Int,
   elsewhere: Int,
   recorded: Int,
+  is_estimate: Bool,
   claimed: Int,
 }
 
 pub fn month(sheet: Timesheet, terms: Terms) -> Month {
   days = days_from((sheet.month.year, sheet.month.month, 1), day => day.1 == sheet.month.month)
-  worked = inside(sheet.scheduled.units - sheet.absent.units, days, terms)
-  elsewhere = inside(sheet.bookings.sum(booking => booking.hours.units), days, terms)
-  recorded = inside(sheet.project.units, days, terms)
+  all_worked = sheet.scheduled.units - sheet.absent.units
+  all_elsewhere = sheet.bookings.sum(booking => booking.hours.units)
+  worked = inside(all_worked, days, terms)
+  var elsewhere = inside(all_elsewhere, days, terms)
+  var recorded = inside(sheet.project.units, days, terms)
+  var claimed = min(recorded, worked - elsewhere)
+
+  covered = days.filter(day => day_of(terms.first_day) <= day and day <= day_of(terms.last_day))
+  is_part = 0 < covered.size < days.size
+  var is_estimate = is_part and sheet.project.units > 0
+  if is_part
+      and sheet.within is some(entry)
+      and days_between(entry.days.first, entry.days.last) == covered {
+    is_estimate = false
+    recorded = min(entry.hours.units, sheet.project.units)
+    claimed = min(recorded, min(worked, all_worked - all_elsewhere))
+
+    // Other grants' hours move out of these days to make way, and no further.
+    elsewhere = min(elsewhere, worked - claimed)
+  }
+
   pay = inside(sheet.pay.units + sheet.contributions.units, days, terms)
   Month {
     days: days.size,
@@ -79,7 +98,8 @@ pub fn month(sheet: Timesheet, terms: Terms) -> Month {
     worked,
     elsewhere,
     recorded,
-    claimed: min(recorded, worked - elsewhere),
+    is_estimate,
+    claimed,
   }
 }
 

@@ -9,6 +9,8 @@ import ./units { Amount, Euros, Hours, cost_of }
 pub type MonthWorking {
   pub readonly sheet: Timesheet,
   pub readonly days: Int,
+  pub readonly part: Span?,      // Those days, if they're some of the month but not all.
+  pub readonly entered: Hours?,  // This project's hours on those days, if an entry counts.
   pub readonly cost: Euros,
   pub readonly hours: Split<Hours>,
   pub readonly left_out: Hours,  // This project's hours that didn't fit.
@@ -28,48 +30,82 @@ pub fn work_out_month(sheet: Timesheet, period: Span) -> MonthWorking {
   claim result.sheet == sheet and result.days == inside
   claim result.cost.units == sheet.cost().units * inside / span.days()
   claim result.hours.total().units == sheet.worked().units * inside / span.days()
-  claim result.hours.claimable.units * span.days() <= sheet.project.units * inside
+
+  // An entry counts for its own days alone, and for no more than the month's hours on this project.
+  claim (result.part is not none) == (0 < inside < span.days())
+  claim if result.part is some(days) { is_part_in_period(days, span, period) }
+  claim if sheet.within is some(entry) and is_part_in_period(entry.days, span, period) {
+    result.entered == min(Hours(entry.hours), Hours(sheet.project))
+  } else {
+    result.entered is none
+  }
 
   // Other grants come first, and this project has as many of its hours as fit in what's left.
   spec worked = sheet.worked().units * inside / span.days()
   spec elsewhere = sheet.elsewhere().units * inside / span.days()
-  spec recorded = sheet.project.units * inside / span.days()
-  claim result.hours.claimable.units == min(recorded, worked - elsewhere)
+  spec recorded = result.entered?.units else (sheet.project.units * inside / span.days())
+  spec taken = result.hours.twice.units + result.hours.other_grants.units
   claim result.hours.claimable.units + result.left_out.units == recorded
-  claim result.hours.twice.units == max(min(recorded, worked) + elsewhere - worked, 0)
-  claim result.hours.twice.units + result.hours.other_grants.units == elsewhere
+  claim result.hours.twice.units == max(min(recorded, worked) + taken - worked, 0)
+  claim if result.entered is none {
+    result.hours.claimable.units == min(recorded, worked - elsewhere)
+      and result.hours.claimable.units * span.days() <= sheet.project.units * inside
+      and taken == elsewhere
+  }
+
+  // Other grants' hours give way to an entry, as far as the rest of the month has room for them.
+  spec spare = sheet.worked().units - worked - (sheet.elsewhere().units - elsewhere)
+  spec overlap = max(min(recorded, worked) + elsewhere - worked, 0)
+  claim if result.entered is not none {
+    result.hours.claimable.units
+        == min(min(recorded, worked), sheet.worked().units - sheet.elsewhere().units)
+      and taken == elsewhere - min(overlap, spare)
+  }
 
   // In a whole month, hours are only struck off where they don't fit.
   claim if inside == span.days() {
     result.hours.claimable == min(Hours(sheet.project), sheet.worked() - sheet.elsewhere())
   }
 
-  // Whatever the rule, once a part month's hours within the period are entered, no more are
-  // claimed.
+  // Whatever the rule, no more is claimed for a part month than the hours entered for it.
   claim if sheet.within is some(entry) and is_part_in_period(entry.days, span, period) {
     result.hours.claimable <= entry.hours
   }
 
   month = spans.month(sheet.month)
-  wanted = month.part_within<Hours>(period, sheet.project)
-  hours = sharing.split(
-    month.part_within(period, sheet.worked()),
-    month.part_within(period, sheet.elsewhere()),
-    wanted,
-  )
+  part = month.part_covered_by(period)
+  entered = entered_for(sheet, part)
+  wanted = entered else month.part_within<Hours>(period, sheet.project)
+  available = month.part_within(period, sheet.worked())
+  var others = month.part_within(period, sheet.elsewhere())
   proof units.portions_are_no_further_apart(
     sheet.elsewhere().units,
     sheet.worked().units,
     inside,
     span.days(),
   )
+
+  // Other grants' hours make way for an entry, but what the rest of the month can't hold stays.
+  if entered is not none {
+    rest_of_month = sheet.worked() - available
+    others = max(min(others, max(available - wanted, 0)), sheet.elsewhere() - rest_of_month)
+  }
+
+  hours = sharing.split(available, others, wanted)
   MonthWorking {
     sheet,
     days: month.days_within(period),
+    part,
+    entered,
     cost: month.part_within(period, sheet.cost()),
     hours,
     left_out: wanted - hours.claimable,
   }
+}
+
+fn entered_for(sheet: Timesheet, part: Span?) -> Hours? {
+  entry = try sheet.within
+  if entry.days == part { min(Hours(entry.hours), Hours(sheet.project)) } else { none }
 }
 
 // These are just the days that the month shares with the period, and aren't the whole month.

@@ -1,4 +1,4 @@
-import ./members { Booking, member_with, month_of }
+import ./members { Booking, HoursWithin, member_with, month_of }
 import ./spans { span }
 
 fn full_month(month: Str, project: units.MonthHours, elsewhere: units.MonthHours = 0) -> Timesheet {
@@ -108,4 +108,63 @@ pub fn june(project: units.MonthHours, elsewhere: units.MonthHours = 0) -> Times
   }
 
   Timesheet { month: month_of("2026-06"), pay: 3000, scheduled: 150, project, bookings }
+}
+
+pub fn with_entry(sheet: Timesheet, hours: units.MonthHours) -> Timesheet {
+  Timesheet { ..sheet, within: HoursWithin { days: span("2026-06-01", "2026-06-15"), hours } }
+}
+
+fn half_of_june(
+  claimed: Euros = 0,
+  twice: Euros = 0,
+  other_grants: Euros = 0,
+  other_work: Euros = 0,
+) -> Outcome {
+  Outcome(
+    entered: 3000,
+    claimed: claimed,
+    claimed_twice: twice,
+    other_grants: other_grants,
+    other_work: other_work,
+    outside_period: 1500,
+  )
+}
+
+test "the hours entered for a part month are claimed in place of its days' share" {
+  expect to_mid_june(june(60)).outcome == half_of_june(claimed: 600, other_work: 900)
+  expect to_mid_june(with_entry(june(60), 0)).outcome == half_of_june(other_work: 1500)
+  expect to_mid_june(with_entry(june(60), 60)).outcome
+    == half_of_june(claimed: 1200, other_work: 300)
+}
+
+test "other grants give way to an entry, as far as the rest of the month has room" {
+  expect to_mid_june(with_entry(june(60, elsewhere: 80), 60)).outcome
+    == half_of_june(claimed: 1200, other_grants: 300)
+  crowded = to_mid_june(with_entry(june(60, elsewhere: 100), 60))
+  expect crowded.hours.claimable == 50
+  expect crowded.outcome == half_of_june(claimed: 1000, twice: 200, other_grants: 300)
+
+  // They give way no further than they have to.
+  expect to_mid_june(with_entry(june(60, elsewhere: 80), 10)).outcome
+    == half_of_june(claimed: 200, other_grants: 800, other_work: 500)
+}
+
+test "an entry is held to the hours worked in its days, and to the month's project hours" {
+  working = to_mid_june(with_entry(june(100), 90))
+  expect (working.hours.claimable, working.left_out(), working.outcome.claimed) == (75, 15, 1500)
+  expect to_mid_june(with_entry(june(50), 90)).outcome.claimed == 1000
+}
+
+fn hours_claimed_between(first: Str, last: Str) -> Hours {
+  work_out(member_with([with_entry(june(60), 60)]), span(first, last), none).hours.claimable
+}
+
+test hours_claimed_between {
+  "2026-01-01", "2026-06-15" => 60
+  "2026-06-01", "2026-06-15" => 60
+  "2026-01-01", "2026-06-20" => 40
+  "2026-06-02", "2026-06-16" => 30
+  "2026-06-16", "2026-12-31" => 30
+  "2026-01-01", "2026-06-30" => 60
+  "2026-01-01", "2026-05-31" => 0
 }

@@ -64,6 +64,12 @@ pub fn Span.shared_with(self, other: Span) -> Span? {
   if first.day_number() > last.day_number() { none } else { Span { first, last } }
 }
 
+// Returns the days that are in the period, or none unless those are some of these days but not all.
+pub fn Span.part_covered_by(self, period: Span) -> Span? {
+  shared = try @shared_with(period)
+  if shared.days() < @days() { shared } else { none }
+}
+
 pub fn Span.days_within(self, period: Span) -> Int {
   // The days that two spans have in common are one unbroken run, and this is its length.
   spec start = max(@first.day_number(), period.first.day_number())

@@ -23,7 +23,7 @@ pub view Terms() {
   <ol class="clauses">
     <Clause title="Period">
       "Only the part of a cost that falls within " <b>{dates(@terms.period())}</b>
-      " is claimed. In a month that's partly covered, pay and hours count by its calendar days."
+      " is claimed. In a month that's partly covered, pay and hours count by its calendar days, but this project's hours within the period can be entered instead."
     </Clause>
     <Clause title="Hourly cost">
       "A member's hourly cost is their pay and contributions in the period, divided by the hours they worked in it. Those are the hours scheduled, less absences. Pay in a month with no hours scheduled is left out, and isn't claimed. "
