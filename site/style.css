@@ -96,6 +96,10 @@ main h2, dialog h2 { font-family: var(--font-heading); font-size: 1.35rem }
 /* Fields side by side, as far as there's room. */
 .pair { display: grid; grid-template-columns: repeat(auto-fit, minmax(11rem, 1fr)); gap: 1rem; align-items: start }
 
+.part-months { grid-template-columns: repeat(auto-fill, minmax(min(22rem, 100%), 1fr)) }
+.part-months:empty { display: none }
+.part-months input { max-width: 8rem }
+
 .notes { margin: 0; color: var(--muted-foreground) }
 
 .conclusion {

@@ -2,7 +2,7 @@
 import ./rules/books { Refusal }
 import ./rules/members { Timesheet }
 import ./rules/purchases { Overcharged }
-import ./wording { euros, month }
+import ./wording { euros, hours, month }
 
 pub fn of_record(refusal: Refusal) -> Text {
   match refusal {
@@ -13,6 +13,10 @@ pub fn of_record(refusal: Refusal) -> Text {
 
 pub fn of_month(sheet: Timesheet) -> Text {
   "In {month(sheet.month)}, absences and other grants' hours would come to more than the hours scheduled, so nothing was saved."
+}
+
+pub fn of_hours_within(sheet: Timesheet) -> Text {
+  "This project has {hours(sheet.project)} in {month(sheet.month)}. Enter from 0 to that, with at most two decimals. Nothing was saved."
 }
 
 pub fn of_charges(excess: Overcharged) -> Text {

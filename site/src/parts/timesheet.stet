@@ -12,6 +12,7 @@ import ../rules/personnel { MonthWorking }
 import ../screens/other_grants { GrantForm }
 import ../store
 import ../wording
+import ./part_months { PartMonths }
 import ./sheet_rows { Row, most_grants }
 
 pub view Timesheet(member: Member, months: [MonthWorking]) {
@@ -65,6 +66,7 @@ pub view Timesheet(member: Member, months: [MonthWorking]) {
         <Cell row={row} field={field} text={@table.cell_text(row, field)}/>
       }
     </grid.Grid>
+    <PartMonths member={member.id} months={months}/>
   </section>
 }
 

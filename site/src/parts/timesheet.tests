@@ -10,7 +10,7 @@ pub fn cell_at(month: Int, column: Int) -> Text {
   css(".timesheet tr[aria-rowindex='{month + 1}'] > :nth-child({column})")
 }
 
-fn begin_typing(tab: BrowserTab, month: Int, column: Int, text: Str) {
+pub fn begin_typing(tab: BrowserTab, month: Int, column: Int, text: Str) {
   tab.double_click(cell_at(month, column))
   tab.type(css(".timesheet input"), text)
 }

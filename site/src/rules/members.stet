@@ -64,6 +64,22 @@ pub fn Timesheet.is_blank(self) -> Bool {
   self == Timesheet { month: @month }
 }
 
+pub data OverProjectHours { sheet: Timesheet }
+
+// With no `hours`, this clears the entry. The limit isn't a rule of the type, since the month's
+// hours on this project may be lowered afterwards.
+pub fn Timesheet.enter_within(edit self, days: Span, hours: MonthHours?) {
+  claim succeeds == ((hours else 0) <= old @project)
+  claim if fails { identical(self, old self) }
+  claim identical(self, Timesheet { ..old self, within: @within })
+  claim if succeeds {
+    @within?.hours == hours and (hours is none or @within?.days == days)
+  }
+
+  if (hours else 0) > @project { fail OverProjectHours { sheet: self } }
+  @within = hours.map(count => HoursWithin { days, hours: count })
+}
+
 pub data ImpossibleMonth { sheet: Timesheet }
 
 pub data Person { name: Name, role: Text = "" }

@@ -6,7 +6,7 @@ with test_tabs
 
 fn totals(tab: BrowserTab) -> List<Text> { tab.texts(css(".equation dd")) }
 
-fn open_file(tab: BrowserTab, name: Str, text: Str) {
+pub fn open_file(tab: BrowserTab, name: Str, text: Str) {
   tab.add_file(name, "application/json", text.bytes)
   tab.click("Files")
   tab.type(css("input[type=file]"), name)
