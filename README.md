@@ -13,7 +13,8 @@ It opens on the books of a made-up cooperative. Change anything, or choose **Sta
 
 1. Under **Terms**, set the grant period, the funding rate, the hourly ceiling and the limits.
 2. Under **Members**, type or paste each month's pay, absences and hours, with the hours that other
-   grants have been charged for. Either decimal mark will do.
+   grants have been charged for. Either decimal mark will do. If a month is only partly in the
+   period, enter under the grid how many of its project hours fell within it.
 3. Under **Machines** and **Expenses**, enter each price, and what other grants have had of it.
 4. **Overview** shows where every cent went, and **Disallowed** gives the reason for each amount.
 5. **Statement** prints the cost statement and a declaration for each member, or gives a CSV file.
@@ -39,7 +40,8 @@ no real funder.
 
 - **The entered costs** are the whole payroll and each whole price, so that the statement can be
   checked against the ledger. So "disallowed" includes ordinary things, such as a machine's other
-  years. **Needs a look** lists only the cuts to what the project did use, and slips in timesheets.
+  years. **Needs a look** lists only the cuts to what the project did use, pay with no hours,
+  estimates, and slips in timesheets.
 - **An hourly cost** is pay and contributions in the period, divided by the hours worked in it. So
   paid absences raise it. It's rounded down to the cent, and what that loses has a cause of its own.
 - **A month with no hours scheduled** is left out of the hourly cost. Its pay and contributions in
@@ -51,7 +53,9 @@ no real funder.
   the hours worked in those days, and up to what other grants leave of the whole month. Other
   grants' hours count by days, but give way to them as far as the rest of the month's hours worked
   have room. If the month's project hours are lowered below the entry, the lower figure counts.
-- **That entry is for its very days.** It doesn't count while the grant covers other days of the
+- **With no entry that counts,** a part month's project hours count by its days. The timesheet,
+  **Needs a look** and the declaration then call them an estimate, unless there are none.
+- **An entry is for its very days.** It doesn't count while the grant covers other days of the
   month, or all of them. It's kept until it's replaced or cleared, so it counts in full again if the
   dates or the project hours are put back.
 - **A useful life** ends the day before the same date in a later month, or before that month's last

@@ -2,13 +2,13 @@
 import ./rules/books { Books }
 import ./rules/members { Member }
 import ./rules/names { Id }
-import ./rules/personnel { MonthWorking }
+import ./rules/personnel { MemberWorking, MonthWorking }
 import ./rules/terms { Category }
 import ./rules/units { Euros }
 import ./tracing { Finding }
 import ./wording { hours }
 
-// A slip in a timesheet has no amount.
+// An estimate or a slip in a timesheet has no amount.
 pub data Check {
   id: Id,
   category: Category,
@@ -18,10 +18,10 @@ pub data Check {
   amount: Euros?,
 }
 
-// Returns the cuts, largest first, and then the slips in timesheets.
+// Returns the cuts, largest first, and then each member's estimates and slips.
 pub fn list(books: Books, findings: [Finding]) -> List<Check> {
   cuts = findings.filter(finding => finding.cause.is_cut).sorted_by(finding => -finding.amount)
-  cuts.map(of_cut) + books.members.filter_map(member => of_slips(member, books))
+  cuts.map(of_cut) + books.members.flat_map(member => of_timesheets(member, books))
 }
 
 fn of_cut(cut: Finding) -> Check {
@@ -35,27 +35,28 @@ fn of_cut(cut: Finding) -> Check {
   }
 }
 
-fn of_slips(member: Member, books: Books) -> Check? {
+// An estimate has a line of its own, so that a long list of slips can't hide it.
+fn of_timesheets(member: Member, books: Books) -> List<Check> {
   working = personnel.work_out(member, books.terms.period(), books.terms.hourly_ceiling)
+  [(tracing.estimate_in(working), "outside_period"), (slips_in(working), "rounding")].filter_map(
+    ((summary, color)) => Check {
+      id: member.id,
+      category: :personnel,
+      name: member.person.name,
+      summary: try summary,
+      color,
+      amount: none,
+    }
+  )
+}
+
+fn slips_in(working: MemberWorking) -> Text? {
   slips = tracing
     .months_where(working, month => month.days > 0)
     .filter_map(month => "{try slip_in(month)} in {wording.month(month.sheet.month)}")
   if slips.is_empty() { return none }
 
-  summary = if slips.size > 2 {
-    "{slips[0]}, and {slips.size - 1} more months"
-  } else {
-    slips.join("; ")
-  }
-
-  Check {
-    id: member.id,
-    category: :personnel,
-    name: member.person.name,
-    summary,
-    color: "rounding",
-    amount: none,
-  }
+  if slips.size > 2 { "{slips[0]}, and {slips.size - 1} more months" } else { slips.join("; ") }
 }
 
 // A slip is a wrong entry that has no disallowed amount to show for it.

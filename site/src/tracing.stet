@@ -98,7 +98,16 @@ pub fn months_where(working: MemberWorking, test: fn(MonthWorking) -> Bool) -> L
 }
 
 pub fn months_without_hours(working: MemberWorking) -> Text {
-  months = months_where(working, month => month.cost_without_hours() > 0)
+  names_of(months_where(working, month => month.cost_without_hours() > 0))
+}
+
+// Returns none if no month's hours are an estimate.
+pub fn estimate_in(working: MemberWorking) -> Text? {
+  months = months_where(working, month => month.is_estimate())
+  if months.is_empty() { none } else { "Project hours in {names_of(months)} are an estimate" }
+}
+
+fn names_of(months: [MonthWorking]) -> Text {
   locale.list(months.map(month => wording.month(month.sheet.month)))
 }
 

@@ -73,7 +73,13 @@ fn hint_for(month: MonthWorking) -> Text {
     return "The month has no project hours, so it needs no entry."
   }
 
-  var hint = "Of the month's {hours(sheet.project)}, {hours(month.hours.claimable)} are claimed."
+  basis = if month.is_estimate() { ", as an estimate by days" } else { "" }
+  var hint =
+    "Of the month's {hours(sheet.project)}, {hours(month.hours.claimable)} are claimed{basis}."
+  if month.left_out > 0 {
+    hint += " A further {hours(month.left_out)} don't fit in the hours worked."
+  }
+
   entry = sheet.within else return hint
   if month.entered is none {
     hint += " The {hours(entry.hours)} entered for {dates(entry.days)} no longer count."

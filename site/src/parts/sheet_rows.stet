@@ -95,6 +95,7 @@ fn problem_in(working: MonthWorking) -> Text {
     problems.push("Pay but no hours")
   }
 
+  if working.is_estimate() { problems.push("Estimate by days") }
   problems.join(", ")
 }
 

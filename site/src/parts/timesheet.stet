@@ -101,7 +101,7 @@ fn columns(grants: [OtherGrant], rows: [Row]) -> List<Column> {
   all.push(column("worked", "Worked", width: 68, cell_class: "derived"))
   all.push(column("claimed", "Claimed", width: 70, cell_class: "derived"))
   widest = rows.map(row => width_for(row.problem)).max() else 0
-  all.push(column("problem", "Check", width: widest.clamp(130, 400), cell_class: "derived"))
+  all.push(column("problem", "Check", width: widest.clamp(130, 450), cell_class: "derived"))
   all.map(it => Column { ..it, sortable: false, numeric: it.field is not "month" | "problem" })
 }
 

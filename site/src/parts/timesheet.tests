@@ -33,7 +33,7 @@ test "a month shows its entries, its claim and what's wrong with it" {
     "20 h booked twice",
   ]
   expect row_of(tab, 1)[9..] == ["0.00", "Outside the period"]
-  expect row_of(tab, 2)[9..] == ["32.50", "13 of 28 days count"]
+  expect row_of(tab, 2)[9..] == ["32.50", "Estimate by days"]
   expect row_of(open_tab("/#members/5"), 10)[7..] == ["77.00", "77.00", "33 h not worked"]
 }
 

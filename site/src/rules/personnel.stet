@@ -121,6 +121,11 @@ pub fn MonthWorking.unworked(self) -> Hours {
   if @days == 0 { 0 } else { max(@sheet.project - @sheet.worked(), 0) }
 }
 
+// This project's hours were counted by the month's days, for want of an entry.
+pub fn MonthWorking.is_estimate(self) -> Bool {
+  @part is not none and @entered is none and @sheet.project > 0
+}
+
 // The cost in the period that no timesheet supports. A month of absence has its hours scheduled.
 pub fn MonthWorking.cost_without_hours(self) -> Euros {
   if @sheet.scheduled == 0 { @cost } else { 0 }

@@ -76,6 +76,10 @@ fn notes(working: MemberWorking, months: [MonthWorking]) -> List<Text> {
     )
   }
 
+  if tracing.estimate_in(working) is some(estimate) {
+    all.push("{estimate}, counted by the days within the grant period.")
+  }
+
   if working.outcome.no_hours > 0 {
     all.push(
       "No hours were entered for {tracing.months_without_hours(working)}, so {euros(working.outcome.no_hours)} of pay and contributions isn't claimed."

@@ -81,6 +81,13 @@ fn modeled_notes(member: Member, line: model.Line, books: Books) -> List<Text> {
     )
   }
 
+  estimated = months_that(member, books, it => it.is_estimate)
+  if not estimated.is_empty() {
+    all.push(
+      "Project hours in {listed(estimated)} are an estimate, counted by the days within the grant period."
+    )
+  }
+
   if line.no_hours > 0 {
     empty = listed(months_that(member, books, it => it.no_hours > 0))
     all.push(

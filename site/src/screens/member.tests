@@ -1,7 +1,7 @@
 import test_tabs { BrowserTab, css, open_tab }
 import ../parts/timesheet { begin_typing, cell_at, type_in_cell }
 import ../rules/books { ane_alone }
-import ../rules/members { month_of }
+import ../rules/members as entries { month_of }
 import ../rules/personnel { june }
 import ../rules/spans { day }
 import ../rules/units { MonthHours }
@@ -81,6 +81,7 @@ test "entered hours that don't fit are declared, and lower project hours count i
   tab = open_june(100)
   enter(tab, "90")
   expect claim_of(tab) == ["75 h", "€1,500.00"]
+  expect tab.has_text(css(".part-months"), "75 h are claimed. A further 15 h don't fit")
   tab.click("Declaration")
   expect tab.texts(css(".notes li"))[0].starts_with("A further 15 h on the timesheet")
   tab.back()
@@ -173,4 +174,57 @@ test "a period's first and last months each have their own entry" {
   tab.type("Project hours within 21 Apr 2026 – 30 Apr 2026", "45")
   tab.press("enter")
   expect claim_of(tab) == ["52 h", "€1,040.00"]
+}
+
+// Returns the screens that call something an estimate.
+fn estimates(tab: BrowserTab) -> List<Text> {
+  var found = List<Text>()
+  for screen in ["overview", "statement", "members/2"] {
+    tab.visit("/#{screen}")
+    if tab.screen().lower_ascii().contains("estimate") { found.push(screen) }
+  }
+
+  found
+}
+
+test "a part month is called an estimate unless an entry counts" {
+  tab = open_june(60)
+  everywhere: List<Text> = ["overview", "statement", "members/2"]
+  expect estimates(tab) == everywhere
+  expect tab.texts(css(".timesheet .badge")) == ["Estimate by days"]
+  for text in ["0", "60"] {
+    enter(tab, text)
+    expect estimates(tab) == []
+  }
+
+  expect tab.texts(cell_at(6, 9)) == ["15 of 30 days count"]
+  move_last_day(tab, "2026-06-20")
+  expect estimates(tab) == everywhere
+  move_last_day(tab, "2026-06-30")
+  expect estimates(tab) == []
+}
+
+test "a part month with no project hours needs no entry" { expect estimates(open_june(0)) == [] }
+
+test "an estimate isn't hidden by the month's other problems, or by other months' slips" {
+  var sheets: List<entries.Timesheet> = [june(160, elsewhere: 10)]
+  for month in ["2026-01", "2026-02", "2026-03"] {
+    sheets.push(entries.Timesheet { month: month_of(month), scheduled: 150 })
+  }
+
+  tab = open_with(ane_alone("2026-06-15", sheets), "/#members/2")
+  expect tab.texts(cell_at(6, 10)) == ["5 h booked twice, 10 h not worked, Estimate by days"]
+  tab.click(cell_at(6, 4))
+  tab.paste(css(":focus"), "743.99\t100.01\t744\t643.98")
+  expect tab.has_text(cell_at(6, 10), "321.99 h booked twice, 100.02 h not worked, Estimate")
+  for width in [1280, 390] {
+    tab.resize(width, 900)
+    expect not tab.overflows_horizontally(css(".timesheet tr[aria-rowindex] > *"))
+  }
+
+  tab.visit("/#overview")
+  expect tab.texts(css(".checks small"))[1..] == [
+    "Project hours in Jun 2026 are an estimate",
+    "Hours but no pay in Jan 2026, and 3 more months",
+  ]
 }

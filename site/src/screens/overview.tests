@@ -47,24 +47,26 @@ test "each category is set against the lower of its limits" {
   ]
 }
 
-test "the cuts are listed largest first, and then the hours that weren't worked" {
+test "the cuts are listed largest first, and then the estimates and the hours not worked" {
   tab = open_tab("/")
   expect tab.texts(css(".checks b")) == [
     "−€3,543.34", "−€2,059.69", "−€1,768.52", "−€1,315.00", "−€1,258.52", "−€622.79", "−€272.01",
   ]
-  expect tab.texts(css(".checks small")).last() == "33 h not worked in Oct 2026"
-  tab.click("Nerea Urrutia")
+  estimate = "Project hours in Feb 2026 are an estimate"
+  expect tab.texts(css(".checks small"))[7..]
+    == [estimate, estimate, estimate, "33 h not worked in Oct 2026", estimate, estimate]
+  tab.click(css(".checks li:nth-child(11) a"))
   expect tab.texts(css("h1")) == ["Nerea Urrutia"]
 }
 
 test "a month that's half filled in is pointed out" {
   tab = open_tab("/#members/6")
   for (month, column) in [(3, 4), (3, 6), (5, 2), (5, 3)] { type_in_cell(tab, month, column, "0") }
-  expect tab.texts(css(".timesheet .badge")) == ["Pay but no hours", "Hours but no pay"]
+  expect tab.texts(css(".timesheet .badge"))[1..] == ["Pay but no hours", "Hours but no pay"]
   tab.click("Overview")
   expect tab.texts(css(".checks small", text: "No hours entered")).size == 1
   expect tab.texts(css(".checks b"))[1] == "−€3,406.00"
-  expect tab.texts(css(".checks small")).last() == "Hours but no pay in May 2026"
+  expect tab.texts(css(".checks small"))[13] == "Hours but no pay in May 2026"
 }
 
 test "pay with no hours is listed once for the member, and its months are named" {

@@ -44,6 +44,7 @@ test "a declaration has only the hours that fit, and shows its sums" {
   expect tab.texts(css(".notes li")) == [
     "Other grants: Olatu and Birzikla.",
     "A further 59 h on the timesheet didn't fit in the hours worked, and aren't claimed.",
+    "Project hours in Feb 2026 are an estimate, counted by the days within the grant period.",
     "Hourly cost: €47,978.75 ÷ 1,374 h = €34.91.",
     "783.5 h × €34.91 = €27,351.98.",
   ]
@@ -56,7 +57,7 @@ test "a declaration shows the ceiling, and its share of a limit on personnel" {
   tab.click("Save")
   tab.click("Statement")
   tab.type("Pages", "Maite Etxeberria")
-  expect tab.texts(css(".notes li"))[2..] == [
+  expect tab.texts(css(".notes li"))[3..] == [
     "807.14 h × €42.00 = €33,899.88, at the funder's ceiling.",
     "The limit on personnel takes off €16,949.94.",
   ]
