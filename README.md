@@ -18,6 +18,7 @@ It opens on the books of a made-up cooperative. Change anything, or choose **Sta
 3. Under **Machines** and **Expenses**, enter each price, and what other grants have had of it.
 4. **Overview** shows where every cent went, and **Disallowed** gives the reason for each amount.
 5. **Statement** prints the cost statement and a declaration for each member, or gives a CSV file.
+   A second CSV file has semicolons and decimal commas, for a Spanish or Basque spreadsheet.
 
 Any change can be undone until the page is closed or reloaded, or another tab changes the books. Two
 tabs can edit one month, and if both change the same cell, the later entry stands.

@@ -3,24 +3,48 @@ import csv
 import ./rules/outcome { Cause, Outcome }
 import ./rules/statement { Statement }
 
-pub fn of(statement: Statement) -> Text {
-  var writer = csv.Writer.for_people(',')
-  writer.write_row(
-    ["Category", "Cost", "Entered", "Claimed", "Disallowed"]
-      + Cause.all.map(cause => Text(cause.label))
-  )
-  for section in statement.sections {
-    for line in section.lines {
-      writer.write_row(cells(section.category.label, line.name, line.outcome))
-    }
-  }
+const byte_order_mark = "\u{feff}"  // Without it, Excel garbles the ñ in Iñaki.
 
-  writer.write_row(cells("Total", "", statement.total))
-  "\u{feff}{writer.take_text()}"  // Without this mark, Excel garbles the ñ in Iñaki.
+data Row { labels: List<Text>, amounts: List<Text> }
+
+pub fn with_commas(statement: Statement) -> Text {
+  var writer = csv.Writer.for_people(',')
+  writer.write_row(headings())
+  for row in rows_of(statement) { writer.write_row(row.labels + row.amounts) }
+  "{byte_order_mark}{writer.take_text()}"
 }
 
-fn cells(category: Str, name: Str, outcome: Outcome) -> List<Text> {
+// A spreadsheet that's set up for Spanish or Basque expects semicolons and decimal commas.
+pub fn with_semicolons(statement: Statement) -> Text {
+  var writer = csv.Writer.for_people(';')
+  writer.write_row(headings())
+  var text = "{byte_order_mark}{writer.take_text()}"
+  for row in rows_of(statement) {
+    // The writer stops a name from running as a formula. It would also quote every amount for its
+    // comma, so those are added afterwards.
+    writer.write_row(row.labels)
+    written = writer.take_text()
+    labels = written.strip_suffix("\r\n") else panic("a row has no ending")
+    text += "{labels};{row.amounts.join(";").replace(".", ",")}\r\n"
+  }
+
+  text
+}
+
+fn headings() -> List<Text> {
+  ["Category", "Cost", "Entered", "Claimed", "Disallowed"]
+    + Cause.all.map(cause => Text(cause.label))
+}
+
+fn rows_of(statement: Statement) -> List<Row> {
+  lines = statement.sections.flat_map(
+    section => section.lines.map(line => row_of(section.category.label, line.name, line.outcome))
+  )
+  lines + [row_of("Total", "", statement.total)]
+}
+
+fn row_of(category: Str, name: Str, outcome: Outcome) -> Row {
   amounts = [outcome.entered, outcome.claimed, outcome.disallowed()]
     + Cause.all.map(cause => outcome.amount_for(cause))
-  [Text(category), Text(name)] + amounts.map(amount => "{amount}")
+  Row { labels: [Text(category), Text(name)], amounts: amounts.map(amount => "{amount}") }
 }

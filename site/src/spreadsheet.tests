@@ -1,23 +1,42 @@
 import csv
+import ./rules/books { small_books }
 import ./rules/generated { Plan }
+import ./rules/members { Person }
 import ./rules/model
 import ./rules/statement
 
-fn modeled_row(labels: Str, lines: [model.Line]) -> Text {
+fn modeled_row(labels: Str, lines: [model.Line], mark: Str) -> Text {
   (entered, claimed) = (lines.sum(it => it.entered), lines.sum(it => it.claimed))
   causes = List.filled_by(8, at => lines.sum(it => it.causes()[at].1))
   cells = ([entered, claimed, entered - claimed] + causes).map(
-    cents => "{cents / 100}.{(cents % 100).zero_pad(2)}"
+    cents => "{cents / 100}{mark}{(cents % 100).zero_pad(2)}"
   )
   "{labels}|{cells.join("|")}".lower_ascii()
 }
 
-test "every row of the CSV file matches the plain model" (plan: Plan) {
+test "every row of each CSV file matches the plain model" (plan: Plan) {
   set_time_limit(120s)
   books = plan.books()
   lines = model.lines(books)
-  rows = csv.rows(of(statement.draw_up(books)), ',').map(cells => cells.join("|").lower_ascii())
-  expect rows[1..]
-    == lines.map(line => modeled_row("{line.category}|{line.name}", [line]))
-      + [modeled_row("Total|", lines)]
+  drawn_up = statement.draw_up(books)
+  for (rows, mark) in [
+    (csv.rows(with_commas(drawn_up), ','), "."),
+    (csv.rows(with_semicolons(drawn_up), ';'), ","),
+  ] {
+    expect rows[1..].map(cells => cells.join("|").lower_ascii())
+      == lines.map(line => modeled_row("{line.category}|{line.name}", [line], mark))
+        + [modeled_row("Total|", lines, mark)]
+  }
+}
+
+test "a name keeps its own marks in the second file, and can't run as a formula" {
+  (name, cell) = each(
+    ("Agirre, A.; \"1.5\"", "Agirre, A.; \"1.5\""),
+    ("=1+1", "'=1+1"),
+    ("Ane;=1+1", "Ane;'=1+1"),
+  )
+  var books = small_books()
+  _ = books.save_member(2, Person { name })
+  rows = csv.rows(with_semicolons(statement.draw_up(books)), ';')
+  expect rows[1][..3] == ["Personnel", cell, "4200,00"]
 }

@@ -27,10 +27,17 @@ pub view StatementScreen(member_id: Id?) {
           <option value="{member.id}">{member.person.name}</option>
         }
       </select>
-      <button
-        on.click={Files.download(File([spreadsheet.of(store.drawn_up)], "cost-statement.csv"))}
-      >
+      <button on.click={download(spreadsheet.with_commas(store.drawn_up), "cost-statement.csv")}>
         <Icon name={icons.download}/>"Download CSV"
+      </button>
+      <button
+        data-tip="With semicolons and decimal commas"
+        on.click={download(
+          spreadsheet.with_semicolons(store.drawn_up),
+          "cost-statement-semicolons.csv",
+        )}
+      >
+        <Icon name={icons.download}/>"CSV for Spanish or Basque"
       </button>
       <button class="primary" on.click={Window.print()}><Icon name={icons.printer}/>"Print"</button>
     </div>
@@ -40,6 +47,8 @@ pub view StatementScreen(member_id: Id?) {
     <Declaration member={member}/>
   }
 }
+
+fn download(text: Str, name: Str) { Files.download(File([text], name)) }
 
 view CostStatement(statement: Statement) {
   <Paper
