@@ -48,8 +48,8 @@ no real funder.
 - **A month with no hours scheduled** is left out of the hourly cost. Its pay and contributions in
   the period are disallowed as "No hours entered", which **Needs a look** lists once for the member.
   A month that's scheduled but wholly absent counts in full, and so does one with very few hours.
-- **A month that's partly in the period** counts by its calendar days, for pay and hours worked. Only
-  the warning about hours "not worked" is of the whole month, since it points to a wrong entry.
+- **A month that's partly in the period** counts by its calendar days, for pay and hours worked.
+  Only the warning about hours "not worked" is of the whole month, since it points to a wrong entry.
 - **The project's hours within the period** can be entered for such a month. They're claimed up to
   the hours worked in those days, and up to what other grants leave of the whole month. Other
   grants' hours count by days, but give way to them as far as the rest of the month's hours worked
@@ -60,8 +60,8 @@ no real funder.
   month, or all of them. It's kept until it's replaced or cleared, so it counts in full again if the
   dates or the project hours are put back.
 - **A useful life** ends the day before the same date in a later month, or before that month's last
-  day if it has no such date. So a month from 31 January ends on 27 February, or 28 in a leap year.
-  Six months from 31 August end on that day too, which moves about a day's cost.
+  day if it has no such date. So six months from 31 August end on 27 February, or 28 in a leap year.
+  Against ending on February's last day, that moves about a day's cost.
 - **A price** is spread evenly by the day. So is another grant's charge, over the days that it
   shares with the purchase, or over its own if it shares none. The two are compared over the grant
   period as a whole, and over the whole price.
@@ -88,10 +88,16 @@ on the calendar in Stet's library.
 **Members.**
 
 - In each month, the hours claimed plus the hours on all other grants are at most the hours
-  scheduled less absences, and no month is entered twice. Every recorded hour that fits is claimed,
-  with a month that's partly in the period counted by its days.
+  scheduled less absences, and no month is entered twice. Every recorded hour that fits is claimed.
+- In a month that's partly in the period, an entry counts exactly when it's for that month's days in
+  the period. No more than its hours are then claimed, and other grants give way as the rule above
+  says. With no such entry, the month counts by its days.
+- An entry is accepted exactly when it's from 0 to the month's project hours, and changes nothing
+  else in the month. That the page's field passes it the right days is only tested.
 - Before limits, a member's claim is exactly those hours at the lower of their hourly cost and the
-  ceiling. It's never more than their pay within the period.
+  ceiling. It's never more than their pay within the period, in the months with hours scheduled.
+- Before limits, months with no hours scheduled make no difference to a member's claim, whatever was
+  paid in them. All of that pay within the period is "No hours entered".
 
 **Purchases.** Before limits, a purchase's claim is exactly the project's share of its cost in the
 period, as far as other grants leave room. With their charges, it's never more than the price. A
@@ -131,13 +137,15 @@ charge whose days with the purchase are all in the period is kept out of the cla
   characters are caught by the saves that are there now, and a new way of saving could miss them.
 - That adding, changing or removing one charge is accepted whenever it should be. Generated runs
   of changes, which add and remove charges, are compared with plain lists.
-- The list of disallowed amounts, the printed statement, the declarations and the CSV file. Each is
-  compared on generated books with a plain model, which has its own calendar and shares no code with
-  the calculation. So is each line's claim, and its amount for each cause.
+- The list of disallowed amounts, the printed statement, the declarations and both CSV files. Each
+  is compared on generated books with a plain model, which has its own calendar and shares no code
+  with the calculation. So is each line's claim, its amount for each cause, and which months a
+  declaration calls an estimate.
+- That pay with no hours changes no other line's claim through a limit, on generated books.
 - On fixed books alone: the wording of each reason, **Needs a look**, the forms, the grid, the
   drawings, the browser's storage, Undo and two tabs at once. Page tests read figures back, and
   compare them with answers that were worked out separately.
-- The printed layout was only looked at.
+- The printed layout was only looked at, and neither CSV file has been opened in a spreadsheet.
 
 The page can't know about a charge that nobody enters, or about one person under two different names.
 
@@ -150,5 +158,6 @@ the code that it checks.
 
 The page uses Stet's look, data table and grid, dialogs, menus, toasts, tooltips, shortcuts, file
 button, icons and undo. The grid edits only fields with fixed names, so a timesheet shows six other
-grants at a time, and names any more that have hours. Tabs were left because each screen needs an
-address, for links and Back. Stet has no part for charts, so the drawings are SVG and CSS.
+grants at a time, and names any more that have hours. A part month's hours have a field under the
+grid, since a pasted block could run into a column for them. Tabs were left because each screen
+needs an address, for links and Back. Stet has no part for charts, so the drawings are SVG and CSS.
