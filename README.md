@@ -77,6 +77,48 @@ no real funder.
   Two like invoices need two names. Saved books still open if two names differ only by an unusual
   space or an invisible character, but neither record can be saved until one is renamed or removed.
 
+### Reporting periods
+
+- **A grant can be divided** after any of its months but the last. Dates that would leave a period
+  empty are refused. Books that were saved before there were periods open as one open period.
+- **Each period** follows the rules above over its own days, so it has its own hourly costs. The
+  entered costs are still the whole payroll and prices. What's within the grant but not the period
+  is "In another reporting period", which doesn't need a look.
+- **A price's part in a period** is its part from the grant's start to that period's end, less the
+  earlier periods' parts. So is a charge's.
+- **A machine's own share** for a period counts only while a period has those very dates. It's kept
+  meanwhile, and counts again if they're put back.
+- **Before limits, a purchase's claim** is cut to what other grants and earlier periods' claims
+  leave of its price, and the cut "Would be claimed twice". Those earlier claims are after limits.
+- **Limits are for the whole grant,** and a share is of the personnel claimed up to and including
+  the period. A period has what earlier ones left, and what a limit cut isn't claimed later. For
+  limits and prices, earlier periods count as today's books give them.
+- **Periods are submitted in order.** That keeps the period's statement, declarations and CSV files
+  as they are, and fixes its dates. The latest can be reopened, which drops what was kept.
+- **Everything else stays editable.** The other screens show today's books, and say when any line's
+  claim differs from what was submitted. A submitted period's request and its table of the grant to
+  date are shown as they were submitted, on the Overview too.
+- **The first open period carries an adjustment** for each line: what today's books give it in the
+  submitted periods, less what those claimed for it with their own adjustments. A line is a record
+  in a category, so a move makes two adjustments, and renaming makes none. A member's has the change
+  in hours, and is listed even if only the hours changed. A removed record's has the name that was
+  last submitted, and a removed member has no new declaration.
+- **Needs a look** lists the adjustments whichever period is shown, and calls them unsettled if no
+  period is open. Then come cuts, then slips, and estimates last.
+- **A period requests** the funding rate of everything claimed up to and including it, with
+  adjustments, rounded down, less what earlier periods requested. If that's negative, it's an
+  amount to repay.
+- **The grant to date** is a table on the Overview and the statement, if there are several periods.
+  What's left of a limit counts the adjustments in its category.
+
+These must always hold:
+
+- While a period stays submitted, its statement, declarations and CSV files never change.
+- Each line's claims over all periods, with every adjustment, settled or not, add up to what today's
+  books would give had nothing been submitted.
+- Counted that way, no category exceeds its limit, and no purchase's claims and other grants'
+  charges exceed its price.
+
 ## What's proved
 
 These hold for any books, whenever the calculation returns. The claims are in site/src/rules/.
