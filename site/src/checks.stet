@@ -18,10 +18,19 @@ pub data Check {
   amount: Euros?,
 }
 
-// Returns the cuts, largest first, and then each member's estimates and slips.
+// Returns the cuts, largest first, then the slips, and last the estimates.
 pub fn list(books: Books, findings: [Finding]) -> List<Check> {
   cuts = findings.filter(finding => finding.cause.is_cut).sorted_by(finding => -finding.amount)
-  cuts.map(of_cut) + books.members.flat_map(member => of_timesheets(member, books))
+  var slips = List<Check>(), estimates = List<Check>()
+  for member in books.members {
+    working = personnel.work_out(member, books.terms.period(), books.terms.hourly_ceiling)
+    if slips_in(working) is some(summary) { slips.push(of_timesheet(member, summary, "rounding")) }
+    if tracing.estimate_in(working) is some(summary) {
+      estimates.push(of_timesheet(member, summary, "outside_period"))
+    }
+  }
+
+  cuts.map(of_cut) + slips + estimates
 }
 
 fn of_cut(cut: Finding) -> Check {
@@ -35,19 +44,8 @@ fn of_cut(cut: Finding) -> Check {
   }
 }
 
-// An estimate has a line of its own, so that a long list of slips can't hide it.
-fn of_timesheets(member: Member, books: Books) -> List<Check> {
-  working = personnel.work_out(member, books.terms.period(), books.terms.hourly_ceiling)
-  [(tracing.estimate_in(working), "outside_period"), (slips_in(working), "rounding")].filter_map(
-    ((summary, color)) => Check {
-      id: member.id,
-      category: :personnel,
-      name: member.person.name,
-      summary: try summary,
-      color,
-      amount: none,
-    }
-  )
+fn of_timesheet(member: Member, summary: Str, color: Str) -> Check {
+  Check { id: member.id, category: :personnel, name: member.person.name, summary, color, amount: none }
 }
 
 fn slips_in(working: MemberWorking) -> Text? {
