@@ -45,7 +45,14 @@ fn of_cut(cut: Finding) -> Check {
 }
 
 fn of_timesheet(member: Member, summary: Str, color: Str) -> Check {
-  Check { id: member.id, category: :personnel, name: member.person.name, summary, color, amount: none }
+  Check {
+    id: member.id,
+    category: :personnel,
+    name: member.person.name,
+    summary,
+    color,
+    amount: none,
+  }
 }
 
 fn slips_in(working: MemberWorking) -> Text? {

@@ -1,5 +1,5 @@
 // What the person is told when the books turn down a change.
-import ./rules/books { Refusal }
+import ./rules/books { PeriodRefusal, Refusal }
 import ./rules/members { Timesheet }
 import ./rules/purchases { Overcharged }
 import ./wording { euros, hours, month }
@@ -8,6 +8,13 @@ pub fn of_record(refusal: Refusal) -> Text {
   match refusal {
     :name_taken => "That name is already in the books. Nothing may be entered twice."
     :gone => "This has been changed or removed in the meantime, so nothing was saved."
+  }
+}
+
+pub fn of_period(refusal: PeriodRefusal) -> Text {
+  match refusal {
+    :empty_period => "That would leave a reporting period with no days, so nothing was changed."
+    :changed => of_record(:gone)
   }
 }
 

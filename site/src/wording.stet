@@ -1,6 +1,7 @@
 // How figures and dates are written on the page.
 import locale
 import time
+import ./rules/periods { Period }
 import ./rules/spans { Span }
 import ./rules/units { Euros, Hours, Percent }
 
@@ -17,3 +18,6 @@ pub fn month(month: time.YearMonth) -> Text {
 pub fn dates(span: Span) -> Text {
   if span.days() == 1 { date(span.first) } else { "{date(span.first)} – {date(span.last)}" }
 }
+
+pub fn period_name(period: Period) -> Text { "Period {period.place + 1}" }
+pub fn period_with_dates(period: Period) -> Text { "{period_name(period)}: {dates(period.days)}" }

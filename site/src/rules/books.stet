@@ -1,7 +1,9 @@
 // Everything that the finance team enters, and the changes that can be made to it.
 import json { Json }
+import time
 import ./members { Member, Person, Timesheet }
 import ./names { Id, Name, is_same_name, key_of }
+import ./periods { Period }
 import ./purchases { Charge, Item, Purchase }
 import ./terms { Terms }
 
@@ -9,12 +11,15 @@ pub data OtherGrant { key id: Id, name: Name }
 
 // These claims are all that's asked of saved books, so no change can save books that won't open.
 pub type Books {
-  pub terms: Terms,
+  pub readonly terms: Terms,
   pub readonly members: List<Member> = [],
   pub readonly purchases: List<Purchase> = [],
   pub readonly other_grants: List<OtherGrant> = [],
   pub readonly next_id: Id = 1,
+  pub readonly divisions: List<time.YearMonth> = [],
 }
+  // No reporting period is empty.
+  claim periods.can_divide(@terms.period(), @divisions)
   // No two records have the same id, and none has an id that's still to be given out.
   claim @members.all_distinct(member => member.id)
   claim @purchases.all_distinct(purchase => purchase.id)
@@ -54,7 +59,10 @@ data Saved {
   purchases: List<Purchase> = [],
   other_grants: List<OtherGrant> = [],
   next_id: Id = 1,
+  divisions: List<time.YearMonth> = [],
 }
+
+pub Saved is Json { omits_defaults = true }
 
 pub Books is StandIn {
   fn stand_in(self) -> Saved {
@@ -64,13 +72,15 @@ pub Books is StandIn {
       purchases: @purchases,
       other_grants: @other_grants,
       next_id: @next_id,
+      divisions: @divisions,
     }
   }
 
   fn from_stand_in(take saved: Saved) -> Books? {
     if not (saved.has_sound_ids() and saved.has_distinct_names()) { return none }
-    Saved { terms, members, purchases, other_grants, next_id } = take saved
-    Books { terms, members, purchases, other_grants, next_id }
+    if not periods.can_divide(saved.terms.period(), saved.divisions) { return none }
+    Saved { terms, members, purchases, other_grants, next_id, divisions } = take saved
+    Books { terms, members, purchases, other_grants, next_id, divisions }
   }
 }
 
@@ -78,6 +88,8 @@ pub Books is Json
 
 // `gone` means that a record was removed, as another tab may do while a form is open.
 pub type Refusal = name_taken | gone
+
+pub type PeriodRefusal = empty_period | changed
 
 // Returns none unless the text is books that the page could have written.
 pub fn read(text: Str) -> Books? { json.try_decode<Books>(text) }
@@ -120,6 +132,60 @@ pub fn Books.purchase(self, id: Id) -> read Purchase? {
 
 pub fn Books.grant_name(self, id: Id) -> Text {
   @other_grants.first_where(grant => grant.id == id)?.name else "another grant"
+}
+
+// Each of the grant's days is in exactly one period.
+pub fn Books.periods(self) -> List<Period> {
+  claim result.size == @divisions.size + 1
+  claim every i, period in result { period.place == i and period.grant == @terms.period() }
+  claim result[0].days.first == @terms.first_day
+    and result[@divisions.size].days.last == @terms.last_day
+  claim every i, month in @divisions {
+    result[i].days.last == month.last_day()
+      and result[i + 1].days.first.day_number() == month.last_day().day_number() + 1
+  }
+
+  List.filled_by(@divisions.size + 1, place => periods.at(place, @terms.period(), @divisions))
+}
+
+pub fn Books.set_terms(edit self, take terms: Terms) {
+  claim succeeds == periods.can_divide((old terms).period(), old @divisions)
+  claim if fails { identical(self, old self) } else { @terms == old terms }
+  claim identical(self, Books { ..old self, terms: @terms })
+
+  if not periods.can_divide(terms.period(), @divisions) { fail PeriodRefusal.empty_period }
+  @terms = terms
+}
+
+pub fn Books.divide_after(edit self, month: time.YearMonth) {
+  claim if fails {
+    identical(self, old self)
+  } else {
+    is_permutation(@divisions, old @divisions + [month])
+  }
+
+  claim identical(self, Books { ..old self, divisions: @divisions })
+
+  place = @divisions.find_where(other => periods.end_of(other) >= periods.end_of(month))
+    else @divisions.size
+  var divisions = copy @divisions
+  divisions.insert(place, month)
+  if not periods.can_divide(@terms.period(), divisions) { fail PeriodRefusal.empty_period }
+  @divisions = divisions
+}
+
+pub fn Books.remove_division(edit self, month: time.YearMonth) {
+  claim succeeds == (old @divisions).has(month)
+  claim if fails {
+    identical(self, old self)
+  } else {
+    is_permutation(@divisions + [month], old @divisions)
+  }
+
+  claim identical(self, Books { ..old self, divisions: @divisions })
+
+  place = @divisions.find(month) else fail PeriodRefusal.changed
+  _ = @divisions.remove(place)
 }
 
 // Each `save` adds a record if it's given no id, and returns the record's id.
@@ -336,7 +402,7 @@ pub fn Books.remove(edit self, id: Id) {
       and purchase.charges == purchases[i].charges.filter(charge => charge.grant != id)
   }
 
-  claim @terms == old @terms and @next_id == old @next_id
+  claim @terms == old @terms and @next_id == old @next_id and @divisions == old @divisions
 
   @members.retain(member => member.id != id)
   @purchases.retain(purchase => purchase.id != id)

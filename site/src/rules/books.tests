@@ -1,7 +1,7 @@
 import unicode
 import ./members { Booking, ImpossibleMonth, month_of }
 import ./purchases { Machine, Overcharged }
-import ./spans { day }
+import ./spans { day, span }
 import ./units { Euros, Hours }
 
 pub fn plain_terms() -> Terms {
@@ -45,6 +45,15 @@ pub fn ane_alone(last_day: Str, sheets: [Timesheet]) -> Books {
   var books = Books(Terms { ..plain_terms(), last_day: day(last_day) })
   _ = books.save_grant(none, "Itsas")
   books.enter_sheets(books.save_member(none, Person { name: "Ane" }), sheets)
+  books
+}
+
+// The grant runs through 2026 and 2027, is divided between them, and pays 60%. The other grant has
+// the id 1.
+pub fn two_years() -> Books {
+  var books = Books(Terms { ..plain_terms(), last_day: day("2027-12-31"), funding_rate: 60 })
+  _ = books.save_grant(none, "Itsas")
+  books.divide_after(month_of("2026-12"))
   books
 }
 
@@ -355,4 +364,42 @@ test "a charge that's changed keeps its place among the others" {
   books.set_charges(3, [one_day(1, 1), one_day(1, 2), one_day(1, 2), one_day(1, 3)])
   books.replace_charge(3, one_day(1, 2), one_day(1, 3))
   expect books.purchases[0].charges.map(charge => charge.amount) == [1, 3, 2, 3]
+}
+
+test "divisions can be made in any order, and a period can be a single day" {
+  var books = two_years()
+  books.set_terms(Terms {
+    ..books.terms,
+    first_day: day("2026-01-31"),
+    last_day: day("2028-03-01"),
+  })
+
+  for month in ["2028-02", "2026-01"] { books.divide_after(month_of(month)) }
+  expect books.periods().map(period => period.days) == [
+    span("2026-01-31", "2026-01-31"),
+    span("2026-02-01", "2026-12-31"),
+    span("2027-01-01", "2028-02-29"),
+    span("2028-03-01", "2028-03-01"),
+  ]
+  books.remove_division(month_of("2026-12"))
+  expect books.periods()[1].days == span("2026-02-01", "2028-02-29")
+  expect books.remove_division(month_of("2026-12")) fails PeriodRefusal.changed
+}
+
+test "neither a division, the grant's dates nor a saved file can leave a period empty" {
+  var books = two_years()
+  text = json.encode(books)
+  for month in ["2025-12", "2026-12", "2027-12", "9999-12"] {
+    expect books.divide_after(month_of(month)) fails PeriodRefusal.empty_period
+    expect read(text.replace(`["2026-12"]`, "[\"2026-12\",\"{month}\"]")) is none
+  }
+
+  for terms in [
+    Terms { ..books.terms, first_day: day("2027-01-01") },
+    Terms { ..books.terms, last_day: day("2026-12-31") },
+  ] {
+    expect books.set_terms(terms) fails PeriodRefusal.empty_period
+  }
+
+  expect books == two_years() and read(text) == books
 }

@@ -3,6 +3,7 @@ import ./generated { Plan }
 import ./members { Timesheet }
 import ./model
 import ./sample
+import ./terms { Terms }
 import ./units { Amount }
 
 test "the statement adds up the members and the purchases" {
@@ -20,8 +21,8 @@ test "the statement adds up the members and the purchases" {
 
 test "a share of personnel is taken after personnel's own limit" {
   var books = small_books()
-  books.terms.personnel_budget = 2000
-  books.terms.equipment = Limit { share_of_personnel: 25 }
+  equipment = Limit { share_of_personnel: 25 }
+  books.set_terms(Terms { ..books.terms, personnel_budget: 2000, equipment })
   statement = draw_up(books)
   expect statement.sections.map(section => section.total.claimed) == [2000, 500, 0, 0, 0]
   expect (statement.line(2)?.outcome.over_limit, statement.line(3)?.outcome.over_limit)

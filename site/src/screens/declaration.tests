@@ -7,6 +7,7 @@ import ../rules/generated { Plan }
 import ../rules/members { Booking, Timesheet, month_of }
 import ../rules/model
 import ../rules/spans { day }
+import ../rules/terms { Terms }
 import ./statement { rows_of }
 
 with test_tabs
@@ -150,7 +151,7 @@ test "the cost statement and each member's declaration match the plain model" (p
 
 test "in a month that's partly in the period, the hours left out count by its days too" {
   var books = small_books()
-  books.terms.first_day = day("2026-04-21")
+  books.set_terms(Terms { ..books.terms, first_day: day("2026-04-21") })
   bookings: List<Booking> = [Booking { grant: 1, hours: 60 }]
   books.enter_sheets(2, [
     Timesheet { month: month_of("2026-04"), pay: 4500, scheduled: 150, project: 180, bookings },

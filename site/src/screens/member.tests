@@ -4,6 +4,7 @@ import ../rules/books { ane_alone }
 import ../rules/members as entries { month_of }
 import ../rules/personnel { june }
 import ../rules/spans { day }
+import ../rules/terms { Terms }
 import ../rules/units { MonthHours }
 import ./declaration { open_with }
 import ./files { open_file }
@@ -168,7 +169,7 @@ test "a period's first and last months each have their own entry" {
   var april = june(60)
   april.month = month_of("2026-04")
   var books = ane_alone("2026-06-15", [june(60), april])
-  books.terms.first_day = day("2026-04-21")
+  books.set_terms(Terms { ..books.terms, first_day: day("2026-04-21") })
   tab = open_with(books, "/#members/2")
   enter(tab, "7")
   tab.type("Project hours within 21 Apr 2026 – 30 Apr 2026", "45")

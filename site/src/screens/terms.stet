@@ -3,6 +3,7 @@ import icons { Icon }
 import ../rules/terms as rules { Category, Limit }
 import ../store
 import ../wording { dates, euros, percent }
+import ./divisions { Divisions }
 import ./terms_form { TermsForm }
 
 pub view Terms() {
@@ -24,6 +25,10 @@ pub view Terms() {
     <Clause title="Period">
       "Only the part of a cost that falls within " <b>{dates(@terms.period())}</b>
       " is claimed. In a month that's partly covered, pay and hours count by its calendar days, but this project's hours within the period can be entered instead."
+    </Clause>
+    <Clause title="Reporting periods">
+      "The grant can be reported in instalments. Each period is worked out over its own days."
+      <Divisions/>
     </Clause>
     <Clause title="Hourly cost">
       "A member's hourly cost is their pay and contributions in the period, divided by the hours they worked in it. Those are the hours scheduled, less absences. Pay in a month with no hours scheduled is left out, and isn't claimed. "

@@ -3,15 +3,21 @@ import calls { Edit }
 import editing { Draft }
 import form_state
 import ../parts/forms { FormButtons, FormDialog }
+import ../refusals
 import ../rules/terms { Category, Limit, Terms }
 import ../store
 
 pub view TermsForm(on.close) {
   var draft = Draft.of(store.terms)
+  var problem: Text? = none
 
   fn save(change: Edit<Terms>) {
     entered = form_state.typed(change)
-    store.change(books => books.terms = entered)
+    store.change(books => books.set_terms(entered)) catch refusal {
+      @problem = refusals.of_period(refusal)
+      return
+    }
+
     on.close()
   }
 
@@ -55,7 +61,7 @@ pub view TermsForm(on.close) {
         <LimitFields category={:travel} limit={edit @draft.travel}/>
         <LimitFields category={:subcontracting} limit={edit @draft.subcontracting}/>
       </div>
-      <FormButtons problem={none} on.cancel={on.close()}/>
+      <FormButtons problem={@problem} on.cancel={on.close()}/>
     </form>
   </FormDialog>
 }
