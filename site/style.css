@@ -16,6 +16,7 @@
 [data-fate="no_hours"] { --fate: light-dark(#b8960c, #e0c84a) }
 [data-fate="other_grants"] { --fate: light-dark(#4f82b3, #7aa9d6) }
 [data-fate="other_work"] { --fate: light-dark(#b9ad97, #8c8370) }
+[data-fate="other_period"] { --fate: light-dark(#7fb0ad, #568683) }
 [data-fate="outside_period"] { --fate: light-dark(#8b9196, #6d747a) }
 [data-fate="rounding"] { --fate: light-dark(#5d5a55, #b5b1aa) }
 

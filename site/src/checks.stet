@@ -23,7 +23,7 @@ pub fn list(books: Books, findings: [Finding]) -> List<Check> {
   cuts = findings.filter(finding => finding.cause.is_cut).sorted_by(finding => -finding.amount)
   var slips = List<Check>(), estimates = List<Check>()
   for member in books.members {
-    working = personnel.work_out(member, books.terms.period(), books.terms.hourly_ceiling)
+    working = personnel.work_out(member, books.periods()[0], books.terms.hourly_ceiling)
     if slips_in(working) is some(summary) { slips.push(of_timesheet(member, summary, "rounding")) }
     if tracing.estimate_in(working) is some(summary) {
       estimates.push(of_timesheet(member, summary, "outside_period"))

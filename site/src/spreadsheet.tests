@@ -7,7 +7,7 @@ import ./rules/statement
 
 fn modeled_row(labels: Str, lines: [model.Line], mark: Str) -> Text {
   (entered, claimed) = (lines.sum(it => it.entered), lines.sum(it => it.claimed))
-  causes = List.filled_by(8, at => lines.sum(it => it.causes()[at].1))
+  causes = List.filled_by(9, at => lines.sum(it => it.causes()[at].1))
   cells = ([entered, claimed, entered - claimed] + causes).map(
     cents => "{cents / 100}{mark}{(cents % 100).zero_pad(2)}"
   )

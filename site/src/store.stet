@@ -31,7 +31,7 @@ pub live can_undo = @history.can_undo()
 pub live can_redo = @history.can_redo()
 
 pub fn working_for(member: Member) -> MemberWorking {
-  personnel.work_out(member, @terms.period(), @terms.hourly_ceiling)
+  personnel.work_out(member, @current.periods()[0], @terms.hourly_ceiling)
 }
 
 pub fn change<R: Owned, E>(make_change: pure fn(edit Books) -> R fails E) -> R fails E {

@@ -5,9 +5,10 @@ import ./rules/books { Books }
 import ./rules/members { Member }
 import ./rules/names { Id }
 import ./rules/outcome { Cause }
+import ./rules/periods { Period }
 import ./rules/personnel { MemberWorking, MonthWorking }
 import ./rules/purchases { Purchase }
-import ./rules/spans
+import ./rules/spans { Span }
 import ./rules/spreading
 import ./rules/statement { Line, Section, Statement }
 import ./rules/terms { Category }
@@ -68,7 +69,8 @@ fn limit_reason(section: Section) -> Text {
 }
 
 fn member_reason(cause: Cause, member: Member, books: Books) -> Text {
-  working = personnel.work_out(member, books.terms.period(), books.terms.hourly_ceiling)
+  period = books.periods()[0]
+  working = personnel.work_out(member, period, books.terms.hourly_ceiling)
   at_cost = "at {euros(working.hourly_cost)} an hour"
   match cause {
     :claimed_twice => {
@@ -85,9 +87,12 @@ fn member_reason(cause: Cause, member: Member, books: Books) -> Text {
       )
       "{hours(working.hours.other_grants)} on {locale.list(names.map(grant => Text(grant.name)))}, {at_cost}."
     }
-    :other_work if working.hours.total() == 0 => "No hours were worked in the grant period."
+    :other_work if working.hours.total() == 0 =>
+      "No hours were worked in {wording.the_period(period)}."
     :other_work => "{hours(working.hours.other_work)} on the cooperative's other work, {at_cost}."
-    :outside_period => "Pay for {locale.list(times_outside(working))}."
+    :other_period => "Pay for {times_paid(working, month => days_in_other_periods(month, period))}."
+    :outside_period =>
+      "Pay for {times_paid(working, month => month.days() - month.days_within(period.grant))}."
     :rounding => "The hourly cost and each amount are rounded down to the cent."
     :over_limit => panic("a limit belongs to a category")
   }
@@ -111,28 +116,37 @@ fn names_of(months: [MonthWorking]) -> Text {
   locale.list(months.map(month => wording.month(month.sheet.month)))
 }
 
-fn times_outside(working: MemberWorking) -> List<Text> {
+fn days_in_other_periods(span: Span, period: Period) -> Int {
+  span.days_within(period.grant) - span.days_within(period.days)
+}
+
+// Names the months that have pay, as far as `days_of` counts their days.
+fn times_paid(working: MemberWorking, days_of: fn(Span) -> Int) -> Text {
   var whole = List<Text>(), partial = List<Text>()
-  for month in months_where(working, month => month.cost < month.sheet.cost()) {
+  for month in months_where(working, month => month.sheet.cost() > 0) {
+    span = spans.month(month.sheet.month)
+    days = days_of(span)
+    if days == 0 { continue }
     name = wording.month(month.sheet.month)
-    days_outside = spans.month(month.sheet.month).days() - month.days
-    if month.days == 0 {
+    if days == span.days() {
       whole.push(name)
     } else {
-      partial.push("{days_outside.with_noun("day", "days")} of {name}")
+      partial.push("{days.with_noun("day", "days")} of {name}")
     }
   }
 
-  if whole.size > 3 { ["{whole.size} whole months"] + partial } else { whole + partial }
+  locale.list(
+    if whole.size > 3 { ["{whole.size} whole months"] + partial } else { whole + partial }
+  )
 }
 
 fn purchase_reason(cause: Cause, purchase: Purchase, books: Books) -> Text {
-  period = books.terms.period()
-  working = spreading.work_out(purchase, period)
+  period = books.periods()[0]
+  working = spreading.work_out(purchase, period, 0)
   is_price_the_cause = working.taken > spreading.charged_within(purchase, period)
   to_blame = purchase.charges.filter(
     charge => charge.amount > 0
-      and (is_price_the_cause or purchase.days_charged(charge).days_within(period) > 0)
+      and (is_price_the_cause or purchase.days_charged(charge).days_within(period.days) > 0)
   )
   names = books.other_grants.filter(grant => to_blame.any(charge => charge.grant == grant.id))
   others = locale.list(names.map(grant => Text(grant.name)))
@@ -142,15 +156,21 @@ fn purchase_reason(cause: Cause, purchase: Purchase, books: Books) -> Text {
     "{euros(working.taken)} of its {euros(working.cost_in_period)} in the period has been charged to {others}"
   }
 
+  span = purchase.item.span()
+  days_outside = working.days - span.days_within(period.grant)
+  the_grant = if period.is_whole_grant() { "the period" } else { "the grant period" }
   match cause {
     :claimed_twice => "{had}. That leaves {euros(working.outcome.claimed)} of this project's {euros(working.wanted)}."
     :other_grants if working.outcome.claimed_twice > 0 =>
       "{had}. This is the part outside this project's share."
     :other_grants => "{had}."
     :other_work => "This project has {percent(purchase.item.share())} of its use, and no grant has been charged for this part."
-    :outside_period if working.days_in_period == 0 =>
-      "It falls on {dates(purchase.item.span())}, wholly outside the period."
-    :outside_period => "{(working.days - working.days_in_period).with_commas()} of its {working.days.with_commas()} days are outside the period."
+    :other_period if working.days_in_period + days_outside == 0 =>
+      "It falls on {dates(span)}, within the grant but not this period."
+    :other_period => "{days_in_other_periods(span, period).with_commas()} of its {working.days.with_commas()} days are within the grant but not this period."
+    :outside_period if days_outside == working.days =>
+      "It falls on {dates(span)}, wholly outside {the_grant}."
+    :outside_period => "{days_outside.with_commas()} of its {working.days.with_commas()} days are outside {the_grant}."
     :over_ceiling | :no_hours | :rounding | :over_limit =>
       panic("a purchase's own working has no such cause")
   }

@@ -21,3 +21,7 @@ pub fn dates(span: Span) -> Text {
 
 pub fn period_name(period: Period) -> Text { "Period {period.place + 1}" }
 pub fn period_with_dates(period: Period) -> Text { "{period_name(period)}: {dates(period.days)}" }
+
+pub fn the_period(period: Period) -> Text {
+  if period.is_whole_grant() { "the grant period" } else { "this reporting period" }
+}

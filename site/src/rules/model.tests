@@ -116,6 +116,7 @@ pub data Line {
   no_hours: Int = 0,
   other_grants: Int = 0,
   other_work: Int = 0,
+  other_period: Int = 0,
   outside_period: Int = 0,
   rounding: Int = 0,
 }
@@ -128,6 +129,7 @@ pub fn Line.causes(self) -> List<(Text, Int)> {
     ("no_hours", @no_hours),
     ("other_grants", @other_grants),
     ("other_work", @other_work),
+    ("other_period", @other_period),
     ("outside_period", @outside_period),
     ("rounding", @rounding),
   ]

@@ -2,15 +2,16 @@
 import ./units { Euros }
 
 // `is_cut` marks the causes that take away something which this project did use, or may have.
-pub table Cause  | label: Str                 | is_cut: Bool {
-  claimed_twice  | "Would be claimed twice"   | true
-  over_ceiling   | "Above the hourly ceiling" | true
-  over_limit     | "Over a category limit"    | true
-  no_hours       | "No hours entered"         | true
-  other_grants   | "Charged to other grants"  | false
-  other_work     | "Not used on this project" | false
-  outside_period | "Outside the grant period" | false
-  rounding       | "Rounded down"             | false
+pub table Cause  | label: Str                    | is_cut: Bool {
+  claimed_twice  | "Would be claimed twice"      | true
+  over_ceiling   | "Above the hourly ceiling"    | true
+  over_limit     | "Over a category limit"       | true
+  no_hours       | "No hours entered"            | true
+  other_grants   | "Charged to other grants"     | false
+  other_work     | "Not used on this project"    | false
+  other_period   | "In another reporting period" | false
+  outside_period | "Outside the grant period"    | false
+  rounding       | "Rounded down"                | false
 }
 
 pub type Outcome {
@@ -22,6 +23,7 @@ pub type Outcome {
   pub readonly no_hours: Euros,
   pub readonly other_grants: Euros,
   pub readonly other_work: Euros,
+  pub readonly other_period: Euros,
   pub readonly outside_period: Euros,
   pub readonly rounding: Euros,
 }
@@ -37,6 +39,7 @@ pub fn Outcome.new(
   no_hours: Euros = 0,
   other_grants: Euros = 0,
   other_work: Euros = 0,
+  other_period: Euros = 0,
   outside_period: Euros = 0,
   rounding: Euros = 0,
 ) -> Outcome {
@@ -48,6 +51,7 @@ pub fn Outcome.new(
     no_hours,
     other_grants,
     other_work,
+    other_period,
     outside_period,
     rounding,
   ]
@@ -62,6 +66,7 @@ pub fn Outcome.new(
     no_hours,
     other_grants,
     other_work,
+    other_period,
     outside_period,
     rounding,
   }
@@ -75,6 +80,7 @@ pub fn Outcome.amount_for(self, cause: Cause) -> Euros {
     :no_hours => @no_hours
     :other_grants => @other_grants
     :other_work => @other_work
+    :other_period => @other_period
     :outside_period => @outside_period
     :rounding => @rounding
   }
@@ -89,6 +95,7 @@ pub fn Outcome.disallowed(self) -> Euros {
     + @no_hours
     + @other_grants
     + @other_work
+    + @other_period
     + @outside_period
     + @rounding
 }
@@ -108,6 +115,7 @@ pub fn Outcome.plus(self, other: Outcome) -> Outcome {
     no_hours: @no_hours + other.no_hours,
     other_grants: @other_grants + other.other_grants,
     other_work: @other_work + other.other_work,
+    other_period: @other_period + other.other_period,
     outside_period: @outside_period + other.outside_period,
     rounding: @rounding + other.rounding,
   }

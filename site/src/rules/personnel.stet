@@ -1,11 +1,12 @@
 // Works out a member's hourly cost, the hours that can be claimed, and what they come to.
 import ./members { Member, Timesheet }
 import ./outcome { Outcome }
+import ./periods { Period }
 import ./sharing { Split }
 import ./spans { Span }
 import ./units { Amount, Euros, Hours, cost_of }
 
-// The part of one month that falls within the grant period.
+// The part of one month that falls within the period.
 pub type MonthWorking {
   pub readonly sheet: Timesheet,
   pub readonly days: Int,
@@ -142,11 +143,11 @@ pub data MemberWorking {
 
 pub fn MemberWorking.left_out(self) -> Hours { @months.sum(month => month.left_out) }
 
-pub fn work_out(member: Member, period: Span, ceiling: Amount?) -> MemberWorking {
+pub fn work_out(member: Member, period: Period, ceiling: Amount?) -> MemberWorking {
   claim result.outcome.entered == member.total_cost()
   claim result.months.size == member.sheets.size
   claim every i, month in result.months { month.sheet == member.sheets[i] }
-  claim every i, month in result.months { month == work_out_month(member.sheets[i], period) }
+  claim every i, month in result.months { month == work_out_month(member.sheets[i], period.days) }
 
   claim result.hours.other_work == result.months.sum(month => month.hours.other_work)
   claim result.hours.twice == result.months.sum(month => month.hours.twice)
@@ -154,8 +155,10 @@ pub fn work_out(member: Member, period: Span, ceiling: Amount?) -> MemberWorking
   claim result.hours.claimable == result.months.sum(month => month.hours.claimable)
   claim result.outcome.claimed == cost_of(result.hours.claimable, result.rate)
   claim result.rate == min(result.hourly_cost, ceiling else result.hourly_cost)
-  claim result.cost_with_hours == pay_within(with_hours(member.sheets), period)
-  claim result.cost_with_hours + result.outcome.no_hours == pay_within(member.sheets, period)
+  claim result.cost_with_hours == pay_within(with_hours(member.sheets), period.days)
+  claim result.cost_with_hours + result.outcome.no_hours == pay_within(member.sheets, period.days)
+  claim result.outcome.other_period
+    == pay_within(member.sheets, period.grant) - pay_within(member.sheets, period.days)
   claim result.hourly_cost.units
     == if result.hours.total() > 0 {
       result.cost_with_hours.units * 100 / result.hours.total().units
@@ -167,19 +170,23 @@ pub fn work_out(member: Member, period: Span, ceiling: Amount?) -> MemberWorking
 
   // Whatever the rule, the funder never pays for more than the member was paid in the period, nor
   // for a month that has no hours.
-  claim result.outcome.claimed <= pay_within(member.sheets, period)
-  claim result.outcome.claimed <= pay_within(with_hours(member.sheets), period)
+  claim result.outcome.claimed <= pay_within(member.sheets, period.days)
+  claim result.outcome.claimed <= pay_within(with_hours(member.sheets), period.days)
 
   var months = List<MonthWorking>(), cost_in_period: Euros = 0, no_hours: Euros = 0
+  var cost_in_grant: Euros = 0
   var hours = Split<Hours> { claimable: 0, twice: 0, other_grants: 0, other_work: 0 }
   for done, sheet in member.sheets {
-    invariant cost_in_period == pay_within(member.sheets[..done], period)
-    invariant cost_in_period - no_hours == pay_within(with_hours(member.sheets[..done]), period)
+    invariant cost_in_period == pay_within(member.sheets[..done], period.days)
+    invariant cost_in_grant == pay_within(member.sheets[..done], period.grant)
+    invariant cost_in_period - no_hours
+      == pay_within(with_hours(member.sheets[..done]), period.days)
 
-    month = work_out_month(sheet, period)
+    month = work_out_month(sheet, period.days)
     prove with_hours(member.sheets[..done + 1])
       == with_hours(member.sheets[..done]) + with_hours([sheet])
     cost_in_period += month.cost
+    cost_in_grant += spans.month(sheet.month).part_within(period.grant, sheet.cost())
     no_hours += month.cost_without_hours()
     hours = hours.plus(month.hours)
     months.push(month)
@@ -188,20 +195,26 @@ pub fn work_out(member: Member, period: Span, ceiling: Amount?) -> MemberWorking
   cost_with_hours = cost_in_period - no_hours
   hourly_cost = cost_per_hour(cost_with_hours, hours.total())
   rate = min(hourly_cost, ceiling else hourly_cost)
-  outcome = price_hours(member.total_cost(), no_hours, cost_with_hours, hours, rate)
+  other_period = cost_in_grant - cost_in_period
+  outcome = price_hours(member.total_cost(), other_period, no_hours, cost_with_hours, hours, rate)
   MemberWorking { months, cost_with_hours, hours, hourly_cost, rate, outcome }
 }
 
 // Months with no hours scheduled make no difference to a claim, whatever was paid in them.
-pub proof fn only_months_with_hours_count(a: Member, b: Member, period: Span, ceiling: Amount?) {
+pub proof fn only_months_with_hours_count(a: Member, b: Member, period: Period, ceiling: Amount?) {
   require with_hours(a.sheets) == with_hours(b.sheets)
   claim if work_out(a, period, ceiling) returns first
       and work_out(b, period, ceiling) returns second {
     first.outcome.claimed == second.outcome.claimed
   }
 
-  if work_out(a, period, ceiling) returns working { add_no_hours(a.sheets, working.months, period) }
-  if work_out(b, period, ceiling) returns working { add_no_hours(b.sheets, working.months, period) }
+  if work_out(a, period, ceiling) returns working {
+    add_no_hours(a.sheets, working.months, period.days)
+  }
+
+  if work_out(b, period, ceiling) returns working {
+    add_no_hours(b.sheets, working.months, period.days)
+  }
 }
 
 // The months that have no hours scheduled add nothing to any kind of hour.
@@ -241,7 +254,8 @@ spec fn is_traced(outcome: Outcome, paid: Euros, hours: Split<Hours>, hourly: Eu
     hours.other_work.units * hourly.units / 100
   }
 
-  outcome.outside_period.units == outcome.entered.units - outcome.no_hours.units - paid.units
+  outcome.other_period.units + outcome.outside_period.units
+      == outcome.entered.units - outcome.no_hours.units - paid.units
     and outcome.claimed.units + outcome.over_ceiling.units
       == hours.claimable.units * hourly.units / 100
     and outcome.claimed_twice.units == hours.twice.units * hourly.units / 100
@@ -262,23 +276,28 @@ fn cost_per_hour(cost: Euros, worked: Hours) -> Euros {
 // `no_hours` and `paid` are the costs in the period of the months without hours and with them.
 fn price_hours(
   entered: Euros,
+  other_period: Euros,
   no_hours: Euros,
   paid: Euros,
   hours: Split<Hours>,
   rate: Euros,
 ) -> Outcome {
-  require no_hours >= 0 and 0 <= paid <= entered - no_hours and hours.is_sound()
+  require other_period >= 0 and no_hours >= 0 and hours.is_sound()
+  require 0 <= paid <= entered - other_period - no_hours
   require 0 <= rate <= cost_per_hour(paid, hours.total())
   claim result.entered == entered and result.claimed == cost_of(hours.claimable, rate)
-  claim result.claimed <= paid and result.no_hours == no_hours
+  claim result.claimed <= paid
+    and result.no_hours == no_hours
+    and result.other_period == other_period
   claim is_traced(result, paid, hours, cost_per_hour(paid, hours.total()))
 
-  outside_period = entered - no_hours - paid
+  outside_period = entered - other_period - no_hours - paid
   if hours.total() == 0 {
     return Outcome(
       entered: entered,
       no_hours: no_hours,
       other_work: paid,
+      other_period: other_period,
       outside_period: outside_period,
     )
   }
@@ -297,6 +316,7 @@ fn price_hours(
     no_hours: no_hours,
     other_grants: other_grants,
     other_work: other_work,
+    other_period: other_period,
     outside_period: outside_period,
     rounding: paid - at_cost - claimed_twice - other_grants - other_work,
   )

@@ -1,4 +1,5 @@
 import ./members { Booking, HoursWithin, member_with, month_of }
+import ./periods { undivided, year }
 import ./spans { span }
 
 fn full_month(month: Str, project: units.MonthHours, elsewhere: units.MonthHours = 0) -> Timesheet {
@@ -13,7 +14,7 @@ fn full_month(month: Str, project: units.MonthHours, elsewhere: units.MonthHours
 }
 
 fn in_2026(sheets: [Timesheet], ceiling: Amount? = none) -> MemberWorking {
-  work_out(member_with(sheets), span("2026-01-01", "2026-12-31"), ceiling)
+  work_out(member_with(sheets), undivided("2026-01-01", "2026-12-31"), ceiling)
 }
 
 test "hours that another grant has had aren't claimed again" {
@@ -44,7 +45,7 @@ test "a bonus paid before the period doesn't raise the hourly cost" {
 
 test "a month that the period only partly covers counts by its days" {
   member = member_with([full_month("2026-04", 90)])
-  working = work_out(member, span("2026-04-21", "2026-12-31"), none)
+  working = work_out(member, undivided("2026-04-21", "2026-12-31"), none)
   expect (working.cost_with_hours, working.hours.total(), working.hours.claimable)
     == (1400, 46.66, 30)
   expect working.outcome == Outcome(
@@ -91,7 +92,7 @@ test "a month that's scheduled but wholly absent still raises the hourly cost" {
 }
 
 fn to_mid_june(sheet: Timesheet) -> MemberWorking {
-  work_out(member_with([sheet]), span("2026-01-01", "2026-06-15"), none)
+  work_out(member_with([sheet]), undivided("2026-01-01", "2026-06-15"), none)
 }
 
 test "only the pay within the period is put down to having no hours" {
@@ -156,7 +157,7 @@ test "an entry is held to the hours worked in its days, and to the month's proje
 }
 
 fn hours_claimed_between(first: Str, last: Str) -> Hours {
-  work_out(member_with([with_entry(june(60), 60)]), span(first, last), none).hours.claimable
+  work_out(member_with([with_entry(june(60), 60)]), undivided(first, last), none).hours.claimable
 }
 
 test hours_claimed_between {
@@ -167,4 +168,33 @@ test hours_claimed_between {
   "2026-06-16", "2026-12-31" => 30
   "2026-01-01", "2026-06-30" => 60
   "2026-01-01", "2026-05-31" => 0
+}
+
+// An hour costs 20.00 in 2026, and 30.00 in 2027.
+pub fn months_of_two_years() -> List<Timesheet> {
+  month_of("2026-01").through(month_of("2027-12")).map(month => if month.year == 2026 {
+    Timesheet { month, pay: 3000, scheduled: 150, project: 100 }
+  } else {
+    Timesheet { month, pay: 4500, scheduled: 150, project: 50 }
+  })
+}
+
+test "each period has its own hourly cost, and other periods' pay has its own cause" {
+  member = member_with(months_of_two_years() + [full_month("2028-01", 140)])
+  (first, second) = (work_out(member, year(2026), none), work_out(member, year(2027), none))
+  expect (first.hourly_cost, second.hourly_cost) == (20, 30)
+  expect first.outcome == Outcome(
+    entered: 94_200,
+    claimed: 24_000,
+    other_work: 12_000,
+    other_period: 54_000,
+    outside_period: 4200,
+  )
+  expect second.outcome == Outcome(
+    entered: 94_200,
+    claimed: 18_000,
+    other_work: 36_000,
+    other_period: 36_000,
+    outside_period: 4200,
+  )
 }

@@ -1,5 +1,6 @@
+import ./periods { undivided, year }
 import ./purchases { Charge, Expense, Machine, Overcharged }
-import ./spans { day, span }
+import ./spans { day }
 import ./units { Amount, Percent }
 
 // It costs 10.00 a day, for the 1,095 days of 2025, 2026 and 2027.
@@ -13,7 +14,7 @@ fn charge(amount: Amount, first: Str, last: Str) -> Charge {
 }
 
 fn in_2026(purchase: Purchase) -> Outcome {
-  work_out(purchase, span("2026-01-01", "2026-12-31")).outcome
+  work_out(purchase, undivided("2026-01-01", "2026-12-31"), 0).outcome
 }
 
 test "only the project's share of the period's depreciation is claimed" {
@@ -57,8 +58,9 @@ test "a machine that another grant has paid off isn't claimed again" {
 }
 
 test "a machine whose life is over, or hasn't begun, can't be claimed" {
-  for period in [span("2028-01-01", "2028-12-31"), span("2024-01-01", "2024-12-31")] {
-    expect work_out(lathe(100), period).outcome == Outcome(entered: 10_950, outside_period: 10_950)
+  for period in [undivided("2028-01-01", "2028-12-31"), undivided("2024-01-01", "2024-12-31")] {
+    expect work_out(lathe(100), period, 0).outcome
+      == Outcome(entered: 10_950, outside_period: 10_950)
   }
 }
 
@@ -77,4 +79,30 @@ test "other grants can't be charged more than the price" {
     charge(0.01, "2027-01-01", "2027-01-01"),
   ]
   expect lathe(100, charges) fails Overcharged { price: 10_950, charged: 10_950.01 }
+}
+
+test "a claim is cut to what other grants and earlier periods leave of the price" {
+  machine = lathe(50, [charge(8000, "2025-01-01", "2025-12-31")])
+  expect work_out(machine, year(2027), 1825).outcome == Outcome(
+    entered: 10_950,
+    claimed: 1125,
+    claimed_twice: 700,
+    other_grants: 700,
+    other_work: 1125,
+    other_period: 3650,
+    outside_period: 3650,
+  )
+}
+
+test "a charge is rounded as the price is, so no odd cent is claimed twice" {
+  trip = Expense {
+    name: "Trip",
+    kind: :travel,
+    price: 1000,
+    first_day: day("2026-12-31"),
+    last_day: day("2027-01-02"),
+  }
+
+  shared = Purchase(1, :expense(trip), [charge(100, "2026-12-31", "2027-01-02")])
+  expect [2026, 2027].map(number => work_out(shared, year(number), 0).taken) == [33.33, 66.67]
 }

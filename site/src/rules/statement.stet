@@ -57,7 +57,7 @@ pub fn draw_up(books: Books) -> Statement {
     line.outcome.claimed
       <= personnel.work_out(
         books.members[i],
-        books.terms.period(),
+        books.periods()[0],
         books.terms.hourly_ceiling,
       ).outcome.claimed
   }
@@ -131,7 +131,8 @@ spec fn Section.is_held_from(self, worked_out: [Line]) -> Bool {
 spec fn stays_within_its_purchase(line: Line, books: Books) -> Bool {
   any purchase in books.purchases {
     purchase.id == line.id
-      and line.outcome.claimed <= spreading.work_out(purchase, books.terms.period()).outcome.claimed
+      and line.outcome.claimed
+        <= spreading.work_out(purchase, books.periods()[0], 0).outcome.claimed
   }
 }
 
@@ -182,13 +183,13 @@ fn member_lines(books: Books) -> List<Line> {
     result[i].id == member.id
       and result[i].name == member.person.name
       and result[i].outcome
-        == personnel.work_out(member, books.terms.period(), books.terms.hourly_ceiling).outcome
+        == personnel.work_out(member, books.periods()[0], books.terms.hourly_ceiling).outcome
   }
 
   books.members.map(member => Line {
     id: member.id,
     name: member.person.name,
-    outcome: personnel.work_out(member, books.terms.period(), books.terms.hourly_ceiling).outcome,
+    outcome: personnel.work_out(member, books.periods()[0], books.terms.hourly_ceiling).outcome,
   })
 }
 
@@ -199,13 +200,13 @@ fn purchase_lines(books: Books, category: Category) -> List<Line> {
   claim every i, purchase in listed {
     result[i].id == purchase.id
       and result[i].name == purchase.item.name()
-      and result[i].outcome == spreading.work_out(purchase, books.terms.period()).outcome
+      and result[i].outcome == spreading.work_out(purchase, books.periods()[0], 0).outcome
   }
 
   bought = books.purchases.filter(purchase => purchase.item.category() == category)
   var lines = List<Line>()
   for purchase in bought {
-    working = spreading.work_out(purchase, books.terms.period())
+    working = spreading.work_out(purchase, books.periods()[0], 0)
     lines.push(Line { id: purchase.id, name: purchase.item.name(), outcome: working.outcome })
   }
 

@@ -61,6 +61,7 @@ fn in_cents(line: Line, section: Section) -> model.Line {
     no_hours: line.outcome.no_hours.units,
     other_grants: line.outcome.other_grants.units,
     other_work: line.outcome.other_work.units,
+    other_period: line.outcome.other_period.units,
     outside_period: line.outcome.outside_period.units,
     rounding: line.outcome.rounding.units,
   }

@@ -11,7 +11,7 @@ import ./purchases as lists { describe }
 
 pub view PurchaseScreen(purchase: Purchase) {
   var is_editing = false
-  live working = spreading.work_out(purchase, store.terms.period())
+  live working = spreading.work_out(purchase, store.current.periods()[0], 0)
   (id, item) = (purchase.id, purchase.item)
   line = store.drawn_up.line(id) else return
 
