@@ -17,8 +17,11 @@ fn modeled_row(labels: Str, lines: [model.Line], mark: Str) -> Text {
 test "every row of each CSV file matches the plain model" (plan: Plan) {
   set_time_limit(120s)
   books = plan.books()
-  lines = model.lines(books)
-  drawn_up = statement.draw_up(books)
+  modeled = model.statements(books)
+  for i, drawn_up in statement.draw_up(books) { expect_rows(drawn_up, modeled[i]) }
+}
+
+fn expect_rows(drawn_up: Statement, lines: [model.Line]) {
   for (rows, mark) in [
     (csv.rows(with_commas(drawn_up), ','), "."),
     (csv.rows(with_semicolons(drawn_up), ';'), ","),
@@ -37,6 +40,6 @@ test "a name keeps its own marks in the second file, and can't run as a formula"
   )
   var books = small_books()
   _ = books.save_member(2, Person { name })
-  rows = csv.rows(with_semicolons(statement.draw_up(books)), ';')
+  rows = csv.rows(with_semicolons(statement.draw_up(books)[0]), ';')
   expect rows[1][..3] == ["Personnel", cell, "4200,00"]
 }

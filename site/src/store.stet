@@ -4,6 +4,7 @@ import extra/undo
 import ./rules/books { Books }
 import ./rules/members { Member }
 import ./rules/personnel { MemberWorking }
+import ./rules/reporting
 import ./rules/sample
 import ./rules/statement
 import ./tracing
@@ -21,7 +22,10 @@ live slot = storage.slot(
 
 pub live current: Books = @slot.value
 pub live terms = @current.terms
-pub live drawn_up = statement.draw_up(@current)
+live today = statement.draw_up(@current)
+live reports = reporting.reports(@current, @today)
+pub live drawn_up = @today[0]
+pub live report = @reports[0]
 pub live findings = tracing.findings(@current, @drawn_up)
 
 pub live is_sample = @current == sample.sample_books()

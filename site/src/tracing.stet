@@ -34,7 +34,7 @@ pub fn findings(books: Books, statement: Statement) -> List<Finding> {
       for cause in Cause.all {
         amount = line.outcome.amount_for(cause)
         if amount == 0 { continue }
-        reason = reason_for(cause, line, section, books)
+        reason = reason_for(cause, line, section, books, statement.period)
         found.push(Finding {
           id: line.id,
           name: line.name,
@@ -50,15 +50,18 @@ pub fn findings(books: Books, statement: Statement) -> List<Finding> {
   found
 }
 
-fn reason_for(cause: Cause, line: Line, section: Section, books: Books) -> Text {
+fn reason_for(cause: Cause, line: Line, section: Section, books: Books, period: Period) -> Text {
   if cause == :over_limit { return limit_reason(section) }
-  if books.member(line.id) is some(member) { return member_reason(cause, member, books) }
-  purchase_reason(cause, books.purchase(line.id) else panic("a line has no source"), books)
+  if books.member(line.id) is some(member) { return member_reason(cause, member, books, period) }
+  purchase = books.purchase(line.id) else panic("a line has no source")
+  purchase_reason(cause, purchase, books, period, line.earlier)
 }
 
 fn limit_reason(section: Section) -> Text {
   before = euros(section.total.claimed + section.total.over_limit)
-  limit = euros(section.most else panic("only a limit can cut a category"))
+  most = section.most else panic("only a limit can cut a category")
+  var limit = euros(section.earlier + most)
+  if section.earlier > 0 { limit += ", of which earlier periods left {euros(most)}" }
   shared = if section.lines.count(line => line.outcome.over_limit > 0) > 1 {
     " The cut is shared in proportion."
   } else {
@@ -68,8 +71,7 @@ fn limit_reason(section: Section) -> Text {
   "{section.category.label} came to {before}, and its limit is {limit}.{shared}"
 }
 
-fn member_reason(cause: Cause, member: Member, books: Books) -> Text {
-  period = books.periods()[0]
+fn member_reason(cause: Cause, member: Member, books: Books, period: Period) -> Text {
   working = personnel.work_out(member, period, books.terms.hourly_ceiling)
   at_cost = "at {euros(working.hourly_cost)} an hour"
   match cause {
@@ -140,9 +142,14 @@ fn times_paid(working: MemberWorking, days_of: fn(Span) -> Int) -> Text {
   )
 }
 
-fn purchase_reason(cause: Cause, purchase: Purchase, books: Books) -> Text {
-  period = books.periods()[0]
-  working = spreading.work_out(purchase, period, 0)
+fn purchase_reason(
+  cause: Cause,
+  purchase: Purchase,
+  books: Books,
+  period: Period,
+  earlier: Euros,
+) -> Text {
+  working = spreading.work_out(purchase, period, earlier)
   is_price_the_cause = working.taken > spreading.charged_within(purchase, period)
   to_blame = purchase.charges.filter(
     charge => charge.amount > 0
@@ -156,11 +163,13 @@ fn purchase_reason(cause: Cause, purchase: Purchase, books: Books) -> Text {
     "{euros(working.taken)} of its {euros(working.cost_in_period)} in the period has been charged to {others}"
   }
 
+  left = "That leaves {euros(working.outcome.claimed)} of this project's {euros(working.wanted)}."
   span = purchase.item.span()
   days_outside = working.days - span.days_within(period.grant)
   the_grant = if period.is_whole_grant() { "the period" } else { "the grant period" }
   match cause {
-    :claimed_twice => "{had}. That leaves {euros(working.outcome.claimed)} of this project's {euros(working.wanted)}."
+    :claimed_twice if working.over_price > 0 => "Of its {euros(purchase.item.price())} price, other grants have been charged {euros(purchase.charged())} and earlier periods claim {euros(earlier)}. {left}"
+    :claimed_twice => "{had}. {left}"
     :other_grants if working.outcome.claimed_twice > 0 =>
       "{had}. This is the part outside this project's share."
     :other_grants => "{had}."

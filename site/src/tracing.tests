@@ -12,8 +12,15 @@ test "the findings are the plain model's disallowed amounts, each with its line 
 ) {
   set_time_limit(120s)
   books = plan.books()
+  modeled = model.statements(books)
+  for i, drawn_up in statement.draw_up(books) {
+    expect_findings(findings(books, drawn_up), modeled[i])
+  }
+}
+
+fn expect_findings(found: [Finding], lines: [model.Line]) {
   var modeled = List<Text>()
-  for line in model.lines(books) {
+  for line in lines {
     for (cause, cents) in line.causes() {
       if cents > 0 {
         modeled.push("{line.id} {line.name} {line.category} {cause} {cents}")
@@ -21,13 +28,12 @@ test "the findings are the plain model's disallowed amounts, each with its line 
     }
   }
 
-  found = findings(books, statement.draw_up(books))
   expect found.map(it => "{it.id} {it.name} {it.category.name} {it.cause.name} {it.amount.units}")
     == modeled
 }
 
 fn reason_for_lathe(books: Books) -> Text {
-  found = findings(books, statement.draw_up(books))
+  found = findings(books, statement.draw_up(books)[0])
   found.first_where(it => it.name == "Lathe" and it.cause == :claimed_twice)?.reason else ""
 }
 

@@ -34,6 +34,7 @@ type Entry =
 
 pub data Plan {
   period: [When; 2],
+  divisions: [Months?; 3],
   funding_rate: Percent,
   hourly_ceiling: Amount?,
   personnel_budget: Amount?,
@@ -55,6 +56,13 @@ pub fn Plan.books(self) -> Books {
     travel: @limits[2],
     subcontracting: @limits[3],
   })
+
+  months = first_day.year_month().through(last_day.year_month())
+  for at, month in months[..months.size - 1] {
+    if @divisions.any(it => it is some(number) and number % (months.size - 1) == at) {
+      books.divide_after(month)
+    }
+  }
 
   for grant in Grant.all { _ = books.save_grant(none, grant.name) }
   for who in Who.all { _ = books.save_member(none, Person { name: who.name }) }

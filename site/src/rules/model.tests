@@ -45,12 +45,42 @@ fn days_of_life(first: time.Date, months: Int) -> List<Day> {
   days_from(day_of(first), day => day < anniversary)
 }
 
-fn count_inside(days: [Day], terms: Terms) -> Int {
-  days.count(day => day_of(terms.first_day) <= day and day <= day_of(terms.last_day))
+// A period, the whole grant, or the grant up to a period's end.
+pub data Dates { first: Day, last: Day }
+
+fn Dates.has(self, day: Day) -> Bool { @first <= day and day <= @last }
+
+fn grant_of(terms: Terms) -> Dates {
+  Dates { first: day_of(terms.first_day), last: day_of(terms.last_day) }
 }
 
-fn inside(quantity: Int, days: [Day], terms: Terms) -> Int {
-  quantity * count_inside(days, terms) / days.size
+pub fn periods(books: Books) -> List<Dates> {
+  var all = List<Dates>()
+  for day in days_between(books.terms.first_day, books.terms.last_day) {
+    place = books.divisions.count(month => (Int(month.year), Int(month.month)) < (day.0, day.1))
+    if place == all.size { all.push(Dates { first: day, last: day }) }
+    all[place].last = day
+  }
+
+  all
+}
+
+fn count_inside(days: [Day], dates: Dates) -> Int { days.count(day => dates.has(day)) }
+
+fn inside(quantity: Int, days: [Day], dates: Dates) -> Int {
+  quantity * count_inside(days, dates) / days.size
+}
+
+// The part in the last of these periods is the part up to its end, less the earlier ones' parts.
+fn last_part(quantity: Int, days: [Day], so_far: [Dates]) -> Int {
+  var parts = List<Int>()
+  for period in so_far {
+    parts.push(
+      inside(quantity, days, Dates { first: so_far[0].first, last: period.last }) - parts.sum()
+    )
+  }
+
+  parts[parts.size - 1]
 }
 
 // The part of a timesheet that's within the period.
@@ -66,16 +96,16 @@ pub data Month {
   claimed: Int,
 }
 
-pub fn month(sheet: Timesheet, terms: Terms) -> Month {
+pub fn month(sheet: Timesheet, period: Dates) -> Month {
   days = days_from((sheet.month.year, sheet.month.month, 1), day => day.1 == sheet.month.month)
   all_worked = sheet.scheduled.units - sheet.absent.units
   all_elsewhere = sheet.bookings.sum(booking => booking.hours.units)
-  worked = inside(all_worked, days, terms)
-  var elsewhere = inside(all_elsewhere, days, terms)
-  var recorded = inside(sheet.project.units, days, terms)
+  worked = inside(all_worked, days, period)
+  var elsewhere = inside(all_elsewhere, days, period)
+  var recorded = inside(sheet.project.units, days, period)
   var claimed = min(recorded, worked - elsewhere)
 
-  covered = days.filter(day => day_of(terms.first_day) <= day and day <= day_of(terms.last_day))
+  covered = days.filter(day => period.has(day))
   is_part = 0 < covered.size < days.size
   var is_estimate = is_part and sheet.project.units > 0
   if is_part
@@ -89,10 +119,10 @@ pub fn month(sheet: Timesheet, terms: Terms) -> Month {
     elsewhere = min(elsewhere, worked - claimed)
   }
 
-  pay = inside(sheet.pay.units + sheet.contributions.units, days, terms)
+  pay = inside(sheet.pay.units + sheet.contributions.units, days, period)
   Month {
     days: days.size,
-    days_inside: count_inside(days, terms),
+    days_inside: count_inside(days, period),
     pay: if sheet.scheduled.units > 0 { pay } else { 0 },
     no_hours: if sheet.scheduled.units > 0 { 0 } else { pay },
     worked,
@@ -109,6 +139,7 @@ pub data Line {
   name: Text,
   category: Text,
   entered: Int,
+  hours: Int = 0,
   claimed: Int = 0,
   claimed_twice: Int = 0,
   over_ceiling: Int = 0,
@@ -135,13 +166,16 @@ pub fn Line.causes(self) -> List<(Text, Int)> {
   ]
 }
 
-fn member_line(member: Member, terms: Terms) -> Line {
-  months = member.sheets.map(sheet => month(sheet, terms))
+fn member_line(member: Member, terms: Terms, period: Dates) -> Line {
+  months = member.sheets.map(sheet => month(sheet, period))
   entered = member.sheets.sum(sheet => sheet.pay.units + sheet.contributions.units)
   (pay, worked) = (months.sum(it => it.pay), months.sum(it => it.worked))
   var line = Line { id: member.id, name: member.person.name, category: "personnel", entered }
   line.no_hours = months.sum(it => it.no_hours)
-  line.outside_period = entered - pay - line.no_hours
+  in_grant =
+    member.sheets.map(sheet => month(sheet, grant_of(terms))).sum(it => it.pay + it.no_hours)
+  line.other_period = in_grant - pay - line.no_hours
+  line.outside_period = entered - in_grant
   if worked == 0 { return Line { ..line, other_work: pay } }
 
   // An hour that was worked is wanted by this project, by other grants, by both or by neither.
@@ -151,6 +185,7 @@ fn member_line(member: Member, terms: Terms) -> Line {
   neither = months.sum(it => max(it.worked - it.recorded - it.elsewhere, 0))
 
   hourly = pay * 100 / worked
+  line.hours = ours
   line.claimed = ours * min(hourly, terms.hourly_ceiling?.units else hourly) / 100
   line.over_ceiling = ours * hourly / 100 - line.claimed
   line.claimed_twice = both * hourly / 100
@@ -160,7 +195,7 @@ fn member_line(member: Member, terms: Terms) -> Line {
   line
 }
 
-fn purchase_line(purchase: Purchase, terms: Terms) -> Line {
+fn purchase_line(purchase: Purchase, terms: Terms, so_far: [Dates], earlier: [Line]) -> Line {
   (name, category, price, share, days) = match purchase.item {
     :machine(it) => (
       Text(it.name),
@@ -178,27 +213,31 @@ fn purchase_line(purchase: Purchase, terms: Terms) -> Line {
     )
   }
 
-  cost = inside(price, days, terms)
+  cost = last_part(price, days, so_far)
+  in_grant = inside(price, days, grant_of(terms))
   var free = cost, unpaid = price
   for charge in purchase.charges {
     dated = days_between(charge.first_day, charge.last_day)
     used = dated.filter(day => days[0] <= day and day <= days[days.size - 1])
-    free -= inside(charge.amount.units, if used.is_empty() { dated } else { used }, terms)
+    free -= last_part(charge.amount.units, if used.is_empty() { dated } else { used }, so_far)
     unpaid -= charge.amount.units
   }
 
   room = max(min(free, unpaid), 0)
   wanted = cost * share / 10_000
+  left = unpaid - earlier.filter(line => line.id == purchase.id).sum(line => line.claimed)
+  claimed = min(min(wanted, room), left)
   Line {
     id: purchase.id,
     name,
     category,
     entered: price,
-    claimed: min(wanted, room),
-    claimed_twice: max(wanted - room, 0),
+    claimed,
+    claimed_twice: wanted - claimed,
     other_grants: cost - max(wanted, room),
     other_work: max(room - wanted, 0),
-    outside_period: price - cost,
+    other_period: in_grant - cost,
+    outside_period: price - in_grant,
   }
 }
 
@@ -217,15 +256,29 @@ fn cut_to(most: Int, take lines: List<Line>) -> List<Line> {
   lines
 }
 
-// Returns every line of the statement, in its order.
-pub fn lines(books: Books) -> List<Line> {
+pub fn claimed_in(lines: [Line], category: Str) -> Int {
+  lines.filter(line => line.category == category).sum(line => line.claimed)
+}
+
+// Returns every line of each period's statement, in its order.
+pub fn statements(books: Books) -> List<List<Line>> {
+  all_periods = periods(books)
+  var all = List<List<Line>>()
+  for count in 1..=all_periods.size {
+    all.push(lines(books, all_periods[..count], all.flat_map(it => it)))
+  }
+
+  all
+}
+
+fn lines(books: Books, so_far: [Dates], earlier: [Line]) -> List<Line> {
   terms = books.terms
   var all = cut_to(
-    terms.personnel_budget?.units else Int.max_value(),
-    books.members.map(member => member_line(member, terms)),
+    (terms.personnel_budget?.units else Int.max_value()) - claimed_in(earlier, "personnel"),
+    books.members.map(member => member_line(member, terms, so_far[so_far.size - 1])),
   )
-  personnel = all.sum(line => line.claimed)
-  bought = books.purchases.map(purchase => purchase_line(purchase, terms))
+  personnel = claimed_in(earlier + all, "personnel")
+  bought = books.purchases.map(purchase => purchase_line(purchase, terms, so_far, earlier))
   for (category, limit) in [
     ("equipment", terms.equipment),
     ("materials", terms.materials),
@@ -237,6 +290,7 @@ pub fn lines(books: Books) -> List<Line> {
       most = min(most, personnel * share.units / 10_000)
     }
 
+    most -= claimed_in(earlier, category)
     all.append(cut_to(most, bought.filter(line => line.category == category)))
   }
 

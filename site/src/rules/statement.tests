@@ -1,13 +1,16 @@
-import ./books { plain_terms, small_books }
+import ./books { plain_terms, small_books, two_years }
 import ./generated { Plan }
-import ./members { Timesheet }
+import ./members { Person, Timesheet }
 import ./model
+import ./personnel as hours { months_of_two_years }
+import ./purchases as bought { Charge, Expense, Kind, Machine }
 import ./sample
+import ./spans { day }
 import ./terms { Terms }
 import ./units { Amount }
 
 test "the statement adds up the members and the purchases" {
-  statement = draw_up(small_books())
+  statement = draw_up(small_books())[0]
   expect statement.sections.map(section => section.total.claimed) == [2400, 1095, 0, 0, 0]
   expect statement.total == Outcome(
     entered: 15_150,
@@ -16,27 +19,30 @@ test "the statement adds up the members and the purchases" {
     other_grants: 3390,
     outside_period: 7300,
   )
-  expect statement.requested == 1747.50
 }
 
 test "a share of personnel is taken after personnel's own limit" {
   var books = small_books()
   equipment = Limit { share_of_personnel: 25 }
   books.set_terms(Terms { ..books.terms, personnel_budget: 2000, equipment })
-  statement = draw_up(books)
+  statement = draw_up(books)[0]
   expect statement.sections.map(section => section.total.claimed) == [2000, 500, 0, 0, 0]
   expect (statement.line(2)?.outcome.over_limit, statement.line(3)?.outcome.over_limit)
     == (400, 595)
 }
 
 test "empty books give an empty statement" {
-  statement = draw_up(Books(plain_terms()))
-  expect statement.total == Outcome() and statement.requested == 0
+  statement = draw_up(Books(plain_terms()))[0]
+  expect statement.total == Outcome()
 }
 
 fn expect_as_modeled(books: Books) {
-  statement = draw_up(books)
-  modeled = model.lines(books)
+  (statements, modeled) = (draw_up(books), model.statements(books))
+  expect statements.size == modeled.size
+  for i, statement in statements { expect_lines(statement, modeled[i]) }
+}
+
+fn expect_lines(statement: Statement, modeled: [model.Line]) {
   expect statement.sections.flat_map(section => section.lines.map(line => in_cents(line, section)))
     == modeled
   for section in statement.sections {
@@ -44,8 +50,6 @@ fn expect_as_modeled(books: Books) {
   }
 
   expect_total(statement.total, modeled)
-  expect statement.requested.units
-    == modeled.sum(line => line.claimed) * books.terms.funding_rate.units / 10_000
 }
 
 fn in_cents(line: Line, section: Section) -> model.Line {
@@ -54,6 +58,7 @@ fn in_cents(line: Line, section: Section) -> model.Line {
     name: line.name,
     category: section.category.name,
     entered: line.outcome.entered.units,
+    hours: line.hours.units,
     claimed: line.outcome.claimed.units,
     claimed_twice: line.outcome.claimed_twice.units,
     over_ceiling: line.outcome.over_ceiling.units,
@@ -84,7 +89,7 @@ test "each line's claim and causes match the plain model" (plan: Plan) {
 }
 
 fn claims_in(books: Books) -> List<Euros> {
-  draw_up(books).sections.flat_map(section => section.lines.map(line => line.outcome.claimed))
+  draw_up(books).flat_map(statement => statement.entries().map(entry => entry.amount))
 }
 
 test "pay in months with no hours scheduled changes nobody's claim, with or without limits" (
@@ -105,4 +110,75 @@ test "pay in months with no hours scheduled changes nobody's claim, with or with
   }
 
   expect claims_in(after) == claims_in(before)
+}
+
+// Ane has the id 2.
+pub fn ane_for_two_years() -> Books {
+  var books = two_years()
+  books.enter_sheets(books.save_member(none, Person { name: "Ane" }), months_of_two_years())
+  books
+}
+
+// The press has the id 2. It costs 12,000.00 a year, and another grant has had half of its price.
+pub fn press_for_two_years() -> Books {
+  var books = two_years()
+  press = Machine { name: "Press", price: 36_000, in_service: day("2025-01-01"), life: 36 }
+  books.set_charges(books.save_purchase(none, :machine(press)), [
+    Charge { grant: 1, amount: 18_000, first_day: day("2025-01-01"), last_day: day("2025-12-31") },
+  ])
+  books
+}
+
+pub fn spend(edit books: Books, kind: Kind, price: Amount, date: Str) {
+  _ = books.save_purchase(none, :expense(Expense {
+    name: "{kind.name} {date}",
+    kind,
+    price,
+    first_day: day(date),
+  }))
+}
+
+// Each year has a trip of 2,000.00, and this much subcontracting.
+pub fn with_limits(in_2026: Amount, in_2027: Amount) -> Books {
+  var books = ane_for_two_years()
+  books.set_terms(Terms {
+    ..books.terms,
+    travel: Limit { budget: 3000 },
+    subcontracting: Limit { share_of_personnel: 10 },
+  })
+
+  for (date, price) in [("2026-05-01", in_2026), ("2027-05-01", in_2027)] {
+    spend(edit books, :travel, 2000, date)
+    spend(edit books, :subcontracting, price, date)
+  }
+
+  books
+}
+
+fn claims_for(books: Books, category: Category) -> List<Euros> {
+  draw_up(books).map(statement => statement.sections[Int(category)].total.claimed)
+}
+
+test "a machine isn't claimed twice over two periods" {
+  expect claims_in(press_for_two_years()) == [12_000, 6000]
+  expect draw_up(press_for_two_years())[1].total == Outcome(
+    entered: 36_000,
+    claimed: 6000,
+    claimed_twice: 6000,
+    other_period: 12_000,
+    outside_period: 12_000,
+  )
+}
+
+test "a period has what earlier ones left of a limit, and what a limit cut isn't claimed later" {
+  expect claims_for(with_limits(1000, 4000), :travel) == [2000, 1000]
+  expect claims_for(with_limits(1000, 4000), :subcontracting) == [1000, 3200]
+  expect claims_for(with_limits(3000, 1000), :subcontracting) == [2400, 1000]
+}
+
+test "what a limit cut from one period doesn't use up a machine's price" {
+  var books = press_for_two_years()
+  books.enter_sheets(books.save_member(none, Person { name: "Ane" }), months_of_two_years()[12..])
+  books.set_terms(Terms { ..books.terms, equipment: Limit { share_of_personnel: 100 } })
+  expect claims_for(books, :equipment) == [0, 12_000]
 }

@@ -36,10 +36,10 @@ fn listed(names: [Text]) -> Text {
   "{names[..names.size - 1].join(", ")}, and {names[names.size - 1]}"
 }
 
-fn months_that(member: Member, books: Books, test: fn(model.Month) -> Bool) -> List<Text> {
+fn months_that(member: Member, period: model.Dates, test: fn(model.Month) -> Bool) -> List<Text> {
   member.sheets
     .sorted_by(sheet => (sheet.month.year, sheet.month.month))
-    .filter(sheet => test(model.month(sheet, books.terms)))
+    .filter(sheet => test(model.month(sheet, period)))
     .map(month_name)
 }
 
@@ -49,30 +49,35 @@ fn modeled_row(label: Str, months: [model.Month]) -> Text {
   "{label} | {[worked, elsewhere, worked - elsewhere - claimed, claimed].map(figure).join(" | ")}"
 }
 
-fn modeled_rows(member: Member, books: Books) -> List<Text> {
+fn modeled_rows(member: Member, period: model.Dates) -> List<Text> {
   var rows = List<Text>()
   for sheet in member.sheets.sorted_by(sheet => (sheet.month.year, sheet.month.month)) {
-    month = model.month(sheet, books.terms)
+    month = model.month(sheet, period)
     if month.days_inside == 0 { continue }
     var label = month_name(sheet)
     if month.days_inside < month.days { label += ", {month.days_inside} of {month.days} days" }
     rows.push(modeled_row(label, [month]))
   }
 
-  rows + [modeled_row("Total hours", member.sheets.map(sheet => model.month(sheet, books.terms)))]
+  rows + [modeled_row("Total hours", member.sheets.map(sheet => model.month(sheet, period)))]
 }
 
-fn modeled_notes(member: Member, line: model.Line, books: Books) -> List<Text> {
+fn modeled_notes(
+  member: Member,
+  line: model.Line,
+  books: Books,
+  period: model.Dates,
+) -> List<Text> {
   var all = List<Text>()
   bookings = member.sheets
-    .filter(sheet => model.month(sheet, books.terms).days_inside > 0)
+    .filter(sheet => model.month(sheet, period).days_inside > 0)
     .flat_map(sheet => sheet.bookings)
   names = books.other_grants
     .filter(grant => bookings.any(booking => booking.grant == grant.id))
     .map(grant => Text(grant.name))
   if not names.is_empty() { all.push("Other grants: {listed(names)}.") }
 
-  months = member.sheets.map(sheet => model.month(sheet, books.terms))
+  months = member.sheets.map(sheet => model.month(sheet, period))
   (pay, worked) = (months.sum(it => it.pay), months.sum(it => it.worked))
   claimed = months.sum(it => it.claimed)
   left_out = months.sum(it => it.recorded) - claimed
@@ -82,7 +87,7 @@ fn modeled_notes(member: Member, line: model.Line, books: Books) -> List<Text> {
     )
   }
 
-  estimated = months_that(member, books, it => it.is_estimate)
+  estimated = months_that(member, period, it => it.is_estimate)
   if not estimated.is_empty() {
     all.push(
       "Project hours in {listed(estimated)} are an estimate, counted by the days within the grant period."
@@ -90,7 +95,7 @@ fn modeled_notes(member: Member, line: model.Line, books: Books) -> List<Text> {
   }
 
   if line.no_hours > 0 {
-    empty = listed(months_that(member, books, it => it.no_hours > 0))
+    empty = listed(months_that(member, period, it => it.no_hours > 0))
     all.push(
       "No hours were entered for {empty}, so €{figure(line.no_hours)} of pay and contributions isn't claimed."
     )
@@ -131,7 +136,7 @@ fn modeled_cost_rows(lines: [model.Line]) -> List<Text> {
 test "the cost statement and each member's declaration match the plain model" (plan: Plan) {
   set_time_limit(300s)
   books = plan.books()
-  lines = model.lines(books)
+  (lines, period) = (model.statements(books)[0], model.periods(books)[0])
   tab = open_with(books, "/#statement")
   expect rows_of(tab, "Costs", 4) == modeled_cost_rows(lines)
   requested = lines.sum(line => line.claimed) * books.terms.funding_rate.units / 10_000
@@ -140,10 +145,10 @@ test "the cost statement and each member's declaration match the plain model" (p
   for i, member in books.members {
     name = member.person.name
     tab.type("Pages", name)
-    claimed = member.sheets.sum(sheet => model.month(sheet, books.terms).claimed)
+    claimed = member.sheets.sum(sheet => model.month(sheet, period).claimed)
     expect tab.texts(css(".declaration > p:first-of-type b")) == [Text(name), in_hours(claimed)]
-    expect rows_of(tab, "Hours of {name}", 5) == modeled_rows(member, books)
-    expect tab.texts(css(".notes li")) == modeled_notes(member, lines[i], books)
+    expect rows_of(tab, "Hours of {name}", 5) == modeled_rows(member, period)
+    expect tab.texts(css(".notes li")) == modeled_notes(member, lines[i], books, period)
     expect tab.texts(css(".conclusion b")) == ["€{figure(lines[i].claimed)}"]
     expect tab.texts(css(".signatures p"))[0] == name
   }

@@ -72,7 +72,7 @@ view Totals() {
     <div data-sign="+"><dt>"Disallowed"</dt><dd>{euros(@total.disallowed())}</dd></div>
     <div class="requested">
       <dt>"Grant requested, at {percent(store.terms.funding_rate)}"</dt>
-      <dd>{euros(store.drawn_up.requested)}</dd>
+      <dd>{euros(store.report.requested)}</dd>
     </div>
   </dl>
 }

@@ -64,7 +64,7 @@ view CostStatement(statement: Statement) {
     />
     <p class="conclusion">
       <span>"Grant requested, at {percent(store.terms.funding_rate)} of the costs claimed"</span>
-      <b>{euros(statement.requested)}</b>
+      <b>{euros(store.report.requested)}</b>
     </p>
     <Figures
       label="Causes"
