@@ -7,6 +7,7 @@ import widgets/shortcuts { Command }
 import widgets/toasts
 import widgets/tooltips
 import ./address { Address, Screen }
+import ./parts/period_bar { PeriodBar }
 import ./rules/outcome { Cause }
 import ./screens/disallowed { Disallowed }
 import ./screens/files { FilesDialog }
@@ -58,6 +59,7 @@ view Page() {
           "The books that this browser had saved couldn't be read, so this is the sample. Open a saved copy from Files."
         </p>
       }
+      <PeriodBar/>
       <CurrentScreen key={router.fragment()} at={@here}/>
     </main>
     <dialog.ConfirmDialog/>
@@ -81,7 +83,13 @@ view Sidebar() {
       }
     </nav>
     <dl class="running-total wide-only">
-      <dt>"Claimed so far"</dt>
+      <dt>
+        if store.periods.size > 1 {
+          "Claimed in {wording.period_name(store.period)}"
+        } else {
+          "Claimed so far"
+        }
+      </dt>
       <dd>{wording.euros(store.drawn_up.total.claimed)}</dd>
     </dl>
     <div class="row tools">

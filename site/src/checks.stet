@@ -2,6 +2,7 @@
 import ./rules/books { Books }
 import ./rules/members { Member }
 import ./rules/names { Id }
+import ./rules/periods { Period }
 import ./rules/personnel { MemberWorking, MonthWorking }
 import ./rules/terms { Category }
 import ./rules/units { Euros }
@@ -19,11 +20,11 @@ pub data Check {
 }
 
 // Returns the cuts, largest first, then the slips, and last the estimates.
-pub fn list(books: Books, findings: [Finding]) -> List<Check> {
+pub fn list(books: Books, period: Period, findings: [Finding]) -> List<Check> {
   cuts = findings.filter(finding => finding.cause.is_cut).sorted_by(finding => -finding.amount)
   var slips = List<Check>(), estimates = List<Check>()
   for member in books.members {
-    working = personnel.work_out(member, books.periods()[0], books.terms.hourly_ceiling)
+    working = personnel.work_out(member, period, books.terms.hourly_ceiling)
     if slips_in(working) is some(summary) { slips.push(of_timesheet(member, summary, "rounding")) }
     if tracing.estimate_in(working) is some(summary) {
       estimates.push(of_timesheet(member, summary, "outside_period"))

@@ -1,8 +1,10 @@
 // The books as this browser keeps them. Every change goes through here, so each can be undone.
 import storage
+import time
 import extra/undo
 import ./rules/books { Books }
 import ./rules/members { Member }
+import ./rules/periods as calendar { Period }
 import ./rules/personnel { MemberWorking }
 import ./rules/reporting
 import ./rules/sample
@@ -10,6 +12,10 @@ import ./rules/statement
 import ./tracing
 
 var history = undo.History<Books>.new(max_steps: 200)
+
+// Each tab has its own choice of period. It's kept as a day, since a division renumbers the
+// periods.
+var chosen_day: time.Date? = none
 
 // Undoing past another tab's change would erase it, so such a change ends the history.
 live slot = storage.slot(
@@ -24,8 +30,16 @@ pub live current: Books = @slot.value
 pub live terms = @current.terms
 live today = statement.draw_up(@current)
 live reports = reporting.reports(@current, @today)
-pub live drawn_up = @today[0]
-pub live report = @reports[0]
+
+// The screens all show this one period.
+pub live periods = @current.periods()
+
+pub live period: Period = @periods.first_where(
+  it => @chosen_day is some(day) and it.days.has(day.day_number())
+) else @periods[0]
+
+pub live drawn_up = @today[@period.place]
+pub live report = @reports[@period.place]
 pub live findings = tracing.findings(@current, @drawn_up)
 
 pub live is_sample = @current == sample.sample_books()
@@ -35,8 +49,11 @@ pub live can_undo = @history.can_undo()
 pub live can_redo = @history.can_redo()
 
 pub fn working_for(member: Member) -> MemberWorking {
-  personnel.work_out(member, @current.periods()[0], @terms.hourly_ceiling)
+  personnel.work_out(member, @period, @terms.hourly_ceiling)
 }
+
+// With none, the choice starts afresh.
+pub fn choose_period(place: Size?) { @chosen_day = place.map(at => @periods[at].days.first) }
 
 pub fn change<R: Owned, E>(make_change: pure fn(edit Books) -> R fails E) -> R fails E {
   @slot.read_again()

@@ -5,7 +5,7 @@ import ../store
 import ../wording { euros }
 
 pub view CheckList() {
-  live all = checks.list(store.current, store.findings)
+  live all = checks.list(store.current, store.period, store.findings)
 
   if @all.is_empty() {
     <p class="empty">"Nothing has been cut, and the timesheets are in order."</p>

@@ -1,11 +1,13 @@
 // The pieces of a page that's meant to be printed and signed.
 import fields
 import extra/data_table { Query, column }
-import ../rules/terms { Terms }
+import ../rules/reporting { Report }
 import ../wording { dates }
 
 // The heading is in Basque and in English.
-pub view Paper(basque: Str, title: Str, terms: Terms, children: view(), ...article) {
+pub view Paper(basque: Str, title: Str, report: Report, children: view(), ...article) {
+  (terms, period) = (report.terms, report.statement.period)
+
   <article class="paper light" ...>
     <header>
       <hgroup><p class="eyebrow" lang="eu">{basque}</p><h2>{title}</h2></hgroup>
@@ -13,7 +15,11 @@ pub view Paper(basque: Str, title: Str, terms: Terms, children: view(), ...artic
     </header>
     <dl class="particulars">
       <Particular name="Project" text={terms.project}/>
-      <Particular name="Period" text={dates(terms.period())}/>
+      if period.is_whole_grant() {
+        <Particular name="Period" text={dates(period.days)}/>
+      } else {
+        <Particular name="Reporting period" text={wording.period_with_dates(period)}/>
+      }
       <Particular name="Funder" text={terms.funder}/>
       <Particular name="Reference" text={terms.reference}/>
     </dl>

@@ -4,8 +4,9 @@ import time
 import ../checks
 import ../rules/members { Booking, Member, Timesheet }
 import ../rules/names { Id }
+import ../rules/periods { Period }
 import ../rules/personnel { MonthWorking }
-import ../rules/spans { Span }
+import ../rules/spans
 import ../rules/units { Amount, Hours, MonthHours }
 import ../wording { hours }
 import ./typed_numbers { TypedEuros, TypedHours }
@@ -42,14 +43,16 @@ pub Row is fields.Fields { writes_null = true }
 
 fn total(cells: [TypedHours?]) -> Hours { cells.sum(cell => cell?.hours else 0) }
 
-// Returns each month of the period's calendar years, as a payroll export has, and any other month
+// Returns each month of the grant's calendar years, as a payroll export has, and any other month
 // that has been entered.
-pub fn months_to_show(member: Member, period: Span) -> List<MonthWorking> {
+pub fn months_to_show(member: Member, period: Period) -> List<MonthWorking> {
   var months = Set.of(member.sheets.map(sheet => sheet.month))
-  january = time.YearMonth { year: period.first.year, month: 1 }
-  december = time.YearMonth { year: period.last.year, month: 12 }
+  january = time.YearMonth { year: period.grant.first.year, month: 1 }
+  december = time.YearMonth { year: period.grant.last.year, month: 12 }
   for month in january.through(december) { months.add(month) }
-  months.keys().sorted().map(month => personnel.work_out_month(member.sheet_for(month), period))
+  months.keys()
+    .sorted()
+    .map(month => personnel.work_out_month(member.sheet_for(month), period.days))
 }
 
 // `grants` are the other grants that have a column.

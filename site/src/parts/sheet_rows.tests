@@ -1,6 +1,7 @@
 import messages
 import ../rules/books { small_books }
 import ../rules/members { month_of }
+import ../rules/periods { undivided }
 import ../rules/spans { span }
 
 with Intl = messages.English {}
@@ -23,7 +24,7 @@ test "a row keeps the hours of a grant that has no column" {
 }
 
 test "a month stays on the timesheet after the period has moved away from it" {
-  shown = months_to_show(small_books().members[0], span("2027-11-05", "2028-01-01"))
+  shown = months_to_show(small_books().members[0], undivided("2027-11-05", "2028-01-01"))
   expect shown.size == 25
   expect shown[..2].map(month => month.sheet.month) == [month_of("2026-03"), month_of("2027-01")]
 }

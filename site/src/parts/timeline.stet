@@ -30,7 +30,7 @@ pub view Timeline(scale: Span, children: view()) {
   </ul>
 }
 
-// The grant period is shaded behind every row.
+// The period is shaded behind every row.
 pub view TimelineRow(
   label: Str,
   span: Span,

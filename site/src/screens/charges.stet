@@ -17,9 +17,10 @@ type Form = closed | adding | changing(Charge)
 
 pub view Charges(purchase: Purchase) {
   var open = Form.closed
-  live period = store.terms.period()
+  live period = store.period.days
   live life = purchase.item.span()
-  live scale = timeline.scale_for(@period, purchase.charges.map(charge => charge.span()) + [@life])
+  live scale =
+    timeline.scale_for(store.period.grant, purchase.charges.map(charge => charge.span()) + [@life])
 
   <section>
     <header>
@@ -40,8 +41,19 @@ pub view Charges(purchase: Purchase) {
       >
         {euros(purchase.item.price())}
       </TimelineRow>
+      if store.periods.size > 1 {
+        <TimelineRow
+          label="Grant period"
+          span={store.period.grant}
+          color="other_period"
+          scale={@scale}
+          period={@period}
+        />
+      }
       <TimelineRow
-        label="Grant period"
+        label={
+          if store.periods.size > 1 { wording.period_name(store.period) } else { "Grant period" }
+        }
         span={@period}
         color="claimed"
         scale={@scale}

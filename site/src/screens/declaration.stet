@@ -19,14 +19,14 @@ pub view Declaration(member: Member) {
   <Paper
     basque="Bazkidearen adierazpena"
     title="Declaration of {name}"
-    terms={store.terms}
+    report={store.report}
     class="declaration"
   >
     <p>
       "I, " <b>{name}</b> if not role.is_blank() { " ({role})" }
       ", a member of {store.terms.cooperative}, declare that I worked "
       <b class="unbroken">{hours(@working.hours.claimable)}</b>
-      " on this project within the grant period, as set out below. None of those hours has been charged to another grant, and in no month do my hours on all projects exceed the hours I worked."
+      " on this project within {wording.the_period(store.period)}, as set out below. None of those hours has been charged to another grant, and in no month do my hours on all projects exceed the hours I worked."
     </p>
     <Figures
       label="Hours of {name}"

@@ -2,6 +2,7 @@
 import json
 import test_tabs { BrowserTab, css, open_tab }
 import time
+import ../parts/period_bar { show_period }
 import ../rules/books { Books, small_books }
 import ../rules/generated { Plan }
 import ../rules/members { Booking, Timesheet, month_of }
@@ -133,13 +134,21 @@ fn modeled_cost_rows(lines: [model.Line]) -> List<Text> {
   rows + [modeled_cost_row("Total", lines)]
 }
 
-test "the cost statement and each member's declaration match the plain model" (plan: Plan) {
+test "the cost statement and each member's declaration match the plain model" (
+  plan: Plan,
+  choice: u8,
+) {
   set_time_limit(300s)
   books = plan.books()
-  (lines, period) = (model.statements(books)[0], model.periods(books)[0])
+  modeled = model.statements(books)
+  place = Int(choice) % modeled.size
+  (lines, period) = (modeled[place], model.periods(books)[place])
   tab = open_with(books, "/#statement")
+  if place > 0 { show_period(tab, place + 1) }
   expect rows_of(tab, "Costs", 4) == modeled_cost_rows(lines)
-  requested = lines.sum(line => line.claimed) * books.terms.funding_rate.units / 10_000
+  earlier = modeled[..place].flat_map(it => it).sum(line => line.claimed)
+  rate = books.terms.funding_rate.units
+  requested = (earlier + lines.sum(line => line.claimed)) * rate / 10_000 - earlier * rate / 10_000
   expect tab.texts(css(".cost-statement .conclusion b")) == ["€{figure(requested)}"]
 
   for i, member in books.members {

@@ -100,5 +100,6 @@ fn replace_with(replacement: Books) {
   }
 
   store.change(current => current = copy replacement)
+  store.choose_period(none)
   router.push(address.of(:overview))
 }

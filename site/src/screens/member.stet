@@ -13,7 +13,7 @@ import ./members as list { MemberForm }
 pub view MemberScreen(member: Member) {
   var is_editing = false
   live working = store.working_for(member)
-  live months = sheet_rows.months_to_show(member, store.terms.period())
+  live months = sheet_rows.months_to_show(member, store.period)
 
   <RecordHeader
     list={:members}

@@ -12,7 +12,7 @@ pub view Overview() {
     <hgroup>
       <p class="eyebrow">"Grant cost statement · {store.terms.cooperative}"</p>
       <h1>{store.terms.project}</h1>
-      <p>{dates(store.terms.period())}</p>
+      <p>{dates(store.period.days)}</p>
     </hgroup>
     if store.is_sample {
       <p class="row muted">
@@ -71,7 +71,7 @@ view Totals() {
     <div data-sign="=" class="claimed"><dt>"Claimed"</dt><dd>{euros(@total.claimed)}</dd></div>
     <div data-sign="+"><dt>"Disallowed"</dt><dd>{euros(@total.disallowed())}</dd></div>
     <div class="requested">
-      <dt>"Grant requested, at {percent(store.terms.funding_rate)}"</dt>
+      <dt>"Grant requested, at {percent(store.report.terms.funding_rate)}"</dt>
       <dd>{euros(store.report.requested)}</dd>
     </div>
   </dl>
@@ -86,6 +86,7 @@ view LimitGauge(section: Section) {
     <span>
       {euros(claimed)}
       if section.most is some(most) { " of {euros(most)}" } else { ", no limit" }
+      if section.most is not none and section.earlier > 0 { " left by earlier periods" }
       if over > 0 { <strong>", {euros(over)} over"</strong> }
     </span>
     <div class="bar" aria-hidden="true">

@@ -11,9 +11,9 @@ import ./purchases as lists { describe }
 
 pub view PurchaseScreen(purchase: Purchase) {
   var is_editing = false
-  live working = spreading.work_out(purchase, store.current.periods()[0], 0)
   (id, item) = (purchase.id, purchase.item)
   line = store.drawn_up.line(id) else return
+  working = spreading.work_out(purchase, store.period, line.earlier)
 
   <RecordHeader
     list={address.screen_for(item.category())}
@@ -25,14 +25,14 @@ pub view PurchaseScreen(purchase: Purchase) {
   <dl class="stats">
     <div>
       <dt>"Cost in the period"</dt>
-      <dd>{euros(@working.cost_in_period)}</dd>
+      <dd>{euros(working.cost_in_period)}</dd>
       <dd>
-        "{euros(item.price())} × {@working.days_in_period.with_commas()} of {@working.days.with_noun("day", "days")}"
+        "{euros(item.price())} × {working.days_in_period.with_commas()} of {working.days.with_noun("day", "days")}"
       </dd>
     </div>
     <div>
       <dt>"This project's share"</dt>
-      <dd>{euros(@working.wanted)}</dd>
+      <dd>{euros(working.wanted)}</dd>
       <dd>"{percent(item.share())} of that"</dd>
     </div>
     <div>

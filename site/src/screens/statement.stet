@@ -27,15 +27,12 @@ pub view StatementScreen(member_id: Id?) {
           <option value="{member.id}">{member.person.name}</option>
         }
       </select>
-      <button on.click={download(spreadsheet.with_commas(store.drawn_up), "cost-statement.csv")}>
+      <button on.click={download(spreadsheet.with_commas(store.drawn_up), "")}>
         <Icon name={icons.download}/>"Download CSV"
       </button>
       <button
         data-tip="With semicolons and decimal commas"
-        on.click={download(
-          spreadsheet.with_semicolons(store.drawn_up),
-          "cost-statement-semicolons.csv",
-        )}
+        on.click={download(spreadsheet.with_semicolons(store.drawn_up), "-semicolons")}
       >
         <Icon name={icons.download}/>"CSV for Spanish or Basque"
       </button>
@@ -48,13 +45,22 @@ pub view StatementScreen(member_id: Id?) {
   }
 }
 
-fn download(text: Str, name: Str) { Files.download(File([text], name)) }
+fn download(text: Str, ending: Str) {
+  period = store.report.statement.period
+  which = if period.is_whole_grant() {
+    ""
+  } else {
+    "-period-{period.place + 1}-{period.days.first}-to-{period.days.last}"
+  }
+
+  Files.download(File([text], "cost-statement{which}{ending}.csv"))
+}
 
 view CostStatement(statement: Statement) {
   <Paper
     basque="Kostuen aitorpena"
     title="Cost statement"
-    terms={store.terms}
+    report={store.report}
     class="cost-statement"
   >
     <Figures
@@ -72,7 +78,7 @@ view CostStatement(statement: Statement) {
       rows={cause_rows(statement.total)}
     />
     <p>
-      "The cooperative declares that the costs claimed fall within the grant period, and that none of them has been charged to another grant."
+      "The cooperative declares that the costs claimed fall within {wording.the_period(statement.period)}, and that none of them has been charged to another grant."
     </p>
     <Signatures signers={["For the finance team", "For the governing council"]}/>
   </Paper>

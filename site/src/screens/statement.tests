@@ -89,6 +89,8 @@ test "the second CSV file has the same rows, with semicolons and decimal commas"
   (first, second) = (tab.downloads()[0].text(), tab.downloads()[1].text())
   expect second.lines()[1]
     == "Personnel;Ane;36000,00;3000,00;33000,00;0,00;0,00;0,00;33000,00;0,00;0,00;0,00;0,00;0,00"
+  expect tab.downloads().map(file => file.name)
+    == ["cost-statement.csv", "cost-statement-semicolons.csv"]
   expect second == first.replace(",", ";").replace(".", ",")
 }
 

@@ -45,7 +45,7 @@ pub view Terms() {
       "A price is spread evenly over the days of a machine's useful life, or of an expense. This project claims its share of the part in the period, as far as other grants leave room. All grants together are never charged more than the price."
     </Clause>
     <Clause title="Category limits">
-      "A category that's over its limit is cut to it, and its costs share the cut in proportion."
+      "Limits are for the whole grant, so a period has what earlier ones left. A category that's over its limit is cut to it, and its costs share the cut in proportion."
       <dl>
         for category in Category.all {
           <dt>{category.label}</dt>
