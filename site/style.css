@@ -99,7 +99,7 @@ main h2, dialog h2 { font-family: var(--font-heading); font-size: 1.35rem }
 
 .part-months { grid-template-columns: repeat(auto-fill, minmax(min(22rem, 100%), 1fr)) }
 .part-months:empty { display: none }
-.part-months input { max-width: 8rem }
+.part-months input, .period-share input { max-width: 8rem }
 
 .notes { margin: 0; color: var(--muted-foreground) }
 

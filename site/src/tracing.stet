@@ -173,7 +173,7 @@ fn purchase_reason(
     :other_grants if working.outcome.claimed_twice > 0 =>
       "{had}. This is the part outside this project's share."
     :other_grants => "{had}."
-    :other_work => "This project has {percent(purchase.item.share())} of its use, and no grant has been charged for this part."
+    :other_work => "This project has {percent(purchase.share_for(period.days))} of its use, and no grant has been charged for this part."
     :other_period if working.days_in_period + days_outside == 0 =>
       "It falls on {dates(span)}, within the grant but not this period."
     :other_period => "{days_in_other_periods(span, period).with_commas()} of its {working.days.with_commas()} days are within the grant but not this period."

@@ -5,7 +5,9 @@ import ./members { Member, Person, Timesheet }
 import ./names { Id, Name, is_same_name, key_of }
 import ./periods { Period }
 import ./purchases { Charge, Item, Purchase }
+import ./spans { Span }
 import ./terms { Terms }
+import ./units { Percent }
 
 pub data OtherGrant { key id: Id, name: Name }
 
@@ -242,7 +244,9 @@ pub fn Books.save_purchase(edit self, id: Id?, take item: Item) -> Id {
 
   // If its charges were lost, they could be claimed again.
   claim every i, purchase in old @purchases {
-    @purchases[i].charges == purchase.charges and (purchase.id == id or @purchases[i] == purchase)
+    @purchases[i].charges == purchase.charges
+      and @purchases[i].shares == purchase.shares
+      and (purchase.id == id or @purchases[i] == purchase)
   }
 
   claim @purchases.size == (old @purchases).size + Int(succeeds and id is none)
@@ -255,7 +259,7 @@ pub fn Books.save_purchase(edit self, id: Id?, take item: Item) -> Id {
 
   if id is some(known) {
     at = @place_of_purchase(known)
-    @purchases[at] = Purchase(known, item, copy @purchases[at].charges)
+    @purchases[at] = Purchase(known, item, copy @purchases[at].charges, copy @purchases[at].shares)
     return known
   }
 
@@ -335,6 +339,7 @@ pub fn Books.set_charges(edit self, id: Id, take charges: List<Charge>) {
   claim if succeeds {
     every i, purchase in old @purchases {
       @purchases[i].item == purchase.item
+        and @purchases[i].shares == purchase.shares
         and @purchases[i].charges == if purchase.id == id { old charges } else { purchase.charges }
     }
   }
@@ -343,7 +348,16 @@ pub fn Books.set_charges(edit self, id: Id, take charges: List<Charge>) {
 
   at = @place_of_purchase(id)
   for charge in charges { _ = @place_of_grant(charge.grant) }
-  @purchases[at] = Purchase(id, @purchases[at].item, charges)
+  @purchases[at] = Purchase(id, @purchases[at].item, charges, copy @purchases[at].shares)
+}
+
+pub fn Books.set_share(edit self, id: Id, days: Span, share: Percent?) {
+  claim if fails { identical(self, old self) }
+  claim every i, purchase in old @purchases { purchase.id == id or @purchases[i] == purchase }
+  claim identical(self, Books { ..old self, purchases: @purchases })
+
+  if not @periods().any(period => period.days == days) { fail Refusal.gone }
+  @purchases[@place_of_purchase(id)].set_share(days, share)
 }
 
 // With no `before` this adds a charge, and with no `after` it removes one.

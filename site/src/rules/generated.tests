@@ -29,7 +29,7 @@ type Entry =
   | months(Who, range: [Months; 2], Month)
   | no_hours(Who, range: [Months; 2], pay: Amount, contributions: Amount, project: MonthHours)
   | end_month(Who, End, Month, within: MonthHours, other_days: [DayOfMonth; 2]?)
-  | machine(Amount, When, life: Months, Percent, List<Charging>)
+  | machine(Amount, When, life: Months, Percent, List<Charging>, own_shares: [Percent?; 3])
   | expense(Kind, Amount, days: [When; 2], has_last_day: Bool, Percent, List<Charging>)
 
 pub data Plan {
@@ -100,9 +100,13 @@ fn enter(edit books: Books, entry: Entry) {
         Timesheet { ..sheet_of(month, number, books), within },
       ])
     }
-    :machine(price, start, life, share, chargings) => {
+    :machine(price, start, life, share, chargings, own_shares) => {
       machine = Machine { name, price, in_service: day_of(start), life, share }
       buy(edit books, :machine(machine), chargings)
+      for i, own_share in own_shares {
+        days = books.periods().get(i)?.days else break
+        books.set_share(books.next_id - 1, days, own_share)
+      }
     }
     :expense(kind, price, days, has_last_day, share, chargings) => {
       (first_day, last) = in_order(days)

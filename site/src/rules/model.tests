@@ -196,12 +196,16 @@ fn member_line(member: Member, terms: Terms, period: Dates) -> Line {
 }
 
 fn purchase_line(purchase: Purchase, terms: Terms, so_far: [Dates], earlier: [Line]) -> Line {
+  own_share = purchase.shares.first_where(
+    own => Dates { first: day_of(own.days.first), last: day_of(own.days.last) }
+      == so_far[so_far.size - 1]
+  )
   (name, category, price, share, days) = match purchase.item {
     :machine(it) => (
       Text(it.name),
       Text("equipment"),
       it.price.units,
-      it.share.units,
+      own_share?.share.units else it.share.units,
       days_of_life(it.in_service, it.life),
     )
     :expense(it) => (

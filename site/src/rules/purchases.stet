@@ -111,25 +111,60 @@ pub fn Charge.span(self) -> Span {
 
 pub data Overcharged { price: Euros, charged: Euros }
 
+// A machine's own share for the period that has just these days.
+pub data PeriodShare { days: Span, share: Percent }
+
 pub type Purchase {
   pub readonly id: Id,
   pub readonly item: Item,
   pub readonly charges: List<Charge>,
+  pub readonly shares: List<PeriodShare> = [],
 }
   // Other grants are never charged more than it cost.
   claim @charges.sum(charge => charge.amount.units) <= @item.price().units
 
-pub Purchase is Json
+pub Purchase is Json { omits_defaults = true }
 
-pub fn Purchase.new(id: Id, take item: Item, take charges: List<Charge> = []) -> Purchase {
+pub fn Purchase.new(
+  id: Id,
+  take item: Item,
+  take charges: List<Charge> = [],
+  take shares: List<PeriodShare> = [],
+) -> Purchase {
   claim succeeds == ((old charges).sum(charge => charge.amount.units) <= (old item).price().units)
   claim if succeeds {
-    result.id == id and result.item == old item and result.charges == old charges
+    result.id == id
+      and result.item == old item
+      and result.charges == old charges
+      and result.shares == old shares
   }
 
   charged: Euros = charges.sum(charge => charge.amount)
   if charged > item.price() { fail Overcharged { price: item.price(), charged } }
-  Purchase { id, item, charges }
+  Purchase { id, item, charges, shares }
+}
+
+pub fn Purchase.own_share(self, days: Span) -> Percent? {
+  claim if result is some(share) {
+    @item is :machine(_) and @shares.has(PeriodShare { days, share })
+  } else {
+    @item is :expense(_) or every own in @shares { own.days != days }
+  }
+
+  if @item is :machine(_) { @shares.first_where(own => own.days == days)?.share } else { none }
+}
+
+pub fn Purchase.share_for(self, days: Span) -> Percent { @own_share(days) else @item.share() }
+
+// With no `share`, those days go back to the machine's usual one.
+pub fn Purchase.set_share(edit self, days: Span, share: Percent?) {
+  claim identical(self, Purchase { ..old self, shares: @shares })
+  claim every own: PeriodShare {
+    @shares.has(own) == if own.days == days { own.share == share } else { (old @shares).has(own) }
+  }
+
+  @shares.retain(own => own.days != days)
+  if share is some(percent) { @shares.push(PeriodShare { days, share: percent }) }
 }
 
 pub fn Purchase.charged(self) -> Euros {

@@ -31,7 +31,9 @@ pub fn work_out(purchase: Purchase, period: Period, earlier: Euros) -> PurchaseW
   // The claim is this project's share of the cost in the period, as far as other grants and earlier
   // periods leave room.
   spec room = room_in(result.cost_in_period, purchase, period)
-  claim result.wanted.units == result.cost_in_period.units * purchase.item.share().units / 10_000
+  claim result.wanted.units
+    == result.cost_in_period.units
+      * (purchase.own_share(period.days) else purchase.item.share()).units / 10_000
   claim result.outcome.claimed.units
     == min(min(result.wanted.units, room), price.units - purchase.charged().units - earlier.units)
 
@@ -62,7 +64,7 @@ pub fn work_out(purchase: Purchase, period: Period, earlier: Euros) -> PurchaseW
   life = purchase.item.span()
   cost_in_grant = life.part_within<Euros>(period.grant, entered)
   cost_in_period = period.part_of(entered, life)
-  wanted = percent_of(cost_in_period, purchase.item.share())
+  wanted = percent_of(cost_in_period, purchase.share_for(period.days))
 
   // A grant that wrote the purchase off faster than we do, or paid for it outright, has had some of
   // this period's cost too, though its dates are all earlier.

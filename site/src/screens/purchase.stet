@@ -1,5 +1,6 @@
 // One machine or expense, and how its price comes to a claim.
 import ../address
+import ../parts/period_share { ShareField }
 import ../parts/records { Breakdown, RecordHeader }
 import ../rules/purchases { Purchase }
 import ../rules/spreading
@@ -19,7 +20,7 @@ pub view PurchaseScreen(purchase: Purchase) {
     list={address.screen_for(item.category())}
     id={id}
     name={item.name()}
-    detail={describe(item)}
+    detail={describe(purchase)}
     on.edit={@is_editing = true}
   />
   <dl class="stats">
@@ -33,7 +34,7 @@ pub view PurchaseScreen(purchase: Purchase) {
     <div>
       <dt>"This project's share"</dt>
       <dd>{euros(working.wanted)}</dd>
-      <dd>"{percent(item.share())} of that"</dd>
+      <dd>"{percent(purchase.share_for(store.period.days))} of that"</dd>
     </div>
     <div>
       <dt>"Claimed"</dt>
@@ -41,6 +42,9 @@ pub view PurchaseScreen(purchase: Purchase) {
       <dd>"After other grants and limits"</dd>
     </div>
   </dl>
+
+  // If the period's dates move, what was being typed for the old ones is dropped.
+  <ShareField key={wording.dates(store.period.days)} purchase={purchase} period={store.period}/>
   <Charges purchase={purchase}/>
   <Breakdown line={line} entered_as="Price"/>
   if @is_editing {

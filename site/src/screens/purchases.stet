@@ -1,7 +1,7 @@
 // The lists of machines and of expenses.
 import icons { Icon }
 import ../parts/line_table { LineTable, Row }
-import ../rules/purchases { Item }
+import ../rules/purchases { Item, Purchase }
 import ../store
 import ../wording { date, dates, percent }
 import ./purchase_forms { ExpenseForm, MachineForm }
@@ -54,16 +54,17 @@ fn rows_where(test: fn(Item) -> Bool) -> List<Row> {
   store.current.purchases
     .filter(purchase => test(purchase.item))
     .filter_map(
-      purchase => line_table.row(try store.drawn_up.line(purchase.id), describe(purchase.item))
+      purchase => line_table.row(try store.drawn_up.line(purchase.id), describe(purchase))
     )
 }
 
-pub fn describe(item: Item) -> Text {
+pub fn describe(purchase: Purchase) -> Text {
+  (item, share) = (purchase.item, purchase.share_for(store.period.days))
   when = match item {
     :machine(machine) =>
       "{Int(machine.life).with_noun("month", "months")} from {date(machine.in_service)}"
     :expense(_) => "{item.category().label} · {dates(item.span())}"
   }
 
-  if item.share() == 100 { when } else { "{when} · {percent(item.share())} for this project" }
+  if share == 100 { when } else { "{when} · {percent(share)} for this project" }
 }

@@ -1,0 +1,42 @@
+// The field for a machine's own share in one reporting period.
+import widgets/toasts
+import ../refusals
+import ../rules/periods { Period }
+import ../rules/purchases { Purchase }
+import ../rules/units { Percent }
+import ../store
+import ../wording { dates, percent }
+
+pub view ShareField(purchase: Purchase, period: Period) {
+  live saved = purchase.own_share(period.days)
+
+  fn enter(share: Percent?) {
+    (id, days) = (purchase.id, period.days)
+    store.change(books => books.set_share(id, days, share)) catch refusal {
+      toasts.show(refusals.of_record(refusal), kind: :error, duration: 12s)
+    }
+  }
+
+  // An undivided grant may have come to have the dates that a share was entered for.
+  if purchase.item is :machine(_) and (@saved is not none or not period.is_whole_grant()) {
+    <div class="period-share">
+      <label>
+        "Share for {dates(period.days)} in %"
+        <input
+          inputmode="decimal"
+          aria-describedby="share-hint"
+          value={@saved}
+          on.change={enter(value)}
+        />
+      </label>
+      <small id="share-hint" class="muted">
+        "If this is blank, the period has the machine's {percent(purchase.item.share())}."
+        for i, own in purchase.shares key i {
+          if @saved is none and own.days.days_within(period.days) > 0 {
+            " The {percent(own.share)} entered for {dates(own.days)} no longer counts."
+          }
+        }
+      </small>
+    </div>
+  }
+}

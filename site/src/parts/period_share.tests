@@ -1,0 +1,78 @@
+import test_tabs { BrowserTab, css, open_tab }
+import ../rules/statement { press_for_two_years }
+import ../screens/declaration { open_with }
+import ../screens/divisions { change_term, divide_after }
+import ./period_bar { show_period }
+
+with test_tabs
+
+const field = "Share for 1 Jan 2026 – 31 Dec 2026 in %"
+
+fn enter(tab: BrowserTab, text: Str) {
+  tab.type(field, text)
+  tab.press("enter")
+}
+
+fn open_at_a_quarter() -> BrowserTab {
+  tab = open_with(press_for_two_years(), "/#machines/2")
+  enter(tab, "25")
+  tab
+}
+
+fn claimed(tab: BrowserTab) -> Text { tab.texts(css(".running-total dd"))[0] }
+
+test "a machine's own share counts in its period alone" {
+  tab = open_at_a_quarter()
+  expect claimed(tab) == "€3,000.00" and tab.is_visible("25% of that")
+  tab.click("Machines")
+  expect tab.texts(css("tbody small")) == ["36 months from 1 Jan 2025 · 25% for this project"]
+  show_period(tab, 2)
+  expect claimed(tab) == "€12,000.00"
+}
+
+test "a share of 0 isn't the same as blank, and one that's out of range changes nothing" {
+  tab = open_at_a_quarter()
+  for (text, amount) in [
+    ("101", "€3,000.00"), ("lots", "€3,000.00"), ("0", "€0.00"), ("", "€12,000.00"),
+  ] {
+    enter(tab, text)
+    expect claimed(tab) == amount
+  }
+}
+
+test "a share outlasts changes to the machine and its charges, and a reload" {
+  tab = open_at_a_quarter()
+  for button in ["Edit", "Edit the charge of €18,000.00 to Itsas"] {
+    tab.click(button)
+    tab.click("Save")
+  }
+
+  tab.reload()
+  expect claimed(tab) == "€3,000.00"
+}
+
+test "a share counts only while a period has its dates" {
+  tab = open_at_a_quarter()
+  divide_after(tab, "Jan 2026")
+  tab.visit("/#machines/2")
+  expect claimed(tab) == "€1,019.17"
+  expect tab.has_text(
+    css(".period-share"),
+    "The 25% entered for 1 Jan 2026 – 31 Dec 2026 no longer counts.",
+  )
+
+  tab.click("Terms")
+  for month in ["Jan", "Dec"] { tab.click("Remove the division after {month} 2026") }
+  change_term(tab, "Last day of the period", "2026-12-31")
+  tab.visit("/#machines/2")
+  expect claimed(tab) == "€3,000.00" and tab.value(field) == "25.00"
+}
+
+test "a share that was typed for some days isn't saved for others, if another tab moves them" {
+  (first, second) = (open_with(press_for_two_years(), "/#machines/2"), open_tab("/"))
+  first.type(field, "25")
+  divide_after(second, "Jan 2026")
+  first.press("enter")
+  first.click("Overview")
+  expect claimed(second) == "€1,019.17"
+}
