@@ -104,18 +104,15 @@ pub fn months_where(working: MemberWorking, test: fn(MonthWorking) -> Bool) -> L
   working.months.filter(test).sorted_by(month => month.sheet.month)
 }
 
-pub fn months_without_hours(working: MemberWorking) -> Text {
-  names_of(months_where(working, month => month.cost_without_hours() > 0))
+fn months_without_hours(working: MemberWorking) -> Text {
+  months = months_where(working, month => month.cost_without_hours() > 0)
+  wording.months(months.map(month => month.sheet.month))
 }
 
 // Returns none if no month's hours are an estimate.
 pub fn estimate_in(working: MemberWorking) -> Text? {
   months = months_where(working, month => month.is_estimate())
-  if months.is_empty() { none } else { "Project hours in {names_of(months)} are an estimate" }
-}
-
-fn names_of(months: [MonthWorking]) -> Text {
-  locale.list(months.map(month => wording.month(month.sheet.month)))
+  if months.is_empty() { none } else { wording.estimate(months.map(month => month.sheet.month)) }
 }
 
 fn days_in_other_periods(span: Span, period: Period) -> Int {

@@ -15,6 +15,12 @@ pub fn month(month: time.YearMonth) -> Text {
   "{locale.month_name(month.month, short: true)} {month.year}"
 }
 
+pub fn months(all: [time.YearMonth]) -> Text { locale.list(all.map(month)) }
+
+pub fn estimate(estimated: [time.YearMonth]) -> Text {
+  "Project hours in {months(estimated)} are an estimate"
+}
+
 pub fn dates(span: Span) -> Text {
   if span.days() == 1 { date(span.first) } else { "{date(span.first)} – {date(span.last)}" }
 }

@@ -1,43 +1,41 @@
-// The declaration that a member signs for their hours.
+// The declaration that a member signs for their hours. It may have been submitted, so nothing here
+// reads today's books.
 import locale
 import ../parts/paper { FigureRow, Figures, Paper, Signatures, Weight }
-import ../rules/members { Member }
-import ../rules/personnel { MemberWorking, MonthWorking }
+import ../rules/declarations { Declared, DeclaredMonth }
+import ../rules/outcome { Outcome }
+import ../rules/reporting { Report }
 import ../rules/sharing { Split }
 import ../rules/spans
 import ../rules/units { Hours }
-import ../store
-import ../tracing
 import ../wording { euros, hours }
 
-pub view Declaration(member: Member) {
-  live working = store.working_for(member)
-  live months = tracing.months_where(@working, month => month.days > 0)
-  (name, role) = (member.person.name, member.person.role)
-  line = store.drawn_up.line(member.id) else return
+pub view Declaration(declared: Declared, report: Report) {
+  (name, role) = (declared.person.name, declared.person.role)
+  line = report.statement.line(declared.id) else return
 
   <Paper
     basque="Bazkidearen adierazpena"
     title="Declaration of {name}"
-    report={store.report}
+    report={report}
     class="declaration"
   >
     <p>
       "I, " <b>{name}</b> if not role.is_blank() { " ({role})" }
-      ", a member of {store.terms.cooperative}, declare that I worked "
-      <b class="unbroken">{hours(@working.hours.claimable)}</b>
-      " on this project within {wording.the_period(store.period)}, as set out below. None of those hours has been charged to another grant, and in no month do my hours on all projects exceed the hours I worked."
+      ", a member of {report.terms.cooperative}, declare that I worked "
+      <b class="unbroken">{hours(declared.hours.claimable)}</b>
+      " on this project within {wording.the_period(report.statement.period)}, as set out below. None of those hours has been charged to another grant, and in no month do my hours on all projects exceed the hours I worked."
     </p>
     <Figures
       label="Hours of {name}"
       headings={["Month", "Worked", "Other grants", "Other work", "This project"]}
       rows={
-        @months.map(month => row_of(label_of(month), month.hours, :plain))
-          + [row_of("Total hours", @working.hours, :total)]
+        declared.months.map(month => row_of(label_of(month), month.hours, :plain))
+          + [row_of("Total hours", declared.hours, :total)]
       }
     />
     <ul class="notes">
-      for note in notes(@working, @months) { <li>{note}</li> }
+      for note in notes(declared, line.outcome) { <li>{note}</li> }
       if line.outcome.over_limit > 0 {
         <li>"The limit on personnel takes off {euros(line.outcome.over_limit)}."</li>
       }
@@ -54,45 +52,41 @@ fn row_of(label: Str, split: Split<Hours>, weight: Weight) -> FigureRow {
   FigureRow { label, figures: figures.map(count => locale.number(count, decimals: 2)), weight }
 }
 
-fn label_of(month: MonthWorking) -> Text {
-  name = wording.month(month.sheet.month)
-  days = spans.month(month.sheet.month).days()
+fn label_of(month: DeclaredMonth) -> Text {
+  name = wording.month(month.month)
+  days = spans.month(month.month).days()
   if month.days == days { name } else { "{name}, {month.days} of {days} days" }
 }
 
-fn notes(working: MemberWorking, months: [MonthWorking]) -> List<Text> {
+fn notes(declared: Declared, outcome: Outcome) -> List<Text> {
   var all = List<Text>()
-  grants = store.current.other_grants.filter(
-    grant => months.any(month => month.sheet.hours_on(grant.id) > 0)
-  )
-  if not grants.is_empty() {
-    all.push("Other grants: {locale.list(grants.map(grant => Text(grant.name)))}.")
+  if not declared.other_grants.is_empty() {
+    all.push("Other grants: {locale.list(declared.other_grants)}.")
   }
 
-  left_out = working.left_out()
-  if left_out > 0 {
+  if declared.left_out > 0 {
     all.push(
-      "A further {hours(left_out)} on the timesheet didn't fit in the hours worked, and aren't claimed."
+      "A further {hours(declared.left_out)} on the timesheet didn't fit in the hours worked, and aren't claimed."
     )
   }
 
-  if tracing.estimate_in(working) is some(estimate) {
-    all.push("{estimate}, counted by the days within the grant period.")
+  if not declared.estimated.is_empty() {
+    all.push("{wording.estimate(declared.estimated)}, counted by the days within the grant period.")
   }
 
-  if working.outcome.no_hours > 0 {
+  if outcome.no_hours > 0 {
     all.push(
-      "No hours were entered for {tracing.months_without_hours(working)}, so {euros(working.outcome.no_hours)} of pay and contributions isn't claimed."
+      "No hours were entered for {wording.months(declared.without_hours)}, so {euros(outcome.no_hours)} of pay and contributions isn't claimed."
     )
   }
 
-  if working.hours.total() > 0 {
+  if declared.hours.total() > 0 {
     all.push(
-      "Hourly cost: {euros(working.cost_with_hours)} ÷ {hours(working.hours.total())} = {euros(working.hourly_cost)}."
+      "Hourly cost: {euros(declared.cost_with_hours)} ÷ {hours(declared.hours.total())} = {euros(declared.hourly_cost)}."
     )
-    capped = if working.rate < working.hourly_cost { ", at the funder's ceiling" } else { "" }
+    capped = if declared.rate < declared.hourly_cost { ", at the funder's ceiling" } else { "" }
     all.push(
-      "{hours(working.hours.claimable)} × {euros(working.rate)} = {euros(working.outcome.claimed)}{capped}."
+      "{hours(declared.hours.claimable)} × {euros(declared.rate)} = {euros(outcome.claimed + outcome.over_limit)}{capped}."
     )
   }
 

@@ -5,7 +5,7 @@ import time
 import ../parts/period_bar { show_period }
 import ../rules/books { Books, small_books }
 import ../rules/generated { Plan }
-import ../rules/members { Booking, Timesheet, month_of }
+import ../rules/members { Booking, Member, Timesheet, month_of }
 import ../rules/model
 import ../rules/spans { day }
 import ../rules/terms { Terms }
