@@ -14,6 +14,10 @@ pub fn of_record(refusal: Refusal) -> Text {
 pub fn of_period(refusal: PeriodRefusal) -> Text {
   match refusal {
     :empty_period => "That would leave a reporting period with no days, so nothing was changed."
+    :dates_fixed =>
+      "A submitted period's dates are fixed until it's reopened, so nothing was changed."
+    :out_of_order =>
+      "Periods are submitted in order, and an earlier one is still open, so nothing was changed."
     :changed => of_record(:gone)
   }
 }

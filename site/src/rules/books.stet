@@ -5,6 +5,7 @@ import ./members { Member, Person, Timesheet }
 import ./names { Id, Name, is_same_name, key_of }
 import ./periods { Period }
 import ./purchases { Charge, Item, Purchase }
+import ./reporting { Submission }
 import ./spans { Span }
 import ./terms { Terms }
 import ./units { Percent }
@@ -19,9 +20,18 @@ pub type Books {
   pub readonly other_grants: List<OtherGrant> = [],
   pub readonly next_id: Id = 1,
   pub readonly divisions: List<time.YearMonth> = [],
+  pub readonly submitted: List<Submission> = [],
 }
   // No reporting period is empty.
   claim periods.can_divide(@terms.period(), @divisions)
+  // The submitted periods are the first ones, and still have the dates that they were submitted
+  // with.
+  claim keeps_dates(@submitted, @terms.period(), @divisions)
+  // Only reopening a period can change what was kept of it.
+  claim every method except [reopen] {
+    @submitted.size >= (old @submitted).size
+      and every i, kept in old @submitted { @submitted[i] == kept }
+  }
   // No two records have the same id, and none has an id that's still to be given out.
   claim @members.all_distinct(member => member.id)
   claim @purchases.all_distinct(purchase => purchase.id)
@@ -52,6 +62,10 @@ spec fn lists(grants: [OtherGrant], id: Id) -> Bool {
   any grant in grants { grant.id == id }
 }
 
+fn keeps_dates(submitted: [Submission], grant: Span, divisions: [time.YearMonth]) -> Bool {
+  every place, kept in submitted { kept.report.statement.period.is_at(place, grant, divisions) }
+}
+
 pub fn Books.new(take terms: Terms) -> Books { Books { terms } }
 
 // Books as they're saved. Testing the claims as they're written would compare every pair of names.
@@ -62,6 +76,7 @@ data Saved {
   other_grants: List<OtherGrant> = [],
   next_id: Id = 1,
   divisions: List<time.YearMonth> = [],
+  submitted: List<Submission> = [],
 }
 
 pub Saved is Json { omits_defaults = true }
@@ -75,14 +90,16 @@ pub Books is StandIn {
       other_grants: @other_grants,
       next_id: @next_id,
       divisions: @divisions,
+      submitted: @submitted,
     }
   }
 
   fn from_stand_in(take saved: Saved) -> Books? {
     if not (saved.has_sound_ids() and saved.has_distinct_names()) { return none }
     if not periods.can_divide(saved.terms.period(), saved.divisions) { return none }
-    Saved { terms, members, purchases, other_grants, next_id, divisions } = take saved
-    Books { terms, members, purchases, other_grants, next_id, divisions }
+    if not keeps_dates(saved.submitted, saved.terms.period(), saved.divisions) { return none }
+    Saved { terms, members, purchases, other_grants, next_id, divisions, submitted } = take saved
+    Books { terms, members, purchases, other_grants, next_id, divisions, submitted }
   }
 }
 
@@ -91,7 +108,7 @@ pub Books is Json
 // `gone` means that a record was removed, as another tab may do while a form is open.
 pub type Refusal = name_taken | gone
 
-pub type PeriodRefusal = empty_period | changed
+pub type PeriodRefusal = empty_period | dates_fixed | out_of_order | changed
 
 // Returns none unless the text is books that the page could have written.
 pub fn read(text: Str) -> Books? { json.try_decode<Books>(text) }
@@ -151,15 +168,25 @@ pub fn Books.periods(self) -> List<Period> {
 }
 
 pub fn Books.set_terms(edit self, take terms: Terms) {
-  claim succeeds == periods.can_divide((old terms).period(), old @divisions)
+  spec moves_submitted = ((old @submitted).size > 0
+      and (old terms).first_day != (old @terms).first_day)
+    or ((old @submitted).size > (old @divisions).size
+      and (old terms).last_day != (old @terms).last_day)
+  claim succeeds
+    == (periods.can_divide((old terms).period(), old @divisions) and not moves_submitted)
   claim if fails { identical(self, old self) } else { @terms == old terms }
   claim identical(self, Books { ..old self, terms: @terms })
 
-  if not periods.can_divide(terms.period(), @divisions) { fail PeriodRefusal.empty_period }
+  @check_dates(terms.period(), @divisions)
   @terms = terms
 }
 
 pub fn Books.divide_after(edit self, month: time.YearMonth) {
+  spec end = periods.end_of(month)
+  claim succeeds
+    == (@terms.first_day.day_number() <= end < @terms.last_day.day_number()
+      and not (old @divisions).has(month)
+      and every kept in @submitted { kept.report.statement.period.days.last.day_number() < end })
   claim if fails {
     identical(self, old self)
   } else {
@@ -172,12 +199,13 @@ pub fn Books.divide_after(edit self, month: time.YearMonth) {
     else @divisions.size
   var divisions = copy @divisions
   divisions.insert(place, month)
-  if not periods.can_divide(@terms.period(), divisions) { fail PeriodRefusal.empty_period }
+  @check_dates(@terms.period(), divisions)
   @divisions = divisions
 }
 
 pub fn Books.remove_division(edit self, month: time.YearMonth) {
-  claim succeeds == (old @divisions).has(month)
+  claim succeeds
+    == any place, other in old @divisions { other == month and place >= @submitted.size }
   claim if fails {
     identical(self, old self)
   } else {
@@ -187,7 +215,40 @@ pub fn Books.remove_division(edit self, month: time.YearMonth) {
   claim identical(self, Books { ..old self, divisions: @divisions })
 
   place = @divisions.find(month) else fail PeriodRefusal.changed
+  if place < @submitted.size { fail PeriodRefusal.dates_fixed }
   _ = @divisions.remove(place)
+}
+
+fn Books.check_dates(self, grant: Span, divisions: [time.YearMonth]) {
+  if not periods.can_divide(grant, divisions) { fail PeriodRefusal.empty_period }
+  if not keeps_dates(@submitted, grant, divisions) { fail PeriodRefusal.dates_fixed }
+}
+
+// The period is named by its days, since another tab may have divided the grant meanwhile.
+pub fn Books.submit(edit self, days: Span) {
+  claim if fails {
+    identical(self, old self)
+  } else {
+    @submitted.size == (old @submitted).size + 1
+      and @submitted[@submitted.size - 1].report.statement.period.days == days
+  }
+
+  claim identical(self, Books { ..old self, submitted: @submitted })
+
+  place = @periods().find_where(period => period.days == days) else fail PeriodRefusal.changed
+  if place < @submitted.size { fail PeriodRefusal.changed }
+  if place > @submitted.size { fail PeriodRefusal.out_of_order }
+  @submitted.push(reporting.next_submission(self))
+}
+
+// `kept` has to be the latest submission still.
+pub fn Books.reopen(edit self, kept: Submission) {
+  claim succeeds == ((old @submitted).last() == kept)
+  claim if fails { identical(self, old self) } else { @submitted + [kept] == old @submitted }
+  claim identical(self, Books { ..old self, submitted: @submitted })
+
+  if @submitted.last() != kept { fail PeriodRefusal.changed }
+  _ = @submitted.pop()
 }
 
 // Each `save` adds a record if it's given no id, and returns the record's id.

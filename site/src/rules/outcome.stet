@@ -1,4 +1,5 @@
 // What became of an entered cost: the part that's claimed, and the cause of every cent that isn't.
+import json { Json }
 import ./units { Euros }
 
 // `is_cut` marks the causes that take away something which this project did use, or may have.
@@ -27,8 +28,23 @@ pub type Outcome {
   pub readonly outside_period: Euros,
   pub readonly rounding: Euros,
 }
-  claim @claimed + @disallowed() == @entered
-  claim @claimed >= 0 and every cause: Cause { @amount_for(cause) >= 0 }
+  // These are tested when a submitted statement is read, which needs them to name each field.
+  claim @claimed
+      + @claimed_twice
+      + @over_ceiling
+      + @over_limit
+      + @no_hours
+      + @other_grants
+      + @other_work
+      + @other_period
+      + @outside_period
+      + @rounding
+    == @entered
+  claim @claimed >= 0 and @claimed_twice >= 0 and @over_ceiling >= 0 and @over_limit >= 0
+  claim @no_hours >= 0 and @other_grants >= 0 and @other_work >= 0
+  claim @other_period >= 0 and @outside_period >= 0 and @rounding >= 0
+
+pub Outcome is Json
 
 pub fn Outcome.new(
   entered: Euros = 0,

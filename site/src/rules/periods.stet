@@ -66,3 +66,16 @@ pub fn at(place: Size, grant: Span, divisions: [time.YearMonth]) -> Period {
   last = if place == divisions.size { grant.last } else { divisions[place].last_day() }
   Period { place, days: Span { first, last }, grant }
 }
+
+// With these divisions, the period at that place has this one's days.
+pub fn Period.is_at(self, place: Size, grant: Span, divisions: [time.YearMonth]) -> Bool {
+  if @place != place or place > divisions.size { return false }
+  first = if place == 0 { Int(grant.first.day_number()) } else { end_of(divisions[place - 1]) + 1 }
+  last = if place == divisions.size {
+    Int(grant.last.day_number())
+  } else {
+    end_of(divisions[place])
+  }
+
+  @days.first.day_number() == first and @days.last.day_number() == last
+}

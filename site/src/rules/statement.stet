@@ -1,4 +1,5 @@
 // Draws up each period's cost statement from the books.
+import json { Json }
 import ./books { Books }
 import ./limits
 import ./names { Id }
@@ -29,10 +30,12 @@ pub type Section {
 }
   claim @total.entered == @lines.sum(line => line.outcome.entered)
   claim @total.claimed == @lines.sum(line => line.outcome.claimed)
-  claim every cause: Cause {
+  claim every cause in Cause.all {
     @total.amount_for(cause) == @lines.sum(line => line.outcome.amount_for(cause))
   }
   claim @total.claimed <= (@most else @total.claimed)
+
+pub Section is Json
 
 pub type Statement {
   pub readonly period: Period,
@@ -42,9 +45,11 @@ pub type Statement {
   claim @sections.map(section => section.category) == Category.all
   claim @total.entered == @sections.sum(section => section.total.entered)
   claim @total.claimed == @sections.sum(section => section.total.claimed)
-  claim every cause: Cause {
+  claim every cause in Cause.all {
     @total.amount_for(cause) == @sections.sum(section => section.total.amount_for(cause))
   }
+
+pub Statement is Json
 
 // Returns a statement for each period, from today's books.
 pub fn draw_up(books: Books) -> List<Statement> {

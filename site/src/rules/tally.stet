@@ -54,3 +54,18 @@ pub fn add(edit sums: List<Entry>, entries: [Entry]) {
     }
   }
 }
+
+// Returns what has to be added to each line of `was` to make `now`, leaving out those with no
+// change.
+pub fn changes(was: [Entry], now: [Entry]) -> List<Entry> {
+  claim every measure: Measure {
+    total(was, measure) + total(result, measure) == total(now, measure)
+  }
+
+  claim every change in result { change.amount != 0 or change.hours != 0 }
+
+  var sums = List<Entry>()
+  add(edit sums, was.map(entry => Entry { ..entry, hours: -entry.hours, amount: -entry.amount }))
+  add(edit sums, now)
+  sums.filter(sum => sum.amount != 0 or sum.hours != 0)
+}
