@@ -7,7 +7,7 @@ import widgets/shortcuts { Command }
 import widgets/toasts
 import widgets/tooltips
 import ./address { Address, Screen }
-import ./parts/period_bar { PeriodBar }
+import ./parts/period_bar { Differences, PeriodBar }
 import ./rules/outcome { Cause }
 import ./screens/disallowed { Disallowed }
 import ./screens/files { FilesDialog }
@@ -60,6 +60,7 @@ view Page() {
         </p>
       }
       <PeriodBar/>
+      if @here.screen != :statement { <Differences/> }
       <CurrentScreen key={router.fragment()} at={@here}/>
     </main>
     <dialog.ConfirmDialog/>

@@ -34,12 +34,17 @@ live reports = reporting.reports(@current, @today)
 // The screens all show this one period.
 pub live periods = @current.periods()
 
-pub live period: Period = @periods.first_where(
-  it => @chosen_day is some(day) and it.days.has(day.day_number())
-) else @periods[0]
+pub live first_open: Period? = @periods.get(@current.submitted.size)
 
-pub live drawn_up = @today[@period.place]
+live chosen: Period? =
+  @periods.first_where(it => @chosen_day is some(day) and it.days.has(day.day_number()))
+
+pub live period: Period = @chosen else (@first_open else @periods[@periods.size - 1])
+pub live is_submitted = @period.place < @current.submitted.size
+
+// If the period is submitted, its report is the one that was kept. The rest follow today's books.
 pub live report = @reports[@period.place]
+pub live drawn_up = @today[@period.place]
 pub live findings = tracing.findings(@current, @drawn_up)
 
 pub live is_sample = @current == sample.sample_books()

@@ -56,5 +56,11 @@ pub view Breakdown(line: Line, entered_as: Str) {
         <dd>{euros(line.outcome.claimed)}</dd>
       </div>
     </dl>
+    if store.is_submitted {
+      sent = store.report.statement.line(line.id)?.outcome.claimed else 0
+      if sent != line.outcome.claimed {
+        <p class="muted">"The claim that was submitted is {euros(sent)}."</p>
+      }
+    }
   </section>
 }

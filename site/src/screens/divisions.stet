@@ -1,6 +1,7 @@
 // The grant's reporting periods, and the controls that divide and join them.
 import time
 import widgets/toasts
+import ../parts/period_bar { Standing }
 import ../refusals
 import ../rules/books { PeriodRefusal }
 import ../store
@@ -21,7 +22,8 @@ pub view Divisions() {
   <ul class="list periods">
     for period in store.current.periods() key period.place {
       <li>
-        <div><span>{wording.period_with_dates(period)}</span></div>
+        <div><strong>{wording.period_with_dates(period)}</strong></div>
+        <Standing period={period}/>
         if store.current.divisions.get(period.place) is some(month) {
           <button class="ghost small" on.click={remove(month)}>
             "Remove the division after {wording.month(month)}"
@@ -48,6 +50,6 @@ fn remove(month: time.YearMonth) {
   store.change(books => books.remove_division(month)) catch refusal { refuse(refusal) }
 }
 
-fn refuse(refusal: PeriodRefusal) {
+pub fn refuse(refusal: PeriodRefusal) {
   toasts.show(refusals.of_period(refusal), kind: :error, duration: 12s)
 }

@@ -17,7 +17,7 @@ pub fn change_term(tab: BrowserTab, field: Str, text: Str) {
   tab.click("Save")
 }
 
-fn listed(tab: BrowserTab) -> List<Text> { tab.texts(css(".periods span")) }
+fn listed(tab: BrowserTab) -> List<Text> { tab.texts(css(".periods strong")) }
 
 const both_years: List<Text> = [
   "Period 1: 1 Jan 2026 – 31 Dec 2026",

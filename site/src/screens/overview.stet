@@ -71,7 +71,10 @@ view Totals() {
     <div data-sign="=" class="claimed"><dt>"Claimed"</dt><dd>{euros(@total.claimed)}</dd></div>
     <div data-sign="+"><dt>"Disallowed"</dt><dd>{euros(@total.disallowed())}</dd></div>
     <div class="requested">
-      <dt>"Grant requested, at {percent(store.report.terms.funding_rate)}"</dt>
+      <dt>
+        "Grant requested, at {percent(store.report.terms.funding_rate)}"
+        if store.is_submitted { ", as submitted" }
+      </dt>
       <dd>{euros(store.report.requested)}</dd>
     </div>
   </dl>

@@ -7,11 +7,18 @@ import ../spreadsheet
 import ../store
 import ./cost_statement { CostStatement }
 import ./declaration { Declaration }
+import ./submitting { SubmitButton }
 
 // It opens on just one member's declaration if it's given their id.
 pub view StatementScreen(member_id: Id?) {
   var chosen = member_id
-  live only = store.current.members.filter(member => member.id == @chosen)
+  live declared = if store.is_submitted {
+    store.current.submitted[store.period.place].declarations
+  } else {
+    store.current.members.map(member => declarations.of(member, store.current, store.period))
+  }
+
+  live only = @declared.filter(member => member.id == @chosen)
 
   <header class="screen-only">
     <hgroup>
@@ -21,28 +28,26 @@ pub view StatementScreen(member_id: Id?) {
     <div class="row">
       <select aria-label="Pages" value={edit @chosen}>
         <option value="">"All pages"</option>
-        for member in store.current.members key member.id {
+        for member in @declared key member.id {
           <option value="{member.id}">{member.person.name}</option>
         }
       </select>
-      <button on.click={download(spreadsheet.with_commas(store.drawn_up), "")}>
+      <button on.click={download(spreadsheet.with_commas(store.report.statement), "")}>
         <Icon name={icons.download}/>"Download CSV"
       </button>
       <button
         data-tip="With semicolons and decimal commas"
-        on.click={download(spreadsheet.with_semicolons(store.drawn_up), "-semicolons")}
+        on.click={download(spreadsheet.with_semicolons(store.report.statement), "-semicolons")}
       >
         <Icon name={icons.download}/>"CSV for Spanish or Basque"
       </button>
+      <SubmitButton/>
       <button class="primary" on.click={Window.print()}><Icon name={icons.printer}/>"Print"</button>
     </div>
   </header>
   if @only.is_empty() { <CostStatement report={store.report}/> }
-  for member in store.current.members if @only.is_empty() or member.id == @chosen key member.id {
-    <Declaration
-      declared={declarations.of(member, store.current, store.period)}
-      report={store.report}
-    />
+  for member in @declared if @only.is_empty() or member.id == @chosen key member.id {
+    <Declaration declared={member} report={store.report}/>
   }
 }
 
