@@ -14,6 +14,7 @@
 [data-fate="over_ceiling"] { --fate: light-dark(#d9822b, #eda55c) }
 [data-fate="over_limit"] { --fate: light-dark(#a4508b, #d48bbf) }
 [data-fate="no_hours"] { --fate: light-dark(#b8960c, #e0c84a) }
+[data-fate="adjustment"] { --fate: light-dark(#6a55c2, #a595ec) }
 [data-fate="other_grants"] { --fate: light-dark(#4f82b3, #7aa9d6) }
 [data-fate="other_work"] { --fate: light-dark(#b9ad97, #8c8370) }
 [data-fate="other_period"] { --fate: light-dark(#7fb0ad, #568683) }

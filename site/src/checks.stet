@@ -4,12 +4,13 @@ import ./rules/members { Member }
 import ./rules/names { Id }
 import ./rules/periods { Period }
 import ./rules/personnel { MemberWorking, MonthWorking }
+import ./rules/tally { Entry }
 import ./rules/terms { Category }
 import ./rules/units { Euros }
 import ./tracing { Finding }
 import ./wording { hours }
 
-// An estimate or a slip in a timesheet has no amount.
+// A cut has a negative amount, and an estimate or a slip in a timesheet has none.
 pub data Check {
   id: Id,
   category: Category,
@@ -34,6 +35,30 @@ pub fn list(books: Books, period: Period, findings: [Finding]) -> List<Check> {
   cuts.map(of_cut) + slips + estimates
 }
 
+// `carrier` is the first open period.
+pub fn of_adjustment(change: Entry, carrier: Period?) -> Check {
+  kind = if carrier is some(period) {
+    "Adjustment in {wording.period_name(period)}"
+  } else {
+    "Unsettled adjustment"
+  }
+
+  in_hours = if change.category == :personnel {
+    ", {wording.signed_hours(change.hours)}"
+  } else {
+    ""
+  }
+
+  Check {
+    id: change.id,
+    category: change.category,
+    name: change.name,
+    summary: "{kind}: {change.category.label}{in_hours}",
+    color: "adjustment",
+    amount: change.amount,
+  }
+}
+
 fn of_cut(cut: Finding) -> Check {
   Check {
     id: cut.id,
@@ -41,7 +66,7 @@ fn of_cut(cut: Finding) -> Check {
     name: cut.name,
     summary: cut.cause.label,
     color: cut.cause.name,
-    amount: cut.amount,
+    amount: -cut.amount,
   }
 }
 

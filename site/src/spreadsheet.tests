@@ -3,7 +3,7 @@ import ./rules/books { small_books }
 import ./rules/generated { Plan }
 import ./rules/members { Person }
 import ./rules/model
-import ./rules/statement
+import ./rules/reporting { first_year_corrected, reports_of }
 
 fn modeled_row(labels: Str, lines: [model.Line], mark: Str) -> Text {
   (entered, claimed) = (lines.sum(it => it.entered), lines.sum(it => it.claimed))
@@ -18,13 +18,13 @@ test "every row of each CSV file matches the plain model" (plan: Plan) {
   set_time_limit(120s)
   books = plan.books()
   modeled = model.statements(books)
-  for i, drawn_up in statement.draw_up(books) { expect_rows(drawn_up, modeled[i]) }
+  for i, report in reports_of(books) { expect_rows(report, modeled[i]) }
 }
 
-fn expect_rows(drawn_up: Statement, lines: [model.Line]) {
+fn expect_rows(report: Report, lines: [model.Line]) {
   for (rows, mark) in [
-    (csv.rows(with_commas(drawn_up), ','), "."),
-    (csv.rows(with_semicolons(drawn_up), ';'), ","),
+    (csv.rows(with_commas(report), ','), "."),
+    (csv.rows(with_semicolons(report), ';'), ","),
   ] {
     expect rows[1..].map(cells => cells.join("|").lower_ascii())
       == lines.map(line => modeled_row("{line.category}|{line.name}", [line], mark))
@@ -40,6 +40,20 @@ test "a name keeps its own marks in the second file, and can't run as a formula"
   )
   var books = small_books()
   _ = books.save_member(2, Person { name })
-  rows = csv.rows(with_semicolons(statement.draw_up(books)[0]), ';')
+  rows = csv.rows(with_semicolons(reports_of(books)[0]), ';')
   expect rows[1][..3] == ["Personnel", cell, "4200,00"]
+}
+
+test "adjustments come after the period's own total, and apart from it" {
+  report = copy reports_of(first_year_corrected())[1]
+  rows = csv.rows(with_commas(report), ',')
+  expect rows[2..].map(cells => cells.join(",")) == [
+    "Total,,90000.00,18000.00,72000.00,0.00,0.00,0.00,0.00,0.00,36000.00,36000.00,0.00,0.00",
+    ",,,,,,,,,,,,,",
+    "Adjustments to submitted periods,Cost,Hours,Amount,,,,,,,,,,",
+    "Personnel,Ane,-30.00,-600.00,,,,,,,,,,",
+    "Total adjustments,,,-600.00,,,,,,,,,,",
+  ]
+  expect csv.rows(with_semicolons(report), ';')
+    == rows.map(cells => cells.map(cell => cell.replace(".", ",")))
 }

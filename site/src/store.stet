@@ -30,6 +30,7 @@ pub live current: Books = @slot.value
 pub live terms = @current.terms
 live today = statement.draw_up(@current)
 live reports = reporting.reports(@current, @today)
+pub live outstanding = reporting.outstanding(@current, @today)
 
 // The screens all show this one period.
 pub live periods = @current.periods()
@@ -42,8 +43,9 @@ live chosen: Period? =
 pub live period: Period = @chosen else (@first_open else @periods[@periods.size - 1])
 pub live is_submitted = @period.place < @current.submitted.size
 
-// If the period is submitted, its report is the one that was kept. The rest follow today's books.
+// If the period is submitted, the reports are those that were kept. The rest follow today's books.
 pub live report = @reports[@period.place]
+pub live earlier_reports = @reports[..@period.place].list()
 pub live drawn_up = @today[@period.place]
 pub live findings = tracing.findings(@current, @drawn_up)
 

@@ -9,6 +9,17 @@ pub fn euros(amount: Euros) -> Text { locale.money(amount, "EUR") }
 pub fn hours(count: Hours) -> Text { "{locale.number(count)} h" }
 pub fn percent(share: Percent) -> Text { "{locale.number(share)}%" }
 
+pub fn signed_euros(change: Euros) -> Text { "{sign(change.units)}{euros(max(change, -change))}" }
+pub fn signed_hours(change: Hours) -> Text { "{sign(change.units)}{hours(max(change, -change))}" }
+
+fn sign(change: Int) -> Str {
+  if change < 0 { "−" } else if change > 0 { "+" } else { "" }
+}
+
+pub fn request(amount: Euros) -> Text {
+  if amount < 0 { "{euros(-amount)} to repay" } else { euros(amount) }
+}
+
 pub fn date(day: time.Date) -> Text { "{day.day} {month(day.year_month())}" }
 
 pub fn month(month: time.YearMonth) -> Text {

@@ -39,5 +39,9 @@ pub view Differences() {
     <p class="alert warning differences" role="status">
       "These are today's books, whose claims differ from what was submitted. They come to {euros(store.drawn_up.total.claimed)} in this period, and {euros(@sent.total.claimed)} was submitted."
     </p>
+  } else if not store.outstanding.is_empty() {
+    <p class="alert warning differences" role="status">
+      "In another period, today's books differ from what was submitted. The Overview lists the adjustments."
+    </p>
   }
 }

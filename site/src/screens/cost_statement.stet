@@ -4,9 +4,10 @@ import ../parts/paper { FigureRow, Figures, Paper, Signatures, Weight }
 import ../rules/outcome { Cause, Outcome }
 import ../rules/reporting { Report }
 import ../rules/statement as rules { Statement }
-import ../wording { euros, percent }
+import ../wording { euros, percent, signed_euros, signed_hours }
 
-pub view CostStatement(report: Report) {
+// `earlier` has the reports before this one. If this one is submitted, so are they.
+pub view CostStatement(report: Report, earlier: [Report]) {
   statement = report.statement
 
   <Paper basque="Kostuen aitorpena" title="Cost statement" report={report} class="cost-statement">
@@ -15,9 +16,16 @@ pub view CostStatement(report: Report) {
       headings={["Cost", "Entered", "Disallowed", "Claimed"]}
       rows={cost_rows(statement)}
     />
+    if not report.adjustments.is_empty() {
+      <Figures
+        label="Adjustments"
+        headings={["Adjustments to submitted periods", "Category", "Hours", "Amount"]}
+        rows={adjustment_rows(report)}
+      />
+    }
     <p class="conclusion">
-      <span>"Grant requested, at {percent(report.terms.funding_rate)} of the costs claimed"</span>
-      <b>{euros(report.requested)}</b>
+      <span>{basis_of(report, earlier)}</span>
+      <b>{wording.request(report.requested)}</b>
     </p>
     <Figures
       label="Causes"
@@ -29,6 +37,33 @@ pub view CostStatement(report: Report) {
     </p>
     <Signatures signers={["For the finance team", "For the governing council"]}/>
   </Paper>
+}
+
+fn basis_of(report: Report, earlier: [Report]) -> Text {
+  start = "Grant requested, at {percent(report.terms.funding_rate)}"
+  if earlier.is_empty() { return "{start} of the costs claimed" }
+
+  claimed = earlier.sum(it => it.with_adjustments()) + report.with_adjustments()
+  "{start} of the {euros(claimed)} claimed to date, less the {euros(earlier.sum(it => it.requested))} requested earlier"
+}
+
+fn adjustment_rows(report: Report) -> List<FigureRow> {
+  rows = report.adjustments.map(change => FigureRow {
+    label: change.name,
+    figures: [
+      Text(change.category.label),
+      if change.category == :personnel { signed_hours(change.hours) } else { "" },
+      signed_euros(change.amount),
+    ],
+  })
+
+  rows + [
+    FigureRow {
+      label: "Total adjustments",
+      figures: ["", "", signed_euros(report.adjusted())],
+      weight: :total,
+    },
+  ]
 }
 
 fn cost_rows(statement: Statement) -> List<FigureRow> {

@@ -43,6 +43,13 @@ pub view Declaration(declared: Declared, report: Report) {
     <p class="conclusion">
       <span>"Claimed for this member"</span><b>{euros(line.outcome.claimed)}</b>
     </p>
+    if report.adjustments.first_where(change => change.id == declared.id) is some(change) {
+      <p class="adjustment">
+        "Apart from that, what was submitted for me in earlier periods is adjusted by "
+        <b class="unbroken">{wording.signed_hours(change.hours)}</b> " and "
+        <b class="unbroken">{wording.signed_euros(change.amount)}</b> "."
+      </p>
+    }
     <Signatures signers={[Text(name), "For the cooperative"]}/>
   </Paper>
 }

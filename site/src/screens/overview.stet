@@ -22,7 +22,11 @@ pub view Overview() {
     }
   </header>
   <Totals/>
-  if store.drawn_up.total.entered == 0 { <FirstSteps/> } else { <Results/> }
+  if store.drawn_up.total.entered == 0 and store.outstanding.is_empty() {
+    <FirstSteps/>
+  } else {
+    <Results/>
+  }
 }
 
 view FirstSteps() {
@@ -46,10 +50,12 @@ view Step(screen: Screen, children: view()) {
 }
 
 view Results() {
-  <section>
-    <h2>"Where every cent went"</h2>
-    <Flow statement={store.drawn_up}/>
-  </section>
+  if store.drawn_up.total.entered > 0 {
+    <section>
+      <h2>"Where every cent went"</h2>
+      <Flow statement={store.drawn_up}/>
+    </section>
+  }
   <div class="columns">
     <section><h2>"Needs a look"</h2><CheckList/></section>
     <section>
@@ -75,7 +81,7 @@ view Totals() {
         "Grant requested, at {percent(store.report.terms.funding_rate)}"
         if store.is_submitted { ", as submitted" }
       </dt>
-      <dd>{euros(store.report.requested)}</dd>
+      <dd>{wording.request(store.report.requested)}</dd>
     </div>
   </dl>
 }

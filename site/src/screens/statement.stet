@@ -32,12 +32,12 @@ pub view StatementScreen(member_id: Id?) {
           <option value="{member.id}">{member.person.name}</option>
         }
       </select>
-      <button on.click={download(spreadsheet.with_commas(store.report.statement), "")}>
+      <button on.click={download(spreadsheet.with_commas(store.report), "")}>
         <Icon name={icons.download}/>"Download CSV"
       </button>
       <button
         data-tip="With semicolons and decimal commas"
-        on.click={download(spreadsheet.with_semicolons(store.report.statement), "-semicolons")}
+        on.click={download(spreadsheet.with_semicolons(store.report), "-semicolons")}
       >
         <Icon name={icons.download}/>"CSV for Spanish or Basque"
       </button>
@@ -45,7 +45,9 @@ pub view StatementScreen(member_id: Id?) {
       <button class="primary" on.click={Window.print()}><Icon name={icons.printer}/>"Print"</button>
     </div>
   </header>
-  if @only.is_empty() { <CostStatement report={store.report}/> }
+  if @only.is_empty() {
+    <CostStatement report={store.report} earlier={store.earlier_reports}/>
+  }
   for member in @declared if @only.is_empty() or member.id == @chosen key member.id {
     <Declaration declared={member} report={store.report}/>
   }

@@ -1,0 +1,74 @@
+import test_tabs { BrowserTab, css }
+import ../parts/period_bar { show_period }
+import ../rules/members { month_of }
+import ../rules/reporting { first_year_corrected, first_year_submitted, submit_next }
+import ../rules/statement as rules { spend }
+import ./declaration { open_with }
+import ./divisions { change_term }
+import ./statement as printed { rows_of }
+
+with test_tabs
+
+fn checks(tab: BrowserTab) -> List<Text> {
+  tab.click("Overview")
+  tab.texts(css(".checks :is(a, small, b)")).chunks(3).map(cells => cells.join(" | "))
+}
+
+test "an adjustment is on the statement and the member's declaration, and needs a look" {
+  tab = open_with(first_year_corrected(), "/#statement")
+  expect rows_of(tab, "Costs", 4).last() == "Total | €90,000.00 | €72,000.00 | €18,000.00"
+  expect rows_of(tab, "Adjustments", 4)
+    == ["Ane | Personnel | −30 h | −€600.00", "Total adjustments |  |  | −€600.00"]
+  expect tab.texts(css(".conclusion > *")) == [
+    "Grant requested, at 60% of the €41,400.00 claimed to date, less the €14,400.00 requested earlier",
+    "€10,440.00",
+    "Claimed for this member",
+    "€18,000.00",
+  ]
+  expect tab.texts(css(".adjustment b")) == ["−30 h", "−€600.00"]
+  expect checks(tab) == ["Ane | Adjustment in Period 2: Personnel, −30 h | −€600.00"]
+  expect tab.has_text(css(".differences"), "In another period")
+}
+
+test "removing a member leaves an amount to repay, and renaming her adjusts nothing" {
+  tab = open_with(first_year_submitted(), "/#members/2")
+  tab.click("Remove")
+  expect checks(tab) == ["Ane | Adjustment in Period 2: Personnel, −1,200 h | −€24,000.00"]
+  expect tab.texts(css(".requested dd")) == ["€14,400.00 to repay"]
+  tab.click("Statement")
+  expect rows_of(tab, "Adjustments", 4)[0] == "Ane | Personnel | −1,200 h | −€24,000.00"
+  expect tab.texts(css(".conclusion b")) == ["€14,400.00 to repay"]
+  show_period(tab, 1)
+  expect rows_of(tab, "Costs", 4)[1] == "Ane | €90,000.00 | €66,000.00 | €24,000.00"
+  expect tab.is_visible("Declaration of Ane")
+
+  for target in ["Undo", "Members", "Ane", "Edit"] { tab.click(target) }
+  tab.type("Name", "Ane Arana")
+  tab.click("Save")
+  change_term(tab, "Funding rate in %", "50")
+  expect checks(tab) == [] and tab.count(css(".differences")) == 0
+  tab.click("Statement")
+  expect tab.is_visible("Declaration of Ane")
+    and tab.is_visible("Grant requested, at 60% of the costs claimed")
+  show_period(tab, 2)
+  expect rows_of(tab, "Adjustments", 4) == [] and tab.texts(css(".conclusion b"))[0] == "€6,600.00"
+}
+
+test "with no open period, adjustments are unsettled" {
+  var books = first_year_corrected()
+  books.divide_after(month_of("2027-06"))
+  submit_next(edit books)
+  spend(edit books, :travel, 500, "2026-05-01")
+  tab = open_with(books, "/#statement")
+  expect rows_of(tab, "Adjustments", 4)[0] == "travel 2026-05-01 | Travel |  | +€500.00"
+  expect tab.texts(css(".conclusion b"))[0] == "€5,700.00" and tab.count(css(".adjustment")) == 0
+
+  for target in ["Mark as submitted", "Expenses", "travel 2026-05-01", "Edit"] { tab.click(target) }
+  tab.type("Name", "Trip")
+  tab.type("Category", "Materials")
+  tab.click("Save")
+  expect checks(tab) == [
+    "Trip | Unsettled adjustment: Travel | −€500.00",
+    "Trip | Unsettled adjustment: Materials | +€500.00",
+  ]
+}
