@@ -147,6 +147,9 @@ fn added_up(period: Period, take sections: List<Section>) -> Statement {
 
 fn Section.to_date(self) -> Euros { @earlier + @total.claimed }
 
+// What's left of the category's limit after this period, or none if it has no limit.
+pub fn Section.left(self) -> Euros? { (try @most) - @total.claimed }
+
 fn Section.entries(self) -> List<Entry> {
   @lines.map(line => Entry {
     id: line.id,

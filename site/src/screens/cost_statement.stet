@@ -1,6 +1,7 @@
 // The cost statement, as it's printed. It may have been submitted, so nothing here reads today's
 // books.
 import ../parts/paper { FigureRow, Figures, Paper, Signatures, Weight }
+import ../parts/to_date { ToDate }
 import ../rules/outcome { Cause, Outcome }
 import ../rules/reporting { Report }
 import ../rules/statement as rules { Statement }
@@ -32,6 +33,11 @@ pub view CostStatement(report: Report, earlier: [Report]) {
       headings={["Why costs were disallowed", "Amount"]}
       rows={cause_rows(statement.total)}
     />
+    if not statement.period.is_whole_grant() {
+      <div class="stack">
+        <h3>"The grant to date"</h3><ToDate report={report} earlier={earlier}/>
+      </div>
+    }
     <p>
       "The cooperative declares that the costs claimed fall within {wording.the_period(statement.period)}, and that none of them has been charged to another grant."
     </p>

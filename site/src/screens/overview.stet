@@ -2,6 +2,7 @@
 import ../address { Screen }
 import ../parts/check_list { CheckList }
 import ../parts/flow { Flow }
+import ../parts/to_date { ToDate }
 import ../rules/statement { Section }
 import ../store
 import ../wording { dates, euros, percent }
@@ -26,6 +27,14 @@ pub view Overview() {
     <FirstSteps/>
   } else {
     <Results/>
+  }
+  if store.periods.size > 1 {
+    <section>
+      <h2>
+        "The grant to date" if store.is_submitted { ", as submitted" }
+      </h2>
+      <ToDate report={store.report} earlier={store.earlier_reports}/>
+    </section>
   }
 }
 
@@ -88,7 +97,7 @@ view Totals() {
 
 view LimitGauge(section: Section) {
   (claimed, over) = (section.total.claimed, section.total.over_limit)
-  room = (section.most else claimed) - claimed
+  room = section.left() else 0
 
   <li>
     <b>{section.category.label}</b>

@@ -55,7 +55,7 @@ pub view Terms() {
     </Clause>
     <Clause title="The grant">
       "The funder pays " <b>{percent(@terms.funding_rate)}</b>
-      " of the costs claimed. Amounts are rounded down to the cent, and hours to a hundredth."
+      " of the costs claimed. A period requests that much of all that's claimed to date, with adjustments, less what earlier periods requested. Amounts are rounded down to the cent, and hours to a hundredth."
     </Clause>
   </ol>
   if @is_editing { <TermsForm on.close={@is_editing = false}/> }
