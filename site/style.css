@@ -17,7 +17,7 @@
 [data-fate="adjustment"] { --fate: light-dark(#6a55c2, #a595ec) }
 [data-fate="other_grants"] { --fate: light-dark(#4f82b3, #7aa9d6) }
 [data-fate="other_work"] { --fate: light-dark(#b9ad97, #8c8370) }
-[data-fate="other_period"] { --fate: light-dark(#7fb0ad, #568683) }
+[data-fate="other_period"] { --fate: light-dark(#a9a3c4, #77719a) }
 [data-fate="outside_period"] { --fate: light-dark(#8b9196, #6d747a) }
 [data-fate="rounding"] { --fate: light-dark(#5d5a55, #b5b1aa) }
 

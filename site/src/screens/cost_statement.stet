@@ -40,6 +40,9 @@ pub view CostStatement(report: Report, earlier: [Report]) {
     }
     <p>
       "The cooperative declares that the costs claimed fall within {wording.the_period(statement.period)}, and that none of them has been charged to another grant."
+      if not report.adjustments.is_empty() {
+        " The adjustments correct what it submitted for earlier periods."
+      }
     </p>
     <Signatures signers={["For the finance team", "For the governing council"]}/>
   </Paper>

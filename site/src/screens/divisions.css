@@ -1,6 +1,6 @@
 .periods { margin-block: 0.6rem }
-.periods li { flex-wrap: wrap }
-.periods li > div { flex-basis: 16rem }
+.periods li { flex-wrap: wrap; justify-content: space-between }
 .periods strong { font-weight: 600; color: var(--primary-text) }
 
-form { align-items: end }
+form label { flex: 0 1 14rem }
+form button { align-self: end }

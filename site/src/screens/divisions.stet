@@ -22,10 +22,11 @@ pub view Divisions() {
   <ul class="list periods">
     for period in store.current.periods() key period.place {
       <li>
-        <div><strong>{wording.period_with_dates(period)}</strong></div>
-        <Standing period={period}/>
+        <span>
+          <strong>{wording.period_with_dates(period)}</strong> " " <Standing period={period}/>
+        </span>
         if store.current.divisions.get(period.place) is some(month) {
-          <button class="ghost small" on.click={remove(month)}>
+          <button class="small" on.click={remove(month)}>
             "Remove the division after {wording.month(month)}"
           </button>
         }

@@ -88,7 +88,11 @@ view Totals() {
     <div class="requested">
       <dt>
         "Grant requested, at {percent(store.report.terms.funding_rate)}"
-        if store.is_submitted { ", as submitted" }
+        if store.is_submitted {
+          ", as submitted"
+        } else if not store.report.adjustments.is_empty() {
+          ", with adjustments"
+        }
       </dt>
       <dd>{wording.request(store.report.requested)}</dd>
     </div>

@@ -42,6 +42,11 @@ pub view TermsForm(on.close) {
           <input inputmode="decimal" placeholder="None" value={edit @draft.hourly_ceiling}/>
         </label>
       </div>
+      if store.periods.size > 1 {
+        <small class="muted">
+          "The dates and limits here are the whole grant's, and not one reporting period's."
+        </small>
+      }
       <div class="limit-fields">
         <b>"Limits"</b>
         <small>"Budget in €"</small>
