@@ -8,7 +8,7 @@ import ./terms { Limit, Terms }
 import ./units { Amount, Euros, MonthHours, Percent }
 
 // Every date is in 2027 or 2028, so that they often overlap, and there's a leap day among them.
-type Months = Int where 1 <= it <= 24
+pub type Months = Int where 1 <= it <= 24
 type DayOfMonth = Int where 1 <= it <= 31
 data When { month: Months, day: DayOfMonth }
 
@@ -25,7 +25,7 @@ type End = first | last
 
 // `end_month` is the period's first or last month, with an entry for its days in the period unless
 // it has `other_days`. The entry may be over the project's hours, as it is once those are lowered.
-type Entry =
+pub type Entry =
   | months(Who, range: [Months; 2], Month)
   | no_hours(Who, range: [Months; 2], pay: Amount, contributions: Amount, project: MonthHours)
   | end_month(Who, End, Month, within: MonthHours, other_days: [DayOfMonth; 2]?)
@@ -70,7 +70,7 @@ pub fn Plan.books(self) -> Books {
   books
 }
 
-fn enter(edit books: Books, entry: Entry) {
+pub fn enter(edit books: Books, entry: Entry) {
   name = "Purchase {books.next_id}"
   match entry {
     :months(who, range, month) => {

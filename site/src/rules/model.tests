@@ -300,3 +300,43 @@ fn lines(books: Books, so_far: [Dates], earlier: [Line]) -> List<Line> {
 
   all
 }
+
+// A line's hours and cents, by its id and category.
+pub type Sums = Map<(Int, Text), (Int, Int)>
+
+pub data Report { lines: List<Line>, adjustments: Sums, requested: Int }
+
+fn count(edit sums: Sums, line: (Int, Text), hours: Int, cents: Int) {
+  (hours_before, cents_before) = sums.get(line) else (0, 0)
+  sums[line] = (hours_before + hours, cents_before + cents)
+}
+
+// Returns every period's report. `sent` has those that were submitted, as they were then.
+pub fn reports(books: Books, sent: [Report]) -> List<Report> {
+  today = statements(books)
+  var adjustments: Sums = Map()
+  for i, report in sent {
+    for it in today[i] {
+      count(edit adjustments, (it.id, it.category), it.hours, it.claimed)
+    }
+
+    for it in report.lines {
+      count(edit adjustments, (it.id, it.category), -it.hours, -it.claimed)
+    }
+
+    for line, (hours, cents) in report.adjustments { count(edit adjustments, line, -hours, -cents) }
+  }
+
+  adjustments.retain((_, change) => change != (0, 0))
+  var all = sent.list()
+  for own in today[sent.size..] {
+    earlier = all.sum(it => it.requested)
+    all.push(Report { lines: own, adjustments: replace(edit adjustments, Map()), requested: 0 })
+    claimed = all.sum(
+      it => it.lines.sum(line => line.claimed) + it.adjustments.values().sum(change => change.1)
+    )
+    all[all.size - 1].requested = claimed * books.terms.funding_rate.units / 10_000 - earlier
+  }
+
+  all
+}
