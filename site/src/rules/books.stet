@@ -66,6 +66,19 @@ fn keeps_dates(submitted: [Submission], grant: Span, divisions: [time.YearMonth]
   every place, kept in submitted { kept.report.statement.period.is_at(place, grant, divisions) }
 }
 
+pub proof fn has_a_period_for_each_submission(books: Books) {
+  claim books.submitted.size <= books.divisions.size + 1
+
+  if books.submitted.size > 0 {
+    last = books.submitted.size - 1
+    prove books.submitted[last].report.statement.period.is_at(
+      last,
+      books.terms.period(),
+      books.divisions,
+    )
+  }
+}
+
 pub fn Books.new(take terms: Terms) -> Books { Books { terms } }
 
 // Books as they're saved. Testing the claims as they're written would compare every pair of names.
@@ -483,6 +496,14 @@ pub fn Books.remove(edit self, id: Id) {
   @purchases.retain(purchase => purchase.id != id)
   @other_grants.retain(grant => grant.id != id)
   for edit member in @members { member.forget_grant(id) }
+  prove every member in @members {
+    every sheet in member.sheets {
+      every booking in sheet.bookings {
+        booking.grant != id and lists(old @other_grants, booking.grant)
+      }
+    }
+  }
+
   for edit purchase in @purchases { purchase.forget_grant(id) }
 }
 

@@ -126,6 +126,9 @@ pub fn charged_within(purchase: Purchase, period: Period) -> Euros {
 
   var sum: Euros = 0
   for done, charge in purchase.charges {
+    invariant sum.units == purchase.charges[..done].sum(
+      it => period.part_of(it.amount, purchase.days_charged(it)).units
+    )
     invariant sum.units
       >= charged_for_period_alone(purchase.charges[..done], purchase.item.span(), period.days)
 

@@ -53,37 +53,73 @@ pub Statement is Json
 
 // Returns a statement for each period, from today's books.
 pub fn draw_up(books: Books) -> List<Statement> {
-  claim result.size == books.periods().size
+  claim result.size == books.divisions.size + 1
   claim every i, statement in result { statement.period == books.periods()[i] }
-  claim stays_within(books, result.flat_map(statement => statement.entries()))
+  claim keeps_limits(books, result.flat_map(statement => statement.listed()))
+  claim keeps_prices(books, result.flat_map(statement => statement.listed()))
+
+  // Each period begins from just what the ones before it claim.
+  claim every i, statement in result { statement.follows(result[..i].flat_map(it => it.listed())) }
 
   var statements = List<Statement>(), earlier = List<Entry>()
   for period in books.periods() {
-    if statements.last() is some(previous) { tally.add(edit earlier, previous.entries()) }
-    statements.push(draw_up_period(books, period, earlier))
+    invariant keeps_limits(books, earlier) and keeps_prices(books, earlier)
+    invariant every measure: Measure {
+      tally.total(earlier, measure) == tally.total(statements.flat_map(it => it.listed()), measure)
+    }
+
+    invariant every i, statement in statements {
+      statement.follows(statements[..i].flat_map(it => it.listed()))
+    }
+
+    statement = draw_up_period(books, period, earlier)
+    prove statement.follows(statements.flat_map(it => it.listed()))
+    tally.add(edit earlier, statement.entries())
+    spec before = statements
+    statements.push(statement)
+    prove every i in 0..=before.size { identical(statements[..i], before[..i]) }
   }
 
   statements
 }
 
-// No category exceeds its limit, and no purchase's claims and other grants' charges exceed its
-// price.
-pub spec fn stays_within(books: Books, claimed: [Entry]) -> Bool {
-  (every category: Category {
+// No category exceeds its limit.
+pub spec fn keeps_limits(books: Books, claimed: [Entry]) -> Bool {
+  every category: Category {
     is_within(
       tally.total(claimed, :category(category)),
       books.terms.limit_for(category),
       tally.total(claimed, :category(:personnel)),
     )
-  })
-    and every purchase in books.purchases {
-      tally.total(claimed, :record(purchase.id)) + purchase.charged().units
-        <= purchase.item.price().units
-    }
+  }
+}
+
+// No purchase's claims and other grants' charges exceed its price.
+pub spec fn keeps_prices(books: Books, claimed: [Entry]) -> Bool {
+  every purchase in books.purchases {
+    tally.total(claimed, :record(purchase.id)) >= 0 and left_of(purchase, claimed) >= 0
+  }
+}
+
+spec fn left_of(purchase: Purchase, claimed: [Entry]) -> Int {
+  purchase.item.price().units
+    - purchase.charges.sum(charge => charge.amount.units)
+    - tally.total(claimed, :record(purchase.id))
+}
+
+spec fn Statement.follows(self, earlier: [Entry]) -> Bool {
+  opaque
+  every section in @sections {
+    section.earlier.units == tally.total(earlier, :category(section.category))
+      and (section.category == :personnel or every line in section.lines {
+        line.earlier.units == tally.total(earlier, :record(line.id))
+      })
+  }
 }
 
 // `earlier` is what the periods before this one claim.
 fn draw_up_period(books: Books, period: Period, earlier: [Entry]) -> Statement {
+  proved require keeps_prices(books, earlier)
   spec personnel_to_date =
     tally.total(earlier, :category(:personnel)) + result.sections[0].total.claimed.units
 
@@ -91,14 +127,19 @@ fn draw_up_period(books: Books, period: Period, earlier: [Entry]) -> Statement {
   claim result.total.claimed + result.total.disallowed()
     == books.members.sum(member => member.total_cost())
       + books.purchases.sum(purchase => purchase.item.price())
-  claim result.period == period
+  claim result.period == period and result.follows(earlier)
+  claim every purchase in books.purchases {
+    0
+      <= result.sections.sum(section => claimed_for(section.lines, purchase.id))
+      <= left_of(purchase, earlier)
+  }
+
   claim every section in result.sections {
-    section.earlier.units == tally.total(earlier, :category(section.category))
-      and is_within(
-        section.earlier.units + section.total.claimed.units,
-        books.terms.limit_for(section.category),
-        personnel_to_date,
-      )
+    is_within(
+      section.earlier.units + section.total.claimed.units,
+      books.terms.limit_for(section.category),
+      personnel_to_date,
+    )
   }
 
   // No line claims more than its own working allows.
@@ -134,6 +175,14 @@ fn draw_up_period(books: Books, period: Period, earlier: [Entry]) -> Statement {
     purchases_in(:subcontracting, books, period, earlier, personnel_claimed),
   ]
   proof sections_hold_every_price(sections, books.purchases)
+  prove every purchase in books.purchases {
+    0
+      <= sections.sum(section => claimed_for(section.lines, purchase.id))
+      <= left_of(purchase, earlier)
+  } by {
+    adds_five(sections, purchase.id)
+  }
+
   added_up(period, sections)
 }
 
@@ -150,7 +199,7 @@ fn Section.to_date(self) -> Euros { @earlier + @total.claimed }
 // What's left of the category's limit after this period, or none if it has no limit.
 pub fn Section.left(self) -> Euros? { (try @most) - @total.claimed }
 
-fn Section.entries(self) -> List<Entry> {
+spec fn Section.listed(self) -> [Entry] {
   @lines.map(line => Entry {
     id: line.id,
     category: @category,
@@ -160,7 +209,56 @@ fn Section.entries(self) -> List<Entry> {
   })
 }
 
-pub fn Statement.entries(self) -> List<Entry> { @sections.flat_map(section => section.entries()) }
+// What the statement claims for each line.
+pub spec fn Statement.listed(self) -> [Entry] { @sections.flat_map(section => section.listed()) }
+
+fn Section.entries(self) -> List<Entry> {
+  claim result == @listed()
+  claim tally.total(result, :everything) == @total.claimed.units
+  claim every id: Id { tally.total(result, :record(id)) == claimed_for(@lines, id) }
+  claim every category: Category {
+    tally.total(result, :category(category))
+      == if category == @category { @total.claimed.units } else { 0 }
+  }
+
+  @lines.map(line => Entry {
+    id: line.id,
+    category: @category,
+    name: line.name,
+    hours: line.hours,
+    amount: line.outcome.claimed,
+  })
+}
+
+pub fn Statement.entries(self) -> List<Entry> {
+  claim result == @listed()
+  claim tally.total(result, :everything) == @total.claimed.units
+  claim every id: Id {
+    tally.total(result, :record(id)) == @sections.sum(section => claimed_for(section.lines, id))
+  }
+
+  claim every category: Category {
+    tally.total(result, :category(category)) == @sections[Int(category)].total.claimed.units
+  }
+
+  var all = List<Entry>()
+  for done, section in @sections {
+    invariant all == @sections[..done].flat_map(it => it.listed())
+    invariant tally.total(all, :everything) == @sections[..done].sum(it => it.total.claimed.units)
+    invariant every id: Id {
+      tally.total(all, :record(id)) == @sections[..done].sum(it => claimed_for(it.lines, id))
+    }
+
+    invariant every category: Category {
+      tally.total(all, :category(category))
+        == if Int(category) < done { @sections[Int(category)].total.claimed.units } else { 0 }
+    }
+
+    all.append(section.entries())
+  }
+
+  all
+}
 
 spec fn is_within(claimed: Int, limit: Limit, personnel: Int) -> Bool {
   (if limit.budget is some(budget) { claimed <= budget.units })
@@ -186,6 +284,7 @@ spec fn Section.is_held_from(self, worked_out: [Line]) -> Bool {
     before = worked_out[i]
     line.id == before.id
       and line.name == before.name
+      and line.hours == before.hours
       and line.outcome.is_cut_from(before.outcome)
       and (if allowed == wanted { line.outcome == before.outcome })
       and limits.is_in_proportion(
@@ -202,12 +301,8 @@ spec fn stays_within_its_purchase(
 ) -> Bool {
   any purchase in books.purchases {
     purchase.id == line.id
-      and line.outcome.claimed
-        <= spreading.work_out(
-          purchase,
-          period,
-          tally.euros(earlier, :record(purchase.id)),
-        ).outcome.claimed
+      and line.earlier.units == tally.total(earlier, :record(purchase.id))
+      and line.outcome.claimed <= spreading.work_out(purchase, period, line.earlier).outcome.claimed
   }
 }
 
@@ -280,14 +375,22 @@ fn purchase_lines(
   period: Period,
   earlier: [Entry],
 ) -> List<Line> {
+  proved require keeps_prices(books, earlier)
   spec listed = books.purchases.filter(purchase => purchase.item.category() == category)
   claim result.sum(line => line.outcome.entered.units) == price_of(books.purchases, category)
   claim result.size == listed.size
   claim every i, purchase in listed {
     result[i].id == purchase.id
       and result[i].name == purchase.item.name()
-      and result[i].outcome
-        == spreading.work_out(purchase, period, tally.euros(earlier, :record(purchase.id))).outcome
+      and result[i].earlier.units == tally.total(earlier, :record(purchase.id))
+      and result[i].outcome == spreading.work_out(purchase, period, result[i].earlier).outcome
+  }
+
+  claim result.all_distinct(line => line.id)
+  claim every purchase in books.purchases {
+    every line in result {
+      line.id != purchase.id or line.outcome.claimed.units <= room_in(category, purchase, earlier)
+    }
   }
 
   bought = books.purchases.filter(purchase => purchase.item.category() == category)
@@ -313,6 +416,7 @@ fn purchases_in(
   earlier: [Entry],
   personnel_claimed: Euros,
 ) -> Section {
+  proved require keeps_prices(books, earlier)
   require personnel_claimed >= 0
   claim result.category == category
   claim result.earlier.units == tally.total(earlier, :category(category))
@@ -325,9 +429,47 @@ fn purchases_in(
   claim result.total.entered.units == price_of(books.purchases, category)
   claim result.is_held_from(purchase_lines(books, category, period, earlier))
   claim every line in result.lines { stays_within_its_purchase(line, books, period, earlier) }
+  claim every purchase in books.purchases {
+    0 <= claimed_for(result.lines, purchase.id) <= room_in(category, purchase, earlier)
+  }
 
   limit = limits.most_allowed(books.terms.limit_for(category), personnel_claimed)
-  limited(category, purchase_lines(books, category, period, earlier), limit, earlier)
+  section = limited(category, purchase_lines(books, category, period, earlier), limit, earlier)
+  prove section.lines.all_distinct(line => line.id)
+  prove every purchase in books.purchases {
+    0 <= claimed_for(section.lines, purchase.id) <= room_in(category, purchase, earlier)
+  } by {
+    has_one_line(section.lines, purchase.id, room_in(category, purchase, earlier))
+  }
+
+  section
+}
+
+spec fn room_in(category: Category, purchase: Purchase, earlier: [Entry]) -> Int {
+  if purchase.item.category() == category { left_of(purchase, earlier) } else { 0 }
+}
+
+spec fn claimed_for(lines: [Line], id: Id) -> Int {
+  lines.sum(line => if line.id == id { line.outcome.claimed.units } else { 0 })
+}
+
+proof fn adds_five(sections: [Section], id: Id) {
+  require sections.size == 5 and every line in sections[0].lines { line.id != id }
+  claim sections.sum(section => claimed_for(section.lines, id))
+    == claimed_for(sections[1].lines, id)
+      + claimed_for(sections[2].lines, id)
+      + claimed_for(sections[3].lines, id)
+      + claimed_for(sections[4].lines, id)
+}
+
+proof fn has_one_line(lines: [Line], id: Id, most: Int) {
+  require lines.all_distinct(line => line.id) and most >= 0
+  require every line in lines { line.id != id or line.outcome.claimed.units <= most }
+  claim 0 <= claimed_for(lines, id) <= most
+
+  if lines.size > 0 {
+    has_one_line(lines[1..], id, if lines[0].id == id { 0 } else { most })
+  }
 }
 
 fn limited(category: Category, lines: [Line], limit: Euros?, earlier: [Entry]) -> Section {
@@ -342,7 +484,9 @@ fn limited(category: Category, lines: [Line], limit: Euros?, earlier: [Entry]) -
   // A limit only ever lowers a line's claim.
   claim result.lines.size == lines.size
   claim every i, line in result.lines {
-    line.id == lines[i].id and line.outcome.claimed <= lines[i].outcome.claimed
+    line.id == lines[i].id
+      and line.earlier == lines[i].earlier
+      and line.outcome.claimed <= lines[i].outcome.claimed
   }
 
   used = tally.euros(earlier, :category(category))
