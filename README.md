@@ -12,13 +12,16 @@ headings haven't been checked by a Basque speaker.
 It opens on the books of a made-up cooperative. Change anything, or choose **Start your own**.
 
 1. Under **Terms**, set the grant period, the funding rate, the hourly ceiling and the limits.
+   Divide a long grant into reporting periods there, and choose one at the top of any screen.
 2. Under **Members**, type or paste each month's pay, absences and hours, with the hours that other
    grants have been charged for. Either decimal mark will do. If a month is only partly in the
    period, enter under the grid how many of its project hours fell within it.
 3. Under **Machines** and **Expenses**, enter each price, and what other grants have had of it.
+   A machine's screen has a field for its own share in the period that's shown.
 4. **Overview** shows where every cent went, and **Disallowed** gives the reason for each amount.
 5. **Statement** prints the cost statement and a declaration for each member, or gives a CSV file.
    A second CSV file has semicolons and decimal commas, for a Spanish or Basque spreadsheet.
+6. **Mark as submitted,** on that screen, keeps the period's pages and files as they are.
 
 Any change can be undone until the page is closed or reloaded, or another tab changes the books. Two
 tabs can edit one month, and if both change the same cell, the later entry stands.
@@ -41,8 +44,8 @@ no real funder.
 
 - **The entered costs** are the whole payroll and each whole price, so that the statement can be
   checked against the ledger. So "disallowed" includes ordinary things, such as a machine's other
-  years. **Needs a look** lists only the cuts to what the project did use, pay with no hours,
-  estimates, and slips in timesheets.
+  years. **Needs a look** lists only adjustments, the cuts to what the project did use, pay with no
+  hours, slips in timesheets, and estimates.
 - **An hourly cost** is pay and contributions in the period, divided by the hours worked in it. So
   paid absences raise it. It's rounded down to the cent, and what that loses has a cause of its own.
 - **A month with no hours scheduled** is left out of the hourly cost. Its pay and contributions in
@@ -63,8 +66,8 @@ no real funder.
   day if it has no such date. So six months from 31 August end on 27 February, or 28 in a leap year.
   Against ending on February's last day, that moves about a day's cost.
 - **A price** is spread evenly by the day. So is another grant's charge, over the days that it
-  shares with the purchase, or over its own if it shares none. The two are compared over the grant
-  period as a whole, and over the whole price.
+  shares with the purchase, or over its own if it shares none. The two are compared over each
+  reporting period as a whole, and over the whole price.
 - **A faster write-off** by another grant is taken from a machine's last years. Say that a grant had
   two years' cost in the first year of three. The second year is then claimed in full, since the
   price has room for it, and nothing is left for the third.
@@ -81,6 +84,8 @@ no real funder.
 
 - **A grant can be divided** after any of its months but the last. Dates that would leave a period
   empty are refused. Books that were saved before there were periods open as one open period.
+- **Each tab shows one period,** which is the first that's open, or else the last, until another is
+  chosen or one is submitted there. With several, printed pages and file names say which.
 - **Each period** follows the rules above over its own days, so it has its own hourly costs. The
   entered costs are still the whole payroll and prices. What's within the grant but not the period
   is "In another reporting period", which doesn't need a look.
@@ -125,7 +130,8 @@ These hold for any books, whenever the calculation returns. The claims are in si
 
 **Days.** A month, a useful life, an expense, a charge and the grant period each cover exactly the
 dates that they should, and the days that one shares with the period are counted exactly. That rests
-on the calendar in Stet's library.
+on the calendar in Stet's library. The reporting periods run from the grant's first day to its last,
+with no gap or overlap, and none is empty.
 
 **Members.**
 
@@ -142,18 +148,32 @@ on the calendar in Stet's library.
   paid in them. All of that pay within the period is "No hours entered".
 
 **Purchases.** Before limits, a purchase's claim is exactly the project's share of its cost in the
-period, as far as other grants leave room. With their charges, it's never more than the price. A
-charge whose days with the purchase are all in the period is kept out of the claim in full.
+period, as far as other grants and earlier periods leave room. A machine's own share counts exactly
+when it's for the period's days. A period's part of a price or a charge is rounded from the grant's
+start, so it's less than a cent over its days' exact share. A charge whose days with the purchase
+are all in the period is kept out of the claim in full.
 
-**The statement.**
+**Each period's statement.**
 
 - Each member and purchase has one line, in its own category, with the exact amount for each cause.
 - On each line, in each category and in total, the claim and the amounts for each cause add up to
   what was entered, and none is negative. The total entered is all the pay and prices in the books.
 - A category within its limits keeps every line's whole claim. One that's over claims exactly the
-  lower limit, and that changes no other cause. Each line then keeps at least its proportion,
-  rounded down, and at most a cent more for each line above it.
-- The grant requested is the funding rate of the total claimed, rounded down.
+  part of the lower limit that earlier periods left, and that changes no other cause. Each line then
+  keeps at least its proportion, rounded down, and at most a cent more for each line above it.
+
+**Submitting and correcting.**
+
+- No change to the books but reopening alters the figures that were kept of a submitted period, or
+  its dates. Its report is the one that was kept. Undo and Files replace the books as a whole.
+- Over all periods, and with every adjustment, settled or not, each line's amount and hours add up
+  to what today's books give it. Counted that way, no category exceeds its limit, and no purchase's
+  claims and other grants' charges exceed its price.
+- Of the open periods, only the first has adjustments, and each of those changes something.
+- An open period's request and the earlier ones add up to the funding rate of all that's claimed to
+  date, with adjustments, rounded down.
+- New dates, a new division or a division's removal are accepted exactly when they leave no period
+  empty and move none that's submitted.
 
 **The books.**
 
@@ -171,6 +191,8 @@ charge whose days with the purchase are all in the period is kept out of the cla
 
 - Books from a file or from the browser's storage are refused if they repeat an id, a name or a
   month, charge a grant that isn't there, or charge other grants more than the hours or the price.
+  So are books with an empty period, or with a submitted statement whose dates aren't its period's
+  or whose lines don't add up. A file that's altered by hand and still adds up isn't noticed.
 - Each entry is checked against its range, and a figure too large to hold stops with an error.
 
 ## What's only tested
@@ -184,6 +206,14 @@ charge whose days with the purchase are all in the period is kept out of the cla
   with the calculation. So is each line's claim, its amount for each cause, and which months a
   declaration calls an estimate.
 - That pay with no hours changes no other line's claim through a limit, on generated books.
+- That each line has just one adjustment, and that today's books give the same claims once every
+  period is reopened. Generated runs of submitting, correcting and reopening check that, and compare
+  each adjustment and request with the model.
+- That submitting keeps the very pages and files that were shown, and that they don't change
+  afterwards. They're drawn from the kept figures alone, and page tests on fixed books compare their
+  text before and after changes to the terms and the records.
+- On fixed books: the order of submitting, the choice of period, how adjustments are named and
+  shown, the grant to date, and the notice that today's books differ.
 - On fixed books alone: the wording of each reason, **Needs a look**, the forms, the grid, the
   drawings, the browser's storage, Undo and two tabs at once. Page tests read figures back, and
   compare them with answers that were worked out separately.
@@ -194,9 +224,12 @@ The page can't know about a charge that nobody enters, or about one person under
 ## The code
 
 site/src/rules/ has the calculation, with no vars or views, and statement.stet is the place to start.
-store.stet keeps the books, tracing.stet explains each disallowed amount, screens/ has the screens,
-and parts/ has what they're drawn with. The plain model is rules/model.tests, and must never call
-the code that it checks.
+reporting.stet adds the adjustments and requests. store.stet keeps the books, tracing.stet explains
+each disallowed amount, screens/ has the screens, and parts/ has what they're drawn with. The plain
+model is rules/model.tests, and must never call the code that it checks.
+
+A submission keeps figures and names, and not finished pages. So a later change to the wording of
+the printed pages, or to a CSV file's columns, has to leave submitted periods as they were.
 
 The page uses Stet's look, data table and grid, dialogs, menus, toasts, tooltips, shortcuts, file
 button, icons and undo. The grid edits only fields with fixed names, so a timesheet shows six other
