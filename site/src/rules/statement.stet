@@ -58,11 +58,15 @@ pub fn draw_up(books: Books) -> List<Statement> {
   claim keeps_limits(books, result.flat_map(statement => statement.listed()))
   claim keeps_prices(books, result.flat_map(statement => statement.listed()))
 
+  // Each has all that's claimed of `draw_up_period`.
+  claim every statement in result { statement.is_drawn_from(books) }
+
   // Each period begins from just what the ones before it claim.
   claim every i, statement in result { statement.follows(result[..i].flat_map(it => it.listed())) }
 
   var statements = List<Statement>(), earlier = List<Entry>()
   for period in books.periods() {
+    invariant every statement in statements { statement.is_drawn_from(books) }
     invariant keeps_limits(books, earlier) and keeps_prices(books, earlier)
     invariant every measure: Measure {
       tally.total(earlier, measure) == tally.total(statements.flat_map(it => it.listed()), measure)
@@ -73,6 +77,7 @@ pub fn draw_up(books: Books) -> List<Statement> {
     }
 
     statement = draw_up_period(books, period, earlier)
+    prove statement.is_drawn_from(books)
     prove statement.follows(statements.flat_map(it => it.listed()))
     tally.add(edit earlier, statement.entries())
     spec before = statements
@@ -105,6 +110,14 @@ spec fn left_of(purchase: Purchase, claimed: [Entry]) -> Int {
   purchase.item.price().units
     - purchase.charges.sum(charge => charge.amount.units)
     - tally.total(claimed, :record(purchase.id))
+}
+
+spec fn Statement.is_drawn_from(self, books: Books) -> Bool {
+  any earlier: List<Entry> {
+    keeps_prices(books, earlier)
+      and draw_up_period(books, @period, earlier) returns _
+      and draw_up_period(books, @period, earlier) == self
+  }
 }
 
 spec fn Statement.follows(self, earlier: [Entry]) -> Bool {
