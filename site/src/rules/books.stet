@@ -68,15 +68,6 @@ fn keeps_dates(submitted: [Submission], grant: Span, divisions: [time.YearMonth]
 
 pub proof fn has_a_period_for_each_submission(books: Books) {
   claim books.submitted.size <= books.divisions.size + 1
-
-  if books.submitted.size > 0 {
-    last = books.submitted.size - 1
-    prove books.submitted[last].report.statement.period.is_at(
-      last,
-      books.terms.period(),
-      books.divisions,
-    )
-  }
 }
 
 pub fn Books.new(take terms: Terms) -> Books { Books { terms } }

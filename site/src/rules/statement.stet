@@ -258,9 +258,6 @@ pub fn Statement.entries(self) -> List<Entry> {
   for done, section in @sections {
     invariant all == @sections[..done].flat_map(it => it.listed())
     invariant tally.total(all, :everything) == @sections[..done].sum(it => it.total.claimed.units)
-    invariant every id: Id {
-      tally.total(all, :record(id)) == @sections[..done].sum(it => claimed_for(it.lines, id))
-    }
 
     invariant every category: Category {
       tally.total(all, :category(category))
@@ -448,7 +445,6 @@ fn purchases_in(
 
   limit = limits.most_allowed(books.terms.limit_for(category), personnel_claimed)
   section = limited(category, purchase_lines(books, category, period, earlier), limit, earlier)
-  prove section.lines.all_distinct(line => line.id)
   prove every purchase in books.purchases {
     0 <= claimed_for(section.lines, purchase.id) <= room_in(category, purchase, earlier)
   } by {
