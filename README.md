@@ -7,6 +7,13 @@ It runs in the browser with no server, and the books stay in that browser unless
 It's written in Stet, whose pages are experimental. It has only been tried in Chromium. The Basque
 headings haven't been checked by a Basque speaker.
 
+## Open question
+
+Contract hours can price a timesheet at more than was paid: 1,800 hours at €20.93 are €37,674.00,
+on pay of €36,000.00. The ticket doesn't say what happens then, and claimed and disallowed amounts
+have to add up to the pay. So the claim is held to the pay that other grants leave, as
+[Contract hours](#contract-hours) says. Would the funder rather have the hours cut?
+
 ## Using it
 
 It opens on the books of a made-up cooperative. Change anything, or choose **Start your own**.
@@ -47,7 +54,8 @@ no real funder.
   years. **Needs a look** lists only adjustments, the cuts to what the project did use, pay with no
   hours, slips in timesheets, and estimates.
 - **An hourly cost** is pay and contributions in the period, divided by the hours worked in it. So
-  paid absences raise it. It's rounded down to the cent, and what that loses has a cause of its own.
+  paid absences raise it, unless the member has contract hours. It's rounded down to the cent, and
+  what that loses has a cause of its own.
 - **A month with no hours scheduled** is left out of the hourly cost. Its pay and contributions in
   the period are disallowed as "No hours entered", which **Needs a look** lists once for the member.
   A month that's scheduled but wholly absent counts in full, and so does one with very few hours.
@@ -79,6 +87,28 @@ no real funder.
 - **A name can't be entered twice,** whatever its case, accents, spacing or invisible characters.
   Two like invoices need two names. Saved books still open if two names differ only by an unusual
   space or an invisible character, but neither record can be saved until one is renamed or removed.
+
+### Contract hours
+
+- **A member may have contract hours a year,** from 12 to 8,784 with up to two decimals. They're for
+  the whole grant. Books that were saved before there were any open with the field blank.
+- **Their contract hours in a period** are a twelfth for each month that has hours scheduled, and a
+  part month counts by its calendar days. The sum is rounded down to a hundredth.
+- **Their hourly cost** is those months' pay and contributions in the period, divided by those
+  hours. The hours claimed, on other grants and claimed twice still come from the timesheet.
+- **"Not used on this project"** is the period's contract hours that neither this project nor another
+  grant has, if there are any. The declaration's table still gives the hours worked.
+- **A claim is held to the pay that other grants leave.** That only matters when the period's hours
+  on all grants are over its contract hours. The hours and the hourly cost stay as they are. The pay
+  goes first to "Charged to other grants", then to "Would be claimed twice", then to the claim, and
+  last to "Above the hourly ceiling". What it doesn't cover was never a cost, so it isn't listed as
+  disallowed. The member's screen, their declaration and **Needs a look** say when a claim is held.
+
+These must always hold:
+
+- A member with no contract hours has the figures and the declaration that the rules above this
+  section give.
+- A member's declaration shows the sums that lead to their claim, to the cent.
 
 ### Reporting periods
 
@@ -113,6 +143,8 @@ no real funder.
 - **A period requests** the funding rate of everything claimed up to and including it, with
   adjustments, rounded down, less what earlier periods requested. If that's negative, it's an
   amount to repay.
+- **A funding rate that's changed once every period is submitted** adjusts no line, so it lists
+  nothing as unsettled.
 - **The grant to date** is a table on the Overview and the statement, if there are several periods.
   What's left of a limit counts the adjustments in its category.
 
