@@ -3,7 +3,7 @@ import json { Json }
 import time
 import ./names { Id, Name }
 import ./spans { Span }
-import ./units { Amount, Euros, Hours, MonthHours }
+import ./units { Amount, ContractHours, Euros, Hours, MonthHours }
 
 // Hours that another grant has already been charged for.
 pub data Booking { grant: Id, hours: MonthHours }
@@ -82,7 +82,8 @@ pub fn Timesheet.enter_within(edit self, days: Span, hours: MonthHours?) {
 
 pub data ImpossibleMonth { sheet: Timesheet }
 
-pub data Person { name: Name, role: Text = "" }
+// `contract_hours` are for a year.
+pub data Person { name: Name, role: Text = "", contract_hours: ContractHours? = none }
 
 pub type Member { pub readonly id: Id, pub person: Person, pub readonly sheets: List<Timesheet> }
   claim every sheet in @sheets {

@@ -1,4 +1,5 @@
 // Works out a member's hourly cost, the hours that can be claimed, and what they come to.
+import ./contracts
 import ./members { Member, Timesheet }
 import ./outcome { Outcome }
 import ./periods { Period }
@@ -136,6 +137,7 @@ pub data MemberWorking {
   months: List<MonthWorking>,
   cost_with_hours: Euros,  // The cost in the period of the months that have hours scheduled.
   hours: Split<Hours>,
+  contract_hours: Hours?,  // Those in the period, for a member who has them.
   hourly_cost: Euros,
   rate: Euros,  // The hourly cost, or the funder's ceiling if that's lower.
   outcome: Outcome,
@@ -153,25 +155,47 @@ pub fn work_out(member: Member, period: Period, ceiling: Amount?) -> MemberWorki
   claim result.hours.twice == result.months.sum(month => month.hours.twice)
   claim result.hours.other_grants == result.months.sum(month => month.hours.other_grants)
   claim result.hours.claimable == result.months.sum(month => month.hours.claimable)
-  claim result.outcome.claimed == cost_of(result.hours.claimable, result.rate)
+  claim if member.person.contract_hours is some(yearly) {
+    result.contract_hours == contracts.hours_within(yearly, member.sheets, period.days)
+  } else {
+    result.contract_hours is none
+  }
+
+  // Only more hours on grants than the contract has can cost more than the pay.
+  spec paid_hours = result.contract_hours?.units else result.hours.total().units
+  spec elsewhere = result.hours.twice.units + result.hours.other_grants.units
+  spec wanted = result.hours.claimable.units * result.rate.units / 100
+  spec left = result.cost_with_hours.units - elsewhere * result.hourly_cost.units / 100
+  claim result.outcome.claimed.units == min(wanted, max(left, 0))
+  claim if member.person.contract_hours is none
+      or result.hours.claimable.units + elsewhere <= paid_hours {
+    result.outcome.claimed == cost_of(result.hours.claimable, result.rate)
+      and is_traced(
+        result.outcome, result.cost_with_hours, result.hours, paid_hours, result.hourly_cost,
+      )
+  }
+
   claim result.rate == min(result.hourly_cost, ceiling else result.hourly_cost)
   claim result.cost_with_hours == pay_within(with_hours(member.sheets), period.days)
   claim result.cost_with_hours + result.outcome.no_hours == pay_within(member.sheets, period.days)
   claim result.outcome.other_period
     == pay_within(member.sheets, period.grant) - pay_within(member.sheets, period.days)
   claim result.hourly_cost.units
-    == if result.hours.total() > 0 {
-      result.cost_with_hours.units * 100 / result.hours.total().units
-    } else {
-      0
-    }
+    == if paid_hours > 0 { result.cost_with_hours.units * 100 / paid_hours } else { 0 }
 
-  claim is_traced(result.outcome, result.cost_with_hours, result.hours, result.hourly_cost)
+  claim is_traced_within_pay(
+    result.outcome, result.cost_with_hours, result.hours, paid_hours, result.hourly_cost,
+  )
 
   // Whatever the rule, the funder never pays for more than the member was paid in the period, nor
   // for a month that has no hours.
   claim result.outcome.claimed <= pay_within(member.sheets, period.days)
   claim result.outcome.claimed <= pay_within(with_hours(member.sheets), period.days)
+
+  // Nor does it pay for any of the pay that other grants' hours account for.
+  claim result.outcome.claimed == 0
+    or result.outcome.claimed.units + elsewhere * result.hourly_cost.units / 100
+      <= pay_within(member.sheets, period.days).units
 
   var months = List<MonthWorking>(), cost_in_period: Euros = 0, no_hours: Euros = 0
   var cost_in_grant: Euros = 0
@@ -193,16 +217,22 @@ pub fn work_out(member: Member, period: Period, ceiling: Amount?) -> MemberWorki
   }
 
   cost_with_hours = cost_in_period - no_hours
-  hourly_cost = cost_per_hour(cost_with_hours, hours.total())
+  contract_hours = member.person.contract_hours.map(
+    yearly => contracts.hours_within(yearly, member.sheets, period.days)
+  )
+  divisor = contract_hours else hours.total()
+  hourly_cost = cost_per_hour(cost_with_hours, divisor)
   rate = min(hourly_cost, ceiling else hourly_cost)
   other_period = cost_in_grant - cost_in_period
-  outcome = price_hours(member.total_cost(), other_period, no_hours, cost_with_hours, hours, rate)
-  MemberWorking { months, cost_with_hours, hours, hourly_cost, rate, outcome }
+  outcome =
+    price_hours(member.total_cost(), other_period, no_hours, cost_with_hours, hours, divisor, rate)
+  MemberWorking { months, cost_with_hours, hours, contract_hours, hourly_cost, rate, outcome }
 }
 
 // Months with no hours scheduled make no difference to a claim, whatever was paid in them.
 pub proof fn only_months_with_hours_count(a: Member, b: Member, period: Period, ceiling: Amount?) {
   require with_hours(a.sheets) == with_hours(b.sheets)
+  require a.person.contract_hours == b.person.contract_hours
   claim if work_out(a, period, ceiling) returns first
       and work_out(b, period, ceiling) returns second {
     first.outcome.claimed == second.outcome.claimed
@@ -246,31 +276,56 @@ spec fn pay_within(sheets: [Timesheet], period: Span) -> Euros {
 }
 
 // Each kind of hour has its own cause, and is priced at the hourly cost. What's left of the pay for
-// those hours is rounding, unless no hours were worked at all.
-spec fn is_traced(outcome: Outcome, paid: Euros, hours: Split<Hours>, hourly: Euros) -> Bool {
-  other_work = if hours.total() == 0 {
-    paid.units
-  } else {
-    hours.other_work.units * hourly.units / 100
-  }
-
-  outcome.other_period.units + outcome.outside_period.units
-      == outcome.entered.units - outcome.no_hours.units - paid.units
+// those hours is rounding, unless there are no hours to divide it by.
+spec fn is_traced(
+  outcome: Outcome,
+  paid: Euros,
+  hours: Split<Hours>,
+  paid_hours: Int,
+  hourly: Euros,
+) -> Bool {
+  is_traced_within_pay(outcome, paid, hours, paid_hours, hourly)
     and outcome.claimed.units + outcome.over_ceiling.units
       == hours.claimable.units * hourly.units / 100
     and outcome.claimed_twice.units == hours.twice.units * hourly.units / 100
     and outcome.other_grants.units == hours.other_grants.units * hourly.units / 100
-    and outcome.other_work.units == other_work
+}
+
+// The same, as far as the pay goes. Other grants come first.
+spec fn is_traced_within_pay(
+  outcome: Outcome,
+  paid: Euros,
+  hours: Split<Hours>,
+  paid_hours: Int,
+  hourly: Euros,
+) -> Bool {
+  elsewhere = hours.twice.units + hours.other_grants.units
+  unused = max(paid_hours - hours.claimable.units - elsewhere, 0)
+  left = max(paid.units - elsewhere * hourly.units / 100, 0)
+  outcome.other_period.units + outcome.outside_period.units
+      == outcome.entered.units - outcome.no_hours.units - paid.units
+    and outcome.other_grants.units == min(hours.other_grants.units * hourly.units / 100, paid.units)
+    and outcome.claimed_twice.units
+      == min(hours.twice.units * hourly.units / 100, paid.units - outcome.other_grants.units)
+    and outcome.claimed.units + outcome.over_ceiling.units
+      == min(hours.claimable.units * hourly.units / 100, left)
+    and outcome.other_work.units
+      == (if paid_hours == 0 { paid.units } else { unused * hourly.units / 100 })
     and outcome.over_limit == 0
 }
 
 // It's taken over the whole period, so that a month of holiday doesn't make its few hours dear.
-fn cost_per_hour(cost: Euros, worked: Hours) -> Euros {
-  require cost >= 0 and worked >= 0
-  claim result >= 0 and result.units * worked.units <= cost.units * 100
-  claim if worked > 0 { (result.units + 1) * worked.units > cost.units * 100 }
+fn cost_per_hour(cost: Euros, hours: Hours) -> Euros {
+  require cost >= 0 and hours >= 0
+  claim result >= 0 and result.units * hours.units <= cost.units * 100
+  claim if hours > 0 { (result.units + 1) * hours.units > cost.units * 100 }
 
-  if worked == 0 { 0 } else { Euros.units(cost.units * 100 / worked.units) }
+  if hours == 0 { 0 } else { Euros.units(cost.units * 100 / hours.units) }
+}
+
+// The paid hours that no grant has. They're the other work, unless they're contract hours.
+pub fn unused_of(paid_hours: Hours, hours: Split<Hours>) -> Hours {
+  max(paid_hours - hours.claimable - hours.twice - hours.other_grants, 0)
 }
 
 // `no_hours` and `paid` are the costs in the period of the months without hours and with them.
@@ -280,19 +335,30 @@ fn price_hours(
   no_hours: Euros,
   paid: Euros,
   hours: Split<Hours>,
+  paid_hours: Hours,
   rate: Euros,
 ) -> Outcome {
-  require other_period >= 0 and no_hours >= 0 and hours.is_sound()
+  require other_period >= 0 and no_hours >= 0 and hours.is_sound() and paid_hours >= 0
   require 0 <= paid <= entered - other_period - no_hours
-  require 0 <= rate <= cost_per_hour(paid, hours.total())
-  claim result.entered == entered and result.claimed == cost_of(hours.claimable, rate)
+  require 0 <= rate <= cost_per_hour(paid, paid_hours)
+  spec hourly = cost_per_hour(paid, paid_hours)
+  spec elsewhere = hours.twice.units + hours.other_grants.units
+  claim result.entered == entered
+  claim result.claimed.units == min(
+    hours.claimable.units * rate.units / 100,
+    max(paid.units - elsewhere * hourly.units / 100, 0),
+  )
   claim result.claimed <= paid
     and result.no_hours == no_hours
     and result.other_period == other_period
-  claim is_traced(result, paid, hours, cost_per_hour(paid, hours.total()))
+  claim is_traced_within_pay(result, paid, hours, paid_hours.units, hourly)
+  claim if hours.claimable.units + elsewhere <= paid_hours.units {
+    result.claimed == cost_of(hours.claimable, rate)
+      and is_traced(result, paid, hours, paid_hours.units, hourly)
+  }
 
   outside_period = entered - other_period - no_hours - paid
-  if hours.total() == 0 {
+  if paid_hours == 0 {
     return Outcome(
       entered: entered,
       no_hours: no_hours,
@@ -302,12 +368,14 @@ fn price_hours(
     )
   }
 
-  hourly_cost = cost_per_hour(paid, hours.total())
-  at_cost = cost_of(hours.claimable, hourly_cost)
-  claimed = cost_of(hours.claimable, rate)
-  claimed_twice = cost_of(hours.twice, hourly_cost)
-  other_grants = cost_of(hours.other_grants, hourly_cost)
-  other_work = cost_of(hours.other_work, hourly_cost)
+  // Hours beyond a contract's can cost more than was paid, and then other grants come first.
+  hourly_cost = cost_per_hour(paid, paid_hours)
+  other_grants = min(cost_of(hours.other_grants, hourly_cost), paid)
+  claimed_twice = min(cost_of(hours.twice, hourly_cost), paid - other_grants)
+  left = max(paid - cost_of(hours.twice + hours.other_grants, hourly_cost), 0)
+  at_cost = min(cost_of(hours.claimable, hourly_cost), left)
+  claimed = min(cost_of(hours.claimable, rate), left)
+  other_work = cost_of(unused_of(paid_hours, hours), hourly_cost)
   Outcome(
     entered: entered,
     claimed: claimed,

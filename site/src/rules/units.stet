@@ -7,6 +7,7 @@ pub type Percentage = Decimal(2)
 
 pub type Amount = Euros where 0 <= it <= 1_000_000_000, "must be from 0 to 1,000,000,000"
 pub type MonthHours = Hours where 0 <= it <= 744, "must be from 0 to 744, the hours in 31 days"
+pub type ContractHours = Hours where 12 <= it <= 8784, "must be from 12 to 8,784"
 pub type Percent = Percentage where 0 <= it <= 100, "must be from 0 to 100"
 
 // Returns `part / whole` of a quantity. It's rounded down, so that rounding never adds to a claim.
