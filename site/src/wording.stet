@@ -7,6 +7,7 @@ import ./rules/units { Euros, Hours, Percent }
 
 pub fn euros(amount: Euros) -> Text { locale.money(amount, "EUR") }
 pub fn hours(count: Hours) -> Text { "{locale.number(count)} h" }
+pub fn contract_hours(count: Hours) -> Text { "{locale.number(count)} contract hours" }
 pub fn percent(share: Percent) -> Text { "{locale.number(share)}%" }
 
 pub fn signed_euros(change: Euros) -> Text { "{sign(change.units)}{euros(max(change, -change))}" }

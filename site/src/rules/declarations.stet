@@ -4,7 +4,7 @@ import ./books { Books }
 import ./members { Member, Person }
 import ./names { Id }
 import ./periods { Period }
-import ./personnel
+import ./personnel { HeldToPay }
 import ./sharing { Split }
 import ./units { Euros, Hours }
 
@@ -24,6 +24,8 @@ pub data Declared {
   cost_with_hours: Euros,
   hourly_cost: Euros,
   rate: Euros,
+  contract_hours: Hours? = none,  // Those in the period.
+  held_to_pay: HeldToPay? = none,
 }
 
 pub fn of(member: Member, books: Books, period: Period) -> Declared {
@@ -47,5 +49,7 @@ pub fn of(member: Member, books: Books, period: Period) -> Declared {
     cost_with_hours: working.cost_with_hours,
     hourly_cost: working.hourly_cost,
     rate: working.rate,
+    contract_hours: working.contract_hours,
+    held_to_pay: working.held_to_pay(),
   }
 }

@@ -145,6 +145,16 @@ pub data MemberWorking {
 
 pub fn MemberWorking.left_out(self) -> Hours { @months.sum(month => month.left_out) }
 
+// The sums behind a claim that's held to the pay. `wanted` is the project's hours at its rate, and
+// `elsewhere` is other grants' hours at the hourly cost.
+pub data HeldToPay { wanted: Euros, elsewhere: Euros }
+
+pub fn MemberWorking.held_to_pay(self) -> HeldToPay? {
+  wanted = cost_of(@hours.claimable, @rate)
+  if wanted == @outcome.claimed { return none }
+  HeldToPay { wanted, elsewhere: cost_of(@hours.twice + @hours.other_grants, @hourly_cost) }
+}
+
 pub fn work_out(member: Member, period: Period, ceiling: Amount?) -> MemberWorking {
   claim result.outcome.entered == member.total_cost()
   claim result.months.size == member.sheets.size

@@ -7,7 +7,7 @@ import ../rules/outcome { Outcome }
 import ../rules/reporting { Report }
 import ../rules/sharing { Split }
 import ../rules/spans
-import ../rules/units { Hours }
+import ../rules/units { Euros, Hours }
 import ../wording { euros, hours }
 
 pub view Declaration(declared: Declared, report: Report) {
@@ -87,15 +87,35 @@ fn notes(declared: Declared, outcome: Outcome) -> List<Text> {
     )
   }
 
-  if declared.hours.total() > 0 {
+  all + sums(declared, outcome.claimed + outcome.over_limit)
+}
+
+// The sums that lead to `claimed`, which is the claim before limits.
+fn sums(declared: Declared, claimed: Euros) -> List<Text> {
+  var all = List<Text>(), divisor = hours(declared.hours.total())
+  if (declared.contract_hours else declared.hours.total()) == 0 { return all }
+  if (declared.person.contract_hours, declared.contract_hours) is (some(yearly), some(in_period)) {
+    divisor = wording.contract_hours(in_period)
     all.push(
-      "Hourly cost: {euros(declared.cost_with_hours)} ÷ {hours(declared.hours.total())} = {euros(declared.hourly_cost)}."
-    )
-    capped = if declared.rate < declared.hourly_cost { ", at the funder's ceiling" } else { "" }
-    all.push(
-      "{hours(declared.hours.claimable)} × {euros(declared.rate)} = {euros(outcome.claimed + outcome.over_limit)}{capped}."
+      "A twelfth of {wording.contract_hours(yearly)} a year for each month with hours scheduled, by its days in the period, comes to {hours(in_period)}."
     )
   }
+
+  paid = euros(declared.cost_with_hours)
+  capped = if declared.rate < declared.hourly_cost { ", at the funder's ceiling" } else { "" }
+  wanted = declared.held_to_pay?.wanted else claimed
+  all.push("Hourly cost: {paid} ÷ {divisor} = {euros(declared.hourly_cost)}.")
+  all.push("{hours(declared.hours.claimable)} × {euros(declared.rate)} = {euros(wanted)}{capped}.")
+
+  held = declared.held_to_pay else return all
+  elsewhere = declared.hours.other_grants + declared.hours.twice
+  all.push(
+    if elsewhere == 0 {
+      "That's more than was paid, so the claim is held to {euros(claimed)}."
+    } else {
+      "Other grants come first, with {hours(elsewhere)} × {euros(declared.hourly_cost)} = {euros(held.elsewhere)}. That leaves {euros(claimed)} of the {paid} paid, and the claim is held to that."
+    }
+  )
 
   all
 }

@@ -3,10 +3,12 @@ import json
 import test_tabs { BrowserTab, css, open_tab }
 import time
 import ../parts/period_bar { show_period }
-import ../rules/books { Books, small_books }
+import ../rules/books { Books, read, small_books }
+import ../rules/contracts { ane_on_contract, late_start }
 import ../rules/generated { Plan }
-import ../rules/members { Booking, Member, Timesheet, month_of }
+import ../rules/members { Booking, Member, Person, Timesheet, month_of }
 import ../rules/model
+import ../rules/reporting { submit_next }
 import ../rules/spans { day }
 import ../rules/terms { Terms }
 import ./statement { rows_of }
@@ -180,4 +182,61 @@ test "in a month that's partly in the period, the hours left out count by its da
   expect (tab.attribute(css(".months li:nth-child(4) .column"), "aria-label") else "").ends_with(
     "Over the hours worked: 30 h"
   )
+}
+
+fn notes_in(books: Books) -> List<Text> { open_with(books, "/#statement").texts(css(".notes li")) }
+
+test "a declaration divides by the contract hours, and its table gives the hours worked" {
+  tab = open_with(ane_on_contract(), "/#statement")
+  expect tab.texts(css(".notes li")) == [
+    "A twelfth of 1,720 contract hours a year for each month with hours scheduled, by its days in the period, comes to 1,720 h.",
+    "Hourly cost: €36,000.00 ÷ 1,720 contract hours = €20.93.",
+    "1,200 h × €20.93 = €25,116.00.",
+  ]
+  expect rows_of(tab, "Hours of Ane", 5).last()
+    == "Total hours | 1,800.00 | 0.00 | 600.00 | 1,200.00"
+  expect tab.texts(css(".conclusion b")) == ["€15,069.60", "€25,116.00"]
+  expect notes_in(late_start())[2..] == [
+    "A twelfth of 1,720 contract hours a year for each month with hours scheduled, by its days in the period, comes to 1,075 h.",
+    "Hourly cost: €22,500.00 ÷ 1,075 contract hours = €20.93.",
+    "750 h × €20.93 = €15,697.50.",
+  ]
+}
+
+test "a declaration shows how a claim is held to the pay, and then to the limit" {
+  expect notes_in(ane_on_contract(project: 150))[2..] == [
+    "1,800 h × €20.93 = €37,674.00.",
+    "That's more than was paid, so the claim is held to €36,000.00.",
+  ]
+
+  var books = ane_on_contract(elsewhere: 60, ceiling: 20.50)
+  books.set_terms(Terms { ..books.terms, personnel_budget: 20_000 })
+  expect notes_in(books)[4..] == [
+    "1,080 h × €20.50 = €22,140.00, at the funder's ceiling.",
+    "Other grants come first, with 720 h × €20.93 = €15,069.60. That leaves €20,930.40 of the €36,000.00 paid, and the claim is held to that.",
+    "The limit on personnel takes off €930.40.",
+  ]
+}
+
+test "a submitted declaration keeps the contract hours that it was submitted with" {
+  var books = ane_on_contract(elsewhere: 60)
+  sent = notes_in(books)
+  submit_next(edit books)
+  _ = books.save_member(2, Person { name: "Ane", contract_hours: each(none, some(1800)) })
+  expect notes_in(books) == sent
+}
+
+// The page wrote this before there were contract hours.
+const submitted_earlier = `{"terms":{"cooperative":"Koop","project":"Trial","funder":"","reference":"","first_day":"2026-01-01","last_day":"2026-12-31","funding_rate":50.00,"equipment":{},"materials":{},"travel":{},"subcontracting":{}},"members":[{"id":2,"person":{"name":"Ane","role":"Engineer"},"sheets":[{"month":"2026-03","pay":3200.00,"contributions":1000.00,"scheduled":140.00,"absent":0.00,"project":100.00,"bookings":[{"grant":1,"hours":60.00}]}]}],"other_grants":[{"id":1,"name":"Itsas"}],"next_id":4,"submitted":[{"report":{"terms":{"cooperative":"Koop","project":"Trial","funder":"","reference":"","first_day":"2026-01-01","last_day":"2026-12-31","funding_rate":50.00,"equipment":{},"materials":{},"travel":{},"subcontracting":{}},"statement":{"period":{"place":0,"days":{"first":"2026-01-01","last":"2026-12-31"},"grant":{"first":"2026-01-01","last":"2026-12-31"}},"sections":[{"category":"personnel","earlier":0.00,"lines":[{"id":2,"name":"Ane","outcome":{"entered":4200.00,"claimed":2400.00,"claimed_twice":600.00,"over_ceiling":0.00,"over_limit":0.00,"no_hours":0.00,"other_grants":1200.00,"other_work":0.00,"other_period":0.00,"outside_period":0.00,"rounding":0.00},"hours":80.00,"earlier":0.00}],"total":{"entered":4200.00,"claimed":2400.00,"claimed_twice":600.00,"over_ceiling":0.00,"over_limit":0.00,"no_hours":0.00,"other_grants":1200.00,"other_work":0.00,"other_period":0.00,"outside_period":0.00,"rounding":0.00}},{"category":"equipment","earlier":0.00,"lines":[],"total":{"entered":0.00,"claimed":0.00,"claimed_twice":0.00,"over_ceiling":0.00,"over_limit":0.00,"no_hours":0.00,"other_grants":0.00,"other_work":0.00,"other_period":0.00,"outside_period":0.00,"rounding":0.00}},{"category":"materials","earlier":0.00,"lines":[],"total":{"entered":0.00,"claimed":0.00,"claimed_twice":0.00,"over_ceiling":0.00,"over_limit":0.00,"no_hours":0.00,"other_grants":0.00,"other_work":0.00,"other_period":0.00,"outside_period":0.00,"rounding":0.00}},{"category":"travel","earlier":0.00,"lines":[],"total":{"entered":0.00,"claimed":0.00,"claimed_twice":0.00,"over_ceiling":0.00,"over_limit":0.00,"no_hours":0.00,"other_grants":0.00,"other_work":0.00,"other_period":0.00,"outside_period":0.00,"rounding":0.00}},{"category":"subcontracting","earlier":0.00,"lines":[],"total":{"entered":0.00,"claimed":0.00,"claimed_twice":0.00,"over_ceiling":0.00,"over_limit":0.00,"no_hours":0.00,"other_grants":0.00,"other_work":0.00,"other_period":0.00,"outside_period":0.00,"rounding":0.00}}],"total":{"entered":4200.00,"claimed":2400.00,"claimed_twice":600.00,"over_ceiling":0.00,"over_limit":0.00,"no_hours":0.00,"other_grants":1200.00,"other_work":0.00,"other_period":0.00,"outside_period":0.00,"rounding":0.00}},"adjustments":[],"requested":1200.00},"declarations":[{"id":2,"person":{"name":"Ane","role":"Engineer"},"months":[{"month":"2026-03","days":31,"hours":{"claimable":80.00,"twice":20.00,"other_grants":40.00,"other_work":0.00}}],"hours":{"claimable":80.00,"twice":20.00,"other_grants":40.00,"other_work":0.00},"other_grants":["Itsas"],"left_out":20.00,"estimated":[],"without_hours":[],"cost_with_hours":4200.00,"hourly_cost":30.00,"rate":30.00}]}]}`
+
+test "a declaration that was submitted before there were contract hours stays as it was" {
+  var earlier = read(submitted_earlier) else panic("they're refused")
+  expect json.encode(earlier) == submitted_earlier
+  _ = earlier.save_member(2, Person { name: "Ane", contract_hours: 1720 })
+  expect notes_in(earlier) == [
+    "Other grants: Itsas.",
+    "A further 20 h on the timesheet didn't fit in the hours worked, and aren't claimed.",
+    "Hourly cost: €4,200.00 ÷ 140 h = €30.00.",
+    "80 h × €30.00 = €2,400.00.",
+  ]
 }
