@@ -10,7 +10,7 @@ import ./rules/units { Euros }
 import ./tracing { Finding }
 import ./wording { hours }
 
-// A cut has a negative amount, and an estimate or a slip in a timesheet has none.
+// A cut has a negative amount, and what's said of a timesheet has none.
 pub data Check {
   id: Id,
   category: Category,
@@ -20,19 +20,20 @@ pub data Check {
   amount: Euros?,
 }
 
-// Returns the cuts, largest first, then the slips, and last the estimates.
+// Returns the cuts, largest first, then the claims that are held to the pay, then the slips, and last the estimates.
 pub fn list(books: Books, period: Period, findings: [Finding]) -> List<Check> {
   cuts = findings.filter(finding => finding.cause.is_cut).sorted_by(finding => -finding.amount)
-  var slips = List<Check>(), estimates = List<Check>()
+  var holds = List<Check>(), slips = List<Check>(), estimates = List<Check>()
   for member in books.members {
     working = personnel.work_out(member, period, books.terms.hourly_ceiling)
+    if tracing.hold_in(working) is some(summary) { holds.push(of_timesheet(member, summary, "claimed")) }
     if slips_in(working) is some(summary) { slips.push(of_timesheet(member, summary, "rounding")) }
     if tracing.estimate_in(working) is some(summary) {
       estimates.push(of_timesheet(member, summary, "outside_period"))
     }
   }
 
-  cuts.map(of_cut) + slips + estimates
+  cuts.map(of_cut) + holds + slips + estimates
 }
 
 // `carrier` is the first open period.

@@ -12,7 +12,7 @@ import ./rules/spans { Span }
 import ./rules/spreading
 import ./rules/statement { Line, Section, Statement }
 import ./rules/terms { Category }
-import ./rules/units { Euros }
+import ./rules/units { Euros, cost_of }
 import ./wording { dates, euros, hours, percent }
 
 pub data Finding {
@@ -73,6 +73,28 @@ fn limit_reason(section: Section) -> Text {
 
 fn member_reason(cause: Cause, member: Member, books: Books, period: Period) -> Text {
   working = personnel.work_out(member, period, books.terms.hourly_ceiling)
+  reason = plain_reason(cause, working, books, period)
+  contract_hours = working.contract_hours else return reason
+  if cause is :no_hours | :other_period | :outside_period { return reason }
+
+  amount = working.outcome.amount_for(cause)
+  is_short = amount < (in_full(cause, working) else amount)
+  short = if is_short { " The pay covers only {euros(amount)} of that." } else { "" }
+  "{reason}{short} The hourly cost is from {wording.contract_hours(contract_hours)}."
+}
+
+// Returns what a cause's hours come to, if it's one that the pay may not cover.
+fn in_full(cause: Cause, working: MemberWorking) -> Euros? {
+  (split, hourly_cost) = (working.hours, working.hourly_cost)
+  match cause {
+    :other_grants => cost_of(split.other_grants, hourly_cost)
+    :claimed_twice => cost_of(split.twice, hourly_cost)
+    :over_ceiling => cost_of(split.claimable, hourly_cost) - cost_of(split.claimable, working.rate)
+    else => none
+  }
+}
+
+fn plain_reason(cause: Cause, working: MemberWorking, books: Books, period: Period) -> Text {
   at_cost = "at {euros(working.hourly_cost)} an hour"
   match cause {
     :claimed_twice => {
@@ -89,6 +111,7 @@ fn member_reason(cause: Cause, member: Member, books: Books, period: Period) -> 
       )
       "{hours(working.hours.other_grants)} on {locale.list(names.map(grant => Text(grant.name)))}, {at_cost}."
     }
+    :other_work if working.contract_hours is some(all) => "{hours(personnel.unused_of(all, working.hours))} that neither this project nor another grant has, {at_cost}."
     :other_work if working.hours.total() == 0 =>
       "No hours were worked in {wording.the_period(period)}."
     :other_work => "{hours(working.hours.other_work)} on the cooperative's other work, {at_cost}."
@@ -113,6 +136,12 @@ fn months_without_hours(working: MemberWorking) -> Text {
 pub fn estimate_in(working: MemberWorking) -> Text? {
   months = months_where(working, month => month.is_estimate())
   if months.is_empty() { none } else { wording.estimate(months.map(month => month.sheet.month)) }
+}
+
+// Returns none unless the claim is held to the pay.
+pub fn hold_in(working: MemberWorking) -> Text? {
+  held = try working.held_to_pay()
+  "Hours on grants exceed the contract hours, so {euros(held.wanted)} is held to the {euros(working.outcome.claimed)} of pay that's left"
 }
 
 fn days_in_other_periods(span: Span, period: Period) -> Int {

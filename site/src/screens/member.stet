@@ -7,6 +7,7 @@ import ../parts/sheet_rows
 import ../parts/timesheet { Timesheet }
 import ../rules/members { Member }
 import ../store
+import ../tracing
 import ../wording { euros, hours }
 import ./members as list { MemberForm }
 
@@ -31,7 +32,12 @@ pub view MemberScreen(member: Member) {
       <dt>"Hourly cost"</dt>
       <dd>{euros(@working.hourly_cost)}</dd>
       <dd>
-        "{euros(@working.cost_with_hours)} ÷ {hours(@working.hours.total())} worked in the period"
+        "{euros(@working.cost_with_hours)} ÷ "
+        if @working.contract_hours is some(count) {
+          "{wording.contract_hours(count)} = {euros(@working.hourly_cost)}"
+        } else {
+          "{hours(@working.hours.total())} worked in the period"
+        }
       </dd>
     </div>
     <div>
@@ -48,6 +54,7 @@ pub view MemberScreen(member: Member) {
       <dd>"Of {euros(@working.outcome.entered)} entered"</dd>
     </div>
   </dl>
+  if tracing.hold_in(@working) is some(summary) { <p class="alert warning">"{summary}."</p> }
   <MonthChart months={@months}/>
   <Timesheet member={member} months={@months}/>
   if store.drawn_up.line(member.id) is some(line) {
