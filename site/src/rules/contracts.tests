@@ -1,4 +1,5 @@
-import ./books { Books, ane_alone }
+import json
+import ./books { Books, ane_alone, read }
 import ./members { Booking, Person, month_of }
 import ./outcome { Outcome }
 import ./personnel { MemberWorking }
@@ -151,4 +152,10 @@ test "other grants come first when the pay doesn't cover every hour" {
     == Outcome(entered: 36_000, claimed: 20_930.40, claimed_twice: 2511.60, other_grants: 12_558)
   expect workings(ane_on_contract(contract_hours: 12, elsewhere: 60))[0].outcome
     == Outcome(entered: 36_000, other_grants: 36_000)
+}
+
+test "saved books aren't read if their contract hours are out of range" {
+  text = json.encode(ane_on_contract())
+  expect read(text) == ane_on_contract()
+  expect read(text.replace("1720.00", each("0", "11.99", "8784.01", "1720.001"))) is none
 }

@@ -1,9 +1,12 @@
 // What the screens say of a member who has contract hours.
 import test_tabs { BrowserTab, css, open_tab }
+import ../parts/period_bar { show_period }
 import ../rules/books { Books }
 import ../rules/contracts { ane_on_contract, crowded_march, late_start }
 import ../rules/members { Person }
 import ./declaration { open_with }
+import ./divisions { divide_after }
+import ./files { open_file }
 
 with test_tabs
 
@@ -70,4 +73,99 @@ test "a member with contract hours but no months has nothing to divide" {
   expect stats(tab)[0] == "€0.00"
   tab.click("Declaration")
   expect tab.count(css(".notes li")) == 0 and tab.texts(css(".conclusion b")) == ["€0.00"]
+}
+
+const field = "Contract hours a year"
+
+fn enter(tab: BrowserTab, text: Str) {
+  tab.click("Edit")
+  tab.type(field, text)
+  tab.click("Save")
+}
+
+// Returns the claim and the hourly cost.
+fn claim_of(tab: BrowserTab) -> List<Text> { [stats(tab)[4], stats(tab)[0]] }
+
+test "clearing the field goes back to the hours worked, and can be undone" {
+  tab = open_with(ane_on_contract(), "/#members/2")
+  enter(tab, "")
+  expect claim_of(tab) == ["€24,000.00", "€20.00"]
+  tab.click("Undo")
+  expect claim_of(tab) == ["€25,116.00", "€20.93"]
+}
+
+test "the form takes 12 to 8,784 with up to two decimals, and says why it refuses anything else" {
+  tab = open_with(ane_on_contract(), "/#members/2")
+  saved = tab.stored(:unsent, "books")
+  (range, number) = ("must be from 12 to 8,784", "with at most 2 decimal places.")
+  for (text, reason) in [
+    ("0", range),
+    ("11.99", range),
+    ("8784.01", range),
+    ("-1720", range),
+    ("full time", number),
+    ("1720.125", number),
+  ] {
+    enter(tab, text)
+    expect tab.has_text(css("dialog .field-error"), reason)
+    tab.click("Cancel")
+    expect tab.stored(:unsent, "books") == saved and tab.is_disabled("Undo")
+  }
+
+  enter(tab, "8784")
+  expect claim_of(tab) == ["€4,908.00", "€4.09"]
+  enter(tab, "1719.5")
+  expect claim_of(tab) == ["€25,116.00", "€20.93"]
+  expect tab.texts(css(".breakdown dd"))[2] == "−€10.87"
+  enter(tab, "12")
+  expect claim_of(tab) == ["€36,000.00", "€3,000.00"]
+}
+
+test "a new member can be given contract hours" {
+  tab = open_tab("/#members")
+  tab.click("Add a member")
+  tab.type("Name", "Ane")
+  tab.type(field, "1720")
+  for target in ["Save", "Edit"] { tab.click(target) }
+  expect tab.value(field) == "1720.00"
+}
+
+test "another tab sees contract hours, and a form that it had open doesn't lose them" {
+  first = open_with(ane_on_contract(contract_hours: none), "/#members/2")
+  second = open_tab("/#members/2")
+  second.click("Edit")
+  second.type("Role in the project", "Engineer")
+  enter(first, "1720")
+  expect second.value(field) == "1720.00"
+
+  // The first press only points out what has changed.
+  for _ in 0..2 { second.click("Save") }
+  expect first.is_visible("Engineer")
+  for tab in [first, second] { expect claim_of(tab) == ["€25,116.00", "€20.93"] }
+}
+
+test "contract hours that are entered after a period was submitted are an adjustment to it" {
+  tab = open_with(ane_on_contract(contract_hours: none), "/")
+  divide_after(tab, "Jun 2026")
+  tab.click("Statement")
+  sent = tab.texts(css(".paper"))
+  expect tab.texts(css(".conclusion b")) == ["€7,200.00", "€12,000.00"]
+  for target in ["Mark as submitted", "Members", "Ane"] { tab.click(target) }
+  enter(tab, "1720")
+  expect_adjusted(tab, sent)
+
+  for target in ["Files", "Save a copy"] { tab.click(target) }
+  colleague = open_tab("/", browser: "colleague")
+  open_file(colleague, "copy.json", tab.downloads()[0].text())
+  tab.reload()
+  for later in [tab, colleague] { expect_adjusted(later, sent) }
+}
+
+fn expect_adjusted(tab: BrowserTab, sent: [Text]) {
+  tab.click("Statement")
+  show_period(tab, 2)
+  expect tab.texts(css(".conclusion b")) == ["€7,869.60", "€12,558.00"]
+  expect tab.texts(css(".declaration .adjustment b")) == ["0 h", "+€558.00"]
+  show_period(tab, 1)
+  expect tab.texts(css(".paper")) == sent
 }

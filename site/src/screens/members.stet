@@ -63,6 +63,13 @@ pub view MemberForm(id: Id?, person: Person?, on.close) {
     <form edits={edit @draft} key={id else 0} on.submit={save(form)}>
       <label>"Name" <input value={edit @draft.name} required/></label>
       <label>"Role in the project" <input value={edit @draft.role}/></label>
+      <label>
+        "Contract hours a year"
+        <input inputmode="decimal" aria-describedby="contract-hint" value={edit @draft.contract_hours}/>
+      </label>
+      <small id="contract-hint" class="muted">
+        "Optional, and for the whole grant. If this is blank, pay is divided by the hours worked."
+      </small>
       <FormButtons problem={@problem} on.cancel={on.close()}/>
     </form>
   </FormDialog>

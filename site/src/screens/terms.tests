@@ -56,3 +56,9 @@ test "a period can't end before it begins, and one that has none of the costs cl
   tab.click("Overview")
   expect tab.texts(css(".ends li")) == ["Outside the grant period €427,942.70"]
 }
+
+test "the clause on hourly cost mentions contract hours" {
+  expect open_tab("/#terms")
+    .texts(css(".clauses > li"))[2]
+    .contains("If a member has contract hours a year, their pay is divided by those instead")
+}
