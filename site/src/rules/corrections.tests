@@ -9,7 +9,7 @@ import ./reporting { Report, Submission, reports_of, submit_next }
 import ./statement { draw_up }
 import ./tally { Entry, Measure }
 import ./terms { Category, Limit, Terms }
-import ./units { Amount, Percent }
+import ./units { Amount, ContractHours, Percent }
 
 // A `Months` picks one of whatever there is, counting round.
 type Correction =
@@ -17,6 +17,7 @@ type Correction =
   | remove(Months)
   | move(Months, Kind)
   | set_terms(Percent, personnel: Amount?, equipment: Limit)
+  | set_contract(Months, ContractHours?)
   | divide(Months)
   | join
 
@@ -43,6 +44,10 @@ fn correct(edit books: Books, correction: Correction) {
     }
     :set_terms(funding_rate, personnel_budget, equipment) =>
       books.set_terms(Terms { ..books.terms, funding_rate, personnel_budget, equipment })
+    :set_contract(pick, contract_hours) => {
+      member = copy books.members[pick % books.members.size]
+      _ = books.save_member(member.id, Person { ..member.person, contract_hours })
+    }
     :divide(pick) => {
       month = books.terms.first_day.year_month().plus_months(pick - 1) else return
       books.divide_after(month) catch _ {}

@@ -5,7 +5,7 @@ import ./members { Booking, HoursWithin, Person, Timesheet }
 import ./purchases { Charge, Expense, Item, Kind, Machine }
 import ./spans { Day, Span }
 import ./terms { Limit, Terms }
-import ./units { Amount, Euros, MonthHours, Percent }
+import ./units { Amount, ContractHours, Euros, MonthHours, Percent }
 
 // Every date is in 2027 or 2028, so that they often overlap, and there's a leap day among them.
 pub type Months = Int where 1 <= it <= 24
@@ -39,6 +39,7 @@ pub data Plan {
   hourly_ceiling: Amount?,
   personnel_budget: Amount?,
   limits: [Limit; 4],
+  contract_hours: [ContractHours?; 3],
   entries: List<Entry>,
 }
 
@@ -65,7 +66,10 @@ pub fn Plan.books(self) -> Books {
   }
 
   for grant in Grant.all { _ = books.save_grant(none, grant.name) }
-  for who in Who.all { _ = books.save_member(none, Person { name: who.name }) }
+  for who in Who.all {
+    _ = books.save_member(none, Person { name: who.name, contract_hours: @contract_hours[Int(who)] })
+  }
+
   for entry in @entries { enter(edit books, entry) }
   books
 }

@@ -166,6 +166,19 @@ pub fn Line.causes(self) -> List<(Text, Int)> {
   ]
 }
 
+// Each month adds a fraction, and only their sum is rounded.
+pub fn contract_hours(member: Member, period: Dates) -> Int? {
+  yearly = (try member.person.contract_hours).units
+  below = 12 * 28 * 29 * 30 * 31
+  var above = 0
+  for sheet in member.sheets {
+    it = month(sheet, period)
+    if sheet.scheduled.units > 0 { above += yearly * it.days_inside * (below / 12 / it.days) }
+  }
+
+  above / below
+}
+
 fn member_line(member: Member, terms: Terms, period: Dates) -> Line {
   months = member.sheets.map(sheet => month(sheet, period))
   entered = member.sheets.sum(sheet => sheet.pay.units + sheet.contributions.units)
@@ -176,22 +189,38 @@ fn member_line(member: Member, terms: Terms, period: Dates) -> Line {
     member.sheets.map(sheet => month(sheet, grant_of(terms))).sum(it => it.pay + it.no_hours)
   line.other_period = in_grant - pay - line.no_hours
   line.outside_period = entered - in_grant
-  if worked == 0 { return Line { ..line, other_work: pay } }
+  contract = contract_hours(member, period)
+  divisor = contract else worked
+  if divisor == 0 { return Line { ..line, other_work: pay } }
 
   // An hour that was worked is wanted by this project, by other grants, by both or by neither.
   ours = months.sum(it => it.claimed)
   both = months.sum(it => max(min(it.recorded, it.worked) + it.elsewhere - it.worked, 0))
   theirs = months.sum(it => it.elsewhere) - both
-  neither = months.sum(it => max(it.worked - it.recorded - it.elsewhere, 0))
+  neither = if contract is some(hours) {
+    max(hours - ours - both - theirs, 0)
+  } else {
+    months.sum(it => max(it.worked - it.recorded - it.elsewhere, 0))
+  }
 
-  hourly = pay * 100 / worked
+  hourly = pay * 100 / divisor
   line.hours = ours
   line.claimed = ours * min(hourly, terms.hourly_ceiling?.units else hourly) / 100
   line.over_ceiling = ours * hourly / 100 - line.claimed
   line.claimed_twice = both * hourly / 100
   line.other_grants = theirs * hourly / 100
   line.other_work = neither * hourly / 100
-  line.rounding = pay - [ours, both, theirs, neither].sum(hours => hours * hourly / 100)
+
+  // With contract hours the pay may run out, and what comes later then has less.
+  if contract is not none {
+    line.other_grants = min(line.other_grants, pay)
+    line.claimed_twice = min(line.claimed_twice, pay - line.other_grants)
+    left = max(pay - (both + theirs) * hourly / 100, 0)
+    line.claimed = min(line.claimed, left)
+    line.over_ceiling = min(line.over_ceiling, left - line.claimed)
+  }
+
+  line.rounding = pay - [line.claimed, line.over_ceiling, line.claimed_twice, line.other_grants, line.other_work].sum()
   line
 }
 

@@ -88,6 +88,13 @@ test "a new name adjusts nothing, and a new rate applies to all that has been cl
   expect adjustments(books) == [[], []] and requests(books) == [14_400, 6600]
 }
 
+test "a new rate leaves nothing unsettled once every period is submitted" {
+  var books = first_year_submitted()
+  submit_next(edit books)
+  books.set_terms(Terms { ..books.terms, funding_rate: 50 })
+  expect outstanding(books, draw_up(books)) == [] and requests(books) == [14_400, 10_800]
+}
+
 test "an adjustment is carried once, and is unsettled when no period is open" {
   var books = first_year_corrected()
   books.divide_after(month_of("2027-06"))

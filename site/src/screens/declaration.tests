@@ -104,13 +104,35 @@ fn modeled_notes(
     )
   }
 
-  if worked > 0 {
-    hourly = pay * 100 / worked
+  contract = model.contract_hours(member, period)
+  if (contract else worked) > 0 {
+    var divisor = in_hours(worked)
+    if contract is some(count) {
+      yearly = member.person.contract_hours?.units else panic("there's a contract")
+      divisor = "{in_hours(count).replace(" h", " contract hours")}"
+      all.push(
+        "A twelfth of {in_hours(yearly).replace(" h", " contract hours")} a year for each month with hours scheduled, by its days in the period, comes to {in_hours(count)}."
+      )
+    }
+
+    hourly = pay * 100 / (contract else worked)
     rate = min(hourly, books.terms.hourly_ceiling?.units else hourly)
     ending = if rate < hourly { ", at the funder's ceiling." } else { "." }
-    amount = figure(line.claimed + line.over_limit)
-    all.push("Hourly cost: €{figure(pay)} ÷ {in_hours(worked)} = €{figure(hourly)}.")
-    all.push("{in_hours(claimed)} × €{figure(rate)} = €{amount}{ending}")
+    (wanted, amount) = (claimed * rate / 100, line.claimed + line.over_limit)
+    all.push("Hourly cost: €{figure(pay)} ÷ {divisor} = €{figure(hourly)}.")
+    all.push("{in_hours(claimed)} × €{figure(rate)} = €{figure(wanted)}{ending}")
+
+    // Each sum is worked out here, and the last one has to reach the model's claim.
+    elsewhere = months.sum(it => it.elsewhere)
+    taken = elsewhere * hourly / 100
+    expect amount == if contract is none { wanted } else { min(wanted, max(pay - taken, 0)) }
+    if amount < wanted and elsewhere == 0 {
+      all.push("That's more than was paid, so the claim is held to €{figure(pay)}.")
+    } else if amount < wanted {
+      all.push(
+        "Other grants come first, with {in_hours(elsewhere)} × €{figure(hourly)} = €{figure(taken)}. That leaves €{figure(amount)} of the €{figure(pay)} paid, and the claim is held to that."
+      )
+    }
   }
 
   if line.over_limit > 0 {
