@@ -1,4 +1,5 @@
 import ./books { plain_terms, small_books, two_years }
+import ./contracts { ane_on_contract }
 import ./generated { Plan }
 import ./members { Person, Timesheet }
 import ./model
@@ -86,6 +87,27 @@ test "the sample's statement matches the plain model" { expect_as_modeled(sample
 test "each line's claim and causes match the plain model" (plan: Plan) {
   set_time_limit(120s)
   expect_as_modeled(plan.books())
+}
+
+// The generated books seldom have other grants taking just some of the pay that a claim needs.
+type AboutAYear = Hours where 900 <= it <= 1900
+type Scheduled = Hours where 0 <= it <= 150
+type Ceiling = Euros where 15 <= it <= 40
+
+test "a claim that's near to the pay matches the plain model" (
+  contract_hours: AboutAYear,
+  project: Scheduled,
+  elsewhere: Scheduled,
+  ceiling: Ceiling,
+) {
+  expect_as_modeled(
+    ane_on_contract(
+      contract_hours: contract_hours,
+      project: project,
+      elsewhere: elsewhere,
+      ceiling: ceiling,
+    )
+  )
 }
 
 fn claims_in(books: Books) -> List<Euros> {
