@@ -20,13 +20,17 @@ pub data Check {
   amount: Euros?,
 }
 
-// Returns the cuts, largest first, then the claims that are held to the pay, then the slips, and last the estimates.
+// Returns the cuts, largest first, then the claims that are held to the pay, then the slips, and
+// last the estimates.
 pub fn list(books: Books, period: Period, findings: [Finding]) -> List<Check> {
   cuts = findings.filter(finding => finding.cause.is_cut).sorted_by(finding => -finding.amount)
   var holds = List<Check>(), slips = List<Check>(), estimates = List<Check>()
   for member in books.members {
     working = personnel.work_out(member, period, books.terms.hourly_ceiling)
-    if tracing.hold_in(working) is some(summary) { holds.push(of_timesheet(member, summary, "claimed")) }
+    if tracing.hold_in(working) is some(summary) {
+      holds.push(of_timesheet(member, summary, "claimed"))
+    }
+
     if slips_in(working) is some(summary) { slips.push(of_timesheet(member, summary, "rounding")) }
     if tracing.estimate_in(working) is some(summary) {
       estimates.push(of_timesheet(member, summary, "outside_period"))

@@ -11,22 +11,19 @@ const parts_in_month = 377_580
 pub fn hours_within(yearly: ContractHours, sheets: [Timesheet], period: Span) -> Hours {
   claim result >= 0
   claim result.units
-    == yearly.units * sheets.sum(sheet => parts_within(sheet, period)) / (12 * parts_in_month)
+    == yearly.units
+      * sheets.filter(sheet => sheet.scheduled > 0).sum(sheet => parts_within(sheet, period))
+      / (12 * parts_in_month)
 
-  parts = sheets.sum(sheet => parts_within(sheet, period))
+  parts = sheets.filter(sheet => sheet.scheduled > 0).sum(sheet => parts_within(sheet, period))
   Hours.units(yearly.units * parts / (12 * parts_in_month))
 }
 
 fn parts_within(sheet: Timesheet, period: Span) -> Int {
   spec span = spans.month(sheet.month)
   claim 0 <= result <= parts_in_month
-  claim if sheet.scheduled > 0 {
-    result * span.days() == span.days_within(period) * parts_in_month
-  } else {
-    result == 0
-  }
+  claim result * span.days() == span.days_within(period) * parts_in_month
 
-  if sheet.scheduled == 0 { return 0 }
   month = spans.month(sheet.month)
   month.days_within(period) * (parts_in_month / month.days())
 }

@@ -28,7 +28,30 @@ pub data Declared {
   held_to_pay: HeldToPay? = none,
 }
 
+// The sums that a declaration prints are right, and end at this claim.
+spec fn Declared.leads_to(self, claimed: Euros) -> Bool {
+  divisor = @contract_hours?.units else @hours.total().units
+  wanted = @hours.claimable.units * @rate.units / 100
+  elsewhere = (@hours.twice.units + @hours.other_grants.units) * @hourly_cost.units / 100
+  @hourly_cost.units == (if divisor > 0 { @cost_with_hours.units * 100 / divisor } else { 0 })
+    and if @held_to_pay is some(held) {
+      held.wanted.units == wanted
+        and held.elsewhere.units == elsewhere
+        and claimed.units == max(@cost_with_hours.units - elsewhere, 0)
+        and claimed < held.wanted
+    } else {
+      claimed.units == wanted
+    }
+}
+
 pub fn of(member: Member, books: Books, period: Period) -> Declared {
+  claim result.leads_to(
+    personnel.work_out(member, period, books.terms.hourly_ceiling).outcome.claimed
+  )
+  claim result.person == member.person
+  claim (result.contract_hours is none) == (member.person.contract_hours is none)
+  claim if member.person.contract_hours is none { result.held_to_pay is none }
+
   working = personnel.work_out(member, period, books.terms.hourly_ceiling)
   months = working.months.filter(month => month.days > 0).sorted_by(month => month.sheet.month)
   grants =

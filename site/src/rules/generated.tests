@@ -67,7 +67,10 @@ pub fn Plan.books(self) -> Books {
 
   for grant in Grant.all { _ = books.save_grant(none, grant.name) }
   for who in Who.all {
-    _ = books.save_member(none, Person { name: who.name, contract_hours: @contract_hours[Int(who)] })
+    _ = books.save_member(none, Person {
+      name: who.name,
+      contract_hours: @contract_hours[Int(who)],
+    })
   }
 
   for entry in @entries { enter(edit books, entry) }

@@ -220,7 +220,14 @@ fn member_line(member: Member, terms: Terms, period: Dates) -> Line {
     line.over_ceiling = min(line.over_ceiling, left - line.claimed)
   }
 
-  line.rounding = pay - [line.claimed, line.over_ceiling, line.claimed_twice, line.other_grants, line.other_work].sum()
+  line.rounding = pay
+    - [
+      line.claimed,
+      line.over_ceiling,
+      line.claimed_twice,
+      line.other_grants,
+      line.other_work,
+    ].sum()
   line
 }
 

@@ -65,7 +65,11 @@ pub view MemberForm(id: Id?, person: Person?, on.close) {
       <label>"Role in the project" <input value={edit @draft.role}/></label>
       <label>
         "Contract hours a year"
-        <input inputmode="decimal" aria-describedby="contract-hint" value={edit @draft.contract_hours}/>
+        <input
+          inputmode="decimal"
+          aria-describedby="contract-hint"
+          value={edit @draft.contract_hours}
+        />
       </label>
       <small id="contract-hint" class="muted">
         "Optional, and for the whole grant. If this is blank, pay is divided by the hours worked."
