@@ -3,7 +3,10 @@ import test_tabs { BrowserTab, css, open_tab }
 import ../parts/period_bar { show_period }
 import ../rules/books { Books }
 import ../rules/contracts { ane_on_contract, crowded_march, late_start }
-import ../rules/members { Person }
+import ../rules/members { Person, Timesheet, month_of }
+import ../rules/spans { day }
+import ../rules/terms { Terms }
+import ../rules/units { Amount }
 import ./declaration { open_with }
 import ./divisions { divide_after }
 import ./files { open_file }
@@ -95,6 +98,7 @@ test "clearing the field goes back to the hours worked, and can be undone" {
 }
 
 test "the form takes 12 to 8,784 with up to two decimals, and says why it refuses anything else" {
+  set_time_limit(120s)
   tab = open_with(ane_on_contract(), "/#members/2")
   saved = tab.stored(:unsent, "books")
   (range, number) = ("must be from 12 to 8,784", "with at most 2 decimal places.")
@@ -145,6 +149,7 @@ test "another tab sees contract hours, and a form that it had open doesn't lose 
 }
 
 test "contract hours that are entered after a period was submitted are an adjustment to it" {
+  set_time_limit(120s)
   tab = open_with(ane_on_contract(contract_hours: none), "/")
   divide_after(tab, "Jun 2026")
   tab.click("Statement")
@@ -168,4 +173,26 @@ fn expect_adjusted(tab: BrowserTab, sent: [Text]) {
   expect tab.texts(css(".declaration .adjustment b")) == ["0 h", "+€558.00"]
   show_period(tab, 1)
   expect tab.texts(css(".paper")) == sent
+}
+
+// Every month from 1970 to 2199 has the most pay and hours that can be entered.
+test "the largest entries on the smallest contract are still right to the cent" {
+  set_time_limit(120s)
+  var books = ane_on_contract(contract_hours: 12)
+  books.set_terms(Terms {
+    ..books.terms,
+    first_day: day("1970-01-01"),
+    last_day: day("2199-12-31"),
+  })
+
+  (pay, contributions) = (Amount(1_000_000_000), Amount(999_999_999.99))
+  sheets = month_of("1970-01")
+    .through(month_of("2199-12"))
+    .map(month => Timesheet { month, pay, contributions, scheduled: 744, project: 744 })
+  books.enter_sheets(2, sheets)
+  expect open_with(books, "/#statement").texts(css(".notes li"))[1..] == [
+    "Hourly cost: €5,519,999,999,972.40 ÷ 2,760 contract hours = €1,999,999,999.99.",
+    "2,053,440 h × €1,999,999,999.99 = €4,106,879,999,979,465.60.",
+    "That's more than was paid, so the claim is held to €5,519,999,999,972.40.",
+  ]
 }

@@ -32,12 +32,12 @@ pub view Terms() {
     </Clause>
     <Clause title="Hourly cost">
       "A member's hourly cost is their pay and contributions in the period, divided by the hours they worked in it. Those are the hours scheduled, less absences. Pay in a month with no hours scheduled is left out, and isn't claimed. "
-      "If a member has contract hours a year, their pay is divided by those instead: a twelfth for each month that has hours scheduled, by its days in the period. Their claim is never more than the pay that other grants leave. "
       if @terms.hourly_ceiling is some(ceiling) {
         "At most " <b>"{euros(ceiling)} an hour"</b> " is claimed."
       } else {
         "There's " <b>"no ceiling"</b> " on it."
       }
+      " If a member has contract hours a year, their pay is divided by those instead: a twelfth for each month that has hours scheduled, by its days in the period. Their claim is never more than the pay that other grants leave."
     </Clause>
     <Clause title="Hours">
       "In each month, the hours on all projects can't exceed the hours worked. Those that other grants have been charged for come first, and this project has what's left."
