@@ -22,7 +22,8 @@ It opens on the books of a made-up cooperative. Change anything, or choose **Sta
    Divide a long grant into reporting periods there, and choose one at the top of any screen.
 2. Under **Members**, type or paste each month's pay, absences and hours, with the hours that other
    grants have been charged for. Either decimal mark will do. If a month is only partly in the
-   period, enter under the grid how many of its project hours fell within it.
+   period, enter under the grid how many of its project hours fell within it. If the funder divides
+   pay by the hours in a contract, give "Contract hours a year" in the member's form.
 3. Under **Machines** and **Expenses**, enter each price, and what other grants have had of it.
    A machine's screen has a field for its own share in the period that's shown.
 4. **Overview** shows where every cent went, and **Disallowed** gives the reason for each amount.
@@ -52,7 +53,7 @@ no real funder.
 - **The entered costs** are the whole payroll and each whole price, so that the statement can be
   checked against the ledger. So "disallowed" includes ordinary things, such as a machine's other
   years. **Needs a look** lists only adjustments, the cuts to what the project did use, pay with no
-  hours, slips in timesheets, and estimates.
+  hours, claims that are held to the pay, slips in timesheets, and estimates.
 - **An hourly cost** is pay and contributions in the period, divided by the hours worked in it. So
   paid absences raise it, unless the member has contract hours. It's rounded down to the cent, and
   what that loses has a cause of its own.
@@ -96,8 +97,8 @@ no real funder.
   part month counts by its calendar days. The sum is rounded down to a hundredth.
 - **Their hourly cost** is those months' pay and contributions in the period, divided by those
   hours. The hours claimed, on other grants and claimed twice still come from the timesheet.
-- **"Not used on this project"** is the period's contract hours that neither this project nor another
-  grant has, if there are any. The declaration's table still gives the hours worked.
+- **"Not used on this project"** is the period's contract hours that neither this project nor
+  another grant has, if there are any. The declaration's table still gives the hours worked.
 - **A claim is held to the pay that other grants leave.** That only matters when the period's hours
   on all grants are over its contract hours. The hours and the hourly cost stay as they are. The pay
   goes first to "Charged to other grants", then to "Would be claimed twice", then to the claim, and
@@ -139,7 +140,7 @@ These must always hold:
   in hours, and is listed even if only the hours changed. A removed record's has the name that was
   last submitted, and a removed member has no new declaration.
 - **Needs a look** lists the adjustments whichever period is shown, and calls them unsettled if no
-  period is open. Then come cuts, then slips, and estimates last.
+  period is open. Then come cuts, claims that are held to the pay, slips, and estimates last.
 - **A period requests** the funding rate of everything claimed up to and including it, with
   adjustments, rounded down, less what earlier periods requested. If that's negative, it's an
   amount to repay.
@@ -174,8 +175,15 @@ with no gap or overlap, and none is empty.
   says. With no such entry, the month counts by its days.
 - An entry is accepted exactly when it's from 0 to the month's project hours, and changes nothing
   else in the month. That the page's field passes it the right days is only tested.
-- Before limits, a member's claim is exactly those hours at the lower of their hourly cost and the
-  ceiling. It's never more than their pay within the period, in the months with hours scheduled.
+- A member's contract hours in a period are exactly a twelfth for each month with hours scheduled,
+  by its days, with only the sum rounded. Their hourly cost is those months' pay divided by them,
+  or by the hours worked if the member has none, and rounded down.
+- Before limits, a member's claim is exactly the hours claimed at the lower of their hourly cost and
+  the ceiling, or the pay that other grants' hours leave at the hourly cost, if that's less. It can
+  only be less for a member whose hours on all grants are over their contract hours. A claim is
+  never more than their pay within the period, in the months with hours scheduled.
+- The figures that are made for a declaration's sums are right to the cent, and end at the member's
+  claim before limits. That the page prints those figures is only tested.
 - Before limits, months with no hours scheduled make no difference to a member's claim, whatever was
   paid in them. All of that pay within the period is "No hours entered".
 
@@ -246,6 +254,9 @@ are all in the period is kept out of the claim in full.
   text before and after changes to the terms and the records.
 - On fixed books: the order of submitting, the choice of period, how adjustments are named and
   shown, the grant to date, and the notice that today's books differ.
+- That a member with no contract hours has the very words on their declaration that they had before
+  there were any. The model's wording for them is unchanged, and one declaration that an earlier
+  version submitted is read back.
 - On fixed books alone: the wording of each reason, **Needs a look**, the forms, the grid, the
   drawings, the browser's storage, Undo and two tabs at once. Page tests read figures back, and
   compare them with answers that were worked out separately.
