@@ -159,7 +159,12 @@ These must always hold:
 
 ## What's proved
 
-These hold for any books, whenever the calculation returns. The claims are in site/src/rules/.
+These hold for any books, unless the calculation stops with an error. The claims are in
+site/src/rules/. They cover the calculation alone: how the page reads what's typed, stores the books
+and prints the figures is only tested.
+
+The rules for members, purchases and statements are about the books as they are today. A submitted
+period keeps its old figures after a correction, and an adjustment makes up the difference.
 
 **Days.** A month, a useful life, an expense, a charge and the grant period each cover exactly the
 dates that they should, and the days that one shares with the period are counted exactly. That rests
@@ -170,32 +175,38 @@ with no gap or overlap, and none is empty.
 
 - In each month, the hours claimed plus the hours on all other grants are at most the hours
   scheduled less absences, and no month is entered twice. Every recorded hour that fits is claimed.
-- In a month that's partly in the period, an entry counts exactly when it's for that month's days in
-  the period. No more than its hours are then claimed, and other grants give way as the rule above
-  says. With no such entry, the month counts by its days.
-- An entry is accepted exactly when it's from 0 to the month's project hours, and changes nothing
-  else in the month. That the page's field passes it the right days is only tested.
+- In a month that's partly in the period, the project hours entered for that part count exactly
+  when they're for those very days. No more than those hours are then claimed, and other grants give
+  way as the rule above says. With no such entry, the month counts by its days.
+- Such an entry is accepted exactly when it's from 0 to the month's project hours, and it changes
+  nothing else in the month.
 - A member's contract hours in a period are exactly a twelfth for each month with hours scheduled,
   by its days, with only the sum rounded. Their hourly cost is those months' pay divided by them,
   or by the hours worked if the member has none, and rounded down.
-- Before limits, a member's claim is exactly the hours claimed at the lower of their hourly cost and
-  the ceiling, or the pay that other grants' hours leave at the hourly cost, if that's less. It can
-  only be less for a member whose hours on all grants are over their contract hours. A claim is
-  never more than their pay within the period, in the months with hours scheduled.
-- The figures that are made for a declaration's sums are right to the cent, and end at the member's
-  claim before limits. That the page prints those figures is only tested.
+- Before limits, a member's claim is exactly their hours claimed, at their hourly cost or at the
+  ceiling if that's lower. There's one exception: if their hours on all grants are over their
+  contract hours, the claim is held to the pay that other grants' hours leave.
+- A claim is never more than the member's pay within the period, in the months with hours scheduled.
+- The sums on a declaration work out to the cent, and end at the member's claim before limits. That
+  its other details match the timesheet, such as the table of months, is only tested.
 - Before limits, months with no hours scheduled make no difference to a member's claim, whatever was
   paid in them. All of that pay within the period is "No hours entered".
 
-**Purchases.** Before limits, a purchase's claim is exactly the project's share of its cost in the
-period, as far as other grants and earlier periods leave room. A machine's own share counts exactly
-when it's for the period's days. A period's part of a price or a charge is rounded from the grant's
-start, so it's less than a cent over its days' exact share. A charge whose days with the purchase
-are all in the period is kept out of the claim in full.
+**Purchases.**
+
+- Before limits, a purchase's claim is exactly the project's share of its cost in the period, as far
+  as other grants and earlier periods leave room.
+- If another grant's charge falls wholly in the period, the claim is at most what it leaves of the
+  period's cost. So a charge lowers the claim only if the project's share no longer fits.
+- A machine's own share counts exactly when it's for the period's days. That it's saved as it was
+  entered is only tested.
+- Rounding puts a period's part of a price or a charge less than a cent over its days' exact share.
 
 **Each period's statement.**
 
-- Each member and purchase has one line, in its own category, with the exact amount for each cause.
+- Each member and purchase has one line, in its own category, with the amount for each cause worked
+  out for that period. It isn't proved that a purchase's causes agree from one period to the next,
+  and what another grant had can show as "Not used on this project" (see REVIEWS.md).
 - On each line, in each category and in total, the claim and the amounts for each cause add up to
   what was entered, and none is negative. The total entered is all the pay and prices in the books.
 - A category within its limits keeps every line's whole claim. One that's over claims exactly the
@@ -219,13 +230,14 @@ are all in the period is kept out of the claim in full.
 
 - No change can give two records one id, give two members, purchases or grants one name, or leave
   hours or a charge on a grant that isn't there. That covers any change that's added later.
-- Books that are written as JSON read back the same.
-- Saving a record, a set of months or a list of charges is accepted exactly when it keeps the rules,
-  and changes nothing if it's refused. Saving a record again keeps its months or charges, and a new
+- Books that are written as JSON read back the same. That doesn't mean that the browser has kept
+  them: once its storage is full, later changes are lost on a reload (see REVIEWS.md).
+- A record, a set of months or a list of charges is saved as given if it keeps the rules. Otherwise
+  it's refused, and nothing changes. Saving a record again keeps its months or charges, and a new
   one has none.
-- Every month that's filled in ends up with its member, whose other months stay as they were.
-  Changing one charge leaves the others, and removing a record takes no other grant's hours or
-  charges.
+- Saving some of a member's months leaves their other months as they were, and changing one charge
+  leaves the others. Removing a member, a purchase or another grant removes its own hours and
+  charges, and no others.
 
 ## What's checked as it runs
 
