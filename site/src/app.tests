@@ -16,7 +16,7 @@ test "an unknown address shows the overview" {
   expect open_tab("/#nowhere/7").is_visible("Recyclable blades for tidal turbines")
 }
 
-const addresses: List<Text> = [
+pub const addresses: List<Text> = [
   "overview", "terms", "members", "members/4", "machines", "machines/8", "expenses", "other_grants",
   "disallowed", "statement",
 ]

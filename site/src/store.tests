@@ -1,0 +1,112 @@
+import test_tabs { BrowserTab, css, open_tab }
+import ./app { addresses }
+import ./parts/period_bar { show_period }
+import ./parts/timesheet { type_in_cell }
+import ./rules/books { Books, read }
+import ./rules/contracts { ane_on_contract }
+import ./rules/members { month_of }
+import ./screens/declaration { open_with }
+
+with test_tabs
+
+fn is_warned(tab: BrowserTab) -> Bool {
+  tab.texts(css("[role=alert]")).any(text => text.contains("These books aren't saved."))
+}
+
+fn standing(tab: BrowserTab) -> List<Text> {
+  tab.texts(css(".running-total > *, .period-bar .badge"))
+}
+
+fn set_hours(tab: BrowserTab, month: Int, hours: Str) {
+  for target in ["Members", "Ane"] { tab.click(target) }
+  type_in_cell(tab, month, 6, hours)
+}
+
+fn dismiss_all(tab: BrowserTab) {
+  while tab.is_visible("Dismiss") { tab.click("Dismiss") }
+}
+
+fn last_copy(tab: BrowserTab) -> Books {
+  read(tab.downloads().reversed()[0].text()) else panic("the copy isn't sound")
+}
+
+// Two edits and the first half year's submission are made while the storage is full.
+fn open_with_unsaved_work() -> BrowserTab {
+  var books = ane_on_contract(contract_hours: none)
+  books.divide_after(month_of("2026-06"))
+  tab = open_with(books, "/")
+  tab.set_storage_full(true)
+  for month in 1..=2 {
+    set_hours(tab, month, "90")
+    dismiss_all(tab)
+  }
+
+  for target in ["Statement", "Mark as submitted"] { tab.click(target) }
+  tab
+}
+
+test "while the storage is full, the page says so, and offers a copy that has all the work" {
+  tab = open_with_unsaved_work()
+  expect standing(tab) == ["Claimed in Period 1", "€11,600.00", "Submitted"]
+  expect is_warned(tab) and not tab.screen().contains("kept")
+  tab.click("Save a copy")
+  expect last_copy(tab).members[0].sheets.sum(sheet => sheet.project) == 1180
+  expect last_copy(tab).submitted.map(it => it.report.statement.total.claimed) == [11_600]
+
+  tab.click("Reopen this period")
+  expect is_warned(tab) and not tab.screen().contains("kept")
+  for target in ["Cancel", "Files"] { tab.click(target) }
+  expect not tab.screen().contains("kept")
+  tab.reload()
+  expect tab.browser_messages() == ["Leave site?"]
+}
+
+test "the warning is in view on every screen, however far it's scrolled, but isn't printed" {
+  set_time_limit(120s)
+  tab = open_with_unsaved_work()
+  for width in [1280, 700, 390] {
+    tab.resize(width, 700)
+    for fragment in addresses + ["members/2"] {
+      tab.visit("/#{fragment}")
+      tab.scroll_by(css("h1"), 0, 5000)
+      box = tab.bounding_box(css(".unsaved"))
+      expect is_warned(tab) and 0 <= box.y <= 700 - box.height
+      expect not box.overlaps(tab.bounding_box(css(".shell > header")))
+      expect not tab.overflows_horizontally(css("html"))
+      tab.click("Save a copy")
+    }
+  }
+
+  tab.visit("/#statement")
+  tab.set_printing(true)
+  expect not is_warned(tab) and tab.count(css(".paper")) == 2
+}
+
+test "once there's room, the next change saves all the work, and the warning goes" {
+  tab = open_with_unsaved_work()
+  expect is_warned(tab)
+  tab.set_storage_full(false)
+  set_hours(tab, 7, "90")
+  expect not is_warned(tab)
+  tab.reload()
+  expect tab.browser_messages() == []
+  expect standing(tab) == ["Claimed in Period 2", "€11,800.00", "Open"]
+  tab.click("Statement")
+  tab.click("Mark as submitted")
+  expect tab.has_text(css(".toast"), "now kept as they are")
+  show_period(tab, 1)
+  expect standing(tab) == ["Claimed in Period 1", "€11,600.00", "Submitted"]
+}
+
+test "Undo in a tab that couldn't save doesn't erase what another tab has saved since" {
+  (first, second) = (open_with(ane_on_contract(), "/"), open_tab("/"))
+  first.set_storage_full(true)
+  for month in 1..=2 { set_hours(first, month, "90") }
+  first.set_storage_full(false)
+  set_hours(second, 3, "50")
+  theirs = second.stored(:unsent, "books")
+  for target in ["Undo", "Redo"] {
+    first.click(target)
+    expect first.stored(:unsent, "books") == theirs and is_warned(first) and not is_warned(second)
+  }
+}
