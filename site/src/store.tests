@@ -1,3 +1,4 @@
+import random
 import test_tabs { BrowserTab, css, open_tab }
 import ./app { addresses }
 import ./parts/period_bar { show_period }
@@ -5,7 +6,9 @@ import ./parts/timesheet { type_in_cell }
 import ./rules/books { Books, read }
 import ./rules/contracts { ane_on_contract }
 import ./rules/members { month_of }
+import ./rules/statement as drawing { press_for_two_years }
 import ./screens/declaration { open_with }
+import ./screens/divisions { divide_after }
 
 with test_tabs
 
@@ -108,5 +111,60 @@ test "Undo in a tab that couldn't save doesn't erase what another tab has saved 
   for target in ["Undo", "Redo"] {
     first.click(target)
     expect first.stored(:unsent, "books") == theirs and is_warned(first) and not is_warned(second)
+  }
+}
+
+type Step = enter | refused | submit | undo | redo | fill | make_room | reload
+
+fn carry_out(step: Step, tab: BrowserTab, share: Int) {
+  match step {
+    :enter => {
+      tab.visit("/#machines/2")
+      tab.type(css(".period-share input"), "{share}")
+      tab.press("enter")
+    }
+    :refused => divide_after(tab, "Dec 2027")
+    :submit => {
+      tab.click("Statement")
+      if tab.is_visible("Mark as submitted") { tab.click("Mark as submitted") }
+    }
+    :undo => if tab.is_enabled("Undo") { tab.click("Undo") }
+    :redo => if tab.is_enabled("Redo") { tab.click("Redo") }
+    :fill => tab.set_storage_full(true)
+    :make_room => tab.set_storage_full(false)
+    :reload => {
+      asked = tab.browser_messages().size + Int(is_warned(tab))
+      tab.reload()
+      expect tab.browser_messages().size == asked and not is_warned(tab)
+    }
+  }
+}
+
+fn both_periods(tab: BrowserTab) -> List<Text> {
+  var all = List<Text>()
+  for number in [2, 1] {
+    show_period(tab, number)
+    all.append(standing(tab))
+  }
+
+  all
+}
+
+// A few long runs reach more than many short ones, in the time that a page test has.
+test "whatever happens to the storage, each tab shows the books that are saved, or else warns" {
+  set_time_limit(120s)
+  var rng = random.new(each(1, 2, 3))
+  watcher = open_with(press_for_two_years(), "/")  // It makes no changes, so it shows what's saved.
+  tabs = [open_tab("/"), open_tab("/")]
+  steps = Step.all.list() + [Step.enter, Step.enter, Step.undo]
+  for _ in 0..50 {
+    (acting, before) = (tabs[rng.below(2)], watcher.stored(:unsent, "books"))
+    show_period(acting, 1 + rng.below(2))
+    carry_out(steps[rng.below(steps.size)], acting, rng.below(50))
+    for tab in tabs {
+      expect is_warned(tab) or both_periods(tab) == both_periods(watcher)
+    }
+
+    if watcher.stored(:unsent, "books") != before { expect not is_warned(acting) }
   }
 }
