@@ -34,6 +34,15 @@ It opens on the books of a made-up cooperative. Change anything, or choose **Sta
 Any change can be undone until the page is closed or reloaded, or another tab changes the books. Two
 tabs can edit one month, and if both change the same cell, the later entry stands.
 
+The browser has room for about 5 million characters. Each submission takes about 300 for every
+member and purchase, so 40 members and 1,100 expenses fill it at about the 13th, and 10 members and
+200 expenses would last for some 70.
+
+While the books on screen aren't saved, every screen has a warning that offers to save a copy, and
+the browser asks before the page is closed or reloaded. The warning goes once a change is saved,
+with all the earlier ones. If another tab has saved meanwhile, or the site has been updated, this
+tab may never be able to: save a copy, and reload.
+
     stet run --watch    # serves it at http://127.0.0.1:8080
     stet test           # runs the tests, some of them in Chromium
     stet prove          # proves the claims
@@ -231,7 +240,7 @@ with no gap or overlap, and none is empty.
 - No change can give two records one id, give two members, purchases or grants one name, or leave
   hours or a charge on a grant that isn't there. That covers any change that's added later.
 - Books that are written as JSON read back the same. That doesn't mean that the browser has kept
-  them: once its storage is full, later changes are lost on a reload (see REVIEWS.md).
+  them, and the warning when it hasn't is only tested.
 - A record, a set of months or a list of charges is saved as given if it keeps the rules. Otherwise
   it's refused, and nothing changes. Saving a record again keeps its months or charges, and a new
   one has none.
@@ -269,6 +278,8 @@ with no gap or overlap, and none is empty.
 - That a member with no contract hours has the very words on their declaration that they had before
   there were any. The model's wording for them is unchanged, and one declaration that an earlier
   version submitted is read back.
+- That the page never shows unsaved books without saying so. Two tabs take random steps while the
+  storage fills and empties. A tab that's left open across an update was only tried by hand.
 - On fixed books alone: the wording of each reason, **Needs a look**, the forms, the grid, the
   drawings, the browser's storage, Undo and two tabs at once. Page tests read figures back, and
   compare them with answers that were worked out separately.

@@ -95,6 +95,12 @@ main h2, dialog h2 { font-family: var(--font-heading); font-size: 1.35rem }
 
 .timesheet:has(input) + .grid-news:not(:empty) { background: var(--destructive-soft); color: var(--destructive) }
 
+/* The warning stays in view, since the change that couldn't be saved may be far down the screen.
+   On a phone it's below the first of the frame's two bars. */
+.unsaved { position: sticky; top: calc(var(--look-bars) / 2); z-index: 5; display: flex; align-items: center; gap: 1rem; max-width: none }
+.unsaved p { flex: 1; margin: 0; max-width: none }
+html:has(.unsaved) { scroll-padding-top: 10rem }
+
 /* Fields side by side, as far as there's room. */
 .pair { display: grid; grid-template-columns: repeat(auto-fit, minmax(11rem, 1fr)); gap: 1rem; align-items: start }
 

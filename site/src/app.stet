@@ -10,7 +10,7 @@ import ./address { Address, Screen }
 import ./parts/period_bar { Differences, PeriodBar }
 import ./rules/outcome { Cause }
 import ./screens/disallowed { Disallowed }
-import ./screens/files { FilesDialog }
+import ./screens/files { FilesDialog, UnsavedWarning }
 import ./screens/member { MemberScreen }
 import ./screens/members { Members }
 import ./screens/other_grants { OtherGrants }
@@ -54,6 +54,7 @@ view Page() {
     <title>"{@here.screen.label} · Behin"</title>
     <Sidebar/>
     <main id="screen" class="flow" tabindex="-1">
+      if store.is_unsaved { <UnsavedWarning/> }
       if store.is_unreadable {
         <p class="alert danger" role="alert">
           "The books that this browser had saved couldn't be read, so this is the sample. Open a saved copy from Files."

@@ -23,6 +23,7 @@ live slot = storage.slot(
   sample.sample_books(),
   from_text: books.read,
   area: :unsent,
+  shows_notice: false,
   on.outside_change: @history.clear(),
 )
 
@@ -52,6 +53,9 @@ pub live findings = tracing.findings(@current, @drawn_up)
 pub live is_sample = @current == sample.sample_books()
 pub live is_unreadable = @slot.is_unreadable
 
+// The books on screen have changes that the browser hasn't kept. The next save includes them.
+pub live is_unsaved = @slot.has_failed
+
 pub live can_undo = @history.can_undo()
 pub live can_redo = @history.can_redo()
 
@@ -72,10 +76,13 @@ pub fn change<R: Owned, E>(make_change: pure fn(edit Books) -> R fails E) -> R f
 
 pub fn undo_change() {
   var restored = copy @current
-  if @history.undo(edit restored) { @slot.set(restored) }
+  if @history.undo(edit restored) { restore(restored) }
 }
 
 pub fn redo_change() {
   var restored = copy @current
-  if @history.redo(edit restored) { @slot.set(restored) }
+  if @history.redo(edit restored) { restore(restored) }
 }
+
+// A tab that couldn't save doesn't hear of other tabs' changes, and `set` would erase them.
+fn restore(restored: Books) { @slot.change(books => books = copy restored) }

@@ -17,7 +17,12 @@ pub view FilesDialog(on.close) {
   <dialog.Dialog aria-label="Files" on.close={on.close()}>
     <h2>"Files"</h2>
     <p>
-      "The books are kept in this browser, and sent nowhere. Save a copy to keep them safe, or to hand them to a colleague."
+      if store.is_unsaved {
+        "These books aren't saved in this browser, and are sent nowhere."
+      } else {
+        "The books are kept in this browser, and sent nowhere."
+      }
+      " Save a copy to keep them safe, or to hand them to a colleague."
     </p>
     <div class="pair">
       <button class="primary" on.click={save_copy()}>
@@ -52,6 +57,23 @@ pub view FilesDialog(on.close) {
     </div>
     <footer><button class="ghost" on.click={on.close()}>"Close"</button></footer>
   </dialog.Dialog>
+}
+
+pub view UnsavedWarning() {
+  task ask_first {
+    await router.ask_before_leaving("Leave without saving the books?")
+  }
+
+  <div class="alert danger unsaved screen-only" role="alert">
+    <p>
+      <b>"These books aren't saved."</b>
+      " Closing or reloading the page loses your latest changes."
+      <span class="wide-only">
+        " This browser's storage may be full or blocked, or another tab may have newer books."
+      </span>
+    </p>
+    <button on.click={save_copy()}><Icon name={icons.download}/>"Save a copy"</button>
+  </div>
 }
 
 fn save_copy() {

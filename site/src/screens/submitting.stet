@@ -20,7 +20,9 @@ pub view SubmitButton() {
 fn submit(period: Period) {
   store.change(books => books.submit(period.days)) catch refusal { return refuse(refusal) }
   store.choose_period(period.place)  // Otherwise the next period would take its place.
-  toasts.show("These pages and their CSV files are now kept as they are.")
+  if not store.is_unsaved {
+    toasts.show("These pages and their CSV files are now kept as they are.")
+  }
 }
 
 action reopen() {
@@ -29,7 +31,7 @@ action reopen() {
   kept = copy (store.current.submitted.last() else return)
   is_agreed = await dialog.confirm(
     "Reopen {wording.dates(kept.report.statement.period.days)}?",
-    detail: "The statement, declarations and CSV files that were kept are dropped, and the period follows today's books again.",
+    detail: "The statement, declarations and CSV files that were submitted are dropped, and the period follows today's books again.",
     accept: "Reopen",
     is_destructive: true,
   )
