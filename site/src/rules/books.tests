@@ -74,6 +74,18 @@ test "a name that's pasted with a mark that can't be seen is still the same name
   expect books.save_member(none, Person { name: "\u{feff}Ane" }) fails Refusal.name_taken
 }
 
+test "a space doesn't make a new name, but punctuation does" {
+  expect_one_name("FRA 2026/114", ["FRA2026/114"])
+  expect_one_name("J. M. Agirre", ["J.M. Agirre"])
+  expect_one_name("Itsas", ["It sas"])
+  expect_one_name("F-001", ["F - 001"])
+
+  var books = Books(plain_terms())
+  for name in ["F-001", "F001"] {
+    expect books.save_purchase(none, :machine(Machine { ..lathe(), name })) succeeds
+  }
+}
+
 fn characters_that_are(property: Str) -> List<Char> {
   var all = List<Char>()
   for range in (unicode.property_ranges(property) else panic("there's no such property")).chunks(

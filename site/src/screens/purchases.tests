@@ -1,4 +1,6 @@
 import test_tabs { BrowserTab, css, open_tab }
+import ../rules/contracts { ane_on_contract }
+import ./declaration { open_with }
 
 with test_tabs
 
@@ -79,4 +81,34 @@ test "each part of a price that isn't claimed has its reason" {
   tab.visit("/#expenses/13")
   expect tab.texts(css(".breakdown small"))
     == ["It falls on 27 Jan 2026 – 29 Jan 2026, wholly outside the period."]
+}
+
+fn add_invoice(tab: BrowserTab, name: Str, price: Str) {
+  for target in ["Expenses", "Add an expense"] { tab.click(target) }
+  for (field, text) in [
+    ("Name", name),
+    ("Category", "Materials"),
+    ("Price in €", price),
+    ("Date", "2026-03-01"),
+  ] {
+    tab.type(field, text)
+  }
+
+  tab.click("Save")
+}
+
+test "an invoice can't be claimed again by leaving out a space, in a new name or a changed one" {
+  tab = open_with(ane_on_contract(), "/")
+  add_invoice(tab, "FRA 2026/114", "5000")
+  add_invoice(tab, "FRA2026/114", "5000")
+  expect tab.has_text(css("dialog .alert"), "already in the books")
+  tab.click("Cancel")
+
+  add_invoice(tab, "FRA 2026/115", "0")
+  tab.click("Edit")
+  tab.type("Name", "FRA2026/114")
+  tab.click("Save")
+  expect tab.has_text(css("dialog .alert"), "already in the books")
+  for target in ["Cancel", "Overview"] { tab.click(target) }
+  expect tab.texts(css(".limits span"))[2] == "€5,000.00, no limit"
 }
