@@ -1,8 +1,13 @@
 import json
+import messages
 import test_tabs { BrowserTab, css, open_tab }
-import ./rules/books { plain_terms }
+import ./rules/books { plain_terms, read }
 import ./rules/contracts { ane_on_contract }
 import ./rules/members { Person }
+import ./rules/names { Written, key_of }
+import ./rules/purchases { Expense }
+import ./rules/spans { day }
+import ./rules/statement
 import ./screens/files { open_file }
 
 pub fn needs_a_look(tab: BrowserTab) -> List<Text> {
@@ -50,4 +55,46 @@ test "a grant that was saved twice is listed until one is renamed, even with no 
   tab.type("Name", "Olatu")
   tab.click("Save")
   expect needs_a_look(tab) == [] and tab.is_visible("No costs have been entered yet")
+}
+
+fn checks_in(books: Books, period: Period) -> List<Check> {
+  list(books, period, tracing.findings(books, statement.draw_up(books)[period.place]))
+}
+
+type Record = member | purchase | grant
+
+test "of any names that saved books can have, just those that have a twin are listed" (
+  entered: List<(Record, Written)>,
+) with Intl = messages.English {} {
+  var books = Books(plain_terms()), saved = List<(Record, Written)>()
+  for (record, written) in entered {
+    // No version has saved such a pair.
+    if saved.any(it => it.0 == record and key_of(it.1.text()) == key_of(written.text())) {
+      continue
+    }
+
+    name = "<{saved.size}>"
+    _ = match record {
+      :member => books.save_member(none, Person { name })
+      :grant => books.save_grant(none, name)
+      :purchase => books.save_purchase(none, :expense(Expense {
+        name,
+        kind: :travel,
+        price: 1,
+        first_day: day("2026-03-01"),
+      }))
+    }
+
+    saved.push((record, written))
+  }
+
+  var text = json.encode(books)
+  for i, (_, written) in saved {
+    text = text.replace("\"<{i}>\"", json.encode(written.text()))
+  }
+
+  opened = read(text) else panic("the books are refused")
+  twins = saved.filter(a => saved.count(b => a.0 == b.0 and a.1.is_like(b.1)) > 1)
+  expect checks_in(opened, opened.periods()[0]).map(check => check.name).sorted()
+    == twins.map(it => it.1.text()).sorted()
 }
