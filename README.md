@@ -62,7 +62,8 @@ no real funder.
 - **The entered costs** are the whole payroll and each whole price, so that the statement can be
   checked against the ledger. So "disallowed" includes ordinary things, such as a machine's other
   years. **Needs a look** lists only adjustments, the cuts to what the project did use, pay with no
-  hours, claims that are held to the pay, slips in timesheets, and estimates.
+  hours, claims that are held to the pay, names that were entered twice, slips in timesheets, and
+  estimates.
 - **An hourly cost** is pay and contributions in the period, divided by the hours worked in it. So
   paid absences raise it, unless the member has contract hours. It's rounded down to the cent, and
   what that loses has a cause of its own.
@@ -94,9 +95,11 @@ no real funder.
   whether this project's use really came after June.
 - **A category** may have a budget, a share of the personnel claimed, or both. Its lines share a cut
   in proportion, and the odd cents go to the later ones. There are no overheads.
-- **A name can't be entered twice,** whatever its case, accents, spacing or invisible characters.
-  Two like invoices need two names. Saved books still open if two names differ only by an unusual
-  space or an invisible character, but neither record can be saved until one is renamed or removed.
+- **A name can't be entered twice** among the members, the purchases or the other grants. Case,
+  accents, spaces and invisible characters make no difference, but punctuation does, so "F - 001" is
+  "F-001" and "F001" isn't. Two like invoices need two names.
+- **Older books may have such a pair,** and open with both claimed. Until one is renamed or removed,
+  **Needs a look** names both, and neither's form can be saved with that name.
 
 ### Contract hours
 
@@ -149,7 +152,7 @@ These must always hold:
   in hours, and is listed even if only the hours changed. A removed record's has the name that was
   last submitted, and a removed member has no new declaration.
 - **Needs a look** lists the adjustments whichever period is shown, and calls them unsettled if no
-  period is open. Then come cuts, claims that are held to the pay, slips, and estimates last.
+  period is open. Then come cuts, claims that are held to the pay, names, slips, and estimates last.
 - **A period requests** the funding rate of everything claimed up to and including it, with
   adjustments, rounded down, less what earlier periods requested. If that's negative, it's an
   amount to repay.
@@ -258,8 +261,9 @@ with no gap or overlap, and none is empty.
 
 ## What's only tested
 
-- Which spellings count as one name. The proofs take that as given. Unusual spaces and invisible
-  characters are caught by the saves that are there now, and a new way of saving could miss them.
+- Which spellings count as one name, and that **Needs a look** lists just the pairs in older books.
+  The proofs take the spellings as given. Spaces and invisible characters are caught by the saves
+  that are there now, and a new way of saving could miss them.
 - That adding, changing or removing one charge is accepted whenever it should be. Generated runs
   of changes, which add and remove charges, are compared with plain lists.
 - The list of disallowed amounts, the printed statement, the declarations and both CSV files. Each

@@ -1,27 +1,21 @@
 // What the finance team should look at before they send the statement.
+import locale
+import ./address
 import ./rules/books { Books }
 import ./rules/members { Member }
-import ./rules/names { Id }
+import ./rules/names
 import ./rules/periods { Period }
 import ./rules/personnel { MemberWorking, MonthWorking }
 import ./rules/tally { Entry }
-import ./rules/terms { Category }
 import ./rules/units { Euros }
 import ./tracing { Finding }
 import ./wording { hours }
 
-// A cut has a negative amount, and what's said of a timesheet has none.
-pub data Check {
-  id: Id,
-  category: Category,
-  name: Text,
-  summary: Text,
-  color: Text,
-  amount: Euros?,
-}
+// A cut has a negative amount, and what's said of an entry has none.
+pub data Check { link: Href, name: Text, summary: Text, color: Text, amount: Euros? }
 
-// Returns the cuts, largest first, then the claims that are held to the pay, then the slips, and
-// last the estimates.
+// Returns the cuts, largest first, then the claims that are held to the pay, the names that were
+// entered twice, the slips, and last the estimates.
 pub fn list(books: Books, period: Period, findings: [Finding]) -> List<Check> {
   cuts = findings.filter(finding => finding.cause.is_cut).sorted_by(finding => -finding.amount)
   var holds = List<Check>(), slips = List<Check>(), estimates = List<Check>()
@@ -37,7 +31,7 @@ pub fn list(books: Books, period: Period, findings: [Finding]) -> List<Check> {
     }
   }
 
-  cuts.map(of_cut) + holds + slips + estimates
+  cuts.map(of_cut) + holds + twins_in(books) + slips + estimates
 }
 
 // `carrier` is the first open period.
@@ -55,8 +49,7 @@ pub fn of_adjustment(change: Entry, carrier: Period?) -> Check {
   }
 
   Check {
-    id: change.id,
-    category: change.category,
+    link: address.of_line(change.category, change.id),
     name: change.name,
     summary: "{kind}: {change.category.label}{in_hours}",
     color: "adjustment",
@@ -66,8 +59,7 @@ pub fn of_adjustment(change: Entry, carrier: Period?) -> Check {
 
 fn of_cut(cut: Finding) -> Check {
   Check {
-    id: cut.id,
-    category: cut.category,
+    link: address.of_line(cut.category, cut.id),
     name: cut.name,
     summary: cut.cause.label,
     color: cut.cause.name,
@@ -77,13 +69,47 @@ fn of_cut(cut: Finding) -> Check {
 
 fn of_timesheet(member: Member, summary: Str, color: Str) -> Check {
   Check {
-    id: member.id,
-    category: :personnel,
+    link: address.of_record(:members, member.id),
     name: member.person.name,
     summary,
     color,
     amount: none,
   }
+}
+
+data Named { link: Href, name: Text }
+
+fn twins_in(books: Books) -> List<Check> {
+  members = books.members.map(it => Named {
+    link: address.of_record(:members, it.id),
+    name: it.person.name,
+  })
+
+  purchases = books.purchases.map(it => Named {
+    link: address.of_line(it.item.category(), it.id),
+    name: it.item.name(),
+  })
+
+  grants = books.other_grants.map(it => Named { link: address.of(:other_grants), name: it.name })
+  of_twins(members) + of_twins(purchases) + of_twins(grants)
+}
+
+fn of_twins(records: [Named]) -> List<Check> {
+  var found = List<Check>()
+  for twins in names.twins_among(records.map(record => record.name)) {
+    for place in twins {
+      others = twins.filter(other => other != place).map(other => "“{records[other].name}”")
+      found.push(Check {
+        link: records[place].link,
+        name: records[place].name,
+        summary: "Has the same name as {locale.list(others)}, so rename or remove one",
+        color: "claimed_twice",
+        amount: none,
+      })
+    }
+  }
+
+  found
 }
 
 fn slips_in(working: MemberWorking) -> Text? {

@@ -1,25 +1,27 @@
 // The things that need a look, each with a link to where it can be put right.
-import ../address
 import ../checks
 import ../store
 import ../wording
 
-pub view CheckList() {
-  live all = store.outstanding.map(change => checks.of_adjustment(change, store.first_open))
-    + checks.list(store.current, store.period, store.findings)
+pub live all = store.outstanding.map(change => checks.of_adjustment(change, store.first_open))
+  + checks.list(store.current, store.period, store.findings)
 
-  if @all.is_empty() {
-    <p class="empty">"Nothing has been cut, and the timesheets are in order."</p>
-  }
-  <ul class="list checks">
-    for check in @all key "{check.id} {check.category.name} {check.color}" {
-      <li>
-        <div>
-          <a href={address.of_line(check.category, check.id)}>{check.name}</a>
-          <small><span class="fate" data-fate={check.color}>{check.summary}</span></small>
-        </div>
-        if check.amount is some(amount) { <b>{wording.signed_euros(amount)}</b> }
-      </li>
+pub view CheckList() {
+  <section>
+    <h2>"Needs a look"</h2>
+    if @all.is_empty() {
+      <p class="empty">"Nothing has been cut, and the timesheets are in order."</p>
     }
-  </ul>
+    <ul class="list checks">
+      for check in @all key "{check.link} {check.summary}" {
+        <li>
+          <div>
+            <a href={check.link}>{check.name}</a>
+            <small><span class="fate" data-fate={check.color}>{check.summary}</span></small>
+          </div>
+          if check.amount is some(amount) { <b>{wording.signed_euros(amount)}</b> }
+        </li>
+      }
+    </ul>
+  </section>
 }

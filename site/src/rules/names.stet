@@ -6,18 +6,23 @@ pub type Id = Size
 
 pub type Name = Text where not it.is_blank(), "can't be left blank"
 
-// One person under two spellings would have their hours counted twice, so case, accents and spacing
-// make no difference. Saved books are refused if two names have one key, so a key that made more
-// names alike would lock people out of their books. Widen `is_same_name` instead.
+// Saved books are refused if two names have one key, so a key that made more names alike would lock
+// people out of their books. Widen `likeness_of` instead.
 pub fn key_of(name: Str) -> Text { text_search.fold(name).words().list().join(" ") }
 
-// A name that's pasted may also have a thin space, or a character that can't be seen at all.
-pub fn is_same_name(a: Str, b: Str) -> Bool {
-  key_of(a) == key_of(b) or key_of(as_seen(a)) == key_of(as_seen(b))
+// One person under two spellings would have their hours counted twice, so case, accents and spaces
+// make no difference. A name that's pasted may also have a character that can't be seen at all.
+fn likeness_of(name: Str) -> Text {
+  unicode.words(unicode.split_where(key_of(name), unicode.is_default_ignorable).join("")).join("")
 }
 
-fn as_seen(name: Str) -> Text {
-  unicode.words(unicode.split_where(name, unicode.is_default_ignorable).join("")).join(" ")
+pub fn is_same_name(a: Str, b: Str) -> Bool { likeness_of(a) == likeness_of(b) }
+
+// Returns the places of each set of names that are one name. Only older books have any.
+pub fn twins_among(names: [Text]) -> List<List<Size>> {
+  var places = Map<Text, List<Size>>()
+  for place, name in names { places.get_or_insert(likeness_of(name), []).push(place) }
+  places.values().filter(twins => twins.size > 1)
 }
 
 pub fn are_distinct(names: [Text]) -> Bool {

@@ -24,6 +24,7 @@ pub view Overview() {
   </header>
   <Totals/>
   if store.drawn_up.total.entered == 0 and store.outstanding.is_empty() {
+    if not check_list.all.is_empty() { <CheckList/> }
     <FirstSteps/>
   } else {
     <Results/>
@@ -66,7 +67,7 @@ view Results() {
     </section>
   }
   <div class="columns">
-    <section><h2>"Needs a look"</h2><CheckList/></section>
+    <CheckList/>
     <section>
       <h2>"Category limits"</h2>
       <ul class="limits">
