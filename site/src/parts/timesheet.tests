@@ -1,7 +1,8 @@
 import json
 import test_tabs { BrowserTab, css, open_tab, role }
-import ../rules/books { Books, plain_terms }
+import ../rules/books { Books, ane_alone, plain_terms }
 import ../rules/members { Booking, Person, Timesheet, month_of }
+import ../screens/declaration { open_with }
 
 with test_tabs
 
@@ -257,4 +258,46 @@ test "no cell of a timesheet is cut off, on a wide screen or a narrow one" {
     tab.resize(width, 900)
     expect not tab.overflows_horizontally(css(".timesheet tr[aria-rowindex] > *"))
   }
+}
+
+// Ane's grid is empty, and has no column for Itsas.
+fn open_empty_grid() -> BrowserTab { open_with(ane_alone("2026-12-31", []), "/#members/2") }
+
+fn paste_at(tab: BrowserTab, month: Int, column: Int, text: Str) {
+  tab.click(cell_at(month, column))
+  tab.paste(css(":focus"), text)
+}
+
+test "a paste with another grant's hours is refused until that grant has a column" {
+  tab = open_empty_grid()
+  year = "3000\t0\t150\t0\t100\t80\n".repeat(12)
+  paste_at(tab, 1, 2, year)
+  expect claimed(tab) == "€0.00" and tab.is_disabled("Undo")
+  expect tab.has_text(
+    css(".toast"),
+    "Nothing was pasted, since “80” would land on Worked, which can't be edited. If that's another grant's hours, open its column with Hours on another grant. Otherwise leave that column out.",
+  )
+
+  tab.click("Hours on another grant")
+  tab.click(role(:menuitem, "Itsas"))
+  paste_at(tab, 1, 2, year)
+  expect claimed(tab) == "€16,800.00"
+  expect tab.texts(css(".breakdown div", showing: "Would be claimed twice"))[0]
+    .ends_with("−€7,200.00")
+}
+
+test "a paste that begins with months is refused, since they may be other rows' months" {
+  tab = open_empty_grid()
+  paste_at(tab, 1, 1, "Mar 2026\t3000\t0\t150\t0\t100\nApr 2026\t3000\t0\t150\t0\t100")
+  expect claimed(tab) == "€0.00" and tab.is_disabled("Undo")
+  expect tab.has_text(
+    css(".toast"),
+    "“Mar 2026” would land on Month, which can't be edited. Leave that column out",
+  )
+}
+
+test "a blank may be pasted on a column that can't be edited" {
+  tab = open_empty_grid()
+  paste_at(tab, 1, 2, "3000\t0\t150\t0\t100\t")
+  expect claimed(tab) == "€2,000.00" and tab.count(css(".toast")) == 0
 }
