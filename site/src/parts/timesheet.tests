@@ -1,5 +1,6 @@
 import json
-import test_tabs { BrowserTab, css, open_tab, role }
+import random
+import test_tabs { BrowserTab, css, open_tab, role, wait }
 import ../rules/books { Books, ane_alone, plain_terms }
 import ../rules/members { Booking, Person, Timesheet, month_of }
 import ../screens/declaration { open_with }
@@ -300,4 +301,55 @@ test "a blank may be pasted on a column that can't be edited" {
   tab = open_empty_grid()
   paste_at(tab, 1, 2, "3000\t0\t150\t0\t100\t")
   expect claimed(tab) == "€2,000.00" and tab.count(css(".toast")) == 0
+}
+
+// No such figures make a month impossible.
+fn draw_cell(edit rng: random.Rng, heading: Str) -> Text {
+  if heading == "Scheduled" { return "{100 + rng.below(50)}.00" }
+  if rng.below(2) == 0 { ["", " "][rng.below(2)] } else { "{1 + rng.below(20)}.00" }
+}
+
+test "any block is pasted whole, unless a figure in it has no place, and then nothing changes" {
+  set_time_limit(120s)
+  grants = each(0, 2)
+  tab = open_with_grants(numbered(2), grants)
+  paste_at(tab, 2, 4, "150")
+  headings = tab.texts(css(".timesheet thead th"))
+  entry_end = 6 + grants
+  var rng = random.new(grants), taken = 0
+  for _ in 0..40 {
+    left = rng.below(headings.size)
+    width = 1 + rng.below(headings.size - left)
+    var block =
+      List.filled_by(2, _ => headings[left..left + width].map(it => draw_cell(edit rng, it)))
+    var text = block.map(cells => cells.join("\t") + "\n").join("")
+    tab.click(cell_at(1, left + 1))
+
+    // A single figure fills the cells that are selected.
+    if rng.below(4) == 0 and (left > 4 or left + width <= 3) {
+      for key in List.filled(width - 1, "shift+right") + ["shift+down"] { tab.press(key) }
+      text = "{1 + rng.below(20)}.00"
+      block = List.filled(2, List.filled(width, text))
+    }
+
+    before = [1, 2].map(month => row_of(tab, month)[1..entry_end].list())
+    var after = copy before, has_place = true
+    for row, cells in block {
+      for i, cell in cells {
+        if 1 <= left + i < entry_end {
+          after[row][left + i - 1] = cell.trim()
+        } else if not cell.is_blank() {
+          has_place = false
+        }
+      }
+    }
+
+    tab.paste(css(":focus"), text)
+    expect [1, 2].map(month => row_of(tab, month)[1..entry_end].list())
+      == if has_place { after } else { before }
+    taken += Int(has_place)
+    wait(15s)  // A notice could cover the next cell.
+  }
+
+  expect 5 <= taken <= 35
 }
