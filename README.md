@@ -24,6 +24,8 @@ It opens on the books of a made-up cooperative. Change anything, or choose **Sta
    grants have been charged for. Either decimal mark will do. If a month is only partly in the
    period, enter under the grid how many of its project hours fell within it. If the funder divides
    pay by the hours in a contract, give "Contract hours a year" in the member's form.
+   A paste goes in whole or not at all, and only blanks may land on Month, Worked, Claimed or Check.
+   So leave those columns out, and first open a column for each other grant, up to six at a time.
 3. Under **Machines** and **Expenses**, enter each price, and what other grants have had of it.
    A machine's screen has a field for its own share in the period that's shown.
 4. **Overview** shows where every cent went, and **Disallowed** gives the reason for each amount.
@@ -284,6 +286,7 @@ with no gap or overlap, and none is empty.
   version submitted is read back.
 - That the page never shows unsaved books without saying so. Two tabs take random steps while the
   storage fills and empties. A tab that's left open across an update was only tried by hand.
+- That a paste goes in whole or not at all, on random blocks at every column.
 - On fixed books alone: the wording of each reason, **Needs a look**, the forms, the grid, the
   drawings, the browser's storage, Undo and two tabs at once. Page tests read figures back, and
   compare them with answers that were worked out separately.

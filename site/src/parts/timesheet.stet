@@ -1,6 +1,10 @@
 // A member's months, in a grid that's edited as a spreadsheet is.
+import browser
 import icons { Icon }
+import unicode
 import extra/data_table { Column, column }
+import extra/data_table/cells { Block }
+import extra/data_table/clipboard_text
 import extra/data_table/grid
 import widgets/menus
 import widgets/toasts
@@ -43,6 +47,18 @@ pub view Timesheet(member: Member, months: [MonthWorking]) {
     }
   }
 
+  // The grid would skip the cells that can't be edited and take the rest, so this hears it first.
+  fn check_paste(event: ClipboardEvent) {
+    if @cursor.editing is not none { return }
+    block = @cursor.block else return
+    text = event.clipboard_data?.get_data("text/plain") else return
+    problem = paste_problem(clipboard_text.read(text), block, @table.visible_columns) else return
+    event.prevent_default()
+    event.stop_propagation()
+    @cursor.cancel()  // This clears what it said of the last paste.
+    toasts.show(problem, kind: :error, duration: 12s)
+  }
+
   <section>
     <header>
       <hgroup>
@@ -61,7 +77,13 @@ pub view Timesheet(member: Member, months: [MonthWorking]) {
         " are counted too. There's room for {most_grants} grants at a time, so choose Hours on another grant to see them."
       </p>
     }
-    <grid.Grid table={@table} cursor={@cursor} label="Timesheet" class="timesheet pin-first">
+    <grid.Grid
+      table={@table}
+      cursor={@cursor}
+      label="Timesheet"
+      class="timesheet pin-first"
+      on.mount={element.on_paste(event => check_paste(event), capture: true)}
+    >
       view cell(row, field) {
         <Cell row={row} field={field} text={@table.cell_text(row, field)}/>
       }
@@ -83,6 +105,28 @@ fn shown_grants(wanted: [Id]) -> List<OtherGrant> {
 }
 
 fn is_entry(field: Str) -> Bool { field is not "month" | "worked" | "claimed" | "problem" }
+
+// Returns none unless something but a blank would land on a column that can't be edited. A single
+// value fills the selected block, and any more go in from its corner.
+fn paste_problem(rows: [List<Text>], block: Block, shown: [Column]) -> Text? {
+  is_single = rows.size == 1 and rows[0].size == 1
+  for row in rows {
+    texts = if is_single { List.filled(block.right - block.left + 1, row[0]) } else { copy row }
+    for i, text in texts {
+      target = shown.get(block.left + i) else break  // The grid refuses a paste that's too wide.
+      if is_entry(target.field) or unicode.trim(text).is_empty() { continue }
+      advice = if target.field == "month" {
+        "Leave that column out, and paste at the first month's pay."
+      } else {
+        "If that's another grant's hours, open its column with Hours on another grant. Otherwise leave that column out."
+      }
+
+      return "Nothing was pasted, since “{text.first_bytes(40)}” would land on {target.label}, which can't be edited. {advice}"
+    }
+  }
+
+  none
+}
 
 // The columns to fill in are side by side, so that one paste can cover them all.
 fn columns(grants: [OtherGrant], rows: [Row]) -> List<Column> {

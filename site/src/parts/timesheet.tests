@@ -297,10 +297,15 @@ test "a paste that begins with months is refused, since they may be other rows' 
   )
 }
 
-test "a blank may be pasted on a column that can't be edited" {
+test "only a blank may be pasted on a column that can't be edited" {
   tab = open_empty_grid()
   paste_at(tab, 1, 2, "3000\t0\t150\t0\t100\t")
   expect claimed(tab) == "€2,000.00" and tab.count(css(".toast")) == 0
+
+  // A zero isn't a blank, and what the grid said of the first paste doesn't stay beside the
+  // refusal.
+  tab.paste(css(":focus"), "3000\t0\t150\t0\t90\t0")
+  expect claimed(tab) == "€2,000.00" and not tab.screen().contains("Changed")
 }
 
 // No such figures make a month impossible.
