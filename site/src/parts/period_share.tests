@@ -1,4 +1,5 @@
 import test_tabs { BrowserTab, css, open_tab }
+import ../checks { needs_a_look }
 import ../rules/statement { press_for_two_years }
 import ../screens/declaration { open_with }
 import ../screens/divisions { change_term, divide_after }
@@ -75,4 +76,52 @@ test "a share that was typed for some days isn't saved for others, if another ta
   first.press("enter")
   first.click("Overview")
   expect claimed(second) == "€1,019.17"
+}
+
+// No other grant has had any of the press, and each year has a share of 25%.
+fn open_with_two_shares() -> BrowserTab {
+  var books = press_for_two_years()
+  books.set_charges(2, [])
+  for period in books.periods() { books.set_share(2, period.days, 25) }
+  open_with(books, "/")
+}
+
+fn standing(tab: BrowserTab) -> (Text, List<Text>) { (claimed(tab), needs_a_look(tab)) }
+
+test "shares that stop counting when a division is removed are listed until one is entered" {
+  tab = open_with_two_shares()
+  for number in 1..=2 {
+    show_period(tab, number)
+    expect standing(tab) == ("€3,000.00", [])
+  }
+
+  for target in ["Terms", "Remove the division after Dec 2026"] { tab.click(target) }
+  notice = "The 25% entered for 1 Jan 2026 – 31 Dec 2026 no longer counts. The 25% entered for 1 Jan 2027 – 31 Dec 2027 no longer counts. This period has the usual share of 100%"
+  expect standing(tab) == ("€24,000.00", ["Press | {notice}"])
+  tab.click("Press")
+  expect tab.has_text(css(".period-share"), notice)
+
+  for (text, amount) in [("25", "€6,000.00"), ("100", "€24,000.00"), ("", "€24,000.00")] {
+    tab.visit("/#machines/2")
+    tab.type("Share for 1 Jan 2026 – 31 Dec 2027 in %", text)
+    tab.press("enter")
+    expect tab.has_text(css(".period-share"), "no longer counts") == text.is_empty()
+    expect claimed(tab) == amount and needs_a_look(tab).size == Int(text.is_empty())
+  }
+}
+
+test "a share that stops counting when the last day moves is listed for that period alone" {
+  tab = open_with_two_shares()
+  change_term(tab, "Last day of the period", "2028-03-15")
+  expect standing(tab) == ("€3,000.00", [])
+  show_period(tab, 2)
+  expect standing(tab)
+    == (
+      "€12,000.00",
+      [
+        "Press | The 25% entered for 1 Jan 2027 – 31 Dec 2027 no longer counts. This period has the usual share of 100%",
+      ],
+    )
+  tab.click("Undo")
+  expect standing(tab) == ("€3,000.00", [])
 }
