@@ -1,13 +1,16 @@
 import json
 import messages
 import test_tabs { BrowserTab, css, open_tab }
-import ./rules/books { plain_terms, read }
+import time
+import ./rules/books { plain_terms, read, two_years }
 import ./rules/contracts { ane_on_contract }
-import ./rules/members { Person }
+import ./rules/members { Person, month_of }
 import ./rules/names { Written, key_of }
-import ./rules/purchases { Expense }
-import ./rules/spans { day }
+import ./rules/purchases { Expense, Machine }
+import ./rules/spans { Span, day }
 import ./rules/statement
+import ./rules/terms { Terms }
+import ./rules/units { Percent }
 import ./screens/files { open_file }
 
 pub fn needs_a_look(tab: BrowserTab) -> List<Text> {
@@ -97,4 +100,67 @@ test "of any names that saved books can have, just those that have a twin are li
   twins = saved.filter(a => saved.count(b => a.0 == b.0 and a.1.is_like(b.1)) > 1)
   expect checks_in(opened, opened.periods()[0]).map(check => check.name).sorted()
     == twins.map(it => it.1.text()).sorted()
+}
+
+type Quarter = Int where 0 <= it <= 7
+
+type Move =
+  | share(period: Quarter, Percent?)
+  | divide(Quarter)
+  | join(Quarter)
+  | start(Quarter)
+  | end(Quarter)
+
+fn end_of(quarter: Quarter) -> time.YearMonth {
+  month_of("{2026 + quarter / 4}-{(3 * (quarter % 4 + 1)).zero_pad(2)}")
+}
+
+test "however the dates move, a machine is listed just when a share for some of its days is passed over" (
+  moves: List<Move>,
+) with Intl = messages.English {} {
+  var books = two_years(), entered = List<(Span, Percent)>()
+  press = Machine {
+    name: "Press",
+    price: 36_000,
+    in_service: day("2025-01-01"),
+    life: 36,
+    share: 80,
+  }
+
+  id = books.save_purchase(none, :machine(press))
+  for move in moves {
+    // A move that would leave a period empty is refused, and changes nothing.
+    match move {
+      :share(place, share) => {
+        days = books.periods()[place % books.periods().size].days
+        books.set_share(id, days, share)
+        entered.retain(it => it.0 != days)
+        if share is some(percent) { entered.push((days, percent)) }
+      }
+      :divide(quarter) => books.divide_after(end_of(quarter)) catch _ {}
+      :join(quarter) => books.remove_division(end_of(quarter)) catch _ {}
+      :start(quarter) => {
+        first_day = min(end_of(quarter).last_day(), books.terms.last_day)
+        books.set_terms(Terms { ..books.terms, first_day }) catch _ {}
+      }
+      :end(quarter) => {
+        last_day = max(end_of(quarter).last_day(), books.terms.first_day)
+        books.set_terms(Terms { ..books.terms, last_day }) catch _ {}
+      }
+    }
+  }
+
+  for period in books.periods() {
+    met = entered.filter(it => it.0.first <= period.days.last and period.days.first <= it.0.last)
+    listed = checks_in(books, period)
+    expect listed.size == Int(not met.is_empty() and met.all(it => it.0 != period.days))
+    for check in listed {
+      expect check.name == "Press" and check.summary.ends_with("80%")
+      for (days, share) in entered {
+        expect check.summary.contains(
+          "{wording.percent(share)} entered for {wording.dates(days)} no"
+        ) == met.has((days, share))
+      }
+    }
+  }
 }
