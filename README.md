@@ -64,8 +64,8 @@ no real funder.
 - **The entered costs** are the whole payroll and each whole price, so that the statement can be
   checked against the ledger. So "disallowed" includes ordinary things, such as a machine's other
   years. **Needs a look** lists only adjustments, the cuts to what the project did use, pay with no
-  hours, claims that are held to the pay, names that were entered twice, slips in timesheets, and
-  estimates.
+  hours, claims that are held to the pay, names that were entered twice, machines' shares that have
+  stopped counting, slips in timesheets, and estimates.
 - **An hourly cost** is pay and contributions in the period, divided by the hours worked in it. So
   paid absences raise it, unless the member has contract hours. It's rounded down to the cent, and
   what that loses has a cause of its own.
@@ -138,6 +138,9 @@ These must always hold:
   earlier periods' parts. So is a charge's.
 - **A machine's own share** for a period counts only while a period has those very dates. It's kept
   meanwhile, and counts again if they're put back.
+- **A period with no share of its own** has the machine's usual one. If it overlaps shares that were
+  entered for other dates, **Needs a look** and the machine's screen give those and the usual one.
+  The screen then has the field even in an undivided grant, and entering a share ends the notice.
 - **Before limits, a purchase's claim** is cut to what other grants and earlier periods' claims
   leave of its price, and the cut "Would be claimed twice". Those earlier claims are after limits.
 - **Limits are for the whole grant,** and a share is of the personnel claimed up to and including
@@ -154,7 +157,8 @@ These must always hold:
   in hours, and is listed even if only the hours changed. A removed record's has the name that was
   last submitted, and a removed member has no new declaration.
 - **Needs a look** lists the adjustments whichever period is shown, and calls them unsettled if no
-  period is open. Then come cuts, claims that are held to the pay, names, slips, and estimates last.
+  period is open. Then come cuts, claims that are held to the pay, names, shares, slips, and last
+  estimates.
 - **A period requests** the funding rate of everything claimed up to and including it, with
   adjustments, rounded down, less what earlier periods requested. If that's negative, it's an
   amount to repay.
@@ -212,8 +216,9 @@ with no gap or overlap, and none is empty.
   as other grants and earlier periods leave room.
 - If another grant's charge falls wholly in the period, the claim is at most what it leaves of the
   period's cost. So a charge lowers the claim only if the project's share no longer fits.
-- A machine's own share counts exactly when it's for the period's days. That it's saved as it was
-  entered is only tested.
+- A machine's own share counts exactly when it's for the period's days. If none does, every share
+  that overlaps the period is found, and no other. That a share is saved as it was entered, and that
+  the page then lists those that were found, is only tested.
 - Rounding puts a period's part of a price or a charge less than a cent over its days' exact share.
 
 **Each period's statement.**

@@ -108,6 +108,8 @@ html:has(.unsaved) { scroll-padding-top: 10rem }
 .part-months:empty { display: none }
 .part-months input, .period-share input { max-width: 8rem }
 
+.period-share .alert { margin-block-start: 0.75rem }
+
 .notes { margin: 0; color: var(--muted-foreground) }
 
 .conclusion {

@@ -6,6 +6,7 @@ import ./rules/members { Member }
 import ./rules/names
 import ./rules/periods { Period }
 import ./rules/personnel { MemberWorking, MonthWorking }
+import ./rules/purchases { Purchase }
 import ./rules/tally { Entry }
 import ./rules/units { Euros }
 import ./tracing { Finding }
@@ -15,7 +16,7 @@ import ./wording { hours }
 pub data Check { link: Href, name: Text, summary: Text, color: Text, amount: Euros? }
 
 // Returns the cuts, largest first, then the claims that are held to the pay, the names that were
-// entered twice, the slips, and last the estimates.
+// entered twice, the shares that have stopped counting, the slips, and last the estimates.
 pub fn list(books: Books, period: Period, findings: [Finding]) -> List<Check> {
   cuts = findings.filter(finding => finding.cause.is_cut).sorted_by(finding => -finding.amount)
   var holds = List<Check>(), slips = List<Check>(), estimates = List<Check>()
@@ -31,7 +32,8 @@ pub fn list(books: Books, period: Period, findings: [Finding]) -> List<Check> {
     }
   }
 
-  cuts.map(of_cut) + holds + twins_in(books) + slips + estimates
+  lapses = books.purchases.filter_map(purchase => of_lapse(purchase, period))
+  cuts.map(of_cut) + holds + twins_in(books) + lapses + slips + estimates
 }
 
 // `carrier` is the first open period.
@@ -73,6 +75,17 @@ fn of_timesheet(member: Member, summary: Str, color: Str) -> Check {
     name: member.person.name,
     summary,
     color,
+    amount: none,
+  }
+}
+
+fn of_lapse(machine: Purchase, period: Period) -> Check? {
+  summary = try tracing.lapse_in(machine, period)
+  Check {
+    link: address.of_record(:machines, machine.id),
+    name: machine.item.name(),
+    summary,
+    color: "other_period",
     amount: none,
   }
 }

@@ -144,6 +144,14 @@ pub fn hold_in(working: MemberWorking) -> Text? {
   "Hours on grants exceed the contract hours, so {euros(held.wanted)} is held to the {euros(working.outcome.claimed)} of pay that's left"
 }
 
+// Returns none unless a share that was entered for some of the period's days has stopped counting.
+pub fn lapse_in(purchase: Purchase, period: Period) -> Text? {
+  lapsed = purchase.lapsed_shares(period.days).sorted_by(own => (own.days.first, own.days.last))
+  if lapsed.is_empty() { return none }
+  sentences = lapsed.map(own => "The {percent(own.share)} entered for {dates(own.days)} no longer counts.")
+  "{sentences.join(" ")} This period has the usual share of {percent(purchase.share_for(period.days))}"
+}
+
 fn days_in_other_periods(span: Span, period: Period) -> Int {
   span.days_within(period.grant) - span.days_within(period.days)
 }

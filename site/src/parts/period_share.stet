@@ -5,10 +5,12 @@ import ../rules/periods { Period }
 import ../rules/purchases { Purchase }
 import ../rules/units { Percent }
 import ../store
+import ../tracing
 import ../wording { dates, percent }
 
 pub view ShareField(purchase: Purchase, period: Period) {
   live saved = purchase.own_share(period.days)
+  live lapse = tracing.lapse_in(purchase, period)
 
   fn enter(share: Percent?) {
     (id, days) = (purchase.id, period.days)
@@ -17,26 +19,23 @@ pub view ShareField(purchase: Purchase, period: Period) {
     }
   }
 
-  // An undivided grant may have come to have the dates that a share was entered for.
-  if purchase.item is :machine(_) and (@saved is not none or not period.is_whole_grant()) {
+  // An undivided grant may have come to have the days that a share was entered for.
+  if purchase.item is :machine(_)
+      and (@saved is not none or @lapse is not none or not period.is_whole_grant()) {
     <div class="period-share">
       <label>
         "Share for {dates(period.days)} in %"
         <input
           inputmode="decimal"
-          aria-describedby="share-hint"
+          aria-describedby="share-hint share-lapse"
           value={@saved}
           on.change={enter(value)}
         />
       </label>
       <small id="share-hint" class="muted">
         "If this is blank, the period has the machine's {percent(purchase.item.share())}."
-        for i, own in purchase.shares key i {
-          if @saved is none and own.days.days_within(period.days) > 0 {
-            " The {percent(own.share)} entered for {dates(own.days)} no longer counts."
-          }
-        }
       </small>
+      if @lapse is some(summary) { <p id="share-lapse" class="alert warning">"{summary}."</p> }
     </div>
   }
 }

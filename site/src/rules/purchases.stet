@@ -156,6 +156,18 @@ pub fn Purchase.own_share(self, days: Span) -> Percent? {
 
 pub fn Purchase.share_for(self, days: Span) -> Percent { @own_share(days) else @item.share() }
 
+// Returns the shares that were entered for some of these days, if the usual one counts instead.
+pub fn Purchase.lapsed_shares(self, days: Span) -> List<PeriodShare> {
+  spec has_usual = @item is :machine(_) and every own in @shares { own.days != days }
+  claim every own in @shares {
+    result.has(own) == (has_usual and own.days.days_within(days) > 0)
+  }
+  claim every own in result { @shares.has(own) }
+
+  if @item is :expense(_) or @own_share(days) is not none { return [] }
+  @shares.filter(own => own.days.days_within(days) > 0)
+}
+
 // With no `share`, those days go back to the machine's usual one.
 pub fn Purchase.set_share(edit self, days: Span, share: Percent?) {
   claim identical(self, Purchase { ..old self, shares: @shares })
