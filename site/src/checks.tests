@@ -2,15 +2,16 @@ import json
 import messages
 import test_tabs { BrowserTab, css, open_tab }
 import time
-import ./rules/books { plain_terms, read, two_years }
+import ./rules/books { ane_alone, plain_terms, read, two_years }
 import ./rules/contracts { ane_on_contract }
-import ./rules/members { Person, month_of }
+import ./rules/members { Booking, Person, Timesheet, month_of }
 import ./rules/names { Written, key_of }
 import ./rules/purchases { Expense, Machine }
 import ./rules/spans { Span, day }
 import ./rules/statement
 import ./rules/terms { Terms }
 import ./rules/units { Percent }
+import ./screens/declaration { open_with }
 import ./screens/files { open_file }
 
 pub fn needs_a_look(tab: BrowserTab) -> List<Text> {
@@ -163,4 +164,47 @@ test "however the dates move, a machine is listed just when a share for some of 
       }
     }
   }
+}
+
+test "hours that are booked twice are listed, though other grants left no pay to cut"
+    with test_tabs {
+  var books = ane_on_contract(project: 0, elsewhere: 150)
+  books.enter_sheets(2, [
+    Timesheet { ..books.members[0].sheet_for(month_of("2026-03")), project: 60 },
+  ])
+  tab = open_with(books, "/")
+  expect claimed(tab) == "€0.00"
+  expect needs_a_look(tab) == ["Ane | 60 h in Mar 2026 didn't fit in the hours worked"]
+}
+
+test "hours entered for a part month are listed if its days don't have room for them"
+    with test_tabs {
+  var books = ane_on_contract(contract_hours: none)
+  books.set_terms(Terms { ..books.terms, first_day: day("2026-04-16") })
+  tab = open_with(books, "/")
+  for entry in ["100", "75"] {
+    tab.visit("/#members/2")
+    tab.type("Project hours within 16 Apr 2026 – 30 Apr 2026", entry)
+    tab.press("enter")
+    expect claimed(tab) == "€17,500.00"
+    expect needs_a_look(tab)
+      == if entry == "75" { [] } else { ["Ane | 25 h in Apr 2026 didn't fit in the hours worked"] }
+  }
+}
+
+test "every month whose hours don't fit is given, even before any pay is entered" with test_tabs {
+  bookings: List<Booking> = [Booking { grant: 1, hours: 80 }]
+  tab = open_with(
+    ane_alone("2026-12-31", [
+      Timesheet { month: month_of("2026-04"), scheduled: 150, project: 160 },
+      Timesheet { month: month_of("2026-01"), scheduled: 150, project: 100, bookings },
+      Timesheet { month: month_of("2026-02"), scheduled: 150, project: 70, bookings },
+      Timesheet { month: month_of("2026-03"), scheduled: 150, project: 90, bookings },
+    ]),
+    "/",
+  )
+  expect needs_a_look(tab) == [
+    "Ane | Hours but no pay in Jan 2026, and 3 more months",
+    "Ane | 30 h in Jan 2026, 20 h in Mar 2026, and 10 h in Apr 2026 didn't fit in the hours worked",
+  ]
 }
