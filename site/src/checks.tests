@@ -4,13 +4,16 @@ import test_tabs { BrowserTab, css, open_tab }
 import time
 import ./rules/books { ane_alone, plain_terms, read, two_years }
 import ./rules/contracts { ane_on_contract }
+import ./rules/declarations
+import ./rules/generated { Plan }
 import ./rules/members { Booking, Person, Timesheet, month_of }
+import ./rules/model
 import ./rules/names { Written, key_of }
 import ./rules/purchases { Expense, Machine }
 import ./rules/spans { Span, day }
 import ./rules/statement
 import ./rules/terms { Terms }
-import ./rules/units { Percent }
+import ./rules/units { Hours, Percent }
 import ./screens/declaration { open_with }
 import ./screens/files { open_file }
 
@@ -207,4 +210,37 @@ test "every month whose hours don't fit is given, even before any pay is entered
     "Ane | Hours but no pay in Jan 2026, and 3 more months",
     "Ane | 30 h in Jan 2026, 20 h in Mar 2026, and 10 h in Apr 2026 didn't fit in the hours worked",
   ]
+}
+
+test "a member whose hours don't all fit is listed, with any that nothing else accounts for" (
+  plan: Plan,
+) with Intl = messages.English {} {
+  set_time_limit(120s)
+  books = plan.books()
+  for period in books.periods() {
+    (listed, dates) = (checks_in(books, period), model.periods(books)[period.place])
+    for member in books.members {
+      said = listed.filter(check => check.name == member.person.name).map(check => check.summary)
+      expect declarations.of(member, books, period).left_out == 0 or not said.is_empty()
+      for sheet in member.sheets { expect_accounted_for(sheet, model.month(sheet, dates), said) }
+    }
+  }
+}
+
+// A cut accounts for the hours that other grants have, and a slip for those that weren't worked.
+fn expect_accounted_for(sheet: Timesheet, month: model.Month, said: [Text]) {
+  left_out = month.recorded - month.claimed
+  beyond = max(month.recorded - month.worked, 0)
+  var accounted = 0
+  if said.has("Would be claimed twice") { accounted += left_out - beyond }
+  if said.any(summary => summary.contains("not worked")) {
+    accounted += (sheet.project - sheet.scheduled + sheet.absent).units.clamp(0, beyond)
+  }
+
+  given = said.first_where(summary => summary.contains("didn't fit")) else ""
+  if accounted == left_out {
+    expect not given.contains(wording.month(sheet.month))
+  } else {
+    expect " {given}".contains(" {hours(Hours.units(left_out))} in {wording.month(sheet.month)}")
+  }
 }
