@@ -66,6 +66,10 @@ no real funder.
   years. **Needs a look** lists only adjustments, the cuts to what the project did use, pay with no
   hours, claims that are held to the pay, names that were entered twice, machines' shares that have
   stopped counting, slips in timesheets, and estimates.
+- **A member whose project hours don't all fit** is in **Needs a look,** even if no money was cut.
+  "Would be claimed twice" accounts for hours that other grants have, and a slip that says "not
+  worked" for those over a whole month's. For any month that those don't wholly account for, the
+  list gives all its hours that didn't fit, among the slips.
 - **An hourly cost** is pay and contributions in the period, divided by the hours worked in it. So
   paid absences raise it, unless the member has contract hours. It's rounded down to the cent, and
   what that loses has a cause of its own.
@@ -291,6 +295,9 @@ with no gap or overlap, and none is empty.
   version submitted is read back.
 - That the page never shows unsaved books without saying so. Two tabs take random steps while the
   storage fills and empties. A tab that's left open across an update was only tried by hand.
+- That a member whose declaration says that hours didn't fit is in **Needs a look,** with the right
+  hours and months, and that a machine is listed just when its share has stopped counting. Both are
+  compared with plain models, on generated books.
 - That a paste goes in whole or not at all, on random blocks at every column.
 - On fixed books alone: the wording of each reason, **Needs a look**, the forms, the grid, the
   drawings, the browser's storage, Undo and two tabs at once. Page tests read figures back, and

@@ -8,7 +8,7 @@ import ./rules/periods { Period }
 import ./rules/personnel { MemberWorking, MonthWorking }
 import ./rules/purchases { Purchase }
 import ./rules/tally { Entry }
-import ./rules/units { Euros }
+import ./rules/units { Euros, Hours }
 import ./tracing { Finding }
 import ./wording { hours }
 
@@ -26,7 +26,10 @@ pub fn list(books: Books, period: Period, findings: [Finding]) -> List<Check> {
       holds.push(of_timesheet(member, summary, "claimed"))
     }
 
-    if slips_in(working) is some(summary) { slips.push(of_timesheet(member, summary, "rounding")) }
+    for slip in [slips_in(working), misfits_in(working)] {
+      if slip is some(summary) { slips.push(of_timesheet(member, summary, "rounding")) }
+    }
+
     if tracing.estimate_in(working) is some(summary) {
       estimates.push(of_timesheet(member, summary, "outside_period"))
     }
@@ -125,13 +128,33 @@ fn of_twins(records: [Named]) -> List<Check> {
   found
 }
 
+// Returns the months whose slips are spelled out, and how many more have one.
+fn slipped_months(working: MemberWorking) -> (List<MonthWorking>, Int) {
+  all = tracing.months_where(working, month => slip_in(month) is not none)
+  if all.size > 2 { (all[..1].list(), all.size - 1) } else { (all, 0) }
+}
+
 fn slips_in(working: MemberWorking) -> Text? {
-  slips = tracing
-    .months_where(working, month => month.days > 0)
-    .filter_map(month => "{try slip_in(month)} in {wording.month(month.sheet.month)}")
+  (months, more) = slipped_months(working)
+  slips = months.filter_map(month => "{try slip_in(month)} in {wording.month(month.sheet.month)}")
   if slips.is_empty() { return none }
 
-  if slips.size > 2 { "{slips[0]}, and {slips.size - 1} more months" } else { slips.join("; ") }
+  if more > 0 { "{slips[0]}, and {more} more months" } else { slips.join("; ") }
+}
+
+// Gives the project hours that didn't fit, in each month that the list doesn't otherwise account
+// for. A cut accounts for hours that are booked twice, and a slip for those that weren't worked.
+fn misfits_in(working: MemberWorking) -> Text? {
+  has_cut = working.outcome.claimed_twice > 0
+  has_slip = slipped_months(working).0.any(month => month.unworked() > 0)
+  months = tracing.months_where(working, month => {
+    unworked: Hours = if has_slip { month.unworked() } else { 0 }
+    (month.hours.twice > 0 and not has_cut) or month.left_out > month.hours.twice + unworked
+  })
+  if months.is_empty() { return none }
+
+  misfits = months.map(month => "{hours(month.left_out)} in {wording.month(month.sheet.month)}")
+  "{locale.list(misfits)} didn't fit in the hours worked"
 }
 
 // A slip is a wrong entry that has no disallowed amount to show for it.

@@ -226,6 +226,7 @@ test "an estimate isn't hidden by the month's other problems, or by other months
   tab.visit("/#overview")
   expect tab.texts(css(".checks small"))[1..] == [
     "Hours but no pay in Jan 2026, and 3 more months",
+    "372 h in Jun 2026 didn't fit in the hours worked",
     "Project hours in Jun 2026 are an estimate",
   ]
 }
