@@ -7,13 +7,6 @@ It runs in the browser with no server, and the books stay in that browser unless
 It's written in Stet, whose pages are experimental. It has only been tried in Chromium. The Basque
 headings haven't been checked by a Basque speaker.
 
-## Open question
-
-Contract hours can price a timesheet at more than was paid: 1,800 hours at €20.93 are €37,674.00,
-on pay of €36,000.00. The ticket doesn't say what happens then, and claimed and disallowed amounts
-have to add up to the pay. So the claim is held to the pay that other grants leave, as
-[Contract hours](#contract-hours) says. Would the funder rather have the hours cut?
-
 ## Using it
 
 It opens on the books of a made-up cooperative. Change anything, or choose **Start your own**.
@@ -21,29 +14,35 @@ It opens on the books of a made-up cooperative. Change anything, or choose **Sta
 1. Under **Terms**, set the grant period, the funding rate, the hourly ceiling and the limits.
    Divide a long grant into reporting periods there, and choose one at the top of any screen.
 2. Under **Members**, type or paste each month's pay, absences and hours, with the hours that other
-   grants have been charged for. Either decimal mark will do. If a month is only partly in the
-   period, enter under the grid how many of its project hours fell within it. If the funder divides
-   pay by the hours in a contract, give "Contract hours a year" in the member's form.
-   A paste goes in whole or not at all, and only blanks may land on Month, Worked, Claimed or Check.
-   So leave those columns out, and first open a column for each other grant, up to six at a time.
+   grants have been charged for. If a month is only partly in the period, enter under the grid how
+   many of its project hours fell within it. If the funder divides pay by the hours in a contract,
+   give "Contract hours a year" in the member's form.
 3. Under **Machines** and **Expenses**, enter each price, and what other grants have had of it.
-   A machine's screen has a field for its own share in the period that's shown.
+   In a divided grant, a machine's screen has a field for its own share in the period that's shown.
 4. **Overview** shows where every cent went, and **Disallowed** gives the reason for each amount.
 5. **Statement** prints the cost statement and a declaration for each member, or gives a CSV file.
    A second CSV file has semicolons and decimal commas, for a Spanish or Basque spreadsheet.
 6. **Mark as submitted,** on that screen, keeps the period's pages and files as they are.
 
-Any change can be undone until the page is closed or reloaded, or another tab changes the books. Two
-tabs can edit one month, and if both change the same cell, the later entry stands.
-
-The browser has room for about 5 million characters. Each submission takes about 300 for every
-member and purchase, so 40 members and 1,100 expenses fill it at about the 13th, and 10 members and
-200 expenses would last for some 70.
-
 While the books on screen aren't saved, every screen has a warning that offers to save a copy, and
 the browser asks before the page is closed or reloaded. The warning goes once a change is saved,
 with all the earlier ones. If another tab has saved meanwhile, or the site has been updated, this
 tab may never be able to: save a copy, and reload.
+
+It has these limits:
+
+- **The browser has room** for about 5 million characters. Each submission takes about 300 for a
+  purchase and 1,000 for a member. So 40 members and 1,100 expenses fill it after some 13
+  submissions, and 10 members and 200 expenses after some 70.
+- **Undo** reaches the last 200 changes, until the page is closed or reloaded, or another tab
+  changes the books. That goes for books that were replaced from Files too, so save a copy first.
+- **A paste** goes in whole or not at all, and only blanks may land on Month, Worked, Claimed or
+  Check. So leave those columns out, and first open a column for each other grant, up to six.
+- **Either decimal mark** will do in a timesheet. The forms refuse "7.840,50", and in some browsers
+  "7840,50".
+- **A cell that's still being typed in** isn't in the books yet, and Back or a reload drops it.
+- **Two tabs** can edit one month, and if both change the same cell, the later entry stands.
+- **Copies of the page on one host** share one set of books, even from different folders.
 
     stet run --watch    # serves it at http://127.0.0.1:8080
     stet test           # runs the tests, some of them in Chromium
@@ -57,6 +56,9 @@ tab may never be able to: save a copy, and reload.
   would have too many hours is refused, since no cut to this claim could put that right.
 - Only the part of a cost that falls within the grant period is claimed.
 - Claimed and disallowed amounts add up to the entered costs, to the cent.
+- The page never shows unsaved books without saying so.
+- Books that an earlier version opened still open, with the same claims and submitted pages.
+- In an open period, a member whose declaration says that hours didn't fit is in **Needs a look.**
 
 The brief leaves the funder's terms open. These are the choices that were made, and they belong to
 no real funder.
@@ -93,9 +95,12 @@ no real funder.
 - **A price** is spread evenly by the day. So is another grant's charge, over the days that it
   shares with the purchase, or over its own if it shares none. The two are compared over each
   reporting period as a whole, and over the whole price.
-- **A faster write-off** by another grant is taken from a machine's last years. Say that a grant had
-  two years' cost in the first year of three. The second year is then claimed in full, since the
-  price has room for it, and nothing is left for the third.
+- **A faster write-off** by another grant only cuts a claim for other years once the price runs out.
+  Say that a grant had two years' cost in the first year of three. If this grant has the other two
+  as its periods, the second year is claimed in full, and nothing is left for the third. But a grant
+  for the third year alone claims it in full, since the price has room for it.
+- **In a divided grant,** part of such a write-off can show as "Not used on this project", though
+  another grant had it. The claims are right all the same.
 - **A machine's shared use** is checked over the whole period, and not day by day. If another grant
   had all of January to June, a share of 50% for the year is claimed in full. The page can't tell
   whether this project's use really came after June.
@@ -117,8 +122,9 @@ no real funder.
   hours. The hours claimed, on other grants and claimed twice still come from the timesheet.
 - **"Not used on this project"** is the period's contract hours that neither this project nor
   another grant has, if there are any. The declaration's table still gives the hours worked.
-- **A claim is held to the pay that other grants leave.** That only matters when the period's hours
-  on all grants are over its contract hours. The hours and the hourly cost stay as they are. The pay
+- **A claim is held to the pay that other grants leave,** period by period, so what's held back in
+  one isn't claimed in another. That only matters when the period's hours on all grants are over its
+  contract hours. The hours stay as the timesheet has them, at the same hourly cost. The pay
   goes first to "Charged to other grants", then to "Would be claimed twice", then to the claim, and
   last to "Above the hourly ceiling". What it doesn't cover was never a cost, so it isn't listed as
   disallowed. The member's screen, their declaration and **Needs a look** say when a claim is held.
@@ -151,7 +157,8 @@ These must always hold:
   the period. A period has what earlier ones left, and what a limit cut isn't claimed later. For
   limits and prices, earlier periods count as today's books give them.
 - **Periods are submitted in order.** That keeps the period's statement, declarations and CSV files
-  as they are, and fixes its dates. The latest can be reopened, which drops what was kept.
+  as they are, and fixes its dates. The latest can be reopened, which drops what was kept. So once
+  the last is submitted, the grant can only be extended by reopening it.
 - **Everything else stays editable.** The other screens show today's books, and say when any line's
   claim differs from what was submitted. A submitted period's request and its table of the grant to
   date are shown as they were submitted, on the Overview too.
@@ -159,7 +166,8 @@ These must always hold:
   submitted periods, less what those claimed for it with their own adjustments. A line is a record
   in a category, so a move makes two adjustments, and renaming makes none. A member's has the change
   in hours, and is listed even if only the hours changed. A removed record's has the name that was
-  last submitted, and a removed member has no new declaration.
+  last submitted, and a removed member has no new declaration. If they're entered again, they have
+  two adjustments, and their declaration gives only the new record's.
 - **Needs a look** lists the adjustments whichever period is shown, and calls them unsettled if no
   period is open. Then come cuts, claims that are held to the pay, names, shares, slips, and last
   estimates.
@@ -299,9 +307,9 @@ with no gap or overlap, and none is empty.
   hours and months, and that a machine is listed just when its share has stopped counting. Both are
   compared with plain models, on generated books.
 - That a paste goes in whole or not at all, on random blocks at every column.
-- On fixed books alone: the wording of each reason, **Needs a look**, the forms, the grid, the
-  drawings, the browser's storage, Undo and two tabs at once. Page tests read figures back, and
-  compare them with answers that were worked out separately.
+- On fixed books alone: the wording of each reason, the rest of **Needs a look**, the forms, the
+  grid, the drawings, the browser's storage, Undo and two tabs at once. Page tests read figures
+  back, and compare them with answers that were worked out separately.
 - The printed layout was only looked at, and neither CSV file has been opened in a spreadsheet.
 
 The page can't know about a charge that nobody enters, or about one person under two different names.
@@ -310,8 +318,9 @@ The page can't know about a charge that nobody enters, or about one person under
 
 site/src/rules/ has the calculation, with no vars or views, and statement.stet is the place to start.
 reporting.stet adds the adjustments and requests. store.stet keeps the books, tracing.stet explains
-each disallowed amount, screens/ has the screens, and parts/ has what they're drawn with. The plain
-model is rules/model.tests, and must never call the code that it checks.
+each disallowed amount, checks.stet finds what needs a look, screens/ has the screens, and parts/
+has what they're drawn with. The plain model is rules/model.tests, and must never call the code that
+it checks.
 
 A submission keeps figures and names, and not finished pages. So a later change to the wording of
 the printed pages, or to a CSV file's columns, has to leave submitted periods as they were.
