@@ -151,6 +151,7 @@ fn misfits_in(working: MemberWorking) -> Text? {
     unworked: Hours = if has_slip { month.unworked() } else { 0 }
     (month.hours.twice > 0 and not has_cut) or month.left_out > month.hours.twice + unworked
   })
+
   if months.is_empty() { return none }
 
   misfits = months.map(month => "{hours(month.left_out)} in {wording.month(month.sheet.month)}")

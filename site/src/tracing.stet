@@ -148,7 +148,8 @@ pub fn hold_in(working: MemberWorking) -> Text? {
 pub fn lapse_in(purchase: Purchase, period: Period) -> Text? {
   lapsed = purchase.lapsed_shares(period.days).sorted_by(own => (own.days.first, own.days.last))
   if lapsed.is_empty() { return none }
-  sentences = lapsed.map(own => "The {percent(own.share)} entered for {dates(own.days)} no longer counts.")
+  sentences =
+    lapsed.map(own => "The {percent(own.share)} entered for {dates(own.days)} no longer counts.")
   "{sentences.join(" ")} This period has the usual share of {percent(purchase.share_for(period.days))}"
 }
 

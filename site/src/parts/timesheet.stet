@@ -116,7 +116,7 @@ fn paste_problem(rows: [List<Text>], block: Block, shown: [Column]) -> Text? {
       target = shown.get(block.left + i) else break  // The grid refuses a paste that's too wide.
       if is_entry(target.field) or unicode.trim(text).is_empty() { continue }
       advice = if target.field == "month" {
-        "Leave that column out, and paste at the first month's pay."
+        "Leave that column out, and paste at that month's pay."
       } else {
         "If that's another grant's hours, open its column with Hours on another grant. Otherwise leave that column out."
       }

@@ -162,6 +162,7 @@ pub fn Purchase.lapsed_shares(self, days: Span) -> List<PeriodShare> {
   claim every own in @shares {
     result.has(own) == (has_usual and own.days.days_within(days) > 0)
   }
+
   claim every own in result { @shares.has(own) }
 
   if @item is :expense(_) or @own_share(days) is not none { return [] }
