@@ -2,7 +2,7 @@
 import json
 import test_tabs { css, open_tab }
 import ./parts/timesheet { cell_at }
-import ./rules/books { small_books }
+import ./testing/example_books { small_books }
 
 with test_tabs
 

@@ -2,20 +2,24 @@ import json
 import messages
 import test_tabs { BrowserTab, css, open_tab }
 import time
-import ./rules/books { ane_alone, plain_terms, read, two_years }
-import ./rules/contracts { ane_on_contract }
+import ./rules/books { read }
 import ./rules/declarations
-import ./rules/generated { Plan }
-import ./rules/members { Booking, Person, Timesheet, month_of }
+import ./rules/members { Booking, Person, Timesheet }
 import ./rules/model
-import ./rules/names { Written, key_of }
+import ./rules/names { key_of }
 import ./rules/purchases { Expense, Machine }
-import ./rules/spans { Span, day }
+import ./rules/spans { Span }
 import ./rules/statement
 import ./rules/terms { Terms }
 import ./rules/units { Hours, Percent }
 import ./screens/declaration { open_with }
 import ./screens/files { open_file }
+import ./testing/dates { day, month_of }
+import ./testing/example_books {
+  ane_alone, ane_for_a_year, ane_on_contract, plain_terms, two_years,
+}
+import ./testing/generated { Plan }
+import ./testing/spellings { Written }
 
 pub fn needs_a_look(tab: BrowserTab) -> List<Text> {
   tab.click("Overview")
@@ -33,7 +37,7 @@ fn open_old_copy(books: Books, first: Str, second: Str) -> BrowserTab {
 
 test "a member who was saved twice keeps both claims, and is listed until one is removed"
     with test_tabs {
-  var books = ane_on_contract(contract_hours: none)
+  var books = ane_for_a_year()
   _ = books.save_member(2, Person { name: "First" })
   books.enter_sheets(
     books.save_member(none, Person { name: "Second" }),
@@ -182,7 +186,7 @@ test "hours that are booked twice are listed, though other grants left no pay to
 
 test "hours entered for a part month are listed if its days don't have room for them"
     with test_tabs {
-  var books = ane_on_contract(contract_hours: none)
+  var books = ane_for_a_year()
   books.set_terms(Terms { ..books.terms, first_day: day("2026-04-16") })
   tab = open_with(books, "/")
   for entry in ["100", "75"] {

@@ -1,9 +1,8 @@
 import csv
-import ./rules/books { small_books }
-import ./rules/generated { Plan }
 import ./rules/members { Person }
 import ./rules/model
-import ./rules/reporting { first_year_corrected, reports_of }
+import ./testing/example_books { first_year_corrected, reports_of, small_books }
+import ./testing/generated { Plan }
 
 fn modeled_row(labels: Str, lines: [model.Line], mark: Str) -> Text {
   (entered, claimed) = (lines.sum(it => it.entered), lines.sum(it => it.claimed))

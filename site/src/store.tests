@@ -4,11 +4,10 @@ import ./app { addresses }
 import ./parts/period_bar { show_period }
 import ./parts/timesheet { type_in_cell }
 import ./rules/books { Books, read }
-import ./rules/contracts { ane_on_contract }
-import ./rules/members { month_of }
-import ./rules/statement as drawing { press_for_two_years }
 import ./screens/declaration { open_with }
 import ./screens/divisions { divide_after }
+import ./testing/dates { month_of }
+import ./testing/example_books { ane_for_a_year, ane_on_contract, press_for_two_years }
 
 with test_tabs
 
@@ -35,7 +34,7 @@ fn last_copy(tab: BrowserTab) -> Books {
 
 // Two edits and the first half year's submission are made while the storage is full.
 fn open_with_unsaved_work() -> BrowserTab {
-  var books = ane_on_contract(contract_hours: none)
+  var books = ane_for_a_year()
   books.divide_after(month_of("2026-06"))
   tab = open_with(books, "/")
   tab.set_storage_full(true)

@@ -1,9 +1,9 @@
 import messages
-import ./rules/books { small_books }
-import ./rules/generated { Plan }
 import ./rules/model
 import ./rules/purchases { Charge }
-import ./rules/spans { day }
+import ./testing/dates { day }
+import ./testing/example_books { small_books }
+import ./testing/generated { Plan }
 
 with Intl = messages.English {}
 

@@ -1,5 +1,6 @@
-import ../rules/books { Books, plain_terms, small_books }
+import ../rules/books { Books }
 import ../rules/sample
+import ../testing/example_books { plain_terms, small_books }
 
 fn is_near(a: F64, b: F64) -> Bool { (a - b).abs() < 0.001 }
 

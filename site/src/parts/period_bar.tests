@@ -1,8 +1,8 @@
 import test_tabs { BrowserTab, css }
-import ../rules/statement { ane_for_two_years, press_for_two_years, with_limits }
 import ../screens/declaration { open_with }
 import ../screens/divisions { divide_after }
 import ../screens/statement as printed { rows_of }
+import ../testing/example_books { ane_for_two_years, press_for_two_years, with_limits }
 
 with test_tabs
 

@@ -1,8 +1,8 @@
 import test_tabs { BrowserTab, css, open_tab }
 import ../checks { needs_a_look }
-import ../rules/statement { press_for_two_years }
 import ../screens/declaration { open_with }
 import ../screens/divisions { change_term, divide_after }
+import ../testing/example_books { press_for_two_years }
 import ./period_bar { show_period }
 
 with test_tabs

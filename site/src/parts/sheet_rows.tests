@@ -1,8 +1,6 @@
 import messages
-import ../rules/books { small_books }
-import ../rules/members { month_of }
-import ../rules/periods { undivided }
-import ../rules/spans { span }
+import ../testing/dates { month_of, span, undivided }
+import ../testing/example_books { small_books }
 
 with Intl = messages.English {}
 

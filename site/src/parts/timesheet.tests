@@ -1,9 +1,11 @@
 import json
 import random
 import test_tabs { BrowserTab, css, open_tab, role, wait }
-import ../rules/books { Books, ane_alone, plain_terms }
-import ../rules/members { Booking, Person, Timesheet, month_of }
+import ../rules/books { Books }
+import ../rules/members { Booking, Person, Timesheet }
 import ../screens/declaration { open_with }
+import ../testing/dates { month_of }
+import ../testing/example_books { ane_alone, plain_terms }
 
 with test_tabs
 

@@ -1,8 +1,7 @@
 import test_tabs { BrowserTab, css, open_tab }
-import ../rules/reporting { submit_next }
-import ../rules/statement { with_limits }
 import ../screens/declaration { open_with }
 import ../screens/statement as printed { rows_of }
+import ../testing/example_books { submit_next, with_limits }
 import ./period_bar { show_period }
 
 with test_tabs

@@ -1,65 +1,9 @@
 import unicode
-import ./members { Booking, ImpossibleMonth, month_of }
+import ../testing/dates { day, month_of, span }
+import ../testing/example_books { lathe, plain_terms, small_books, two_years }
+import ./members { Booking, ImpossibleMonth }
 import ./purchases { Machine, Overcharged }
-import ./spans { day, span }
 import ./units { Euros, Hours }
-
-pub fn plain_terms() -> Terms {
-  Terms {
-    cooperative: "Koop",
-    project: "Trial",
-    first_day: day("2026-01-01"),
-    last_day: day("2026-12-31"),
-    funding_rate: 50,
-  }
-}
-
-// The other grant has the id 1, Ane has 2, and the lathe has 3.
-//
-// Ane costs 30.00 an hour. In March she worked 140 hours, of which this project has recorded 100
-// and the other grant has had 60. The lathe costs 3,650.00 in 2026. This project uses 40% of it,
-// and the other grant has had 2,555.00.
-pub fn small_books() -> Books {
-  var books = Books(plain_terms())
-  grant = books.save_grant(none, "Itsas")
-  ane = books.save_member(none, Person { name: "Ane", role: "Engineer" })
-  bookings: List<Booking> = [Booking { grant, hours: 60 }]
-  books.enter_sheets(ane, [
-    Timesheet {
-      month: month_of("2026-03"),
-      pay: 3200,
-      contributions: 1000,
-      scheduled: 140,
-      project: 100,
-      bookings,
-    },
-  ])
-  books.set_charges(books.save_purchase(none, :machine(lathe())), [
-    Charge { grant, amount: 5110, first_day: day("2025-01-01"), last_day: day("2026-12-31") },
-  ])
-  books
-}
-
-// The grant begins on 1 January 2026. The other grant has the id 1, and Ane has 2.
-pub fn ane_alone(last_day: Str, sheets: [Timesheet]) -> Books {
-  var books = Books(Terms { ..plain_terms(), last_day: day(last_day) })
-  _ = books.save_grant(none, "Itsas")
-  books.enter_sheets(books.save_member(none, Person { name: "Ane" }), sheets)
-  books
-}
-
-// The grant runs through 2026 and 2027, is divided between them, and pays 60%. The other grant has
-// the id 1.
-pub fn two_years() -> Books {
-  var books = Books(Terms { ..plain_terms(), last_day: day("2027-12-31"), funding_rate: 60 })
-  _ = books.save_grant(none, "Itsas")
-  books.divide_after(month_of("2026-12"))
-  books
-}
-
-fn lathe() -> Machine {
-  Machine { name: "Lathe", price: 10_950, in_service: day("2025-01-01"), life: 36, share: 40 }
-}
 
 test "nobody and nothing can be entered twice" {
   var books = small_books()

@@ -1,34 +1,9 @@
 import json
-import ./books { Books, ane_alone, read }
-import ./members { Booking, Person, month_of }
+import ../testing/dates { month_of, span }
+import ../testing/example_books { ane_for_a_year, ane_on_contract, crowded_march, late_start }
+import ./books { Books, read }
 import ./outcome { Outcome }
 import ./personnel { MemberWorking }
-import ./spans { day, span }
-import ./terms { Terms }
-import ./units { Amount, MonthHours }
-
-// The grant covers 2026 and pays 60%. In every month Ane is paid 3,000.00, and has 150 hours
-// scheduled. She has the id 2, and the other grant has 1.
-pub fn ane_on_contract(
-  contract_hours: ContractHours? = 1720,
-  project: MonthHours = 100,
-  elsewhere: MonthHours = 0,
-  ceiling: Amount? = none,
-) -> Books {
-  bookings: List<Booking> = if elsewhere > 0 {
-    [Booking { grant: 1, hours: elsewhere }]
-  } else {
-    []
-  }
-
-  sheets = month_of("2026-01")
-    .through(month_of("2026-12"))
-    .map(month => Timesheet { month, pay: 3000, scheduled: 150, project, bookings })
-  var books = ane_alone("2026-12-31", sheets)
-  books.set_terms(Terms { ..books.terms, funding_rate: 60, hourly_ceiling: ceiling })
-  _ = books.save_member(2, Person { name: "Ane", contract_hours })
-  books
-}
 
 fn be_absent(edit books: Books, first: Str, last: Str) {
   for month in month_of(first).through(month_of(last)) {
@@ -49,7 +24,7 @@ test "pay is divided by the contract hours, and those that no grant has aren't u
 }
 
 test "an absence doesn't raise an hourly cost that's from contract hours" {
-  var books = ane_on_contract(), blank = ane_on_contract(contract_hours: none)
+  var books = ane_on_contract(), blank = ane_for_a_year()
   be_absent(edit books, "2026-07", "2026-12")
   be_absent(edit blank, "2026-07", "2026-12")
   expect workings(books)[0].hourly_cost == 20.93
@@ -60,14 +35,6 @@ test "an absence doesn't raise an hourly cost that's from contract hours" {
   be_absent(edit books, "2026-01", "2026-06")
   expect workings(books)[0].outcome
     == Outcome(entered: 36_000, other_work: 35_999.60, rounding: 0.40)
-}
-
-// Ane has 80 hours on the other grant in March, and the ceiling is 20.50.
-pub fn crowded_march() -> Books {
-  var books = ane_on_contract(ceiling: 20.50)
-  march = books.members[0].sheet_for(month_of("2026-03"))
-  books.enter_sheets(2, [Timesheet { ..march, bookings: [Booking { grant: 1, hours: 80 }] }])
-  books
 }
 
 test "other grants' hours and the ceiling are priced at the hourly cost from contract hours" {
@@ -84,14 +51,6 @@ test "other grants' hours and the ceiling are priced at the hourly cost from con
   )
 }
 
-// The grant starts on 16 April, and December has its pay but no hours.
-pub fn late_start() -> Books {
-  var books = ane_on_contract()
-  books.set_terms(Terms { ..books.terms, first_day: day("2026-04-16") })
-  books.enter_sheets(2, [Timesheet { month: month_of("2026-12"), pay: 3000 }])
-  books
-}
-
 test "a part month's contract hours count by its days, and a month with no hours has none" {
   working = workings(late_start())[0]
   expect (working.contract_hours, working.cost_with_hours) == (1075, 22_500)
@@ -106,17 +65,17 @@ test "a part month's contract hours count by its days, and a month with no hours
   )
 }
 
-fn divided_after_may(contract_hours: ContractHours?) -> List<MemberWorking> {
-  var books = ane_on_contract(contract_hours: contract_hours)
+fn divided_after_may(take books: Books) -> List<MemberWorking> {
   books.divide_after(month_of("2026-05"))
   be_absent(edit books, "2026-08", "2026-08")
   workings(books)
 }
 
 test "a holiday in one period leaves both with the same hourly cost" {
-  expect divided_after_may(1720).map(it => (it.contract_hours, it.hourly_cost, it.outcome.claimed))
+  expect divided_after_may(ane_on_contract())
+      .map(it => (it.contract_hours, it.hourly_cost, it.outcome.claimed))
     == [(716.66, 20.93, 10_465), (1003.33, 20.93, 12_558)]
-  expect divided_after_may(none).map(it => it.hourly_cost) == [20, 23.33]
+  expect divided_after_may(ane_for_a_year()).map(it => it.hourly_cost) == [20, 23.33]
 }
 
 fn hours_between(yearly: ContractHours, first: Str, last: Str) -> Hours {

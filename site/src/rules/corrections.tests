@@ -1,14 +1,15 @@
 // Generated runs of submitting, correcting and reopening.
 import json
+import ../testing/example_books { reports_of, submit_next }
+import ../testing/generated { Months, Plan }
 import ./books { Books, read }
-import ./generated { Months, Plan }
 import ./members { Person }
 import ./model
 import ./purchases { Expense, Kind }
-import ./reporting { Report, Submission, reports_of, submit_next }
+import ./reporting { Report, Submission }
 import ./statement { draw_up }
-import ./tally { Entry, Measure }
-import ./terms { Category, Limit, Terms }
+import ./tally { Measure }
+import ./terms { Limit, Terms }
 import ./units { Amount, ContractHours, Percent }
 
 // A `Months` picks one of whatever there is, counting round.

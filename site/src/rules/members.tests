@@ -1,14 +1,5 @@
-import time
-
-pub fn month_of(text: Str) -> time.YearMonth {
-  time.YearMonth.parse(text) else panic("that isn't a month")
-}
-
-pub fn member_with(sheets: [Timesheet]) -> Member {
-  var member = Member(1, Person { name: "Ane" })
-  for sheet in sheets { member.enter(sheet) }
-  member
-}
+import ../testing/dates { month_of }
+import ../testing/example_books { member_with }
 
 fn march() -> Timesheet {
   bookings: List<Booking> = [Booking { grant: 7, hours: 60 }, Booking { grant: 8, hours: 40 }]

@@ -1,6 +1,6 @@
-import ./members { Booking, HoursWithin, member_with, month_of }
-import ./periods { undivided, year }
-import ./spans { span }
+import ../testing/dates { month_of, span, undivided, year }
+import ../testing/example_books { june, member_with, months_of_two_years, year_with_one_timesheet }
+import ./members { Booking, HoursWithin }
 
 fn full_month(month: Str, project: units.MonthHours, elsewhere: units.MonthHours = 0) -> Timesheet {
   Timesheet {
@@ -69,14 +69,6 @@ test "pay for a member who worked no hours can't be claimed" {
   expect in_2026([]).outcome == Outcome()
 }
 
-// Ane is paid 3,000.00 in each month of 2026. January has 150 hours, all on this project.
-pub fn year_with_one_timesheet() -> List<Timesheet> {
-  var sheets =
-    List.filled_by(12, i => Timesheet { month: month_of("2026-{(i + 1).zero_pad(2)}"), pay: 3000 })
-  sheets[0] = Timesheet { ..sheets[0], scheduled: 150, project: 150 }
-  sheets
-}
-
 test "pay in a month with no hours scheduled is left out of the hourly cost" {
   working = in_2026(year_with_one_timesheet())
   expect (working.hourly_cost, working.outcome.claimed) == (20, 3000)
@@ -100,18 +92,7 @@ test "only the pay within the period is put down to having no hours" {
     == Outcome(entered: 3000, no_hours: 1500, outside_period: 1500)
 }
 
-// An hour costs 20.00.
-pub fn june(project: units.MonthHours, elsewhere: units.MonthHours = 0) -> Timesheet {
-  bookings: List<Booking> = if elsewhere > 0 {
-    [Booking { grant: 1, hours: elsewhere }]
-  } else {
-    []
-  }
-
-  Timesheet { month: month_of("2026-06"), pay: 3000, scheduled: 150, project, bookings }
-}
-
-pub fn with_entry(sheet: Timesheet, hours: units.MonthHours) -> Timesheet {
+fn with_entry(sheet: Timesheet, hours: units.MonthHours) -> Timesheet {
   Timesheet { ..sheet, within: HoursWithin { days: span("2026-06-01", "2026-06-15"), hours } }
 }
 
@@ -168,15 +149,6 @@ test hours_claimed_between {
   "2026-06-16", "2026-12-31" => 30
   "2026-01-01", "2026-06-30" => 60
   "2026-01-01", "2026-05-31" => 0
-}
-
-// An hour costs 20.00 in 2026, and 30.00 in 2027.
-pub fn months_of_two_years() -> List<Timesheet> {
-  month_of("2026-01").through(month_of("2027-12")).map(month => if month.year == 2026 {
-    Timesheet { month, pay: 3000, scheduled: 150, project: 100 }
-  } else {
-    Timesheet { month, pay: 4500, scheduled: 150, project: 50 }
-  })
 }
 
 test "each period has its own hourly cost, and other periods' pay has its own cause" {

@@ -1,11 +1,12 @@
 import json
-import ./books { PeriodRefusal, plain_terms, read, small_books, two_years }
-import ./members { Booking, Person, Timesheet, month_of }
+import ../testing/dates { day, month_of, span }
+import ../testing/example_books {
+  ane_for_two_years, book_march, first_year_corrected, first_year_submitted, plain_terms,
+  reports_of, small_books, submit_next, two_years,
+}
+import ./books { PeriodRefusal, read }
+import ./members { Person }
 import ./purchases { Expense }
-import ./spans { day, span }
-import ./statement { ane_for_two_years, spend }
-
-pub fn reports_of(books: Books) -> List<Report> { reports(books, draw_up(books)) }
 
 fn claims(books: Books) -> List<Euros> {
   reports_of(books).map(report => report.statement.total.claimed)
@@ -34,26 +35,6 @@ test "no cent is lost between two periods' claims, or their requests" {
   }))
 
   expect claims(books) == [333.33, 666.67] and requests(books) == [199.99, 400.01]
-}
-
-pub fn submit_next(edit books: Books) { books.submit(books.periods()[books.submitted.size].days) }
-
-pub fn first_year_submitted() -> Books {
-  var books = ane_for_two_years()
-  submit_next(edit books)
-  books
-}
-
-// Another grant turns out to have had 80 of Ane's hours in March 2026, so 30 were claimed twice.
-pub fn first_year_corrected() -> Books {
-  var books = first_year_submitted()
-  book_march(edit books)
-  books
-}
-
-fn book_march(edit books: Books) {
-  march = books.members[0].sheet_for(month_of("2026-03"))
-  books.enter_sheets(2, [Timesheet { ..march, bookings: [Booking { grant: 1, hours: 80 }] }])
 }
 
 fn listed(entries: [Entry]) -> List<Text> {

@@ -1,11 +1,5 @@
-import time
+import ../testing/dates { day, span }
 import ./units { Euros }
-
-pub fn day(text: Str) -> Day {
-  Day.of(time.Date.parse(text) else panic("that isn't a date")) else panic("the year is too far")
-}
-
-pub fn span(first: Str, last: Str) -> Span { Span { first: day(first), last: day(last) } }
 
 expect span("2026-03-09", "2026-03-09").days() == 1
 expect month(day("2028-02-10").year_month()).days() == 29

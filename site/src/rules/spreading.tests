@@ -1,6 +1,5 @@
-import ./periods { undivided, year }
+import ../testing/dates { day, undivided, year }
 import ./purchases { Charge, Expense, Machine, Overcharged }
-import ./spans { day }
 import ./units { Amount, Percent }
 
 // It costs 10.00 a day, for the 1,095 days of 2025, 2026 and 2027.

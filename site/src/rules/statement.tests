@@ -1,12 +1,10 @@
-import ./books { plain_terms, small_books, two_years }
-import ./contracts { ane_on_contract }
-import ./generated { Plan }
+import ../testing/example_books {
+  ane_on_contract, months_of_two_years, plain_terms, press_for_two_years, small_books, with_limits,
+}
+import ../testing/generated { Plan }
 import ./members { Person, Timesheet }
 import ./model
-import ./personnel as hours { months_of_two_years }
-import ./purchases as bought { Charge, Expense, Kind, Machine }
 import ./sample
-import ./spans { day }
 import ./terms { Terms }
 import ./units { Amount }
 
@@ -132,49 +130,6 @@ test "pay in months with no hours scheduled changes nobody's claim, with or with
   }
 
   expect claims_in(after) == claims_in(before)
-}
-
-// Ane has the id 2.
-pub fn ane_for_two_years() -> Books {
-  var books = two_years()
-  books.enter_sheets(books.save_member(none, Person { name: "Ane" }), months_of_two_years())
-  books
-}
-
-// The press has the id 2. It costs 12,000.00 a year, and another grant has had half of its price.
-pub fn press_for_two_years() -> Books {
-  var books = two_years()
-  press = Machine { name: "Press", price: 36_000, in_service: day("2025-01-01"), life: 36 }
-  books.set_charges(books.save_purchase(none, :machine(press)), [
-    Charge { grant: 1, amount: 18_000, first_day: day("2025-01-01"), last_day: day("2025-12-31") },
-  ])
-  books
-}
-
-pub fn spend(edit books: Books, kind: Kind, price: Amount, date: Str) {
-  _ = books.save_purchase(none, :expense(Expense {
-    name: "{kind.name} {date}",
-    kind,
-    price,
-    first_day: day(date),
-  }))
-}
-
-// Each year has a trip of 2,000.00, and this much subcontracting.
-pub fn with_limits(in_2026: Amount, in_2027: Amount) -> Books {
-  var books = ane_for_two_years()
-  books.set_terms(Terms {
-    ..books.terms,
-    travel: Limit { budget: 3000 },
-    subcontracting: Limit { share_of_personnel: 10 },
-  })
-
-  for (date, price) in [("2026-05-01", in_2026), ("2027-05-01", in_2027)] {
-    spend(edit books, :travel, 2000, date)
-    spend(edit books, :subcontracting, price, date)
-  }
-
-  books
 }
 
 fn claims_for(books: Books, category: Category) -> List<Euros> {

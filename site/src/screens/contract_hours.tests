@@ -2,11 +2,11 @@
 import test_tabs { BrowserTab, css, open_tab }
 import ../parts/period_bar { show_period }
 import ../rules/books { Books }
-import ../rules/contracts { ane_on_contract, crowded_march, late_start }
-import ../rules/members { Person, Timesheet, month_of }
-import ../rules/spans { day }
+import ../rules/members { Person, Timesheet }
 import ../rules/terms { Terms }
 import ../rules/units { Amount }
+import ../testing/dates { day, month_of }
+import ../testing/example_books { ane_for_a_year, ane_on_contract, crowded_march, late_start }
 import ./declaration { open_with }
 import ./divisions { divide_after }
 import ./files { open_file }
@@ -135,7 +135,7 @@ test "a new member can be given contract hours" {
 }
 
 test "another tab sees contract hours, and a form that it had open doesn't lose them" {
-  first = open_with(ane_on_contract(contract_hours: none), "/#members/2")
+  first = open_with(ane_for_a_year(), "/#members/2")
   second = open_tab("/#members/2")
   second.click("Edit")
   second.type("Role in the project", "Engineer")
@@ -150,7 +150,7 @@ test "another tab sees contract hours, and a form that it had open doesn't lose 
 
 test "contract hours that are entered after a period was submitted are an adjustment to it" {
   set_time_limit(120s)
-  tab = open_with(ane_on_contract(contract_hours: none), "/")
+  tab = open_with(ane_for_a_year(), "/")
   divide_after(tab, "Jun 2026")
   tab.click("Statement")
   sent = tab.texts(css(".paper"))

@@ -1,8 +1,7 @@
 import test_tabs { BrowserTab, css }
 import ../parts/period_bar { show_period }
-import ../rules/members { month_of }
-import ../rules/reporting { first_year_corrected, first_year_submitted, submit_next }
-import ../rules/statement as rules { spend }
+import ../testing/dates { month_of }
+import ../testing/example_books { first_year_corrected, first_year_submitted, spend, submit_next }
 import ./declaration { open_with }
 import ./divisions { change_term }
 import ./statement as printed { rows_of }

@@ -3,14 +3,13 @@ import json
 import test_tabs { BrowserTab, css, open_tab }
 import time
 import ../parts/period_bar { show_period }
-import ../rules/books { Books, read, small_books }
-import ../rules/contracts { ane_on_contract, late_start }
-import ../rules/generated { Plan }
-import ../rules/members { Booking, Member, Person, Timesheet, month_of }
+import ../rules/books { Books, read }
+import ../rules/members { Booking, Member, Person, Timesheet }
 import ../rules/model
-import ../rules/reporting { submit_next }
-import ../rules/spans { day }
 import ../rules/terms { Terms }
+import ../testing/dates { day, month_of }
+import ../testing/example_books { ane_on_contract, late_start, small_books, submit_next }
+import ../testing/generated { Plan }
 import ./statement { rows_of }
 
 with test_tabs

@@ -1,5 +1,5 @@
 import test_tabs { BrowserTab, css, open_tab }
-import ../rules/books { two_years }
+import ../testing/example_books { two_years }
 import ./declaration { open_with }
 
 with test_tabs

@@ -1,6 +1,6 @@
 import test_tabs { BrowserTab, css, open_tab }
 import ../parts/timesheet { cell_at, type_in_cell }
-import ../rules/books { small_books }
+import ../testing/example_books { small_books }
 
 with test_tabs
 

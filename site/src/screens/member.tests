@@ -1,11 +1,10 @@
 import test_tabs { BrowserTab, css, open_tab }
 import ../parts/timesheet { begin_typing, cell_at, type_in_cell }
-import ../rules/books { ane_alone }
-import ../rules/members as entries { month_of }
-import ../rules/personnel { june }
-import ../rules/spans { day }
+import ../rules/members as entries
 import ../rules/terms { Terms }
 import ../rules/units { MonthHours }
+import ../testing/dates { day, month_of }
+import ../testing/example_books { ane_alone, june }
 import ./declaration { open_with }
 import ./files { open_file }
 

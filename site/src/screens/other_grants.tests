@@ -1,7 +1,7 @@
 import json
 import test_tabs { css, open_tab }
-import ../rules/books { small_books }
 import ../rules/sample { sample_books }
+import ../testing/example_books { small_books }
 
 with test_tabs
 

@@ -1,8 +1,7 @@
 import json
 import test_tabs { BrowserTab, css, open_tab }
 import ../parts/timesheet { type_in_cell }
-import ../rules/books { ane_alone, small_books }
-import ../rules/personnel { year_with_one_timesheet }
+import ../testing/example_books { ane_alone, small_books, year_with_one_timesheet }
 import ./declaration { open_with }
 import ./statement as printed { rows_of }
 

@@ -1,5 +1,5 @@
 import test_tabs { BrowserTab, css, open_tab }
-import ../rules/contracts { ane_on_contract }
+import ../testing/example_books { ane_on_contract }
 import ./declaration { open_with }
 
 with test_tabs

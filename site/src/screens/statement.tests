@@ -1,7 +1,6 @@
 import csv
 import test_tabs { BrowserTab, css, open_tab }
-import ../rules/books { ane_alone }
-import ../rules/personnel { year_with_one_timesheet }
+import ../testing/example_books { ane_alone, year_with_one_timesheet }
 import ./declaration { open_with }
 
 with test_tabs

@@ -1,9 +1,9 @@
 import test_tabs { BrowserTab, css, open_tab, role }
 import ../parts/period_bar { show_period }
 import ../parts/timesheet { type_in_cell }
-import ../rules/books { small_books }
-import ../rules/reporting { first_year_corrected, first_year_submitted, submit_next }
-import ../rules/statement { ane_for_two_years }
+import ../testing/example_books {
+  ane_for_two_years, first_year_corrected, first_year_submitted, small_books, submit_next,
+}
 import ./declaration { open_with }
 import ./divisions as dividing { change_term, divide_after }
 import ./files { open_file }

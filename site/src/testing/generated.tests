@@ -1,11 +1,12 @@
 // Builds books from generated entries, by the changes that the page makes.
 import time
-import ./books { Books, plain_terms }
-import ./members { Booking, HoursWithin, Person, Timesheet }
-import ./purchases { Charge, Expense, Item, Kind, Machine }
-import ./spans { Day, Span }
-import ./terms { Limit, Terms }
-import ./units { Amount, ContractHours, Euros, MonthHours, Percent }
+import ../rules/books { Books }
+import ../rules/members { Booking, HoursWithin, Person, Timesheet }
+import ../rules/purchases { Charge, Expense, Item, Kind, Machine }
+import ../rules/spans { Day, Span }
+import ../rules/terms { Limit, Terms }
+import ../rules/units { Amount, ContractHours, Euros, MonthHours, Percent }
+import ./example_books { plain_terms }
 
 // Every date is in 2027 or 2028, so that they often overlap, and there's a leap day among them.
 pub type Months = Int where 1 <= it <= 24
@@ -134,7 +135,7 @@ fn sheet_of(month: Month, number: Int, books: Books) -> Timesheet {
   }
 
   Timesheet {
-    month: month_of(number),
+    month: nth_month(number),
     pay: month.pay,
     contributions: month.contributions,
     scheduled,
@@ -156,11 +157,11 @@ fn buy(edit books: Books, item: Item, chargings: [Charging]) {
   }
 }
 
-fn month_of(number: Int) -> time.YearMonth {
+fn nth_month(number: Int) -> time.YearMonth {
   time.YearMonth { year: 2027 + (number - 1) / 12, month: (number - 1) % 12 + 1 }
 }
 
-fn day_of(when: When) -> Day { month_of(when.month).first_day().with_day(when.day) }
+fn day_of(when: When) -> Day { nth_month(when.month).first_day().with_day(when.day) }
 
 fn in_order(days: [When; 2]) -> (Day, Day) {
   (a, b) = (day_of(days[0]), day_of(days[1]))
