@@ -1,25 +1,20 @@
 // The sample's figures in the page tests were worked out separately, a day at a time, in fractions.
 import json
 import test_tabs { css, open_tab }
-import ./parts/timesheet { cell_at }
 import ./testing/example_books { small_books }
+import ./testing/page_steps { addresses, paste_at }
+import ./testing/page_text { totals }
 
 with test_tabs
 
 test "a first visit shows the sample's totals" {
   tab = open_tab("/")
-  expect tab.texts(css(".equation dd"))
-    == ["€427,942.70", "€187,606.99", "€240,335.71", "€112,564.19"]
+  expect totals(tab) == ["€427,942.70", "€187,606.99", "€240,335.71", "€112,564.19"]
 }
 
 test "an unknown address shows the overview" {
   expect open_tab("/#nowhere/7").is_visible("Recyclable blades for tidal turbines")
 }
-
-pub const addresses: List<Text> = [
-  "overview", "terms", "members", "members/4", "machines", "machines/8", "expenses", "other_grants",
-  "disallowed", "statement",
-]
 
 test "every screen fits a phone" {
   set_time_limit(120s)
@@ -43,13 +38,11 @@ test "a link opens its screen at the top, and Back returns" {
 
 test "the largest entries still add up to the cent" {
   tab = open_tab("/#members/6")
-  tab.click(cell_at(3, 2))
-  tab.paste(css(":focus"), "1000000000\t999999999.99\t744\t743.99\t744")
+  paste_at(tab, 3, 2, "1000000000\t999999999.99\t744\t743.99\t744")
   tab.click("Overview")
 
   // This takes the place of Unai's €3,406.00 for March. He's now at the ceiling, for 1,110.72 h.
-  expect tab.texts(css(".equation dd"))[..3]
-    == ["€2,000,424,536.69", "€201,826.32", "€2,000,222,710.37"]
+  expect totals(tab)[..3] == ["€2,000,424,536.69", "€201,826.32", "€2,000,222,710.37"]
 }
 
 test "clicking and typing at random breaks nothing" {

@@ -1,6 +1,6 @@
 import json
 import messages
-import test_tabs { BrowserTab, css, open_tab }
+import test_tabs { BrowserTab, open_tab }
 import time
 import ./rules/books { read }
 import ./rules/declarations
@@ -12,21 +12,14 @@ import ./rules/spans { Span }
 import ./rules/statement
 import ./rules/terms { Terms }
 import ./rules/units { Hours, Percent }
-import ./screens/declaration { open_with }
-import ./screens/files { open_file }
 import ./testing/dates { day, month_of }
 import ./testing/example_books {
   ane_alone, ane_for_a_year, ane_on_contract, plain_terms, two_years,
 }
 import ./testing/generated { Plan }
+import ./testing/page_steps { open_file, open_with }
+import ./testing/page_text { needs_a_look, total_claimed }
 import ./testing/spellings { Written }
-
-pub fn needs_a_look(tab: BrowserTab) -> List<Text> {
-  tab.click("Overview")
-  tab.texts(css(".checks :is(a, small)")).chunks(2).map(cells => cells.join(" | "))
-}
-
-fn claimed(tab: BrowserTab) -> Text { tab.texts(css(".running-total dd"))[0] }
 
 // An earlier version could save the books with these two names for "First" and "Second".
 fn open_old_copy(books: Books, first: Str, second: Str) -> BrowserTab {
@@ -44,13 +37,13 @@ test "a member who was saved twice keeps both claims, and is listed until one is
     copy books.members[0].sheets,
   )
   tab = open_old_copy(books, "J. M. Agirre", "J.M. Agirre")
-  expect claimed(tab) == "€48,000.00"
+  expect total_claimed(tab) == "€48,000.00"
   expect needs_a_look(tab) == [
     "J. M. Agirre | Has the same name as “J.M. Agirre”, so rename or remove one",
     "J.M. Agirre | Has the same name as “J. M. Agirre”, so rename or remove one",
   ]
   for target in ["J.M. Agirre", "Remove"] { tab.click(target) }
-  expect claimed(tab) == "€24,000.00" and needs_a_look(tab) == []
+  expect total_claimed(tab) == "€24,000.00" and needs_a_look(tab) == []
 }
 
 test "a grant that was saved twice is listed until one is renamed, even with no costs entered"
@@ -180,7 +173,7 @@ test "hours that are booked twice are listed, though other grants left no pay to
     Timesheet { ..books.members[0].sheet_for(month_of("2026-03")), project: 60 },
   ])
   tab = open_with(books, "/")
-  expect claimed(tab) == "€0.00"
+  expect total_claimed(tab) == "€0.00"
   expect needs_a_look(tab) == ["Ane | 60 h in Mar 2026 didn't fit in the hours worked"]
 }
 
@@ -193,7 +186,7 @@ test "hours entered for a part month are listed if its days don't have room for 
     tab.visit("/#members/2")
     tab.type("Project hours within 16 Apr 2026 – 30 Apr 2026", entry)
     tab.press("enter")
-    expect claimed(tab) == "€17,500.00"
+    expect total_claimed(tab) == "€17,500.00"
     expect needs_a_look(tab)
       == if entry == "75" { [] } else { ["Ane | 25 h in Apr 2026 didn't fit in the hours worked"] }
   }

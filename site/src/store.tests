@@ -1,22 +1,15 @@
 import random
 import test_tabs { BrowserTab, css, open_tab }
-import ./app { addresses }
-import ./parts/period_bar { show_period }
-import ./parts/timesheet { type_in_cell }
 import ./rules/books { Books, read }
-import ./screens/declaration { open_with }
-import ./screens/divisions { divide_after }
 import ./testing/dates { month_of }
 import ./testing/example_books { ane_for_a_year, ane_on_contract, press_for_two_years }
+import ./testing/page_steps { addresses, divide_after, open_with, show_period, type_in_cell }
+import ./testing/page_text { period_standing }
 
 with test_tabs
 
 fn is_warned(tab: BrowserTab) -> Bool {
   tab.texts(css("[role=alert]")).any(text => text.contains("These books aren't saved."))
-}
-
-fn standing(tab: BrowserTab) -> List<Text> {
-  tab.texts(css(".running-total > *, .period-bar .badge"))
 }
 
 fn set_hours(tab: BrowserTab, month: Int, hours: Str) {
@@ -49,7 +42,7 @@ fn open_with_unsaved_work() -> BrowserTab {
 
 test "while the storage is full, the page says so, and offers a copy that has all the work" {
   tab = open_with_unsaved_work()
-  expect standing(tab) == ["Claimed in Period 1", "€11,600.00", "Submitted"]
+  expect period_standing(tab) == ["Claimed in Period 1", "€11,600.00", "Submitted"]
   expect is_warned(tab) and not tab.screen().contains("kept")
   tab.click("Save a copy")
   expect last_copy(tab).members[0].sheets.sum(sheet => sheet.project) == 1180
@@ -92,12 +85,12 @@ test "once there's room, the next change saves all the work, and the warning goe
   expect not is_warned(tab)
   tab.reload()
   expect tab.browser_messages() == []
-  expect standing(tab) == ["Claimed in Period 2", "€11,800.00", "Open"]
+  expect period_standing(tab) == ["Claimed in Period 2", "€11,800.00", "Open"]
   tab.click("Statement")
   tab.click("Mark as submitted")
   expect tab.has_text(css(".toast"), "now kept as they are")
   show_period(tab, 1)
-  expect standing(tab) == ["Claimed in Period 1", "€11,600.00", "Submitted"]
+  expect period_standing(tab) == ["Claimed in Period 1", "€11,600.00", "Submitted"]
 }
 
 test "Undo in a tab that couldn't save doesn't erase what another tab has saved since" {
@@ -143,7 +136,7 @@ fn both_periods(tab: BrowserTab) -> List<Text> {
   var all = List<Text>()
   for number in [2, 1] {
     show_period(tab, number)
-    all.append(standing(tab))
+    all.append(period_standing(tab))
   }
 
   all

@@ -1,18 +1,13 @@
-import test_tabs { BrowserTab, css }
-import ../screens/declaration { open_with }
-import ../screens/divisions { divide_after }
-import ../screens/statement as printed { rows_of }
+import test_tabs { css }
 import ../testing/example_books { ane_for_two_years, press_for_two_years, with_limits }
+import ../testing/page_steps { divide_after, open_with, show_period }
+import ../testing/page_text { breakdown, rows_of, totals }
 
 with test_tabs
 
-pub fn show_period(tab: BrowserTab, number: Int) {
-  tab.type("Reporting period", tab.texts(css(".period-bar option"))[number - 1])
-}
-
 test "the screens show the period that's chosen" {
   tab = open_with(ane_for_two_years(), "/")
-  expect tab.texts(css(".equation dd")) == ["€90,000.00", "€24,000.00", "€66,000.00", "€14,400.00"]
+  expect totals(tab) == ["€90,000.00", "€24,000.00", "€66,000.00", "€14,400.00"]
   expect tab.texts(css(".ends li")) == [
     "Claimed €24,000.00",
     "Not used on this project €12,000.00",
@@ -28,7 +23,7 @@ test "the screens show the period that's chosen" {
   expect tab.texts(css(".breakdown small")).last() == "Pay for 12 whole months."
   expect tab.texts(css(".running-total > *")) == ["Claimed in Period 2", "€18,000.00"]
   tab.click("Overview")
-  expect tab.texts(css(".equation dd")) == ["€90,000.00", "€18,000.00", "€72,000.00", "€10,800.00"]
+  expect totals(tab) == ["€90,000.00", "€18,000.00", "€72,000.00", "€10,800.00"]
 }
 
 test "the choice follows its days as divisions come and go" {
@@ -60,8 +55,7 @@ test "printed pages and file names say which period they're for" {
 test "a machine's reasons tell earlier periods from other grants" {
   tab = open_with(press_for_two_years(), "/#machines/2")
   show_period(tab, 2)
-  expect tab.texts(css(".breakdown dd"))
-    == ["€36,000.00", "−€6,000.00", "−€12,000.00", "−€12,000.00", "€6,000.00"]
+  expect breakdown(tab) == ["€36,000.00", "−€6,000.00", "−€12,000.00", "−€12,000.00", "€6,000.00"]
   expect tab.texts(css(".breakdown small")) == [
     "Of its €36,000.00 price, other grants have been charged €18,000.00 and earlier periods claim €12,000.00. That leaves €6,000.00 of this project's €12,000.00.",
     "365 of its 1,095 days are within the grant but not this period.",

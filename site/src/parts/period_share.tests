@@ -1,9 +1,7 @@
 import test_tabs { BrowserTab, css, open_tab }
-import ../checks { needs_a_look }
-import ../screens/declaration { open_with }
-import ../screens/divisions { change_term, divide_after }
 import ../testing/example_books { press_for_two_years }
-import ./period_bar { show_period }
+import ../testing/page_steps { change_term, divide_after, open_with, show_period }
+import ../testing/page_text { needs_a_look, total_claimed }
 
 with test_tabs
 
@@ -20,15 +18,13 @@ fn open_at_a_quarter() -> BrowserTab {
   tab
 }
 
-fn claimed(tab: BrowserTab) -> Text { tab.texts(css(".running-total dd"))[0] }
-
 test "a machine's own share counts in its period alone" {
   tab = open_at_a_quarter()
-  expect claimed(tab) == "€3,000.00" and tab.is_visible("25% of that")
+  expect total_claimed(tab) == "€3,000.00" and tab.is_visible("25% of that")
   tab.click("Machines")
   expect tab.texts(css("tbody small")) == ["36 months from 1 Jan 2025 · 25% for this project"]
   show_period(tab, 2)
-  expect claimed(tab) == "€12,000.00"
+  expect total_claimed(tab) == "€12,000.00"
 }
 
 test "a share of 0 isn't the same as blank, and one that's out of range changes nothing" {
@@ -37,7 +33,7 @@ test "a share of 0 isn't the same as blank, and one that's out of range changes 
     ("101", "€3,000.00"), ("lots", "€3,000.00"), ("0", "€0.00"), ("", "€12,000.00"),
   ] {
     enter(tab, text)
-    expect claimed(tab) == amount
+    expect total_claimed(tab) == amount
   }
 }
 
@@ -49,14 +45,14 @@ test "a share outlasts changes to the machine and its charges, and a reload" {
   }
 
   tab.reload()
-  expect claimed(tab) == "€3,000.00"
+  expect total_claimed(tab) == "€3,000.00"
 }
 
 test "a share counts only while a period has its dates" {
   tab = open_at_a_quarter()
   divide_after(tab, "Jan 2026")
   tab.visit("/#machines/2")
-  expect claimed(tab) == "€1,019.17"
+  expect total_claimed(tab) == "€1,019.17"
   expect tab.has_text(
     css(".period-share"),
     "The 25% entered for 1 Jan 2026 – 31 Dec 2026 no longer counts.",
@@ -66,7 +62,7 @@ test "a share counts only while a period has its dates" {
   for month in ["Jan", "Dec"] { tab.click("Remove the division after {month} 2026") }
   change_term(tab, "Last day of the period", "2026-12-31")
   tab.visit("/#machines/2")
-  expect claimed(tab) == "€3,000.00" and tab.value(field) == "25.00"
+  expect total_claimed(tab) == "€3,000.00" and tab.value(field) == "25.00"
 }
 
 test "a share that was typed for some days isn't saved for others, if another tab moves them" {
@@ -75,7 +71,7 @@ test "a share that was typed for some days isn't saved for others, if another ta
   divide_after(second, "Jan 2026")
   first.press("enter")
   first.click("Overview")
-  expect claimed(second) == "€1,019.17"
+  expect total_claimed(second) == "€1,019.17"
 }
 
 // No other grant has had any of the press, and each year has a share of 25%.
@@ -86,18 +82,20 @@ fn open_with_two_shares() -> BrowserTab {
   open_with(books, "/")
 }
 
-fn standing(tab: BrowserTab) -> (Text, List<Text>) { (claimed(tab), needs_a_look(tab)) }
+fn claim_and_checks(tab: BrowserTab) -> (Text, List<Text>) {
+  (total_claimed(tab), needs_a_look(tab))
+}
 
 test "shares that stop counting when a division is removed are listed until one is entered" {
   tab = open_with_two_shares()
   for number in 1..=2 {
     show_period(tab, number)
-    expect standing(tab) == ("€3,000.00", [])
+    expect claim_and_checks(tab) == ("€3,000.00", [])
   }
 
   for target in ["Terms", "Remove the division after Dec 2026"] { tab.click(target) }
   notice = "The 25% entered for 1 Jan 2026 – 31 Dec 2026 no longer counts. The 25% entered for 1 Jan 2027 – 31 Dec 2027 no longer counts. This period has the usual share of 100%"
-  expect standing(tab) == ("€24,000.00", ["Press | {notice}"])
+  expect claim_and_checks(tab) == ("€24,000.00", ["Press | {notice}"])
   tab.click("Press")
   expect tab.has_text(css(".period-share"), notice)
 
@@ -106,16 +104,16 @@ test "shares that stop counting when a division is removed are listed until one 
     tab.type("Share for 1 Jan 2026 – 31 Dec 2027 in %", text)
     tab.press("enter")
     expect tab.has_text(css(".period-share"), "no longer counts") == text.is_empty()
-    expect claimed(tab) == amount and needs_a_look(tab).size == Int(text.is_empty())
+    expect total_claimed(tab) == amount and needs_a_look(tab).size == Int(text.is_empty())
   }
 }
 
 test "a share that stops counting when the last day moves is listed for that period alone" {
   tab = open_with_two_shares()
   change_term(tab, "Last day of the period", "2028-03-15")
-  expect standing(tab) == ("€3,000.00", [])
+  expect claim_and_checks(tab) == ("€3,000.00", [])
   show_period(tab, 2)
-  expect standing(tab)
+  expect claim_and_checks(tab)
     == (
       "€12,000.00",
       [
@@ -123,5 +121,5 @@ test "a share that stops counting when the last day moves is listed for that per
       ],
     )
   tab.click("Undo")
-  expect standing(tab) == ("€3,000.00", [])
+  expect claim_and_checks(tab) == ("€3,000.00", [])
 }

@@ -1,34 +1,19 @@
-import json
 import random
 import test_tabs { BrowserTab, css, open_tab, role, wait }
 import ../rules/books { Books }
 import ../rules/members { Booking, Person, Timesheet }
-import ../screens/declaration { open_with }
 import ../testing/dates { month_of }
 import ../testing/example_books { ane_alone, plain_terms }
+import ../testing/page_steps { begin_typing, cell_at, open_with, paste_at, type_in_cell }
+import ../testing/page_text { breakdown }
 
 with test_tabs
-
-// Months and columns both count from 1.
-pub fn cell_at(month: Int, column: Int) -> Text {
-  css(".timesheet tr[aria-rowindex='{month + 1}'] > :nth-child({column})")
-}
-
-pub fn begin_typing(tab: BrowserTab, month: Int, column: Int, text: Str) {
-  tab.double_click(cell_at(month, column))
-  tab.type(css(".timesheet input"), text)
-}
-
-pub fn type_in_cell(tab: BrowserTab, month: Int, column: Int, text: Str) {
-  begin_typing(tab, month, column, text)
-  tab.press("enter")
-}
 
 fn row_of(tab: BrowserTab, month: Int) -> List<Text> {
   tab.texts(css(".timesheet tr[aria-rowindex='{month + 1}'] > *"))
 }
 
-fn claimed(tab: BrowserTab) -> Text { tab.texts(css(".breakdown dd")).last() else "" }
+fn member_claim(tab: BrowserTab) -> Text { breakdown(tab).last() else "" }
 
 test "a month shows its entries, its claim and what's wrong with it" {
   tab = open_tab("/#members/4")
@@ -56,9 +41,9 @@ test "correcting another grant's hours frees them for this claim, until it's und
   tab = open_tab("/#members/4")
   type_in_cell(tab, 5, 7, "40")
   expect row_of(tab, 5)[6..] == ["40.00", "", "140.00", "100.00", ""]
-  expect claimed(tab) == "€28,050.18"  // This is 803.5 h at €34.91.
+  expect member_claim(tab) == "€28,050.18"  // This is 803.5 h at €34.91.
   tab.click("Undo")
-  expect claimed(tab) == "€27,351.98"
+  expect member_claim(tab) == "€27,351.98"
 }
 
 test "an absence that leaves too few hours for other grants is turned down" {
@@ -81,15 +66,14 @@ test "an entry that isn't a month's hours changes nothing" {
 
 test "a pasted block is one change, and goes in whole or not at all" {
   tab = open_tab("/#members/6")
-  tab.click(cell_at(3, 4))
-  tab.paste(css(":focus"), "100\t10\t50\n100\t101\t50")
+  paste_at(tab, 3, 4, "100\t10\t50\n100\t101\t50")
   expect tab.has_text(css(".grid-news"), "Nothing was changed. In 2026-04, Absences and other")
   expect tab.is_disabled("Undo")
   tab.paste(css(":focus"), "100\t10\t50\n100\t20\t85")
   expect row_of(tab, 3)[3..] == ["100.00", "10.00", "50.00", "90.00", "50.00", ""]
   expect row_of(tab, 4)[3..] == ["100.00", "20.00", "85.00", "80.00", "80.00", "5 h not worked"]
   tab.click("Undo")
-  expect claimed(tab) == "€32,430.91" and tab.is_disabled("Undo")
+  expect member_claim(tab) == "€32,430.91" and tab.is_disabled("Undo")
 }
 
 test "a column can be opened for another grant, and its hours cleared again" {
@@ -113,8 +97,7 @@ test "clicking a cell doesn't move the grid from under the pointer" {
 
 test "a row from a Basque spreadsheet can be pasted as it is" {
   tab = open_tab("/#members/6")
-  tab.click(cell_at(3, 2))
-  tab.paste(css(":focus"), "3.200,50 €\t1000,25\t150,5")
+  paste_at(tab, 3, 2, "3.200,50 €\t1000,25\t150,5")
   expect row_of(tab, 3)[1..4] == ["3200.50", "1000.25", "150.50"]
 }
 
@@ -147,8 +130,7 @@ test "whichever cell is open, finishing it changes that cell alone" {
     month = place + 1
     typed = if place == 2 { "300.00" } else { "11.00" }
     begin_typing(first, month, place + 2, typed)
-    second.click(cell_at(month, 2))
-    second.paste(css(":focus"), theirs.join("\t"))
+    paste_at(second, month, 2, theirs.join("\t"))
     first.press("enter")
 
     var both = copy theirs
@@ -188,10 +170,7 @@ fn open_with_grants(names: [Text], booked: Int) -> BrowserTab {
     Timesheet { month: month_of("2026-01"), pay: 4200, scheduled: 140, project: 140, bookings },
   ])
 
-  tab = open_tab("/")
-  tab.store(:unsent, "books", json.encode(books))
-  tab.visit("/#members/{ane}")
-  tab
+  open_with(books, "/#members/{ane}")
 }
 
 fn numbered(count: Int) -> List<Text> { List.filled_by(count, i => "Grant {i + 1}") }
@@ -205,7 +184,7 @@ test "hours on a seventh grant can be entered, and are kept out of the claim" {
   tab.click("Hours on another grant")
   tab.click("Grant 7")
   type_in_cell(tab, 1, column_of(tab, "Grant 7") else panic("it has no column"), "30")
-  expect claimed(tab) == "€1,500.00"  // This is 50 h at €30.00.
+  expect member_claim(tab) == "€1,500.00"  // This is 50 h at €30.00.
 }
 
 test "however many grants a member has hours on, each is named and can be corrected" {
@@ -254,8 +233,7 @@ test "no cell of a timesheet is cut off, on a wide screen or a narrow one" {
   set_time_limit(120s)
   names = numbered(4) + ["Horizon Europe MSCA Staff Exchanges 101086321", "W".repeat(40)]
   tab = open_with_grants(names, 6)
-  tab.click(cell_at(2, 2))
-  tab.paste(css(":focus"), "0\t0\t743.99\t100.01\t744\t643.98\n999999.99\t999999.99\t0\t0\t744\t0")
+  paste_at(tab, 2, 2, "0\t0\t743.99\t100.01\t744\t643.98\n999999.99\t999999.99\t0\t0\t744\t0")
   expect row_of(tab, 2).last() == "643.98 h booked twice, 100.02 h not worked"
   for width in [1600, 1280, 390] {
     tab.resize(width, 900)
@@ -266,16 +244,11 @@ test "no cell of a timesheet is cut off, on a wide screen or a narrow one" {
 // Ane's grid is empty, and has no column for Itsas.
 fn open_empty_grid() -> BrowserTab { open_with(ane_alone("2026-12-31", []), "/#members/2") }
 
-fn paste_at(tab: BrowserTab, month: Int, column: Int, text: Str) {
-  tab.click(cell_at(month, column))
-  tab.paste(css(":focus"), text)
-}
-
 test "a paste with another grant's hours is refused until that grant has a column" {
   tab = open_empty_grid()
   year = "3000\t0\t150\t0\t100\t80\n".repeat(12)
   paste_at(tab, 1, 2, year)
-  expect claimed(tab) == "€0.00" and tab.is_disabled("Undo")
+  expect member_claim(tab) == "€0.00" and tab.is_disabled("Undo")
   expect tab.has_text(
     css(".toast"),
     "Nothing was pasted, since “80” would land on Worked, which can't be edited. If that's another grant's hours, open its column with Hours on another grant. Otherwise leave that column out.",
@@ -284,7 +257,7 @@ test "a paste with another grant's hours is refused until that grant has a colum
   tab.click("Hours on another grant")
   tab.click(role(:menuitem, "Itsas"))
   paste_at(tab, 1, 2, year)
-  expect claimed(tab) == "€16,800.00"
+  expect member_claim(tab) == "€16,800.00"
   expect tab.texts(css(".breakdown div", showing: "Would be claimed twice"))[0]
     .ends_with("−€7,200.00")
 }
@@ -292,7 +265,7 @@ test "a paste with another grant's hours is refused until that grant has a colum
 test "a paste that begins with months is refused, since they may be other rows' months" {
   tab = open_empty_grid()
   paste_at(tab, 1, 1, "Mar 2026\t3000\t0\t150\t0\t100\nApr 2026\t3000\t0\t150\t0\t100")
-  expect claimed(tab) == "€0.00" and tab.is_disabled("Undo")
+  expect member_claim(tab) == "€0.00" and tab.is_disabled("Undo")
   expect tab.has_text(
     css(".toast"),
     "“Mar 2026” would land on Month, which can't be edited. Leave that column out",
@@ -302,12 +275,12 @@ test "a paste that begins with months is refused, since they may be other rows' 
 test "only a blank may be pasted on a column that can't be edited" {
   tab = open_empty_grid()
   paste_at(tab, 1, 2, "3000\t0\t150\t0\t100\t")
-  expect claimed(tab) == "€2,000.00" and tab.count(css(".toast")) == 0
+  expect member_claim(tab) == "€2,000.00" and tab.count(css(".toast")) == 0
 
   // A zero isn't a blank, and what the grid said of the first paste doesn't stay beside the
   // refusal.
   tab.paste(css(":focus"), "3000\t0\t150\t0\t90\t0")
-  expect claimed(tab) == "€2,000.00" and not tab.screen().contains("Changed")
+  expect member_claim(tab) == "€2,000.00" and not tab.screen().contains("Changed")
 }
 
 // No such figures make a month impossible.

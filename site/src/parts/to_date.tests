@@ -1,8 +1,7 @@
 import test_tabs { BrowserTab, css, open_tab }
-import ../screens/declaration { open_with }
-import ../screens/statement as printed { rows_of }
 import ../testing/example_books { submit_next, with_limits }
-import ./period_bar { show_period }
+import ../testing/page_steps { open_with, show_period }
+import ../testing/page_text { rows_of }
 
 with test_tabs
 

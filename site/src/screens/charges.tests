@@ -1,4 +1,5 @@
 import test_tabs { css, open_tab }
+import ../testing/page_text { breakdown }
 
 with test_tabs
 
@@ -22,10 +23,10 @@ test "a charge takes its amount out of the claim, until it's removed" {
   expect tab.has_text(css("dialog"), "more than the price of €7,840.50")
   tab.type("Amount in €", "840.50")
   tab.click("Save")
-  expect tab.texts(css(".breakdown dd")) == ["€7,840.50", "−€840.50", "€7,000.00"]
+  expect breakdown(tab) == ["€7,840.50", "−€840.50", "€7,000.00"]
   tab.click("Edit the charge of €840.50 to Olatu")
   tab.click("Remove this charge")
-  expect tab.texts(css(".breakdown dd")) == ["€7,840.50", "€7,840.50"]
+  expect breakdown(tab) == ["€7,840.50", "€7,840.50"]
 }
 
 test "changing a charge replaces it" {
@@ -33,7 +34,7 @@ test "changing a charge replaces it" {
   tab.click("Edit the charge of €1,315.00 to Birzikla")
   tab.type("Amount in €", "260")
   tab.click("Save")
-  expect tab.texts(css(".breakdown dd")) == ["€5,260.00", "−€260.00", "€5,000.00"]
+  expect breakdown(tab) == ["€5,260.00", "−€260.00", "€5,000.00"]
 }
 
 test "a charge that another tab has removed isn't saved over" {
@@ -44,5 +45,5 @@ test "a charge that another tab has removed isn't saved over" {
   first.type("Amount in €", "260")
   first.click("Save")
   expect first.has_text(css("dialog"), "in the meantime")
-  expect second.texts(css(".breakdown dd")) == ["€5,260.00", "€5,260.00"]
+  expect breakdown(second) == ["€5,260.00", "€5,260.00"]
 }

@@ -1,15 +1,13 @@
 // What the screens say of a member who has contract hours.
 import test_tabs { BrowserTab, css, open_tab }
-import ../parts/period_bar { show_period }
 import ../rules/books { Books }
 import ../rules/members { Person, Timesheet }
 import ../rules/terms { Terms }
 import ../rules/units { Amount }
 import ../testing/dates { day, month_of }
 import ../testing/example_books { ane_for_a_year, ane_on_contract, crowded_march, late_start }
-import ./declaration { open_with }
-import ./divisions { divide_after }
-import ./files { open_file }
+import ../testing/page_steps { divide_after, open_file, open_with, show_period }
+import ../testing/page_text { breakdown }
 
 with test_tabs
 
@@ -25,7 +23,7 @@ test "a member's screen divides by their contract hours" {
     "€25,116.00",
     "Of €36,000.00 entered",
   ]
-  expect tab.texts(css(".breakdown dd")) == ["€36,000.00", "−€10,883.60", "−€0.40", "€25,116.00"]
+  expect breakdown(tab) == ["€36,000.00", "−€10,883.60", "−€0.40", "€25,116.00"]
   expect tab.count(css("main .alert")) == 0
 }
 
@@ -86,15 +84,14 @@ fn enter(tab: BrowserTab, text: Str) {
   tab.click("Save")
 }
 
-// Returns the claim and the hourly cost.
-fn claim_of(tab: BrowserTab) -> List<Text> { [stats(tab)[4], stats(tab)[0]] }
+fn claim_and_hourly_cost(tab: BrowserTab) -> List<Text> { [stats(tab)[4], stats(tab)[0]] }
 
 test "clearing the field goes back to the hours worked, and can be undone" {
   tab = open_with(ane_on_contract(), "/#members/2")
   enter(tab, "")
-  expect claim_of(tab) == ["€24,000.00", "€20.00"]
+  expect claim_and_hourly_cost(tab) == ["€24,000.00", "€20.00"]
   tab.click("Undo")
-  expect claim_of(tab) == ["€25,116.00", "€20.93"]
+  expect claim_and_hourly_cost(tab) == ["€25,116.00", "€20.93"]
 }
 
 test "the form takes 12 to 8,784 with up to two decimals, and says why it refuses anything else" {
@@ -117,12 +114,12 @@ test "the form takes 12 to 8,784 with up to two decimals, and says why it refuse
   }
 
   enter(tab, "8784")
-  expect claim_of(tab) == ["€4,908.00", "€4.09"]
+  expect claim_and_hourly_cost(tab) == ["€4,908.00", "€4.09"]
   enter(tab, "1719.5")
-  expect claim_of(tab) == ["€25,116.00", "€20.93"]
-  expect tab.texts(css(".breakdown dd"))[2] == "−€10.87"
+  expect claim_and_hourly_cost(tab) == ["€25,116.00", "€20.93"]
+  expect breakdown(tab)[2] == "−€10.87"
   enter(tab, "12")
-  expect claim_of(tab) == ["€36,000.00", "€3,000.00"]
+  expect claim_and_hourly_cost(tab) == ["€36,000.00", "€3,000.00"]
 }
 
 test "a new member can be given contract hours" {
@@ -145,7 +142,9 @@ test "another tab sees contract hours, and a form that it had open doesn't lose 
   // The first press only points out what has changed.
   for _ in 0..2 { second.click("Save") }
   expect first.is_visible("Engineer")
-  for tab in [first, second] { expect claim_of(tab) == ["€25,116.00", "€20.93"] }
+  for tab in [first, second] {
+    expect claim_and_hourly_cost(tab) == ["€25,116.00", "€20.93"]
+  }
 }
 
 test "contract hours that are entered after a period was submitted are an adjustment to it" {

@@ -1,17 +1,10 @@
-import test_tabs { BrowserTab, css }
-import ../parts/period_bar { show_period }
+import test_tabs { css }
 import ../testing/dates { month_of }
 import ../testing/example_books { first_year_corrected, first_year_submitted, spend, submit_next }
-import ./declaration { open_with }
-import ./divisions { change_term }
-import ./statement as printed { rows_of }
+import ../testing/page_steps { change_term, open_with, show_period }
+import ../testing/page_text { needs_a_look, rows_of }
 
 with test_tabs
-
-fn checks(tab: BrowserTab) -> List<Text> {
-  tab.click("Overview")
-  tab.texts(css(".checks :is(a, small, b)")).chunks(3).map(cells => cells.join(" | "))
-}
 
 test "an adjustment is on the statement and the member's declaration, and needs a look" {
   tab = open_with(first_year_corrected(), "/#statement")
@@ -25,14 +18,14 @@ test "an adjustment is on the statement and the member's declaration, and needs 
     "€18,000.00",
   ]
   expect tab.texts(css(".adjustment b")) == ["−30 h", "−€600.00"]
-  expect checks(tab) == ["Ane | Adjustment in Period 2: Personnel, −30 h | −€600.00"]
+  expect needs_a_look(tab) == ["Ane | Adjustment in Period 2: Personnel, −30 h | −€600.00"]
   expect tab.has_text(css(".differences"), "In another period")
 }
 
 test "removing a member leaves an amount to repay, and renaming her adjusts nothing" {
   tab = open_with(first_year_submitted(), "/#members/2")
   tab.click("Remove")
-  expect checks(tab) == ["Ane | Adjustment in Period 2: Personnel, −1,200 h | −€24,000.00"]
+  expect needs_a_look(tab) == ["Ane | Adjustment in Period 2: Personnel, −1,200 h | −€24,000.00"]
   expect tab.texts(css(".requested dd")) == ["€14,400.00 to repay"]
   tab.click("Statement")
   expect rows_of(tab, "Adjustments", 4)[0] == "Ane | Personnel | −1,200 h | −€24,000.00"
@@ -45,7 +38,7 @@ test "removing a member leaves an amount to repay, and renaming her adjusts noth
   tab.type("Name", "Ane Arana")
   tab.click("Save")
   change_term(tab, "Funding rate in %", "50")
-  expect checks(tab) == [] and tab.count(css(".differences")) == 0
+  expect needs_a_look(tab) == [] and tab.count(css(".differences")) == 0
   tab.click("Statement")
   expect tab.is_visible("Declaration of Ane")
     and tab.is_visible("Grant requested, at 60% of the costs claimed")
@@ -66,7 +59,7 @@ test "with no open period, adjustments are unsettled" {
   tab.type("Name", "Trip")
   tab.type("Category", "Materials")
   tab.click("Save")
-  expect checks(tab) == [
+  expect needs_a_look(tab) == [
     "Trip | Unsettled adjustment: Travel | −€500.00",
     "Trip | Unsettled adjustment: Materials | +€500.00",
   ]

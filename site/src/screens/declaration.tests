@@ -1,8 +1,7 @@
 // What's printed for signing is read back from the page, and compared with the plain model.
 import json
-import test_tabs { BrowserTab, css, open_tab }
+import test_tabs { css }
 import time
-import ../parts/period_bar { show_period }
 import ../rules/books { Books, read }
 import ../rules/members { Booking, Member, Person, Timesheet }
 import ../rules/model
@@ -10,15 +9,10 @@ import ../rules/terms { Terms }
 import ../testing/dates { day, month_of }
 import ../testing/example_books { ane_on_contract, late_start, small_books, submit_next }
 import ../testing/generated { Plan }
-import ./statement { rows_of }
+import ../testing/page_steps { open_with, show_period }
+import ../testing/page_text { rows_of }
 
 with test_tabs
-
-pub fn open_with(books: Books, address: Str) -> BrowserTab {
-  tab = open_tab(address)
-  tab.store(:unsent, "books", json.encode(books))
-  tab
-}
 
 fn figure(hundredths: Int) -> Text {
   "{(hundredths / 100).with_commas()}.{(hundredths % 100).zero_pad(2)}"

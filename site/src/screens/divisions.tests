@@ -1,21 +1,8 @@
 import test_tabs { BrowserTab, css, open_tab }
 import ../testing/example_books { two_years }
-import ./declaration { open_with }
+import ../testing/page_steps { change_term, divide_after, open_with }
 
 with test_tabs
-
-pub fn divide_after(tab: BrowserTab, month: Str) {
-  tab.click("Terms")
-  tab.type("Divide the grant after", month)
-  tab.click("Divide")
-}
-
-pub fn change_term(tab: BrowserTab, field: Str, text: Str) {
-  tab.click("Terms")
-  tab.click("Edit the terms")
-  tab.type(field, text)
-  tab.click("Save")
-}
 
 fn listed(tab: BrowserTab) -> List<Text> { tab.texts(css(".periods strong")) }
 

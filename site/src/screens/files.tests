@@ -1,16 +1,9 @@
-import test_tabs { BrowserTab, css, open_tab }
-import ../parts/timesheet { cell_at, type_in_cell }
+import test_tabs { css, open_tab }
 import ../testing/example_books { small_books }
+import ../testing/page_steps { open_file, paste_at, type_in_cell }
+import ../testing/page_text { totals }
 
 with test_tabs
-
-fn totals(tab: BrowserTab) -> List<Text> { tab.texts(css(".equation dd")) }
-
-pub fn open_file(tab: BrowserTab, name: Str, text: Str) {
-  tab.add_file(name, "application/json", text.bytes)
-  tab.click("Files")
-  tab.type(css("input[type=file]"), name)
-}
 
 test "a statement can be made from nothing" {
   tab = open_tab("/")
@@ -24,8 +17,7 @@ test "a statement can be made from nothing" {
   tab.click("Add a member")
   tab.type("Name", "Ane Agirre")
   tab.click("Save")
-  tab.click(cell_at(3, 2))
-  tab.paste(css(":focus"), "3200\t1000\t150\t10\t100")
+  paste_at(tab, 3, 2, "3200\t1000\t150\t10\t100")
   type_in_cell(tab, 3, 6, "70")
   tab.click("Overview")
 

@@ -1,4 +1,5 @@
 import test_tabs { css, open_tab }
+import ../testing/page_text { breakdown }
 
 with test_tabs
 
@@ -25,7 +26,7 @@ test "a member's pay is followed down to their claim" {
     "€33,899.88",
     "Of €73,098.00 entered",
   ]
-  expect tab.texts(css(".breakdown dd")) == [
+  expect breakdown(tab) == [
     "€73,098.00", "−€3,543.34", "−€17,097.96", "−€9,198.67", "−€9,354.81", "−€3.34", "€33,899.88",
   ]
 }
@@ -37,7 +38,7 @@ test "a new member opens at once, and is still there after a reload" {
   tab.click("Save")
   expect tab.texts(css("h1")) == ["Ane Agirre"]
   tab.reload()
-  expect tab.texts(css(".breakdown dd")) == ["€0.00", "€0.00"]
+  expect breakdown(tab) == ["€0.00", "€0.00"]
 }
 
 test "a blank name, or one that's already there, is turned down" {
@@ -59,7 +60,7 @@ test "renaming a member keeps their months" {
   tab.type("Name", "Maite Etxeberria Lasa")
   tab.click("Save")
   expect tab.texts(css("h1")) == ["Maite Etxeberria Lasa"]
-  expect tab.texts(css(".breakdown dd")).last() == "€33,899.88"
+  expect breakdown(tab).last() == "€33,899.88"
 }
 
 test "a removal can be undone and redone" {

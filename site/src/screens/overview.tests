@@ -1,9 +1,8 @@
 import json
 import test_tabs { BrowserTab, css, open_tab }
-import ../parts/timesheet { type_in_cell }
 import ../testing/example_books { ane_alone, small_books, year_with_one_timesheet }
-import ./declaration { open_with }
-import ./statement as printed { rows_of }
+import ../testing/page_steps { open_with, type_in_cell }
+import ../testing/page_text { rows_of }
 
 with test_tabs
 

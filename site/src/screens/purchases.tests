@@ -1,10 +1,9 @@
 import test_tabs { BrowserTab, css, open_tab }
 import ../testing/example_books { ane_on_contract }
-import ./declaration { open_with }
+import ../testing/page_steps { open_with }
+import ../testing/page_text { breakdown }
 
 with test_tabs
-
-fn breakdown(tab: BrowserTab) -> List<Text> { tab.texts(css(".breakdown dd")) }
 
 test "machines and expenses are listed apart, each with its claim" {
   tab = open_tab("/#machines")

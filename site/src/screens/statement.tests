@@ -1,13 +1,10 @@
 import csv
-import test_tabs { BrowserTab, css, open_tab }
+import test_tabs { css, open_tab }
 import ../testing/example_books { ane_alone, year_with_one_timesheet }
-import ./declaration { open_with }
+import ../testing/page_steps { open_with }
+import ../testing/page_text { rows_of }
 
 with test_tabs
-
-pub fn rows_of(tab: BrowserTab, table: Str, columns: Int) -> List<Text> {
-  tab.texts(css("table[aria-label='{table}'] td")).chunks(columns).map(cells => cells.join(" | "))
-}
 
 test "the statement has each category's lines, its totals and its causes" {
   tab = open_tab("/#statement")

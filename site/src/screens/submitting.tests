@@ -1,12 +1,11 @@
 import test_tabs { BrowserTab, css, open_tab, role }
-import ../parts/period_bar { show_period }
-import ../parts/timesheet { type_in_cell }
 import ../testing/example_books {
   ane_for_two_years, first_year_corrected, first_year_submitted, small_books, submit_next,
 }
-import ./declaration { open_with }
-import ./divisions as dividing { change_term, divide_after }
-import ./files { open_file }
+import ../testing/page_steps {
+  change_term, divide_after, open_file, open_with, show_period, type_in_cell,
+}
+import ../testing/page_text { period_standing, totals }
 
 with test_tabs
 
@@ -18,10 +17,6 @@ fn papers(tab: BrowserTab) -> List<Text> {
   tab.texts(css(".paper")) + files
 }
 
-fn standing(tab: BrowserTab) -> List<Text> {
-  tab.texts(css(".running-total > *, .period-bar .badge"))
-}
-
 test "a submitted period's papers outlast a correction, a reload and a saved copy" {
   tab = open_with(ane_for_two_years(), "/")
   sent = papers(tab)
@@ -31,7 +26,8 @@ test "a submitted period's papers outlast a correction, a reload and a saved cop
   tab.click("Hours on another grant")
   tab.click(role(:menuitem, "Itsas"))
   type_in_cell(tab, 3, 7, "80")
-  expect standing(tab) == ["Claimed in Period 1", "€23,400.00", "Submitted"] and papers(tab) == sent
+  expect period_standing(tab) == ["Claimed in Period 1", "€23,400.00", "Submitted"]
+    and papers(tab) == sent
 
   tab.click("Files")
   tab.click("Save a copy")
@@ -39,7 +35,7 @@ test "a submitted period's papers outlast a correction, a reload and a saved cop
   open_file(colleague, "copy.json", tab.downloads().reversed()[0].text())
   tab.reload()
   for later in [tab, colleague] {
-    expect standing(later) == ["Claimed in Period 2", "€18,000.00", "Open"]
+    expect period_standing(later) == ["Claimed in Period 2", "€18,000.00", "Open"]
     later.click("Statement")
     expect later.texts(css(".conclusion b"))[0] == "€10,440.00"
     show_period(later, 1)
@@ -86,7 +82,7 @@ test "the other screens show today's books, and say when they differ from what w
   expect tab.count(css(".differences")) == 0
 
   _ = open_with(first_year_corrected(), "/")
-  expect tab.texts(css(".equation dd")) == ["€90,000.00", "€23,400.00", "€66,600.00", "€14,400.00"]
+  expect totals(tab) == ["€90,000.00", "€23,400.00", "€66,600.00", "€14,400.00"]
   expect tab.texts(css(".requested dt")) == ["Grant requested, at 60%, as submitted"]
   for screen in ["Overview", "Disallowed", "Members", "Ane"] {
     tab.click(screen)
@@ -140,7 +136,7 @@ test "with no open period, the page starts on the last, which alone can be reope
   var books = first_year_submitted()
   submit_next(edit books)
   tab = open_with(books, "/#statement")
-  expect standing(tab) == ["Claimed in Period 2", "€18,000.00", "Submitted"]
+  expect period_standing(tab) == ["Claimed in Period 2", "€18,000.00", "Submitted"]
   expect tab.is_visible("Reopen this period")
   show_period(tab, 1)
   expect not tab.is_visible("Reopen this period")

@@ -1,4 +1,5 @@
 import test_tabs { css, open_tab }
+import ../testing/page_text { totals }
 
 with test_tabs
 
@@ -24,8 +25,7 @@ test "lifting the ceiling and the travel limit adds what they had cut" {
   tab.click("Overview")
 
   // The claim gains €3,543.34 and €894.80.
-  expect tab.texts(css(".equation dd"))
-    == ["€427,942.70", "€192,045.13", "€235,897.57", "€96,022.56"]
+  expect totals(tab) == ["€427,942.70", "€192,045.13", "€235,897.57", "€96,022.56"]
 }
 
 test "each limit's field holds its own category" {
