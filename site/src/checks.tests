@@ -14,10 +14,10 @@ import ./rules/terms { Terms }
 import ./rules/units { Hours, Percent }
 import ./testing/dates { day, month_of }
 import ./testing/example_books {
-  ane_alone, ane_for_a_year, ane_on_contract, plain_terms, two_years,
+  ane_alone, ane_for_a_year, ane_on_contract, book_march, plain_terms, press, two_years,
 }
 import ./testing/generated { Plan }
-import ./testing/page_steps { open_file, open_with }
+import ./testing/page_steps { add_invoice, open_file, open_with, type_in_cell }
 import ./testing/page_text { needs_a_look, total_claimed }
 import ./testing/spellings { Written }
 
@@ -26,6 +26,61 @@ fn open_old_copy(books: Books, first: Str, second: Str) -> BrowserTab {
   tab = open_tab("/")
   open_file(tab, "old.json", json.encode(books).replace("First", first).replace("Second", second))
   tab
+}
+
+fn open_with_every_problem() -> BrowserTab {
+  var books = ane_for_a_year()
+  books.enter_sheets(2, [
+    Timesheet { ..books.members[0].sheet_for(month_of("2026-02")), project: 160 },
+  ])
+  jon = books.save_member(none, Person { name: "Jon", contract_hours: 1720 })
+  books.enter_sheets(jon, ane_for_a_year(project: 150).members[0].sheets)
+  miren = books.save_member(none, Person { name: "Miren" })
+  books.enter_sheets(miren, ane_for_a_year().members[0].sheets)
+  book_march(edit books, member: miren)
+
+  books.divide_after(month_of("2026-06"))
+  books.set_share(books.save_purchase(none, :machine(press())), books.periods()[0].days, 25)
+  books.remove_division(month_of("2026-06"))
+  books.set_terms(Terms { ..books.terms, first_day: day("2026-01-17") })
+  for name in ["First", "Second"] {
+    expense = Expense { name, kind: :materials, price: 100, first_day: day("2026-03-01") }
+    _ = books.save_purchase(none, :expense(expense))
+  }
+
+  tab = open_old_copy(books, "F 1", "F1")
+  for target in ["Statement", "Mark as submitted"] { tab.click(target) }
+  add_invoice(tab, "Fuel", "1000")
+  tab
+}
+
+test "adjustments come first, then cuts, held claims, names, shares, slips and estimates"
+    with test_tabs {
+  expect needs_a_look(open_with_every_problem()) == [
+    "Fuel | Unsettled adjustment: Materials | +€1,000.00",
+    "Miren | Would be claimed twice | −€600.00",
+    "Jon | Hours on grants exceed the contract hours, so €36,053.59 is held to the €34,451.61 of pay that's left",
+    "F 1 | Has the same name as “F1”, so rename or remove one",
+    "F1 | Has the same name as “F 1”, so rename or remove one",
+    "Press | The 25% entered for 1 Jan 2026 – 30 Jun 2026 no longer counts. This period has the usual share of 100%",
+    "Ane | 10 h not worked in Feb 2026",
+    "Ane | Project hours in Jan 2026 are an estimate",
+    "Jon | Project hours in Jan 2026 are an estimate",
+    "Miren | Project hours in Jan 2026 are an estimate",
+  ]
+}
+
+test "two months' slips are spelled out, and of three only the first is" with test_tabs {
+  tab = open_with(ane_for_a_year(), "/#members/2")
+  type_in_cell(tab, 1, 6, "160")
+  type_in_cell(tab, 3, 2, "0")
+  expect total_claimed(tab) == "€22,912.50"
+  expect needs_a_look(tab) == ["Ane | 10 h not worked in Jan 2026; Hours but no pay in Mar 2026"]
+
+  tab.click("Ane")
+  type_in_cell(tab, 5, 6, "155")
+  expect total_claimed(tab) == "€23,829.00"
+  expect needs_a_look(tab) == ["Ane | 10 h not worked in Jan 2026, and 2 more months"]
 }
 
 test "a member who was saved twice keeps both claims, and is listed until one is removed"
@@ -120,15 +175,7 @@ test "however the dates move, a machine is listed just when a share for some of 
   moves: List<Move>,
 ) with Intl = messages.English {} {
   var books = two_years(), entered = List<(Span, Percent)>()
-  press = Machine {
-    name: "Press",
-    price: 36_000,
-    in_service: day("2025-01-01"),
-    life: 36,
-    share: 80,
-  }
-
-  id = books.save_purchase(none, :machine(press))
+  id = books.save_purchase(none, :machine(Machine { ..press(), share: 80 }))
   for move in moves {
     // A move that would leave a period empty is refused, and changes nothing.
     match move {

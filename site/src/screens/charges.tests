@@ -1,5 +1,12 @@
-import test_tabs { css, open_tab }
-import ../testing/page_text { breakdown }
+import test_tabs { BrowserTab, css, open_tab }
+import ../rules/books { Books }
+import ../rules/purchases { Machine }
+import ../rules/terms { Terms }
+import ../rules/units { Percent }
+import ../testing/dates { day }
+import ../testing/example_books { charge_for, plain_terms, press }
+import ../testing/page_steps { open_with }
+import ../testing/page_text { breakdown, explained, needs_a_look, total_claimed }
 
 with test_tabs
 
@@ -46,4 +53,30 @@ test "a charge that another tab has removed isn't saved over" {
   first.click("Save")
   expect first.has_text(css("dialog"), "in the meantime")
   expect breakdown(second) == ["€5,260.00", "€5,260.00"]
+}
+
+// Opens the press, in a grant for that year alone.
+fn open_press(year: Int, share: Percent, charge: Charge) -> BrowserTab {
+  (first_day, last_day) = (day("{year}-01-01"), day("{year}-12-31"))
+  var books = Books(Terms { ..plain_terms(), first_day, last_day, funding_rate: 60 })
+  _ = books.save_grant(none, "Itsas")
+  id = books.save_purchase(none, :machine(Machine { ..press(), share }))
+  books.set_charges(id, [charge])
+  open_with(books, "/#machines/{id}")
+}
+
+test "a charge that reaches into the project's share is traced to both causes" {
+  tab = open_press(2026, 50, charge_for(2026, 9000))
+  had = "€9,000.00 of its €12,000.00 in the period has been charged to Itsas."
+  expect total_claimed(tab) == "€3,000.00"
+  expect explained(tab) == [
+    "Would be claimed twice | {had} That leaves €3,000.00 of this project's €6,000.00. | −€3,000.00",
+    "Charged to other grants | {had} This is the part outside this project's share. | −€6,000.00",
+    "Outside the grant period | 730 of its 1,095 days are outside the period. | −€24,000.00",
+  ]
+}
+
+test "a faster write-off doesn't cut a later year's claim while the price has room for it" {
+  tab = open_press(2027, 100, charge_for(2025, 24_000))
+  expect total_claimed(tab) == "€12,000.00" and needs_a_look(tab) == []
 }

@@ -1,7 +1,9 @@
 import test_tabs { css }
 import ../testing/dates { month_of }
-import ../testing/example_books { first_year_corrected, first_year_submitted, spend, submit_next }
-import ../testing/page_steps { change_term, open_with, show_period }
+import ../testing/example_books {
+  ane_for_a_year, first_year_corrected, first_year_submitted, spend, submit_next,
+}
+import ../testing/page_steps { change_term, open_with, paste_at, show_period }
 import ../testing/page_text { needs_a_look, rows_of }
 
 with test_tabs
@@ -63,4 +65,23 @@ test "with no open period, adjustments are unsettled" {
     "Trip | Unsettled adjustment: Travel | −€500.00",
     "Trip | Unsettled adjustment: Materials | +€500.00",
   ]
+}
+
+test "a member who's entered again has two adjustments, and declares only the new record's" {
+  var books = ane_for_a_year()
+  books.divide_after(month_of("2026-06"))
+  submit_next(edit books)
+  tab = open_with(books, "/#members/2")
+  for target in ["Remove", "Add a member"] { tab.click(target) }
+  tab.type("Name", "Ane")
+  tab.click("Save")
+  paste_at(tab, 1, 2, "3000\t0\t150\t0\t100\n".repeat(12))
+  tab.click("Statement")
+  expect rows_of(tab, "Adjustments", 4) == [
+    "Ane | Personnel | −600 h | −€12,000.00",
+    "Ane | Personnel | +600 h | +€12,000.00",
+    "Total adjustments |  |  | €0.00",
+  ]
+  expect tab.texts(css(".conclusion b")) == ["€7,200.00", "€12,000.00"]
+  expect tab.texts(css(".declaration .adjustment b")) == ["+600 h", "+€12,000.00"]
 }

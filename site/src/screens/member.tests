@@ -3,10 +3,11 @@ import ../rules/members as entries
 import ../rules/terms { Terms }
 import ../rules/units { MonthHours }
 import ../testing/dates { day, month_of }
-import ../testing/example_books { ane_alone, june }
+import ../testing/example_books { ane_alone, ane_for_a_year, june }
 import ../testing/page_steps {
   begin_typing, cell_at, change_term, open_file, open_with, paste_at, type_in_cell,
 }
+import ../testing/page_text { explained, needs_a_look, total_claimed }
 
 with test_tabs
 
@@ -222,4 +223,13 @@ test "an estimate isn't hidden by the month's other problems, or by other months
     "372 h in Jun 2026 didn't fit in the hours worked",
     "Project hours in Jun 2026 are an estimate",
   ]
+}
+
+test "a member who's absent all year claims nothing, and doesn't need a look" {
+  tab = open_with(ane_for_a_year(project: 0), "/#members/2")
+  paste_at(tab, 1, 5, "150\n".repeat(12))
+  expect total_claimed(tab) == "€0.00"
+  expect explained(tab)
+    == ["Not used on this project | No hours were worked in the grant period. | −€36,000.00"]
+  expect needs_a_look(tab) == []
 }

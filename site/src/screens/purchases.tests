@@ -1,6 +1,6 @@
-import test_tabs { BrowserTab, css, open_tab }
+import test_tabs { css, open_tab }
 import ../testing/example_books { ane_on_contract }
-import ../testing/page_steps { open_with }
+import ../testing/page_steps { add_invoice, open_with }
 import ../testing/page_text { breakdown }
 
 with test_tabs
@@ -80,20 +80,6 @@ test "each part of a price that isn't claimed has its reason" {
   tab.visit("/#expenses/13")
   expect tab.texts(css(".breakdown small"))
     == ["It falls on 27 Jan 2026 – 29 Jan 2026, wholly outside the period."]
-}
-
-fn add_invoice(tab: BrowserTab, name: Str, price: Str) {
-  for target in ["Expenses", "Add an expense"] { tab.click(target) }
-  for (field, text) in [
-    ("Name", name),
-    ("Category", "Materials"),
-    ("Price in €", price),
-    ("Date", "2026-03-01"),
-  ] {
-    tab.type(field, text)
-  }
-
-  tab.click("Save")
 }
 
 test "an invoice can't be claimed again by leaving out a space, in a new name or a changed one" {

@@ -58,6 +58,16 @@ pub fn lathe() -> Machine {
   Machine { name: "Lathe", price: 10_950, in_service: day("2025-01-01"), life: 36, share: 40 }
 }
 
+// It costs 12,000.00 in each year from 2025 to 2027.
+pub fn press() -> Machine {
+  Machine { name: "Press", price: 36_000, in_service: day("2025-01-01"), life: 36 }
+}
+
+// What the other grant, which has the id 1, was charged for a calendar year.
+pub fn charge_for(year: Int, amount: Amount) -> Charge {
+  Charge { grant: 1, amount, first_day: day("{year}-01-01"), last_day: day("{year}-12-31") }
+}
+
 // The other grant has the id 1, Ane has 2, and the lathe has 3.
 //
 // Ane costs 30.00 an hour. In March she worked 140 hours, of which this project has recorded 100
@@ -145,13 +155,10 @@ pub fn ane_for_two_years() -> Books {
   books
 }
 
-// The press has the id 2. It costs 12,000.00 a year, and another grant has had half of its price.
+// The press has the id 2, and another grant has had half of its price.
 pub fn press_for_two_years() -> Books {
   var books = two_years()
-  press = Machine { name: "Press", price: 36_000, in_service: day("2025-01-01"), life: 36 }
-  books.set_charges(books.save_purchase(none, :machine(press)), [
-    Charge { grant: 1, amount: 18_000, first_day: day("2025-01-01"), last_day: day("2025-12-31") },
-  ])
+  books.set_charges(books.save_purchase(none, :machine(press())), [charge_for(2025, 18_000)])
   books
 }
 

@@ -57,3 +57,18 @@ pub fn paste_at(tab: BrowserTab, month: Int, column: Int, text: Str) {
   tab.click(cell_at(month, column))
   tab.paste(css(":focus"), text)
 }
+
+// It's for materials, on 1 March 2026.
+pub fn add_invoice(tab: BrowserTab, name: Str, price: Str) {
+  for target in ["Expenses", "Add an expense"] { tab.click(target) }
+  for (field, text) in [
+    ("Name", name),
+    ("Category", "Materials"),
+    ("Price in €", price),
+    ("Date", "2026-03-01"),
+  ] {
+    tab.type(field, text)
+  }
+
+  tab.click("Save")
+}

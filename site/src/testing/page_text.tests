@@ -24,6 +24,12 @@ pub fn needs_a_look(tab: BrowserTab) -> List<Text> {
 // Returns the amounts on a member's or a purchase's screen, from its cost down to its claim.
 pub fn breakdown(tab: BrowserTab) -> List<Text> { tab.texts(css(".breakdown dd")) }
 
+// Returns the cause, the reason and the amount of each part that's disallowed on that screen.
+pub fn explained(tab: BrowserTab) -> List<Text> {
+  cells = tab.texts(css(".breakdown div:not(.total) :is(.fate, small, dd)"))
+  cells.chunks(3).map(row => row.join(" | "))
+}
+
 pub fn rows_of(tab: BrowserTab, table: Str, columns: Int) -> List<Text> {
   tab.texts(css("table[aria-label='{table}'] td")).chunks(columns).map(cells => cells.join(" | "))
 }
