@@ -8,18 +8,19 @@
 }
 
 /* Each thing that can become of a cost has one color, wherever it's drawn. The causes that cut
-   something which the project did use are warm, and the rest are quiet. */
-[data-fate="claimed"] { --fate: light-dark(#23825d, #4cb68a) }
-[data-fate="claimed_twice"] { --fate: light-dark(#c93a2e, #f0756a) }
+   something which the project did use are warm, and the rest are quiet. In Needs a look, a cut has its
+   cause's color, and each other kind of line is named here by data-check. */
+[data-fate="claimed"], [data-check="held_claim"] { --fate: light-dark(#23825d, #4cb68a) }
+[data-fate="claimed_twice"], [data-check="twin"] { --fate: light-dark(#c93a2e, #f0756a) }
 [data-fate="over_ceiling"] { --fate: light-dark(#d9822b, #eda55c) }
 [data-fate="over_limit"] { --fate: light-dark(#a4508b, #d48bbf) }
 [data-fate="no_hours"] { --fate: light-dark(#b8960c, #e0c84a) }
-[data-fate="adjustment"] { --fate: light-dark(#6a55c2, #a595ec) }
+[data-check="adjustment"] { --fate: light-dark(#6a55c2, #a595ec) }
 [data-fate="other_grants"] { --fate: light-dark(#4f82b3, #7aa9d6) }
 [data-fate="other_work"] { --fate: light-dark(#b9ad97, #8c8370) }
-[data-fate="other_period"] { --fate: light-dark(#a9a3c4, #77719a) }
-[data-fate="outside_period"] { --fate: light-dark(#8b9196, #6d747a) }
-[data-fate="rounding"] { --fate: light-dark(#5d5a55, #b5b1aa) }
+[data-fate="other_period"], [data-check="lapsed_share"] { --fate: light-dark(#a9a3c4, #77719a) }
+[data-fate="outside_period"], [data-check="estimate"] { --fate: light-dark(#8b9196, #6d747a) }
+[data-fate="rounding"], [data-check="slip"] { --fate: light-dark(#5d5a55, #b5b1aa) }
 
 body { font-variant-numeric: tabular-nums }
 h1 { font-size: 2rem; line-height: 1.15; letter-spacing: -0.01em }

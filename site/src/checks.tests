@@ -1,6 +1,6 @@
 import json
 import messages
-import test_tabs { BrowserTab, open_tab }
+import test_tabs { BrowserTab, css, open_tab }
 import time
 import ./rules/books { read }
 import ./rules/declarations
@@ -70,6 +70,15 @@ test "adjustments come first, then cuts, held claims, names, shares, slips and e
   ]
 }
 
+test "each line is colored by its kind, and a cut by its cause" with test_tabs {
+  tab = open_with_every_problem()
+  tab.click("Overview")
+  marks = List.filled_by(8, i => css(".checks li:nth-child({i + 1}) .fate"))
+  expect marks.filter_map(mark => tab.attribute(mark, "data-check"))
+    == ["adjustment", "cut", "held_claim", "twin", "twin", "lapsed_share", "slip", "estimate"]
+  expect marks.filter_map(mark => tab.attribute(mark, "data-fate")) == ["claimed_twice"]
+}
+
 test "two months' slips are spelled out, and of three only the first is" with test_tabs {
   tab = open_with(ane_for_a_year(), "/#members/2")
   type_in_cell(tab, 1, 6, "160")
@@ -117,7 +126,7 @@ test "a grant that was saved twice is listed until one is renamed, even with no 
 }
 
 fn checks_in(books: Books, period: Period) -> List<Check> {
-  list(books, period, tracing.findings(books, statement.draw_up(books)[period.place]))
+  list(books, period, tracing.findings(books, statement.draw_up(books)[period.place]), [], none)
 }
 
 type Record = member | purchase | grant

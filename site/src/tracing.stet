@@ -6,7 +6,7 @@ import ./rules/members { Member }
 import ./rules/names { Id }
 import ./rules/outcome { Cause }
 import ./rules/periods { Period }
-import ./rules/personnel { MemberWorking, MonthWorking }
+import ./rules/personnel { MemberWorking }
 import ./rules/purchases { Purchase }
 import ./rules/spans { Span }
 import ./rules/spreading
@@ -98,14 +98,15 @@ fn plain_reason(cause: Cause, working: MemberWorking, books: Books, period: Peri
   at_cost = "at {euros(working.hourly_cost)} an hour"
   match cause {
     :claimed_twice => {
-      clashes = months_where(working, month => month.hours.twice > 0)
+      clashes = working
+        .months_where(month => month.hours.twice > 0)
         .map(month => "{hours(month.hours.twice)} in {wording.month(month.sheet.month)}")
       "Other grants already have {hours(working.hours.twice)} of this project's hours, {at_cost}: {locale.list(clashes)}."
     }
     :over_ceiling => "An hour costs {euros(working.hourly_cost)} and the ceiling is {euros(working.rate)}, so {euros(working.hourly_cost - working.rate)} comes off each of {hours(working.hours.claimable)}."
     :no_hours => "Pay for {months_without_hours(working)}, with no hours scheduled."
     :other_grants => {
-      in_period = months_where(working, month => month.hours.other_grants + month.hours.twice > 0)
+      in_period = working.months_where(month => month.hours.other_grants + month.hours.twice > 0)
       names = books.other_grants.filter(
         grant => in_period.any(month => month.sheet.hours_on(grant.id) > 0)
       )
@@ -123,34 +124,9 @@ fn plain_reason(cause: Cause, working: MemberWorking, books: Books, period: Peri
   }
 }
 
-pub fn months_where(working: MemberWorking, test: fn(MonthWorking) -> Bool) -> List<MonthWorking> {
-  working.months.filter(test).sorted_by(month => month.sheet.month)
-}
-
 fn months_without_hours(working: MemberWorking) -> Text {
-  months = months_where(working, month => month.cost_without_hours() > 0)
+  months = working.months_where(month => month.cost_without_hours() > 0)
   wording.months(months.map(month => month.sheet.month))
-}
-
-// Returns none if no month's hours are an estimate.
-pub fn estimate_in(working: MemberWorking) -> Text? {
-  months = months_where(working, month => month.is_estimate())
-  if months.is_empty() { none } else { wording.estimate(months.map(month => month.sheet.month)) }
-}
-
-// Returns none unless the claim is held to the pay.
-pub fn hold_in(working: MemberWorking) -> Text? {
-  held = try working.held_to_pay()
-  "Hours on grants exceed the contract hours, so {euros(held.wanted)} is held to the {euros(working.outcome.claimed)} of pay that's left"
-}
-
-// Returns none unless a share that was entered for some of the period's days has stopped counting.
-pub fn lapse_in(purchase: Purchase, period: Period) -> Text? {
-  lapsed = purchase.lapsed_shares(period.days).sorted_by(own => (own.days.first, own.days.last))
-  if lapsed.is_empty() { return none }
-  sentences =
-    lapsed.map(own => "The {percent(own.share)} entered for {dates(own.days)} no longer counts.")
-  "{sentences.join(" ")} This period has the usual share of {percent(purchase.share_for(period.days))}"
 }
 
 fn days_in_other_periods(span: Span, period: Period) -> Int {
@@ -160,7 +136,7 @@ fn days_in_other_periods(span: Span, period: Period) -> Int {
 // Names the months that have pay, as far as `days_of` counts their days.
 fn times_paid(working: MemberWorking, days_of: fn(Span) -> Int) -> Text {
   var whole = List<Text>(), partial = List<Text>()
-  for month in months_where(working, month => month.sheet.cost() > 0) {
+  for month in working.months_where(month => month.sheet.cost() > 0) {
     span = spans.month(month.sheet.month)
     days = days_of(span)
     if days == 0 { continue }

@@ -3,8 +3,8 @@ import ../checks
 import ../store
 import ../wording
 
-pub live all = store.outstanding.map(change => checks.of_adjustment(change, store.first_open))
-  + checks.list(store.current, store.period, store.findings)
+pub live all =
+  checks.list(store.current, store.period, store.findings, store.outstanding, store.first_open)
 
 pub view CheckList() {
   <section>
@@ -17,7 +17,11 @@ pub view CheckList() {
         <li>
           <div>
             <a href={check.link}>{check.name}</a>
-            <small><span class="fate" data-fate={check.color}>{check.summary}</span></small>
+            <small>
+              <span class="fate" data-check={check.kind.name} data-fate={check.cause?.name}>
+                {check.summary}
+              </span>
+            </small>
           </div>
           if check.amount is some(amount) { <b>{wording.signed_euros(amount)}</b> }
         </li>

@@ -1,16 +1,16 @@
 // The field for a machine's own share in one reporting period.
 import widgets/toasts
+import ../checks
 import ../refusals
 import ../rules/periods { Period }
 import ../rules/purchases { Purchase }
 import ../rules/units { Percent }
 import ../store
-import ../tracing
 import ../wording { dates, percent }
 
 pub view ShareField(purchase: Purchase, period: Period) {
   live saved = purchase.own_share(period.days)
-  live lapse = tracing.lapse_in(purchase, period)
+  live lapse = checks.lapse_in(purchase, period)
 
   fn enter(share: Percent?) {
     (id, days) = (purchase.id, period.days)

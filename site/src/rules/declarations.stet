@@ -53,7 +53,7 @@ pub fn of(member: Member, books: Books, period: Period) -> Declared {
   claim if member.person.contract_hours is none { result.held_to_pay is none }
 
   working = personnel.work_out(member, period, books.terms.hourly_ceiling)
-  months = working.months.filter(month => month.days > 0).sorted_by(month => month.sheet.month)
+  months = working.months_where(month => month.days > 0)
   grants =
     books.other_grants.filter(grant => months.any(month => month.sheet.hours_on(grant.id) > 0))
   Declared {

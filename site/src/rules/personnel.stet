@@ -145,6 +145,11 @@ pub data MemberWorking {
 
 pub fn MemberWorking.left_out(self) -> Hours { @months.sum(month => month.left_out) }
 
+// Returns the months that pass the test, from the earliest.
+pub fn MemberWorking.months_where(self, test: fn(MonthWorking) -> Bool) -> List<MonthWorking> {
+  @months.filter(test).sorted_by(month => month.sheet.month)
+}
+
 // The sums behind a claim that's held to the pay. `wanted` is the project's hours at its rate, and
 // `elsewhere` is other grants' hours at the hourly cost.
 pub data HeldToPay { wanted: Euros, elsewhere: Euros }

@@ -1,13 +1,13 @@
 // One member: their timesheet, and how it comes to a claim.
 import icons { Icon }
 import ../address
+import ../checks
 import ../parts/month_chart { MonthChart }
 import ../parts/records { Breakdown, RecordHeader }
 import ../parts/sheet_rows
 import ../parts/timesheet { Timesheet }
 import ../rules/members { Member }
 import ../store
-import ../tracing
 import ../wording { euros, hours }
 import ./members as list { MemberForm }
 
@@ -54,7 +54,7 @@ pub view MemberScreen(member: Member) {
       <dd>"Of {euros(@working.outcome.entered)} entered"</dd>
     </div>
   </dl>
-  if tracing.hold_in(@working) is some(summary) { <p class="alert warning">"{summary}."</p> }
+  if checks.hold_in(@working) is some(summary) { <p class="alert warning">"{summary}."</p> }
   <MonthChart months={@months}/>
   <Timesheet member={member} months={@months}/>
   if store.drawn_up.line(member.id) is some(line) {
