@@ -81,7 +81,7 @@ fn hint_for(month: MonthWorking) -> Text {
   }
 
   entry = sheet.within else return hint
-  if month.entered is none {
+  if month.entered_hours is none {
     hint += " The {hours(entry.hours)} entered for {dates(entry.days)} no longer count."
   } else if entry.hours > sheet.project {
     hint += " The entry counts as {hours(sheet.project)}."

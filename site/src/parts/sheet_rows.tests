@@ -6,12 +6,12 @@ with Intl = messages.English {}
 
 // Types the timesheet into a blank row, in a month that has only the hours with no column.
 fn typed_in(sheet: Timesheet, grants: [Id]) -> Timesheet {
-  period = span("2026-01-01", "2026-12-31")
+  period_days = span("2026-01-01", "2026-12-31")
   blank = Timesheet { month: sheet.month }
   hidden = sheet.bookings.filter(booking => not grants.has(booking.grant))
-  row(personnel.work_out_month(sheet, period), grants).over(
+  row(personnel.work_out_month(sheet, period_days), grants).over(
     Timesheet { ..blank, bookings: hidden },
-    row(personnel.work_out_month(blank, period), grants),
+    row(personnel.work_out_month(blank, period_days), grants),
   )
 }
 

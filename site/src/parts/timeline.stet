@@ -4,9 +4,9 @@ import ../rules/spans { Span }
 import ../wording { dates }
 
 // Returns the whole calendar years that cover every span.
-pub fn scale_for(period: Span, others: [Span]) -> Span {
-  first = min(period.first.year, others.map(span => span.first.year).min() else 9999)
-  last = max(period.last.year, others.map(span => span.last.year).max() else 0)
+pub fn scale_for(grant: Span, others: [Span]) -> Span {
+  first = min(grant.first.year, others.map(span => span.first.year).min() else 9999)
+  last = max(grant.last.year, others.map(span => span.last.year).max() else 0)
   Span {
     first: time.Date { year: first, month: 1, day: 1 },
     last: time.Date { year: last, month: 12, day: 31 },
@@ -36,7 +36,7 @@ pub view TimelineRow(
   span: Span,
   color: Literal,
   scale: Span,
-  period: Span,
+  period_days: Span,
   children: view(),
 ) {
   <li>
@@ -44,8 +44,8 @@ pub view TimelineRow(
     <div class="track" aria-hidden="true">
       <i
         class="period"
-        style.left="{offset(period.first, scale)}%"
-        style.width="{width(period, scale)}%"
+        style.left="{offset(period_days.first, scale)}%"
+        style.width="{width(period_days, scale)}%"
       ></i>
       <i
         class="span"

@@ -23,10 +23,10 @@ pub type Books {
   pub readonly submitted: List<Submission> = [],
 }
   // No reporting period is empty.
-  claim periods.can_divide(@terms.period(), @divisions)
+  claim periods.can_divide(@terms.grant(), @divisions)
   // The submitted periods are the first ones, and still have the dates that they were submitted
   // with.
-  claim keeps_dates(@submitted, @terms.period(), @divisions)
+  claim keeps_dates(@submitted, @terms.grant(), @divisions)
   // Only reopening a period can change what was kept of it.
   claim every method except [reopen] {
     @submitted.size >= (old @submitted).size
@@ -100,8 +100,8 @@ pub Books is StandIn {
 
   fn from_stand_in(take saved: Saved) -> Books? {
     if not (saved.has_sound_ids() and saved.has_distinct_names()) { return none }
-    if not periods.can_divide(saved.terms.period(), saved.divisions) { return none }
-    if not keeps_dates(saved.submitted, saved.terms.period(), saved.divisions) { return none }
+    if not periods.can_divide(saved.terms.grant(), saved.divisions) { return none }
+    if not keeps_dates(saved.submitted, saved.terms.grant(), saved.divisions) { return none }
     Saved { terms, members, purchases, other_grants, next_id, divisions, submitted } = take saved
     Books { terms, members, purchases, other_grants, next_id, divisions, submitted }
   }
@@ -160,7 +160,7 @@ pub fn Books.grant_name(self, id: Id) -> Text {
 // Each of the grant's days is in exactly one period.
 pub fn Books.periods(self) -> List<Period> {
   claim result.size == @divisions.size + 1
-  claim every i, period in result { period.place == i and period.grant == @terms.period() }
+  claim every i, period in result { period.place == i and period.grant == @terms.grant() }
   claim result[0].days.first == @terms.first_day
     and result[@divisions.size].days.last == @terms.last_day
   claim every i, month in @divisions {
@@ -168,7 +168,7 @@ pub fn Books.periods(self) -> List<Period> {
       and result[i + 1].days.first.day_number() == month.last_day().day_number() + 1
   }
 
-  List.filled_by(@divisions.size + 1, place => periods.at(place, @terms.period(), @divisions))
+  List.filled_by(@divisions.size + 1, place => periods.at(place, @terms.grant(), @divisions))
 }
 
 pub fn Books.set_terms(edit self, take terms: Terms) {
@@ -177,11 +177,11 @@ pub fn Books.set_terms(edit self, take terms: Terms) {
     or ((old @submitted).size > (old @divisions).size
       and (old terms).last_day != (old @terms).last_day)
   claim succeeds
-    == (periods.can_divide((old terms).period(), old @divisions) and not moves_submitted)
+    == (periods.can_divide((old terms).grant(), old @divisions) and not moves_submitted)
   claim if fails { identical(self, old self) } else { @terms == old terms }
   claim identical(self, Books { ..old self, terms: @terms })
 
-  @check_dates(terms.period(), @divisions)
+  @check_dates(terms.grant(), @divisions)
   @terms = terms
 }
 
@@ -203,7 +203,7 @@ pub fn Books.divide_after(edit self, month: time.YearMonth) {
     else @divisions.size
   var divisions = copy @divisions
   divisions.insert(place, month)
-  @check_dates(@terms.period(), divisions)
+  @check_dates(@terms.grant(), divisions)
   @divisions = divisions
 }
 

@@ -3,7 +3,8 @@ import time
 import ./spans { Span }
 import ./units { Euros, portion }
 
-// `place` counts the periods before this one.
+// In the code, a period is always a reporting period, and what the page calls the grant period is
+// the `grant`. `place` counts the periods before this one.
 pub data Period { place: Size, days: Span, grant: Span }
   where grant.first.day_number() <= days.first.day_number()
     and days.last.day_number() <= grant.last.day_number()

@@ -11,8 +11,8 @@ import ./units { Amount, Euros, Hours, cost_of }
 pub type MonthWorking {
   pub readonly sheet: Timesheet,
   pub readonly days: Int,
-  pub readonly part: Span?,      // Those days, if they're some of the month but not all.
-  pub readonly entered: Hours?,  // This project's hours on those days, if an entry counts.
+  pub readonly part: Span?,            // Those days, if they're some of the month but not all.
+  pub readonly entered_hours: Hours?,  // This project's hours on those days, if an entry counts.
   pub readonly cost: Euros,
   pub readonly hours: Split<Hours>,
   pub readonly left_out: Hours,  // This project's hours that didn't fit.
@@ -25,31 +25,31 @@ pub type MonthWorking {
   claim @sheet.is_possible()
   claim @hours.is_sound() and 0 <= @cost <= @sheet.cost()
 
-pub fn work_out_month(sheet: Timesheet, period: Span) -> MonthWorking {
+pub fn work_out_month(sheet: Timesheet, period_days: Span) -> MonthWorking {
   require sheet.is_possible()
   spec span = spans.month(sheet.month)
-  spec inside = span.days_within(period)
+  spec inside = span.days_within(period_days)
   claim result.sheet == sheet and result.days == inside
   claim result.cost.units == sheet.cost().units * inside / span.days()
   claim result.hours.total().units == sheet.worked().units * inside / span.days()
 
   // An entry counts for its own days alone, and for no more than the month's hours on this project.
   claim (result.part is not none) == (0 < inside < span.days())
-  claim if result.part is some(days) { is_part_in_period(days, span, period) }
-  claim if sheet.within is some(entry) and is_part_in_period(entry.days, span, period) {
-    result.entered == min(Hours(entry.hours), Hours(sheet.project))
+  claim if result.part is some(days) { is_part_in_period(days, span, period_days) }
+  claim if sheet.within is some(entry) and is_part_in_period(entry.days, span, period_days) {
+    result.entered_hours == min(Hours(entry.hours), Hours(sheet.project))
   } else {
-    result.entered is none
+    result.entered_hours is none
   }
 
   // Other grants come first, and this project has as many of its hours as fit in what's left.
   spec worked = sheet.worked().units * inside / span.days()
   spec elsewhere = sheet.elsewhere().units * inside / span.days()
-  spec recorded = result.entered?.units else (sheet.project.units * inside / span.days())
+  spec recorded = result.entered_hours?.units else (sheet.project.units * inside / span.days())
   spec taken = result.hours.twice.units + result.hours.other_grants.units
   claim result.hours.claimable.units + result.left_out.units == recorded
   claim result.hours.twice.units == max(min(recorded, worked) + taken - worked, 0)
-  claim if result.entered is none {
+  claim if result.entered_hours is none {
     result.hours.claimable.units == min(recorded, worked - elsewhere)
       and result.hours.claimable.units * span.days() <= sheet.project.units * inside
       and taken == elsewhere
@@ -58,7 +58,7 @@ pub fn work_out_month(sheet: Timesheet, period: Span) -> MonthWorking {
   // Other grants' hours give way to an entry, as far as the rest of the month has room for them.
   spec spare = sheet.worked().units - worked - (sheet.elsewhere().units - elsewhere)
   spec overlap = max(min(recorded, worked) + elsewhere - worked, 0)
-  claim if result.entered is not none {
+  claim if result.entered_hours is not none {
     result.hours.claimable.units
         == min(min(recorded, worked), sheet.worked().units - sheet.elsewhere().units)
       and taken == elsewhere - min(overlap, spare)
@@ -70,16 +70,16 @@ pub fn work_out_month(sheet: Timesheet, period: Span) -> MonthWorking {
   }
 
   // Whatever the rule, no more is claimed for a part month than the hours entered for it.
-  claim if sheet.within is some(entry) and is_part_in_period(entry.days, span, period) {
+  claim if sheet.within is some(entry) and is_part_in_period(entry.days, span, period_days) {
     result.hours.claimable <= entry.hours
   }
 
   month = spans.month(sheet.month)
-  part = month.part_covered_by(period)
-  entered = entered_for(sheet, part)
-  wanted = entered else month.part_within<Hours>(period, sheet.project)
-  available = month.part_within(period, sheet.worked())
-  var others = month.part_within(period, sheet.elsewhere())
+  part = month.part_covered_by(period_days)
+  entered_hours = hours_entered_for(sheet, part)
+  wanted = entered_hours else month.part_within<Hours>(period_days, sheet.project)
+  available = month.part_within(period_days, sheet.worked())
+  var others = month.part_within(period_days, sheet.elsewhere())
   proof units.portions_are_no_further_apart(
     sheet.elsewhere().units,
     sheet.worked().units,
@@ -88,7 +88,7 @@ pub fn work_out_month(sheet: Timesheet, period: Span) -> MonthWorking {
   )
 
   // Other grants' hours make way for an entry, but what the rest of the month can't hold stays.
-  if entered is not none {
+  if entered_hours is not none {
     rest_of_month = sheet.worked() - available
     others = max(min(others, max(available - wanted, 0)), sheet.elsewhere() - rest_of_month)
   }
@@ -96,24 +96,24 @@ pub fn work_out_month(sheet: Timesheet, period: Span) -> MonthWorking {
   hours = sharing.split(available, others, wanted)
   MonthWorking {
     sheet,
-    days: month.days_within(period),
+    days: month.days_within(period_days),
     part,
-    entered,
-    cost: month.part_within(period, sheet.cost()),
+    entered_hours,
+    cost: month.part_within(period_days, sheet.cost()),
     hours,
     left_out: wanted - hours.claimable,
   }
 }
 
-fn entered_for(sheet: Timesheet, part: Span?) -> Hours? {
+fn hours_entered_for(sheet: Timesheet, part: Span?) -> Hours? {
   entry = try sheet.within
   if entry.days == part { min(Hours(entry.hours), Hours(sheet.project)) } else { none }
 }
 
 // These are just the days that the month shares with the period, and aren't the whole month.
-spec fn is_part_in_period(days: Span, month: Span, period: Span) -> Bool {
-  days.first.day_number() == max(month.first.day_number(), period.first.day_number())
-    and days.last.day_number() == min(month.last.day_number(), period.last.day_number())
+spec fn is_part_in_period(days: Span, month: Span, period_days: Span) -> Bool {
+  days.first.day_number() == max(month.first.day_number(), period_days.first.day_number())
+    and days.last.day_number() == min(month.last.day_number(), period_days.last.day_number())
     and days.days() < month.days()
 }
 
@@ -125,7 +125,7 @@ pub fn MonthWorking.unworked(self) -> Hours {
 
 // This project's hours were counted by the month's days, for want of an entry.
 pub fn MonthWorking.is_estimate(self) -> Bool {
-  @part is not none and @entered is none and @sheet.project > 0
+  @part is not none and @entered_hours is none and @sheet.project > 0
 }
 
 // The cost in the period that no timesheet supports. A month of absence has its hours scheduled.
@@ -263,31 +263,31 @@ pub proof fn only_months_with_hours_count(a: Member, b: Member, period: Period, 
 }
 
 // The months that have no hours scheduled add nothing to any kind of hour.
-proof fn add_no_hours(sheets: [Timesheet], months: [MonthWorking], period: Span) {
+proof fn add_no_hours(sheets: [Timesheet], months: [MonthWorking], period_days: Span) {
   require months.size == sheets.size
   require every i, month in months {
-    sheets[i].is_possible() and month == work_out_month(sheets[i], period)
+    sheets[i].is_possible() and month == work_out_month(sheets[i], period_days)
   }
 
   spec kept = with_hours(sheets)
   claim months.sum(month => month.hours.claimable.units)
-    == kept.sum(sheet => work_out_month(sheet, period).hours.claimable.units)
+    == kept.sum(sheet => work_out_month(sheet, period_days).hours.claimable.units)
   claim months.sum(month => month.hours.twice.units)
-    == kept.sum(sheet => work_out_month(sheet, period).hours.twice.units)
+    == kept.sum(sheet => work_out_month(sheet, period_days).hours.twice.units)
   claim months.sum(month => month.hours.other_grants.units)
-    == kept.sum(sheet => work_out_month(sheet, period).hours.other_grants.units)
+    == kept.sum(sheet => work_out_month(sheet, period_days).hours.other_grants.units)
   claim months.sum(month => month.hours.other_work.units)
-    == kept.sum(sheet => work_out_month(sheet, period).hours.other_work.units)
+    == kept.sum(sheet => work_out_month(sheet, period_days).hours.other_work.units)
 
-  if sheets.size > 0 { add_no_hours(sheets[1..], months[1..], period) }
+  if sheets.size > 0 { add_no_hours(sheets[1..], months[1..], period_days) }
 }
 
 spec fn with_hours(sheets: [Timesheet]) -> [Timesheet] {
   sheets.filter(sheet => sheet.scheduled > 0)
 }
 
-spec fn pay_within(sheets: [Timesheet], period: Span) -> Euros {
-  sheets.sum(sheet => spans.month(sheet.month).part_within(period, sheet.cost()))
+spec fn pay_within(sheets: [Timesheet], days: Span) -> Euros {
+  sheets.sum(sheet => spans.month(sheet.month).part_within(days, sheet.cost()))
 }
 
 // Each kind of hour has its own cause, and is priced at the hourly cost. What's left of the pay for

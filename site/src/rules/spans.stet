@@ -64,32 +64,32 @@ pub fn Span.shared_with(self, other: Span) -> Span? {
   if first.day_number() > last.day_number() { none } else { Span { first, last } }
 }
 
-// Returns the days that are in the period, or none unless those are some of these days but not all.
-pub fn Span.part_covered_by(self, period: Span) -> Span? {
-  shared = try @shared_with(period)
+// Returns the days that `other` has too, or none unless those are some of these days but not all.
+pub fn Span.part_covered_by(self, other: Span) -> Span? {
+  shared = try @shared_with(other)
   if shared.days() < @days() { shared } else { none }
 }
 
-pub fn Span.days_within(self, period: Span) -> Int {
+pub fn Span.days_within(self, other: Span) -> Int {
   // The days that two spans have in common are one unbroken run, and this is its length.
-  spec start = max(@first.day_number(), period.first.day_number())
+  spec start = max(@first.day_number(), other.first.day_number())
   claim every day: Int {
-    (@has(day) and period.has(day)) == (start <= day < start + result)
+    (@has(day) and other.has(day)) == (start <= day < start + result)
   }
 
-  claim 0 <= result <= @days() and result <= period.days()
-  claim if @last.day_number() < period.first.day_number() { result == 0 }
-  claim if @first.day_number() > period.last.day_number() { result == 0 }
+  claim 0 <= result <= @days() and result <= other.days()
+  claim if @last.day_number() < other.first.day_number() { result == 0 }
+  claim if @first.day_number() > other.last.day_number() { result == 0 }
 
-  first = max(@first.day_number(), period.first.day_number())
-  last = min(@last.day_number(), period.last.day_number())
+  first = max(@first.day_number(), other.first.day_number())
+  last = min(@last.day_number(), other.last.day_number())
   max(Int(last) - first + 1, 0)
 }
 
-// Spreads a quantity evenly over these days, and returns the part that falls within the period.
-pub fn Span.part_within<D: Decimal>(self, period: Span, quantity: D) -> D {
+// Spreads a quantity evenly over these days, and returns the part that falls within `other`.
+pub fn Span.part_within<D: Decimal>(self, other: Span, quantity: D) -> D {
   require quantity.units >= 0
-  claim result.units == quantity.units * @days_within(period) / @days()
+  claim result.units == quantity.units * @days_within(other) / @days()
 
-  portion(quantity, @days_within(period), @days())
+  portion(quantity, @days_within(other), @days())
 }

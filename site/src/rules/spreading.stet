@@ -102,18 +102,18 @@ spec fn room_in(cost_in_period: Euros, purchase: Purchase, period: Period) -> In
 }
 
 // The cents that can only have been for days in the period, however a charge is spread.
-spec fn charged_for_period_alone(charges: [Charge], life: Span, period: Span) -> Int {
-  charges.sum(charge => if meet_only_within(charge.span(), life, period) {
+spec fn charged_for_period_alone(charges: [Charge], life: Span, period_days: Span) -> Int {
+  charges.sum(charge => if meet_only_within(charge.span(), life, period_days) {
     charge.amount.units
   } else {
     0
   })
 }
 
-spec fn meet_only_within(a: Span, b: Span, period: Span) -> Bool {
+spec fn meet_only_within(a: Span, b: Span, period_days: Span) -> Bool {
   first = max(a.first.day_number(), b.first.day_number())
   last = min(a.last.day_number(), b.last.day_number())
-  first <= last and period.has(first) and period.has(last)
+  first <= last and period_days.has(first) and period_days.has(last)
 }
 
 pub fn charged_within(purchase: Purchase, period: Period) -> Euros {

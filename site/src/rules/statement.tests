@@ -119,11 +119,11 @@ test "pay in months with no hours scheduled changes nobody's claim, with or with
 ) {
   set_time_limit(120s)
   before = plan.books()
-  period = before.terms.period()
+  grant = before.terms.grant()
   var after = copy before
   for member in before.members {
-    sheets = period.first.year_month()
-      .through(period.last.year_month())
+    sheets = grant.first.year_month()
+      .through(grant.last.year_month())
       .map(month => member.sheet_for(month))
       .filter(sheet => sheet.scheduled == 0)
     after.enter_sheets(member.id, sheets.map(sheet => Timesheet { ..sheet, pay, contributions }))

@@ -34,7 +34,8 @@ pub data Terms {
 
 pub Terms is Json
 
-pub fn Terms.period(self) -> Span {
+// The whole grant's days, however it's divided into reporting periods.
+pub fn Terms.grant(self) -> Span {
   claim every date: time.Date {
     result.has(date.day_number()) == (@first_day <= date <= @last_day)
   }

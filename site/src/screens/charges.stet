@@ -17,7 +17,7 @@ type Form = closed | adding | changing(Charge)
 
 pub view Charges(purchase: Purchase) {
   var open = Form.closed
-  live period = store.period.days
+  live period_days = store.period.days
   live life = purchase.item.span()
   live scale =
     timeline.scale_for(store.period.grant, purchase.charges.map(charge => charge.span()) + [@life])
@@ -37,7 +37,7 @@ pub view Charges(purchase: Purchase) {
         span={@life}
         color="outside_period"
         scale={@scale}
-        period={@period}
+        period_days={@period_days}
       >
         {euros(purchase.item.price())}
       </TimelineRow>
@@ -47,17 +47,17 @@ pub view Charges(purchase: Purchase) {
           span={store.period.grant}
           color="other_period"
           scale={@scale}
-          period={@period}
+          period_days={@period_days}
         />
       }
       <TimelineRow
         label={
           if store.periods.size > 1 { wording.period_name(store.period) } else { "Grant period" }
         }
-        span={@period}
+        span={@period_days}
         color="claimed"
         scale={@scale}
-        period={@period}
+        period_days={@period_days}
       />
       for i, charge in purchase.charges key i {
         name = store.current.grant_name(charge.grant)
@@ -66,7 +66,7 @@ pub view Charges(purchase: Purchase) {
           span={charge.span()}
           color="other_grants"
           scale={@scale}
-          period={@period}
+          period_days={@period_days}
         >
           {euros(charge.amount)}
           <button

@@ -23,7 +23,7 @@ pub view Terms() {
   </header>
   <ol class="clauses">
     <Clause title="Period">
-      "Only the part of a cost that falls within " <b>{dates(@terms.period())}</b>
+      "Only the part of a cost that falls within " <b>{dates(@terms.grant())}</b>
       " is claimed. In a month that's partly covered, pay and hours count by its calendar days, but this project's hours within the period can be entered instead."
     </Clause>
     <Clause title="Reporting periods">

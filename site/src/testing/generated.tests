@@ -24,7 +24,7 @@ data Charging { grant: Grant, part: Percent, days: [When; 2] }
 
 type End = first | last
 
-// `end_month` is the period's first or last month, with an entry for its days in the period unless
+// `end_month` is the grant's first or last month, with an entry for its days in the grant unless
 // it has `other_days`. The entry may be over the project's hours, as it is once those are lowered.
 pub type Entry =
   | months(Who, range: [Months; 2], Month)
@@ -34,7 +34,7 @@ pub type Entry =
   | expense(Kind, Amount, days: [When; 2], has_last_day: Bool, Percent, List<Charging>)
 
 pub data Plan {
-  period: [When; 2],
+  grant: [When; 2],
   divisions: [Months?; 3],
   funding_rate: Percent,
   hourly_ceiling: Amount?,
@@ -45,7 +45,7 @@ pub data Plan {
 }
 
 pub fn Plan.books(self) -> Books {
-  (first_day, last_day) = in_order(@period)
+  (first_day, last_day) = in_order(@grant)
   var books = Books(Terms {
     ..plain_terms(),
     first_day,
@@ -91,15 +91,15 @@ pub fn enter(edit books: Books, entry: Entry) {
       enter(edit books, :months(who, range, month))
     }
     :end_month(who, end, month, hours, other_days) => {
-      period = books.terms.period()
-      date = if end == :first { period.first } else { period.last }
+      grant = books.terms.grant()
+      date = if end == :first { grant.first } else { grant.last }
       number = (date.year - 2027) * 12 + date.month
       (first, last) = if other_days is some(days) {
         in_order([When { month: number, day: days[0] }, When { month: number, day: days[1] }])
       } else {
         (
-          max(period.first, date.year_month().first_day()),
-          min(period.last, date.year_month().last_day()),
+          max(grant.first, date.year_month().first_day()),
+          min(grant.last, date.year_month().last_day()),
         )
       }
 
