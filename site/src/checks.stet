@@ -3,10 +3,11 @@ import locale
 import ./address
 import ./rules/books { Books }
 import ./rules/members { Member }
+import ./rules/monthly { MonthWorking }
 import ./rules/names
 import ./rules/outcome { Cause }
 import ./rules/periods { Period }
-import ./rules/personnel { MemberWorking, MonthWorking }
+import ./rules/personnel { MemberWorking }
 import ./rules/purchases { Purchase }
 import ./rules/tally { Entry }
 import ./rules/units { Amount, Euros, Hours }

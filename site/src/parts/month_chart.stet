@@ -1,7 +1,8 @@
 // Draws each month's hours as a column. Whatever doesn't fit under the hours worked sticks out
 // above.
 import locale
-import ../rules/personnel { MonthWorking }
+import ../rules/monthly { MonthWorking }
+import ../rules/personnel
 import ../rules/units { Hours }
 import ../wording { hours }
 

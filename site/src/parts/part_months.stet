@@ -5,8 +5,9 @@ import widgets/toasts
 import ../refusals
 import ../rules/books { Refusal }
 import ../rules/members { ImpossibleMonth, OverProjectHours }
+import ../rules/monthly { MonthWorking }
 import ../rules/names { Id }
-import ../rules/personnel { MonthWorking }
+import ../rules/personnel
 import ../rules/spans { Span }
 import ../store
 import ../wording { dates, hours }

@@ -3,9 +3,10 @@ import fields
 import time
 import ../checks
 import ../rules/members { Booking, Member, Timesheet }
+import ../rules/monthly { MonthWorking }
 import ../rules/names { Id }
 import ../rules/periods { Period }
-import ../rules/personnel { MonthWorking }
+import ../rules/personnel
 import ../rules/spans
 import ../rules/units { Amount, Hours, MonthHours }
 import ../wording { hours }
@@ -50,9 +51,7 @@ pub fn months_to_show(member: Member, period: Period) -> List<MonthWorking> {
   january = time.YearMonth { year: period.grant.first.year, month: 1 }
   december = time.YearMonth { year: period.grant.last.year, month: 12 }
   for month in january.through(december) { months.add(month) }
-  months.keys()
-    .sorted()
-    .map(month => personnel.work_out_month(member.sheet_for(month), period.days))
+  months.keys().sorted().map(month => monthly.work_out_month(member.sheet_for(month), period.days))
 }
 
 // `grants` are the other grants that have a column.

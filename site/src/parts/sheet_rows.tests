@@ -9,9 +9,9 @@ fn typed_in(sheet: Timesheet, grants: [Id]) -> Timesheet {
   period_days = span("2026-01-01", "2026-12-31")
   blank = Timesheet { month: sheet.month }
   hidden = sheet.bookings.filter(booking => not grants.has(booking.grant))
-  row(personnel.work_out_month(sheet, period_days), grants).over(
+  row(monthly.work_out_month(sheet, period_days), grants).over(
     Timesheet { ..blank, bookings: hidden },
-    row(personnel.work_out_month(blank, period_days), grants),
+    row(monthly.work_out_month(blank, period_days), grants),
   )
 }
 

@@ -11,8 +11,9 @@ import widgets/toasts
 import ../refusals
 import ../rules/books { OtherGrant, Refusal }
 import ../rules/members { ImpossibleMonth, Member }
+import ../rules/monthly { MonthWorking }
 import ../rules/names { Id }
-import ../rules/personnel { MonthWorking }
+import ../rules/personnel
 import ../screens/other_grants { GrantForm }
 import ../store
 import ../wording
