@@ -7,6 +7,7 @@ import ./rules/names { Id }
 import ./rules/outcome { Cause }
 import ./rules/periods { Period }
 import ./rules/personnel { MemberWorking }
+import ./rules/pricing
 import ./rules/purchases { Purchase }
 import ./rules/spans { Span }
 import ./rules/spreading
@@ -112,7 +113,7 @@ fn plain_reason(cause: Cause, working: MemberWorking, books: Books, period: Peri
       )
       "{hours(working.hours.other_grants)} on {locale.list(names.map(grant => Text(grant.name)))}, {at_cost}."
     }
-    :other_work if working.contract_hours is some(all) => "{hours(personnel.unused_of(all, working.hours))} that neither this project nor another grant has, {at_cost}."
+    :other_work if working.contract_hours is some(all) => "{hours(pricing.unused_of(all, working.hours))} that neither this project nor another grant has, {at_cost}."
     :other_work if working.hours.total() == 0 =>
       "No hours were worked in {wording.the_period(period)}."
     :other_work => "{hours(working.hours.other_work)} on the cooperative's other work, {at_cost}."

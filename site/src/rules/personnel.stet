@@ -1,9 +1,10 @@
-// Works out a member's hourly cost, the hours that can be claimed, and what they come to.
+// Adds up a member's months in a period, from monthly.stet, and has pricing.stet price them.
 import ./contracts
 import ./members { Member, Timesheet }
 import ./monthly { MonthWorking, work_out_month }
 import ./outcome { Outcome }
 import ./periods { Period }
+import ./pricing { Pay, Priced, is_traced, is_traced_within_pay }
 import ./sharing { Split }
 import ./spans { Span }
 import ./units { Amount, Euros, Hours, cost_of }
@@ -106,17 +107,27 @@ pub fn work_out(member: Member, period: Period, ceiling: Amount?) -> MemberWorki
     months.push(month)
   }
 
-  cost_with_hours = cost_in_period - no_hours
+  pay = Pay {
+    with_hours: cost_in_period - no_hours,
+    no_hours,
+    other_period: cost_in_grant - cost_in_period,
+    outside_period: member.total_cost() - cost_in_grant,
+  }
+
   contract_hours = member.person.contract_hours.map(
     yearly => contracts.hours_within(yearly, member.sheets, period.days)
   )
-  divisor = contract_hours else hours.total()
-  hourly_cost = cost_per_hour(cost_with_hours, divisor)
-  rate = min(hourly_cost, ceiling else hourly_cost)
-  other_period = cost_in_grant - cost_in_period
-  outcome =
-    price_hours(member.total_cost(), other_period, no_hours, cost_with_hours, hours, divisor, rate)
-  MemberWorking { months, cost_with_hours, hours, contract_hours, hourly_cost, rate, outcome }
+  Priced { hourly_cost, rate, outcome } =
+    pricing.price_hours(pay, hours, contract_hours else hours.total(), ceiling)
+  MemberWorking {
+    months,
+    cost_with_hours: pay.with_hours,
+    hours,
+    contract_hours,
+    hourly_cost,
+    rate,
+    outcome,
+  }
 }
 
 // Months with no hours scheduled make no difference to a claim, whatever was paid in them.
@@ -163,119 +174,4 @@ spec fn with_hours(sheets: [Timesheet]) -> [Timesheet] {
 
 spec fn pay_within(sheets: [Timesheet], days: Span) -> Euros {
   sheets.sum(sheet => spans.month(sheet.month).part_within(days, sheet.cost()))
-}
-
-// Each kind of hour has its own cause, and is priced at the hourly cost. What's left of the pay for
-// those hours is rounding, unless there are no hours to divide it by.
-spec fn is_traced(
-  outcome: Outcome,
-  paid: Euros,
-  hours: Split<Hours>,
-  paid_hours: Int,
-  hourly: Euros,
-) -> Bool {
-  is_traced_within_pay(outcome, paid, hours, paid_hours, hourly)
-    and outcome.claimed.units + outcome.over_ceiling.units
-      == hours.claimable.units * hourly.units / 100
-    and outcome.claimed_twice.units == hours.twice.units * hourly.units / 100
-    and outcome.other_grants.units == hours.other_grants.units * hourly.units / 100
-}
-
-// The same, as far as the pay goes. Other grants come first.
-spec fn is_traced_within_pay(
-  outcome: Outcome,
-  paid: Euros,
-  hours: Split<Hours>,
-  paid_hours: Int,
-  hourly: Euros,
-) -> Bool {
-  elsewhere = hours.twice.units + hours.other_grants.units
-  unused = max(paid_hours - hours.claimable.units - elsewhere, 0)
-  left = max(paid.units - elsewhere * hourly.units / 100, 0)
-  outcome.other_period.units + outcome.outside_period.units
-      == outcome.entered.units - outcome.no_hours.units - paid.units
-    and outcome.other_grants.units == min(hours.other_grants.units * hourly.units / 100, paid.units)
-    and outcome.claimed_twice.units
-      == min(hours.twice.units * hourly.units / 100, paid.units - outcome.other_grants.units)
-    and outcome.claimed.units + outcome.over_ceiling.units
-      == min(hours.claimable.units * hourly.units / 100, left)
-    and outcome.other_work.units
-      == (if paid_hours == 0 { paid.units } else { unused * hourly.units / 100 })
-    and outcome.over_limit == 0
-}
-
-// It's taken over the whole period, so that a month of holiday doesn't make its few hours dear.
-fn cost_per_hour(cost: Euros, hours: Hours) -> Euros {
-  require cost >= 0 and hours >= 0
-  claim result >= 0 and result.units * hours.units <= cost.units * 100
-  claim if hours > 0 { (result.units + 1) * hours.units > cost.units * 100 }
-
-  if hours == 0 { 0 } else { Euros.units(cost.units * 100 / hours.units) }
-}
-
-// The paid hours that no grant has. They're the other work, unless they're contract hours.
-pub fn unused_of(paid_hours: Hours, hours: Split<Hours>) -> Hours {
-  max(paid_hours - hours.claimable - hours.twice - hours.other_grants, 0)
-}
-
-// `no_hours` and `paid` are the costs in the period of the months without hours and with them.
-fn price_hours(
-  entered: Euros,
-  other_period: Euros,
-  no_hours: Euros,
-  paid: Euros,
-  hours: Split<Hours>,
-  paid_hours: Hours,
-  rate: Euros,
-) -> Outcome {
-  require other_period >= 0 and no_hours >= 0 and hours.is_sound() and paid_hours >= 0
-  require 0 <= paid <= entered - other_period - no_hours
-  require 0 <= rate <= cost_per_hour(paid, paid_hours)
-  spec hourly = cost_per_hour(paid, paid_hours)
-  spec elsewhere = hours.twice.units + hours.other_grants.units
-  claim result.entered == entered
-  claim result.claimed.units == min(
-    hours.claimable.units * rate.units / 100,
-    max(paid.units - elsewhere * hourly.units / 100, 0),
-  )
-  claim result.claimed <= paid
-    and result.no_hours == no_hours
-    and result.other_period == other_period
-  claim is_traced_within_pay(result, paid, hours, paid_hours.units, hourly)
-  claim if hours.claimable.units + elsewhere <= paid_hours.units {
-    result.claimed == cost_of(hours.claimable, rate)
-      and is_traced(result, paid, hours, paid_hours.units, hourly)
-  }
-
-  outside_period = entered - other_period - no_hours - paid
-  if paid_hours == 0 {
-    return Outcome(
-      entered: entered,
-      no_hours: no_hours,
-      other_work: paid,
-      other_period: other_period,
-      outside_period: outside_period,
-    )
-  }
-
-  // Hours beyond a contract's can cost more than was paid, and then other grants come first.
-  hourly_cost = cost_per_hour(paid, paid_hours)
-  other_grants = min(cost_of(hours.other_grants, hourly_cost), paid)
-  claimed_twice = min(cost_of(hours.twice, hourly_cost), paid - other_grants)
-  left = max(paid - cost_of(hours.twice + hours.other_grants, hourly_cost), 0)
-  at_cost = min(cost_of(hours.claimable, hourly_cost), left)
-  claimed = min(cost_of(hours.claimable, rate), left)
-  other_work = cost_of(unused_of(paid_hours, hours), hourly_cost)
-  Outcome(
-    entered: entered,
-    claimed: claimed,
-    claimed_twice: claimed_twice,
-    over_ceiling: at_cost - claimed,
-    no_hours: no_hours,
-    other_grants: other_grants,
-    other_work: other_work,
-    other_period: other_period,
-    outside_period: outside_period,
-    rounding: paid - at_cost - claimed_twice - other_grants - other_work,
-  )
 }
