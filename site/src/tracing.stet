@@ -7,7 +7,7 @@ import ./rules/names { Id }
 import ./rules/outcome { Cause }
 import ./rules/periods { Period }
 import ./rules/personnel { MemberWorking }
-import ./rules/pricing
+import ./rules/pricing { PaidHours }
 import ./rules/purchases { Purchase }
 import ./rules/spans { Span }
 import ./rules/spreading
@@ -74,55 +74,56 @@ fn limit_reason(section: Section) -> Text {
 
 fn member_reason(cause: Cause, member: Member, books: Books, period: Period) -> Text {
   working = personnel.work_out(member, period, books.terms.hourly_ceiling)
-  reason = plain_reason(cause, working, books, period)
-  contract_hours = working.contract_hours else return reason
-  if cause is :no_hours | :other_period | :outside_period { return reason }
-
-  amount = working.outcome.amount_for(cause)
-  is_short = amount < (in_full(cause, working) else amount)
-  short = if is_short { " The pay covers only {euros(amount)} of that." } else { "" }
-  "{reason}{short} The hourly cost is from {wording.contract_hours(contract_hours)}."
-}
-
-// Returns what a cause's hours come to, if it's one that the pay may not cover.
-fn in_full(cause: Cause, working: MemberWorking) -> Euros? {
-  (split, hourly_cost) = (working.hours, working.hourly_cost)
-  match cause {
-    :other_grants => cost_of(split.other_grants, hourly_cost)
-    :claimed_twice => cost_of(split.twice, hourly_cost)
-    :over_ceiling => cost_of(split.claimable, hourly_cost) - cost_of(split.claimable, working.rate)
-    else => none
-  }
-}
-
-fn plain_reason(cause: Cause, working: MemberWorking, books: Books, period: Period) -> Text {
-  at_cost = "at {euros(working.hourly_cost)} an hour"
+  (split, hourly_cost, rate) = (working.hours, working.hourly_cost, working.rate)
+  (amount, paid_hours) = (working.outcome.amount_for(cause), working.paid_hours())
+  at_cost = "at {euros(hourly_cost)} an hour"
+  basis = basis_note(paid_hours)
   match cause {
     :claimed_twice => {
-      clashes = working
-        .months_where(month => month.hours.twice > 0)
-        .map(month => "{hours(month.hours.twice)} in {wording.month(month.sheet.month)}")
-      "Other grants already have {hours(working.hours.twice)} of this project's hours, {at_cost}: {locale.list(clashes)}."
+      short = shortfall_note(amount, cost_of(split.twice, hourly_cost))
+      "Other grants already have {hours(split.twice)} of this project's hours, {at_cost}: {clashes_in(working)}.{short}{basis}"
     }
-    :over_ceiling => "An hour costs {euros(working.hourly_cost)} and the ceiling is {euros(working.rate)}, so {euros(working.hourly_cost - working.rate)} comes off each of {hours(working.hours.claimable)}."
+    :over_ceiling => {
+      in_full = cost_of(split.claimable, hourly_cost) - cost_of(split.claimable, rate)
+      short = shortfall_note(amount, in_full)
+      "An hour costs {euros(hourly_cost)} and the ceiling is {euros(rate)}, so {euros(hourly_cost - rate)} comes off each of {hours(split.claimable)}.{short}{basis}"
+    }
     :no_hours => "Pay for {months_without_hours(working)}, with no hours scheduled."
     :other_grants => {
-      in_period = working.months_where(month => month.hours.other_grants + month.hours.twice > 0)
-      names = books.other_grants.filter(
-        grant => in_period.any(month => month.sheet.hours_on(grant.id) > 0)
-      )
-      "{hours(working.hours.other_grants)} on {locale.list(names.map(grant => Text(grant.name)))}, {at_cost}."
+      short = shortfall_note(amount, cost_of(split.other_grants, hourly_cost))
+      "{hours(split.other_grants)} on {grants_in(working, books)}, {at_cost}.{short}{basis}"
     }
-    :other_work if working.contract_hours is some(all) => "{hours(pricing.unused_of(all, working.hours))} that neither this project nor another grant has, {at_cost}."
-    :other_work if working.hours.total() == 0 =>
-      "No hours were worked in {wording.the_period(period)}."
-    :other_work => "{hours(working.hours.other_work)} on the cooperative's other work, {at_cost}."
+    :other_work if paid_hours.are_from_contract => "{hours(pricing.unused_of(paid_hours.count, split))} that neither this project nor another grant has, {at_cost}.{basis}"
+    :other_work if paid_hours.count == 0 => "No hours were worked in {wording.the_period(period)}."
+    :other_work => "{hours(split.other_work)} on the cooperative's other work, {at_cost}."
     :other_period => "Pay for {times_paid(working, month => days_in_other_periods(month, period))}."
     :outside_period =>
       "Pay for {times_paid(working, month => month.days() - month.days_within(period.grant))}."
-    :rounding => "The hourly cost and each amount are rounded down to the cent."
+    :rounding => "The hourly cost and each amount are rounded down to the cent.{basis}"
     :over_limit => panic("a limit belongs to a category")
   }
+}
+
+// The hours worked are the usual basis for an hourly cost, so only contract hours get a note.
+fn basis_note(paid_hours: PaidHours) -> Text {
+  if not paid_hours.are_from_contract { return "" }
+  " The hourly cost is from {wording.paid_hours(paid_hours)}."
+}
+
+// Hours beyond a contract's can come to more, `in_full`, than the pay has left for their cause.
+fn shortfall_note(amount: Euros, in_full: Euros) -> Text {
+  if amount < in_full { " The pay covers only {euros(amount)} of that." } else { "" }
+}
+
+fn clashes_in(working: MemberWorking) -> Text {
+  months = working.months_where(month => month.hours.twice > 0)
+  locale.list(months.map(it => "{hours(it.hours.twice)} in {wording.month(it.sheet.month)}"))
+}
+
+fn grants_in(working: MemberWorking, books: Books) -> Text {
+  months = working.months_where(month => month.hours.other_grants + month.hours.twice > 0)
+  grants = books.other_grants.filter(grant => months.any(it => it.sheet.hours_on(grant.id) > 0))
+  locale.list(grants.map(grant => Text(grant.name)))
 }
 
 fn months_without_hours(working: MemberWorking) -> Text {

@@ -2,6 +2,7 @@
 import locale
 import time
 import ./rules/periods { Period }
+import ./rules/pricing { PaidHours }
 import ./rules/spans { Span }
 import ./rules/units { Euros, Hours, Percent }
 
@@ -9,6 +10,10 @@ pub fn euros(amount: Euros) -> Text { locale.money(amount, "EUR") }
 pub fn hours(count: Hours) -> Text { "{locale.number(count)} h" }
 pub fn contract_hours(count: Hours) -> Text { "{locale.number(count)} contract hours" }
 pub fn percent(share: Percent) -> Text { "{locale.number(share)}%" }
+
+pub fn paid_hours(paid: PaidHours) -> Text {
+  if paid.are_from_contract { contract_hours(paid.count) } else { hours(paid.count) }
+}
 
 pub fn signed_euros(change: Euros) -> Text { "{sign(change.units)}{euros(max(change, -change))}" }
 pub fn signed_hours(change: Hours) -> Text { "{sign(change.units)}{hours(max(change, -change))}" }

@@ -5,6 +5,7 @@ import ./members { Member, Person }
 import ./names { Id }
 import ./periods { Period }
 import ./personnel { HeldToPay }
+import ./pricing { PaidHours }
 import ./sharing { Split }
 import ./units { Euros, Hours }
 
@@ -28,12 +29,14 @@ pub data Declared {
   held_to_pay: HeldToPay? = none,
 }
 
+pub fn Declared.paid_hours(self) -> PaidHours { PaidHours(@contract_hours, @hours) }
+
 // The sums that a declaration prints are right, and end at this claim.
 spec fn Declared.leads_to(self, claimed: Euros) -> Bool {
-  divisor = @contract_hours?.units else @hours.total().units
+  paid_hours = @contract_hours?.units else @hours.total().units
   wanted = @hours.claimable.units * @rate.units / 100
   elsewhere = (@hours.twice.units + @hours.other_grants.units) * @hourly_cost.units / 100
-  @hourly_cost.units == (if divisor > 0 { @cost_with_hours.units * 100 / divisor } else { 0 })
+  @hourly_cost.units == (if paid_hours > 0 { @cost_with_hours.units * 100 / paid_hours } else { 0 })
     and if @held_to_pay is some(held) {
       held.wanted.units == wanted
         and held.elsewhere.units == elsewhere

@@ -4,7 +4,7 @@ import ./members { Member, Timesheet }
 import ./monthly { MonthWorking, work_out_month }
 import ./outcome { Outcome }
 import ./periods { Period }
-import ./pricing { Pay, Priced, is_traced, is_traced_within_pay }
+import ./pricing { PaidHours, Pay, Priced, is_traced, is_traced_within_pay }
 import ./sharing { Split }
 import ./spans { Span }
 import ./units { Amount, Euros, Hours, cost_of }
@@ -18,6 +18,8 @@ pub data MemberWorking {
   rate: Euros,  // The hourly cost, or the funder's ceiling if that's lower.
   outcome: Outcome,
 }
+
+pub fn MemberWorking.paid_hours(self) -> PaidHours { PaidHours(@contract_hours, @hours) }
 
 pub fn MemberWorking.left_out(self) -> Hours { @months.sum(month => month.left_out) }
 
@@ -118,7 +120,7 @@ pub fn work_out(member: Member, period: Period, ceiling: Amount?) -> MemberWorki
     yearly => contracts.hours_within(yearly, member.sheets, period.days)
   )
   Priced { hourly_cost, rate, outcome } =
-    pricing.price_hours(pay, hours, contract_hours else hours.total(), ceiling)
+    pricing.price_hours(pay, hours, PaidHours(contract_hours, hours).count, ceiling)
   MemberWorking {
     months,
     cost_with_hours: pay.with_hours,

@@ -11,6 +11,17 @@ pub data Pay {
   outside_period: Euros,
 } where with_hours >= 0 and no_hours >= 0 and other_period >= 0 and outside_period >= 0
 
+// The hours that a member's pay in a period is divided by.
+pub data PaidHours { count: Hours, are_from_contract: Bool }
+
+// `contract_hours` are those in the period, for a member who has them.
+pub fn PaidHours.new(contract_hours: Hours?, worked: Split<Hours>) -> PaidHours {
+  PaidHours {
+    count: contract_hours else worked.total(),
+    are_from_contract: contract_hours is not none,
+  }
+}
+
 // `rate` is the hourly cost, or the funder's ceiling if that's lower.
 pub data Priced { hourly_cost: Euros, rate: Euros, outcome: Outcome }
 

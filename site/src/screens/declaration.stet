@@ -92,19 +92,22 @@ fn notes(declared: Declared, outcome: Outcome) -> List<Text> {
 
 // The sums that lead to `claimed`, which is the claim before limits.
 fn sums(declared: Declared, claimed: Euros) -> List<Text> {
-  var all = List<Text>(), divisor = hours(declared.hours.total())
-  if (declared.contract_hours else declared.hours.total()) == 0 { return all }
-  if (declared.person.contract_hours, declared.contract_hours) is (some(yearly), some(in_period)) {
-    divisor = wording.contract_hours(in_period)
+  paid_hours = declared.paid_hours()
+  if paid_hours.count == 0 { return [] }
+
+  var all = List<Text>()
+  if paid_hours.are_from_contract and declared.person.contract_hours is some(yearly) {
     all.push(
-      "A twelfth of {wording.contract_hours(yearly)} a year for each month with hours scheduled, by its days in the period, comes to {hours(in_period)}."
+      "A twelfth of {wording.contract_hours(yearly)} a year for each month with hours scheduled, by its days in the period, comes to {hours(paid_hours.count)}."
     )
   }
 
   paid = euros(declared.cost_with_hours)
   capped = if declared.rate < declared.hourly_cost { ", at the funder's ceiling" } else { "" }
   wanted = declared.held_to_pay?.wanted else claimed
-  all.push("Hourly cost: {paid} ÷ {divisor} = {euros(declared.hourly_cost)}.")
+  all.push(
+    "Hourly cost: {paid} ÷ {wording.paid_hours(paid_hours)} = {euros(declared.hourly_cost)}."
+  )
   all.push("{hours(declared.hours.claimable)} × {euros(declared.rate)} = {euros(wanted)}{capped}.")
 
   held = declared.held_to_pay else return all

@@ -14,6 +14,7 @@ import ./members as list { MemberForm }
 pub view MemberScreen(member: Member) {
   var is_editing = false
   live working = store.working_for(member)
+  live paid_hours = @working.paid_hours()
   live months = sheet_rows.months_to_show(member, store.period)
 
   <RecordHeader
@@ -32,11 +33,11 @@ pub view MemberScreen(member: Member) {
       <dt>"Hourly cost"</dt>
       <dd>{euros(@working.hourly_cost)}</dd>
       <dd>
-        "{euros(@working.cost_with_hours)} ÷ "
-        if @working.contract_hours is some(count) {
-          "{wording.contract_hours(count)} = {euros(@working.hourly_cost)}"
+        "{euros(@working.cost_with_hours)} ÷ {wording.paid_hours(@paid_hours)} "
+        if @paid_hours.are_from_contract {
+          "= {euros(@working.hourly_cost)}"
         } else {
-          "{hours(@working.hours.total())} worked in the period"
+          "worked in the period"
         }
       </dd>
     </div>
