@@ -9,6 +9,8 @@ import ./sharing { Split }
 import ./spans { Span }
 import ./units { Amount, Euros, Hours, cost_of }
 
+part personnel_proofs
+
 pub data MemberWorking {
   months: List<MonthWorking>,
   cost_with_hours: Euros,  // The cost in the period of the months that have hours scheduled.
@@ -41,8 +43,10 @@ pub fn MemberWorking.held_to_pay(self) -> HeldToPay? {
 pub fn work_out(member: Member, period: Period, ceiling: Amount?) -> MemberWorking {
   claim result.outcome.entered == member.total_cost()
   claim result.months.size == member.sheets.size
-  claim every i, month in result.months { month.sheet == member.sheets[i] }
-  claim every i, month in result.months { month == work_out_month(member.sheets[i], period.days) }
+  claim every i, month in result.months {
+    work_out_month(member.sheets[i], period.days) returns _
+      and month == work_out_month(member.sheets[i], period.days)
+  }
 
   claim result.hours.other_work == result.months.sum(month => month.hours.other_work)
   claim result.hours.twice == result.months.sum(month => month.hours.twice)
@@ -82,7 +86,6 @@ pub fn work_out(member: Member, period: Period, ceiling: Amount?) -> MemberWorki
 
   // Whatever the rule, the funder never pays for more than the member was paid in the period, nor
   // for a month that has no hours.
-  claim result.outcome.claimed <= pay_within(member.sheets, period.days)
   claim result.outcome.claimed <= pay_within(with_hours(member.sheets), period.days)
 
   // Nor does it pay for any of the pay that other grants' hours account for.
@@ -130,44 +133,6 @@ pub fn work_out(member: Member, period: Period, ceiling: Amount?) -> MemberWorki
     rate,
     outcome,
   }
-}
-
-// Months with no hours scheduled make no difference to a claim, whatever was paid in them.
-pub proof fn only_months_with_hours_count(a: Member, b: Member, period: Period, ceiling: Amount?) {
-  require with_hours(a.sheets) == with_hours(b.sheets)
-  require a.person.contract_hours == b.person.contract_hours
-  claim if work_out(a, period, ceiling) returns first
-      and work_out(b, period, ceiling) returns second {
-    first.outcome.claimed == second.outcome.claimed
-  }
-
-  if work_out(a, period, ceiling) returns working {
-    add_no_hours(a.sheets, working.months, period.days)
-  }
-
-  if work_out(b, period, ceiling) returns working {
-    add_no_hours(b.sheets, working.months, period.days)
-  }
-}
-
-// The months that have no hours scheduled add nothing to any kind of hour.
-proof fn add_no_hours(sheets: [Timesheet], months: [MonthWorking], period_days: Span) {
-  require months.size == sheets.size
-  require every i, month in months {
-    sheets[i].is_possible() and month == work_out_month(sheets[i], period_days)
-  }
-
-  spec kept = with_hours(sheets)
-  claim months.sum(month => month.hours.claimable.units)
-    == kept.sum(sheet => work_out_month(sheet, period_days).hours.claimable.units)
-  claim months.sum(month => month.hours.twice.units)
-    == kept.sum(sheet => work_out_month(sheet, period_days).hours.twice.units)
-  claim months.sum(month => month.hours.other_grants.units)
-    == kept.sum(sheet => work_out_month(sheet, period_days).hours.other_grants.units)
-  claim months.sum(month => month.hours.other_work.units)
-    == kept.sum(sheet => work_out_month(sheet, period_days).hours.other_work.units)
-
-  if sheets.size > 0 { add_no_hours(sheets[1..], months[1..], period_days) }
 }
 
 spec fn with_hours(sheets: [Timesheet]) -> [Timesheet] {
