@@ -8,9 +8,10 @@ import widgets/toasts
 import widgets/tooltips
 import ./address { Address, Screen }
 import ./parts/period_bar { Differences, PeriodBar }
+import ./parts/storage_warnings { StorageWarnings }
 import ./rules/outcome { Cause }
 import ./screens/disallowed { Disallowed }
-import ./screens/files { FilesDialog, UnsavedWarning }
+import ./screens/files { FilesDialog }
 import ./screens/member { MemberScreen }
 import ./screens/members { Members }
 import ./screens/other_grants { OtherGrants }
@@ -54,12 +55,7 @@ view Page() {
     <title>"{@here.screen.label} · Behin"</title>
     <Sidebar/>
     <main id="screen" class="flow" tabindex="-1">
-      if store.is_unsaved { <UnsavedWarning/> }
-      if store.is_unreadable {
-        <p class="alert danger" role="alert">
-          "The books that this browser had saved couldn't be read, so this is the sample. Open a saved copy from Files."
-        </p>
-      }
+      <StorageWarnings/>
       <PeriodBar/>
       if @here.screen != :statement { <Differences/> }
       <CurrentScreen key={router.fragment()} at={@here}/>

@@ -1,8 +1,12 @@
 // What the person is told when the books turn down a change.
+import widgets/toasts
 import ./rules/books { PeriodRefusal, Refusal }
 import ./rules/members { Timesheet }
 import ./rules/purchases { Overcharged }
 import ./wording { euros, hours, month }
+
+// A form shows its own refusal. Any other is shown here, for long enough to read its advice.
+pub fn show(problem: Str) { toasts.show(problem, kind: :error, duration: 12s) }
 
 pub fn of_record(refusal: Refusal) -> Text {
   match refusal {

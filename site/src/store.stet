@@ -1,4 +1,6 @@
 // The books as this browser keeps them. Every change goes through here, so each can be undone.
+import browser
+import json
 import storage
 import time
 import extra/undo
@@ -61,6 +63,10 @@ pub live can_redo = @history.can_redo()
 
 pub fn working_for(member: Member) -> MemberWorking {
   personnel.work_out(member, @period, @terms.hourly_ceiling)
+}
+
+pub fn save_copy() {
+  Files.download(File([json.encode(@current)], "grant-books.json"))
 }
 
 // With none, the choice starts afresh.

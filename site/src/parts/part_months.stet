@@ -1,7 +1,6 @@
 // The fields for this project's hours within the period, in the months that it partly covers. They
 // aren't a column of the grid, where a pasted block of months could run into them.
 import unicode
-import widgets/toasts
 import ../refusals
 import ../rules/books { Refusal }
 import ../rules/members { ImpossibleMonth, OverProjectHours }
@@ -33,7 +32,7 @@ view HoursField(member: Id, month: MonthWorking, days: Span) {
   fn enter(text: Str) {
     typed = TypedHours.read(text)?.hours
     if typed is none and not unicode.trim(text).is_empty() {
-      refuse(refusals.of_hours_within(month.sheet))
+      refusals.show(refusals.of_hours_within(month.sheet))
       return
     }
 
@@ -44,7 +43,7 @@ view HoursField(member: Id, month: MonthWorking, days: Span) {
       sheet.enter_within(covered, typed)
       books.enter_sheets(id, [sheet])
     }) catch e {
-      refuse(match e {
+      refusals.show(match e {
         OverProjectHours(over) => refusals.of_hours_within(over.sheet)
         ImpossibleMonth(impossible) => refusals.of_month(impossible.sheet)
         Refusal(refusal) => refusals.of_record(refusal)
@@ -65,8 +64,6 @@ view HoursField(member: Id, month: MonthWorking, days: Span) {
     <small id="part-{days.first.day_number()}" class="muted">{hint_for(month)}</small>
   </div>
 }
-
-fn refuse(problem: Str) { toasts.show(problem, kind: :error, duration: 12s) }
 
 fn hint_for(month: MonthWorking) -> Text {
   sheet = month.sheet

@@ -1,5 +1,4 @@
 // The field for a machine's own share in one reporting period.
-import widgets/toasts
 import ../checks
 import ../refusals
 import ../rules/periods { Period }
@@ -15,7 +14,7 @@ pub view ShareField(purchase: Purchase, period: Period) {
   fn enter(share: Percent?) {
     (id, days) = (purchase.id, period.days)
     store.change(books => books.set_share(id, days, share)) catch refusal {
-      toasts.show(refusals.of_record(refusal), kind: :error, duration: 12s)
+      refusals.show(refusals.of_record(refusal))
     }
   }
 

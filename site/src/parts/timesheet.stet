@@ -7,7 +7,6 @@ import extra/data_table/cells { Block }
 import extra/data_table/clipboard_text
 import extra/data_table/grid
 import widgets/menus
-import widgets/toasts
 import ../refusals
 import ../rules/books { OtherGrant, Refusal }
 import ../rules/members { ImpossibleMonth, Member }
@@ -44,7 +43,7 @@ pub view Timesheet(member: Member, months: [MonthWorking]) {
         Refusal(refusal) => refusals.of_record(refusal)
       }
 
-      toasts.show(problem, kind: :error, duration: 12s)
+      refusals.show(problem)
     }
   }
 
@@ -57,7 +56,7 @@ pub view Timesheet(member: Member, months: [MonthWorking]) {
     event.prevent_default()
     event.stop_propagation()
     @cursor.cancel()  // This clears what it said of the last paste.
-    toasts.show(problem, kind: :error, duration: 12s)
+    refusals.show(problem)
   }
 
   <section>

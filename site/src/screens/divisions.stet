@@ -1,6 +1,5 @@
 // The grant's reporting periods, and the controls that divide and join them.
 import time
-import widgets/toasts
 import ../parts/period_bar { Standing }
 import ../refusals
 import ../rules/books { PeriodRefusal }
@@ -15,7 +14,10 @@ pub view Divisions() {
 
   fn divide() {
     month = time.YearMonth.parse(@chosen) else return
-    store.change(books => books.divide_after(month)) catch refusal { return refuse(refusal) }
+    store.change(books => books.divide_after(month)) catch refusal {
+      return refusals.show(refusals.of_period(refusal))
+    }
+
     @chosen = ""
   }
 
@@ -48,9 +50,7 @@ pub view Divisions() {
 }
 
 fn remove(month: time.YearMonth) {
-  store.change(books => books.remove_division(month)) catch refusal { refuse(refusal) }
-}
-
-pub fn refuse(refusal: PeriodRefusal) {
-  toasts.show(refusals.of_period(refusal), kind: :error, duration: 12s)
+  store.change(books => books.remove_division(month)) catch refusal {
+    refusals.show(refusals.of_period(refusal))
+  }
 }

@@ -7,11 +7,11 @@ import router
 import time
 import uploads
 import widgets/dialog
-import widgets/toasts
 import ../address
 import ../rules/books { Books }
 import ../rules/sample
 import ../store
+import ../refusals
 
 pub view FilesDialog(on.close) {
   <dialog.Dialog aria-label="Files" on.close={on.close()}>
@@ -25,7 +25,7 @@ pub view FilesDialog(on.close) {
       " Save a copy to keep them safe, or to hand them to a colleague."
     </p>
     <div class="pair">
-      <button class="primary" on.click={save_copy()}>
+      <button class="primary" on.click={store.save_copy()}>
         <Icon name={icons.download}/>"Save a copy"
       </button>
       <uploads.FileButton
@@ -59,38 +59,13 @@ pub view FilesDialog(on.close) {
   </dialog.Dialog>
 }
 
-pub view UnsavedWarning() {
-  task ask_first {
-    await router.ask_before_leaving("Leave without saving the books?")
-  }
-
-  <div class="alert danger unsaved screen-only" role="alert">
-    <p>
-      <b>"These books aren't saved."</b>
-      " Closing or reloading the page loses your latest changes."
-      <span class="wide-only">
-        " This browser's storage may be full or blocked, or another tab may have newer books."
-      </span>
-    </p>
-    <button on.click={save_copy()}><Icon name={icons.download}/>"Save a copy"</button>
-  </div>
-}
-
-fn save_copy() {
-  Files.download(File([json.encode(store.current)], "grant-books.json"))
-}
-
 action open_copy(file: File) {
   queue if running
 
   if books.read(await Files.read_text(file) else "") is some(opened) {
     await replace_with(opened)
   } else {
-    toasts.show(
-      "That file isn't a sound copy of the books, so nothing was changed.",
-      kind: :error,
-      duration: 12s,
-    )
+    refusals.show("That file isn't a sound copy of the books, so nothing was changed.")
   }
 }
 

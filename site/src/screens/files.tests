@@ -1,3 +1,4 @@
+import json
 import test_tabs { css, open_tab }
 import ../testing/example_books { small_books }
 import ../testing/page_steps { open_file, paste_at, type_in_cell }

@@ -4,7 +4,6 @@ import editing { Draft }
 import form_state
 import icons { Icon }
 import widgets/dialog
-import widgets/toasts
 import ../address
 import ../parts/forms { FormButtons, FormDialog }
 import ../parts/records
@@ -63,7 +62,7 @@ view GrantCard(grant: OtherGrant) {
     if store.current == asked_about {
       records.remove(grant.id, grant.name)
     } else {
-      toasts.show(refusals.of_record(:gone), kind: :error, duration: 12s)
+      refusals.show(refusals.of_record(:gone))
     }
   }
 

@@ -2,10 +2,10 @@
 import icons { Icon }
 import widgets/dialog
 import widgets/toasts
+import ../refusals
 import ../rules/periods { Period }
 import ../store
 import ../wording
-import ./divisions { refuse }
 
 pub view SubmitButton() {
   if not store.is_submitted {
@@ -18,7 +18,10 @@ pub view SubmitButton() {
 }
 
 fn submit(period: Period) {
-  store.change(books => books.submit(period.days)) catch refusal { return refuse(refusal) }
+  store.change(books => books.submit(period.days)) catch refusal {
+    return refusals.show(refusals.of_period(refusal))
+  }
+
   store.choose_period(period.place)  // Otherwise the next period would take its place.
   if not store.is_unsaved {
     toasts.show("These pages and their CSV files are now kept as they are.")
@@ -37,5 +40,7 @@ action reopen() {
   )
   if not is_agreed { return }
 
-  store.change(books => books.reopen(kept)) catch refusal { refuse(refusal) }
+  store.change(books => books.reopen(kept)) catch refusal {
+    refusals.show(refusals.of_period(refusal))
+  }
 }
