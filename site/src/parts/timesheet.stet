@@ -1,9 +1,7 @@
 // A member's months, in a grid that's edited as a spreadsheet is.
 import browser
 import icons { Icon }
-import unicode
-import extra/data_table { Column, column }
-import extra/data_table/cells { Block }
+import extra/data_table
 import extra/data_table/clipboard_text
 import extra/data_table/grid
 import widgets/menus
@@ -13,10 +11,12 @@ import ../rules/members { ImpossibleMonth, Member }
 import ../rules/monthly { MonthWorking }
 import ../rules/names { Id }
 import ../rules/personnel
-import ../screens/other_grants { GrantForm }
 import ../store
 import ../wording
+import ./grant_form { GrantForm }
 import ./part_months { PartMonths }
+import ./pastes { paste_problem }
+import ./sheet_columns { columns, is_entry }
 import ./sheet_rows { Row, most_grants }
 
 pub view Timesheet(member: Member, months: [MonthWorking]) {
@@ -103,54 +103,6 @@ fn shown_grants(wanted: [Id]) -> List<OtherGrant> {
   ids.truncate(most_grants)
   grants.filter(grant => ids.has(grant.id))
 }
-
-fn is_entry(field: Str) -> Bool { field is not "month" | "worked" | "claimed" | "problem" }
-
-// Returns none unless something but a blank would land on a column that can't be edited. A single
-// value fills the selected block, and any more go in from its corner.
-fn paste_problem(rows: [List<Text>], block: Block, shown: [Column]) -> Text? {
-  is_single = rows.size == 1 and rows[0].size == 1
-  for row in rows {
-    texts = if is_single { List.filled(block.right - block.left + 1, row[0]) } else { copy row }
-    for i, text in texts {
-      target = shown.get(block.left + i) else break  // The grid refuses a paste that's too wide.
-      if is_entry(target.field) or unicode.trim(text).is_empty() { continue }
-      advice = if target.field == "month" {
-        "Leave that column out, and paste at that month's pay."
-      } else {
-        "If that's another grant's hours, open its column with Hours on another grant. Otherwise leave that column out."
-      }
-
-      return "Nothing was pasted, since “{text.first_bytes(40)}” would land on {target.label}, which can't be edited. {advice}"
-    }
-  }
-
-  none
-}
-
-// The columns to fill in are side by side, so that one paste can cover them all.
-fn columns(grants: [OtherGrant], rows: [Row]) -> List<Column> {
-  var all: List<Column> = [
-    column("month", "Month", width: 86),
-    column("pay", "Pay €", width: 90),
-    column("contributions", "Contributions €", width: 112),
-    column("scheduled", "Scheduled", width: 84),
-    column("absent", "Absent", width: 64),
-    column("project", "This project", width: 90),
-  ]
-  for place, grant in grants {
-    all.push(column("grant_{place}", grant.name, width: width_for(grant.name).clamp(80, 140)))
-  }
-
-  all.push(column("worked", "Worked", width: 68, cell_class: "derived"))
-  all.push(column("claimed", "Claimed", width: 70, cell_class: "derived"))
-  widest = rows.map(row => width_for(row.problem)).max() else 0
-  all.push(column("problem", "Check", width: widest.clamp(130, 450), cell_class: "derived"))
-  all.map(it => Column { ..it, sortable: false, numeric: it.field is not "month" | "problem" })
-}
-
-// About how many pixels a cell needs, to have this text on one line.
-fn width_for(text: Str) -> Int { 16 + 7 * text.char_count() }
 
 view Cell(row: Row, field: Str, text: Str) {
   match field {
