@@ -6,7 +6,7 @@ import ./rules/books { read }
 import ./rules/declarations
 import ./rules/members { Booking, Person, Timesheet }
 import ./rules/model
-import ./rules/names { key_of }
+import ./rules/names { older_key_of }
 import ./rules/purchases { Expense, Machine }
 import ./rules/spans { Span }
 import ./rules/statement
@@ -137,7 +137,9 @@ test "of any names that saved books can have, just those that have a twin are li
   var books = Books(plain_terms()), saved = List<(Record, Written)>()
   for (record, written) in entered {
     // No version has saved such a pair.
-    if saved.any(it => it.0 == record and key_of(it.1.text()) == key_of(written.text())) {
+    if saved.any(
+      it => it.0 == record and older_key_of(it.1.text()) == older_key_of(written.text())
+    ) {
       continue
     }
 

@@ -90,5 +90,7 @@ pub fn redo_change() {
   if @history.redo(edit restored) { restore(restored) }
 }
 
-// A tab that couldn't save doesn't hear of other tabs' changes, and `set` would erase them.
+// Replacing the whole books is safe, since hearing of another tab's change clears the history. A
+// tab that couldn't save hears of none, so this has to use `change`, which then goes on failing if
+// another tab has saved. `set` would erase that tab's work.
 fn restore(restored: Books) { @slot.change(books => books = copy restored) }

@@ -18,9 +18,11 @@ pub view ShareField(purchase: Purchase, period: Period) {
     }
   }
 
-  // An undivided grant may have come to have the days that a share was entered for.
+  // Only a machine has shares of its own, and an undivided grant usually needs none. But divisions
+  // and dates can change. Such a grant may then have a share that counts, which has to be seen and
+  // cleared here, or one that has lapsed, whose notice is ended by entering a share here.
   if purchase.item is :machine(_)
-      and (@saved is not none or @lapse is not none or not period.is_whole_grant()) {
+      and (not period.is_whole_grant() or @saved is not none or @lapse is not none) {
     <div class="period-share">
       <label>
         "Share for {dates(period.days)} in %"

@@ -2,7 +2,7 @@
 import json { Json }
 import time
 import ./members { Member, Person, Timesheet }
-import ./names { Id, Name, is_same_name, key_of }
+import ./names { Id, Name, is_same_name, older_key_of }
 import ./periods { Period }
 import ./purchases { Charge, Item, Purchase }
 import ./reporting { Submission }
@@ -44,10 +44,10 @@ pub type Books {
     purchase.id < @next_id and not lists(@other_grants, purchase.id)
   }
   claim every grant in @other_grants { grant.id < @next_id }
-  // Nobody and nothing is entered twice.
-  claim @members.all_distinct(member => key_of(member.person.name))
-  claim @purchases.all_distinct(purchase => key_of(purchase.item.name()))
-  claim @other_grants.all_distinct(grant => key_of(grant.name))
+  // Nobody and nothing is entered twice, by the older test of names. Each `save` has the stricter.
+  claim @members.all_distinct(member => older_key_of(member.person.name))
+  claim @purchases.all_distinct(purchase => older_key_of(purchase.item.name()))
+  claim @other_grants.all_distinct(grant => older_key_of(grant.name))
   // Every hour and euro that's charged elsewhere is charged to a grant in the books.
   claim every member in @members {
     every sheet in member.sheets {
@@ -99,7 +99,7 @@ pub Books is StandIn {
   }
 
   fn from_stand_in(take saved: Saved) -> Books? {
-    if not (saved.has_sound_ids() and saved.has_distinct_names()) { return none }
+    if not (saved.has_sound_ids() and saved.has_names_that_open()) { return none }
     if not periods.can_divide(saved.terms.grant(), saved.divisions) { return none }
     if not keeps_dates(saved.submitted, saved.terms.grant(), saved.divisions) { return none }
     Saved { terms, members, purchases, other_grants, next_id, divisions, submitted } = take saved
@@ -134,10 +134,10 @@ fn Saved.has_sound_ids(self) -> Bool {
     and @purchases.all(purchase => purchase.charges.all(charge => grants.has(charge.grant)))
 }
 
-fn Saved.has_distinct_names(self) -> Bool {
-  names.are_distinct(@members.map(member => Text(member.person.name)))
-    and names.are_distinct(@purchases.map(purchase => Text(purchase.item.name())))
-    and names.are_distinct(@other_grants.map(grant => Text(grant.name)))
+fn Saved.has_names_that_open(self) -> Bool {
+  names.are_distinct_enough_to_open(@members.map(member => Text(member.person.name)))
+    and names.are_distinct_enough_to_open(@purchases.map(purchase => Text(purchase.item.name())))
+    and names.are_distinct_enough_to_open(@other_grants.map(grant => Text(grant.name)))
 }
 
 fn Books.take_id(edit self) -> Id {

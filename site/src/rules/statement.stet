@@ -178,7 +178,12 @@ fn draw_up_period(books: Books, period: Period, earlier: [Entry]) -> Statement {
     )
   }
 
-  staff = limited(:personnel, member_lines(books, period), books.terms.personnel_budget, earlier)
+  staff = section_within_limit(
+    :personnel,
+    member_lines(books, period),
+    books.terms.personnel_budget,
+    earlier,
+  )
   personnel_claimed = staff.to_date()
   sections: List<Section> = [
     staff,
@@ -193,7 +198,7 @@ fn draw_up_period(books: Books, period: Period, earlier: [Entry]) -> Statement {
       <= sections.sum(section => claimed_for(section.lines, purchase.id))
       <= left_of(purchase, earlier)
   } by {
-    adds_five(sections, purchase.id)
+    is_claimed_outside_personnel(sections, purchase.id)
   }
 
   added_up(period, sections)
@@ -444,7 +449,8 @@ fn purchases_in(
   }
 
   limit = limits.most_allowed(books.terms.limit_for(category), personnel_claimed)
-  section = limited(category, purchase_lines(books, category, period, earlier), limit, earlier)
+  section =
+    section_within_limit(category, purchase_lines(books, category, period, earlier), limit, earlier)
   prove every purchase in books.purchases {
     0 <= claimed_for(section.lines, purchase.id) <= room_in(category, purchase, earlier)
   } by {
@@ -462,7 +468,9 @@ spec fn claimed_for(lines: [Line], id: Id) -> Int {
   lines.sum(line => if line.id == id { line.outcome.claimed.units } else { 0 })
 }
 
-proof fn adds_five(sections: [Section], id: Id) {
+// A purchase has no line among the personnel, so its whole claim is in the other four sections. The
+// prover needs that sum written out, to add up the bounds that it has for each.
+proof fn is_claimed_outside_personnel(sections: [Section], id: Id) {
   require sections.size == 5 and every line in sections[0].lines { line.id != id }
   claim sections.sum(section => claimed_for(section.lines, id))
     == claimed_for(sections[1].lines, id)
@@ -481,7 +489,14 @@ proof fn has_one_line(lines: [Line], id: Id, most: Int) {
   }
 }
 
-fn limited(category: Category, lines: [Line], limit: Euros?, earlier: [Entry]) -> Section {
+// Makes a category's section from its lines, and cuts their claims to what the `earlier` periods
+// left of `limit`, which is for the whole grant.
+fn section_within_limit(
+  category: Category,
+  lines: [Line],
+  limit: Euros?,
+  earlier: [Entry],
+) -> Section {
   spec wanted = lines.sum(line => line.outcome.claimed)
   claim result.category == category and result.has_rest_of(limit)
   claim result.earlier.units == tally.total(earlier, :category(category))
