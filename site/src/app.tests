@@ -2,14 +2,41 @@
 import json
 import test_tabs { css, open_tab }
 import ./testing/example_books { small_books }
-import ./testing/page_steps { addresses, paste_at }
-import ./testing/page_text { totals }
+import ./testing/page_steps { add_invoice, addresses, paste_at, type_in_cell }
+import ./testing/page_text { needs_a_look, rows_of, totals }
 
 with test_tabs
 
 test "a first visit shows the sample's totals" {
   tab = open_tab("/")
   expect totals(tab) == ["€427,942.70", "€187,606.99", "€240,335.71", "€112,564.19"]
+}
+
+test "the example in README.md works as shown" {
+  tab = open_tab("/")
+  for target in ["Start your own", css("nav a[href='#terms']"), "Edit the terms"] {
+    tab.click(target)
+  }
+
+  tab.type("First day of the period", "2026-01-01")
+  tab.type("Last day of the period", "2026-12-31")
+  for target in ["Save", "Other grants", "Add a grant"] { tab.click(target) }
+  tab.type("Name", "Itsas")
+  for target in ["Save", "Members", "Add a member"] { tab.click(target) }
+  tab.type("Name", "Ane")
+  for target in ["Save", "Hours on another grant", "Itsas"] { tab.click(target) }
+  for i, text in ["3200", "1000", "150", "10", "100", "60"] { type_in_cell(tab, 3, i + 2, text) }
+  add_invoice(tab, "Resin", "500")
+
+  expect needs_a_look(tab) == ["Ane | Would be claimed twice | −€600.00"]
+  expect totals(tab) == ["€4,700.00", "€2,900.00", "€1,800.00", "€1,740.00"]
+  expect tab.texts(css(".ends li"))
+    == ["Claimed €2,900.00", "Would be claimed twice €600.00", "Charged to other grants €1,200.00"]
+  tab.click("Statement")
+  expect rows_of(tab, "Costs", 4).last() == "Total | €4,700.00 | €1,800.00 | €2,900.00"
+  expect tab.texts(css(".conclusion b")) == ["€1,740.00", "€2,400.00"]
+  expect tab.texts(css(".notes li"))[2..]
+    == ["Hourly cost: €4,200.00 ÷ 140 h = €30.00.", "80 h × €30.00 = €2,400.00."]
 }
 
 test "an unknown address shows the overview" {
